@@ -1,0 +1,14 @@
+# Notes
+
+## Open questions about the spec
+- **Is a period a span of time, or a range of calls?** The spec speaks of hours and years, but only says that a reason is logged. Both are offered: a `CallLog` is asked by time, and an `Index` by position.
+- **What is a reason code?** It's taken to be any 32-bit number. A department whose codes are words has to number them.
+- **Does the log grow?** The spec says that the index is built, so it's built once from all the calls, and is neither added to nor saved.
+
+## Rules that must always hold
+1. Every reason that's strictly above the share I asked for is in the answer.
+2. No other reason is, not even one that's exactly at that share.
+3. Each count is the exact number of calls with that reason in my period.
+4. If I ask for a smaller share than the index was built for, I'm refused and told the limit. No share from the limit up is refused as too small.
+5. My period has the calls from its start up to, but not including, its end, and no others.
+6. Asking about three years costs little more than asking about an hour.

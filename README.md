@@ -1,0 +1,2 @@
+# dominant
+Names every reason that makes up more than a chosen share of the calls in any period.

@@ -1,0 +1,3 @@
+// Names every reason that makes up more than a chosen share of the calls in any period.
+
+pub module
