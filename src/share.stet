@@ -1,0 +1,60 @@
+// A share of the calls, as an exact fraction. In floats, 29% of 100 calls is just under 29, and a
+// reason that's exactly at the share would pass for one that's above it.
+
+must only panic explicitly
+
+// It's kept in lowest terms, so that 50% and 1/2 are equal.
+pub type Share { pub readonly part: Int, pub readonly whole: Int }
+  where 0 <= part <= whole and whole >= 1
+
+pub data NotAShare { part: Int, whole: Int }
+
+NotAShare is Shown {
+  fn text(self) -> Text { "{@part}/{@whole} isn't a share from 0 to 100%" }
+}
+
+// Returns the share `part / whole`, as in `Share.fraction(25, 1000)` for 2.5%.
+pub fn Share.fraction(part: Int, whole: Int) -> Share fails NotAShare {
+  claim succeeds == (0 <= part <= whole and whole >= 1)
+  claim if succeeds { result.part * whole == part * result.whole }
+
+  if part < 0 or part > whole or whole < 1 { fail NotAShare { part, whole } }
+  divisor = part.gcd(whole)
+  Share { part: part / divisor, whole: whole / divisor }
+}
+
+pub fn Share.percent(percent: Int) -> Share fails NotAShare {
+  claim succeeds == (0 <= percent <= 100)
+  claim if succeeds { result.part * 100 == percent * result.whole }
+
+  Share.fraction(percent, 100)
+}
+
+pub fn Share.is_smaller_than(self, other: Share) -> Bool {
+  claim result == (@part * other.whole < other.part * @whole)
+
+  i128(@part) * other.whole < i128(other.part) * @whole
+}
+
+// Returns the largest count that isn't above this share of so many calls.
+pub fn Share.cutoff(self, calls: Size) -> Size {
+  claim every count: Size { (count > result) == @is_exceeded_by(count, calls) }
+
+  calls.mul_div(@part, @whole, :floor) else never
+}
+
+// Whether `count / calls` is strictly above this share.
+pub spec fn Share.is_exceeded_by(self, count: Int, calls: Int) -> Bool {
+  count * @whole > @part * calls
+}
+
+// A share is shown as a percentage if four decimal places give it exactly, and else as a fraction.
+// It's never rounded, since a caller who is told a limit has to be able to ask for that limit.
+Share is Shown {
+  fn text(self) -> Text {
+    if 1_000_000 % @whole != 0 { return "{@part}/{@whole}" }
+    millionths = @cutoff(1_000_000)
+    decimals = (millionths % 10_000).zero_pad(4)
+    "{millionths / 10_000}{".{decimals}".trim_end_chars(ascii_set(".0"))}%"
+  }
+}
