@@ -1,0 +1,74 @@
+// The overlapping blocks, and why one block's short list is enough for a period.
+//
+// Each level cuts the log into tiles, which are twice as long as those of the level below. A block
+// is a tile and the one after it, so each block shares half of its calls with the next. A period is
+// answered from a block that holds it and whose tile is less than twice its length.
+
+must only panic explicitly
+
+import ./share { Share }
+
+// Has the calls from `index * tile_size` up to `(index + 2) * tile_size`, or to the end of the log.
+pub data Block { level: Size, index: Size, tile_size: Int }
+
+// Returns the smallest block that holds the calls `from..to`, given the lowest level's tile size.
+// It's none if they're too few for that level's lists to be relied on.
+pub fn block_for(from: Size, to: Size, lowest_tile_size: Size) -> Block? {
+  require lowest_tile_size >= 1
+  claim (result is none) == (2 * (to - from) <= lowest_tile_size)
+  claim if result is some(block) { block.serves(from, to) }
+  claim terminates
+
+  if 2 * (to - from) <= lowest_tile_size { return none }
+  var level = 0, tile_size: Int = lowest_tile_size
+  var first = from / tile_size, last = (to - 1) / tile_size
+  while last - first > 1 {
+    invariant first >= 0 and first * tile_size <= from < (first + 1) * tile_size
+    invariant last * tile_size < to <= (last + 1) * tile_size
+    invariant 0 <= level < tile_size < 2 * (to - from)
+    decreases last - first
+
+    // The period spans three tiles or more, so it's longer than one.
+    level += 1
+    tile_size *= 2
+    first /= 2
+    last /= 2
+  }
+
+  Block { level, index: first, tile_size }
+}
+
+pub spec fn Block.serves(self, from: Int, to: Int) -> Bool {
+  @index * @tile_size <= from
+    and to <= (@index + 2) * @tile_size
+    and 0 < @tile_size < 2 * (to - from)
+}
+
+// A block lists the reasons that have more calls in it than this. Any period that the block serves
+// is longer than half a tile, so a reason with fewer can't be above the share there.
+pub fn listing_cutoff(tile_size: Size, smallest_share: Share) -> Size {
+  smallest_share.cutoff(tile_size / 2 + 1)
+}
+
+// A reason that's above a supported share of a period always qualifies for its block's list.
+pub proof fn no_winner_is_unlisted(
+  log: [u32],
+  reason: u32,
+  from: Size,
+  to: Size,
+  block: Block,
+  share: Share,
+  smallest_share: Share,
+) {
+  require from <= to <= log.size, block.serves(from, to), block.tile_size <= 1 << 56
+  require not share.is_smaller_than(smallest_share)
+  require share.is_exceeded_by(calls_for(reason, log[from..to]), to - from)
+  claim calls_for(reason, block.calls_in(log)) > listing_cutoff(block.tile_size, smallest_share)
+  claim calls_for(reason, block.calls_in(log)) > share.cutoff(to - from)
+}
+
+spec fn Block.calls_in(self, log: [u32]) -> [u32] {
+  log[@index * @tile_size..min((@index + 2) * @tile_size, log.size)]
+}
+
+spec fn calls_for(reason: u32, calls: [u32]) -> Int { calls.count(call => call == reason) }
