@@ -1,8 +1,102 @@
 // Names every reason that makes up more than a chosen share of the calls in any period.
+//
+// A query reads one short list of candidates, and counts each of them in the compressed log. So its
+// cost depends on the share, and hardly on the length of the period.
 
 pub module
 
+import parallel
+import ./src/blocks
+import ./src/candidates { Candidates }
+import ./src/code { Code }
+import ./src/sequence { Sequence }
 import ./src/share
 
+pub type Reason = code.Reason
 pub type Share = share.Share
 pub type NotAShare = share.NotAShare
+pub type Tally = sequence.Tally
+
+// `calls` counts all of the period's calls. `reasons` has the most common first, and among equal
+// counts, the lowest code.
+pub data Answer { calls: Int, reasons: List<Tally> }
+
+pub data ShareTooSmall { asked: Share, limit: Share }
+pub data BadRange { from: Int, to: Int, calls: Int }
+
+ShareTooSmall is Shown {
+  fn text(self) -> Text {
+    "a share of {@asked} is too small: the index was built for shares of {@limit} or more"
+  }
+}
+
+BadRange is Shown {
+  fn text(self) -> Text {
+    "{@from}..{@to} isn't a range within the index's {@calls} calls"
+  }
+}
+
+// Answers for a range of calls, by their positions in the log.
+pub type Index {
+  pub readonly calls: Size,
+  pub readonly smallest_share: Share,
+  code: Code,
+  sequence: Sequence,
+  candidates: Candidates,
+}
+
+// Builds an index that can be asked about `smallest_share` or any larger one. It doesn't need the
+// list of reasons afterward.
+pub fn Index.new(reasons: [Reason], smallest_share: Share) -> Index {
+  claim result.calls == reasons.size and result.smallest_share == smallest_share
+
+  tree = Code.new(reasons)
+  tile_size = candidates.tile_size_for(smallest_share, tree.reasons.size)
+  (stored, lists) = parallel.both_complete(
+    () => Sequence.new(reasons, tree),
+    () => Candidates.new(reasons, tree, smallest_share, tile_size),
+  )
+
+  Index { calls: reasons.size, smallest_share, code: tree, sequence: stored, candidates: lists }
+}
+
+// Returns the reasons that are strictly above a share of the calls from position `from` up to, but
+// not including, `to`. Positions start at 0.
+pub fn Index.above(self, asked: Share, from: Int, to: Int) -> Answer
+    fails ShareTooSmall | BadRange {
+  claim if asked.is_smaller_than(@smallest_share) {
+    fails ShareTooSmall { limit, .. } and limit == @smallest_share
+  } else if 0 <= from <= to <= @calls {
+    succeeds and result.calls == to - from
+  } else {
+    fails BadRange
+  }
+
+  @check_share(asked)
+  if not (0 <= from <= to <= @calls) { fail BadRange { from, to, calls: @calls } }
+  @answer(asked, from, to)
+}
+
+// Returns about how much memory the index holds.
+pub fn Index.size_in_bytes(self) -> Int {
+  @code.size_in_bytes() + @sequence.size_in_bytes() + @candidates.size_in_bytes()
+}
+
+fn Index.check_share(self, asked: Share) fails ShareTooSmall {
+  if asked.is_smaller_than(@smallest_share) { fail ShareTooSmall { asked, limit: @smallest_share } }
+}
+
+fn Index.answer(self, asked: Share, from: Size, to: Size) -> Answer {
+  proved require from <= to <= @calls, not asked.is_smaller_than(@smallest_share)
+
+  cutoff = asked.cutoff(to - from)
+  var reasons = if blocks.block_for(from, to, @candidates.lowest_tile_size) is some(block) {
+    @sequence.verify(@code, @candidates.above(block, cutoff), from, to, cutoff)
+  } else {
+    // Lists for periods this short would take more room than the log itself.
+    @sequence.search(@code, from, to, cutoff)
+  }
+
+  reasons.sort_by(tally => (-tally.count, tally.reason))
+  Answer { calls: to - from, reasons }
+}

@@ -66,6 +66,9 @@ pub fn Code.leaves_of(self, calls: [Reason]) -> List<Leaf> {
   calls.map(reason => @leaves.get(reason) else panic("the code has each reason of its log"))
 }
 
+// The Map's share is an estimate.
+pub fn Code.size_in_bytes(self) -> Int { 56 * @nodes.size + 4 * @reasons.size + 16 * @leaves.size }
+
 // Returns the branch that leads to a leaf under this node. Unused branches come first, and have the
 // same first leaf as the next one, so they're passed over.
 pub inline fn Node.branch_to(self, leaf: Leaf) -> Digit {

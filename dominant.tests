@@ -1,0 +1,119 @@
+import random
+import ./src/samples { Mix }
+
+// The plain version, from the spec's words. It uses nothing of the index's, not even a Share.
+fn plain_answer(calls: [u32], part: Int, whole: Int) -> Answer {
+  var reasons = List<Tally>()
+  for reason, count in samples.counts_of(calls) {
+    if count * whole > part * calls.size { reasons.push(Tally { reason, count }) }
+  }
+
+  reasons.sort_with((a, b) => a.count > b.count or (a.count == b.count and a.reason < b.reason))
+  Answer { calls: calls.size, reasons }
+}
+
+// Returns an index with tiles so small that a short log has several levels.
+fn with_small_tiles(log: [u32], smallest_share: Share, tile_size: Size) -> Index {
+  index = Index.new(log, smallest_share)
+  Index { ..index, candidates: Candidates.new(log, index.code, smallest_share, tile_size) }
+}
+
+test "the reasons above the share come with their counts, the most common first" {
+  index = Index.new([9, 4, 7, 7, 4, 7, 9, 1, 7, 2], Share.percent(10))
+  expect index.above(Share.percent(10), 0, 10) == Answer {
+    calls: 10,
+    reasons: [
+      Tally { reason: 7, count: 4 },
+      Tally { reason: 4, count: 2 },
+      Tally { reason: 9, count: 2 },
+    ],
+  }
+
+  expect index.above(Share.percent(50), 2, 6).reasons == [Tally { reason: 7, count: 3 }]
+  expect index.above(Share.percent(40), 0, 10).reasons == []
+  expect index.above(Share.percent(100), 2, 4).reasons == []
+}
+
+test "one call decides between being at the share and above it" {
+  var log = List.filled_by(10_000, i => u32(if i % 100 < 29 { 5 } else { 100 + i % 50 }))
+  at_the_share = Share.percent(29)
+  expect Index.new(log, at_the_share).above(at_the_share, 0, 10_000).reasons == []
+  log[9999] = 5
+  expect Index.new(log, at_the_share).above(at_the_share, 0, 10_000).reasons
+    == [Tally { reason: 5, count: 2901 }]
+}
+
+test "a share below the limit is refused with the limit, even for an empty range" {
+  limit = Share.fraction(5, 1000)
+  asked = Share.fraction(1, 201)
+  index = Index.new([1, 2, 3], limit)
+  expect index.above(asked, 0, each(0, 3, 4)) fails ShareTooSmall { asked, limit }
+  expect index.above(Share.fraction(1, 200), 0, 3) succeeds
+  expect "{ShareTooSmall { asked, limit }}"
+    == "a share of 1/201 is too small: the index was built for shares of 0.5% or more"
+}
+
+test "a range that's backward or outside the log is refused" {
+  index = Index.new([1, 2, 3], Share.percent(1))
+  (from, to) = each((-1, 2), (0, 4), (2, 1), (4, 4), (Int.min_value(), Int.max_value()))
+  expect index.above(Share.percent(1), from, to) fails BadRange { from, to, calls: 3 }
+  expect "{BadRange { from: 0, to: 4, calls: 3 }}"
+    == "0..4 isn't a range within the index's 3 calls"
+}
+
+test "an empty log has an empty answer" {
+  half = Share.percent(50)
+  expect Index.new([], half).above(half, 0, 0) == Answer { calls: 0, reasons: [] }
+}
+
+type FewReasons = u32 where it < 6
+type Twelfths = Int where 0 <= it <= 12
+type SmallTile = Int where 1 <= it <= 5
+
+test "every range of a short log agrees with the plain version" (
+  calls: List<FewReasons>,
+  a: Twelfths,
+  b: Twelfths,
+  tile_size: SmallTile,
+) {
+  log = calls.map(reason => u32(reason))
+  index = with_small_tiles(log, Share.fraction(min(a, b), 12), tile_size)
+  for part in [a, b] {
+    for from in 0..=log.size {
+      for to in from..=log.size {
+        expect index.above(Share.fraction(part, 12), from, to)
+          == plain_answer(log[from..to], part, 12)
+      }
+    }
+  }
+}
+
+// A lone burst is the hardest case for the lists, since its block has no more of that reason.
+test "a burst that's barely above the limit is found wherever it is" {
+  limit = Share.fraction(1, 4)
+  burst = each(1..=9)
+  for start in 0..=70 - burst {
+    log = List.filled_by(70, i => u32(if start <= i < start + burst { 0 } else { 1 + i }))
+    index = with_small_tiles(log, limit, 4)
+    length = 4 * burst - 1
+    for from in max(start + burst - length, 0)..=min(start, 70 - length) {
+      expect index.above(limit, from, from + length).reasons.has(Tally { reason: 0, count: burst })
+    }
+  }
+}
+
+test "long logs agree with the plain version, from fewer than 4 / share candidates" {
+  log = samples.log_of(each(Mix.all), 20_000, 1)
+  limit = each(0, 2, 10, 200)
+  index = Index.new(log, Share.fraction(limit, 1000))
+  var rng = random.new(limit)
+  for round in 0..100 {
+    (from, to) = samples.range_in(log.size, edit rng)
+    part = if round % 2 == 0 { limit } else { limit + rng.below(100) }
+    asked = Share.fraction(part, 1000)
+    expect index.above(asked, from, to) == plain_answer(log[from..to], part, 1000)
+
+    block = blocks.block_for(from, to, index.candidates.lowest_tile_size) else continue
+    expect index.candidates.above(block, asked.cutoff(to - from)).size * part < 4000
+  }
+}
