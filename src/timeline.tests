@@ -1,0 +1,51 @@
+import random
+
+fn at_micros(micros: Int) -> Moment {
+  Moment.checked_from_micros(micros) else panic("it's in range")
+}
+
+fn expect_position(line: Timeline, times: [Moment], time: Moment) {
+  expect line.calls_before(time) == times.count(call => call < time)
+}
+
+test "any time finds its place among any others" (unsorted: List<Moment>, other: Moment) {
+  times = unsorted.sorted()
+  line = Timeline.new(times)
+  for time in times + [other] { expect_position(line, times, time) }
+}
+
+test "times on and between the ticks find their places, in logs of many pages" {
+  tick = each(1, 1000, 1_000_000)
+  chance_of_gap = each(0.0, 0.003, 0.7)
+  var rng = random.new(1), micros = -12_345
+  times = List.filled_by(each(1, 127, 128, 129, 256, 700), _ => {
+    if rng.chance(chance_of_gap) { micros += tick * rng.below(1 << rng.below(12)) }
+    at_micros(micros)
+  })
+
+  line = Timeline.new(times)
+  for time in times {
+    for nudge in -1..=1 {
+      expect_position(line, times, at_micros(time.micros() + nudge))
+    }
+  }
+}
+
+test "the earliest and latest times that there are fit in one page" {
+  times = [-(1 << 59), each(-(1 << 59) + 1, 0), 1 << 59].map(micros => at_micros(micros))
+  for position, time in times { expect Timeline.new(times).calls_before(time) == position }
+}
+
+test "a time that goes backward is refused, even at the start of a page" {
+  position = each(1, 128, 299)
+  var times = List.filled_by(300, i => Moment.from_seconds(i))
+  times[position] = Moment.from_seconds(position - 2)
+  expect Timeline.new(times) fails OutOfOrder { position }
+  expect "{OutOfOrder { position: 4 }}"
+    == "the call at position 4 is earlier than the one before it"
+}
+
+test "a call every second or so takes under half a byte" {
+  times = List.filled_by(10_000, i => Moment.from_seconds(i * 3 / 2))
+  expect Timeline.new(times).size_in_bytes() < 5000
+}
