@@ -11,11 +11,13 @@ import ./src/candidates { Candidates }
 import ./src/code { Code }
 import ./src/sequence { Sequence }
 import ./src/share
+import ./src/timeline { Timeline }
 
 pub type Reason = code.Reason
 pub type Share = share.Share
 pub type NotAShare = share.NotAShare
 pub type Tally = sequence.Tally
+pub type OutOfOrder = timeline.OutOfOrder
 
 // `calls` counts all of the period's calls. `reasons` has the most common first, and among equal
 // counts, the lowest code.
@@ -23,6 +25,8 @@ pub data Answer { calls: Int, reasons: List<Tally> }
 
 pub data ShareTooSmall { asked: Share, limit: Share }
 pub data BadRange { from: Int, to: Int, calls: Int }
+pub data BackwardPeriod { start: Moment, end: Moment }
+pub data UnequalLists { times: Int, reasons: Int }
 
 ShareTooSmall is Shown {
   fn text(self) -> Text {
@@ -35,6 +39,55 @@ BadRange is Shown {
     "{@from}..{@to} isn't a range within the index's {@calls} calls"
   }
 }
+
+BackwardPeriod is Shown {
+  fn text(self) -> Text { "the period ends at {@end}, before it starts at {@start}" }
+}
+
+UnequalLists is Shown {
+  fn text(self) -> Text {
+    "each call needs a time and a reason, but there are {@times} and {@reasons}"
+  }
+}
+
+// Answers for a period of time. If the calls have no times, use an Index.
+pub type CallLog { pub readonly index: Index, timeline: Timeline }
+
+// Builds a log that can be asked about `smallest_share` or any larger one. Call i came at
+// `times[i]` for `reasons[i]`. The times have to be in order, and may repeat. Neither list is
+// needed afterward.
+pub fn CallLog.new(times: [Moment], reasons: [Reason], smallest_share: Share) -> CallLog
+    fails UnequalLists | OutOfOrder {
+  claim succeeds
+    == (times.size == reasons.size and every i in 1..times.size { times[i - 1] <= times[i] })
+  claim if succeeds { result.index.smallest_share == smallest_share }
+
+  if times.size != reasons.size {
+    fail UnequalLists { times: times.size, reasons: reasons.size }
+  }
+
+  CallLog { timeline: Timeline.new(times), index: Index.new(reasons, smallest_share) }
+}
+
+// Returns the reasons that are strictly above a share of the calls from `start` up to, but not
+// including, `end`. The period may reach beyond the log's first or last call.
+pub fn CallLog.above(self, asked: Share, start: Moment, end: Moment) -> Answer
+    fails ShareTooSmall | BackwardPeriod {
+  claim if asked.is_smaller_than(@index.smallest_share) {
+    fails ShareTooSmall { limit, .. } and limit == @index.smallest_share
+  } else if start <= end {
+    succeeds
+  } else {
+    fails BackwardPeriod
+  }
+
+  @index.check_share(asked)
+  if end < start { fail BackwardPeriod { start, end } }
+  @index.answer(asked, @timeline.calls_before(start), @timeline.calls_before(end))
+}
+
+// Returns about how much memory the log holds, with its index.
+pub fn CallLog.size_in_bytes(self) -> Int { @index.size_in_bytes() + @timeline.size_in_bytes() }
 
 // Answers for a range of calls, by their positions in the log.
 pub type Index {
@@ -87,7 +140,8 @@ fn Index.check_share(self, asked: Share) fails ShareTooSmall {
 }
 
 fn Index.answer(self, asked: Share, from: Size, to: Size) -> Answer {
-  proved require from <= to <= @calls, not asked.is_smaller_than(@smallest_share)
+  require from <= to <= @calls
+  proved require not asked.is_smaller_than(@smallest_share)
 
   cutoff = asked.cutoff(to - from)
   var reasons = if blocks.block_for(from, to, @candidates.lowest_tile_size) is some(block) {

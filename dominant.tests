@@ -117,3 +117,54 @@ test "long logs agree with the plain version, from fewer than 4 / share candidat
     expect index.candidates.above(block, asked.cutoff(to - from)).size * part < 4000
   }
 }
+
+fn at(seconds: Int) -> Moment { Moment.from_seconds(seconds) }
+
+test "a period has every call at its start, and none at its end" {
+  any_share = Share.percent(0)
+  log = CallLog.new([10, 20, 20, 30, 30].map(at), [1, 2, 2, 3, 3], any_share)
+  expect log.above(any_share, at(20), at(30))
+    == Answer { calls: 2, reasons: [Tally { reason: 2, count: 2 }] }
+  expect log.above(any_share, at(20) + 1us, at(30) + 1us).reasons == [Tally { reason: 3, count: 2 }]
+  expect log.above(any_share, at(-1000), at(1000)).calls == 5
+
+  (start, end) = each((20, 20), (0, 10), (21, 29), (31, 99))
+  expect log.above(any_share, at(start), at(end)) == Answer { calls: 0, reasons: [] }
+}
+
+test "a log refuses a small share, and a backward period even if it has no calls" {
+  limit = Share.percent(5)
+  asked = Share.percent(4)
+  log = CallLog.new([], [], limit)
+  expect log.above(limit, at(0), at(1)) == Answer { calls: 0, reasons: [] }
+  expect log.above(asked, at(0), at(1)) fails ShareTooSmall { asked, limit }
+  expect log.above(limit, at(1), at(0)) fails BackwardPeriod { start: at(1), end: at(0) }
+  expect "{BackwardPeriod { start: at(1), end: at(0) }}"
+    == "the period ends at 1970-01-01T00:00:00.000Z, before it starts at 1970-01-01T00:00:01.000Z"
+}
+
+test "a log needs a time for each reason, in order" {
+  limit = Share.percent(5)
+  expect CallLog.new([at(1)], [7, 8], limit) fails UnequalLists { times: 1, reasons: 2 }
+  expect CallLog.new([at(2), at(1)], [7, 8], limit) fails OutOfOrder { position: 1 }
+  expect "{UnequalLists { times: 1, reasons: 2 }}"
+    == "each call needs a time and a reason, but there are 1 and 2"
+}
+
+test "any period agrees with the plain version" (mix: Mix, seed: Int) {
+  var rng = random.new(seed)
+  reasons = samples.log_of(mix, rng.below(5000), seed)
+  times = reasons.map(_ => at(rng.below(2000))).sorted()
+  log = CallLog.new(times, reasons, Share.percent(2))
+  for _ in 0..10 {
+    start = Moment.from_ms(500 * rng.between(-200, 4200))
+    end = start + 500ms * rng.below(1 << rng.below(14))
+    var inside = List<u32>()
+    for i, time in times {
+      if start <= time < end { inside.push(reasons[i]) }
+    }
+
+    percent = 2 + rng.below(10)
+    expect log.above(Share.percent(percent), start, end) == plain_answer(inside, percent, 100)
+  }
+}
