@@ -83,7 +83,8 @@ pub fn CallLog.above(self, asked: Share, start: Moment, end: Moment) -> Answer
 
   @index.check_share(asked)
   if end < start { fail BackwardPeriod { start, end } }
-  @index.answer(asked, @timeline.calls_before(start), @timeline.calls_before(end))
+  (from, to) = @timeline.calls_before(start, end)
+  @index.answer(asked, from, to)
 }
 
 // Returns about how much memory the log holds, with its index.
@@ -143,6 +144,7 @@ fn Index.answer(self, asked: Share, from: Size, to: Size) -> Answer {
   require from <= to <= @calls
   proved require not asked.is_smaller_than(@smallest_share)
 
+  @sequence.prefetch(from, to)
   cutoff = asked.cutoff(to - from)
   var reasons = if blocks.block_for(from, to, @candidates.lowest_tile_size) is some(block) {
     @sequence.verify(@code, @candidates.above(block, cutoff), from, to, cutoff)

@@ -26,6 +26,9 @@ pub inline fn Packed.read(self, at: Size, width: Width) -> Int {
   Int(bits & ((u64(1) << width) - 1))
 }
 
+// Starts to fetch the memory for a read at this position.
+pub inline fn Packed.prefetch(self, at: Size) { @words.prefetch(at / 64) }
+
 pub fn Packed.shrink_to_fit(edit self) { @words.shrink_to_fit() }
 
 pub fn Packed.size_in_bytes(self) -> Int { 8 * @words.size }

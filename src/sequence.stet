@@ -92,6 +92,12 @@ pub simd fn Sequence.search(self, code: Code, from: Size, to: Size, cutoff: Size
   found
 }
 
+// Starts to fetch the memory for the first step of counting the calls `from..to`.
+pub fn Sequence.prefetch(self, from: Size, to: Size) {
+  @digits.prefetch(from)
+  @digits.prefetch(to)
+}
+
 pub fn Sequence.size_in_bytes(self) -> Int { @digits.size_in_bytes() + 32 * @offsets.size }
 
 // Goes down a branch if more than `cutoff` of the span's calls take it. It returns their span in

@@ -7,14 +7,18 @@ import ./packed { Packed, Width }
 
 const page_size = 128
 const gaps_per_page = page_size - 1
+const pages_per_chapter = 32
 
-// Every gap is a whole number of ticks, so a log in seconds doesn't pay for microseconds. Page i's
-// gaps are the bits from `starts[i]` up to `starts[i + 1]`, and the last page is padded with zeros.
+// Its gaps start at bit `gaps_at`. The last page's are padded with zeros.
+type Page { first_time: Moment, gaps_at: Size }
+
+// Every gap is a whole number of ticks, so a log in seconds doesn't pay for microseconds.
+// `chapter_times` has the first time of each chapter of pages, and is small enough to stay cached.
 pub type Timeline {
   pub readonly calls: Size,
   micros_per_tick: Int,
-  first_times: List<Moment>,
-  starts: List<Size>,
+  chapter_times: List<Moment>,
+  pages: List<Page>,
   gaps: Packed,
 }
 
@@ -31,7 +35,7 @@ pub fn Timeline.new(times: [Moment]) -> Timeline fails OutOfOrder {
   claim if succeeds { result.calls == times.size }
 
   micros_per_tick = longest_tick(times)
-  var first_times = List<Moment>(), starts: List<Size> = [0], gaps = Packed.new()
+  var chapter_times = List<Moment>(), pages = List<Page>(), gaps = Packed.new()
   for page in times.chunks(page_size) {
     var ticks = [0; gaps_per_page], longest = 0
     for k in 1..page.size {
@@ -39,27 +43,53 @@ pub fn Timeline.new(times: [Moment]) -> Timeline fails OutOfOrder {
       longest = max(longest, ticks[k - 1])
     }
 
+    if pages.size % pages_per_chapter == 0 { chapter_times.push(page[0]) }
+    pages.push(Page { first_time: page[0], gaps_at: gaps.size })
     width = Width(longest.bit_width())
     for gap in ticks { gaps.push(gap, width) }
-    first_times.push(page[0])
-    starts.push(gaps.size)
   }
 
   gaps.shrink_to_fit()
-  first_times.shrink_to_fit()
-  starts.shrink_to_fit()
-  Timeline { calls: times.size, micros_per_tick, first_times, starts, gaps }
+  pages.shrink_to_fit()
+  Timeline { calls: times.size, micros_per_tick, chapter_times, pages, gaps }
 }
 
-// Returns how many calls are earlier than this time.
-pub fn Timeline.calls_before(self, time: Moment) -> Size {
-  // The calls at one time may fill several pages, so this finds the last that starts before it.
-  page = @first_times.partition_point(first => first < time) - 1
-  if page < 0 { return 0 }
+// Returns how many calls are earlier than each of two times. The two searches take turns, so that
+// their waits for memory overlap.
+pub fn Timeline.calls_before(self, start: Moment, end: Moment) -> (Size, Size) {
+  chapters = (@chapter_before(start), @chapter_before(end))
+  pages = (@page_before(start, chapters.0), @page_before(end, chapters.1))
+  (@position_of(start, pages.0), @position_of(end, pages.1))
+}
 
-  width = Width((@starts[page + 1] - @starts[page]) / gaps_per_page)
-  var ticks_left = (time.micros() - @first_times[page].micros()).ceil_div(@micros_per_tick)
-  var at = @starts[page]
+pub fn Timeline.size_in_bytes(self) -> Int {
+  8 * @chapter_times.size + 16 * @pages.size + @gaps.size_in_bytes()
+}
+
+// Returns the last chapter that starts before this time, and begins to fetch its pages. One that
+// starts at the time won't do, since the calls at one time may begin in an earlier chapter.
+fn Timeline.chapter_before(self, time: Moment) -> Size? {
+  chapter = try Size.of(@chapter_times.partition_point(first => first < time) - 1)
+  for page in 0..=pages_per_chapter by 4 { @pages.prefetch(chapter * pages_per_chapter + page) }
+  chapter
+}
+
+// Returns the chapter's last page that starts before this time, and begins to fetch its gaps.
+fn Timeline.page_before(self, time: Moment, chapter: Size?) -> Size? {
+  first = (try chapter) * pages_per_chapter
+  page = first
+    + @pages[first + 1..].first_items(pages_per_chapter - 1).count(later => later.first_time < time)
+  @gaps.prefetch(@pages[page].gaps_at)
+  page
+}
+
+fn Timeline.position_of(self, time: Moment, page_before: Size?) -> Size {
+  page = page_before else return 0
+  var at = @pages[page].gaps_at
+  gaps_end = @pages.get(page + 1)?.gaps_at else @gaps.size
+  width = Width((gaps_end - at) / gaps_per_page)
+
+  var ticks_left = (time.micros() - @pages[page].first_time.micros()).ceil_div(@micros_per_tick)
   end = min((page + 1) * page_size, @calls)
   for position in page * page_size + 1..end {
     ticks_left -= @gaps.read(at, width)
@@ -68,10 +98,6 @@ pub fn Timeline.calls_before(self, time: Moment) -> Size {
   }
 
   end
-}
-
-pub fn Timeline.size_in_bytes(self) -> Int {
-  8 * (@first_times.size + @starts.size) + @gaps.size_in_bytes()
 }
 
 // Checks that the times are in order, and returns the most microseconds that divide every gap.

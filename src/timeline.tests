@@ -5,7 +5,10 @@ fn at_micros(micros: Int) -> Moment {
 }
 
 fn expect_position(line: Timeline, times: [Moment], time: Moment) {
-  expect line.calls_before(time) == times.count(call => call < time)
+  before = times.count(call => call < time)
+  before_epoch = times.count(call => call < Moment.epoch())
+  expect line.calls_before(time, Moment.epoch()) == (before, before_epoch)
+  expect line.calls_before(Moment.epoch(), time) == (before_epoch, before)
 }
 
 test "any time finds its place among any others" (unsorted: List<Moment>, other: Moment) {
@@ -31,9 +34,21 @@ test "times on and between the ticks find their places, in logs of many pages" {
   }
 }
 
+test "the calls at one time may fill any number of pages or chapters" {
+  calls_per_second = each(1, 127, 128, 4095, 4096, 4097, 9000)
+  times =
+    List.filled_by(each(3 * 4096, 3 * 4096 + 1), i => Moment.from_seconds(i / calls_per_second))
+  line = Timeline.new(times)
+  for second in 0..=times.size / calls_per_second {
+    time = Moment.from_seconds(second)
+    next = min((second + 1) * calls_per_second, times.size)
+    expect line.calls_before(time, time + 1us) == (second * calls_per_second, next)
+  }
+}
+
 test "the earliest and latest times that there are fit in one page" {
   times = [-(1 << 59), each(-(1 << 59) + 1, 0), 1 << 59].map(micros => at_micros(micros))
-  for position, time in times { expect Timeline.new(times).calls_before(time) == position }
+  for time in times { expect_position(Timeline.new(times), times, time) }
 }
 
 test "a time that goes backward is refused, even at the start of a page" {
