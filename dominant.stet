@@ -66,7 +66,9 @@ pub fn CallLog.new(times: [Moment], reasons: [Reason], smallest_share: Share) ->
     fail UnequalLists { times: times.size, reasons: reasons.size }
   }
 
-  CallLog { timeline: Timeline.new(times), index: Index.new(reasons, smallest_share) }
+  (line, index) =
+    parallel.both_complete(() => Timeline.new(times), () => Index.new(reasons, smallest_share))
+  CallLog { index, timeline: line }
 }
 
 // Returns the reasons that are strictly above a share of the calls from `start` up to, but not
