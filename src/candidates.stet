@@ -24,12 +24,15 @@ type Builder { lists: Candidates, latest: List<Histogram?>, counter: Counter }
 // the lists stay smaller than the log however small the share is.
 pub fn tile_size_for(smallest_share: Share, reason_count: Size) -> Size {
   var tile_size = 1024
-  loop {
-    longest_list =
-      min(reason_count, 2 * tile_size / (blocks.listing_cutoff(tile_size, smallest_share) + 1))
-    if tile_size >= 8 * longest_list { return tile_size }
+  while tile_size < 8 * reason_count {
+    decreases 8 * reason_count - tile_size
+
+    most_listed = 2 * tile_size / (blocks.listing_cutoff(tile_size, smallest_share) + 1)
+    if tile_size >= 8 * most_listed { break }
     tile_size *= 2
   }
+
+  tile_size
 }
 
 pub fn Candidates.new(

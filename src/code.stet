@@ -82,10 +82,8 @@ fn rarest_first(log: [Reason]) -> List<Subtree> {
   for reason in log { counts.increment(reason) }
 
   var subtrees = counts.map((reason, calls) => Subtree { top: :leaf(reason), calls, leaf_count: 1 })
-  while subtrees.size < 4 or subtrees.size % 3 != 1 {
-    subtrees.push(Subtree { top: :unused, calls: 0, leaf_count: 0 })
-  }
-
+  padded_size = 1 + max(subtrees.size - 1, 1).round_up(3)
+  subtrees.grow_to(padded_size, Subtree { top: :unused, calls: 0, leaf_count: 0 })
   subtrees.sort_by_int(subtree => subtree.calls)
   subtrees
 }
