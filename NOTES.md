@@ -12,3 +12,11 @@
 4. If I ask for a smaller share than the index was built for, I'm refused and told the limit. No share from the limit up is refused as too small.
 5. My period has the calls from its start up to, but not including, its end, and no others.
 6. Asking about three years costs little more than asking about an hour.
+
+## Other rules
+- Reasons with equal counts are listed by their codes, lowest first.
+- A period of time may reach beyond the log, and one with no calls has an empty answer. A range of positions has to be within the index.
+- If a query has both a share that's too small and a bad period, the share is what's reported.
+- Calls that are out of order are refused, with the position of the first, and aren't sorted for the caller. Calls may share a time.
+- An index built for a share of 0 can list every reason in a period. No reason is ever above 100%.
+- A share is shown as a percentage if four decimal places give it exactly, and otherwise as a fraction.
