@@ -25,7 +25,7 @@ pub fn block_for(from: Size, to: Size, lowest_tile_size: Size) -> Block? {
   while last - first > 1 {
     invariant first >= 0 and first * tile_size <= from < (first + 1) * tile_size
     invariant last * tile_size < to <= (last + 1) * tile_size
-    invariant 0 <= level < tile_size < 2 * (to - from)
+    invariant 0 <= level < tile_size < 2 * (to - from)  // The period is over half a tile.
     decreases last - first
 
     // The period spans three tiles or more, so it's longer than one.
