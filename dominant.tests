@@ -168,3 +168,9 @@ test "any period agrees with the plain version" (mix: Mix, seed: Int) {
     expect log.above(Share.percent(percent), start, end) == plain_answer(inside, percent, 100)
   }
 }
+
+test "a skewed log and its times take under two bytes for each call" {
+  reasons = samples.log_of(:skewed, 100_000, 1)
+  log = CallLog.new(List.filled_by(reasons.size, at), reasons, Share.percent(1))
+  expect reasons.size / 2 < log.index.size_in_bytes() < log.size_in_bytes() < 2 * reasons.size
+}
