@@ -1,7 +1,8 @@
 // Builds a log of a hundred million calls over three years, checks its answers against a plain
 // scan, and prints its size and speed. An argument gives another number of reasons than 1,000.
-import dominant { Answer, CallLog, Reason, Share, Tally }
+import dominant { CallLog, Reason, Share }
 import random
+import ./lib/plain
 
 const calls = 100_000_000
 const span = 3 * 365 * 24h
@@ -44,17 +45,6 @@ fn made_up_times(edit rng: random.Rng) -> List<Moment> {
   })
 }
 
-fn scan(times: [Moment], reasons: [Reason], percent: Int, start: Moment, end: Moment) -> Answer {
-  inside =
-    reasons[times.partition_point(time => time < start)..times.partition_point(time => time < end)]
-  var counts = Map<Reason, Int>()
-  for reason in inside { counts.increment(reason) }
-  above = counts
-    .map((reason, count) => Tally { reason, count })
-    .filter(tally => 100 * tally.count > percent * inside.size)
-  Answer { calls: inside.size, reasons: above.sorted_by(tally => (-tally.count, tally.reason)) }
-}
-
 // Returns the mean time of a query, in microseconds.
 fn time_queries(log: CallLog, share: Share, starts: [Moment], length: Duration) -> Text {
   began = Clock.monotonic()
@@ -88,7 +78,7 @@ fn main() {
       percent = 1 + 2 * round
       end = start + length
       if log.above(Share.percent(percent), start, end)
-          != scan(times, reasons, percent, start, end) {
+          != plain.scan(times, reasons, percent, start, end) {
         fail Mismatch { start, end, percent }
       }
     }

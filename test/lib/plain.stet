@@ -1,0 +1,19 @@
+// The plain version that the full-size scripts compare the package with.
+import dominant { Answer, Reason, Tally }
+
+pub fn scan(
+  times: [Moment],
+  reasons: [Reason],
+  percent: Int,
+  start: Moment,
+  end: Moment,
+) -> Answer {
+  inside =
+    reasons[times.partition_point(time => time < start)..times.partition_point(time => time < end)]
+  var counts = Map<Reason, Int>()
+  for reason in inside { counts.increment(reason) }
+  above = counts
+    .map((reason, count) => Tally { reason, count })
+    .filter(tally => 100 * tally.count > percent * inside.size)
+  Answer { calls: inside.size, reasons: above.sorted_by(tally => (-tally.count, tally.reason)) }
+}
