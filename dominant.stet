@@ -11,13 +11,14 @@ import ./src/candidates { Candidates }
 import ./src/code { Code }
 import ./src/sequence { Sequence }
 import ./src/share
+import ./src/ticks
 import ./src/timeline { Timeline }
 
 pub type Reason = code.Reason
 pub type Share = share.Share
 pub type NotAShare = share.NotAShare
 pub type Tally = sequence.Tally
-pub type OutOfOrder = timeline.OutOfOrder
+pub type OutOfOrder = ticks.OutOfOrder
 
 // `calls` counts all of the period's calls. `reasons` has the most common first, and among equal
 // counts, the lowest code.
@@ -66,14 +67,13 @@ pub fn CallLog.new(times: [Moment], reasons: [Reason], smallest_share: Share) ->
     fail UnequalLists { times: times.size, reasons: reasons.size }
   }
 
-  (line, index) =
-    parallel.both_complete(() => Timeline.new(times), () => Index.new(reasons, smallest_share))
-  CallLog { index, timeline: line }
+  line = Timeline.new(times)
+  CallLog { index: Index.new(reasons, smallest_share), timeline: line }
 }
 
 // Returns the reasons that are strictly above a share of the calls from `start` up to, but not
 // including, `end`. The period may reach beyond the log's first or last call.
-pub fn CallLog.above(self, asked: Share, start: Moment, end: Moment) -> Answer
+pub simd fn CallLog.above(self, asked: Share, start: Moment, end: Moment) -> Answer
     fails ShareTooSmall | BackwardPeriod {
   claim if asked.is_smaller_than(@index.smallest_share) {
     fails ShareTooSmall { limit, .. } and limit == @index.smallest_share
@@ -85,8 +85,8 @@ pub fn CallLog.above(self, asked: Share, start: Moment, end: Moment) -> Answer
 
   @index.check_share(asked)
   if end < start { fail BackwardPeriod { start, end } }
-  (from, to) = @timeline.calls_before(start, end)
-  @index.answer(asked, from, to)
+  (near_start, near_end) = (@timeline.guess(start), @timeline.guess(end))
+  @index.answer(asked, @timeline.calls_before(near_start), @timeline.calls_before(near_end))
 }
 
 // Returns about how much memory the log holds, with its index.

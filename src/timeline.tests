@@ -4,11 +4,15 @@ fn at_micros(micros: Int) -> Moment {
   Moment.checked_from_micros(micros) else panic("it's in range")
 }
 
+fn Timeline.positions(self, start: Moment, end: Moment) -> (Size, Size) {
+  (@calls_before(@guess(start)), @calls_before(@guess(end)))
+}
+
 fn expect_position(line: Timeline, times: [Moment], time: Moment) {
   before = times.count(call => call < time)
   before_epoch = times.count(call => call < Moment.epoch())
-  expect line.calls_before(time, Moment.epoch()) == (before, before_epoch)
-  expect line.calls_before(Moment.epoch(), time) == (before_epoch, before)
+  expect line.positions(time, Moment.epoch()) == (before, before_epoch)
+  expect line.positions(Moment.epoch(), time) == (before_epoch, before)
 }
 
 test "any time finds its place among any others" (unsorted: List<Moment>, other: Moment) {
@@ -42,7 +46,7 @@ test "the calls at one time may fill any number of pages or chapters" {
   for second in 0..=times.size / calls_per_second {
     time = Moment.from_seconds(second)
     next = min((second + 1) * calls_per_second, times.size)
-    expect line.calls_before(time, time + 1us) == (second * calls_per_second, next)
+    expect line.positions(time, time + 1us) == (second * calls_per_second, next)
   }
 }
 
@@ -63,4 +67,36 @@ test "a time that goes backward is refused, even at the start of a page" {
 test "a call every second or so takes under half a byte" {
   times = List.filled_by(10_000, i => Moment.from_seconds(i * 3 / 2))
   expect Timeline.new(times).size_in_bytes() < 5000
+}
+
+test "a page may have all of its calls in one bucket, and a chapter its own tick" {
+  chapter = pages_per_chapter * page_size
+  var micros = 0
+  times = List.filled_by(2 * chapter + 300, i => {
+    micros += if i % 1000 == 0 {
+      60_000_000_000
+    } else if i < chapter {
+      1000 * (i % 3)
+    } else {
+      i % 7
+    }
+
+    at_micros(micros)
+  })
+
+  line = Timeline.new(times)
+  for i in 0..times.size by 3 {
+    time = times[i]
+    expect line.positions(time, time + 1us)
+      == (times.partition_point(call => call < time), times.partition_point(call => call <= time))
+  }
+}
+
+test "the first time that goes backward is the one reported, even between chapters" {
+  chapter = pages_per_chapter * page_size
+  position = each(chapter - 1, chapter, chapter + 1)
+  var times = List.filled_by(2 * chapter + 9, i => Moment.from_seconds(i))
+  times[position] = Moment.epoch()
+  times[2 * chapter + 5] = Moment.epoch()
+  expect Timeline.new(times) fails OutOfOrder { position }
 }
