@@ -1,0 +1,22 @@
+import random
+
+fn expect_every_rank(digits: [u8]) {
+  var totals = [u16(0); 16], counts = [0; 16]
+  for run in digits.chunks(line_size) {
+    var line = Line.blank()
+    line.write(run, edit totals)
+    for position, next in run {
+      for digit in 0..16 { expect line.rank(digit, Place.of(position)) == counts[digit] }
+      counts[Int(next)] += 1
+    }
+  }
+}
+
+test "ranks are right at every place in lines of mixed digits" (seed: Int) {
+  var rng = random.new(seed)
+  expect_every_rank(List.filled_by(3 * line_size, _ => u8(rng.below(1 + rng.below(16)))))
+}
+
+test "ranks are right if one digit fills as many lines as 16 bits can count" {
+  expect_every_rank(List.filled(1 << 16, u8(each(0, 15))))
+}
