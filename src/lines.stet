@@ -51,12 +51,17 @@ pub inline fn Line.write(edit self, digits: [u8], edit totals: [u16; 16]) {
 }
 
 // Returns the place that's just before a position, in that position's line.
-pub inline fn Place.of(position: Size) -> Place {
+pub inline fn Place.before(position: Size) -> Place { Place.beside(position, 1) }
+
+// Returns the place that's just after a position, in that position's line.
+pub inline fn Place.after(position: Size) -> Place { Place.beside(position, 2) }
+
+// `edge` is the first bit that's left out, if the position is at bit 0.
+inline fn Place.beside(position: Size, edge: u64) -> Place {
   half = position / half_size % 2
   flip = u64(half) -% 1
-  in_half = position % half_size
-  low_bits = (u64(1) << (in_half % 64)) - 1
-  is_in_second_run = 0 -% u64(in_half / 64)
+  low_bits = (edge <<% (position % 64)) -% 1
+  is_in_second_run = 0 -% u64(position / 64 % 2)
   Place {
     half_at: second_half_at * half,
     masks: [(low_bits | is_in_second_run) ^ flip, (low_bits & is_in_second_run) ^ flip],

@@ -7,7 +7,7 @@ import hint
 import masks
 import cpu/simd512
 import ./bits { Packer }
-import ./pieces
+import ./pieces { Pieces, pieces_per_round }
 import ./ticks { OutOfOrder, Tick }
 
 const page_size = 128
@@ -63,22 +63,21 @@ pub fn Timeline.new(times: [Moment]) -> Timeline fails OutOfOrder {
   blank = Page { first_bytes: [0; 8], widths_before: 0, low_width: 0, buckets: [0; 32] }
   var pages = List.filled(page_count, blank)
 
-  // A chapter's piece is its tick and then its low bits, which take less than the times did.
-  lows = pieces.made_for(
-    edit pages,
-    pages_per_chapter,
-    8 * page_size * page_count,
-    (number, edit chapter) => {
+  // The low bits take less room than the times did.
+  var kept = Pieces.new(8 * page_size * page_count), chapters = List<Chapter>()
+  for first in 0..page_count.ceil_div(pages_per_chapter) by pieces_per_round {
+    written = pieces.map_round(edit pages, pages_per_chapter, first, (number, edit chapter) => {
       write_chapter(times, number * pages_per_chapter * page_size, edit chapter)
-    },
-  )
+    })
 
-  chapters = lows.starts[..lows.starts.size - 1].map(start => {
-    Chapter { micros_per_tick: Int(lows.bytes.load_le64(start)), lows_at: start + 8 }
-  })
+    for k, lows_at in kept.add(written.map(chapter => chapter.1[..])) {
+      chapters.push(Chapter { micros_per_tick: written[k].0.micros, lows_at })
+    }
+  }
 
-  guide = Guide.new(times, chapters, pages, lows.bytes.size)
-  Timeline { calls: times.size, chapters, pages, lows: take lows.bytes, guide }
+  lows = kept.finish()
+  guide = Guide.new(times, chapters, pages, lows.size)
+  Timeline { calls: times.size, chapters, pages, lows, guide }
 }
 
 // Guesses how many calls are earlier than a time, and starts to fetch what it takes to be sure.
@@ -198,8 +197,8 @@ inline fn Timeline.calls_in_page_before(self, index: Size, time: Moment) -> Int 
   earlier + below
 }
 
-// Fills in the pages for the calls from `from` on, and returns the chapter's piece.
-simd fn write_chapter(times: [Moment], from: Size, edit pages: [Page]) -> List<u8>
+// Fills in the pages for the calls from `from` on, and returns their tick and their low bits.
+simd fn write_chapter(times: [Moment], from: Size, edit pages: [Page]) -> (Tick, List<u8>)
     fails OutOfOrder {
   simd512.enable()
   last = times.size - 1
@@ -215,14 +214,13 @@ simd fn write_chapter(times: [Moment], from: Size, edit pages: [Page]) -> List<u
     widths += page.low_width
   }
 
-  var piece = List<u8>.filled(8 + bytes_per_bit * Int(widths) + spare_bytes, 0)
-  piece.store_le64(0, u64(tick.micros))
+  var piece = List<u8>.filled(bytes_per_bit * Int(widths) + spare_bytes, 0)
   for index, edit page in pages {
     calls = times[min(from + index * page_size, last)..]
 
     // This core will most likely write the next chapter too.
     for k in 0..page_size by 8 { calls.prefetch(pages_per_chapter * page_size + k) }
-    edit lows = piece[8 + page.lows_at()..]
+    edit lows = piece[page.lows_at()..]
     if calls.size >= page_size {
       page.write(calls, tick, edit lows)
     } else {
@@ -230,7 +228,7 @@ simd fn write_chapter(times: [Moment], from: Size, edit pages: [Page]) -> List<u
     }
   }
 
-  piece
+  (tick, piece)
 }
 
 inline fn Page.first(self) -> Int { Int.wrap(@first_bytes.load_le64(0)) }

@@ -1,0 +1,306 @@
+// The log's reasons, compressed, in a form that counts a reason without reading the calls one by
+// one.
+//
+// The log is cut into segments. Each picks its 15 most common reasons, so one that surges is common
+// while it does, and gives each call a digit. The last digit stands for all the other reasons,
+// whose calls are in the segment's row of rare ids as well.
+
+import masks
+import cpu/simd512
+import ./alphabet { Alphabet, Id, Reason }
+import ./lines { Digit, Line, Place, line_size }
+import ./pieces { Pieces, pieces_per_round }
+import ./rare { HighBits, RareRow }
+
+// It's as long as it can be while the counts within it fit in 16 bits.
+pub const segment_size = 1 << 16
+const lines_per_segment = segment_size / line_size
+
+pub const rare_digit = 15
+
+// `common` has each digit's id. Those that have none repeat the first.
+type Segment { common: [Id; 16], rare_at: Size, high_bits: HighBits }
+
+// A line's peak is at least the most calls that any rare reason has in it. Entry n adds them up for
+// the lines before line n.
+type Peaks = [u16; lines_per_segment + 1]
+
+pub type Sequence {
+  pub readonly calls: Size,
+  pub readonly reasons: List<Reason>,
+  segments: List<Segment>,
+  lines: List<Line>,
+  rare_rows: List<u8>,
+  peaks: List<Peaks>,
+}
+
+// One end of a range that has calls. It's in the segment and the line of the call that it touches.
+pub type End { pub readonly segment: Size, line: Size, place: Place }
+
+type Written { common: [Id; 16], high_bits: HighBits, rare_row: List<u8>, peaks: Peaks }
+type Attempt = written(Written) | unknown(List<Reason>)
+
+pub fn Sequence.new(log: [Reason]) -> Sequence {
+  // Most reasons are met at the start. A segment that meets a new one is written again once it has
+  // been added, which saves a pass over the whole log to look for them.
+  var alphabet = Alphabet.new(log.first() else 0)
+  alphabet.add(log.first_items(4 * segment_size))
+
+  count = log.size.ceil_div(segment_size)
+  var lines = List.filled(log.size.ceil_div(line_size), Line.blank())
+  var rare_rows = Pieces.new(4 * line_size * lines.size)
+  var segments = List<Segment>(), peaks = List<Peaks>()
+  segments.reserve_exact(count)
+  peaks.reserve_exact(count)
+  for first in 0..count by pieces_per_round {
+    var attempts = pieces.map_round(edit lines, lines_per_segment, first, (index, edit own) => {
+      write_segment(log, index, alphabet, edit own)
+    })
+
+    for attempt in attempts {
+      if attempt is :unknown(reasons) { alphabet.add(reasons) }
+    }
+
+    written = pieces.map_round(edit lines, lines_per_segment, first, (index, edit own) => {
+      if attempts[index - first] is :written(_) { return none }
+      some(write_segment(log, index, alphabet, edit own))
+    })
+
+    for k, again in take written {
+      if take again is some(attempt) { attempts[k] = attempt }
+    }
+
+    var rows = List<[u8]>()
+    for attempt in attempts {
+      :written(segment) = attempt else panic("the segment's reasons have been added")
+      rows.push(segment.rare_row)
+    }
+
+    for k, rare_at in rare_rows.add(rows) {
+      :written(segment) = attempts[k] else panic("the segment's reasons have been added")
+      segments.push(Segment { common: segment.common, rare_at, high_bits: segment.high_bits })
+      peaks.push(segment.peaks)
+    }
+  }
+
+  Sequence {
+    calls: log.size,
+    reasons: copy alphabet.reasons,
+    segments,
+    lines,
+    rare_rows: rare_rows.finish(),
+    peaks,
+  }
+}
+
+// Returns the start of a range whose first call is at `from`.
+pub inline fn End.from(from: Size) -> End {
+  End { segment: from / segment_size, line: from / line_size, place: Place.before(from) }
+}
+
+// Returns the end of a range whose last call is just before `to`.
+pub inline fn End.to(to: Size) -> End {
+  require to >= 1
+
+  End { segment: (to - 1) / segment_size, line: (to - 1) / line_size, place: Place.after(to - 1) }
+}
+
+// Returns the digit that a reason has in an end's segment.
+pub inline fn Sequence.digit_of(self, id: Id, end: End) -> Digit {
+  common = @segments[end.segment].common
+  (masks.bitmask_x16(digit => common[digit] == id) | (1 << rare_digit)).trailing_zeros()
+}
+
+// Returns how many calls have a digit, from the start of an end's segment up to that end.
+pub inline fn Sequence.rank(self, digit: Digit, end: End) -> Int {
+  @lines[end.line].rank(digit, end.place)
+}
+
+// Returns how many of the calls `from..to` a reason has. Where it's rare, that takes a step for
+// each 64 rare calls.
+pub simd fn Sequence.count(self, id: Id, from: Size, to: Size) -> Int {
+  var count = 0
+  each_part(from, to, (start, end) => {
+    digit = @digit_of(id, start)
+    (before, through) = (@rank(digit, start), @rank(digit, end))
+    count += if digit == rare_digit {
+      @rare_row(start).count(id, before, through)
+    } else {
+      through - before
+    }
+  })
+
+  count
+}
+
+// Calls `add` with reasons and numbers of calls, which add up to their counts in `from..to`.
+pub inline fn Sequence.each_count(self, from: Size, to: Size, add: fn(Id, Int)) {
+  each_part(from, to, (start, end) => {
+    @rare_row(start).each_id(@rank(rare_digit, start), @rank(rare_digit, end), id => add(id, 1))
+    counts = @digit_counts(start, end)
+    for digit in 0..rare_digit { add(@segments[start.segment].common[digit], counts[digit]) }
+  })
+}
+
+// Calls `found` with each reason that has more than `cutoff` of the calls `from..to`, and its
+// count. It has no candidates to go by, and reads the rare calls unless their peaks rule them all
+// out.
+pub inline fn Sequence.search(self, from: Size, to: Size, cutoff: Size, found: fn(Id, Int)) {
+  if from >= to { return }
+
+  (start, end) = (End.from(from), End.to(to))
+  peaks = @peaks[start.segment]
+  if start.segment == end.segment
+      and Int(peaks[end.line % lines_per_segment + 1]) - Int(peaks[start.line % lines_per_segment])
+        <= cutoff {
+    counts = @digit_counts(start, end)
+    var above = masks.bitmask_x16(digit => counts[digit] > cutoff) & ~(u16(1) << rare_digit)
+    while above != 0 {
+      digit = above.trailing_zeros()
+      found(@segments[start.segment].common[digit], counts[digit])
+      above &= above - 1
+    }
+  } else {
+    for (id, count) in @search_every_call(from, to, cutoff) { found(id, count) }
+  }
+}
+
+// Starts to fetch what it takes to count a common reason up to about this position.
+pub inline fn Sequence.prefetch(self, position: Size) {
+  if @lines.get(position / line_size) is some(line) { line.prefetch(position) }
+  @segments.prefetch(position / segment_size)
+}
+
+// Starts to fetch the peaks that a search from about this position reads.
+pub inline fn Sequence.prefetch_peaks(self, position: Size) {
+  if @peaks.get(position / segment_size) is some(peaks) {
+    peaks.prefetch(position / line_size % lines_per_segment)
+  }
+}
+
+pub fn Sequence.size_in_bytes(self) -> Int {
+  (80 + 514) * @segments.size + 160 * @lines.size + @rare_rows.size + 4 * @reasons.size
+}
+
+// Calls `visit` with the ends of each part of `from..to` that's in one segment.
+inline fn each_part(from: Size, to: Size, visit: fn(End, End)) {
+  var start = from
+  while start < to {
+    end = min(to, (start / segment_size + 1) * segment_size)
+    visit(End.from(start), End.to(end))
+    start = end
+  }
+}
+
+inline fn Sequence.rare_row(self, end: End) -> RareRow {
+  segment = @segments[end.segment]
+  RareRow { bytes: @rare_rows[segment.rare_at..], high_bits: segment.high_bits }
+}
+
+inline fn Sequence.digit_counts(self, start: End, end: End) -> [Int; 16] {
+  var counts = [0; 16]
+  for digit in 0..16 { counts[digit] = @rank(digit, end) - @rank(digit, start) }
+  counts
+}
+
+simd fn Sequence.search_every_call(self, from: Size, to: Size, cutoff: Size) -> List<(Id, Int)> {
+  simd512.enable()
+
+  // If there are far more reasons than calls, several share each bin.
+  bin_bits = min(@reasons.size - 1, max(2 * (to - from), 4095)).bit_width()
+  mask = (1 << bin_bits) - 1
+  var bins = List.filled(mask + 1, 0), above = List<Id>()
+  @each_count(from, to, (id, calls) => {
+    edit bin = bins[Int(id) & mask]
+    bin += calls
+    if bin - calls <= cutoff < bin { above.push(id) }
+  })
+
+  if @reasons.size <= bins.size { return above.map(id => (id, bins[id])) }
+
+  var counts = Map<Id, Int>()
+  @each_count(from, to, (id, calls) => {
+    if bins[Int(id) & mask] > cutoff { counts.get_or_insert(id, 0) += calls }
+  })
+
+  counts.filter_map((id, count) => if count > cutoff { (id, count) } else { none })
+}
+
+simd fn write_segment(log: [Reason], index: Size, alphabet: Alphabet, edit own: [Line]) -> Attempt {
+  simd512.enable()
+  calls = log.chunk_up_to(index, segment_size)
+  var ids = List<Id>.filled(own.size * line_size, 0)
+  unknown = alphabet.translate(calls, edit ids[..calls.size])
+  if not unknown.is_empty() { return :unknown(unknown) }
+
+  common = most_common(ids[..calls.size], alphabet.reasons.size)
+  ids[calls.size..].fill(common[0])  // No count reaches the padding, and it adds no rare calls.
+
+  // A digit is kept as its distance from the rare one, so that a list of zeros is the start.
+  var distances = List<u8>.filled(alphabet.reasons.size, 0)
+  for digit in reverse 0..rare_digit { distances[common[digit]] = u8(rare_digit - digit) }
+
+  // The rare ids are gathered at the front of `ids`, behind those that are still to be read.
+  var totals = [u16(0); 16], peaks: Peaks = [0; lines_per_segment + 1], rare_count = 0
+  for number, edit line in own {
+    for k in 0..line_size by 16 {
+      log.prefetch((index + 1) * segment_size + number * line_size + k)
+    }
+
+    var digits = [u8(0); line_size], rare_ids = [Id(0); line_size], kept: Size = 0
+    for k, id in ids.chunk(number, line_size) {
+      distance = distances[id]
+      digits[k] = distance ^ rare_digit
+      rare_ids[kept] = id
+      kept += Int(distance == 0)
+    }
+
+    line.write(digits, edit totals)
+    peaks[number + 1] = peaks[number] + peak_of(rare_ids[..kept])
+    ids[rare_count..rare_count + kept].copy_from(rare_ids[..kept])
+    rare_count += kept
+  }
+
+  high_bits = rare.high_bits_for(alphabet.reasons.size)
+  rare_row = rare.packed(ids[..rare_count.round_up(rare.group_size)], high_bits)
+  :written(Written { common, high_bits, rare_row, peaks })
+}
+
+// Returns the 15 most common ids in a sample. A poor choice would cost only time and memory.
+inline fn most_common(ids: [Id], reason_count: Size) -> [Id; 16] {
+  stride = (ids.size / 8192) | 1
+  var counts = List<u16>.filled(reason_count, 0)
+  for position in 0..ids.size by stride { counts[ids[position]] += 1 }
+
+  // The best so far are in order, and the last place is for the one that drops out.
+  var best = [(u16(0), ids[0]); 16]
+  for position in 0..ids.size by stride {
+    id = ids[position]
+    count = replace(edit counts[id], 0)
+    var place = rare_digit
+    while place > 0 and best[place - 1].0 < count {
+      best[place] = best[place - 1]
+      place -= 1
+    }
+
+    best[place] = (count, id)
+  }
+
+  var common = [best[0].1; 16]
+  for digit in 0..rare_digit {
+    if best[digit].0 > 0 { common[digit] = best[digit].1 }
+  }
+
+  common
+}
+
+// Returns at least the most times that any id is among a line's. Ids may share a count.
+inline fn peak_of(ids: [Id]) -> u16 {
+  var counts = [u16(0); 1024], peak: u16 = 0
+  for id in ids {
+    counts[id % 1024] += 1
+    peak = max(peak, counts[id % 1024])
+  }
+
+  peak
+}
