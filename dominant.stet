@@ -5,20 +5,19 @@
 
 pub module
 
-import parallel
-import ./src/blocks
+import ./src/alphabet
 import ./src/candidates { Candidates }
-import ./src/code { Code }
-import ./src/sequence { Sequence }
+import ./src/segments { Sequence }
 import ./src/share
 import ./src/ticks
 import ./src/timeline { Timeline }
 
-pub type Reason = code.Reason
+pub type Reason = alphabet.Reason
 pub type Share = share.Share
 pub type NotAShare = share.NotAShare
-pub type Tally = sequence.Tally
 pub type OutOfOrder = ticks.OutOfOrder
+
+pub data Tally { reason: Reason, count: Int }
 
 // `calls` counts all of the period's calls. `reasons` has the most common first, and among equal
 // counts, the lowest code.
@@ -86,6 +85,7 @@ pub simd fn CallLog.above(self, asked: Share, start: Moment, end: Moment) -> Ans
   @index.check_share(asked)
   if end < start { fail BackwardPeriod { start, end } }
   (near_start, near_end) = (@timeline.guess(start), @timeline.guess(end))
+  @index.prefetch(near_start.position, near_end.position)
   @index.answer(asked, @timeline.calls_before(near_start), @timeline.calls_before(near_end))
 }
 
@@ -96,9 +96,8 @@ pub fn CallLog.size_in_bytes(self) -> Int { @index.size_in_bytes() + @timeline.s
 pub type Index {
   pub readonly calls: Size,
   pub readonly smallest_share: Share,
-  code: Code,
   sequence: Sequence,
-  candidates: Candidates,
+  tiers: List<Candidates>,
 }
 
 // Builds an index that can be asked about `smallest_share` or any larger one. It doesn't need the
@@ -106,19 +105,15 @@ pub type Index {
 pub fn Index.new(reasons: [Reason], smallest_share: Share) -> Index {
   claim result.calls == reasons.size and result.smallest_share == smallest_share
 
-  tree = Code.new(reasons)
-  tile_size = candidates.tile_size_for(smallest_share, tree.reasons.size)
-  (stored, lists) = parallel.both_complete(
-    () => Sequence.new(reasons, tree),
-    () => Candidates.new(reasons, tree, smallest_share, tile_size),
-  )
-
-  Index { calls: reasons.size, smallest_share, code: tree, sequence: stored, candidates: lists }
+  stored = Sequence.new(reasons)
+  tiers = candidates.tiers_for(smallest_share, stored.reasons.size, reasons.size)
+    .map(((tile_bits, listed_share)) => Candidates.new(stored, listed_share, tile_bits))
+  Index { calls: reasons.size, smallest_share, sequence: stored, tiers }
 }
 
 // Returns the reasons that are strictly above a share of the calls from position `from` up to, but
 // not including, `to`. Positions start at 0.
-pub fn Index.above(self, asked: Share, from: Int, to: Int) -> Answer
+pub simd fn Index.above(self, asked: Share, from: Int, to: Int) -> Answer
     fails ShareTooSmall | BadRange {
   claim if asked.is_smaller_than(@smallest_share) {
     fails ShareTooSmall { limit, .. } and limit == @smallest_share
@@ -130,31 +125,55 @@ pub fn Index.above(self, asked: Share, from: Int, to: Int) -> Answer
 
   @check_share(asked)
   if not (0 <= from <= to <= @calls) { fail BadRange { from, to, calls: @calls } }
+  @prefetch(from, to)
   @answer(asked, from, to)
 }
 
 // Returns about how much memory the index holds.
 pub fn Index.size_in_bytes(self) -> Int {
-  @code.size_in_bytes() + @sequence.size_in_bytes() + @candidates.size_in_bytes()
+  @sequence.size_in_bytes() + @tiers.sum(tier => tier.size_in_bytes())
 }
 
 fn Index.check_share(self, asked: Share) fails ShareTooSmall {
   if asked.is_smaller_than(@smallest_share) { fail ShareTooSmall { asked, limit: @smallest_share } }
 }
 
-fn Index.answer(self, asked: Share, from: Size, to: Size) -> Answer {
+// Starts to fetch the memory for a query of about the calls `from..to`.
+inline fn Index.prefetch(self, from: Size, to: Size) {
+  @sequence.prefetch(from)
+  @sequence.prefetch(to)
+  if @tiers.first() is some(tier) and 2 * (to - from) > tier.lowest_tile_size {
+    tier.prefetch(from, min(to, @calls))
+  } else {
+    @sequence.prefetch_peaks(from)
+  }
+}
+
+inline fn Index.answer(self, asked: Share, from: Size, to: Size) -> Answer {
   require from <= to <= @calls
   proved require not asked.is_smaller_than(@smallest_share)
 
-  @sequence.prefetch(from, to)
   cutoff = asked.cutoff(to - from)
-  var reasons = if blocks.block_for(from, to, @candidates.lowest_tile_size) is some(block) {
-    @sequence.verify(@code, @candidates.above(block, cutoff), from, to, cutoff)
-  } else {
-    // Lists for periods this short would take more room than the log itself.
-    @sequence.search(@code, from, to, cutoff)
+  var answer = Answer { calls: to - from, reasons: [] }
+  for tier in @tiers {
+    block = tier.block_for(from, to, cutoff) else continue
+    tier.verify(@sequence, block, from, to, cutoff, (id, count) => {
+      answer.reasons.push(Tally { reason: @sequence.reasons[id], count })
+    })
+
+    answer.put_in_order()
+    return answer
   }
 
-  reasons.sort_by(tally => (-tally.count, tally.reason))
-  Answer { calls: to - from, reasons }
+  // Lists for periods this short would take more room than the log itself.
+  @sequence.search(from, to, cutoff, (id, count) => {
+    answer.reasons.push(Tally { reason: @sequence.reasons[id], count })
+  })
+
+  answer.put_in_order()
+  answer
+}
+
+inline fn Answer.put_in_order(edit self) {
+  if @reasons.size > 1 { @reasons.sort_by(tally => (-tally.count, tally.reason)) }
 }

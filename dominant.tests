@@ -13,9 +13,9 @@ fn plain_answer(calls: [u32], part: Int, whole: Int) -> Answer {
 }
 
 // Returns an index with tiles so small that a short log has several levels.
-fn with_small_tiles(log: [u32], smallest_share: Share, tile_size: Size) -> Index {
+fn with_small_tiles(log: [u32], smallest_share: Share, tile_bits: Int) -> Index {
   index = Index.new(log, smallest_share)
-  Index { ..index, candidates: Candidates.new(log, index.code, smallest_share, tile_size) }
+  Index { ..index, tiers: [Candidates.new(index.sequence, smallest_share, tile_bits)] }
 }
 
 test "the reasons above the share come with their counts, the most common first" {
@@ -68,16 +68,16 @@ test "an empty log has an empty answer" {
 
 type FewReasons = u32 where it < 6
 type Twelfths = Int where 0 <= it <= 12
-type SmallTile = Int where 1 <= it <= 5
+type SmallTileBits = Int where 0 <= it <= 3
 
 test "every range of a short log agrees with the plain version" (
   calls: List<FewReasons>,
   a: Twelfths,
   b: Twelfths,
-  tile_size: SmallTile,
+  tile_bits: SmallTileBits,
 ) {
   log = calls.map(reason => u32(reason))
-  index = with_small_tiles(log, Share.fraction(min(a, b), 12), tile_size)
+  index = with_small_tiles(log, Share.fraction(min(a, b), 12), tile_bits)
   for part in [a, b] {
     for from in 0..=log.size {
       for to in from..=log.size {
@@ -94,7 +94,7 @@ test "a burst that's barely above the limit is found wherever it is" {
   burst = each(1..=9)
   for start in 0..=70 - burst {
     log = List.filled_by(70, i => u32(if start <= i < start + burst { 0 } else { 1 + i }))
-    index = with_small_tiles(log, limit, 4)
+    index = with_small_tiles(log, limit, 2)
     length = 4 * burst - 1
     for from in max(start + burst - length, 0)..=min(start, 70 - length) {
       expect index.above(limit, from, from + length).reasons.has(Tally { reason: 0, count: burst })
@@ -105,7 +105,13 @@ test "a burst that's barely above the limit is found wherever it is" {
 test "long logs agree with the plain version, from fewer than 4 / share candidates" {
   log = samples.log_of(each(Mix.all), 20_000, 1)
   limit = each(0, 2, 10, 200)
-  index = Index.new(log, Share.fraction(limit, 1000))
+  smallest = Share.fraction(limit, 1000)
+  index = if each(false, true) {
+    with_small_tiles(log, smallest, 10)
+  } else {
+    Index.new(log, smallest)
+  }
+
   var rng = random.new(limit)
   for round in 0..100 {
     (from, to) = samples.range_in(log.size, edit rng)
@@ -113,8 +119,26 @@ test "long logs agree with the plain version, from fewer than 4 / share candidat
     asked = Share.fraction(part, 1000)
     expect index.above(asked, from, to) == plain_answer(log[from..to], part, 1000)
 
-    block = blocks.block_for(from, to, index.candidates.lowest_tile_size) else continue
-    expect index.candidates.above(block, asked.cutoff(to - from)).size * part < 4000
+    cutoff = asked.cutoff(to - from)
+    for tier in index.tiers {
+      block = tier.block_for(from, to, cutoff) else continue
+      expect tier.above(block, cutoff).size * part < 4000
+    }
+  }
+}
+
+test "periods over many segments agree with the plain version, at usual and tiny shares" {
+  set_time_limit(120s)
+  log = samples.log_of(each(Mix.surges, Mix.runs, Mix.distinct), 300_000, 1)
+  limit = each(0, 100)
+  index = Index.new(log, Share.fraction(limit, 10_000))
+  var rng = random.new(limit)
+  for round in 0..12 {
+    from = [0, 1 << 16, rng.below(150_000)][round % 3]
+    to = [log.size, 3 << 16, from + rng.below(150_000), from + 9000][round % 4]
+    part = limit + [0, 5, rng.below(300)][round / 4]
+    expect index.above(Share.fraction(part, 10_000), from, to)
+      == plain_answer(log[from..to], part, 10_000)
   }
 }
 

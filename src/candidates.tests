@@ -1,13 +1,16 @@
 import ./samples { Mix }
 
 test "each block has the reasons that are above its cutoff, or above a larger one" {
-  log = samples.log_of(each(Mix.all), each(1, 8, 9, 16, 17, 24, 100, 257), 1)
+  // The last has tiles that are long enough to get an allowance.
+  (size, tile_bits) =
+    each((1, 3), (8, 3), (9, 3), (16, 3), (17, 3), (24, 3), (100, 3), (257, 3), (3000, 7))
+  log = samples.log_of(each(Mix.all), size, 1)
   smallest = Share.percent(each(0, 20))
-  tree = Code.new(log)
-  lists = Candidates.new(log, tree, smallest, 8)
+  stored = Sequence.new(log)
+  lists = Candidates.new(stored, smallest, tile_bits)
 
   for level in 0..lists.levels.size {
-    tile_size = 8 << level
+    tile_size = 1 << (tile_bits + level)
     for index in 0..log.size.ceil_div(tile_size) {
       counts = samples.counts_of(log[index * tile_size..].first_items(2 * tile_size))
       lowest = blocks.listing_cutoff(tile_size, smallest)
@@ -15,15 +18,18 @@ test "each block has the reasons that are above its cutoff, or above a larger on
         listed = lists.above(Block { level, index, tile_size }, cutoff)
         wanted = counts.keys()
           .filter(reason => counts.get(reason) is some(count) and count > max(cutoff, lowest))
-        expect listed.map(leaf => tree.reasons[leaf]).sorted() == wanted.sorted()
+        expect listed.map(id => stored.reasons[id]).sorted() == wanted.sorted()
       }
     }
   }
 }
 
 test "tiles grow with the longest list that a block could need" {
-  expect tile_size_for(Share.percent(50), 1_000_000) == 1024
-  expect tile_size_for(Share.percent(1), 1_000_000) == 4096
-  expect tile_size_for(Share.percent(1), 100) == 1024
-  expect tile_size_for(Share.percent(0), 1000) == 8192
+  (none_at_all, usual, half) = (Share.percent(0), Share.fraction(1, 256), Share.percent(50))
+  expect tiers_for(half, 1_000_000, 10_000_000) == [(14, half)]
+  expect tiers_for(Share.percent(1), 1_000_000, 10_000_000) == [(14, Share.percent(1))]
+  expect tiers_for(none_at_all, 100, 10_000_000) == [(14, none_at_all)]
+  expect tiers_for(none_at_all, 1000, 10_000_000) == [(14, usual), (18, none_at_all)]
+  expect tiers_for(none_at_all, 1000, 100_000) == [(14, usual)]
+  expect tiers_for(half, 1000, 8192) == []
 }

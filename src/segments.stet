@@ -171,6 +171,18 @@ pub inline fn Sequence.prefetch(self, position: Size) {
   @segments.prefetch(position / segment_size)
 }
 
+// Starts to fetch what it takes to count a rare reason between a position whose line is cached and
+// another nearby. Where the other's rare calls end is only estimated.
+pub inline fn Sequence.prefetch_rare(self, known: Size, other: Size) {
+  if known == other { return }
+
+  end = if known < other { End.from(known) } else { End.to(known) }
+  @prefetch(if known < other { other - 1 } else { other })
+  rare_calls = @rank(rare_digit, end)
+  reach = (other - known).clamp(-2048, 2048) * rare_calls / (known - end.segment * segment_size + 1)
+  @rare_row(end).prefetch(rare_calls + min(reach, 0), rare_calls + max(reach, 0))
+}
+
 // Starts to fetch the peaks that a search from about this position reads.
 pub inline fn Sequence.prefetch_peaks(self, position: Size) {
   if @peaks.get(position / segment_size) is some(peaks) {

@@ -52,3 +52,8 @@ test "a rare reason's burst is found, even if it fills a line" {
   stored = Sequence.new(log)
   expect_counts(log, stored, 500, 800, each(burst - 1, burst))
 }
+
+test "a skewed log takes far less room than its codes would" {
+  log = samples.log_of(:skewed, 100_000, 3)
+  expect 80 * Sequence.new(log).size_in_bytes() < 81 * log.size
+}
