@@ -7,7 +7,7 @@ pub module
 
 import ./src/alphabet
 import ./src/candidates { Candidates }
-import ./src/segments { Sequence }
+import ./src/sequence { Sequence }
 import ./src/share
 import ./src/ticks
 import ./src/timeline { Timeline }

@@ -5,7 +5,7 @@ import ./alphabet { Id }
 import ./blocks { Block }
 import ./ledger { Column, Ledger, Plan }
 import ./nominees
-import ./segments { End, Sequence, rare_digit, segment_size }
+import ./sequence { End, Sequence, rare_digit, segment_size }
 import ./share { Share }
 
 pub type TileBits = Int where 0 <= it <= 55

@@ -8,7 +8,7 @@
 import cpu/simd512
 import ./alphabet { Id }
 import ./bits { Packer }
-import ./segments { Sequence }
+import ./sequence { Sequence }
 
 pub type Column = u32
 pub type StepBits = Int where 0 <= it <= 56

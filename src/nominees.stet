@@ -6,7 +6,7 @@
 import parallel
 import ./alphabet { Id }
 import ./blocks
-import ./segments { Sequence }
+import ./sequence { Sequence }
 import ./share { Share }
 
 // The calls above the allowances, for each reason that has any, in order of id.
