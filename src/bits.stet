@@ -23,25 +23,31 @@ pub inline fn Packer.push(edit self, edit bytes: [u8], number: u64, width: Width
   @waiting_bits = filled % 8
 }
 
+// Returns at least the 57 bits that start at bit `at`.
+pub inline fn word_at(bytes: [u8], at: Int) -> u64 { bytes.load_le64(at >> 3) >> (at & 7) }
+
 // Returns the number that starts at bit `at`.
-pub inline fn number_at(bytes: [u8], at: Size, width: Width) -> Int {
-  Int((bytes.load_le64(at / 8) >> (at % 8)) & ((u64(1) << width) - 1))
+pub inline fn number_at(bytes: [u8], at: Int, width: Width) -> Int {
+  Int(word_at(bytes, at) & ((u64(1) << width) - 1))
 }
 
-// It's kept as bytes, so that a record with one needs no padding.
-pub type Row = [u8; 32]
+pub type Earlier = Int where 0 <= it < 256
 
-pub inline fn is_one(row: Row, at: Size) -> Bool { at < 256 and (row[at / 8] >> (at % 8)) & 1 == 1 }
+pub inline fn is_one(row: [u8], at: Size) -> Bool {
+  require row.size == 32
+
+  at < 256 and (row[at / 8] >> (at % 8)) & 1 == 1
+}
 
 // Returns the position of the 0 that has `earlier` others before it. The row has to have one.
-pub inline fn find_zero(row: Row, earlier: Size) -> Int {
-  var index = 0, left = earlier, so_far = 0
+pub inline fn find_zero(row: [u8], earlier: Earlier) -> Int {
+  require row.size == 32
+
+  var index = 0, left: Int = earlier, so_far = 0
   for k in 0..3 {
-    zeros = (~row.load_le64(8 * k)).count_ones()
-    so_far += zeros
-    is_passed = Int(so_far <= earlier)
-    index += is_passed
-    left -= is_passed * zeros
+    so_far += (~row.load_le64(8 * k)).count_ones()
+    index += Int(so_far <= earlier)
+    left = Int.wrap(min(u64.wrap(left), u64.wrap(earlier - so_far)))
   }
 
   64 * index + find_one(~row.load_le64(8 * index), left)
@@ -49,8 +55,8 @@ pub inline fn find_zero(row: Row, earlier: Size) -> Int {
 
 // Returns how many 1s in a row follow a position, or 63 if there are more. The row has to start
 // with a 0, which stands in for its end.
-pub inline fn ones_after(row: Row, at: Int) -> Int {
-  require 0 <= at < 256
+pub inline fn ones_after(row: [u8], at: Int) -> Int {
+  require row.size == 32, 0 <= at < 256
 
   (word, next) = (row.load_le64(at / 64 * 8), row.load_le64((at / 64 + 1) % 4 * 8))
   rest = ((word >> (at % 64)) >> 1) | (next <<% (63 - at % 64))

@@ -1,272 +1,221 @@
 // The calls' times, compressed, for turning a time into a position in the log.
-//
-// They're cut into pages, each in Elias-Fano form. A call's ticks since its page's first are split
-// in two: one of 128 buckets, and the low bits that are left over.
 
 import hint
-import masks
 import cpu/simd512
-import ./bits { Packer }
+import ./bits
+import ./pages { LeadWidth, Page, TailWidth, bytes_per_bit, page_size }
 import ./pieces { Pieces, pieces_per_round }
 import ./ticks { OutOfOrder, Tick }
 
-const page_size = 128
 const pages_per_chapter = 256
+const chapter_size = pages_per_chapter * page_size
 
-// Each bit of width makes a page's low bits this many bytes longer.
-const bytes_per_bit = page_size / 8
+// A chapter is written by one core, and has its own tick.
+type Chapter { micros_per_tick: Int where it >= 1, tails_at: Size }
 
-// `buckets` has a 0 for each bucket, followed by a 1 for each call in it. `widths_before` adds up
-// `low_width` for the chapter's earlier pages. The first time is in bytes to save padding.
-type Page { first_bytes: [u8; 8], widths_before: u16, low_width: u8, buckets: bits.Row }
-
-type Chapter { micros_per_tick: Int, lows_at: Size }
-
-// The last time is repeated to fill its page, and then a page more.
+// The last time is repeated to fill its page, and then two pages more. The first of those ends
+// every search, and the second lets it be read a word at a time.
 pub type Timeline {
   pub readonly calls: Size,
+  lead_width: LeadWidth,
+  pages: List<u8>,
   chapters: List<Chapter>,
-  pages: List<Page>,
-  lows: List<u8>,
+  tails: List<u8>,
   guide: Guide,
 }
 
-// Cuts the log's time into equal cells, and has where each cell starts. It's small enough to stay
-// cached, and within a cell a position can be guessed closely. So all the memory that a query needs
-// can be asked for at once, without waiting for the exact position. The marks' numbers are divided
-// by `1 << scale` to fit.
+// Cuts the log's time into equal cells, and has about the position at which each starts, divided by
+// `1 << scale` to fit. It's small enough to stay cached, and within a cell a position can be
+// guessed closely. So a query can ask for all of its memory at once, before it has the exact
+// positions.
 type Guide {
   first: Moment,
   last: Moment,
   cell_bits: Int where 0 <= it < 63,
-  scale: Int where 0 <= it < 32,
-  marks: List<Mark>,
+  scale: Int where 0 <= it <= 24,
+  marks: List<u32>,
 }
-
-type Mark { position: u32, lows_at: u32 }
 
 const calls_per_cell = 1024
 
-// A time's position is about `position`, and its cell's marks are `cell` and the one after.
-pub type Guess { pub readonly position: Size, cell: Size, time: Moment }
-
-// A search reads the low bits of this many calls at once, so a chapter's are followed by spare
-// bytes.
-const compared = 4
-const spare_bytes = compared * bits.spare_bytes
+// About `position` calls are earlier than `time`, and that's seldom out by more than `margin`.
+pub type Guess { pub readonly position: Size, pub readonly margin: u8, time: Moment }
 
 pub fn Timeline.new(times: [Moment]) -> Timeline fails OutOfOrder {
   tested claim succeeds == every i in 1..times.size { times[i - 1] <= times[i] }
   tested claim if succeeds { result.calls == times.size }
 
-  page_count = if times.is_empty() { 0 } else { times.size.ceil_div(page_size) + 1 }
-  blank = Page { first_bytes: [0; 8], widths_before: 0, low_width: 0, buckets: [0; 32] }
-  var pages = List.filled(page_count, blank)
-
-  // The low bits take less room than the times did.
-  var kept = Pieces.new(8 * page_size * page_count), chapters = List<Chapter>()
+  lead_width = usual_lead_width(times)
+  stride = pages.size_in_bytes(lead_width)
+  page_count = if times.is_empty() { 0 } else { times.size.ceil_div(page_size) + 2 }
+  var bytes = List<u8>.filled(page_count * stride, 0), chapters = List<Chapter>()
+  var tails = Pieces.new(8 * page_size * page_count)  // They take less room than the times did.
   for first in 0..page_count.ceil_div(pages_per_chapter) by pieces_per_round {
-    written = pieces.map_round(edit pages, pages_per_chapter, first, (number, edit chapter) => {
-      write_chapter(times, number * pages_per_chapter * page_size, edit chapter)
-    })
+    written = pieces.map_round(
+      edit bytes,
+      pages_per_chapter * stride,
+      first,
+      (number, edit own) => {
+        write_chapter(times, number * chapter_size, lead_width, edit own)
+      },
+    )
 
-    for k, lows_at in kept.add(written.map(chapter => chapter.1[..])) {
-      chapters.push(Chapter { micros_per_tick: written[k].0.micros, lows_at })
+    for k, tails_at in tails.add(written.map(chapter => chapter.1[..])) {
+      chapters.push(Chapter { micros_per_tick: written[k].0.micros, tails_at })
     }
   }
 
-  lows = kept.finish()
-  guide = Guide.new(times, chapters, pages, lows.size)
-  Timeline { calls: times.size, chapters, pages, lows, guide }
+  guide = Guide.new(times)
+  Timeline { calls: times.size, lead_width, pages: bytes, chapters, tails: tails.finish(), guide }
 }
 
 // Guesses how many calls are earlier than a time, and starts to fetch what it takes to be sure.
 pub inline fn Timeline.guess(self, time: Moment) -> Guess {
-  since_first =
-    time.micros().clamp(@guide.first.micros(), @guide.last.micros()) - @guide.first.micros()
-  cell = since_first >> @guide.cell_bits
+  since_first = max(min(time, @guide.last).micros() - @guide.first.micros(), 0)
+  cell = Size(since_first >> @guide.cell_bits)
   (before, after) = (@guide.marks[cell], @guide.marks[cell + 1])
   part = (u64(since_first) <<% (63 - @guide.cell_bits)) <<% 1
-  position = between(before.position, after.position, part) << @guide.scale
-  lows_at = between(before.lows_at, after.lows_at, part) << @guide.scale
+  position = (Int(before) + Int(u64(after - before).mul_high(part))) << @guide.scale
+  margin = u8(min(8 + (after - before) / 96, 64))
 
-  @pages.prefetch((position - 24) / page_size)
-  @pages.prefetch((position + 24) / page_size + 1)
-  @lows.prefetch(lows_at - 28)
-  @lows.prefetch(lows_at + 36)
-  Guess { position, cell, time }
+  stride = pages.size_in_bytes(@lead_width)
+  for near in [position - margin, position + margin] {
+    for offset in [0, 64, 128, 178] { @pages.prefetch((near >> 7) * stride + offset) }
+  }
+
+  Guess { position, margin, time }
 }
 
 // Returns how many calls are earlier than the time that was guessed at.
 pub inline fn Timeline.calls_before(self, guess: Guess) -> Size {
   if guess.time <= @guide.first { return 0 }
   if guess.time > @guide.last { return @calls }
-  page = @page_before(guess)
-  page * page_size + @calls_in_page_before(page, guess.time)
+
+  index = @page_before(guess)
+  page = @page(index)
+  chapter = @chapters[index / pages_per_chapter]
+  ticks = Int(u64(guess.time.micros() - page.first_micros() - 1) / u64(chapter.micros_per_tick)) + 1
+  index * page_size + page.calls_before(ticks, @tails[chapter.tails_at..])
 }
 
 pub fn Timeline.size_in_bytes(self) -> Int {
-  16 * @chapters.size + 44 * @pages.size + @lows.size + 8 * @guide.marks.size
+  @pages.size + 16 * @chapters.size + @tails.size + 4 * @guide.marks.size
+}
+
+inline fn Timeline.page(self, index: Size) -> Page {
+  Page { bytes: @pages[index * pages.size_in_bytes(@lead_width)..], lead_width: @lead_width }
+}
+
+inline fn Timeline.starts_before(self, index: Size, time: Moment) -> Bool {
+  @page(index).first_micros() < time.micros()
 }
 
 // Returns the last page that starts before the time. One that starts at the time won't do, since
 // the calls at one time may begin in an earlier page.
 inline fn Timeline.page_before(self, guess: Guess) -> Size {
-  micros = guess.time.micros()
-  guessed = min(guess.position, @calls - 1) / page_size
-  page =
-    guessed + Int(@pages[guessed + 1].first() < micros) - Int(@pages[guessed].first() >= micros)
-  if @pages[page].first() < micros <= @pages[page + 1].first() { return page }
+  guessed = guess.position / page_size
+  if @starts_before(guessed, guess.time) and not @starts_before(guessed + 1, guess.time) {
+    return guessed
+  }
 
-  hint.cold_path()
-  from = (Int(@guide.marks[guess.cell].position) << @guide.scale).ceil_div(page_size)
-  to = ((Int(@guide.marks[guess.cell + 1].position) + 1) << @guide.scale) / page_size + 1
-  for near in from..min(to, from + 32) { @pages.prefetch(near) }
-  from + @pages[from..min(to, @pages.size)].partition_point(later => later.first() < micros) - 1
+  @search_from(guess)
 }
 
-// Returns the number that's `part / 2^64` of the way from one to another.
-inline fn between(from: u32, to: u32, part: u64) -> Int {
-  Int(from) + Int(u64(to - from).mul_high(part))
+// Steps outward from a guess that was wrong, and then closes in.
+fn Timeline.search_from(self, guess: Guess) -> Size {
+  hint.no_inline()
+  var low = guess.position / page_size, high = low + 1, step = 1
+  last = @calls.ceil_div(page_size)
+  while not @starts_before(low, guess.time) {
+    (low, high, step) = (max(low - step, 0), low, 2 * step)
+  }
+
+  while @starts_before(high, guess.time) {
+    (low, high, step) = (high, min(high + step, last), 2 * step)
+  }
+
+  while high - low > 1 {
+    middle = (low + high) / 2
+    if @starts_before(middle, guess.time) { low = middle } else { high = middle }
+  }
+
+  low
 }
 
-fn Guide.new(times: [Moment], chapters: [Chapter], pages: [Page], lows_size: Size) -> Guide {
+// The times have to be in order.
+fn Guide.new(times: [Moment]) -> Guide {
   (first, last) = (times.first() else Moment.epoch(), times.last() else Moment.epoch())
   span = last.micros() - first.micros()
   cell_bits = (span / (times.size / calls_per_cell + 1)).bit_width()
-  scale = max(max(times.size, lows_size).bit_width() - 32, 0)
-  var marks = List.filled((span >> cell_bits) + 2, Mark { position: 0, lows_at: 0 })
-  if pages.is_empty() { return Guide { first, last, cell_bits, scale, marks } }
-
+  scale = max(times.size.bit_width() - 32, 0)
+  var marks = List<u32>.filled((span >> cell_bits) + 2, 0)
   marks.parallel_chunks(1024, (first_cell, edit chunk) => {
-    var pages_before =
-      pages.partition_point(page => page.first() < first.micros() + (first_cell << cell_bits))
+    var position = 0, step = 1
     for k, edit mark in chunk {
       micros = first.micros() + ((first_cell + k) << cell_bits)
-      while pages_before < pages.size and pages[pages_before].first() < micros { pages_before += 1 }
-
-      // The position within the page is only estimated.
-      index = max(pages_before - 1, 0)
-      page = pages[index]
-      page_span = pages[min(index + 1, pages.size - 1)].first() - page.first()
-      in_page = if page_span == 0 {
-        0
-      } else {
-        (micros - page.first()).mul_div(page_size, page_span, :ceiling) else never
-      }
-
-      lows_at =
-        chapters[index / pages_per_chapter].lows_at + page.lows_at() + in_page * page.low_width / 8
-      mark = Mark {
-        position: u32(min(index * page_size + in_page, times.size) >> scale),
-        lows_at: u32(lows_at >> scale),
-      }
+      while position + step < times.size and times[position + step].micros() < micros { step *= 2 }
+      passed = times[position..].first_items(step).partition_point(time => time.micros() < micros)
+      (position, step) = (position + passed, max(passed, 1))
+      mark = u32(position >> scale)
     }
   })
 
   Guide { first, last, cell_bits, scale, marks }
 }
 
-// The time has to be after the page's first, and no later than the next page's.
-inline fn Timeline.calls_in_page_before(self, index: Size, time: Moment) -> Int {
-  page = @pages[index]
-  chapter = @chapters[index / pages_per_chapter]
-  width = bits.Width(page.low_width)
-  distance = Int(u64(time.micros() - page.first() - 1) / u64(chapter.micros_per_tick)) + 1
-  bucket = distance >> width
-  low = distance & ((1 << width) - 1)
-
-  opening = bits.find_zero(page.buckets, bucket)
-  earlier = opening - bucket
-  in_bucket = bits.ones_after(page.buckets, opening)
-  at = 8 * (chapter.lows_at + page.lows_at()) + earlier * width
-
-  // A bucket seldom has more than a few calls, and those are compared without a branch.
-  var below = 0
-  for k in 0..compared {
-    below += Int((k < in_bucket) & (bits.number_at(@lows, at + k * width, width) < low))
+// Returns the widest lead that half of a sample of the pages can fill.
+fn usual_lead_width(times: [Moment]) -> LeadWidth {
+  var widths = List<Int>()
+  for from in 0..times.size - page_size by max(times.size / 64, page_size) {
+    // Times that are out of order are refused later, where the first of them is found.
+    tick = Tick.of(times, from, from + page_size + 1) catch _ { continue }
+    widths.push(pages.width_for(tick.between(times[from], times[from + page_size])))
   }
 
-  if below == compared {
-    while bits.is_one(page.buckets, opening + 1 + below)
-        and bits.number_at(@lows, at + below * width, width) < low {
-      below += 1
-    }
-  }
-
-  earlier + below
+  min(widths.sorted().get(widths.size / 2) else 0, 8)
 }
 
-// Fills in the pages for the calls from `from` on, and returns their tick and their low bits.
-simd fn write_chapter(times: [Moment], from: Size, edit pages: [Page]) -> (Tick, List<u8>)
-    fails OutOfOrder {
+// Fills in the pages for the calls from `from` on, and returns their tick and their tails.
+simd fn write_chapter(
+  times: [Moment],
+  from: Size,
+  lead_width: LeadWidth,
+  edit own: [u8],
+) -> (Tick, List<u8>) fails OutOfOrder {
   simd512.enable()
+  stride = pages.size_in_bytes(lead_width)
   last = times.size - 1
-  tick = Tick.of(times, min(from, last), min(from + pages.size * page_size, last) + 1)
-  var widths: u16 = 0
-  for index, edit page in pages {
+  tick = Tick.of(times, min(from, last), min(from + chapter_size, last) + 1)
+  widths = List.filled_by(own.size / stride, index => {
     start = from + index * page_size
-    first = times[min(start, last)]
-    page.first_bytes = u64.wrap(first.micros()).le_bytes()
-    page.widths_before = widths
-    page.low_width =
-      u8((tick.between(first, times[min(start + page_size, last)]) / page_size).bit_width())
-    widths += page.low_width
-  }
+    span = tick.between(times[min(start, last)], times[min(start + page_size, last)])
+    TailWidth(max(pages.width_for(span) - lead_width, 0))
+  })
 
-  var piece = List<u8>.filled(bytes_per_bit * Int(widths) + spare_bytes, 0)
-  for index, edit page in pages {
+  var tails = List<u8>.filled(bytes_per_bit * widths.sum(width => Int(width)) + bits.spare_bytes, 0)
+  var widths_before: u16 = 0
+  for index, tail_width in widths {
     calls = times[min(from + index * page_size, last)..]
 
     // This core will most likely write the next chapter too.
-    for k in 0..page_size by 8 { calls.prefetch(pages_per_chapter * page_size + k) }
-    edit lows = piece[page.lows_at()..]
-    if calls.size >= page_size {
-      page.write(calls, tick, edit lows)
+    for k in 0..page_size by 8 { calls.prefetch(chapter_size + k) }
+
+    padded = if calls.size < page_size {
+      List.filled_by(page_size, k => calls[min(k, calls.size - 1)])
     } else {
-      page.write(List.filled_by(page_size, k => calls[min(k, calls.size - 1)]), tick, edit lows)
+      []
     }
+
+    pages.write(
+      if padded.is_empty() { calls } else { padded[..] },
+      tick,
+      (lead_width, tail_width),
+      widths_before,
+      edit own.chunk(index, stride),
+      edit tails[bytes_per_bit * Int(widths_before)..],
+    )
+    widths_before += u16(tail_width)
   }
 
-  (tick, piece)
-}
-
-inline fn Page.first(self) -> Int { Int.wrap(@first_bytes.load_le64(0)) }
-
-inline fn Page.lows_at(self) -> Size { bytes_per_bit * Int(@widths_before) }
-
-inline fn Page.write(edit self, times: [Moment], tick: Tick, edit lows: [u8]) {
-  require times.size >= page_size
-
-  width = bits.Width(@low_width)
-  var places = [u8(0); page_size], packer = Packer.new()
-  if width <= 14 {
-    // This is the usual case. It works in vectors, and packs four calls at a time.
-    var low_bits = [u32(0); page_size], fours = [u64(0); page_size / 4]
-    for k in 0..page_size {
-      distance = tick.low_bits_between(times[0], times[k])
-      low_bits[k] = distance & ((u32(1) << width) - 1)
-      places[k] = u8.wrap((distance >> width) +% u32(k + 1))
-    }
-
-    for k in 0..page_size / 4 {
-      two = low_bits[4 * k] | (low_bits[4 * k + 1] <<% width)
-      more = low_bits[4 * k + 2] | (low_bits[4 * k + 3] <<% width)
-      fours[k] = u64(two) | (u64(more) <<% (2 * width))
-    }
-
-    for four in fours { packer.push(edit lows, four, 4 * width) }
-  } else {
-    for k in 0..page_size {
-      distance = tick.between(times[0], times[k])
-      packer.push(edit lows, u64(distance & ((1 << width) - 1)), width)
-      places[k] = u8((distance >> width) + k + 1)
-    }
-  }
-
-  var is_call = [u8(0); 256]
-  for place in places { is_call[Int(place)] = 255 }
-  for word in 0..4 {
-    @buckets.store_le64(8 * word, masks.bitmask_x64(k => is_call[64 * word + k] >= 128))
-  }
+  (tick, tails)
 }

@@ -1,0 +1,163 @@
+// A page has the times of 128 calls, in Elias-Fano form.
+//
+// A call's ticks since the page's first are split in three. The highest bits choose one of 128
+// buckets. The next few are its *lead*, and with those a search nearly always has its answer. The
+// rest are its *tail*, which is as wide as the page needs, and is kept elsewhere.
+
+import masks
+import ./bits { Packer }
+import ./ticks { Tick }
+
+pub const page_size = 128
+
+// Each bit of width makes a page's leads or tails this many bytes longer.
+pub const bytes_per_bit = page_size / 8
+
+// All of a log's leads have one width, so that its pages have one size.
+pub type LeadWidth = Int where 0 <= it <= 8
+pub type TailWidth = Int where 0 <= it <= 54
+
+// A page starts with its first time, the total of the tail widths before it in its chapter, and its
+// own tail width. Then comes a row with a 0 for each bucket, followed by a 1 for each call in that
+// bucket, and then the leads.
+const widths_before_at = 8
+const tail_width_at = 10
+const buckets_at = 11
+const leads_at = buckets_at + 32
+
+// `bytes` starts with the page, and goes on for at least a word after it.
+pub data Page { bytes: [u8], lead_width: LeadWidth } where bytes.size >= leads_at + 8
+
+// A search compares this many leads without a branch. A bucket seldom has more calls.
+const compared = 5
+
+pub inline fn size_in_bytes(lead_width: LeadWidth) -> Int { leads_at + bytes_per_bit * lead_width }
+
+// Returns the width that lead and tail need together, if the next page starts so many ticks later.
+pub inline fn width_for(span: Int) -> Int { (span / page_size).bit_width() }
+
+pub inline fn Page.first_micros(self) -> Int { Int.wrap(@bytes.load_le64(0)) }
+
+// Returns how many of the page's calls are less than `ticks` after its first. That can't be later
+// than the next page's first. `tails` starts with those of the page's chapter.
+pub inline fn Page.calls_before(self, ticks: Int, tails: [u8]) -> Int {
+  require ticks >= 1
+
+  coarse = ticks >> @tail_width()
+  bucket = bits.Earlier(coarse >> @lead_width)
+  lead_mask = (u64(1) << @lead_width) - 1
+  lead = u64(coarse) & lead_mask
+
+  opening = bits.find_zero(@buckets(), bucket)
+  earlier = Size(opening - bucket)
+  in_bucket = bits.ones_after(@buckets(), opening)
+  var leads = bits.word_at(@bytes, 8 * leads_at + earlier * @lead_width)
+  var below: u64 = 0, level: u64 = 0
+  for k in 0..compared {
+    below |= u64(Int(leads & lead_mask < lead)) << k
+    level |= u64(Int(leads & lead_mask == lead)) << k
+    leads >>= @lead_width
+  }
+
+  present = (u64(1) << in_bucket) - 1
+  if (in_bucket > compared) | ((level & present != 0) & (@tail_width() > 0)) {
+    return @calls_before_by_tails(ticks, tails, opening, earlier)
+  }
+
+  earlier + (below & present).count_ones()
+}
+
+// Writes a page for these times, and their tails, which have to be followed by spare bytes.
+pub inline fn write(
+  times: [Moment],
+  tick: Tick,
+  widths: (LeadWidth, TailWidth),
+  widths_before: u16,
+  edit page: [u8],
+  edit tails: [u8],
+) {
+  require times.size >= page_size, page.size == size_in_bytes(widths.0)
+
+  (lead_width, tail_width) = widths
+  var coarse = [u16(0); page_size]
+  if tail_width <= 8 {
+    // This is the usual case, which works in vectors.
+    var low_bytes = [u8(0); page_size]
+    for k in 0..page_size {
+      ticks = tick.low_bits_between(times[0], times[k])
+      low_bytes[k] = u8.wrap(ticks)
+      coarse[k] = u16.wrap(ticks >> tail_width)
+    }
+
+    pack(low_bytes, tail_width, edit tails)
+  } else {
+    var packer = Packer.new()
+    for k in 0..page_size {
+      ticks = tick.between(times[0], times[k])
+      packer.push(edit tails, u64(ticks & ((1 << tail_width) - 1)), tail_width)
+      coarse[k] = u16(ticks >> tail_width)
+    }
+  }
+
+  var leads = [u8(0); page_size], places = [u8(0); page_size], is_call = [u8(0); 256]
+  for k in 0..page_size {
+    leads[k] = u8.wrap(coarse[k])
+    places[k] = u8.wrap((coarse[k] >> lead_width) +% u16(k + 1))
+  }
+
+  for place in places { is_call[Int(place)] = 255 }
+  page.store_le64(0, u64.wrap(times[0].micros()))
+  page.store_le16(widths_before_at, widths_before)
+  page[tail_width_at] = u8(tail_width)
+  for word in 0..4 {
+    page.store_le64(buckets_at + 8 * word, masks.bitmask_x64(k => is_call[64 * word + k] >= 128))
+  }
+
+  if lead_width == 8 {
+    page[leads_at..].copy_from(leads)
+  } else {
+    var packed = [u8(0); page_size + bits.spare_bytes]
+    pack(leads, lead_width, edit packed)
+    page[leads_at..].copy_from(packed[..bytes_per_bit * lead_width])
+  }
+}
+
+inline fn Page.tail_width(self) -> TailWidth { TailWidth(@bytes[tail_width_at]) }
+
+inline fn Page.buckets(self) -> [u8] { @bytes[buckets_at..leads_at] }
+
+// Goes through a bucket's calls one by one, and reads a tail if the lead doesn't settle it.
+fn Page.calls_before_by_tails(self, ticks: Int, tails: [u8], opening: Size, earlier: Size) -> Int {
+  width = @tail_width()
+  tails_at = 8 * bytes_per_bit * Int(@bytes.load_le16(widths_before_at))
+  (lead, tail) = ((ticks >> width) & ((1 << @lead_width) - 1), ticks & ((1 << width) - 1))
+  var call = earlier
+  while bits.is_one(@buckets(), opening + 1 + call - earlier) {
+    its_lead = bits.number_at(@bytes, 8 * leads_at + call * @lead_width, @lead_width)
+    if its_lead > lead { break }
+    if its_lead == lead
+        and (width == 0 or bits.number_at(tails, tails_at + call * width, width) >= tail) {
+      break
+    }
+
+    call += 1
+  }
+
+  call
+}
+
+// Packs the low bits of each byte. Eight of them make a whole number of bytes.
+inline fn pack(numbers: [u8; page_size], width: LeadWidth, edit out: [u8]) {
+  require out.size >= bytes_per_bit * width + bits.spare_bytes
+
+  if width == 0 { return }
+  var words = [u64(0); page_size / 8]
+  for k in 0..page_size / 8 {
+    ones = numbers.load_le64(8 * k) & (0x0101_0101_0101_0101 *% ((u64(1) << width) - 1))
+    twos = (ones & 0x00ff_00ff_00ff_00ff) | ((ones & 0xff00_ff00_ff00_ff00) >> (8 - width))
+    fours = (twos & 0x0000_ffff_0000_ffff) | ((twos & 0xffff_0000_ffff_0000) >> (16 - 2 * width))
+    words[k] = (fours & 0xffff_ffff) | ((fours & 0xffff_ffff_0000_0000) >> (32 - 4 * width))
+  }
+
+  for k, word in words { out.store_le64(k * width, word) }
+}
