@@ -142,11 +142,8 @@ fn Index.check_share(self, asked: Share) fails ShareTooSmall {
 inline fn Index.prefetch(self, from: Size, to: Size) {
   @sequence.prefetch(from)
   @sequence.prefetch(to)
-  if @tiers.first() is some(tier) and 2 * (to - from) > tier.lowest_tile_size {
-    tier.prefetch(from, min(to, @calls))
-  } else {
-    @sequence.prefetch_peaks(from)
-  }
+  if @tiers.first() is some(tier) and tier.prefetch(from, to) { return }
+  @sequence.prefetch_peaks(from)
 }
 
 inline fn Index.answer(self, asked: Share, from: Size, to: Size) -> Answer {
@@ -174,6 +171,22 @@ inline fn Index.answer(self, asked: Share, from: Size, to: Size) -> Answer {
   answer
 }
 
+// The reasons come nearly in order, and are usually few, which suits an insertion sort.
 inline fn Answer.put_in_order(edit self) {
-  if @reasons.size > 1 { @reasons.sort_by(tally => (-tally.count, tally.reason)) }
+  if @reasons.size > 32 { return @reasons.sort_with(comes_before) }
+
+  for next in 1..@reasons.size {
+    tally = @reasons[next]
+    var place = next
+    while place > 0 and comes_before(tally, @reasons[place - 1]) {
+      @reasons[place] = @reasons[place - 1]
+      place -= 1
+    }
+
+    @reasons[place] = tally
+  }
+}
+
+inline fn comes_before(a: Tally, b: Tally) -> Bool {
+  (a.count > b.count) | ((a.count == b.count) & (a.reason < b.reason))
 }

@@ -11,31 +11,22 @@ import ./share { Share }
 // Has the calls from `index * tile_size` up to `(index + 2) * tile_size`, or to the end of the log.
 pub data Block { level: Size, index: Size, tile_size: Int }
 
-// Returns the smallest block that holds the calls `from..to`, given the lowest level's tile size.
-// It's none if they're too few for that level's lists to be relied on.
-pub fn block_for(from: Size, to: Size, lowest_tile_size: Size) -> Block? {
-  require lowest_tile_size >= 1
-  claim (result is none) == (2 * (to - from) <= lowest_tile_size)
-  claim if result is some(block) { block.serves(from, to) }
+pub type TileBits = Int where 0 <= it <= 55
+
+// Returns the smallest block that holds the calls `from..to`, if the lowest level's tiles have
+// `1 << tile_bits`. It's none if they're too few for that level's lists to be relied on.
+pub inline fn block_for(from: Size, to: Size, tile_bits: TileBits) -> Block? {
+  tested claim (result is none) == (2 * (to - from) <= 1 << tile_bits)
+  tested claim if result is some(block) { block.serves(from, to) }
   claim terminates
 
-  if 2 * (to - from) <= lowest_tile_size { return none }
-  var level = 0, tile_size: Int = lowest_tile_size
-  var first = from / tile_size, last = (to - 1) / tile_size
-  while last - first > 1 {
-    invariant first >= 0 and first * tile_size <= from < (first + 1) * tile_size
-    invariant last * tile_size < to <= (last + 1) * tile_size
-    invariant 0 <= level < tile_size < 2 * (to - from)  // The period is over half a tile.
-    decreases last - first
+  if 2 * (to - from) <= 1 << tile_bits { return none }
 
-    // The period spans three tiles or more, so it's longer than one.
-    level += 1
-    tile_size *= 2
-    first /= 2
-    last /= 2
-  }
-
-  Block { level, index: first, tile_size }
+  // The period spans at most three tiles of half its length or more. If it does, twice those will
+  // do.
+  short_bits = max((to - from - 1).bit_width() - 1, tile_bits)
+  bits = short_bits + Int(((to - 1) >> short_bits) - (from >> short_bits) > 1)
+  Block { level: bits - tile_bits, index: from >> bits, tile_size: 1 << bits }
 }
 
 pub spec fn Block.serves(self, from: Int, to: Int) -> Bool {

@@ -2,21 +2,22 @@
 // the counting that verifies them.
 
 import ./alphabet { Id }
-import ./blocks { Block }
+import ./blocks { Block, TileBits }
 import ./ledger { Column, Ledger, Plan }
 import ./nominees
-import ./sequence { End, Sequence, rare_digit, segment_size }
+import ./sequence { End, Sequence, rare_digit, segment_bits, segment_size }
 import ./share { Share }
 
-pub type TileBits = Int where 0 <= it <= 55
-
 // The blocks are numbered level by level. Block n's list is from `starts[n]` up to `starts[n + 1]`.
+// `by_segment` is the ledger again with no more than a checkpoint for each segment, which is small
+// enough to stay cached.
 pub type Candidates {
-  pub readonly lowest_tile_size: Size where it >= 1,
+  tile_bits: TileBits,
   levels: List<Level>,
   starts: List<Size>,
   entries: List<Entry>,
   ledger: Ledger,
+  by_segment: Ledger,
 }
 
 // A level lists the reasons that have more calls in a block than `cutoff`.
@@ -24,9 +25,6 @@ type Level { cutoff: Size, first_block: Size }
 
 // `count` is for the whole block, and a list has the largest first.
 type Entry { id: Id, column: Column, count: Size }
-
-// Above this many rare candidates, reading the calls at a period's ends once beats counting each.
-const most_counted_singly = 256
 
 // Returns the sizes and shares to keep lists for, so that any share from `smallest_share` up has
 // them. A tile is far longer than its list, which keeps the lists smaller than the log. So a tiny
@@ -98,13 +96,20 @@ pub fn Candidates.new(log: Sequence, smallest_share: Share, tile_bits: TileBits)
 
   var starts: List<Size> = [0]
   for number, list in lists { starts.push(starts[number] + list.size) }
-  Candidates { lowest_tile_size, levels, starts, entries: lists.flatten(), ledger: counts }
+  Candidates {
+    tile_bits,
+    levels,
+    starts,
+    entries: lists.flatten(),
+    ledger: counts,
+    by_segment: counts.thinned(max(step_bits, segment_bits)),
+  }
 }
 
 // Returns the block for the calls `from..to`, if it lists every reason that has more than `cutoff`
 // of them.
 pub inline fn Candidates.block_for(self, from: Size, to: Size, cutoff: Size) -> Block? {
-  block = try blocks.block_for(from, to, @lowest_tile_size)
+  block = try blocks.block_for(from, to, @tile_bits)
   if cutoff >= @levels[block.level].cutoff { block } else { none }
 }
 
@@ -125,49 +130,58 @@ pub inline fn Candidates.verify(
   cutoff: Size,
   found: fn(Id, Int),
 ) {
-  (start, end) = (End.from(from), End.to(to))
-  has_segment_rows = 1 << @ledger.step_bits <= segment_size
-  rows_per_segment = segment_size >> @ledger.step_bits
+  if @by_segment.step_bits != segment_bits {
+    for entry in @counted_together(log, block, from, to, cutoff) {
+      if entry.count > cutoff { found(entry.id, entry.count) }
+    }
+
+    return
+  }
+
+  (start, end) = (log.start_at(from), log.end_at(to))
+  (start_row, end_row) = (@by_segment.row(start.segment), @by_segment.row(end.segment))
+  list = @list_of(block)
   var rare = List<Entry>()
-  for entry in @list_of(block) {
+  for entry in list {
     if entry.count <= cutoff { break }
 
-    (first_digit, last_digit) = (log.digit_of(entry.id, start), log.digit_of(entry.id, end))
-    if (max(first_digit, last_digit) == rare_digit) | (not has_segment_rows) {
-      @ledger.prefetch(from >> @ledger.step_bits, entry.column)
-      @ledger.prefetch(to.ceil_div(1 << @ledger.step_bits), entry.column)
+    (first_digit, last_digit) = (start.digit_of(entry.id), end.digit_of(entry.id))
+    before = @by_segment.count_in(start_row, entry.column)
+    if max(first_digit, last_digit) == rare_digit {
+      if @by_segment.at(end.segment + 1, entry.column) - before <= cutoff { continue }
+
+      is_first = rare.is_empty()
+      if first_digit == rare_digit { @prefetch_rare(log, from, entry.column, is_first) }
+      if last_digit == rare_digit { @prefetch_rare(log, to, entry.column, is_first) }
       rare.push(entry)
       continue
     }
 
-    count = @ledger.at(end.segment * rows_per_segment, entry.column)
-      + log.rank(last_digit, end)
-      - @ledger.at(start.segment * rows_per_segment, entry.column)
-      - log.rank(first_digit, start)
+    through = @by_segment.count_in(end_row, entry.column)
+    count = through + end.rank(last_digit) - before - start.rank(first_digit)
     if count > cutoff { found(entry.id, count) }
   }
 
-  if not rare.is_empty() {
-    @count_rare(log, edit rare, from, to, cutoff)
-    for entry in rare {
-      if entry.count > cutoff { found(entry.id, entry.count) }
-    }
+  for entry in rare {
+    count = @count_rare(log, entry, from, to, cutoff)
+    if count > cutoff { found(entry.id, count) }
   }
 }
 
-// Starts to fetch the list for a period of about the calls `from..to`.
-pub inline fn Candidates.prefetch(self, from: Size, to: Size) {
-  block = blocks.block_for(from, to, @lowest_tile_size) else return
+// Starts to fetch the list for a period of about the calls `from..to`, and returns whether it has
+// one.
+pub inline fn Candidates.prefetch(self, from: Size, to: Size) -> Bool {
+  block = blocks.block_for(from, to, @tile_bits) else return false
   first = @starts[@levels[block.level].first_block + block.index]
   @entries.prefetch(first)
   @entries.prefetch(first + 4)
-  rows_per_segment = segment_size >> @ledger.step_bits
-  @ledger.prefetch(from / segment_size * rows_per_segment, 0)
-  @ledger.prefetch(to / segment_size * rows_per_segment, 0)
+  @by_segment.prefetch(from / segment_size, 0)
+  @by_segment.prefetch(to / segment_size, 0)
+  true
 }
 
 pub fn Candidates.size_in_bytes(self) -> Int {
-  8 * @starts.size + 16 * @entries.size + @ledger.size_in_bytes()
+  8 * @starts.size + 16 * @entries.size + @ledger.size_in_bytes() + @by_segment.size_in_bytes()
 }
 
 inline fn Candidates.list_of(self, block: Block) -> [Entry] {
@@ -175,44 +189,94 @@ inline fn Candidates.list_of(self, block: Block) -> [Entry] {
   @entries[@starts[number]..@starts[number + 1]]
 }
 
-// Replaces each entry's count with its count in `from..to`, or drops it if that can't be above the
-// cutoff.
+inline fn Candidates.nearest_checkpoint(self, position: Size) -> Size {
+  (position + (1 << @ledger.step_bits) / 2) >> @ledger.step_bits
+}
+
+inline fn Candidates.position_of(self, checkpoint: Size, log: Sequence) -> Size {
+  min(checkpoint << @ledger.step_bits, log.calls)
+}
+
+inline fn Candidates.prefetch_rare(
+  self,
+  log: Sequence,
+  position: Size,
+  column: Column,
+  with_calls: Bool,
+) {
+  @ledger.prefetch(position >> @ledger.step_bits, column)
+  @ledger.prefetch((position >> @ledger.step_bits) + 1, column)
+  if with_calls {
+    log.prefetch_rare(position, @position_of(@nearest_checkpoint(position), log))
+  }
+}
+
+// Returns a candidate's count in `from..to`, or anything up to the cutoff if it isn't above that.
+// It's rare at one end at least.
 simd fn Candidates.count_rare(
   self,
   log: Sequence,
-  edit entries: List<Entry>,
+  entry: Entry,
   from: Size,
   to: Size,
   cutoff: Size,
-) {
+) -> Int {
+  start = @bounds_at(entry, from, log.start_at(from))
+  end = @bounds_at(entry, to, log.end_at(to))
+  if end.1 - start.0 <= cutoff { return 0 }
+  @running_count(log, entry, to, end) - @running_count(log, entry, from, start)
+}
+
+// Returns the least and the most that a candidate's running count can be at an end.
+inline fn Candidates.bounds_at(self, entry: Entry, position: Size, end: End) -> (Int, Int) {
+  digit = end.digit_of(entry.id)
+  if digit != rare_digit {
+    exact = @by_segment.at(end.segment, entry.column) + end.rank(digit)
+    return (exact, exact)
+  }
+
   step_bits = @ledger.step_bits
-  step = 1 << step_bits
-  entries.retain(entry => {
-    @ledger.at(to.ceil_div(step), entry.column) - @ledger.at(from >> step_bits, entry.column)
-      > cutoff
+  later = (position + (1 << step_bits) - 1) >> step_bits
+  (@ledger.at(position >> step_bits, entry.column), @ledger.at(later, entry.column))
+}
+
+inline fn Candidates.running_count(
+  self,
+  log: Sequence,
+  entry: Entry,
+  position: Size,
+  bounds: (Int, Int),
+) -> Int {
+  if bounds.0 == bounds.1 { return bounds.0 }
+
+  checkpoint = @position_of(@nearest_checkpoint(position), log)
+  if @nearest_checkpoint(position) == position >> @ledger.step_bits {
+    bounds.0 + log.count(entry.id, checkpoint, position)
+  } else {
+    bounds.1 - log.count(entry.id, position, checkpoint)
+  }
+}
+
+// Counts the candidates for a tiny share, whose checkpoints are more than a segment apart. There
+// may be very many, so the calls between the ends and their checkpoints are read just once.
+simd fn Candidates.counted_together(
+  self,
+  log: Sequence,
+  block: Block,
+  from: Size,
+  to: Size,
+  cutoff: Size,
+) -> List<Entry> {
+  (first, last) = (@nearest_checkpoint(from), @nearest_checkpoint(to))
+  var corrections = Map<Id, Int>()
+  for (a, b) in [(from, @position_of(first, log)), (@position_of(last, log), to)] {
+    log.search(min(a, b), max(a, b), 0, (id, count) => {
+      corrections.get_or_insert(id, 0) += (b - a).sign() * count
+    })
+  }
+
+  @list_of(block).filter(entry => entry.count > cutoff).map(entry => {
+    between = @ledger.at(last, entry.column) - @ledger.at(first, entry.column)
+    Entry { ..entry, count: between + (corrections.get(entry.id) else 0) }
   })
-
-  if entries.is_empty() { return }
-
-  // The count between the nearest checkpoints is corrected for the calls between them and the ends.
-  (first, last) = ((from + step / 2) >> step_bits, (to + step / 2) >> step_bits)
-  edges = [(from, min(first << step_bits, log.calls)), (min(last << step_bits, log.calls), to)]
-  log.prefetch_rare(from, edges[0].1)
-  log.prefetch_rare(to, edges[1].0)
-  for edit entry in entries {
-    entry.count = @ledger.at(last, entry.column) - @ledger.at(first, entry.column)
-  }
-
-  for (a, b) in edges {
-    sign = (b - a).sign()
-    if entries.size <= most_counted_singly {
-      for edit entry in entries {
-        entry.count += sign * log.count(entry.id, min(a, b), max(a, b))
-      }
-    } else {
-      var counts = Map<Id, Int>()
-      log.search(min(a, b), max(a, b), 0, (id, count) => { counts[id] = count })
-      for edit entry in entries { entry.count += sign * (counts.get(entry.id) else 0) }
-    }
-  }
 }

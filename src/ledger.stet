@@ -17,7 +17,7 @@ pub type StepBits = Int where 0 <= it <= 56
 pub type Ledger {
   pub readonly step_bits: StepBits,
   width: bits.Width,
-  row_size: Size,
+  row_size: Size where it >= 1,
   rows: List<u8>,
 }
 
@@ -86,7 +86,9 @@ pub fn Ledger.new(
   var befores = List<List<Int>>(), totals = List.filled(columns, 0)
   for batch in rows[row_size..].chunks(batch_size) {
     befores.push(totals)
-    for column, edit total in totals { total += shape.count_in(batch.last_items(row_size), column) }
+    for column, edit total in totals {
+      total += shape.count_in(batch.last_items(row_size), Column(column))
+    }
   }
 
   rows[row_size..].parallel_chunks(batch_size, (at, edit batch) => {
@@ -94,7 +96,10 @@ pub fn Ledger.new(
     var counts = List.filled(columns, 0)
     for index in 0..batch.size / row_size {
       edit row = batch.chunk(index, row_size)
-      for column, edit count in counts { count = before[column] + shape.count_in(row, column) }
+      for column, edit count in counts {
+        count = before[column] + shape.count_in(row, Column(column))
+      }
+
       shape.write(counts, edit row)
     }
   })
@@ -102,14 +107,36 @@ pub fn Ledger.new(
   Ledger { ..shape, rows }
 }
 
+// Returns a ledger with only some of these checkpoints, and the last.
+pub fn Ledger.thinned(self, step_bits: StepBits) -> Ledger {
+  require step_bits >= @step_bits
+
+  last = @rows.size / @row_size - 1
+  stride = 1 << (step_bits - @step_bits)
+  var rows = List<u8>()
+  for kept in 0..=last.ceil_div(stride) {
+    rows.extend(@rows.chunk(min(kept * stride, last), @row_size))
+  }
+
+  rows.shrink_to_fit()
+  Ledger { step_bits, width: @width, row_size: @row_size, rows }
+}
+
 // Returns a column's running count at a checkpoint.
 pub inline fn Ledger.at(self, checkpoint: Size, column: Column) -> Int {
-  bits.number_at(@rows, 8 * checkpoint * @row_size + column * @width, @width)
+  @count_in(@row(checkpoint), column)
+}
+
+// Returns a checkpoint's row, and those after it, for `count_in` to read.
+pub inline fn Ledger.row(self, checkpoint: Size) -> [u8] { @rows[checkpoint * @row_size..] }
+
+pub inline fn Ledger.count_in(self, row: [u8], column: Column) -> Size {
+  bits.number_at(row, Int(column) * @width, @width)
 }
 
 // Starts to fetch the memory that `at` reads.
 pub inline fn Ledger.prefetch(self, checkpoint: Size, column: Column) {
-  @rows.prefetch(checkpoint * @row_size + column * @width / 8)
+  @rows.prefetch(checkpoint * @row_size + Int(column) * @width / 8)
 }
 
 pub fn Ledger.size_in_bytes(self) -> Int { @rows.size }
@@ -141,10 +168,6 @@ simd fn Ledger.count_batch(
     for column, id in holders { counts[column] += seen[id] - taken[column] }
     @write(counts, edit rows.chunk(index, @row_size))
   }
-}
-
-inline fn Ledger.count_in(self, row: [u8], column: Size) -> Int {
-  bits.number_at(row, column * @width, @width)
 }
 
 inline fn Ledger.write(self, counts: [Int], edit row: [u8]) {

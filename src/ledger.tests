@@ -38,3 +38,15 @@ test "a column counts its reason between any checkpoints for which it was reserv
     }
   }
 }
+
+test "a thinned ledger keeps the same counts, and the last" {
+  log = samples.log_of(:skewed, each(1, 64, 65, 200), 1)
+  var plan = Plan.new(1000)
+  column = plan.reserve(0, 1)
+  plan.end_stretch()
+  thinned = Ledger.new(Sequence.new(log), plan, 2, 64).thinned(4)
+  for checkpoint in 0..=log.size.ceil_div(16) {
+    expect thinned.at(checkpoint, column)
+      == log.first_items(16 * checkpoint).count(reason => reason == log[0])
+  }
+}

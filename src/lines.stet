@@ -1,6 +1,7 @@
 // A line has a digit from 0 to 15 for each of 256 calls, and counts a digit up to any of them in
 // constant time. Each digit takes 5 bits.
 
+import arrays
 import masks
 
 pub type Digit = Int where 0 <= it < 16
@@ -16,13 +17,15 @@ pub type Line { bytes: [u8; 160] }
 const counts_at = 64
 const second_half_at = 96
 
-// A place in a line. `masks` picks out the digits between it and the middle, in the half whose
-// first byte is `half_at`, and `sign` is -1 if they come after the place.
-pub type Place {
-  half_at: Int where 0 <= it <= second_half_at,
-  masks: [u64; 2],
-  sign: Int where -1 <= it <= 1,
-}
+// A place in a line, with what it takes to count any digit up to there. `words` are those of its
+// half, and `masks` picks out the digits between it and the middle. `flip` is -1 if they come after
+// the place, and otherwise 0.
+pub type Place { counts: [u8], words: [u8], masks: [u64; 2], flip: Int where -1 <= it <= 0 }
+  where counts.size == 32 and words.size == 64
+
+// Entry d has a word for each bit of the digit d, which is all 1s if that bit is 1.
+const patterns: [[u64; 4]; 16] =
+  arrays.filled_by(digit => arrays.filled_by(bit => 0 -% u64((digit >> bit) & 1)))
 
 pub fn Line.blank() -> Line { Line { bytes: [0; 160] } }
 
@@ -33,57 +36,63 @@ pub inline fn Line.write(edit self, digits: [u8], edit totals: [u16; 16]) {
 
   for half in 0..2 {
     for run in 0..2 {
-      var words = [u64(0); 4]
+      start = half_size * half + 64 * run
       for bit in 0..4 {
-        words[bit] =
-          masks.bitmask_x64(k => digits[half_size * half + 64 * run + k] & (1 << bit) != 0)
-        @bytes.store_le64(second_half_at * half + 32 * run + 8 * bit, words[bit])
+        word = masks.bitmask_x64(k => digits[start + k] & (1 << bit) != 0)
+        @bytes.store_le64(second_half_at * half + 32 * run + 8 * bit, word)
       }
-
-      // After a segment's last line a total may wrap, but it's never stored.
-      for digit in 0..16 { totals[digit] +%= u16(matches(words, digit).count_ones()) }
     }
+  }
 
-    if half == 0 {
-      for digit in 0..16 { @bytes.store_le16(counts_at + 2 * digit, totals[digit]) }
-    }
+  // While the counts are 0, a rank is a count from the middle. The last line's totals may wrap, but
+  // they're never stored.
+  @bytes[counts_at..second_half_at].fill(0)
+  (earlier, later) = (@before(0).ranks(), @after(line_size - 1).ranks())
+  for digit in 0..16 {
+    totals[digit] += u16(-earlier[digit])
+    @bytes.store_le16(counts_at + 2 * digit, totals[digit])
+    totals[digit] +%= u16(later[digit])
   }
 }
 
-// Returns the place that's just before a position, in that position's line.
-pub inline fn Place.before(position: Size) -> Place { Place.beside(position, 1) }
+// Returns the place that's just before a position in this line.
+pub inline fn Line.before(self, position: Size) -> Place { @beside(position, 1) }
 
-// Returns the place that's just after a position, in that position's line.
-pub inline fn Place.after(position: Size) -> Place { Place.beside(position, 2) }
+// Returns the place that's just after a position in this line.
+pub inline fn Line.after(self, position: Size) -> Place { @beside(position, 2) }
 
-// `edge` is the first bit that's left out, if the position is at bit 0.
-inline fn Place.beside(position: Size, edge: u64) -> Place {
-  half = position / half_size % 2
-  flip = u64(half) -% 1
-  low_bits = (edge <<% (position % 64)) -% 1
-  is_in_second_run = 0 -% u64(position / 64 % 2)
-  Place {
-    half_at: second_half_at * half,
-    masks: [(low_bits | is_in_second_run) ^ flip, (low_bits & is_in_second_run) ^ flip],
-    sign: 2 * half - 1,
-  }
-}
-
-// Returns how often a digit comes before a place, starting from the totals that the line was given.
-pub inline fn Line.rank(self, digit: Digit, place: Place) -> Int {
+// Returns how often a digit comes before the place, starting from the totals that its line was
+// given.
+pub inline fn Place.rank(self, digit: Digit) -> Int {
   var between = 0
   for run in 0..2 {
-    at = place.half_at + 32 * run
-    words = [
-      @bytes.load_le64(at),
-      @bytes.load_le64(at + 8),
-      @bytes.load_le64(at + 16),
-      @bytes.load_le64(at + 24),
-    ]
-    between += (matches(words, digit) & place.masks[run]).count_ones()
+    between += (matches(@run(run), digit) & @masks[run]).count_ones()
   }
 
-  Int(@bytes.load_le16(counts_at + 2 * digit)) + place.sign * between
+  Int(@counts.load_le16(2 * digit)) + ((between ^ @flip) - @flip)
+}
+
+// Returns the rank of every digit, which shares the work of matching their bits.
+pub inline fn Place.ranks(self) -> [i32; 16] {
+  var between = [i32(0); 16]
+  for run in 0..2 {
+    [a, b, c, d] = @run(run)
+    mask = @masks[run]
+    lows = [~a & ~b, a & ~b, ~a & b, a & b]
+    highs = [~c & ~d & mask, c & ~d & mask, ~c & d & mask, c & d & mask]
+    for high in 0..4 {
+      for low in 0..4 {
+        between[4 * high + low] += i32((highs[high] & lows[low]).count_ones())
+      }
+    }
+  }
+
+  for digit in 0..16 {
+    between[digit] =
+      i32(@counts.load_le16(2 * digit)) + ((between[digit] ^ i32(@flip)) - i32(@flip))
+  }
+
+  between
 }
 
 // Starts to fetch the part of the line that `rank` reads for a position.
@@ -93,9 +102,34 @@ pub inline fn Line.prefetch(self, position: Size) {
   @bytes.prefetch(start + 95)
 }
 
+// `edge` is the first bit that's left out, if the position is at bit 0.
+inline fn Line.beside(self, position: Size, edge: u64) -> Place {
+  half = position / half_size % 2
+  flip = half - 1
+  low_bits = (edge <<% (position % 64)) -% 1
+  is_in_second_run = 0 -% u64(position / 64 % 2)
+  Place {
+    counts: @bytes[counts_at..second_half_at],
+    words: @bytes[second_half_at * half..second_half_at * half + 64],
+    masks: [
+      (low_bits | is_in_second_run) ^ u64.wrap(flip),
+      (low_bits & is_in_second_run) ^ u64.wrap(flip),
+    ],
+    flip,
+  }
+}
+
+inline fn Place.run(self, run: Int) -> [u64; 4] {
+  require 0 <= run < 2
+
+  var words = [u64(0); 4]
+  for bit in 0..4 { words[bit] = @words.load_le64(32 * run + 8 * bit) }
+  words
+}
+
 // Returns a bit for each digit of a run, which is set where it's the given one.
 inline fn matches(words: [u64; 4], digit: Digit) -> u64 {
   var differences: u64 = 0
-  for bit in 0..4 { differences |= words[bit] ^ (0 -% u64((digit >> bit) & 1)) }
+  for bit in 0..4 { differences |= words[bit] ^ patterns[digit][bit] }
   ~differences
 }

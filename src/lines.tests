@@ -6,13 +6,12 @@ fn expect_every_rank(digits: [u8]) {
     var line = Line.blank()
     line.write(run, edit totals)
     for position, next in run {
-      for digit in 0..16 {
-        expect line.rank(digit, Place.before(position)) == counts[digit]
-      }
+      for digit in 0..16 { expect line.before(position).rank(digit) == counts[digit] }
 
       counts[Int(next)] += 1
       for digit in 0..16 {
-        expect line.rank(digit, Place.after(position)) == counts[digit]
+        expect line.after(position).rank(digit) == counts[digit]
+        expect line.after(position).ranks()[digit] == counts[digit]
       }
     }
   }

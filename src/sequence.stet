@@ -13,7 +13,8 @@ import ./pieces { Pieces, pieces_per_round }
 import ./rare { HighBits, RareRow }
 
 // It's as long as it can be while the counts within it fit in 16 bits.
-pub const segment_size = 1 << 16
+pub const segment_bits = 16
+pub const segment_size = 1 << segment_bits
 const lines_per_segment = segment_size / line_size
 
 pub const rare_digit = 15
@@ -35,7 +36,7 @@ pub type Sequence {
 }
 
 // One end of a range that has calls. It's in the segment and the line of the call that it touches.
-pub type End { pub readonly segment: Size, line: Size, place: Place }
+pub type End { pub readonly segment: Size, own: read Segment, place: Place }
 
 type Written { common: [Id; 16], high_bits: HighBits, rare_row: List<u8>, peaks: Peaks }
 type Attempt = written(Written) | unknown(List<Reason>)
@@ -94,35 +95,33 @@ pub fn Sequence.new(log: [Reason]) -> Sequence {
 }
 
 // Returns the start of a range whose first call is at `from`.
-pub inline fn End.from(from: Size) -> End {
-  End { segment: from / segment_size, line: from / line_size, place: Place.before(from) }
+pub inline fn Sequence.start_at(self, from: Size) -> End {
+  segment = from / segment_size
+  End { segment, own: @segments[segment], place: @lines[from / line_size].before(from) }
 }
 
 // Returns the end of a range whose last call is just before `to`.
-pub inline fn End.to(to: Size) -> End {
-  require to >= 1
-
-  End { segment: (to - 1) / segment_size, line: (to - 1) / line_size, place: Place.after(to - 1) }
+pub inline fn Sequence.end_at(self, to: Size) -> End {
+  last = Size(to - 1)
+  segment = last / segment_size
+  End { segment, own: @segments[segment], place: @lines[last / line_size].after(last) }
 }
 
-// Returns the digit that a reason has in an end's segment.
-pub inline fn Sequence.digit_of(self, id: Id, end: End) -> Digit {
-  common = @segments[end.segment].common
-  (masks.bitmask_x16(digit => common[digit] == id) | (1 << rare_digit)).trailing_zeros()
+// Returns the digit that a reason has in this end's segment.
+pub inline fn End.digit_of(self, id: Id) -> Digit {
+  (masks.bitmask_x16(digit => @own.common[digit] == id) | (1 << rare_digit)).trailing_zeros()
 }
 
-// Returns how many calls have a digit, from the start of an end's segment up to that end.
-pub inline fn Sequence.rank(self, digit: Digit, end: End) -> Int {
-  @lines[end.line].rank(digit, end.place)
-}
+// Returns how many calls have a digit, from the start of the segment up to this end.
+pub inline fn End.rank(self, digit: Digit) -> Int { @place.rank(digit) }
 
 // Returns how many of the calls `from..to` a reason has. Where it's rare, that takes a step for
 // each 64 rare calls.
 pub simd fn Sequence.count(self, id: Id, from: Size, to: Size) -> Int {
   var count = 0
-  each_part(from, to, (start, end) => {
-    digit = @digit_of(id, start)
-    (before, through) = (@rank(digit, start), @rank(digit, end))
+  @each_part(from, to, (start, end) => {
+    digit = start.digit_of(id)
+    (before, through) = (start.rank(digit), end.rank(digit))
     count += if digit == rare_digit {
       @rare_row(start).count(id, before, through)
     } else {
@@ -135,10 +134,10 @@ pub simd fn Sequence.count(self, id: Id, from: Size, to: Size) -> Int {
 
 // Calls `add` with reasons and numbers of calls, which add up to their counts in `from..to`.
 pub inline fn Sequence.each_count(self, from: Size, to: Size, add: fn(Id, Int)) {
-  each_part(from, to, (start, end) => {
-    @rare_row(start).each_id(@rank(rare_digit, start), @rank(rare_digit, end), id => add(id, 1))
-    counts = @digit_counts(start, end)
-    for digit in 0..rare_digit { add(@segments[start.segment].common[digit], counts[digit]) }
+  @each_part(from, to, (start, end) => {
+    @rare_row(start).each_id(start.rank(rare_digit), end.rank(rare_digit), id => add(id, 1))
+    counts = digit_counts(start, end)
+    for digit in 0..rare_digit { add(start.own.common[digit], counts[digit]) }
   })
 }
 
@@ -148,20 +147,29 @@ pub inline fn Sequence.each_count(self, from: Size, to: Size, add: fn(Id, Int)) 
 pub inline fn Sequence.search(self, from: Size, to: Size, cutoff: Size, found: fn(Id, Int)) {
   if from >= to { return }
 
-  (start, end) = (End.from(from), End.to(to))
-  peaks = @peaks[start.segment]
-  if start.segment == end.segment
-      and Int(peaks[end.line % lines_per_segment + 1]) - Int(peaks[start.line % lines_per_segment])
-        <= cutoff {
-    counts = @digit_counts(start, end)
-    var above = masks.bitmask_x16(digit => counts[digit] > cutoff) & ~(u16(1) << rare_digit)
+  edge = (from / segment_size + 1) * segment_size
+  if to <= edge and @rare_limit(from, to) <= cutoff {
+    start = @start_at(from)
+    counts = digit_counts(start, @end_at(to))
+    bar = i32(min(cutoff, segment_size))
+    var above = masks.bitmask_x16(digit => counts[digit] > bar) & ~(u16(1) << rare_digit)
     while above != 0 {
       digit = above.trailing_zeros()
-      found(@segments[start.segment].common[digit], counts[digit])
+      found(start.own.common[digit], counts[digit])
       above &= above - 1
     }
+
+    return
+  }
+
+  across = if edge < to <= edge + segment_size {
+    @search_across(from, edge, to, cutoff)
   } else {
-    for (id, count) in @search_every_call(from, to, cutoff) { found(id, count) }
+    none
+  }
+
+  for (id, count) in (across else @search_every_call(from, to, cutoff)) {
+    if count > cutoff { found(id, count) }
   }
 }
 
@@ -176,9 +184,9 @@ pub inline fn Sequence.prefetch(self, position: Size) {
 pub inline fn Sequence.prefetch_rare(self, known: Size, other: Size) {
   if known == other { return }
 
-  end = if known < other { End.from(known) } else { End.to(known) }
+  end = if known < other { @start_at(known) } else { @end_at(known) }
   @prefetch(if known < other { other - 1 } else { other })
-  rare_calls = @rank(rare_digit, end)
+  rare_calls = end.rank(rare_digit)
   reach = (other - known).clamp(-2048, 2048) * rare_calls / (known - end.segment * segment_size + 1)
   @rare_row(end).prefetch(rare_calls + min(reach, 0), rare_calls + max(reach, 0))
 }
@@ -195,24 +203,68 @@ pub fn Sequence.size_in_bytes(self) -> Int {
 }
 
 // Calls `visit` with the ends of each part of `from..to` that's in one segment.
-inline fn each_part(from: Size, to: Size, visit: fn(End, End)) {
+inline fn Sequence.each_part(self, from: Size, to: Size, visit: fn(End, End)) {
   var start = from
   while start < to {
     end = min(to, (start / segment_size + 1) * segment_size)
-    visit(End.from(start), End.to(end))
+    visit(@start_at(start), @end_at(end))
     start = end
   }
 }
 
 inline fn Sequence.rare_row(self, end: End) -> RareRow {
-  segment = @segments[end.segment]
-  RareRow { bytes: @rare_rows[segment.rare_at..], high_bits: segment.high_bits }
+  RareRow { bytes: @rare_rows[end.own.rare_at..], high_bits: end.own.high_bits }
 }
 
-inline fn Sequence.digit_counts(self, start: End, end: End) -> [Int; 16] {
-  var counts = [0; 16]
-  for digit in 0..16 { counts[digit] = @rank(digit, end) - @rank(digit, start) }
+inline fn digit_counts(start: End, end: End) -> [i32; 16] {
+  var counts = end.place.ranks()
+  before = start.place.ranks()
+  for digit in 0..16 { counts[digit] -= before[digit] }
   counts
+}
+
+// Returns at least the most calls that a rare reason has in `from..to`, which is in one segment.
+inline fn Sequence.rare_limit(self, from: Size, to: Size) -> Int {
+  require from < to
+
+  peaks = @peaks[from / segment_size]
+  Int(peaks[(to - 1) / line_size % lines_per_segment + 1])
+    - peaks[from / line_size % lines_per_segment]
+}
+
+// Returns the reasons that could have more than `cutoff` of the calls on both sides of a segment's
+// edge, with their counts. It's none if one that's rare on both sides could.
+simd fn Sequence.search_across(
+  self,
+  from: Size,
+  edge: Size,
+  to: Size,
+  cutoff: Size,
+) -> List<(Id, Int)>? {
+  limits = [@rare_limit(from, edge), @rare_limit(edge, to)]
+  if limits[0] + limits[1] > cutoff { return none }
+
+  ranges = [(from, edge), (edge, to)]
+  starts = [@start_at(from), @start_at(edge)]
+  counts = [digit_counts(starts[0], @end_at(edge)), digit_counts(starts[1], @end_at(to))]
+  var found = List<(Id, Int)>()
+  for side in 0..2 {
+    other = 1 - side
+    for digit in 0..rare_digit {
+      id = starts[side].own.common[digit]
+      count = Int(counts[side][digit])
+      if starts[side].digit_of(id) != digit { continue }
+
+      other_digit = starts[other].digit_of(id)
+      if other_digit != rare_digit {
+        if side == 0 { found.push((id, count + counts[other][other_digit])) }
+      } else if count + limits[other] > cutoff {
+        found.push((id, count + @count(id, ranges[other].0, ranges[other].1)))
+      }
+    }
+  }
+
+  found
 }
 
 simd fn Sequence.search_every_call(self, from: Size, to: Size, cutoff: Size) -> List<(Id, Int)> {

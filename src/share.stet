@@ -27,7 +27,11 @@ pub fn Share.percent(percent: Int) -> Share fails NotAShare {
   claim succeeds == (0 <= percent <= 100)
   claim if succeeds { result.part * 100 == percent * result.whole }
 
-  Share.fraction(percent, 100)
+  // A caller may make a share for each query, and this is far quicker than `gcd`.
+  if percent < 0 or percent > 100 { fail NotAShare { part: percent, whole: 100 } }
+  divisor =
+    [4, 1, 2, 1][percent % 4] * (1 + 4 * Int(percent % 5 == 0) + 20 * Int(percent % 25 == 0))
+  Share { part: percent / divisor, whole: 100 / divisor }
 }
 
 pub fn Share.is_smaller_than(self, other: Share) -> Bool {
@@ -37,9 +41,10 @@ pub fn Share.is_smaller_than(self, other: Share) -> Bool {
 }
 
 // Returns the largest count that isn't above this share of so many calls.
-pub fn Share.cutoff(self, calls: Size) -> Size {
+pub inline fn Share.cutoff(self, calls: Size) -> Size {
   claim every count: Size { (count > result) == @is_exceeded_by(count, calls) }
 
+  if calls < 1 << 31 and @whole < 1 << 31 { return calls * @part / @whole }
   calls.mul_div(@part, @whole, :floor) else never
 }
 

@@ -40,3 +40,9 @@ test shown {
   1, 2_000_000 => "1/2000000"
   2, 6         => "1/3"
 }
+
+test "each percentage is the same as its fraction" {
+  for percent in 0..=100 {
+    expect Share.percent(percent) == Share.fraction(percent, 100)
+  }
+}
