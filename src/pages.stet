@@ -1,6 +1,6 @@
-// A page has the times of 128 calls, in Elias-Fano form.
+// A page has the times of 128 calls.
 //
-// A call's ticks since the page's first are split in three. The highest bits choose one of 128
+// A call's ticks since the page's first are split in three. The highest bits choose one of 32
 // buckets. The next few are its *lead*, and with those a search nearly always has its answer. The
 // rest are its *tail*, which is as wide as the page needs, and is kept elsewhere.
 
@@ -9,32 +9,34 @@ import ./bits { Packer }
 import ./ticks { Tick }
 
 pub const page_size = 128
+const bucket_count = 32
 
 // Each bit of width makes a page's leads or tails this many bytes longer.
 pub const bytes_per_bit = page_size / 8
 
 // All of a log's leads have one width, so that its pages have one size.
 pub type LeadWidth = Int where 0 <= it <= 8
-pub type TailWidth = Int where 0 <= it <= 54
+type Bucket = Int where 0 <= it < bucket_count
+pub type TailWidth = Int where 0 <= it <= 56
 
 // A page starts with its first time, the total of the tail widths before it in its chapter, and its
-// own tail width. Then comes a row with a 0 for each bucket, followed by a 1 for each call in that
-// bucket, and then the leads.
+// own tail width. Then comes a byte for each bucket, which counts the calls up to the bucket's end,
+// and then the leads.
 const widths_before_at = 8
 const tail_width_at = 10
-const buckets_at = 11
-const leads_at = buckets_at + 32
+const ends_at = 11
+const leads_at = ends_at + bucket_count
 
-// `bytes` starts with the page, and goes on for at least a word after it.
-pub data Page { bytes: [u8], lead_width: LeadWidth } where bytes.size >= leads_at + 8
+// A search compares this many leads at once. A bucket seldom has as many.
+const compared = 32
 
-// A search compares this many leads without a branch. A bucket seldom has more calls.
-const compared = 5
+// `bytes` starts with the page, and goes on for at least `compared` bytes after it.
+pub data Page { bytes: [u8], lead_width: LeadWidth } where bytes.size >= leads_at
 
 pub inline fn size_in_bytes(lead_width: LeadWidth) -> Int { leads_at + bytes_per_bit * lead_width }
 
 // Returns the width that lead and tail need together, if the next page starts so many ticks later.
-pub inline fn width_for(span: Int) -> Int { (span / page_size).bit_width() }
+pub inline fn width_for(span: Int) -> Int { (span / bucket_count).bit_width() }
 
 pub inline fn Page.first_micros(self) -> Int { Int.wrap(@bytes.load_le64(0)) }
 
@@ -43,28 +45,18 @@ pub inline fn Page.first_micros(self) -> Int { Int.wrap(@bytes.load_le64(0)) }
 pub inline fn Page.calls_before(self, ticks: Int, tails: [u8]) -> Int {
   require ticks >= 1
 
-  coarse = ticks >> @tail_width()
-  bucket = bits.Earlier(coarse >> @lead_width)
-  lead_mask = (u64(1) << @lead_width) - 1
-  lead = u64(coarse) & lead_mask
-
-  opening = bits.find_zero(@buckets(), bucket)
-  earlier = Size(opening - bucket)
-  in_bucket = bits.ones_after(@buckets(), opening)
-  var leads = bits.word_at(@bytes, 8 * leads_at + earlier * @lead_width)
-  var below: u64 = 0, level: u64 = 0
-  for k in 0..compared {
-    below |= u64(Int(leads & lead_mask < lead)) << k
-    level |= u64(Int(leads & lead_mask == lead)) << k
-    leads >>= @lead_width
+  coarse = u64(ticks) >> @tail_width()
+  bucket = Bucket(coarse >> @lead_width)
+  start = Int(@bytes[ends_at + bucket - 1]) * Int(bucket > 0)
+  size = Int(@bytes[ends_at + bucket]) - start
+  if (@lead_width == 8) & (0 <= size) & (size < compared) {
+    leads = @bytes[leads_at + start..leads_at + start + compared]
+    lead = u8.wrap(coarse)
+    below = (masks.bitmask_x32(k => leads[k] >= lead) | (u32(1) << size)).trailing_zeros()
+    if (below == size) | (leads[below] != lead) { return start + below }
   }
 
-  present = (u64(1) << in_bucket) - 1
-  if (in_bucket > compared) | ((level & present != 0) & (@tail_width() > 0)) {
-    return @calls_before_by_tails(ticks, tails, opening, earlier)
-  }
-
-  earlier + (below & present).count_ones()
+  @search_bucket(ticks, tails, start, start + size)
 }
 
 // Writes a page for these times, and their tails, which have to be followed by spare bytes.
@@ -99,19 +91,18 @@ pub inline fn write(
     }
   }
 
-  var leads = [u8(0); page_size], places = [u8(0); page_size], is_call = [u8(0); 256]
+  var leads = [u8(0); page_size], buckets = [u8(0); page_size], ends = [u8(0); bucket_count]
   for k in 0..page_size {
     leads[k] = u8.wrap(coarse[k])
-    places[k] = u8.wrap((coarse[k] >> lead_width) +% u16(k + 1))
+    buckets[k] = u8.wrap(coarse[k] >> lead_width)
   }
 
-  for place in places { is_call[Int(place)] = 255 }
+  for k, bucket in buckets { ends[bucket] = u8(k + 1) }
+  for bucket in 1..bucket_count { ends[bucket] = max(ends[bucket], ends[bucket - 1]) }
   page.store_le64(0, u64.wrap(times[0].micros()))
   page.store_le16(widths_before_at, widths_before)
   page[tail_width_at] = u8(tail_width)
-  for word in 0..4 {
-    page.store_le64(buckets_at + 8 * word, masks.bitmask_x64(k => is_call[64 * word + k] >= 128))
-  }
+  page[ends_at..leads_at].copy_from(ends)
 
   if lead_width == 8 {
     page[leads_at..].copy_from(leads)
@@ -124,26 +115,19 @@ pub inline fn write(
 
 inline fn Page.tail_width(self) -> TailWidth { TailWidth(@bytes[tail_width_at]) }
 
-inline fn Page.buckets(self) -> [u8] { @bytes[buckets_at..leads_at] }
-
 // Goes through a bucket's calls one by one, and reads a tail if the lead doesn't settle it.
-fn Page.calls_before_by_tails(self, ticks: Int, tails: [u8], opening: Size, earlier: Size) -> Int {
+inline fn Page.search_bucket(self, ticks: Int, tails: [u8], start: Int, end: Int) -> Int {
   width = @tail_width()
   tails_at = 8 * bytes_per_bit * Int(@bytes.load_le16(widths_before_at))
   (lead, tail) = ((ticks >> width) & ((1 << @lead_width) - 1), ticks & ((1 << width) - 1))
-  var call = earlier
-  while bits.is_one(@buckets(), opening + 1 + call - earlier) {
+  for call in start..end {
     its_lead = bits.number_at(@bytes, 8 * leads_at + call * @lead_width, @lead_width)
-    if its_lead > lead { break }
-    if its_lead == lead
-        and (width == 0 or bits.number_at(tails, tails_at + call * width, width) >= tail) {
-      break
-    }
-
-    call += 1
+    if its_lead < lead { continue }
+    if its_lead > lead or tail == 0 { return call }
+    if bits.number_at(tails, tails_at + call * width, width) >= tail { return call }
   }
 
-  call
+  end
 }
 
 // Packs the low bits of each byte. Eight of them make a whole number of bytes.

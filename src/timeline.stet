@@ -14,7 +14,7 @@ const chapter_size = pages_per_chapter * page_size
 type Chapter { micros_per_tick: Int where it >= 1, tails_at: Size }
 
 // The last time is repeated to fill its page, and then two pages more. The first of those ends
-// every search, and the second lets it be read a word at a time.
+// every search, and the second is there for a search to read past.
 pub type Timeline {
   pub readonly calls: Size,
   lead_width: LeadWidth,
@@ -113,11 +113,9 @@ inline fn Timeline.starts_before(self, index: Size, time: Moment) -> Bool {
 // Returns the last page that starts before the time. One that starts at the time won't do, since
 // the calls at one time may begin in an earlier page.
 inline fn Timeline.page_before(self, guess: Guess) -> Size {
-  guessed = guess.position / page_size
-  if @starts_before(guessed, guess.time) and not @starts_before(guessed + 1, guess.time) {
-    return guessed
-  }
-
+  later = (guess.position + guess.margin) / page_size
+  page = later - Int(not @starts_before(later, guess.time))
+  if @starts_before(page, guess.time) & (not @starts_before(page + 1, guess.time)) { return page }
   @search_from(guess)
 }
 

@@ -64,9 +64,9 @@ test "a time that goes backward is refused, even at the start of a page" {
     == "the call at position 4 is earlier than the one before it"
 }
 
-test "a call every second or so takes under half a byte" {
+test "a call every second or so takes under three quarters of a byte" {
   times = List.filled_by(10_000, i => Moment.from_seconds(i * 3 / 2))
-  expect Timeline.new(times).size_in_bytes() < 5000
+  expect Timeline.new(times).size_in_bytes() < 7500
 }
 
 test "a page may have all of its calls in one bucket, and a chapter its own tick" {
@@ -99,4 +99,19 @@ test "the first time that goes backward is the one reported, even between chapte
   times[position] = Moment.epoch()
   times[2 * chapter + 5] = Moment.epoch()
   expect Timeline.new(times) fails OutOfOrder { position }
+}
+
+test "times find their places whatever the widths of their leads and tails" {
+  usual_gap = each(1, 5, 40, 130, 300, 5000, 1 << 20, 1 << 40)
+  var rng = random.new(usual_gap), micros = -5
+  times = List.filled_by(3000, i => {
+    micros += rng.below(2 * usual_gap * [1, 1, 16][i / 1000])
+    at_micros(micros)
+  })
+
+  line = Timeline.new(times)
+  for time in times {
+    expect line.positions(time, time + 1us)
+      == (times.partition_point(call => call < time), times.partition_point(call => call <= time))
+  }
 }
