@@ -60,19 +60,16 @@ pub inline fn RareRow.count(self, id: Id, from: Size, to: Size) -> Int {
 
 // Calls `visit` with each id at the positions `from..to`.
 pub inline fn RareRow.each_id(self, from: Size, to: Size, visit: fn(Id)) {
-  var ids = [Id(0); group_size]
   for index in from / group_size..to.ceil_div(group_size) {
-    group = @group(index)
-    for k in 0..group_size { ids[k] = Id(group[k]) }
-    for bit in 0..@high_bits {
-      word = group.load_le64(group_size + 8 * bit)
-      for k in 0..group_size {
-        ids[k] |= if (word >> k) & 1 != 0 { u32(256) << bit } else { 0 }
-      }
-    }
-
     start = index * group_size
-    for id in ids[max(from - start, 0)..min(to - start, group_size)] { visit(id) }
+    ids = @ids_of(index)
+    if from <= start and start + group_size <= to {
+      for k in 0..group_size by 4 {
+        for next in 0..4 { visit(ids[k + next]) }
+      }
+    } else {
+      for id in ids[max(from - start, 0)..min(to - start, group_size)] { visit(id) }
+    }
   }
 }
 
@@ -80,6 +77,23 @@ pub inline fn RareRow.each_id(self, from: Size, to: Size, visit: fn(Id)) {
 pub inline fn RareRow.prefetch(self, from: Int, to: Int) {
   stride = group_bytes(@high_bits)
   for at in (from >> 6) * stride..((to >> 6) + 1) * stride + 63 by 64 { @bytes.prefetch(at) }
+}
+
+inline fn RareRow.ids_of(self, index: Size) -> [Id; group_size] {
+  group = @group(index)
+  var ids = [Id(0); group_size]
+  for k in 0..group_size { ids[k] = Id(group[k]) }
+  for bit in 0..@high_bits {
+    value = u32(256) << bit
+    for part in 0..4 {
+      word = u32(group.load_le16(group_size + 8 * bit + 2 * part))
+      for k in 0..16 {
+        ids[16 * part + k] |= if word & (1 << k) != 0 { value } else { 0 }
+      }
+    }
+  }
+
+  ids
 }
 
 inline fn RareRow.group(self, index: Size) -> [u8] { @bytes.chunk(index, group_bytes(@high_bits)) }

@@ -135,7 +135,9 @@ pub simd fn Sequence.count(self, id: Id, from: Size, to: Size) -> Int {
 // Calls `add` with reasons and numbers of calls, which add up to their counts in `from..to`.
 pub inline fn Sequence.each_count(self, from: Size, to: Size, add: fn(Id, Int)) {
   @each_part(from, to, (start, end) => {
-    @rare_row(start).each_id(start.rank(rare_digit), end.rank(rare_digit), id => add(id, 1))
+    (row, before, through) = (@rare_row(start), start.rank(rare_digit), end.rank(rare_digit))
+    row.prefetch(before, min(through, before + 1024))
+    row.each_id(before, through, id => add(id, 1))
     counts = digit_counts(start, end)
     for digit in 0..rare_digit { add(start.own.common[digit], counts[digit]) }
   })
@@ -271,20 +273,33 @@ simd fn Sequence.search_every_call(self, from: Size, to: Size, cutoff: Size) -> 
   simd512.enable()
 
   // If there are far more reasons than calls, several share each bin.
-  bin_bits = min(@reasons.size - 1, max(2 * (to - from), 4095)).bit_width()
-  mask = (1 << bin_bits) - 1
-  var bins = List.filled(mask + 1, 0), above = List<Id>()
-  @each_count(from, to, (id, calls) => {
-    edit bin = bins[Int(id) & mask]
-    bin += calls
-    if bin - calls <= cutoff < bin { above.push(id) }
-  })
+  bin_bits = max(min(@reasons.size - 1, max(to - from, 4095)).bit_width(), 6)
+  var bins = List<u32>.filled(1 << bin_bits, 0)
+  mask = bins.size - 1
+  can_use_bins = to - from <= u32.max_value()
+  if can_use_bins {
+    @each_count(from, to, (id, calls) => { bins[Int(id) & mask] += u32(calls) })
+  }
 
-  if @reasons.size <= bins.size { return above.map(id => (id, bins[id])) }
+  if can_use_bins and @reasons.size <= bins.size {
+    var found = List<(Id, Int)>()
+    bar = u32(min(cutoff, to - from))
+    for start in 0..bins.size by 64 {
+      run = bins[start..start + 64]
+      var above = masks.bitmask_x64(k => run[k] > bar)
+      while above != 0 {
+        id = start + above.trailing_zeros()
+        found.push((Id(id), bins[id]))
+        above &= above - 1
+      }
+    }
+
+    return found
+  }
 
   var counts = Map<Id, Int>()
   @each_count(from, to, (id, calls) => {
-    if bins[Int(id) & mask] > cutoff { counts.get_or_insert(id, 0) += calls }
+    if not can_use_bins or bins[Int(id) & mask] > cutoff { counts.get_or_insert(id, 0) += calls }
   })
 
   counts.filter_map((id, count) => if count > cutoff { (id, count) } else { none })
