@@ -5,6 +5,7 @@
 
 pub module
 
+import cpu/simd512
 import ./src/alphabet
 import ./src/candidates { Candidates }
 import ./src/sequence { Sequence }
@@ -82,6 +83,7 @@ pub simd fn CallLog.above(self, asked: Share, start: Moment, end: Moment) -> Ans
     fails BackwardPeriod
   }
 
+  simd512.enable()
   @index.check_share(asked)
   if end < start { fail BackwardPeriod { start, end } }
   (near_start, near_end) = (@timeline.guess(start), @timeline.guess(end))
@@ -123,6 +125,7 @@ pub simd fn Index.above(self, asked: Share, from: Int, to: Int) -> Answer
     fails BadRange
   }
 
+  simd512.enable()
   @check_share(asked)
   if not (0 <= from <= to <= @calls) { fail BadRange { from, to, calls: @calls } }
   @prefetch(from, to)
@@ -152,6 +155,7 @@ inline fn Index.answer(self, asked: Share, from: Size, to: Size) -> Answer {
 
   cutoff = asked.cutoff(to - from)
   var answer = Answer { calls: to - from, reasons: [] }
+  answer.reasons.reserve_exact(8)  // Few answers have more.
   for tier in @tiers {
     block = tier.block_for(from, to, cutoff) else continue
     tier.verify(@sequence, block, from, to, cutoff, (id, count) => {

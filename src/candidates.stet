@@ -140,31 +140,37 @@ pub inline fn Candidates.verify(
 
   (start, end) = (log.start_at(from), log.end_at(to))
   (start_row, end_row) = (@by_segment.row(start.segment), @by_segment.row(end.segment))
-  list = @list_of(block)
-  var rare = List<Entry>()
-  for entry in list {
-    if entry.count <= cutoff { break }
 
-    (first_digit, last_digit) = (start.digit_of(entry.id), end.digit_of(entry.id))
-    before = @by_segment.count_in(start_row, entry.column)
-    if max(first_digit, last_digit) == rare_digit {
-      if @by_segment.at(end.segment + 1, entry.column) - before <= cutoff { continue }
+  // The rare candidates wait until the rest have been counted, and `rare` has a bit for each.
+  for entries in @list_of(block).chunks(64) {
+    var rare: u64 = 0
+    for index, entry in entries {
+      if entry.count <= cutoff { break }
 
-      is_first = rare.is_empty()
-      if first_digit == rare_digit { @prefetch_rare(log, from, entry.column, is_first) }
-      if last_digit == rare_digit { @prefetch_rare(log, to, entry.column, is_first) }
-      rare.push(entry)
-      continue
+      (first_digit, last_digit) = (start.digit_of(entry.id), end.digit_of(entry.id))
+      before = @by_segment.count_in(start_row, entry.column)
+      if max(first_digit, last_digit) == rare_digit {
+        if @by_segment.at(end.segment + 1, entry.column) - before <= cutoff { continue }
+
+        if first_digit == rare_digit { @prefetch_rare(log, from, entry.column, rare == 0) }
+        if last_digit == rare_digit { @prefetch_rare(log, to, entry.column, rare == 0) }
+        rare |= u64(1) << index
+        continue
+      }
+
+      through = @by_segment.count_in(end_row, entry.column)
+      count = through + end.rank(last_digit) - before - start.rank(first_digit)
+      if count > cutoff { found(entry.id, count) }
     }
 
-    through = @by_segment.count_in(end_row, entry.column)
-    count = through + end.rank(last_digit) - before - start.rank(first_digit)
-    if count > cutoff { found(entry.id, count) }
-  }
+    while rare != 0 {
+      entry = entries[rare.trailing_zeros()]
+      count = @count_rare(log, entry, from, to, cutoff)
+      if count > cutoff { found(entry.id, count) }
+      rare &= rare - 1
+    }
 
-  for entry in rare {
-    count = @count_rare(log, entry, from, to, cutoff)
-    if count > cutoff { found(entry.id, count) }
+    if entries.size < 64 or entries[63].count <= cutoff { return }
   }
 }
 

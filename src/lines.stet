@@ -18,9 +18,9 @@ const counts_at = 64
 const second_half_at = 96
 
 // A place in a line, with what it takes to count any digit up to there. `words` are those of its
-// half, and `masks` picks out the digits between it and the middle. `flip` is -1 if they come after
-// the place, and otherwise 0.
-pub type Place { counts: [u8], words: [u8], masks: [u64; 2], flip: Int where -1 <= it <= 0 }
+// half, and `masks` picks out the digits between it and the middle. `sign` is -1 if they come after
+// the place, and otherwise 1.
+pub type Place { counts: [u8], words: [u8], masks: [u64; 2], sign: i32 where -1 <= it <= 1 }
   where counts.size == 32 and words.size == 64
 
 // Entry d has a word for each bit of the digit d, which is all 1s if that bit is 1.
@@ -31,7 +31,7 @@ pub fn Line.blank() -> Line { Line { bytes: [0; 160] } }
 
 // `totals` counts each digit before the line, and is moved on to its end. A line's counts have to
 // fit in 16 bits.
-pub inline fn Line.write(edit self, digits: [u8], edit totals: [u16; 16]) {
+pub inline fn Line.write(edit self, digits: [u8], edit totals: [u32; 16]) {
   require digits.size == line_size
 
   for half in 0..2 {
@@ -44,14 +44,10 @@ pub inline fn Line.write(edit self, digits: [u8], edit totals: [u16; 16]) {
     }
   }
 
-  // While the counts are 0, a rank is a count from the middle. The last line's totals may wrap, but
-  // they're never stored.
-  @bytes[counts_at..second_half_at].fill(0)
-  (earlier, later) = (@before(0).ranks(), @after(line_size - 1).ranks())
+  (earlier, later) = (@before(0).counts_to_middle(), @after(line_size - 1).counts_to_middle())
   for digit in 0..16 {
-    totals[digit] += u16(-earlier[digit])
-    @bytes.store_le16(counts_at + 2 * digit, totals[digit])
-    totals[digit] +%= u16(later[digit])
+    @bytes.store_le16(counts_at + 2 * digit, u16(totals[digit] + earlier[digit]))
+    totals[digit] += u32(earlier[digit]) + later[digit]
   }
 }
 
@@ -69,30 +65,39 @@ pub inline fn Place.rank(self, digit: Digit) -> Int {
     between += (matches(@run(run), digit) & @masks[run]).count_ones()
   }
 
-  Int(@counts.load_le16(2 * digit)) + ((between ^ @flip) - @flip)
+  Int(@counts.load_le16(2 * digit)) + @sign * between
 }
 
-// Returns the rank of every digit, which shares the work of matching their bits.
-pub inline fn Place.ranks(self) -> [i32; 16] {
-  var between = [i32(0); 16]
-  for run in 0..2 {
-    [a, b, c, d] = @run(run)
-    mask = @masks[run]
-    lows = [~a & ~b, a & ~b, ~a & b, a & b]
-    highs = [~c & ~d & mask, c & ~d & mask, ~c & d & mask, c & d & mask]
-    for high in 0..4 {
-      for low in 0..4 {
-        between[4 * high + low] += i32((highs[high] & lows[low]).count_ones())
-      }
+// Returns how often each digit is between this place and a later one, whose line's totals followed
+// on from this one's.
+pub inline fn Place.counts_up_to(self, end: Place) -> [i32; 16] {
+  (near_start, near_end) = (@counts_to_middle(), end.counts_to_middle())
+  var counts = [i32(0); 16]
+  for digit in 0..16 {
+    middles = i32(end.counts.load_le16(2 * digit)) - i32(@counts.load_le16(2 * digit))
+    counts[digit] = middles + end.sign * i32(near_end[digit]) - @sign * i32(near_start[digit])
+  }
+
+  counts
+}
+
+// Counts all the digits together, which shares the work of matching their bits.
+inline fn Place.counts_to_middle(self) -> [u8; 16] {
+  ([a, b, c, d], [e, f, g, h]) = (@run(0), @run(1))
+  lows = [[~a & ~b, ~e & ~f], [a & ~b, e & ~f], [~a & b, ~e & f], [a & b, e & f]]
+  highs = [[~c & ~d, ~g & ~h], [c & ~d, g & ~h], [~c & d, ~g & h], [c & d, g & h]]
+  var between = [u64(0); 2]
+  for high in 0..4 {
+    (first, second) = (highs[high][0] & @masks[0], highs[high][1] & @masks[1])
+    for low in 0..4 {
+      count = (first & lows[low][0]).count_ones() + (second & lows[low][1]).count_ones()
+      between[high / 2] |= u64(count) << (8 * (4 * (high % 2) + low))
     }
   }
 
-  for digit in 0..16 {
-    between[digit] =
-      i32(@counts.load_le16(2 * digit)) + ((between[digit] ^ i32(@flip)) - i32(@flip))
-  }
-
-  between
+  var bytes = [u8(0); 16]
+  for k in 0..2 { bytes.store_le64(8 * k, between[k]) }
+  bytes
 }
 
 // Starts to fetch the part of the line that `rank` reads for a position.
@@ -105,17 +110,14 @@ pub inline fn Line.prefetch(self, position: Size) {
 // `edge` is the first bit that's left out, if the position is at bit 0.
 inline fn Line.beside(self, position: Size, edge: u64) -> Place {
   half = position / half_size % 2
-  flip = half - 1
+  flip = u64(half) -% 1
   low_bits = (edge <<% (position % 64)) -% 1
   is_in_second_run = 0 -% u64(position / 64 % 2)
   Place {
     counts: @bytes[counts_at..second_half_at],
     words: @bytes[second_half_at * half..second_half_at * half + 64],
-    masks: [
-      (low_bits | is_in_second_run) ^ u64.wrap(flip),
-      (low_bits & is_in_second_run) ^ u64.wrap(flip),
-    ],
-    flip,
+    masks: [(low_bits | is_in_second_run) ^ flip, (low_bits & is_in_second_run) ^ flip],
+    sign: i32(2 * half - 1),
   }
 }
 

@@ -1,17 +1,19 @@
 import random
 
 fn expect_every_rank(digits: [u8]) {
-  var totals = [u16(0); 16], counts = [0; 16]
+  var totals = [u32(0); 16], counts = [0; 16]
   for run in digits.chunks(line_size) {
     var line = Line.blank()
     line.write(run, edit totals)
+    before = counts
     for position, next in run {
       for digit in 0..16 { expect line.before(position).rank(digit) == counts[digit] }
 
       counts[Int(next)] += 1
       for digit in 0..16 {
         expect line.after(position).rank(digit) == counts[digit]
-        expect line.after(position).ranks()[digit] == counts[digit]
+        expect line.before(0).counts_up_to(line.after(position))[digit]
+          == counts[digit] - before[digit]
       }
     }
   }

@@ -38,25 +38,26 @@ pub inline fn size_in_bytes(lead_width: LeadWidth) -> Int { leads_at + bytes_per
 // Returns the width that lead and tail need together, if the next page starts so many ticks later.
 pub inline fn width_for(span: Int) -> Int { (span / bucket_count).bit_width() }
 
-pub inline fn Page.first_micros(self) -> Int { Int.wrap(@bytes.load_le64(0)) }
+// Returns the first time of the page that starts at this byte.
+pub inline fn first_micros(bytes: [u8], at: Int) -> Int { Int.wrap(bytes.load_le64(at)) }
 
 // Returns how many of the page's calls are less than `ticks` after its first. That can't be later
-// than the next page's first. `tails` starts with those of the page's chapter.
-pub inline fn Page.calls_before(self, ticks: Int, tails: [u8]) -> Int {
+// than the next page's first. The tails of the page's chapter start at `chapter_at`.
+pub inline fn Page.calls_before(self, ticks: Int, tails: [u8], chapter_at: Size) -> Int {
   require ticks >= 1
 
   coarse = u64(ticks) >> @tail_width()
   bucket = Bucket(coarse >> @lead_width)
   start = Int(@bytes[ends_at + bucket - 1]) * Int(bucket > 0)
   size = Int(@bytes[ends_at + bucket]) - start
-  if (@lead_width == 8) & (0 <= size) & (size < compared) {
+  if @lead_width == 8 and 0 <= size < compared {
     leads = @bytes[leads_at + start..leads_at + start + compared]
     lead = u8.wrap(coarse)
     below = (masks.bitmask_x32(k => leads[k] >= lead) | (u32(1) << size)).trailing_zeros()
     if (below == size) | (leads[below] != lead) { return start + below }
   }
 
-  @search_bucket(ticks, tails, start, start + size)
+  @search_bucket(ticks, tails[chapter_at..], start, start + size)
 }
 
 // Writes a page for these times, and their tails, which have to be followed by spare bytes.

@@ -218,12 +218,7 @@ inline fn Sequence.rare_row(self, end: End) -> RareRow {
   RareRow { bytes: @rare_rows[end.own.rare_at..], high_bits: end.own.high_bits }
 }
 
-inline fn digit_counts(start: End, end: End) -> [i32; 16] {
-  var counts = end.place.ranks()
-  before = start.place.ranks()
-  for digit in 0..16 { counts[digit] -= before[digit] }
-  counts
-}
+inline fn digit_counts(start: End, end: End) -> [i32; 16] { start.place.counts_up_to(end.place) }
 
 // Returns at least the most calls that a rare reason has in `from..to`, which is in one segment.
 inline fn Sequence.rare_limit(self, from: Size, to: Size) -> Int {
@@ -320,7 +315,7 @@ simd fn write_segment(log: [Reason], index: Size, alphabet: Alphabet, edit own: 
   for digit in reverse 0..rare_digit { distances[common[digit]] = u8(rare_digit - digit) }
 
   // The rare ids are gathered at the front of `ids`, behind those that are still to be read.
-  var totals = [u16(0); 16], peaks: Peaks = [0; lines_per_segment + 1], rare_count = 0
+  var totals = [u32(0); 16], peaks: Peaks = [0; lines_per_segment + 1], rare_count = 0
   for number, edit line in own {
     for k in 0..line_size by 16 {
       log.prefetch((index + 1) * segment_size + number * line_size + k)

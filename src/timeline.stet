@@ -94,8 +94,10 @@ pub inline fn Timeline.calls_before(self, guess: Guess) -> Size {
   index = @page_before(guess)
   page = @page(index)
   chapter = @chapters[index / pages_per_chapter]
-  ticks = Int(u64(guess.time.micros() - page.first_micros() - 1) / u64(chapter.micros_per_tick)) + 1
-  index * page_size + page.calls_before(ticks, @tails[chapter.tails_at..])
+  ticks = Int(
+    u64(guess.time.micros() - pages.first_micros(page.bytes, 0) - 1) / u64(chapter.micros_per_tick)
+  ) + 1
+  index * page_size + page.calls_before(ticks, @tails, chapter.tails_at)
 }
 
 pub fn Timeline.size_in_bytes(self) -> Int {
@@ -107,7 +109,7 @@ inline fn Timeline.page(self, index: Size) -> Page {
 }
 
 inline fn Timeline.starts_before(self, index: Size, time: Moment) -> Bool {
-  @page(index).first_micros() < time.micros()
+  pages.first_micros(@pages, index * pages.size_in_bytes(@lead_width)) < time.micros()
 }
 
 // Returns the last page that starts before the time. One that starts at the time won't do, since
