@@ -9,15 +9,12 @@ import ./sequence { End, Sequence, rare_digit, segment_bits, segment_size }
 import ./share { Share }
 
 // The blocks are numbered level by level. Block n's list is from `starts[n]` up to `starts[n + 1]`.
-// `by_segment` is the ledger again with no more than a checkpoint for each segment, which is small
-// enough to stay cached.
 pub type Candidates {
   tile_bits: TileBits,
   levels: List<Level>,
   starts: List<Size>,
   entries: List<Entry>,
   ledger: Ledger,
-  by_segment: Ledger,
 }
 
 // A level lists the reasons that have more calls in a block than `cutoff`.
@@ -25,6 +22,9 @@ type Level { cutoff: Size, first_block: Size }
 
 // `count` is for the whole block, and a list has the largest first.
 type Entry { id: Id, column: Column, count: Size }
+
+// These are the lowest tiles for the usual shares.
+const usual_tile_bits = 14
 
 // Returns the sizes and shares to keep lists for, so that any share from `smallest_share` up has
 // them. A tile is far longer than its list, which keeps the lists smaller than the log. So a tiny
@@ -35,7 +35,7 @@ pub fn tiers_for(
   calls: Size,
 ) -> List<(TileBits, Share)> {
   var tiers = List<(TileBits, Share)>()
-  for tile_bits in 14..=55 by 4 {
+  for tile_bits in usual_tile_bits..=55 by 4 {
     tile_size = 1 << tile_bits
     if 2 * calls <= tile_size { break }
 
@@ -58,52 +58,38 @@ pub fn Candidates.new(log: Sequence, smallest_share: Share, tile_bits: TileBits)
     block_count += lists.size
   }
 
-  // A stretch is a whole number of segments, so that a segment's counts can be added to its first
-  // checkpoint's. Higher levels go first, which gives the most common reasons the first columns.
-  stretch_size = max(lowest_tile_size, segment_size)
+  // Higher levels go first, which gives the most common reasons the first columns.
+  stretch_bits = max(tile_bits - 2, segment_bits)
+  stretch_size = 1 << stretch_bits
   var plan = Plan.new(log.reasons.size), lists = List.filled(block_count, List<Entry>())
   for start in 0..log.calls by stretch_size {
-    for level, ids_by_block in reverse nominated {
+    for level, by_block in reverse nominated {
       tile_size = lowest_tile_size << level
-      for index in start.ceil_div(tile_size)..min(
-        (start + stretch_size).ceil_div(tile_size),
-        ids_by_block.size,
-      ) {
+      end = min((start + stretch_size).ceil_div(tile_size), by_block.size)
+      for index in start.ceil_div(tile_size)..end {
         until = ((index + 2) * tile_size).ceil_div(stretch_size)
         lists[levels[level].first_block + index] =
-          ids_by_block[index].map(id => Entry { id, column: plan.reserve(id, until), count: 0 })
+          by_block[index].map(id => Entry { id, column: plan.reserve(id, until), count: 0 })
       }
     }
 
     plan.end_stretch()
   }
 
-  step_bits = max(tile_bits - 2, 0)
-  counts = Ledger.new(log, plan, step_bits, stretch_size >> step_bits)
+  step_bits = if tile_bits <= segment_bits { max(tile_bits - 4, 0) } else { none }
+  counts = Ledger.new(log, plan, stretch_bits, step_bits)
   lists.parallel_each((number, edit list) => {
     level = levels.partition_point(above => above.first_block <= number) - 1
     tile_size = lowest_tile_size << level
     from = (number - levels[level].first_block) * tile_size
-    (first, last) =
-      (from >> step_bits, min(from + 2 * tile_size, log.calls).ceil_div(1 << step_bits))
-    for edit entry in list {
-      entry.count = counts.at(last, entry.column) - counts.at(first, entry.column)
-    }
-
+    count_in_block(log, counts, from, min(from + 2 * tile_size, log.calls), edit list)
     list.retain(entry => entry.count > levels[level].cutoff)
     list.sort_by_int(entry => -entry.count)
   })
 
   var starts: List<Size> = [0]
   for number, list in lists { starts.push(starts[number] + list.size) }
-  Candidates {
-    tile_bits,
-    levels,
-    starts,
-    entries: lists.flatten(),
-    ledger: counts,
-    by_segment: counts.thinned(max(step_bits, segment_bits)),
-  }
+  Candidates { tile_bits, levels, starts, entries: lists.flatten(), ledger: counts }
 }
 
 // Returns the block for the calls `from..to`, if it lists every reason that has more than `cutoff`
@@ -130,7 +116,7 @@ pub inline fn Candidates.verify(
   cutoff: Size,
   found: fn(Id, Int),
 ) {
-  if @by_segment.step_bits != segment_bits {
+  if not @ledger.has_steps() {
     for entry in @counted_together(log, block, from, to, cutoff) {
       if entry.count > cutoff { found(entry.id, entry.count) }
     }
@@ -139,7 +125,6 @@ pub inline fn Candidates.verify(
   }
 
   (start, end) = (log.start_at(from), log.end_at(to))
-  (start_row, end_row) = (@by_segment.row(start.segment), @by_segment.row(end.segment))
 
   // The rare candidates wait until the rest have been counted, and `rare` has a bit for each.
   for entries in @list_of(block).chunks(64) {
@@ -148,24 +133,24 @@ pub inline fn Candidates.verify(
       if entry.count <= cutoff { break }
 
       (first_digit, last_digit) = (start.digit_of(entry.id), end.digit_of(entry.id))
-      before = @by_segment.count_in(start_row, entry.column)
+      before = @ledger.total(start.segment, entry.column)
       if max(first_digit, last_digit) == rare_digit {
-        if @by_segment.at(end.segment + 1, entry.column) - before <= cutoff { continue }
+        if @ledger.total(end.segment + 1, entry.column) - before <= cutoff { continue }
 
-        if first_digit == rare_digit { @prefetch_rare(log, from, entry.column, rare == 0) }
-        if last_digit == rare_digit { @prefetch_rare(log, to, entry.column, rare == 0) }
+        if first_digit == rare_digit { @prefetch_rare(log, start, entry.column, rare == 0) }
+        if last_digit == rare_digit { @prefetch_rare(log, end, entry.column, rare == 0) }
         rare |= u64(1) << index
         continue
       }
 
-      through = @by_segment.count_in(end_row, entry.column)
+      through = @ledger.total(end.segment, entry.column)
       count = through + end.rank(last_digit) - before - start.rank(first_digit)
       if count > cutoff { found(entry.id, count) }
     }
 
     while rare != 0 {
       entry = entries[rare.trailing_zeros()]
-      count = @count_rare(log, entry, from, to, cutoff)
+      count = count_above(log, @ledger, entry, start, end, cutoff)
       if count > cutoff { found(entry.id, count) }
       rare &= rare - 1
     }
@@ -181,13 +166,13 @@ pub inline fn Candidates.prefetch(self, from: Size, to: Size) -> Bool {
   first = @starts[@levels[block.level].first_block + block.index]
   @entries.prefetch(first)
   @entries.prefetch(first + 4)
-  @by_segment.prefetch(from / segment_size, 0)
-  @by_segment.prefetch(to / segment_size, 0)
+  @ledger.prefetch_totals(from / segment_size)
+  @ledger.prefetch_totals(to / segment_size)
   true
 }
 
 pub fn Candidates.size_in_bytes(self) -> Int {
-  8 * @starts.size + 16 * @entries.size + @ledger.size_in_bytes() + @by_segment.size_in_bytes()
+  8 * @starts.size + 16 * @entries.size + @ledger.size_in_bytes()
 }
 
 inline fn Candidates.list_of(self, block: Block) -> [Entry] {
@@ -195,76 +180,57 @@ inline fn Candidates.list_of(self, block: Block) -> [Entry] {
   @entries[@starts[number]..@starts[number + 1]]
 }
 
-inline fn Candidates.nearest_checkpoint(self, position: Size) -> Size {
-  (position + (1 << @ledger.step_bits) / 2) >> @ledger.step_bits
+inline fn Candidates.prefetch_rare(self, log: Sequence, end: End, column: Column, is_first: Bool) {
+  rare_calls = end.rank(rare_digit)
+  @ledger.prefetch_bounds(end, rare_calls, column)
+  if is_first { @ledger.prefetch_settling(log, end, rare_calls) }
 }
 
-inline fn Candidates.position_of(self, checkpoint: Size, log: Sequence) -> Size {
-  min(checkpoint << @ledger.step_bits, log.calls)
-}
-
-inline fn Candidates.prefetch_rare(
-  self,
+// Returns a candidate's count between two ends, or 0 if it's plain that it isn't above the cutoff.
+inline fn count_above(
   log: Sequence,
-  position: Size,
-  column: Column,
-  with_calls: Bool,
-) {
-  @ledger.prefetch(position >> @ledger.step_bits, column)
-  @ledger.prefetch((position >> @ledger.step_bits) + 1, column)
-  if with_calls {
-    log.prefetch_rare(position, @position_of(@nearest_checkpoint(position), log))
-  }
-}
-
-// Returns a candidate's count in `from..to`, or anything up to the cutoff if it isn't above that.
-// It's rare at one end at least.
-simd fn Candidates.count_rare(
-  self,
-  log: Sequence,
+  counts: Ledger,
   entry: Entry,
-  from: Size,
-  to: Size,
+  start: End,
+  end: End,
   cutoff: Size,
 ) -> Int {
-  start = @bounds_at(entry, from, log.start_at(from))
-  end = @bounds_at(entry, to, log.end_at(to))
-  if end.1 - start.0 <= cutoff { return 0 }
-  @running_count(log, entry, to, end) - @running_count(log, entry, from, start)
+  (start_rank, at_start) = rank_and_bounds(counts, entry, start)
+  (end_rank, at_end) = rank_and_bounds(counts, entry, end)
+  if at_end.1 - at_start.0 <= cutoff { return 0 }
+
+  counts.settle(log, end, end_rank, entry.id, at_end)
+    - counts.settle(log, start, start_rank, entry.id, at_start)
 }
 
-// Returns the least and the most that a candidate's running count can be at an end.
-inline fn Candidates.bounds_at(self, entry: Entry, position: Size, end: End) -> (Int, Int) {
+// Returns the rank of a candidate's digit at an end, and the least and the most that its running
+// count can be there.
+inline fn rank_and_bounds(counts: Ledger, entry: Entry, end: End) -> (Size, (Int, Int)) {
   digit = end.digit_of(entry.id)
-  if digit != rare_digit {
-    exact = @by_segment.at(end.segment, entry.column) + end.rank(digit)
-    return (exact, exact)
-  }
+  rank = end.rank(digit)
+  if digit == rare_digit { return (rank, counts.bounds(end, rank, entry.column)) }
 
-  step_bits = @ledger.step_bits
-  later = (position + (1 << step_bits) - 1) >> step_bits
-  (@ledger.at(position >> step_bits, entry.column), @ledger.at(later, entry.column))
+  exact = counts.total(end.segment, entry.column) + rank
+  (rank, (exact, exact))
 }
 
-inline fn Candidates.running_count(
-  self,
-  log: Sequence,
-  entry: Entry,
-  position: Size,
-  bounds: (Int, Int),
-) -> Int {
-  if bounds.0 == bounds.1 { return bounds.0 }
-
-  checkpoint = @position_of(@nearest_checkpoint(position), log)
-  if @nearest_checkpoint(position) == position >> @ledger.step_bits {
-    bounds.0 + log.count(entry.id, checkpoint, position)
-  } else {
-    bounds.1 - log.count(entry.id, position, checkpoint)
+// Fills in the counts of the list for the block of the calls `from..to`.
+simd fn count_in_block(log: Sequence, counts: Ledger, from: Size, to: Size, edit list: [Entry]) {
+  stretch_size = 1 << counts.stretch_bits
+  is_whole_stretches = from % stretch_size == 0 and (to % stretch_size == 0 or to == log.calls)
+  (first, last) = (from / stretch_size, to.ceil_div(stretch_size))
+  (start, end) = (log.start_at(from), log.end_at(to))
+  for edit entry in list {
+    entry.count = if is_whole_stretches {
+      counts.total(last, entry.column) - counts.total(first, entry.column)
+    } else {
+      count_above(log, counts, entry, start, end, 0)
+    }
   }
 }
 
-// Counts the candidates for a tiny share, whose checkpoints are more than a segment apart. There
-// may be very many, so the calls between the ends and their checkpoints are read just once.
+// Counts the candidates for a tiny share, whose ledger has no steps. There may be very many, so the
+// calls between the period's ends and the nearest stretches' are read just once.
 simd fn Candidates.counted_together(
   self,
   log: Sequence,
@@ -273,16 +239,20 @@ simd fn Candidates.counted_together(
   to: Size,
   cutoff: Size,
 ) -> List<Entry> {
-  (first, last) = (@nearest_checkpoint(from), @nearest_checkpoint(to))
+  stretch_size = 1 << @ledger.stretch_bits
+  (first, last) = ((from + stretch_size / 2) / stretch_size, (to + stretch_size / 2) / stretch_size)
   var corrections = Map<Id, Int>()
-  for (a, b) in [(from, @position_of(first, log)), (@position_of(last, log), to)] {
+  for (a, b) in [
+    (from, min(first * stretch_size, log.calls)),
+    (min(last * stretch_size, log.calls), to),
+  ] {
     log.search(min(a, b), max(a, b), 0, (id, count) => {
       corrections.get_or_insert(id, 0) += (b - a).sign() * count
     })
   }
 
   @list_of(block).filter(entry => entry.count > cutoff).map(entry => {
-    between = @ledger.at(last, entry.column) - @ledger.at(first, entry.column)
+    between = @ledger.total(last, entry.column) - @ledger.total(first, entry.column)
     Entry { ..entry, count: between + (corrections.get(entry.id) else 0) }
   })
 }

@@ -1,25 +1,35 @@
-// Running counts of the candidates, at checkpoints all through the log. A count over a long period
-// is the difference between two of them, and what the compressed log has between those and the
-// period's ends.
+// Running counts of the candidates, all through the log. A count over a long period is the
+// difference between two of them, and what the compressed log has between those and the period's
+// ends.
 //
 // A reason has a column only where it's a candidate, and then leaves it to another. So a column's
-// numbers mean nothing alone, and can only be subtracted while one reason holds it.
+// totals mean nothing alone, and can only be subtracted while one reason holds it.
 
+import parallel
 import cpu/simd512
 import ./alphabet { Id }
 import ./bits { Packer }
-import ./sequence { Sequence }
+import ./sequence { End, Sequence, segment_bits, segment_size }
 
 pub type Column = u32
-pub type StepBits = Int where 0 <= it <= 56
+pub type StretchBits = Int where segment_bits <= it <= 56
+pub type StepBits = Int where 0 <= it <= segment_bits
 
-// Row n is for the calls before `n << step_bits`, and the last row is for all of them.
+// The log is cut into stretches of whole segments. Row n of `totals` is for the calls before
+// stretch n, and is small enough to stay cached.
+//
+// If a stretch is one segment, there may be `steps` too, to shorten the count of a rare reason. Row
+// `first_steps[n] + k` is for the first `k << step_bits` rare calls of segment n.
 pub type Ledger {
-  pub readonly step_bits: StepBits,
-  width: bits.Width,
-  row_size: Size where it >= 1,
-  rows: List<u8>,
+  pub readonly stretch_bits: StretchBits,
+  step_bits: StepBits,
+  totals: Table,
+  first_steps: List<Size>,
+  steps: Table,
 }
+
+type Table { shape: Shape, rows: List<u8> }
+type Shape { columns: Size, width: bits.Width, row_size: Int where 1 <= it <= 1 << 36 }
 
 // Hands out the columns, a stretch of the log at a time. `stretches` has who held each column in
 // the stretches that are over.
@@ -62,115 +72,178 @@ pub fn Plan.end_stretch(edit self) {
   @first_free = 0
 }
 
-// The plan has to cover the log, with stretches of `steps_per_stretch` checkpoints.
+// The plan has to cover the log.
 pub fn Ledger.new(
   log: Sequence,
   plan: Plan,
-  step_bits: StepBits,
-  steps_per_stretch: Size,
+  stretch_bits: StretchBits,
+  step_bits: StepBits?,
 ) -> Ledger {
-  width = bits.Width(log.calls.bit_width())
-  columns = plan.holders.size
-  row_size = (columns * width).ceil_div(8) + bits.spare_bytes
-  var rows = List<u8>.filled((log.calls.ceil_div(1 << step_bits) + 1) * row_size, 0)
-  shape = Ledger { step_bits, width, row_size, rows: [] }
+  require step_bits is none or stretch_bits == segment_bits
 
-  // Each batch counts from 0, and is then told what came before it.
+  var first_steps = List<Size>(), most_rare = 0
+  if step_bits is some(shift) {
+    first_steps.push(0)
+    for segment in 0..plan.stretches.size {
+      first_steps.push(first_steps[segment] + log.rare_calls(segment).ceil_div(1 << shift) + 1)
+      most_rare = max(most_rare, log.rare_limit_in(segment))
+    }
+  }
+
+  shape = Shape.new(plan.holders.size, most_rare)
+  var rows = List<u8>.filled((first_steps.last() else 0) * shape.row_size, 0)
   per_batch = max(plan.stretches.size.ceil_div(batches), 1)
-  batch_size = per_batch * steps_per_stretch * row_size
-  rows[row_size..].parallel_chunks(batch_size, (at, edit batch) => {
-    stretches = plan.stretches[at / batch_size * per_batch..]
-    shape.count_batch(log, at / row_size, stretches, steps_per_stretch, columns, edit batch)
-  })
-
-  var befores = List<List<Int>>(), totals = List.filled(columns, 0)
-  for batch in rows[row_size..].chunks(batch_size) {
-    befores.push(totals)
-    for column, edit total in totals {
-      total += shape.count_in(batch.last_items(row_size), Column(column))
-    }
-  }
-
-  rows[row_size..].parallel_chunks(batch_size, (at, edit batch) => {
-    before = befores[at / batch_size]
-    var counts = List.filled(columns, 0)
-    for index in 0..batch.size / row_size {
-      edit row = batch.chunk(index, row_size)
-      for column, edit count in counts {
-        count = before[column] + shape.count_in(row, Column(column))
-      }
-
-      shape.write(counts, edit row)
+  bounds = List.filled_by(plan.stretches.size.ceil_div(per_batch) + 1, batch => {
+    if step_bits is none {
+      0
+    } else {
+      first_steps[min(batch * per_batch, plan.stretches.size)] * shape.row_size
     }
   })
 
-  Ledger { ..shape, rows }
-}
+  counted = parallel.map_parts(edit rows, bounds, (batch, edit own) => {
+    stretches = plan.stretches[batch * per_batch..].first_items(per_batch)
+    count_stretches(log, stretches, batch * per_batch, stretch_bits, step_bits, shape, edit own)
+  })
 
-// Returns a ledger with only some of these checkpoints, and the last.
-pub fn Ledger.thinned(self, step_bits: StepBits) -> Ledger {
-  require step_bits >= @step_bits
-
-  last = @rows.size / @row_size - 1
-  stride = 1 << (step_bits - @step_bits)
-  var rows = List<u8>()
-  for kept in 0..=last.ceil_div(stride) {
-    rows.extend(@rows.chunk(min(kept * stride, last), @row_size))
+  Ledger {
+    stretch_bits,
+    step_bits: step_bits else 0,
+    totals: running_totals(counted, Shape.new(shape.columns, log.calls)),
+    first_steps,
+    steps: Table { shape, rows },
   }
-
-  rows.shrink_to_fit()
-  Ledger { step_bits, width: @width, row_size: @row_size, rows }
 }
 
-// Returns a column's running count at a checkpoint.
-pub inline fn Ledger.at(self, checkpoint: Size, column: Column) -> Int {
-  @count_in(@row(checkpoint), column)
+pub inline fn Ledger.has_steps(self) -> Bool { not @first_steps.is_empty() }
+
+// Returns a column's running count at the start of a stretch, or at the end of the last.
+pub inline fn Ledger.total(self, stretch: Size, column: Column) -> Int {
+  @totals.at(stretch, column)
 }
 
-// Returns a checkpoint's row, and those after it, for `count_in` to read.
-pub inline fn Ledger.row(self, checkpoint: Size) -> [u8] { @rows[checkpoint * @row_size..] }
-
-pub inline fn Ledger.count_in(self, row: [u8], column: Column) -> Size {
-  bits.number_at(row, Int(column) * @width, @width)
+// Returns the least and the most that a column's running count can be at an end, if its reason is
+// rare there and so many rare calls come before that end in its segment.
+pub inline fn Ledger.bounds(self, end: End, rare_calls: Size, column: Column) -> (Int, Int) {
+  total = @total(end.segment, column)
+  first = @first_steps[end.segment]
+  (earlier, later) = (rare_calls >> @step_bits, (rare_calls + (1 << @step_bits) - 1) >> @step_bits)
+  (total + @steps.at(first + earlier, column), total + @steps.at(first + later, column))
 }
 
-// Starts to fetch the memory that `at` reads.
-pub inline fn Ledger.prefetch(self, checkpoint: Size, column: Column) {
-  @rows.prefetch(checkpoint * @row_size + Int(column) * @width / 8)
-}
-
-pub fn Ledger.size_in_bytes(self) -> Int { @rows.size }
-
-// Writes the rows that follow the checkpoint `first`, at which the first of `stretches` starts.
-simd fn Ledger.count_batch(
+// Returns the running count that's between those bounds, by counting from the nearer step.
+pub inline fn Ledger.settle(
   self,
   log: Sequence,
-  first: Size,
-  stretches: [List<Id>],
-  steps_per_stretch: Size,
-  columns: Size,
-  edit rows: [u8],
-) {
-  simd512.enable()
+  end: End,
+  rare_calls: Size,
+  id: Id,
+  bounds: (Int, Int),
+) -> Int {
+  if bounds.0 == bounds.1 { return bounds.0 }
 
-  // `seen` is never cleared. `taken` has how much of it each column has taken in.
-  var seen = List.filled(log.reasons.size, 0), taken = List.filled(columns, 0)
-  var counts = List.filled(columns, 0)
-  for index in 0..rows.size / @row_size {
-    holders = stretches[index / steps_per_stretch]
-    for column, id in holders { taken[column] = seen[id] }
-
-    from = (first + index) << @step_bits
-    log.each_count(from, min(from + (1 << @step_bits), log.calls), (id, calls) => {
-      seen[id] += calls
-    })
-
-    for column, id in holders { counts[column] += seen[id] - taken[column] }
-    @write(counts, edit rows.chunk(index, @row_size))
-  }
+  step = @nearest_step(end, rare_calls)
+  count = log.rare_row(end).count(id, min(step, rare_calls), max(step, rare_calls))
+  if step < rare_calls { bounds.0 + count } else { bounds.1 - count }
 }
 
-inline fn Ledger.write(self, counts: [Int], edit row: [u8]) {
-  var packer = Packer.new()
-  for count in counts { packer.push(edit row, u64(count), @width) }
+// Starts to fetch the totals of the first columns, which the most common reasons have.
+pub inline fn Ledger.prefetch_totals(self, stretch: Size) { @totals.prefetch(stretch, 0) }
+
+// Starts to fetch the memory that `bounds` reads.
+pub inline fn Ledger.prefetch_bounds(self, end: End, rare_calls: Size, column: Column) {
+  row = @first_steps[end.segment] + (rare_calls >> @step_bits)
+  @steps.prefetch(row, column)
+  @steps.prefetch(row + 1, column)
+}
+
+// Starts to fetch the memory that `settle` reads.
+pub inline fn Ledger.prefetch_settling(self, log: Sequence, end: End, rare_calls: Size) {
+  step = @nearest_step(end, rare_calls)
+  log.rare_row(end).prefetch(min(step, rare_calls), max(step, rare_calls))
+}
+
+pub fn Ledger.size_in_bytes(self) -> Int {
+  @totals.rows.size + 8 * @first_steps.size + @steps.rows.size
+}
+
+inline fn Ledger.nearest_step(self, end: End, rare_calls: Size) -> Int {
+  min(((rare_calls + ((1 << @step_bits) >> 1)) >> @step_bits) << @step_bits, end.rare_calls())
+}
+
+fn Shape.new(columns: Size, largest: Size) -> Shape {
+  width = bits.Width(largest.bit_width())
+  Shape { columns, width, row_size: (columns * width).ceil_div(8) + bits.spare_bytes }
+}
+
+inline fn Table.at(self, row: Size, column: Column) -> Int {
+  bits.number_at(@rows, 8 * @shape.row_size * row + Int(column) * @shape.width, @shape.width)
+}
+
+inline fn Table.prefetch(self, row: Size, column: Column) {
+  @rows.prefetch(@shape.row_size * row + Int(column) * @shape.width / 8)
+}
+
+// Returns each column's count in each of the stretches, of which the first has this number. It
+// writes their steps too, if there are to be any.
+simd fn count_stretches(
+  log: Sequence,
+  stretches: [List<Id>],
+  first: Size,
+  stretch_bits: StretchBits,
+  step_bits: StepBits?,
+  shape: Shape,
+  edit rows: [u8],
+) -> List<List<Int>> {
+  simd512.enable()
+
+  // `seen` is never cleared, since only its changes are read.
+  var seen = List.filled(log.reasons.size, 0), counted = List<List<Int>>(), row = 0
+  for index, holders in stretches {
+    before = holders.map(id => seen[id])
+    from = (first + index) << stretch_bits
+    if step_bits is some(shift) {
+      start = log.start_at(from)
+      row += 1  // The first step is all zeros.
+      for step in 0..start.rare_calls() by 1 << shift {
+        log.rare_row(start)
+          .each_id(step, min(step + (1 << shift), start.rare_calls()), id => { seen[id] += 1 })
+        var packer = Packer.new()
+        edit out = rows.chunk(row, shape.row_size)
+        for column, id in holders {
+          packer.push(edit out, u64(seen[id] - before[column]), shape.width)
+        }
+
+        row += 1
+      }
+
+      log.each_common_count(from, min(from + segment_size, log.calls), (id, calls) => {
+        seen[id] += calls
+      })
+    } else {
+      log.each_count(from, min(from + (1 << stretch_bits), log.calls), (id, calls) => {
+        seen[id] += calls
+      })
+    }
+
+    counted.push(List.filled_by(holders.size, column => seen[holders[column]] - before[column]))
+  }
+
+  counted
+}
+
+fn running_totals(batches_counted: [List<List<Int>>], shape: Shape) -> Table {
+  var rows = List<u8>.filled((batches_counted.sum(batch => batch.size) + 1) * shape.row_size, 0)
+  var totals = List.filled(shape.columns, 0), row = 1
+  for batch in batches_counted {
+    for counts in batch {
+      for column, count in counts { totals[column] += count }
+      var packer = Packer.new()
+      edit out = rows.chunk(row, shape.row_size)
+      for total in totals { packer.push(edit out, u64(total), shape.width) }
+      row += 1
+    }
+  }
+
+  Table { shape, rows }
 }

@@ -8,45 +8,56 @@ test "a column that's been given up goes to the next reason" {
   expect [plan.reserve(7, 2), plan.reserve(6, 2)] == [1, 2]
 }
 
-test "a column counts its reason between any checkpoints for which it was reserved" {
-  log = samples.log_of(each(Mix.all), each(1, 64, 65, 2 * 64 * batches + 70), 1)
-  stored = Sequence.new(log)
-
-  // A stretch has four steps of 16 calls.
-  stretches = log.size.ceil_div(64)
-  var rng = random.new(2), plan = Plan.new(stored.reasons.size)
+// Returns a plan with a few reservations from each stretch, and those: each one's id and column,
+// and its first stretch and the one after its last.
+fn any_plan(log: Sequence, stretch_bits: Int) -> (Plan, List<(Id, Column, Int, Int)>) {
+  stretches = log.calls.ceil_div(1 << stretch_bits)
+  var rng = random.new(2), plan = Plan.new(log.reasons.size)
   var reserved = List<(Id, Column, Int, Int)>()
   for stretch in 0..stretches {
-    for _ in 0..rng.below(5) {
-      id = Id(rng.below(min(stored.reasons.size, 30)))
-      until = min(stretch + 1 + rng.below(6), stretches)
-      reserved.push(
-        (id, plan.reserve(id, until), 4 * stretch, min(4 * until, log.size.ceil_div(16)))
-      )
+    for _ in 0..1 + rng.below(6) {
+      id = Id(rng.below(min(log.reasons.size, 60)))
+      until = min(stretch + 1 + rng.below(3), stretches)
+      reserved.push((id, plan.reserve(id, until), stretch, until))
     }
 
     plan.end_stretch()
   }
 
-  ledger = Ledger.new(stored, plan, 4, 4)
-  for (id, column, first, last) in reserved {
-    for checkpoint in first..=last {
-      expect ledger.at(checkpoint, column) - ledger.at(first, column)
-        == log[16 * first..min(16 * checkpoint, log.size)].count(
-          reason => reason == stored.reasons[id]
-        )
-    }
+  (plan, reserved)
+}
+
+test "a column counts its reason over the stretches for which it was reserved" {
+  (stretch_bits, step_bits) = each((16, some(10)), (16, none), (17, none))
+  log = samples.log_of(:surges, each(1, segment_size, 4 * segment_size + 70), 1)
+  stored = Sequence.new(log)
+  (plan, reserved) = any_plan(stored, stretch_bits)
+  ledger = Ledger.new(stored, plan, stretch_bits, step_bits)
+  for (id, column, first, until) in reserved {
+    calls = log[first << stretch_bits..min(until << stretch_bits, log.size)]
+    expect ledger.total(until, column) - ledger.total(first, column)
+      == calls.count(reason => reason == stored.reasons[id])
   }
 }
 
-test "a thinned ledger keeps the same counts, and the last" {
-  log = samples.log_of(:skewed, each(1, 64, 65, 200), 1)
-  var plan = Plan.new(1000)
-  column = plan.reserve(0, 1)
-  plan.end_stretch()
-  thinned = Ledger.new(Sequence.new(log), plan, 2, 64).thinned(4)
-  for checkpoint in 0..=log.size.ceil_div(16) {
-    expect thinned.at(checkpoint, column)
-      == log.first_items(16 * checkpoint).count(reason => reason == log[0])
+test "the steps bound a rare reason's count, and settle it exactly" {
+  log = samples.log_of(each(Mix.all), segment_size + 3000, 1)
+  stored = Sequence.new(log)
+  (plan, reserved) = any_plan(stored, segment_bits)
+  ledger = Ledger.new(stored, plan, segment_bits, each(3, 10))
+  for (id, column, first, _) in reserved {
+    from = first * segment_size
+    var count = ledger.total(first, column)
+    for to in from + 1..=min(from + segment_size, log.size) {
+      count += Int(log[to - 1] == stored.reasons[id])
+      if to % 37 != 0 and to % segment_size > 1 and to != log.size { continue }
+
+      end = stored.end_at(to)
+      if end.digit_of(id) != sequence.rare_digit { break }
+      rare_calls = end.rank(sequence.rare_digit)
+      bounds = ledger.bounds(end, rare_calls, column)
+      expect bounds.0 <= count <= bounds.1
+      expect ledger.settle(stored, end, rare_calls, id, bounds) == count
+    }
   }
 }

@@ -20,7 +20,7 @@ const lines_per_segment = segment_size / line_size
 pub const rare_digit = 15
 
 // `common` has each digit's id. Those that have none repeat the first.
-type Segment { common: [Id; 16], rare_at: Size, high_bits: HighBits }
+type Segment { common: [Id; 16], rare_at: Size, rare_calls: u16, high_bits: u8 }
 
 // A line's peak is at least the most calls that any rare reason has in it. Entry n adds them up for
 // the lines before line n.
@@ -38,7 +38,7 @@ pub type Sequence {
 // One end of a range that has calls. It's in the segment and the line of the call that it touches.
 pub type End { pub readonly segment: Size, own: read Segment, place: Place }
 
-type Written { common: [Id; 16], high_bits: HighBits, rare_row: List<u8>, peaks: Peaks }
+type Written { common: [Id; 16], rare_calls: u16, high_bits: u8, rare_row: List<u8>, peaks: Peaks }
 type Attempt = written(Written) | unknown(List<Reason>)
 
 pub fn Sequence.new(log: [Reason]) -> Sequence {
@@ -79,7 +79,13 @@ pub fn Sequence.new(log: [Reason]) -> Sequence {
 
     for k, rare_at in rare_rows.add(rows) {
       :written(segment) = attempts[k] else panic("the segment's reasons have been added")
-      segments.push(Segment { common: segment.common, rare_at, high_bits: segment.high_bits })
+      segments.push(Segment {
+        common: segment.common,
+        rare_at,
+        rare_calls: segment.rare_calls,
+        high_bits: segment.high_bits,
+      })
+
       peaks.push(segment.peaks)
     }
   }
@@ -115,6 +121,16 @@ pub inline fn End.digit_of(self, id: Id) -> Digit {
 // Returns how many calls have a digit, from the start of the segment up to this end.
 pub inline fn End.rank(self, digit: Digit) -> Int { @place.rank(digit) }
 
+// Returns how many rare calls this end's segment has.
+pub inline fn End.rare_calls(self) -> Size { @own.rare_calls }
+
+pub fn Sequence.rare_calls(self, segment: Size) -> Size { @segments[segment].rare_calls }
+
+// Returns at least the most calls that a rare reason has in a segment.
+pub fn Sequence.rare_limit_in(self, segment: Size) -> Int {
+  @rare_limit(segment * segment_size, min((segment + 1) * segment_size, @calls))
+}
+
 // Returns how many of the calls `from..to` a reason has. Where it's rare, that takes a step for
 // each 64 rare calls.
 pub simd fn Sequence.count(self, id: Id, from: Size, to: Size) -> Int {
@@ -138,6 +154,14 @@ pub inline fn Sequence.each_count(self, from: Size, to: Size, add: fn(Id, Int)) 
     (row, before, through) = (@rare_row(start), start.rank(rare_digit), end.rank(rare_digit))
     row.prefetch(before, min(through, before + 1024))
     row.each_id(before, through, id => add(id, 1))
+  })
+
+  @each_common_count(from, to, add)
+}
+
+// Does what `each_count` does, but leaves out the rare calls.
+pub inline fn Sequence.each_common_count(self, from: Size, to: Size, add: fn(Id, Int)) {
+  @each_part(from, to, (start, end) => {
     counts = digit_counts(start, end)
     for digit in 0..rare_digit { add(start.own.common[digit], counts[digit]) }
   })
@@ -181,18 +205,6 @@ pub inline fn Sequence.prefetch(self, position: Size) {
   @segments.prefetch(position / segment_size)
 }
 
-// Starts to fetch what it takes to count a rare reason between a position whose line is cached and
-// another nearby. Where the other's rare calls end is only estimated.
-pub inline fn Sequence.prefetch_rare(self, known: Size, other: Size) {
-  if known == other { return }
-
-  end = if known < other { @start_at(known) } else { @end_at(known) }
-  @prefetch(if known < other { other - 1 } else { other })
-  rare_calls = end.rank(rare_digit)
-  reach = (other - known).clamp(-2048, 2048) * rare_calls / (known - end.segment * segment_size + 1)
-  @rare_row(end).prefetch(rare_calls + min(reach, 0), rare_calls + max(reach, 0))
-}
-
 // Starts to fetch the peaks that a search from about this position reads.
 pub inline fn Sequence.prefetch_peaks(self, position: Size) {
   if @peaks.get(position / segment_size) is some(peaks) {
@@ -214,8 +226,9 @@ inline fn Sequence.each_part(self, from: Size, to: Size, visit: fn(End, End)) {
   }
 }
 
-inline fn Sequence.rare_row(self, end: End) -> RareRow {
-  RareRow { bytes: @rare_rows[end.own.rare_at..], high_bits: end.own.high_bits }
+// Returns the rare calls of an end's segment.
+pub inline fn Sequence.rare_row(self, end: End) -> RareRow {
+  RareRow { bytes: @rare_rows[end.own.rare_at..], high_bits: HighBits(end.own.high_bits) }
 }
 
 inline fn digit_counts(start: End, end: End) -> [i32; 16] { start.place.counts_up_to(end.place) }
@@ -337,7 +350,13 @@ simd fn write_segment(log: [Reason], index: Size, alphabet: Alphabet, edit own: 
 
   high_bits = rare.high_bits_for(alphabet.reasons.size)
   rare_row = rare.packed(ids[..rare_count.round_up(rare.group_size)], high_bits)
-  :written(Written { common, high_bits, rare_row, peaks })
+  :written(Written {
+    common,
+    rare_calls: u16(rare_count),
+    high_bits: u8(high_bits),
+    rare_row,
+    peaks,
+  })
 }
 
 // Returns the 15 most common ids in a sample. A poor choice would cost only time and memory.
