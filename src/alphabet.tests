@@ -1,9 +1,9 @@
 import ./samples { Mix }
 
 fn expect_translation(known: [Reason], calls: [Reason]) {
-  var alphabet = Alphabet.new(0)
+  var alphabet = Alphabet.new()
   alphabet.add(known)
-  wanted = Set.of([Reason(0)].list() + known.list())
+  wanted = Set.of(known)
   expect alphabet.reasons == wanted.keys()
 
   var ids = List<Id>.filled(calls.size, 0)

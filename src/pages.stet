@@ -98,8 +98,7 @@ pub inline fn write(
     buckets[k] = u8.wrap(coarse[k] >> lead_width)
   }
 
-  for k, bucket in buckets { ends[bucket] = u8(k + 1) }
-  for bucket in 1..bucket_count { ends[bucket] = max(ends[bucket], ends[bucket - 1]) }
+  for half in 0..2 { add_ends(buckets[64 * half..64 * half + 64], edit ends) }
   page.store_le64(0, u64.wrap(times[0].micros()))
   page.store_le16(widths_before_at, widths_before)
   page[tail_width_at] = u8(tail_width)
@@ -129,6 +128,26 @@ inline fn Page.search_bucket(self, ticks: Int, tails: [u8], start: Int, end: Int
   }
 
   end
+}
+
+// Adds to each bucket's end the calls that are in it or before it. The buckets' binary searches
+// run side by side.
+inline fn add_ends(sorted: [u8], edit ends: [u8; bucket_count]) {
+  require sorted.size == 64
+
+  var buckets = [u8(0); 64], passed = [u8(0); bucket_count]
+  for k in 0..64 { buckets[k] = sorted[k] }
+  for step in [u8(32), 16, 8, 4, 2, 1, 1] {
+    for bucket in 0..bucket_count {
+      passed[bucket] += if buckets[(passed[bucket] + (step - 1)) % 64] <= u8(bucket) {
+        step
+      } else {
+        0
+      }
+    }
+  }
+
+  for bucket in 0..bucket_count { ends[bucket] += passed[bucket] }
 }
 
 // Packs the low bits of each byte. Eight of them make a whole number of bytes.

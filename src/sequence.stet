@@ -6,6 +6,7 @@
 // whose calls are in the segment's row of rare ids as well.
 
 import masks
+import cpu/simd
 import cpu/simd512
 import ./alphabet { Alphabet, Id, Reason }
 import ./lines { Digit, Line, Place, line_size }
@@ -44,7 +45,7 @@ type Attempt = written(Written) | unknown(List<Reason>)
 pub fn Sequence.new(log: [Reason]) -> Sequence {
   // Most reasons are met at the start. A segment that meets a new one is written again once it has
   // been added, which saves a pass over the whole log to look for them.
-  var alphabet = Alphabet.new(log.first() else 0)
+  var alphabet = Alphabet.new()
   alphabet.add(log.first_items(4 * segment_size))
 
   count = log.size.ceil_div(segment_size)
@@ -315,6 +316,7 @@ simd fn Sequence.search_every_call(self, from: Size, to: Size, cutoff: Size) -> 
 
 simd fn write_segment(log: [Reason], index: Size, alphabet: Alphabet, edit own: [Line]) -> Attempt {
   simd512.enable()
+  simd.enable_gathers()
   calls = log.chunk_up_to(index, segment_size)
   var ids = List<Id>.filled(own.size * line_size, 0)
   unknown = alphabet.translate(calls, edit ids[..calls.size])
@@ -324,28 +326,26 @@ simd fn write_segment(log: [Reason], index: Size, alphabet: Alphabet, edit own: 
   ids[calls.size..].fill(common[0])  // No count reaches the padding, and it adds no rare calls.
 
   // A digit is kept as its distance from the rare one, so that a list of zeros is the start.
-  var distances = List<u8>.filled(alphabet.reasons.size, 0)
-  for digit in reverse 0..rare_digit { distances[common[digit]] = u8(rare_digit - digit) }
+  var distances = List<u32>.filled(1 << (alphabet.reasons.size - 1).bit_width(), 0)
+  mask = u32(distances.size - 1)  // Every id fits, and a gather needs to see that it does.
+  for digit in reverse 0..rare_digit { distances[common[digit]] = u32(rare_digit - digit) }
 
-  // The rare ids are gathered at the front of `ids`, behind those that are still to be read.
-  var totals = [u32(0); 16], peaks: Peaks = [0; lines_per_segment + 1], rare_count = 0
+  var totals = [u32(0); 16], peaks: Peaks = [0; lines_per_segment + 1], rare_count: Size = 0
   for number, edit line in own {
+    // This core will most likely write the next segment too.
     for k in 0..line_size by 16 {
       log.prefetch((index + 1) * segment_size + number * line_size + k)
     }
 
-    var digits = [u8(0); line_size], rare_ids = [Id(0); line_size], kept: Size = 0
-    for k, id in ids.chunk(number, line_size) {
-      distance = distances[id]
-      digits[k] = distance ^ rare_digit
-      rare_ids[kept] = id
-      kept += Int(distance == 0)
+    var digits = [u8(0); line_size]
+    start = number * line_size
+    line_ids = ids[start..start + line_size]
+    for k in 0..line_size {
+      digits[k] = u8.wrap(distances[line_ids[k] & mask]) ^ rare_digit
     }
 
     line.write(digits, edit totals)
-    peaks[number + 1] = peaks[number] + peak_of(rare_ids[..kept])
-    ids[rare_count..rare_count + kept].copy_from(rare_ids[..kept])
-    rare_count += kept
+    peaks[number + 1] = peaks[number] + gather_rare(digits, start, edit ids, edit rare_count)
   }
 
   high_bits = rare.high_bits_for(alphabet.reasons.size)
@@ -361,7 +361,7 @@ simd fn write_segment(log: [Reason], index: Size, alphabet: Alphabet, edit own: 
 
 // Returns the 15 most common ids in a sample. A poor choice would cost only time and memory.
 inline fn most_common(ids: [Id], reason_count: Size) -> [Id; 16] {
-  stride = (ids.size / 8192) | 1
+  stride = (ids.size / 4096) | 1
   var counts = List<u16>.filled(reason_count, 0)
   for position in 0..ids.size by stride { counts[ids[position]] += 1 }
 
@@ -387,12 +387,25 @@ inline fn most_common(ids: [Id], reason_count: Size) -> [Id; 16] {
   common
 }
 
-// Returns at least the most times that any id is among a line's. Ids may share a count.
-inline fn peak_of(ids: [Id]) -> u16 {
+// Moves the rare ids of the line that's at `start` to follow the `kept` earlier ones, at the front
+// of `ids`. Returns the line's peak, for which ids may share a count.
+inline fn gather_rare(
+  digits: [u8; line_size],
+  start: Size,
+  edit ids: [Id],
+  edit kept: Size,
+) -> u16 {
   var counts = [u16(0); 1024], peak: u16 = 0
-  for id in ids {
-    counts[id % 1024] += 1
-    peak = max(peak, counts[id % 1024])
+  for run in 0..line_size by 64 {
+    var left = masks.bitmask_x64(k => digits[run + k] == rare_digit)
+    while left != 0 {
+      id = ids[start + run + left.trailing_zeros()]
+      ids[kept] = id
+      kept += 1
+      counts[id % 1024] += 1
+      peak = max(peak, counts[id % 1024])
+      left &= left - 1
+    }
   }
 
   peak

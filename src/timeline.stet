@@ -21,20 +21,22 @@ pub type Timeline {
   pages: List<u8>,
   chapters: List<Chapter>,
   tails: List<u8>,
-  guide: Guide,
-}
-
-// Cuts the log's time into equal cells, and has about the position at which each starts, divided by
-// `1 << scale` to fit. It's small enough to stay cached, and within a cell a position can be
-// guessed closely. So a query can ask for all of its memory at once, before it has the exact
-// positions.
-type Guide {
-  first: Moment,
-  last: Moment,
-  cell_bits: Int where 0 <= it < 63,
-  scale: Int where 0 <= it <= 24,
+  cells: Cells,
   marks: List<u32>,
 }
+
+// The log's time is cut into equal cells, and each one's mark is the position at which it starts,
+// divided by `1 << scale` to fit. The marks are few enough to stay cached, and between two of them
+// a position can be guessed closely. So a query can ask for all of its memory at once, before it
+// has the exact positions.
+type Cells {
+  first: Moment,
+  last: Moment,
+  micros_bits: Int where 0 <= it < 63,
+  scale: Int where 0 <= it <= 25,
+}
+
+type Written { tick: Tick, tails: List<u8>, marks: List<u32> }
 
 const calls_per_cell = 1024
 
@@ -46,6 +48,8 @@ pub fn Timeline.new(times: [Moment]) -> Timeline fails OutOfOrder {
   tested claim if succeeds { result.calls == times.size }
 
   lead_width = usual_lead_width(times)
+  cells = Cells.new(times)
+  var marks: List<u32> = [0]
   stride = pages.size_in_bytes(lead_width)
   page_count = if times.is_empty() { 0 } else { times.size.ceil_div(page_size) + 2 }
   var bytes = List<u8>.filled(page_count * stride, 0), chapters = List<Chapter>()
@@ -56,26 +60,36 @@ pub fn Timeline.new(times: [Moment]) -> Timeline fails OutOfOrder {
       pages_per_chapter * stride,
       first,
       (number, edit own) => {
-        write_chapter(times, number * chapter_size, lead_width, edit own)
+        write_chapter(times, number * chapter_size, lead_width, cells, edit own)
       },
     )
 
-    for k, tails_at in tails.add(written.map(chapter => chapter.1[..])) {
-      chapters.push(Chapter { micros_per_tick: written[k].0.micros, tails_at })
+    for k, tails_at in tails.add(written.map(chapter => chapter.tails[..])) {
+      chapters.push(Chapter { micros_per_tick: written[k].tick.micros, tails_at })
+      marks.extend(written[k].marks)
     }
   }
 
-  guide = Guide.new(times)
-  Timeline { calls: times.size, lead_width, pages: bytes, chapters, tails: tails.finish(), guide }
+  marks.push(u32(times.size >> cells.scale))
+  marks.shrink_to_fit()
+  Timeline {
+    calls: times.size,
+    lead_width,
+    pages: bytes,
+    chapters,
+    tails: tails.finish(),
+    cells,
+    marks,
+  }
 }
 
 // Guesses how many calls are earlier than a time, and starts to fetch what it takes to be sure.
 pub inline fn Timeline.guess(self, time: Moment) -> Guess {
-  since_first = max(min(time, @guide.last).micros() - @guide.first.micros(), 0)
-  cell = Size(since_first >> @guide.cell_bits)
-  (before, after) = (@guide.marks[cell], @guide.marks[cell + 1])
-  part = (u64(since_first) <<% (63 - @guide.cell_bits)) <<% 1
-  position = (Int(before) + Int(u64(after - before).mul_high(part))) << @guide.scale
+  since_first = @cells.offset_of(time)
+  cell = Size(since_first >> @cells.micros_bits)
+  (before, after) = (@marks[cell], @marks[cell + 1])
+  part = (u64(since_first) <<% (63 - @cells.micros_bits)) <<% 1
+  position = (Int(before) + Int(u64(after - before).mul_high(part))) << @cells.scale
   margin = u8(min(8 + (after - before) / 96, 64))
 
   stride = pages.size_in_bytes(@lead_width)
@@ -88,8 +102,8 @@ pub inline fn Timeline.guess(self, time: Moment) -> Guess {
 
 // Returns how many calls are earlier than the time that was guessed at.
 pub inline fn Timeline.calls_before(self, guess: Guess) -> Size {
-  if guess.time <= @guide.first { return 0 }
-  if guess.time > @guide.last { return @calls }
+  if guess.time <= @cells.first { return 0 }
+  if guess.time > @cells.last { return @calls }
 
   index = @page_before(guess)
   page = @page(index)
@@ -101,7 +115,7 @@ pub inline fn Timeline.calls_before(self, guess: Guess) -> Size {
 }
 
 pub fn Timeline.size_in_bytes(self) -> Int {
-  @pages.size + 16 * @chapters.size + @tails.size + 4 * @guide.marks.size
+  @pages.size + 16 * @chapters.size + @tails.size + 4 * @marks.size
 }
 
 inline fn Timeline.page(self, index: Size) -> Page {
@@ -142,25 +156,35 @@ fn Timeline.search_from(self, guess: Guess) -> Size {
   low
 }
 
-// The times have to be in order.
-fn Guide.new(times: [Moment]) -> Guide {
+fn Cells.new(times: [Moment]) -> Cells {
   (first, last) = (times.first() else Moment.epoch(), times.last() else Moment.epoch())
-  span = last.micros() - first.micros()
-  cell_bits = (span / (times.size / calls_per_cell + 1)).bit_width()
-  scale = max(times.size.bit_width() - 32, 0)
-  var marks = List<u32>.filled((span >> cell_bits) + 2, 0)
-  marks.parallel_chunks(1024, (first_cell, edit chunk) => {
-    var position = 0, step = 1
-    for k, edit mark in chunk {
-      micros = first.micros() + ((first_cell + k) << cell_bits)
-      while position + step < times.size and times[position + step].micros() < micros { step *= 2 }
-      passed = times[position..].first_items(step).partition_point(time => time.micros() < micros)
-      (position, step) = (position + passed, max(passed, 1))
-      mark = u32(position >> scale)
-    }
-  })
+  span = max(last.micros() - first.micros(), 0)
+  micros_bits = (span / (times.size / calls_per_cell + 1)).bit_width()
+  Cells { first, last, micros_bits, scale: max(times.size.bit_width() - 32, 0) }
+}
 
-  Guide { first, last, cell_bits, scale, marks }
+// Returns the microseconds since the first call, or those of the nearer end if it's outside the
+// log.
+inline fn Cells.offset_of(self, time: Moment) -> Int {
+  max(min(time, @last).micros() - @first.micros(), 0)
+}
+
+// Returns the marks of the cells that start after the call at `from`, and no later than that at
+// `last`. The calls between those have to be in order.
+inline fn Cells.marks_between(self, times: [Moment], from: Size, last: Size) -> List<u32> {
+  var marks = List<u32>(), position = from
+  for cell in (@offset_of(times[from]) >> @micros_bits) + 1
+      ..=@offset_of(times[last]) >> @micros_bits {
+    micros = @first.micros() + (cell << @micros_bits)
+    while position + page_size < last and times[position + page_size].micros() < micros {
+      position += page_size
+    }
+
+    earlier = times[position..min(position + page_size, last)].count(time => time.micros() < micros)
+    marks.push(u32((position + earlier) >> @scale))
+  }
+
+  marks
 }
 
 // Returns the widest lead that half of a sample of the pages can fill.
@@ -175,13 +199,14 @@ fn usual_lead_width(times: [Moment]) -> LeadWidth {
   min(widths.sorted().get(widths.size / 2) else 0, 8)
 }
 
-// Fills in the pages for the calls from `from` on, and returns their tick and their tails.
+// Fills in the pages for the calls from `from` on.
 simd fn write_chapter(
   times: [Moment],
   from: Size,
   lead_width: LeadWidth,
+  cells: Cells,
   edit own: [u8],
-) -> (Tick, List<u8>) fails OutOfOrder {
+) -> Written fails OutOfOrder {
   simd512.enable()
   stride = pages.size_in_bytes(lead_width)
   last = times.size - 1
@@ -217,5 +242,9 @@ simd fn write_chapter(
     widths_before += u16(tail_width)
   }
 
-  (tick, tails)
+  Written {
+    tick,
+    tails,
+    marks: cells.marks_between(times, min(from, last), min(from + chapter_size, last)),
+  }
 }
