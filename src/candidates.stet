@@ -1,27 +1,27 @@
 // For each block, the few reasons that could be above a supported share of a period inside it, and
 // the counting that verifies them.
 
+import parallel
 import ./alphabet { Id }
+import ./bits
 import ./blocks { Block, TileBits }
 import ./ledger { Column, Ledger, Plan }
+import ./lists { Entry, Listing, Widths }
 import ./nominees
 import ./sequence { End, Sequence, rare_digit, segment_bits, segment_size }
 import ./share { Share }
 
-// The blocks are numbered level by level. Block n's list is from `starts[n]` up to `starts[n + 1]`.
+// The blocks are numbered level by level. Block n's list is at byte `starts[n]` of `entries`.
 pub type Candidates {
   tile_bits: TileBits,
   levels: List<Level>,
   starts: List<Size>,
-  entries: List<Entry>,
+  entries: List<u8>,
   ledger: Ledger,
 }
 
 // A level lists the reasons that have more calls in a block than `cutoff`.
-type Level { cutoff: Size, first_block: Size }
-
-// `count` is for the whole block, and a list has the largest first.
-type Entry { id: Id, column: Column, count: Size }
+type Level { cutoff: Size, first_block: Size, widths: Widths }
 
 // These are the lowest tiles for the usual shares.
 const usual_tile_bits = 14
@@ -49,47 +49,37 @@ pub fn tiers_for(
 }
 
 pub fn Candidates.new(log: Sequence, smallest_share: Share, tile_bits: TileBits) -> Candidates {
-  lowest_tile_size = 1 << tile_bits
-  nominated = nominees.of_each_block(log, smallest_share, lowest_tile_size)
-  var levels = List<Level>(), block_count = 0
-  for level, lists in nominated {
-    cutoff = blocks.listing_cutoff(lowest_tile_size << level, smallest_share)
-    levels.push(Level { cutoff, first_block: block_count })
-    block_count += lists.size
-  }
-
-  // Higher levels go first, which gives the most common reasons the first columns.
   stretch_bits = max(tile_bits - 2, segment_bits)
-  stretch_size = 1 << stretch_bits
-  var plan = Plan.new(log.reasons.size), lists = List.filled(block_count, List<Entry>())
-  for start in 0..log.calls by stretch_size {
-    for level, by_block in reverse nominated {
-      tile_size = lowest_tile_size << level
-      end = min((start + stretch_size).ceil_div(tile_size), by_block.size)
-      for index in start.ceil_div(tile_size)..end {
-        until = ((index + 2) * tile_size).ceil_div(stretch_size)
-        lists[levels[level].first_block + index] =
-          by_block[index].map(id => Entry { id, column: plan.reserve(id, until), count: 0 })
-      }
-    }
+  step_bits = if tile_bits <= segment_bits { max(tile_bits - 4, 0) } else { none }
+  nominated = nominees.of_each_block(log, smallest_share, 1 << tile_bits)
+  (plan, drafts) = give_columns(log, nominated, 1 << tile_bits, 1 << stretch_bits)
+  counts = Ledger.new(log, plan, stretch_bits, step_bits)
 
-    plan.end_stretch()
+  var levels = List<Level>(), starts = List<Size>(), entries = List<u8>()
+  for level, by_block in drafts {
+    tile_size = 1 << (tile_bits + level)
+    cutoff = blocks.listing_cutoff(tile_size, smallest_share)
+    widths = Widths.new(min(2 * tile_size, log.calls), log.reasons.size, plan.columns())
+    levels.push(Level { cutoff, first_block: starts.size, widths })
+    packed = parallel.filled_by(by_block.size, index => {
+      from = index * tile_size
+      var list =
+        counted_in_block(log, counts, from, min(from + 2 * tile_size, log.calls), by_block[index])
+      list.retain(entry => entry.count > cutoff)
+      list.sort_by_int(entry => -entry.count)
+      lists.packed(list, widths)
+    })
+
+    for list in packed {
+      starts.push(entries.size)
+      entries.extend(list)
+    }
   }
 
-  step_bits = if tile_bits <= segment_bits { max(tile_bits - 4, 0) } else { none }
-  counts = Ledger.new(log, plan, stretch_bits, step_bits)
-  lists.parallel_each((number, edit list) => {
-    level = levels.partition_point(above => above.first_block <= number) - 1
-    tile_size = lowest_tile_size << level
-    from = (number - levels[level].first_block) * tile_size
-    count_in_block(log, counts, from, min(from + 2 * tile_size, log.calls), edit list)
-    list.retain(entry => entry.count > levels[level].cutoff)
-    list.sort_by_int(entry => -entry.count)
-  })
-
-  var starts: List<Size> = [0]
-  for number, list in lists { starts.push(starts[number] + list.size) }
-  Candidates { tile_bits, levels, starts, entries: lists.flatten(), ledger: counts }
+  entries.grow_by(bits.spare_bytes, 0)
+  entries.shrink_to_fit()
+  starts.shrink_to_fit()
+  Candidates { tile_bits, levels, starts, entries, ledger: counts }
 }
 
 // Returns the block for the calls `from..to`, if it lists every reason that has more than `cutoff`
@@ -101,7 +91,7 @@ pub inline fn Candidates.block_for(self, from: Size, to: Size, cutoff: Size) -> 
 
 // Returns the candidates that `verify` counts.
 pub fn Candidates.above(self, block: Block, cutoff: Size) -> List<Id> {
-  @list_of(block).filter(entry => entry.count > cutoff).map(entry => entry.id)
+  @list_of(block).entries_above(cutoff).map(entry => entry.id)
 }
 
 // Calls `found` with each of a block's candidates that has more than `cutoff` of the calls
@@ -126,11 +116,17 @@ pub inline fn Candidates.verify(
 
   (start, end) = (log.start_at(from), log.end_at(to))
 
-  // The rare candidates wait until the rest have been counted, and `rare` has a bit for each.
-  for entries in @list_of(block).chunks(64) {
+  // The list is read 64 at a time. The rare candidates wait until the rest have been counted, and
+  // `rare` has a bit for each.
+  list = @list_of(block)
+  var first = 0, has_more = true
+  while has_more {
     var rare: u64 = 0
-    for index, entry in entries {
-      if entry.count <= cutoff { break }
+    for index in 0..64 {
+      entry = list.entry_above(first + index, cutoff) else {
+        has_more = false
+        break
+      }
 
       (first_digit, last_digit) = (start.digit_of(entry.id), end.digit_of(entry.id))
       before = @ledger.total(start.segment, entry.column)
@@ -149,13 +145,13 @@ pub inline fn Candidates.verify(
     }
 
     while rare != 0 {
-      entry = entries[rare.trailing_zeros()]
+      entry = list.entry_above(first + rare.trailing_zeros(), 0) else panic("it was read before")
       count = count_above(log, @ledger, entry, start, end, cutoff)
       if count > cutoff { found(entry.id, count) }
       rare &= rare - 1
     }
 
-    if entries.size < 64 or entries[63].count <= cutoff { return }
+    first += 64
   }
 }
 
@@ -165,19 +161,19 @@ pub inline fn Candidates.prefetch(self, from: Size, to: Size) -> Bool {
   block = blocks.block_for(from, to, @tile_bits) else return false
   first = @starts[@levels[block.level].first_block + block.index]
   @entries.prefetch(first)
-  @entries.prefetch(first + 4)
+  @entries.prefetch(first + 32)
   @ledger.prefetch_totals(from / segment_size)
   @ledger.prefetch_totals(to / segment_size)
   true
 }
 
 pub fn Candidates.size_in_bytes(self) -> Int {
-  8 * @starts.size + 16 * @entries.size + @ledger.size_in_bytes()
+  8 * @starts.size + @entries.size + @ledger.size_in_bytes()
 }
 
-inline fn Candidates.list_of(self, block: Block) -> [Entry] {
-  number = @levels[block.level].first_block + block.index
-  @entries[@starts[number]..@starts[number + 1]]
+inline fn Candidates.list_of(self, block: Block) -> Listing {
+  level = @levels[block.level]
+  Listing { bytes: @entries[@starts[level.first_block + block.index]..], widths: level.widths }
 }
 
 inline fn Candidates.prefetch_rare(self, log: Sequence, end: End, column: Column, is_first: Bool) {
@@ -214,19 +210,60 @@ inline fn rank_and_bounds(counts: Ledger, entry: Entry, end: End) -> (Size, (Int
   (rank, (exact, exact))
 }
 
-// Fills in the counts of the list for the block of the calls `from..to`.
-simd fn count_in_block(log: Sequence, counts: Ledger, from: Size, to: Size, edit list: [Entry]) {
+// Reserves a column for each nominee, for as long as its block lasts. Returns them in the nominees'
+// order. Higher levels go first, which gives the most common reasons the first
+// columns.
+fn give_columns(
+  log: Sequence,
+  nominated: [List<List<Id>>],
+  lowest_tile_size: Size,
+  stretch_size: Size,
+) -> (Plan, List<List<List<(Id, Column)>>>) {
+  var plan = Plan.new(log.reasons.size)
+  var given = List.filled(nominated.size, List<List<(Id, Column)>>())
+  for start in 0..log.calls by stretch_size {
+    for level, by_block in reverse nominated {
+      tile_size = lowest_tile_size << level
+      for index in given[level].size..min(
+        (start + stretch_size).ceil_div(tile_size),
+        by_block.size,
+      ) {
+        until = ((index + 2) * tile_size).ceil_div(stretch_size)
+        given[level].push(by_block[index].map(id => (id, plan.reserve(id, until))))
+      }
+    }
+
+    plan.end_stretch()
+  }
+
+  (plan, given)
+}
+
+// Counts the nominees of the block that has the calls `from..to`.
+simd fn counted_in_block(
+  log: Sequence,
+  counts: Ledger,
+  from: Size,
+  to: Size,
+  given: [(Id, Column)],
+) -> List<Entry> {
   stretch_size = 1 << counts.stretch_bits
   is_whole_stretches = from % stretch_size == 0 and (to % stretch_size == 0 or to == log.calls)
   (first, last) = (from / stretch_size, to.ceil_div(stretch_size))
   (start, end) = (log.start_at(from), log.end_at(to))
-  for edit entry in list {
-    entry.count = if is_whole_stretches {
-      counts.total(last, entry.column) - counts.total(first, entry.column)
+  var entries = List<Entry>()
+  entries.reserve_exact(given.size)
+  for (id, column) in given {
+    count = if is_whole_stretches {
+      counts.total(last, column) - counts.total(first, column)
     } else {
-      count_above(log, counts, entry, start, end, 0)
+      count_above(log, counts, Entry { id, column, count: 0 }, start, end, 0)
     }
+
+    entries.push(Entry { id, column, count })
   }
+
+  entries
 }
 
 // Counts the candidates for a tiny share, whose ledger has no steps. There may be very many, so the
@@ -251,7 +288,7 @@ simd fn Candidates.counted_together(
     })
   }
 
-  @list_of(block).filter(entry => entry.count > cutoff).map(entry => {
+  @list_of(block).entries_above(cutoff).map(entry => {
     between = @ledger.total(last, entry.column) - @ledger.total(first, entry.column)
     Entry { ..entry, count: between + (corrections.get(entry.id) else 0) }
   })

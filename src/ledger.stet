@@ -67,6 +67,8 @@ pub inline fn Plan.reserve(edit self, id: Id, until: Size) -> Column {
   Column(@first_free)
 }
 
+pub fn Plan.columns(self) -> Size { @holders.size }
+
 pub fn Plan.end_stretch(edit self) {
   @stretches.push(@holders.map(holder => holder.id))
   @first_free = 0

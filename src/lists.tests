@@ -1,0 +1,20 @@
+test "a list is read as far as its counts are above the cutoff" (
+  drawn: List<(u32, u32, u32)>,
+  cutoff: u8,
+) {
+  entries = drawn
+    .map(((id, column, count)) => Entry { id, column, count: 1 + Int(count) })
+    .sorted_by(entry => -entry.count)
+  widths = Widths.new(
+    entries.first()?.count else 0,
+    1 + Int(entries.map(entry => entry.id).max() else 0),
+    1 + Int(entries.map(entry => entry.column).max() else 0),
+  )
+
+  // What follows a list may be anything.
+  bytes = packed(entries, widths) + List.filled(bits.spare_bytes, u8(255))
+  for bar in [0, Int(cutoff)] {
+    expect Listing { bytes, widths }.entries_above(bar)
+      == entries.filter(entry => entry.count > bar)
+  }
+}
