@@ -130,7 +130,7 @@ test "long logs agree with the plain version, from fewer than 4 / share candidat
 test "periods over many segments agree with the plain version, at usual and tiny shares" {
   set_time_limit(120s)
   log = samples.log_of(each(Mix.surges, Mix.runs, Mix.distinct), 300_000, 1)
-  limit = each(0, 100)
+  limit = each(0, 10, 100)
   index = Index.new(log, Share.fraction(limit, 10_000))
   var rng = random.new(limit)
   for round in 0..12 {

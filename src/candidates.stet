@@ -35,14 +35,17 @@ pub fn tiers_for(
   calls: Size,
 ) -> List<(TileBits, Share)> {
   var tiers = List<(TileBits, Share)>()
-  for tile_bits in usual_tile_bits..=55 by 4 {
+  for tile_bits in usual_tile_bits..=55 {
     tile_size = 1 << tile_bits
     if 2 * calls <= tile_size { break }
 
-    usual = Share.fraction(64, tile_size) catch _ { panic("a tile has over 64 calls") }
-    is_last = not smallest_share.is_smaller_than(usual) or reason_count <= tile_size / 128
-    tiers.push((tile_bits, if is_last { smallest_share } else { usual }))
-    if is_last { break }
+    affordable = Share.fraction(64, tile_size) catch _ { panic("a tile has over 64 calls") }
+    if not smallest_share.is_smaller_than(affordable) or reason_count <= tile_size / 128 {
+      tiers.push((tile_bits, smallest_share))
+      break
+    }
+
+    if (tile_bits - usual_tile_bits) % 4 == 0 { tiers.push((tile_bits, affordable)) }
   }
 
   tiers
@@ -278,18 +281,25 @@ simd fn Candidates.counted_together(
 ) -> List<Entry> {
   stretch_size = 1 << @ledger.stretch_bits
   (first, last) = ((from + stretch_size / 2) / stretch_size, (to + stretch_size / 2) / stretch_size)
-  var corrections = Map<Id, Int>()
-  for (a, b) in [
-    (from, min(first * stretch_size, log.calls)),
-    (min(last * stretch_size, log.calls), to),
-  ] {
-    log.search(min(a, b), max(a, b), 0, (id, count) => {
-      corrections.get_or_insert(id, 0) += (b - a).sign() * count
-    })
+  (near_from, near_to) = (min(first * stretch_size, log.calls), min(last * stretch_size, log.calls))
+  var entries = @list_of(block).entries_above(cutoff)
+  entries.retain(entry => {
+    @ledger.total(to.ceil_div(stretch_size), entry.column)
+        - @ledger.total(from / stretch_size, entry.column)
+      > cutoff
+  })
+
+  if entries.is_empty() { return entries }
+
+  ids = entries.map(entry => entry.id)
+  at_from = log.count_each(ids, min(from, near_from), max(from, near_from))
+  at_to = log.count_each(ids, min(to, near_to), max(to, near_to))
+  for index, edit entry in entries {
+    entry.count = @ledger.total(last, entry.column)
+      - @ledger.total(first, entry.column)
+      + (near_from - from).sign() * at_from[index]
+      + (to - near_to).sign() * at_to[index]
   }
 
-  @list_of(block).entries_above(cutoff).map(entry => {
-    between = @ledger.total(last, entry.column) - @ledger.total(first, entry.column)
-    Entry { ..entry, count: between + (corrections.get(entry.id) else 0) }
-  })
+  entries
 }

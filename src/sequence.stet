@@ -149,6 +149,21 @@ pub simd fn Sequence.count(self, id: Id, from: Size, to: Size) -> Int {
   count
 }
 
+// Returns how many of the calls `from..to` each of some reasons has.
+pub simd fn Sequence.count_each(self, ids: [Id], from: Size, to: Size) -> List<Int> {
+  simd512.enable()
+
+  // Counting a few singly is quicker than reading every call. Those with the highest ids are
+  // chosen, so that the rest need few bins. Ids that are too high for a bin share some spare ones.
+  singly = 16
+  if ids.size <= singly { return ids.map(id => @count(id, from, to)) }
+
+  binned = Int(ids.sorted()[ids.size - singly])
+  var bins = List.filled(binned + 64, 0)
+  @each_count(from, to, (id, calls) => { bins[min(Int(id), binned + id % 64)] += calls })
+  ids.map(id => if id < binned { bins[id] } else { @count(id, from, to) })
+}
+
 // Calls `add` with reasons and numbers of calls, which add up to their counts in `from..to`.
 pub inline fn Sequence.each_count(self, from: Size, to: Size, add: fn(Id, Int)) {
   @each_part(from, to, (start, end) => {

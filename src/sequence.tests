@@ -12,9 +12,11 @@ fn expect_counts(log: [Reason], stored: Sequence, from: Size, to: Size, cutoff: 
   expect found == Map.of_pairs(
     wanted.map((reason, count) => (reason, count)).filter(((_, count)) => count > cutoff)
   )
-  for id in 0..stored.reasons.size by 1 + stored.reasons.size / 40 {
-    expect stored.count(Id(id), from, to) == (wanted.get(stored.reasons[id]) else 0)
-  }
+  var ids = List<Id>()
+  for id in 0..stored.reasons.size by 1 + stored.reasons.size / 40 { ids.push(Id(id)) }
+  counts = ids.map(id => wanted.get(stored.reasons[id]) else 0)
+  expect ids.map(id => stored.count(id, from, to)) == counts
+  expect stored.count_each(ids, from, to) == counts
 }
 
 test "every range of a short log is counted exactly" (log: List<Reason>, cutoff: Digit) {
