@@ -16,8 +16,8 @@ pub type TileBits = Int where 0 <= it <= 55
 // Returns the smallest block that holds the calls `from..to`, if the lowest level's tiles have
 // `1 << tile_bits`. It's none if they're too few for that level's lists to be relied on.
 pub inline fn block_for(from: Size, to: Size, tile_bits: TileBits) -> Block? {
-  tested claim (result is none) == (2 * (to - from) <= 1 << tile_bits)
-  tested claim if result is some(block) { block.serves(from, to) }
+  claim (result is none) == (2 * (to - from) <= 1 << tile_bits)
+  claim if result is some(block) { block.serves(from, to) }
   claim terminates
 
   if 2 * (to - from) <= 1 << tile_bits { return none }

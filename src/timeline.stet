@@ -45,7 +45,7 @@ pub type Guess { pub readonly position: Size, pub readonly margin: u8, time: Mom
 
 pub fn Timeline.new(times: [Moment]) -> Timeline fails OutOfOrder {
   tested claim succeeds == every i in 1..times.size { times[i - 1] <= times[i] }
-  tested claim if succeeds { result.calls == times.size }
+  claim if succeeds { result.calls == times.size }
 
   lead_width = usual_lead_width(times)
   cells = Cells.new(times)
