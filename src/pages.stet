@@ -79,7 +79,7 @@ pub inline fn write(
     for k in 0..page_size {
       ticks = tick.low_bits_between(times[0], times[k])
       low_bytes[k] = u8.wrap(ticks)
-      coarse[k] = u16.wrap(ticks >> tail_width)
+      coarse[k] = u16(ticks >> tail_width)
     }
 
     pack(low_bytes, tail_width, edit tails)
@@ -95,7 +95,7 @@ pub inline fn write(
   var leads = [u8(0); page_size], buckets = [u8(0); page_size], ends = [u8(0); bucket_count]
   for k in 0..page_size {
     leads[k] = u8.wrap(coarse[k])
-    buckets[k] = u8.wrap(coarse[k] >> lead_width)
+    buckets[k] = u8(coarse[k] >> lead_width)
   }
 
   for half in 0..2 { add_ends(buckets[64 * half..64 * half + 64], edit ends) }

@@ -40,6 +40,10 @@ pub type Sequence {
 pub type End { pub readonly segment: Size, own: read Segment, place: Place }
 
 type Written { common: [Id; 16], rare_calls: u16, high_bits: u8, rare_row: List<u8>, peaks: Peaks }
+
+// A digit's distance from the rare one. It's this wide so that vectors can look it up.
+type Distance = u32 where it <= rare_digit
+
 type Attempt = written(Written) | unknown(List<Reason>)
 
 pub fn Sequence.new(log: [Reason]) -> Sequence {
@@ -341,9 +345,8 @@ simd fn write_segment(log: [Reason], index: Size, alphabet: Alphabet, edit own: 
   ids[calls.size..].fill(common[0])  // No count reaches the padding, and it adds no rare calls.
 
   // A digit is kept as its distance from the rare one, so that a list of zeros is the start.
-  var distances = List<u32>.filled(1 << (alphabet.reasons.size - 1).bit_width(), 0)
-  mask = u32(distances.size - 1)  // Every id fits, and a gather needs to see that it does.
-  for digit in reverse 0..rare_digit { distances[common[digit]] = u32(rare_digit - digit) }
+  var distances = List<Distance>.filled(alphabet.reasons.size, 0)
+  for digit in reverse 0..rare_digit { distances[common[digit]] = Distance(rare_digit - digit) }
 
   var totals = [u32(0); 16], peaks: Peaks = [0; lines_per_segment + 1], rare_count: Size = 0
   for number, edit line in own {
@@ -355,9 +358,7 @@ simd fn write_segment(log: [Reason], index: Size, alphabet: Alphabet, edit own: 
     var digits = [u8(0); line_size]
     start = number * line_size
     line_ids = ids[start..start + line_size]
-    for k in 0..line_size {
-      digits[k] = u8.wrap(distances[line_ids[k] & mask]) ^ rare_digit
-    }
+    for k in 0..line_size { digits[k] = u8(distances[line_ids[k]]) ^ rare_digit }
 
     line.write(digits, edit totals)
     peaks[number + 1] = peaks[number] + gather_rare(digits, start, edit ids, edit rare_count)
