@@ -78,7 +78,7 @@ fn main() {
       percent = 1 + 2 * round
       end = start + length
       if log.above(Share.percent(percent), start, end)
-          != plain.scan(times, reasons, percent, start, end) {
+          != plain.scan(times, reasons, percent, 100, start, end) {
         fail Mismatch { start, end, percent }
       }
     }

@@ -100,6 +100,6 @@ fn main() {
   for question in asked[..checked_questions] {
     Question { start, end, percent } = question
     answer = log.above(Share.percent(percent), start, end)
-    if answer != plain.scan(times, reasons, percent, start, end) { fail question }
+    if answer != plain.scan(times, reasons, percent, 100, start, end) { fail question }
   }
 }

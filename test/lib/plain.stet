@@ -4,7 +4,8 @@ import dominant { Answer, Reason, Tally }
 pub fn scan(
   times: [Moment],
   reasons: [Reason],
-  percent: Int,
+  part: Int,
+  whole: Int,
   start: Moment,
   end: Moment,
 ) -> Answer {
@@ -14,6 +15,6 @@ pub fn scan(
   for reason in inside { counts.increment(reason) }
   above = counts
     .map((reason, count) => Tally { reason, count })
-    .filter(tally => 100 * tally.count > percent * inside.size)
+    .filter(tally => whole * tally.count > part * inside.size)
   Answer { calls: inside.size, reasons: above.sorted_by(tally => (-tally.count, tally.reason)) }
 }

@@ -1,0 +1,79 @@
+// Compares the built package with a plain scan, on made-up logs of many shapes and sizes. They're
+// too long for the ordinary tests, which also run neither vectors nor cores. An argument gives
+// another number of logs than 60.
+import dominant { CallLog, Reason, Share }
+import random
+import ./lib/plain
+
+const questions_per_log = 150
+
+data Mismatch { seed: Int, start: Moment, end: Moment, part: Int }
+
+// Returns a number that's as likely to be in any doubling as in another.
+fn any_scale(octaves: Int, edit rng: random.Rng) -> Int { rng.below(1 << rng.below(octaves + 1)) }
+
+// The common reasons and the surging one change now and then, so a reason is often common at one
+// end of a period and rare at the other.
+fn made_up_reasons(calls: Size, edit rng: random.Rng) -> List<Reason> {
+  (octaves, is_even, multiplier) = (rng.below(19), rng.chance(0.2), 1 + any_scale(32, edit rng))
+  var first = 0, surging = 0, strength = 0.0, left = 0
+  List.filled_by(calls, _ => {
+    if left == 0 {
+      if rng.chance(0.1) { first += any_scale(8, edit rng) }
+      (surging, strength) = (rng.below(1 << octaves), rng.float().powi(3))
+      left = 1 + any_scale(18, edit rng)
+    }
+
+    left -= 1
+    usual = if is_even { rng.below(1 << octaves) } else { any_scale(octaves, edit rng) }
+    Reason.wrap(multiplier * (if rng.chance(strength) { surging } else { first + usual }))
+  })
+}
+
+// The pace changes now and then, and there are a few long gaps.
+fn made_up_times(calls: Size, edit rng: random.Rng) -> List<Moment> {
+  tick = [1us, 7us, 1ms, 1s][rng.below(4)]
+  var now = Moment.from_seconds(rng.between(-1000, 1000)), pace = any_scale(14, edit rng)
+  List.filled_by(calls, _ => {
+    if rng.chance(0.00002) { pace = any_scale(14, edit rng) }
+    now = now
+      + tick * (if rng.chance(0.0001) { any_scale(28, edit rng) } else { rng.below(pace + 1) })
+    now
+  })
+}
+
+// Positions that are round numbers are where pages, lines, segments and tiles meet.
+fn time_near(times: [Moment], position: Size, edit rng: random.Rng) -> Moment {
+  round = 1 << rng.below(19)
+  chosen = if rng.chance(0.3) { position / round * round } else { position }
+  times[min(chosen, times.size - 1)] + 1us * rng.between(-1, 1)
+}
+
+fn check_log(seed: Int) {
+  var rng = random.new(seed)
+  calls = if seed % 4 == 0 {
+    65_536 * (1 + rng.below(9))
+  } else {
+    1 + rng.below(1 << (12 + rng.below(9)))
+  }
+
+  (times, reasons) = (made_up_times(calls, edit rng), made_up_reasons(calls, edit rng))
+  limit = [0, 1, 10, 100, 100, 1000][rng.below(6)]
+  log = CallLog.new(times, reasons, Share.fraction(limit, 10_000))
+  for _ in 0..questions_per_log {
+    length = rng.below((calls >> rng.below(12)) + 1)
+    from = rng.below(calls - length + 1)
+    (a, b) = (time_near(times, from, edit rng), time_near(times, from + length, edit rng))
+    (start, end, part) = (min(a, b), max(a, b), limit + any_scale(11, edit rng))
+    if log.above(Share.fraction(part, 10_000), start, end)
+        != plain.scan(times, reasons, part, 10_000, start, end) {
+      fail Mismatch { seed, start, end, part }
+    }
+  }
+}
+
+fn main() {
+  logs = if Env.args() is [word] { word.to_int() else panic("give a number of logs") } else { 60 }
+  for seed in 0..logs { check_log(seed) }
+  Console.print("{logs} logs agree with the plain scan")
+}
