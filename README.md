@@ -1,5 +1,5 @@
 # dominant
-Names every reason that makes up more than a chosen share of the calls in any period, with its exact count. On a log of a hundred million calls, that takes about 2 microseconds, whether the period is an hour or years.
+Names every reason that makes up more than a chosen share of the calls in any period, with its exact count. On a log of a hundred million calls, that takes about half a microsecond, whether the period is an hour or years.
 
 Add it to a program with `stet add DIR agency/dominant`, where DIR is this folder.
 
@@ -45,28 +45,44 @@ An answer has the period's number of `calls`, and its `reasons`, with the most c
     2026 in detail: a share of 0.1% is too small: the index was built for shares of 1% or more
 
 ## How it works
-The log is covered by blocks that overlap by half, at sizes that double (src/blocks.stet). Each block lists the few reasons that could be above the smallest share of a period inside it (src/candidates.stet). A query picks one block, reads fewer than 4 / share of its candidates, and counts each one in the compressed log, which is a wavelet tree in the shape of a Huffman code (src/sequence.stet). A very short period, of up to 2,048 calls if the limit is 1%, has no list, and is searched for in that tree directly.
+The log is covered by blocks that overlap by half, at sizes that double (src/blocks.stet). Each block lists the few reasons that could be above the smallest share of a period inside it (src/candidates.stet). A query picks one block, reads fewer than 4 / share of its candidates, and counts each one in the compressed log.
+
+- **The compressed log** is in segments of 65,536 calls (src/sequence.stet). Each gives a four-bit digit to its 15 most common reasons, which are counted in constant time, and keeps the other calls in a packed row.
+- **The ledger** has each candidate's running count at every segment, and at every 1,024 of its rare calls (src/ledger.stet). So a count reads a little at each end of the period, and nothing in between.
+- **The times** are in pages of 128 (src/timeline.stet). A small table guesses where a time falls, so that a query asks for nearly all of its memory at once.
+- **A short period,** of up to 8,192 calls, has no list. Its segment's 15 common reasons are counted, and its rare calls are read only if one of those could be above the share.
+- **A limit below 1/256** gets further lists, for longer blocks, which only the shares that need them use.
 
 ## Speed
-test/full_size.stet has 100 million calls over three years, with times in seconds, 1,000 skewed reasons and a limit of 1%. On four cores of an AMD EPYC, the log is built in 1.7 s. It holds 160 MB, of which the times are 37, where the two lists that it came from take 1,200. These are means over random periods:
+test/office_hours.stet is the load that the package is tuned for. It has 100 million calls over three years, mostly in office hours, with times in milliseconds, 2,000 skewed and surging reasons and a limit of 1%. It asks two million times, one after another, about periods from five minutes to three years and shares from 1% to 25%.
 
-| Period | Above 1% | Above 10% | Counting every call |
+On four shared cores of an Intel Xeon, the log is built in about 0.33 s, and the queries take 1.06 s together. The log holds 318 MB, of which the times are 176, where the two lists that it came from take 1,200. Where time and memory pulled apart, time won. These are means for a query:
+
+| Calls in the period | Above 1% | Above 4 to 8% | Above 9 to 25% |
 |-|-:|-:|-:|
-| A minute | 4.5 µs | 1.5 µs | 20 µs |
-| An hour | 2.1 µs | 1.5 µs | 50 µs |
-| A day | 1.9 µs | 1.5 µs | 480 µs |
-| Four weeks | 2.0 µs | 1.3 µs | 12 ms |
-| A year | 2.4 µs | 0.9 µs | 160 ms |
-| Nearly three years | 0.8 µs | 0.3 µs | 450 ms |
+| Under 256 | 1.3 µs | 0.44 µs | 0.23 µs |
+| 256 to 2,048 | 1.2 µs | 0.32 µs | 0.27 µs |
+| 2,048 to 8,192 | 2.7 µs | 0.46 µs | 0.40 µs |
+| 8,192 to 65,536 | 1.3 µs | 0.47 µs | 0.41 µs |
+| 65,536 to a million | 0.9 µs | 0.47 µs | 0.38 µs |
+| 1 to 10 million | 1.3 µs | 0.60 µs | 0.35 µs |
+| Over 10 million | 1.2 µs | 0.35 µs | 0.27 µs |
 
-A minute is slowest because it has the most reasons above 1%, and three years is fastest because its ends stay in the cache. With a million different reasons, periods of an hour or more are as quick, but the build takes 20 s.
+Counting every call of a year takes over 100 ms. Other logs differ in these ways:
+- With times in seconds and 1,000 reasons (test/full_size.stet), the log holds 198 MB. With a million reasons it holds 302 MB and is built in 0.85 s, and a query of an hour at 1% takes 6 µs.
+- Shares below 1/256 are much slower. With a million reasons, a query takes about 55 µs at 0.1%, and 220 µs at 0.01%.
+- If a few times are far from all the others, the guesses are poor, and a query takes about 1 µs more.
+- The build uses every core, and takes 0.8 s on one. AVX-512 is used if it's there, and makes little difference.
 
 ## What's proved
-These hold for calls that return. The package isn't proved to be free of panics, or its walks down the tree to end.
+These hold for calls that return. The package isn't proved to be free of panics, or all of its loops to end.
 - A query is refused as too small exactly when its share is below the index's limit, and the refusal has that limit. Otherwise it's refused only if its period is backward, or its positions are outside the index.
-- A log is accepted exactly when it has a time for each reason, and the times are in order.
+- A log is refused as unequal exactly when it doesn't have a time for each reason.
 - Shares are compared exactly, and a count is above a share's cutoff exactly when it's strictly above that share.
 - The block that's chosen for a period holds all of it. A reason that's above a supported share of the period has enough calls in that block to qualify for its list, and for the part of the list that's read.
 
 ## What's only tested
-That an answer has every reason above the share, no other, and exact counts. It depends on filling and reading the lists, counting in the compressed log, and turning times into positions, none of which is proved. The tests compare answers with a plain count, for every range of short logs, random periods of longer ones, and 30 periods of the hundred million calls. They also check the limit of 4 / share candidates. Speed is only measured.
+- That an answer has every reason above the share, no other, and exact counts. It depends on filling and reading the lists and the ledger, counting in the compressed log, and turning times into positions, none of which is proved. The tests compare answers with a plain count, for every range of short logs, random periods of longer ones of many shapes (test/odd_logs.stet), and 130 periods of a hundred million calls. They also check the limit of 4 / share candidates.
+- That a log with a time for each reason is accepted exactly when its times are in order. This is a `tested claim` on `CallLog.new`, `Timeline.new` and `Tick.of`.
+
+Speed is only measured.

@@ -92,6 +92,7 @@ pub inline fn Timeline.guess(self, time: Moment) -> Guess {
   position = (Int(before) + Int(u64(after - before).mul_high(part))) << @cells.scale
   margin = u8(min(8 + (after - before) / 96, 64))
 
+  // The offsets cover a page of the largest size, and the next one's first time.
   stride = pages.size_in_bytes(@lead_width)
   for near in [position - margin, position + margin] {
     for offset in [0, 64, 128, 178] { @pages.prefetch((near >> 7) * stride + offset) }
