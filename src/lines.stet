@@ -1,7 +1,6 @@
 // A line has a digit from 0 to 15 for each of 256 calls, and counts a digit up to any of them in
 // constant time. Each digit takes 5 bits.
 
-import arrays
 import masks
 
 pub type Digit = Int where 0 <= it < 16
@@ -24,8 +23,7 @@ pub type Place { counts: [u8], words: [u8], masks: [u64; 2], sign: i32 where -1 
   where counts.size == 32 and words.size == 64
 
 // Entry d has a word for each bit of the digit d, which is all 1s if that bit is 1.
-const patterns: [[u64; 4]; 16] =
-  arrays.filled_by(digit => arrays.filled_by(bit => 0 -% u64((digit >> bit) & 1)))
+const patterns = bit_patterns()
 
 pub fn Line.blank() -> Line { Line { bytes: [0; 160] } }
 
@@ -134,4 +132,15 @@ inline fn matches(words: [u64; 4], digit: Digit) -> u64 {
   var differences: u64 = 0
   for bit in 0..4 { differences |= words[bit] ^ patterns[digit][bit] }
   ~differences
+}
+
+fn bit_patterns() -> [[u64; 4]; 16] {
+  var words = [[u64(0); 4]; 16]
+  for digit in 0..16 {
+    for bit in 0..4 {
+      words[digit][bit] = if (digit >> bit) & 1 == 1 { u64.max_value() } else { 0 }
+    }
+  }
+
+  words
 }

@@ -1,6 +1,5 @@
 // The calls' times, compressed, for turning a time into a position in the log.
 
-import hint
 import cpu/simd512
 import ./bits
 import ./pages { LeadWidth, Page, TailWidth, bytes_per_bit, page_size }
@@ -138,7 +137,6 @@ inline fn Timeline.page_before(self, guess: Guess) -> Size {
 
 // Steps outward from a guess that was wrong, and then closes in.
 fn Timeline.search_from(self, guess: Guess) -> Size {
-  hint.no_inline()
   var low = guess.position / page_size, high = low + 1, step = 1
   last = @calls.ceil_div(page_size)
   while not @starts_before(low, guess.time) {
