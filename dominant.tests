@@ -198,3 +198,31 @@ test "a skewed log and its times take under two bytes for each call" {
   log = CallLog.new(List.filled_by(reasons.size, at), reasons, Share.percent(1))
   expect reasons.size / 2 < log.index.size_in_bytes() < log.size_in_bytes() < 2 * reasons.size
 }
+
+test "a rare reason with calls on both sides of a segment's edge is found at every share" {
+  edge = 1 << 16
+  (before, after) = each((1, 1), (1, 0), (0, 1), (2, 1), (1, 3))
+  log = List.filled_by(
+    2 * edge,
+    i => u32(if edge - before <= i < edge + after { 99 } else { i % 15 }),
+  )
+  index = Index.new(log, Share.percent(0))
+  for percent in 0..=5 {
+    expect index.above(Share.percent(percent), edge - 50, edge + 50)
+      == plain_answer(log[edge - 50..edge + 50], percent, 100)
+  }
+}
+
+test "a reason that's common on one side of a segment's edge has its calls on the other counted" {
+  edge = 1 << 16
+  (common_side, stray) = each((0, edge), (1, edge - 1))
+  log = List.filled_by(2 * edge, i => {
+    u32(if i == stray or (i / edge == common_side and i % 15 == 0) { 99 } else { i % 15 })
+  })
+
+  index = Index.new(log, Share.percent(0))
+  for percent in 0..=8 {
+    expect index.above(Share.percent(percent), edge - 50, edge + 50)
+      == plain_answer(log[edge - 50..edge + 50], percent, 100)
+  }
+}
