@@ -77,12 +77,11 @@ Counting every call of a year takes over 100 ms. Other logs differ in these ways
 ## What's proved
 These hold for calls that return. The package isn't proved to be free of panics, or all of its loops to end.
 - A query is refused as too small exactly when its share is below the index's limit, and the refusal has that limit. Otherwise it's refused only if its period is backward, or its positions are outside the index.
-- A log is refused as unequal exactly when it doesn't have a time for each reason.
+- A log is refused as unequal exactly when it doesn't have a time for each reason. Otherwise it's accepted exactly when its times are in order.
 - Shares are compared exactly, and a count is above a share's cutoff exactly when it's strictly above that share.
 - The block that's chosen for a period holds all of it. A reason that's above a supported share of the period has enough calls in that block to qualify for its list, and for the part of the list that's read.
 
 ## What's only tested
 - That an answer has every reason above the share, no other, and exact counts. It depends on filling and reading the lists and the ledger, counting in the compressed log, and turning times into positions, none of which is proved. The tests compare answers with a plain count, for every range of short logs, random periods of longer ones of many shapes (test/odd_logs.stet), and 130 periods of a hundred million calls. They also check the limit of 4 / share candidates.
-- That a log with a time for each reason is accepted exactly when its times are in order. This is a `tested claim` on `CallLog.new`, `Timeline.new` and `Tick.of`.
 
 Speed is only measured.

@@ -59,7 +59,7 @@ pub type CallLog { pub readonly index: Index, timeline: Timeline }
 // needed afterward.
 pub fn CallLog.new(times: [Moment], reasons: [Reason], smallest_share: Share) -> CallLog
     fails UnequalLists | OutOfOrder {
-  tested claim succeeds
+  claim succeeds
     == (times.size == reasons.size and every i in 1..times.size { times[i - 1] <= times[i] })
   claim (fails UnequalLists) == (times.size != reasons.size)
   claim if succeeds { result.index.smallest_share == smallest_share }

@@ -36,17 +36,14 @@ pub fn Pieces.finish(take self) -> List<u8> {
   bytes
 }
 
-// Calls `make` on all cores for each chunk of a round, with the chunk's number among all of them.
-// The round starts at chunk `first`.
-pub inline fn map_round<T: Plain, U: Owned, E>(
+// Calls `make` on all cores for `count` chunks from chunk `first` on, with each one's number.
+pub inline fn map_chunks<T: Plain, U: Owned>(
   edit items: [T],
   chunk_size: Size,
   first: Size,
-  make: pure fn(Int, edit [T]) -> U fails E,
-) -> List<U> fails E {
-  require chunk_size >= 1
-
-  count = min(items.size.ceil_div(chunk_size) - first, pieces_per_round)
+  count: Size,
+  make: pure fn(Int, edit [T]) -> U,
+) -> List<U> {
   bounds = List.filled_by(count + 1, k => min((first + k) * chunk_size, items.size))
   parallel.map_parts(edit items, bounds, (k, edit chunk) => make(first + k, edit chunk))
 }

@@ -59,18 +59,29 @@ pub fn Sequence.new(log: [Reason]) -> Sequence {
   segments.reserve_exact(count)
   peaks.reserve_exact(count)
   for first in 0..count by pieces_per_round {
-    var attempts = pieces.map_round(edit lines, lines_per_segment, first, (index, edit own) => {
-      write_segment(log, index, alphabet, edit own)
-    })
+    in_round = min(count - first, pieces_per_round)
+    var attempts = pieces.map_chunks(
+      edit lines,
+      lines_per_segment,
+      first,
+      in_round,
+      (index, edit own) => { write_segment(log, index, alphabet, edit own) },
+    )
 
     for attempt in attempts {
       if attempt is :unknown(reasons) { alphabet.add(reasons) }
     }
 
-    written = pieces.map_round(edit lines, lines_per_segment, first, (index, edit own) => {
-      if attempts[index - first] is :written(_) { return none }
-      some(write_segment(log, index, alphabet, edit own))
-    })
+    written = pieces.map_chunks(
+      edit lines,
+      lines_per_segment,
+      first,
+      in_round,
+      (index, edit own) => {
+        if attempts[index - first] is :written(_) { return none }
+        some(write_segment(log, index, alphabet, edit own))
+      },
+    )
 
     for k, again in take written {
       if take again is some(attempt) { attempts[k] = attempt }

@@ -19,19 +19,28 @@ OutOfOrder is Shown {
   }
 }
 
+// Whether none of the times `from..to` is earlier than the one before it.
+pub spec fn in_order(times: [Moment], from: Int, to: Int) -> Bool {
+  every i in max(from, 0) + 1..min(to, times.size) { times[i - 1] <= times[i] }
+}
+
 // The times are tried this many at once against the tick of those before them.
 const run_size = 64
 
 // Checks that the times `from..to` are in order, and returns their tick.
 pub simd fn Tick.of(times: [Moment], from: Size, to: Size) -> Tick fails OutOfOrder {
   require from <= to <= times.size
-  tested claim succeeds == every i in from + 1..to { times[i - 1] <= times[i] }
+  claim succeeds == in_order(times, from, to)
 
   var micros = 0, tick = Tick.new(1), position = from + 1
   while position < to {
+    invariant from < position and in_order(times, from, min(position, to))
+
     end = min(position + run_size, to)
     if micros == 0 or end - position < run_size or not tick.fits(times[position - 1..end]) {
       for later in position..end {
+        invariant in_order(times, from, later)
+
         gap = times[later].micros() - times[later - 1].micros()
         if gap < 0 { fail OutOfOrder { position: later } }
         if micros == 0 or gap % micros != 0 { micros = micros.gcd(gap) }
@@ -70,9 +79,12 @@ fn Tick.new(micros: Int) -> Tick {
 // Returns whether the times are in order, with gaps that are whole ticks and fit in 32 bits.
 inline fn Tick.fits(self, times: [Moment]) -> Bool {
   require times.size == run_size + 1
+  claim if result { in_order(times, 0, times.size) }
 
   var gap_bits = 0, longest: u32 = 0
   for k in 0..run_size {
+    invariant if gap_bits >= 0 { in_order(times, 0, k + 1) }
+
     gap = times[k + 1].micros() - times[k].micros()
     gap_bits |= gap
     longest = max(longest, (u32.wrap(gap) *% @inverse).rotate_right(@twos % 32))

@@ -4,7 +4,7 @@ import cpu/simd512
 import ./bits
 import ./pages { LeadWidth, Page, TailWidth, bytes_per_bit, page_size }
 import ./pieces { Pieces, pieces_per_round }
-import ./ticks { OutOfOrder, Tick }
+import ./ticks { OutOfOrder, Tick, in_order }
 
 const pages_per_chapter = 256
 const chapter_size = pages_per_chapter * page_size
@@ -36,6 +36,7 @@ type Cells {
 }
 
 type Written { tick: Tick, tails: List<u8>, marks: List<u32> }
+type Attempt = written(Written) | refused(OutOfOrder)
 
 const calls_per_cell = 1024
 
@@ -43,7 +44,7 @@ const calls_per_cell = 1024
 pub type Guess { pub readonly position: Size, pub readonly margin: u8, time: Moment }
 
 pub fn Timeline.new(times: [Moment]) -> Timeline fails OutOfOrder {
-  tested claim succeeds == every i in 1..times.size { times[i - 1] <= times[i] }
+  claim succeeds == in_order(times, 0, times.size)
   claim if succeeds { result.calls == times.size }
 
   lead_width = usual_lead_width(times)
@@ -54,15 +55,9 @@ pub fn Timeline.new(times: [Moment]) -> Timeline fails OutOfOrder {
   var bytes = List<u8>.filled(page_count * stride, 0), chapters = List<Chapter>()
   var tails = Pieces.new(8 * page_size * page_count)  // They take less room than the times did.
   for first in 0..page_count.ceil_div(pages_per_chapter) by pieces_per_round {
-    written = pieces.map_round(
-      edit bytes,
-      pages_per_chapter * stride,
-      first,
-      (number, edit own) => {
-        write_chapter(times, number * chapter_size, lead_width, cells, edit own)
-      },
-    )
+    invariant in_order(times, 0, first * chapter_size + 1)
 
+    written = write_round(times, first, page_count, lead_width, cells, edit bytes)
     for k, tails_at in tails.add(written.map(chapter => chapter.tails[..])) {
       chapters.push(Chapter { micros_per_tick: written[k].tick.micros, tails_at })
       marks.extend(written[k].marks)
@@ -198,6 +193,59 @@ fn usual_lead_width(times: [Moment]) -> LeadWidth {
   min(widths.sorted().get(widths.size / 2) else 0, 8)
 }
 
+// Fills in the pages of a round of chapters, on all cores. The round starts at chapter `first`.
+fn write_round(
+  times: [Moment],
+  first: Size,
+  page_count: Size,
+  lead_width: LeadWidth,
+  cells: Cells,
+  edit bytes: [u8],
+) -> List<Written> fails OutOfOrder {
+  require first * pages_per_chapter < page_count
+  claim succeeds == in_order(
+    times,
+    first * chapter_size,
+    min(first + pieces_per_round, page_count.ceil_div(pages_per_chapter)) * chapter_size + 1,
+  )
+
+  count = min(page_count.ceil_div(pages_per_chapter) - first, pieces_per_round)
+  attempts = attempt_chapters(times, first, count, lead_width, cells, edit bytes)
+  var written = List<Written>()
+  for k, attempt in take attempts {
+    invariant in_order(times, first * chapter_size, (first + k) * chapter_size + 1)
+
+    match take attempt {
+      :written(chapter) => written.push(chapter)
+      :refused(problem) => fail problem
+    }
+  }
+
+  written
+}
+
+// A refusal is returned and not passed on, since a proof can't follow a failure out of a parallel
+// loop.
+fn attempt_chapters(
+  times: [Moment],
+  first: Size,
+  count: Size,
+  lead_width: LeadWidth,
+  cells: Cells,
+  edit bytes: [u8],
+) -> List<Attempt> {
+  claim result.size == count
+  claim every k in 0..count {
+    (result[k] is :written(_))
+      == in_order(times, (first + k) * chapter_size, (first + k + 1) * chapter_size + 1)
+  }
+
+  chunk_size = pages_per_chapter * pages.size_in_bytes(lead_width)
+  pieces.map_chunks(edit bytes, chunk_size, first, count, (number, edit own) => {
+    write_chapter(times, number * chapter_size, lead_width, cells, edit own)
+  })
+}
+
 // Fills in the pages for the calls from `from` on.
 simd fn write_chapter(
   times: [Moment],
@@ -205,11 +253,16 @@ simd fn write_chapter(
   lead_width: LeadWidth,
   cells: Cells,
   edit own: [u8],
-) -> Written fails OutOfOrder {
+) -> Attempt {
+  claim (result is :written(_)) == in_order(times, from, from + chapter_size + 1)
+
   simd512.enable()
   stride = pages.size_in_bytes(lead_width)
   last = times.size - 1
-  tick = Tick.of(times, min(from, last), min(from + chapter_size, last) + 1)
+  tick = Tick.of(times, min(from, last), min(from + chapter_size, last) + 1) catch problem {
+    return :refused(problem)
+  }
+
   widths = List.filled_by(own.size / stride, index => {
     start = from + index * page_size
     span = tick.between(times[min(start, last)], times[min(start + page_size, last)])
@@ -241,9 +294,6 @@ simd fn write_chapter(
     widths_before += u16(tail_width)
   }
 
-  Written {
-    tick,
-    tails,
-    marks: cells.marks_between(times, min(from, last), min(from + chapter_size, last)),
-  }
+  marks = cells.marks_between(times, min(from, last), min(from + chapter_size, last))
+  :written(Written { tick, tails, marks })
 }
