@@ -5,7 +5,7 @@
 // rest are its *tail*, which is as wide as the page needs, and is kept elsewhere.
 
 import masks
-import ./bits { Packer }
+import ./bits
 import ./ticks { Tick }
 
 pub const page_size = 128
@@ -84,12 +84,13 @@ pub inline fn write(
 
     pack(low_bytes, tail_width, edit tails)
   } else {
-    var packer = Packer.new()
+    var ticks = [0; page_size]
     for k in 0..page_size {
-      ticks = tick.between(times[0], times[k])
-      packer.push(edit tails, u64(ticks & ((1 << tail_width) - 1)), tail_width)
-      coarse[k] = u16(ticks >> tail_width)
+      ticks[k] = tick.between(times[0], times[k])
+      coarse[k] = u16(ticks[k] >> tail_width)
     }
+
+    bits.pack_each(edit tails, page_size, tail_width, k => ticks[k] & ((1 << tail_width) - 1))
   }
 
   var leads = [u8(0); page_size], buckets = [u8(0); page_size], ends = [u8(0); bucket_count]
