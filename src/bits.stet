@@ -1,5 +1,7 @@
 // Numbers that are packed into bytes.
 
+part proofs/bits
+
 import cursor/low_bits { bit_at }
 
 // A number this wide can be read with one load, wherever it starts in a byte.
@@ -93,65 +95,4 @@ pub inline fn number_at(bytes: [u8], at: Int, width: Width) -> Int {
   }
 
   Int(word & ((u64(1) << width) - 1))
-}
-
-// A number reads the same wherever its bytes are copied to.
-pub proof fn copy_keeps_field(part: [u8], bytes: [u8], start: Int, at: Int, width: Int) {
-  require appears_at(bytes, part, start), 0 <= at, at + width <= 8 * part.size
-  claim field(bytes, 8 * start + at, width) == field(part, at, width)
-
-  low_bits.slice_has_same_number(bytes, start, start + part.size, at, width)
-}
-
-pub proof fn start_has_same_fields(start: [u8], bytes: [u8]) {
-  require start.is_prefix_of(bytes)
-  claim same_fields(start, bytes, 8 * start.size)
-
-  prove every at in 0..=8 * start.size {
-    every width in 0..=8 * start.size - at { field(start, at, width) == field(bytes, at, width) }
-  } by {
-    copy_keeps_field(start, bytes, 0, at, width)
-  }
-}
-
-proof fn stored(
-  before: [u8],
-  bytes: [u8],
-  at: Int,
-  waiting: u64,
-  used: Int,
-  number: u64,
-  width: Int,
-) {
-  spec word = waiting | (number <<% used)
-  spec filled = used + width
-
-  require 0 <= used < 8, 0 <= width <= 56, number < 1 << width
-  require waiting >> used == 0, low_bits.word_matches(waiting, before, 8 * at, 0, used)
-  require has_le64(bytes, at, word), bytes.size == before.size, bytes[..at] == before[..at]
-
-  claim field(bytes, 8 * at + used, width) == number
-  claim (word >> (filled & 56)) >> (filled % 8) == 0
-  claim low_bits.word_matches(word >> (filled & 56), bytes, 8 * (at + filled / 8), 0, filled % 8)
-  claim same_fields(bytes, before, 8 * at + used)
-
-  low_bits.stored_word_matches(word, bytes, at)
-  prove (word >> used) & low_bits.low_mask(width) == number by bits
-  low_bits.field_is_number(word, bytes, 8 * at, used, width)
-  prove (word >> (filled & 56)) >> (filled % 8) == 0 by bits
-  prove filled & 56 == 8 * (filled / 8)
-  low_bits.right_shift_matches(word, bytes, 8 * at, 64, filled & 56)
-  prove every k in 0..used { has_bit(word, k) == has_bit(waiting, k) }
-  prove every k in 0..8 * at + used { bit_at(bytes, k) == bit_at(before, k) } by {
-    cases k < 8 * at
-    prove if k >= 8 * at { has_bit(word, k - 8 * at) == has_bit(waiting, k - 8 * at) }
-  }
-
-  prove every start in 0..=8 * at + used {
-    every size in 0..=8 * at + used - start {
-      field(bytes, start, size) == field(before, start, size)
-    }
-  } by {
-    low_bits.same_bits_give_same_number(bytes, start, before, start, size)
-  }
 }

@@ -2,9 +2,10 @@ import random
 
 fn expect_every_rank(digits: [u8]) {
   var totals = [u32(0); 16], counts = [0; 16]
-  for run in digits.chunks(line_size) {
+  for start in 0..digits.size by line_size {
+    run = digits[start..start + line_size]
     var line = Line.blank()
-    line.write(run, edit totals)
+    line.write(run, edit totals, proof_only(digits), proof_only(start))
     before = counts
     for position, next in run {
       for digit in 0..16 { expect line.before(position).rank(digit) == counts[digit] }

@@ -1,6 +1,8 @@
 // A block's list of candidates, packed. Each entry is a count, an id and a column, in just the bits
 // that they could need. The largest counts come first, and a count of 0 ends the list.
 
+part proofs/lists
+
 import ./alphabet { Id }
 import ./bits { Packer, field }
 import ./ledger { Column }
@@ -114,17 +116,6 @@ pub fn Listing.entries_above(self, cutoff: Size) -> List<Entry> {
   }
 
   entries
-}
-
-// A list reads the same whatever follows it.
-pub proof fn holds_when_followed(list: Listing, longer: Listing, entries: [Entry]) {
-  require list.holds(entries), list.bytes.is_prefix_of(longer.bytes), list.widths == longer.widths
-  claim longer.holds(entries)
-
-  bits.start_has_same_fields(list.bytes, longer.bytes)
-  prove every k in 0..entries.size {
-    (k + 1) * list.widths.total() <= entries.size * list.widths.total()
-  }
 }
 
 inline fn push_entry(edit packer: Packer, edit bytes: [u8], widths: Widths, entry: Entry) {

@@ -371,7 +371,7 @@ simd fn write_segment(log: [Reason], index: Size, alphabet: Alphabet, edit own: 
     line_ids = ids[start..start + line_size]
     for k in 0..line_size { digits[k] = u8(distances[line_ids[k]]) ^ rare_digit }
 
-    line.write(digits, edit totals)
+    line.write(digits, edit totals, proof_only([]), proof_only(0))
     peaks[number + 1] = peaks[number] + gather_rare(digits, start, edit ids, edit rare_count)
   }
 
