@@ -9,6 +9,7 @@ import parallel
 import cpu/simd512
 import ./alphabet { Id }
 import ./bits { Packer }
+import ./counters { EachId }
 import ./sequence { End, Sequence, segment_bits, segment_size }
 
 pub type Column = u32
@@ -200,35 +201,34 @@ simd fn count_stretches(
   simd512.enable()
 
   // `seen` is never cleared, since only its changes are read.
-  var seen = List.filled(log.reasons.size, 0), counted = List<List<Int>>(), row = 0
+  var seen = EachId { counts: List.filled(log.reasons.size, 0) }
+  var counted = List<List<Int>>()
+  var row = 0
   for index, holders in stretches {
-    before = holders.map(id => seen[id])
+    before = holders.map(id => seen.counts[id])
     from = (first + index) << stretch_bits
     if step_bits is some(shift) {
       start = log.start_at(from)
       row += 1  // The first step is all zeros.
       for step in 0..start.rare_calls() by 1 << shift {
-        log.rare_row(start)
-          .each_id(step, min(step + (1 << shift), start.rare_calls()), id => { seen[id] += 1 })
+        log.rare_row(start).add_to(edit seen, step, min(step + (1 << shift), start.rare_calls()))
         var packer = Packer.new()
         edit out = rows.chunk(row, shape.row_size)
         for column, id in holders {
-          packer.push(edit out, u64(seen[id] - before[column]), shape.width)
+          packer.push(edit out, u64(seen.counts[id] - before[column]), shape.width)
         }
 
         row += 1
       }
 
-      log.each_common_count(from, min(from + segment_size, log.calls), (id, calls) => {
-        seen[id] += calls
-      })
+      log.add_common_to(edit seen, from, min(from + segment_size, log.calls))
     } else {
-      log.each_count(from, min(from + (1 << stretch_bits), log.calls), (id, calls) => {
-        seen[id] += calls
-      })
+      log.add_to(edit seen, from, min(from + (1 << stretch_bits), log.calls))
     }
 
-    counted.push(List.filled_by(holders.size, column => seen[holders[column]] - before[column]))
+    counted.push(
+      List.filled_by(holders.size, column => seen.counts[holders[column]] - before[column])
+    )
   }
 
   counted

@@ -9,6 +9,7 @@ import masks
 import cpu/simd
 import cpu/simd512
 import ./alphabet { Alphabet, Id, Reason }
+import ./counters { Bins, Counter, LowIds, Sieve }
 import ./lines { Digit, Line, Place, line_size }
 import ./pieces { Pieces, pieces_per_round }
 import ./rare { HighBits, RareRow }
@@ -173,28 +174,28 @@ pub simd fn Sequence.count_each(self, ids: [Id], from: Size, to: Size) -> List<I
   singly = 16
   if ids.size <= singly { return ids.map(id => @count(id, from, to)) }
 
-  binned = Int(ids.sorted()[ids.size - singly])
-  var bins = List.filled(binned + 64, 0)
-  @each_count(from, to, (id, calls) => { bins[min(Int(id), binned + id % 64)] += calls })
-  ids.map(id => if id < binned { bins[id] } else { @count(id, from, to) })
+  apart = ids.sorted()[ids.size - singly]
+  var low = LowIds { counts: List.filled(Int(apart) + 64, 0), apart }
+  @add_to(edit low, from, to)
+  ids.map(id => if id < apart { low.counts[id] } else { @count(id, from, to) })
 }
 
-// Calls `add` with reasons and numbers of calls, which add up to their counts in `from..to`.
-pub inline fn Sequence.each_count(self, from: Size, to: Size, add: fn(Id, Int)) {
+// Adds the calls `from..to` to a counter.
+pub inline fn Sequence.add_to<C: Counter>(self, edit counter: C, from: Size, to: Size) {
   @each_part(from, to, (start, end) => {
     (row, before, through) = (@rare_row(start), start.rank(rare_digit), end.rank(rare_digit))
     row.prefetch(before, min(through, before + 1024))
-    row.each_id(before, through, id => add(id, 1))
+    row.add_to(edit counter, before, through)
   })
 
-  @each_common_count(from, to, add)
+  @add_common_to(edit counter, from, to)
 }
 
-// Does what `each_count` does, but leaves out the rare calls.
-pub inline fn Sequence.each_common_count(self, from: Size, to: Size, add: fn(Id, Int)) {
+// Does what `add_to` does, but leaves out the rare calls.
+pub inline fn Sequence.add_common_to<C: Counter>(self, edit counter: C, from: Size, to: Size) {
   @each_part(from, to, (start, end) => {
     counts = digit_counts(start, end)
-    for digit in 0..rare_digit { add(start.own.common[digit], counts[digit]) }
+    for digit in 0..rare_digit { counter.add(start.own.common[digit], counts[digit]) }
   })
 }
 
@@ -259,7 +260,7 @@ inline fn Sequence.each_part(self, from: Size, to: Size, visit: fn(End, End)) {
 
 // Returns the rare calls of an end's segment.
 pub inline fn Sequence.rare_row(self, end: End) -> RareRow {
-  RareRow { bytes: @rare_rows[end.own.rare_at..], high_bits: HighBits(end.own.high_bits) }
+  RareRow.new(@rare_rows[end.own.rare_at..], HighBits(end.own.high_bits), proof_only([]))
 }
 
 inline fn digit_counts(start: End, end: End) -> [i32; 16] { start.place.counts_up_to(end.place) }
@@ -311,37 +312,41 @@ simd fn Sequence.search_across(
 simd fn Sequence.search_every_call(self, from: Size, to: Size, cutoff: Size) -> List<(Id, Int)> {
   simd512.enable()
 
-  // If there are far more reasons than calls, several share each bin.
-  bin_bits = max(min(@reasons.size - 1, max(to - from, 4095)).bit_width(), 6)
-  var bins = List<u32>.filled(1 << bin_bits, 0)
-  mask = bins.size - 1
-  can_use_bins = to - from <= u32.max_value()
-  if can_use_bins {
-    @each_count(from, to, (id, calls) => { bins[Int(id) & mask] += u32(calls) })
-  }
-
-  if can_use_bins and @reasons.size <= bins.size {
-    var found = List<(Id, Int)>()
-    bar = u32(min(cutoff, to - from))
-    for start in 0..bins.size by 64 {
-      run = bins[start..start + 64]
-      var above = masks.bitmask_x64(k => run[k] > bar)
-      while above != 0 {
-        id = start + above.trailing_zeros()
-        found.push((Id(id), bins[id]))
-        above &= above - 1
-      }
+  var sieve = Sieve { counts: Map(), bins: none, cutoff }
+  if to - from <= u32.max_value() {
+    // If there are far more reasons than calls, several share each bin.
+    bin_bits = max(min(@reasons.size - 1, max(to - from, 4095)).bit_width(), 6)
+    var bins = Bins {
+      counts: List.filled(1 << bin_bits, 0),
+      mask: Id((1 << bin_bits) - 1),
+      reason_count: @reasons.size,
     }
 
-    return found
+    @add_to(edit bins, from, to)
+    if @reasons.size <= bins.counts.size {
+      return bins_above(bins.counts, u32(min(cutoff, to - from)))
+    }
+
+    sieve.bins = bins
   }
 
-  var counts = Map<Id, Int>()
-  @each_count(from, to, (id, calls) => {
-    if not can_use_bins or bins[Int(id) & mask] > cutoff { counts.get_or_insert(id, 0) += calls }
-  })
+  @add_to(edit sieve, from, to)
+  sieve.counts.filter_map((id, count) => if count > cutoff { (id, count) } else { none })
+}
 
-  counts.filter_map((id, count) => if count > cutoff { (id, count) } else { none })
+inline fn bins_above(bins: [u32], bar: u32) -> List<(Id, Int)> {
+  var found = List<(Id, Int)>()
+  for start in 0..bins.size by 64 {
+    run = bins[start..start + 64]
+    var above = masks.bitmask_x64(k => run[k] > bar)
+    while above != 0 {
+      id = start + above.trailing_zeros()
+      found.push((Id(id), bins[id]))
+      above &= above - 1
+    }
+  }
+
+  found
 }
 
 simd fn write_segment(log: [Reason], index: Size, alphabet: Alphabet, edit own: [Line]) -> Attempt {
