@@ -8,7 +8,9 @@ import parallel
 // Pieces are best made this many at a time, so that their own memory is used again.
 pub const pieces_per_round = 256
 
-pub type Pieces { bytes: List<u8>, size: Size }
+pub type Pieces { bytes: List<u8>, size: Size } where size <= bytes.size
+
+pub spec fn Pieces.contents(self) -> [u8] { @bytes[..@size] }
 
 // `most_bytes` has to be enough for all the pieces. What's left of it is never touched, and so
 // takes no memory.
@@ -17,21 +19,34 @@ pub fn Pieces.new(most_bytes: Size) -> Pieces {
 }
 
 // Adds the pieces in order, and returns where each starts.
-pub fn Pieces.add(edit self, pieces: [[u8]]) -> List<Int> {
+pub fn Pieces.add(edit self, pieces: [[u8]]) -> List<Size> {
+  claim (old self).contents().is_prefix_of(@contents())
+  claim result.size == pieces.size
+  claim every k, piece in pieces { appears_at(@contents(), piece, result[k]) }
+
   var bounds: List<Int> = [@size]
-  for piece in pieces {
+  for done, piece in pieces {
+    invariant bounds.size == done + 1 and bounds[0] == old @size and bounds[done] == @size
+    invariant every k in 0..done {
+      old @size <= bounds[k]
+        and bounds[k + 1] == bounds[k] + pieces[k].size
+        and bounds[k + 1] <= @size
+    }
+
     @size += piece.size
     bounds.push(@size)
   }
 
   parallel.parts(edit @bytes, bounds, (k, edit room) => room.copy_from(pieces[k]))
-  bounds.pop()
-  bounds
+  List.filled_by(pieces.size, k => Size(bounds[k]))
 }
 
 pub fn Pieces.finish(take self) -> List<u8> {
-  var bytes = take @bytes
-  bytes.truncate(@size)
+  claim result == @contents()
+
+  Pieces { bytes: all, size } = take self
+  var bytes = take all
+  bytes.truncate(size)
   bytes.shrink_to_fit()
   bytes
 }

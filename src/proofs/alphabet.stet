@@ -1,0 +1,37 @@
+// The lemmas for alphabet.stet.
+
+part of alphabet
+
+pub proof fn has_no_reason_twice(alphabet: Alphabet) { claim are_distinct(alphabet.reasons) }
+
+proof fn guess_is_right(shortcuts: Shortcuts, reasons: [Reason], reason: Reason) {
+  spec guess = shortcuts.guess(reason)
+
+  require shortcuts.agree_with(reasons)
+
+  claim guess >= no_id(shortcuts.place_bits) or is_id_of(guess, reason, reasons)
+
+  place_bits = shortcuts.place_bits
+  hash = hash_of(reason)
+  shortcut = shortcuts.places[hash >> (32 - place_bits)]
+  prove no_id(place_bits) ^ (hash <<% place_bits) >= no_id(place_bits) by bits
+  if guess < no_id(place_bits) {
+    owner = reasons[shortcut & no_id(place_bits)]
+    same_hash(shortcut, place_bits, hash, hash_of(owner))
+    hash_is_undone(owner)
+    hash_is_undone(reason)
+  }
+}
+
+proof fn same_hash(shortcut: u32, place_bits: PlaceBits, hash: u32, owners: u32) {
+  require is_shortcut(shortcut, hash >> (32 - place_bits), place_bits, owners)
+  require shortcut ^ (hash <<% place_bits) < no_id(place_bits)
+  claim hash == owners and shortcut ^ (hash <<% place_bits) == shortcut & no_id(place_bits) by bits
+}
+
+proof fn hash_is_undone(reason: Reason) { claim hash_of(reason) *% 0x0e8b_2f51 == reason }
+
+proof fn shortcut_has_id(hash: u32, place_bits: PlaceBits, id: Id) {
+  require id < no_id(place_bits)
+  claim ((hash <<% place_bits) | id) & no_id(place_bits) == id by { cases place_bits }
+}
