@@ -8,7 +8,8 @@ import ./blocks { Block, TileBits }
 import ./ledger { Column, Ledger, Plan }
 import ./lists { Entry, Listing, Widths }
 import ./nominees
-import ./sequence { End, Sequence, rare_digit, segment_bits, segment_size }
+import ./segments { rare_digit, segment_bits, segment_size }
+import ./sequence { End, Sequence }
 import ./share { Share }
 
 // The blocks are numbered level by level. Block n's list is at byte `starts[n]` of `entries`.

@@ -10,7 +10,8 @@ import cpu/simd512
 import ./alphabet { Id }
 import ./bits { Packer }
 import ./counters { EachId }
-import ./sequence { End, Sequence, segment_bits, segment_size }
+import ./segments { segment_bits, segment_size }
+import ./sequence { End, Sequence }
 
 pub type Column = u32
 pub type StretchBits = Int where segment_bits <= it <= 56
@@ -88,7 +89,9 @@ pub fn Ledger.new(
   if step_bits is some(shift) {
     first_steps.push(0)
     for segment in 0..plan.stretches.size {
-      first_steps.push(first_steps[segment] + log.rare_calls(segment).ceil_div(1 << shift) + 1)
+      first_steps.push(
+        first_steps[segment] + Int(log.segments[segment].rare_calls).ceil_div(1 << shift) + 1
+      )
       most_rare = max(most_rare, log.rare_limit_in(segment))
     }
   }

@@ -53,8 +53,8 @@ test "the steps bound a rare reason's count, and settle it exactly" {
       if to % 37 != 0 and to % segment_size > 1 and to != log.size { continue }
 
       end = stored.end_at(to)
-      if end.digit_of(id) != sequence.rare_digit { break }
-      rare_calls = end.rank(sequence.rare_digit)
+      if end.digit_of(id) != segments.rare_digit { break }
+      rare_calls = end.rank(segments.rare_digit)
       bounds = ledger.bounds(end, rare_calls, column)
       expect bounds.0 <= count <= bounds.1
       expect ledger.settle(stored, end, rare_calls, id, bounds) == count

@@ -51,6 +51,12 @@ pub fn Pieces.finish(take self) -> List<u8> {
   bytes
 }
 
+// The chunk with this number, which is short or empty if the items run out.
+pub spec fn chunk_of<T: Exact>(items: [T], number: Int, size: Int) -> [T] {
+  start = max(min(number * size, items.size), 0)
+  items[start..max(min((number + 1) * size, items.size), start)]
+}
+
 // Calls `make` on all cores for `count` chunks from chunk `first` on, with each one's number.
 pub inline fn map_chunks<T: Plain, U: Owned>(
   edit items: [T],

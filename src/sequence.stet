@@ -1,53 +1,78 @@
 // The log's reasons, compressed, in a form that counts a reason without reading the calls one by
-// one.
-//
-// The log is cut into segments. Each picks its 15 most common reasons, so one that surges is common
-// while it does, and gives each call a digit. The last digit stands for all the other reasons,
-// whose calls are in the segment's row of rare ids as well.
+// one. The log is cut into segments, which segments.stet describes.
+
+part proofs/sequence
+
+part search
 
 import masks
-import cpu/simd
 import cpu/simd512
-import ./alphabet { Alphabet, Id, Reason }
-import ./counters { Bins, Counter, LowIds, Sieve }
+import ./alphabet { Alphabet, Id, Reason, are_distinct, are_ids_of, has_no_reason_twice }
+import ./counters { Bins, Counter, LowIds, Sieve, has_counted, has_gained }
+import ./counting { occurrences }
 import ./lines { Digit, Line, Place, line_size }
-import ./pieces { Pieces, pieces_per_round }
+import ./pieces { Pieces, chunk_of, pieces_per_round }
 import ./rare { HighBits, RareRow }
+import ./segments { Peaks, Segment, Written, digit_in, lines_per_segment, rare_digit, segment_size }
 
-// It's as long as it can be while the counts within it fit in 16 bits.
-pub const segment_bits = 16
-pub const segment_size = 1 << segment_bits
-const lines_per_segment = segment_size / line_size
-
-pub const rare_digit = 15
-
-// `common` has each digit's id. Those that have none repeat the first.
-type Segment { common: [Id; 16], rare_at: Size, rare_calls: u16, high_bits: u8 }
-
-// A line's peak is at least the most calls that any rare reason has in it. Entry n adds them up for
-// the lines before line n.
-type Peaks = [u16; lines_per_segment + 1]
-
+// `ids` is what has been compressed: the id of each call.
 pub type Sequence {
   pub readonly calls: Size,
   pub readonly reasons: List<Reason>,
-  segments: List<Segment>,
+  pub readonly ids: ProofOnly<List<Id>>,
+  pub readonly segments: List<Segment>,
   lines: List<Line>,
   rare_rows: List<u8>,
   peaks: List<Peaks>,
 }
+  where segments.size == (calls + segment_size - 1) / segment_size
+    and lines.size == (calls + line_size - 1) / line_size
+    and peaks.size == segments.size
+  claim @ids.size == @calls and every id in @ids { id < @reasons.size }
+  claim are_distinct(@reasons)
+  claim every index, segment in @segments {
+    has_calls(segment, chunk_of(@ids, index, segment_size), @reasons.size)
+      and is_stored(segment, chunk_of(@lines, index, lines_per_segment), @rare_rows, @peaks[index])
+  }
 
 // One end of a range that has calls. It's in the segment and the line of the call that it touches.
-pub type End { pub readonly segment: Size, own: read Segment, place: Place }
+pub type End { pub readonly segment: Size, pub readonly own: read Segment, place: Place }
 
-type Written { common: [Id; 16], rare_calls: u16, high_bits: u8, rare_row: List<u8>, peaks: Peaks }
-
-// A digit's distance from the rare one. It's this wide so that vectors can look it up.
-type Distance = u32 where it <= rare_digit
+// The segments that have been written so far, apart from their lines.
+type Draft { segments: List<Segment>, peaks: List<Peaks>, rare_rows: Pieces }
+  claim @peaks.size == @segments.size
+  claim every index, segment in @segments {
+    appears_at(@rare_rows.contents(), segment.model.row, segment.rare_at)
+      and @peaks[index] == segment.model.peaks
+  }
 
 type Attempt = written(Written) | unknown(List<Reason>)
 
+// How many calls a reason has before a position.
+pub spec fn Sequence.before(self, id: Id, position: Int) -> Int { occurrences(@ids, id, position) }
+
+// How many of the calls `from..to` a reason has.
+pub spec fn Sequence.calls_for(self, id: Id, from: Int, to: Int) -> Int {
+  @before(id, to) - @before(id, from)
+}
+
+// How many of a segment's first so many rare calls a reason has.
+pub spec fn Sequence.among_rare(self, id: Id, segment: Int, rare_calls: Int) -> Int {
+  if @segments.get(segment) is some(own) { occurrences(own.model.rare, id, rare_calls) } else { 0 }
+}
+
+// Whether an end is at this position.
+pub spec fn Sequence.has_end(self, end: End, position: Int) -> Bool {
+  start = end.segment * segment_size
+  end.segment < @segments.size
+    and end.own == @segments[end.segment]
+    and start <= position <= min(start + segment_size, @calls)
+    and end.has_ranks(position - start)
+}
+
 pub fn Sequence.new(log: [Reason]) -> Sequence {
+  claim result.calls == log.size and are_ids_of(result.ids, log, result.reasons)
+
   // Most reasons are met at the start. A segment that meets a new one is written again once it has
   // been added, which saves a pass over the whole log to look for them.
   var alphabet = Alphabet.new()
@@ -55,118 +80,113 @@ pub fn Sequence.new(log: [Reason]) -> Sequence {
 
   count = log.size.ceil_div(segment_size)
   var lines = List.filled(log.size.ceil_div(line_size), Line.blank())
-  var rare_rows = Pieces.new(4 * line_size * lines.size)
-  var segments = List<Segment>(), peaks = List<Peaks>()
-  segments.reserve_exact(count)
-  peaks.reserve_exact(count)
-  for first in 0..count by pieces_per_round {
-    in_round = min(count - first, pieces_per_round)
-    var attempts = pieces.map_chunks(
-      edit lines,
-      lines_per_segment,
-      first,
-      in_round,
-      (index, edit own) => { write_segment(log, index, alphabet, edit own) },
+  var draft = Draft.new(count)
+  for round in 0..count.ceil_div(pieces_per_round) {
+    invariant draft.segments.size == min(round * pieces_per_round, count)
+    invariant lines.size == log.size.ceil_div(line_size)
+    invariant are_written(draft.segments, log, alphabet.reasons, lines)
+
+    spec (done, known, lines_before) = (draft.segments, alphabet.reasons, lines)
+    first = round * pieces_per_round
+    written =
+      write_round(log, first, min(count - first, pieces_per_round), edit alphabet, edit lines)
+    draft.add(written)
+    proof one_more_round(
+      log, done, known, lines_before, written, draft.segments, alphabet.reasons, lines,
     )
-
-    for attempt in attempts {
-      if attempt is :unknown(reasons) { alphabet.add(reasons) }
-    }
-
-    written = pieces.map_chunks(
-      edit lines,
-      lines_per_segment,
-      first,
-      in_round,
-      (index, edit own) => {
-        if attempts[index - first] is :written(_) { return none }
-        some(write_segment(log, index, alphabet, edit own))
-      },
-    )
-
-    for k, again in take written {
-      if take again is some(attempt) { attempts[k] = attempt }
-    }
-
-    var rows = List<[u8]>()
-    for attempt in attempts {
-      :written(segment) = attempt else panic("the segment's reasons have been added")
-      rows.push(segment.rare_row)
-    }
-
-    for k, rare_at in rare_rows.add(rows) {
-      :written(segment) = attempts[k] else panic("the segment's reasons have been added")
-      segments.push(Segment {
-        common: segment.common,
-        rare_at,
-        rare_calls: segment.rare_calls,
-        high_bits: segment.high_bits,
-      })
-
-      peaks.push(segment.peaks)
-    }
   }
 
-  Sequence {
-    calls: log.size,
-    reasons: copy alphabet.reasons,
-    segments,
-    lines,
-    rare_rows: rare_rows.finish(),
-    peaks,
-  }
+  proof has_no_reason_twice(alphabet)
+  draft.finish(log, copy alphabet.reasons, lines)
 }
 
 // Returns the start of a range whose first call is at `from`.
 pub inline fn Sequence.start_at(self, from: Size) -> End {
+  require from < @calls
+  claim result.segment == from / segment_size and @has_end(result, from)
+
   segment = from / segment_size
-  End { segment, own: @segments[segment], place: @lines[from / line_size].before(from) }
+  place = @lines[from / line_size].before(from)
+  proof place_is_at(self, place, from, 0)
+  End { segment, own: @segments[segment], place }
 }
 
 // Returns the end of a range whose last call is just before `to`.
 pub inline fn Sequence.end_at(self, to: Size) -> End {
+  require 0 < to <= @calls
+  claim result.segment == (to - 1) / segment_size and @has_end(result, to)
+
   last = Size(to - 1)
   segment = last / segment_size
-  End { segment, own: @segments[segment], place: @lines[last / line_size].after(last) }
+  place = @lines[last / line_size].after(last)
+  proof place_is_at(self, place, last, 1)
+  End { segment, own: @segments[segment], place }
 }
 
 // Returns the digit that a reason has in this end's segment.
 pub inline fn End.digit_of(self, id: Id) -> Digit {
-  (masks.bitmask_x16(digit => @own.common[digit] == id) | (1 << rare_digit)).trailing_zeros()
+  claim result == digit_in(@own.common, id)
+
+  @own.digit_of(id)
 }
 
 // Returns how many calls have a digit, from the start of the segment up to this end.
-pub inline fn End.rank(self, digit: Digit) -> Int { @place.rank(digit) }
+pub inline fn End.rank(self, digit: Digit) -> Int {
+  claim result == @running(digit)
+
+  @place.rank(digit)
+}
+
+pub spec fn End.running(self, digit: Digit) -> Int { @place.running(digit) }
 
 // Returns how many rare calls this end's segment has.
 pub inline fn End.rare_calls(self) -> Size { @own.rare_calls }
 
-pub fn Sequence.rare_calls(self, segment: Size) -> Size { @segments[segment].rare_calls }
-
 // Returns at least the most calls that a rare reason has in a segment.
 pub fn Sequence.rare_limit_in(self, segment: Size) -> Int {
-  @rare_limit(segment * segment_size, min((segment + 1) * segment_size, @calls))
+  require segment < @segments.size
+  claim every id: Id {
+    @among_rare(id, segment, @segments[segment].rare_calls) <= result
+  }
+
+  (from, to) = (segment * segment_size, min((segment + 1) * segment_size, @calls))
+  prove every id: Id {
+    @among_rare(id, segment, @segments[segment].rare_calls)
+      == if @is_rare_in(id, segment) { @calls_for(id, from, to) } else { 0 }
+  } by {
+    counts_whole_row(self, segment, id)
+  }
+
+  @rare_limit(from, to)
+}
+
+pub spec fn Sequence.is_rare_in(self, id: Id, segment: Int) -> Bool {
+  @segments.get(segment) is some(own) and digit_in(own.common, id) == rare_digit
 }
 
 // Returns how many of the calls `from..to` a reason has. Where it's rare, that takes a step for
 // each 64 rare calls.
 pub simd fn Sequence.count(self, id: Id, from: Size, to: Size) -> Int {
-  var count = 0
-  @each_part(from, to, (start, end) => {
-    digit = start.digit_of(id)
-    (before, through) = (start.rank(digit), end.rank(digit))
-    count += if digit == rare_digit {
-      @rare_row(start).count(id, before, through)
-    } else {
-      through - before
-    }
-  })
+  require from <= to <= @calls
+  claim result == @calls_for(id, from, to)
+
+  var count = 0, done = from
+  while done < to {
+    invariant from <= done <= to and count == @calls_for(id, from, done)
+
+    next = min(to, next_edge(done))
+    count += @count_in_segment(id, done, next)
+    done = next
+  }
 
   count
 }
 
 // Returns how many of the calls `from..to` each of some reasons has.
 pub simd fn Sequence.count_each(self, ids: [Id], from: Size, to: Size) -> List<Int> {
+  require from <= to <= @calls
+  claim result.size == ids.size and every k, id in ids { result[k] == @calls_for(id, from, to) }
+
   simd512.enable()
 
   // Counting a few singly is quicker than reading every call. Those with the highest ids are
@@ -177,58 +197,75 @@ pub simd fn Sequence.count_each(self, ids: [Id], from: Size, to: Size) -> List<I
   apart = ids.sorted()[ids.size - singly]
   var low = LowIds { counts: List.filled(Int(apart) + 64, 0), apart }
   @add_to(edit low, from, to)
+  prove every id in ids { id >= apart or low.count_for(id) == @calls_for(id, from, to) }
   ids.map(id => if id < apart { low.counts[id] } else { @count(id, from, to) })
 }
 
 // Adds the calls `from..to` to a counter.
 pub inline fn Sequence.add_to<C: Counter>(self, edit counter: C, from: Size, to: Size) {
-  @each_part(from, to, (start, end) => {
-    (row, before, through) = (@rare_row(start), start.rank(rare_digit), end.rank(rare_digit))
-    row.prefetch(before, min(through, before + 1024))
-    row.add_to(edit counter, before, through)
-  })
+  require from <= to <= @calls
+  proved require counter.limit() >= min(@reasons.size, 1 << 32)
+  claim counter.limit() == (old counter).limit()
+  claim every id: Id {
+    has_gained(counter, old counter, id, @calls_for(id, from, to))
+  }
 
-  @add_common_to(edit counter, from, to)
-}
-
-// Does what `add_to` does, but leaves out the rare calls.
-pub inline fn Sequence.add_common_to<C: Counter>(self, edit counter: C, from: Size, to: Size) {
-  @each_part(from, to, (start, end) => {
-    counts = digit_counts(start, end)
-    for digit in 0..rare_digit { counter.add(start.own.common[digit], counts[digit]) }
-  })
-}
-
-// Calls `found` with each reason that has more than `cutoff` of the calls `from..to`, and its
-// count. It has no candidates to go by, and reads the rare calls unless their peaks rule them all
-// out.
-pub inline fn Sequence.search(self, from: Size, to: Size, cutoff: Size, found: fn(Id, Int)) {
-  if from >= to { return }
-
-  edge = (from / segment_size + 1) * segment_size
-  if to <= edge and @rare_limit(from, to) <= cutoff {
-    start = @start_at(from)
-    counts = digit_counts(start, @end_at(to))
-    bar = i32(min(cutoff, segment_size))
-    var above = masks.bitmask_x16(digit => counts[digit] > bar) & ~(u16(1) << rare_digit)
-    while above != 0 {
-      digit = above.trailing_zeros()
-      found(start.own.common[digit], counts[digit])
-      above &= above - 1
+  var done = from
+  while done < to {
+    invariant from <= done <= to and counter.limit() == (old counter).limit()
+    invariant every id: Id {
+      has_gained(counter, old counter, id, @calls_for(id, from, done))
     }
 
-    return
+    next = min(to, next_edge(done))
+    @add_rare_to(edit counter, done, next)
+    @add_common_to(edit counter, done, next)
+    done = next
+  }
+}
+
+// Does what `add_to` does within one segment, but leaves out the rare calls.
+pub inline fn Sequence.add_common_to<C: Counter>(self, edit counter: C, from: Size, to: Size) {
+  require from < to <= min(next_edge(from), @calls)
+  proved require counter.limit() >= min(@reasons.size, 1 << 32)
+  claim counter.limit() == (old counter).limit()
+  claim every id: Id {
+    has_gained(
+      counter,
+      old counter,
+      id,
+      if @is_rare_in(id, from / segment_size) { 0 } else { @calls_for(id, from, to) },
+    )
   }
 
-  across = if edge < to <= edge + segment_size {
-    @search_across(from, edge, to, cutoff)
-  } else {
-    none
-  }
+  own = @segments[from / segment_size]
+  counts = @digit_counts(from, to)
+  for digit in 0..rare_digit {
+    invariant counter.limit() == (old counter).limit()
+    invariant every id: Id {
+      has_gained(
+        counter,
+        old counter,
+        id,
+        if digit_in(own.common, id) < digit { @calls_for(id, from, to) } else { 0 },
+      )
+    }
 
-  for (id, count) in (across else @search_every_call(from, to, cutoff)) {
-    if count > cutoff { found(id, count) }
+    counter.add(own.common[digit], counts[digit])
   }
+}
+
+// Returns the rare calls of a segment.
+pub inline fn Sequence.rare_row(self, end: End) -> RareRow {
+  proved require end.segment < @segments.size and end.own == @segments[end.segment]
+  claim result.ids == end.own.model.rare
+
+  proof has_row(self, end.segment)
+  RareRow.new(
+    @rare_rows[end.own.rare_at..],
+    HighBits(end.own.high_bits),
+    proof_only(end.own.model.rare),
+  )
 }
 
 // Starts to fetch what it takes to count a common reason up to about this position.
@@ -248,197 +285,390 @@ pub fn Sequence.size_in_bytes(self) -> Int {
   (80 + 514) * @segments.size + 160 * @lines.size + @rare_rows.size + 4 * @reasons.size
 }
 
-// Calls `visit` with the ends of each part of `from..to` that's in one segment.
-inline fn Sequence.each_part(self, from: Size, to: Size, visit: fn(End, End)) {
-  var start = from
-  while start < to {
-    end = min(to, (start / segment_size + 1) * segment_size)
-    visit(@start_at(start), @end_at(end))
-    start = end
+// Returns where the segment after a position's starts.
+pub inline fn next_edge(position: Size) -> Int { (position / segment_size + 1) * segment_size }
+
+inline fn Sequence.count_in_segment(self, id: Id, from: Size, to: Size) -> Int {
+  require from < to <= min(next_edge(from), @calls)
+  claim result == @calls_for(id, from, to)
+
+  (start, end) = (@start_at(from), @end_at(to))
+  digit = start.digit_of(id)
+  (before, through) = (start.rank(digit), end.rank(digit))
+  proof {
+    counts_at_end(self, start, from, id)
+    counts_at_end(self, end, to, id)
+    ranks_grow(self, start, from, end, to, digit)
   }
+
+  if digit == rare_digit { @rare_row(start).count(id, before, through) } else { through - before }
 }
 
-// Returns the rare calls of an end's segment.
-pub inline fn Sequence.rare_row(self, end: End) -> RareRow {
-  RareRow.new(@rare_rows[end.own.rare_at..], HighBits(end.own.high_bits), proof_only([]))
+inline fn Sequence.add_rare_to<C: Counter>(self, edit counter: C, from: Size, to: Size) {
+  require from < to <= min(next_edge(from), @calls)
+  proved require counter.limit() >= min(@reasons.size, 1 << 32)
+  claim counter.limit() == (old counter).limit()
+  claim every id: Id {
+    has_gained(
+      counter,
+      old counter,
+      id,
+      if @is_rare_in(id, from / segment_size) { @calls_for(id, from, to) } else { 0 },
+    )
+  }
+
+  (start, end) = (@start_at(from), @end_at(to))
+  (row, before, through) = (@rare_row(start), start.rank(rare_digit), end.rank(rare_digit))
+  proof {
+    ranks_grow(self, start, from, end, to, rare_digit)
+    has_row(self, start.segment)
+    prove through <= row.ids.size by { counts_at_end(self, end, to, 0) }
+    prove every id: Id {
+      row.ids[before..through].count_of(id)
+        == if @is_rare_in(id, start.segment) { @calls_for(id, from, to) } else { 0 }
+    } by {
+      counts_at_end(self, start, from, id)
+      counts_at_end(self, end, to, id)
+      counting.counts_slice(row.ids, id, before, through)
+    }
+  }
+
+  row.prefetch(before, min(through, before + 1024))
+  row.add_to(edit counter, before, through)
 }
 
-inline fn digit_counts(start: End, end: End) -> [i32; 16] { start.place.counts_up_to(end.place) }
+// Returns how many of the calls `from..to` each digit has. They're in one segment.
+inline fn Sequence.digit_counts(self, from: Size, to: Size) -> [i32; 16] {
+  require from < to <= min(next_edge(from), @calls)
+  claim every digit in 0..rare_digit { @is_digit_count(result[digit], digit, from, to) }
+
+  (start, end) = (@start_at(from), @end_at(to))
+  prove every digit in 0..rare_digit {
+    @is_digit_count(end.running(digit) - start.running(digit), digit, from, to)
+  } by {
+    counts_between_ends(self, start, from, end, to, digit)
+  }
+
+  start.place.counts_up_to(end.place)
+}
+
+// A digit that repeats an earlier one's id has no calls.
+spec fn Sequence.is_digit_count(self, count: Int, digit: Int, from: Int, to: Int) -> Bool {
+  require 0 <= digit < rare_digit
+
+  own = @segments.get(from / segment_size) else return false
+  id = own.common[digit]
+  id < @reasons.size
+    and 0 <= count <= to - from
+    and count == if digit_in(own.common, id) == digit { @calls_for(id, from, to) } else { 0 }
+}
 
 // Returns at least the most calls that a rare reason has in `from..to`, which is in one segment.
 inline fn Sequence.rare_limit(self, from: Size, to: Size) -> Int {
-  require from < to
+  require from < to <= min(next_edge(from), @calls)
+  claim result >= 0
+  claim every id: Id {
+    not @is_rare_in(id, from / segment_size) or @calls_for(id, from, to) <= result
+  }
 
+  proof peaks_limit(self, from, to)
   peaks = @peaks[from / segment_size]
   Int(peaks[(to - 1) / line_size % lines_per_segment + 1])
     - peaks[from / line_size % lines_per_segment]
 }
 
-// Returns the reasons that could have more than `cutoff` of the calls on both sides of a segment's
-// edge, with their counts. It's none if one that's rare on both sides could.
-simd fn Sequence.search_across(
-  self,
-  from: Size,
-  edge: Size,
-  to: Size,
-  cutoff: Size,
-) -> List<(Id, Int)>? {
-  limits = [@rare_limit(from, edge), @rare_limit(edge, to)]
-  if limits[0] + limits[1] > cutoff { return none }
+fn Draft.new(segment_count: Size) -> Draft {
+  claim result.segments.is_empty()
 
-  ranges = [(from, edge), (edge, to)]
-  starts = [@start_at(from), @start_at(edge)]
-  counts = [digit_counts(starts[0], @end_at(edge)), digit_counts(starts[1], @end_at(to))]
-  var found = List<(Id, Int)>()
-  for side in 0..2 {
-    other = 1 - side
-    for digit in 0..rare_digit {
-      id = starts[side].own.common[digit]
-      count = Int(counts[side][digit])
-      if starts[side].digit_of(id) != digit { continue }
-
-      other_digit = starts[other].digit_of(id)
-      if other_digit != rare_digit {
-        if side == 0 { found.push((id, count + counts[other][other_digit])) }
-      } else if count + limits[other] > cutoff {
-        found.push((id, count + @count(id, ranges[other].0, ranges[other].1)))
-      }
-    }
+  // A row takes less room than the segment's codes did.
+  var draft = Draft {
+    segments: [],
+    peaks: [],
+    rare_rows: Pieces.new(4 * segment_size * segment_count),
   }
 
-  found
+  draft.segments.reserve_exact(segment_count)
+  draft.peaks.reserve_exact(segment_count)
+  draft
 }
 
-simd fn Sequence.search_every_call(self, from: Size, to: Size, cutoff: Size) -> List<(Id, Int)> {
-  simd512.enable()
+fn Draft.add(edit self, written: [Written]) {
+  claim follow(@segments, old @segments, written)
 
-  var sieve = Sieve { counts: Map(), bins: none, cutoff }
-  if to - from <= u32.max_value() {
-    // If there are far more reasons than calls, several share each bin.
-    bin_bits = max(min(@reasons.size - 1, max(to - from, 4095)).bit_width(), 6)
-    var bins = Bins {
-      counts: List.filled(1 << bin_bits, 0),
-      mask: Id((1 << bin_bits) - 1),
-      reason_count: @reasons.size,
+  starts = @rare_rows.add(written.map(one => one.rare_row[..]))
+  for done, one in written {
+    invariant @peaks.size == @segments.size and follow(@segments, old @segments, written[..done])
+    invariant every index, segment in @segments {
+      appears_at(@rare_rows.contents(), segment.model.row, segment.rare_at)
+        and @peaks[index] == segment.model.peaks
     }
 
-    @add_to(edit bins, from, to)
-    if @reasons.size <= bins.counts.size {
-      return bins_above(bins.counts, u32(min(cutoff, to - from)))
-    }
-
-    sieve.bins = bins
+    @segments.push(one.segment.placed_at(starts[done]))
+    @peaks.push(one.peaks)
   }
-
-  @add_to(edit sieve, from, to)
-  sieve.counts.filter_map((id, count) => if count > cutoff { (id, count) } else { none })
 }
 
-inline fn bins_above(bins: [u32], bar: u32) -> List<(Id, Int)> {
-  var found = List<(Id, Int)>()
-  for start in 0..bins.size by 64 {
-    run = bins[start..start + 64]
-    var above = masks.bitmask_x64(k => run[k] > bar)
-    while above != 0 {
-      id = start + above.trailing_zeros()
-      found.push((Id(id), bins[id]))
-      above &= above - 1
-    }
-  }
+fn Draft.finish(
+  take self,
+  log: [Reason],
+  take reasons: List<Reason>,
+  take lines: List<Line>,
+) -> Sequence {
+  proved require @segments.size == log.size.ceil_div(segment_size) and are_distinct(reasons)
+  proved require are_written(@segments, log, reasons, lines)
+  claim result.calls == log.size and are_ids_of(result.ids, log, result.reasons)
 
-  found
-}
-
-simd fn write_segment(log: [Reason], index: Size, alphabet: Alphabet, edit own: [Line]) -> Attempt {
-  simd512.enable()
-  simd.enable_gathers()
-  calls = log.chunk_up_to(index, segment_size)
-  var ids = List<Id>.filled(own.size * line_size, 0)
-  unknown = alphabet.translate(calls, edit ids[..calls.size])
-  if not unknown.is_empty() { return :unknown(unknown) }
-
-  common = most_common(ids[..calls.size], alphabet.reasons.size)
-  ids[calls.size..].fill(common[0])  // No count reaches the padding, and it adds no rare calls.
-
-  // A digit is kept as its distance from the rare one, so that a list of zeros is the start.
-  var distances = List<Distance>.filled(alphabet.reasons.size, 0)
-  for digit in reverse 0..rare_digit { distances[common[digit]] = Distance(rare_digit - digit) }
-
-  var totals = [u32(0); 16], peaks: Peaks = [0; lines_per_segment + 1], rare_count: Size = 0
-  for number, edit line in own {
-    // This core will most likely write the next segment too.
-    for k in 0..line_size by 16 {
-      log.prefetch((index + 1) * segment_size + number * line_size + k)
-    }
-
-    var digits = [u8(0); line_size]
-    start = number * line_size
-    line_ids = ids[start..start + line_size]
-    for k in 0..line_size { digits[k] = u8(distances[line_ids[k]]) ^ rare_digit }
-
-    line.write(digits, edit totals, proof_only([]), proof_only(0))
-    peaks[number + 1] = peaks[number] + gather_rare(digits, start, edit ids, edit rare_count)
-  }
-
-  high_bits = rare.high_bits_for(alphabet.reasons.size)
-  rare_row = rare.packed(ids[..rare_count.round_up(rare.group_size)], high_bits)
-  :written(Written {
-    common,
-    rare_calls: u16(rare_count),
-    high_bits: u8(high_bits),
-    rare_row,
+  Draft { segments, peaks, rare_rows } = take self
+  spec ids = joined_ids(segments, log.size)
+  proof joins_ids(segments, log, reasons, lines)
+  Sequence {
+    calls: log.size,
+    reasons,
+    ids: proof_only(ids),
+    segments,
+    lines,
+    rare_rows: rare_rows.finish(),
     peaks,
+  }
+}
+
+// Writes `count` segments on all cores, from segment `first` on, and adds their new reasons.
+fn write_round(
+  log: [Reason],
+  first: Size,
+  count: Size,
+  edit alphabet: Alphabet,
+  edit lines: [Line],
+) -> List<Written> {
+  require lines.size == log.size.ceil_div(line_size),
+    first + count <= log.size.ceil_div(segment_size)
+  claim (old alphabet).reasons.is_prefix_of(alphabet.reasons)
+  claim every index in 0..first {
+    chunk_of(lines, index, lines_per_segment) == chunk_of(old lines, index, lines_per_segment)
+  }
+
+  claim result.size == count
+  claim every k, one in result {
+    is_written(
+      one.segment,
+      chunk_of(log, first + k, segment_size),
+      alphabet.reasons,
+      chunk_of(lines, first + k, lines_per_segment),
+    )
+  }
+
+  attempts = attempt_round(log, first, count, alphabet, edit lines)
+  for done, attempt in attempts {
+    invariant alphabet.extends(old alphabet)
+    invariant every k in 0..done { is_learned(attempts[k], alphabet) }
+
+    if attempt is :unknown(reasons) { alphabet.add(reasons) }
+  }
+
+  prove every k, attempt in attempts {
+    can_finish(
+      attempt,
+      chunk_of(log, first + k, segment_size),
+      alphabet,
+      chunk_of(lines, first + k, lines_per_segment),
+    )
+  } by {
+    learning_finishes(
+      attempt,
+      chunk_of(log, first + k, segment_size),
+      old alphabet,
+      alphabet,
+      chunk_of(lines, first + k, lines_per_segment),
+    )
+  }
+
+  finish_round(log, first, attempts, alphabet, edit lines)
+}
+
+fn attempt_round(
+  log: [Reason],
+  first: Size,
+  count: Size,
+  alphabet: Alphabet,
+  edit lines: [Line],
+) -> List<Attempt> {
+  require lines.size == log.size.ceil_div(line_size),
+    first + count <= log.size.ceil_div(segment_size)
+  claim every index in 0..first {
+    chunk_of(lines, index, lines_per_segment) == chunk_of(old lines, index, lines_per_segment)
+  }
+
+  claim result.size == count
+  claim every k, attempt in result {
+    is_attempt(
+      attempt,
+      chunk_of(log, first + k, segment_size),
+      alphabet,
+      chunk_of(lines, first + k, lines_per_segment),
+    )
+  }
+
+  pieces.map_chunks(edit lines, lines_per_segment, first, count, (index, edit own) => {
+    attempt_segment(log, index, alphabet, edit own)
   })
 }
 
-// Returns the 15 most common ids in a sample. A poor choice would cost only time and memory.
-inline fn most_common(ids: [Id], reason_count: Size) -> [Id; 16] {
-  stride = (ids.size / 4096) | 1
-  var counts = List<u16>.filled(reason_count, 0)
-  for position in 0..ids.size by stride { counts[ids[position]] += 1 }
-
-  // The best so far are in order, and the last place is for the one that drops out.
-  var best = [(u16(0), ids[0]); 16]
-  for position in 0..ids.size by stride {
-    id = ids[position]
-    count = replace(edit counts[id], 0)
-    var place = rare_digit
-    while place > 0 and best[place - 1].0 < count {
-      best[place] = best[place - 1]
-      place -= 1
-    }
-
-    best[place] = (count, id)
+fn finish_round(
+  log: [Reason],
+  first: Size,
+  attempts: [Attempt],
+  alphabet: Alphabet,
+  edit lines: [Line],
+) -> List<Written> {
+  require lines.size == log.size.ceil_div(line_size),
+    first + attempts.size <= log.size.ceil_div(segment_size)
+  proved require every k, attempt in attempts {
+    can_finish(
+      attempt,
+      chunk_of(log, first + k, segment_size),
+      alphabet,
+      chunk_of(lines, first + k, lines_per_segment),
+    )
   }
 
-  var common = [best[0].1; 16]
-  for digit in 0..rare_digit {
-    if best[digit].0 > 0 { common[digit] = best[digit].1 }
+  claim every index in 0..first {
+    chunk_of(lines, index, lines_per_segment) == chunk_of(old lines, index, lines_per_segment)
   }
 
-  common
+  claim result.size == attempts.size
+  claim every k, one in result {
+    is_written(
+      one.segment,
+      chunk_of(log, first + k, segment_size),
+      alphabet.reasons,
+      chunk_of(lines, first + k, lines_per_segment),
+    )
+  }
+
+  pieces.map_chunks(edit lines, lines_per_segment, first, attempts.size, (index, edit own) => {
+    finish_segment(attempts[index - first], log, index, alphabet, edit own)
+  })
 }
 
-// Moves the rare ids of the line that's at `start` to follow the `kept` earlier ones, at the front
-// of `ids`. Returns the line's peak, for which ids may share a count.
-inline fn gather_rare(
-  digits: [u8; line_size],
-  start: Size,
-  edit ids: [Id],
-  edit kept: Size,
-) -> u16 {
-  var counts = [u16(0); 1024], peak: u16 = 0
-  for run in 0..line_size by 64 {
-    var left = masks.bitmask_x64(k => digits[run + k] == rare_digit)
-    while left != 0 {
-      id = ids[start + run + left.trailing_zeros()]
-      ids[kept] = id
-      kept += 1
-      counts[id % 1024] += 1
-      peak = max(peak, counts[id % 1024])
-      left &= left - 1
-    }
+fn attempt_segment(log: [Reason], index: Size, alphabet: Alphabet, edit own: [Line]) -> Attempt {
+  require index * segment_size < log.size
+  claim is_attempt(result, chunk_of(log, index, segment_size), alphabet, own)
+
+  (calls, upcoming) = calls_of_segment(log, index)
+  var ids = List<Id>.filled(own.size * line_size, 0)
+  unknown = alphabet.translate(calls, edit ids[..calls.size])
+  prove every k in 0..calls.size { alphabet.has_translated(calls[k], ids[k], unknown) }
+  if not unknown.is_empty() { return :unknown(unknown) }
+
+  :written(segments.write(ids, calls.size, alphabet.reasons.size, upcoming, edit own))
+}
+
+// Writes a segment that met new reasons, now that they've been added.
+fn finish_segment(
+  attempt: Attempt,
+  log: [Reason],
+  index: Size,
+  alphabet: Alphabet,
+  edit own: [Line],
+) -> Written {
+  spec is_ready = can_finish(attempt, chunk_of(log, index, segment_size), alphabet, old own)
+
+  require index * segment_size < log.size
+  proved require attempt is :written(_)
+    or every reason in chunk_of(log, index, segment_size) { alphabet.knows(reason) }
+  claim if is_ready {
+    is_written(result.segment, chunk_of(log, index, segment_size), alphabet.reasons, own)
   }
 
-  peak
+  if attempt is :written(written) { return written }
+
+  (calls, upcoming) = calls_of_segment(log, index)
+  var ids = List<Id>.filled(own.size * line_size, 0)
+  _ = alphabet.translate(calls, edit ids[..calls.size])
+  prove are_ids_of(ids[..calls.size], calls, alphabet.reasons)
+  segments.write(ids, calls.size, alphabet.reasons.size, upcoming, edit own)
+}
+
+// Returns a segment's calls, and all that follow them.
+inline fn calls_of_segment(log: [Reason], index: Size) -> ([Reason], [Reason]) {
+  require index * segment_size < log.size
+  claim result.0 == chunk_of(log, index, segment_size)
+
+  end = min((index + 1) * segment_size, log.size)
+  (log[index * segment_size..end], log[end..])
+}
+
+spec fn End.has_ranks(self, offset: Int) -> Bool {
+  opaque
+
+  @place.is_at(@own.model.calls.digits, offset)
+}
+
+spec fn has_calls(segment: Segment, ids: [Id], reason_count: Int) -> Bool {
+  segment.model.calls.ids == ids and segment.model.calls.reason_count <= reason_count
+}
+
+spec fn is_stored(segment: Segment, lines: [Line], rare_rows: [u8], peaks: Peaks) -> Bool {
+  segment.model.lines == lines
+    and appears_at(rare_rows, segment.model.row, segment.rare_at)
+    and segment.model.peaks == peaks
+}
+
+spec fn is_written(segment: Segment, calls: [Reason], reasons: [Reason], lines: [Line]) -> Bool {
+  opaque
+
+  are_ids_of(segment.model.calls.ids, calls, reasons)
+    and segment.model.calls.reason_count <= reasons.size
+    and segment.model.lines == lines
+}
+
+spec fn are_written(written: [Segment], log: [Reason], reasons: [Reason], lines: [Line]) -> Bool {
+  every index, segment in written {
+    is_written(
+      segment,
+      chunk_of(log, index, segment_size),
+      reasons,
+      chunk_of(lines, index, lines_per_segment),
+    )
+  }
+}
+
+spec fn is_attempt(attempt: Attempt, calls: [Reason], alphabet: Alphabet, lines: [Line]) -> Bool {
+  opaque
+
+  match attempt {
+    :written(written) => is_written(written.segment, calls, alphabet.reasons, lines)
+    :unknown(reasons) => every reason in calls { alphabet.knows(reason) or reasons.has(reason) }
+  }
+}
+
+spec fn is_learned(attempt: Attempt, alphabet: Alphabet) -> Bool {
+  if attempt is :unknown(reasons) {
+    every reason in reasons { alphabet.knows(reason) }
+  } else {
+    true
+  }
+}
+
+spec fn can_finish(attempt: Attempt, calls: [Reason], alphabet: Alphabet, lines: [Line]) -> Bool {
+  match attempt {
+    :written(written) => is_written(written.segment, calls, alphabet.reasons, lines)
+    :unknown(_) => every reason in calls { alphabet.knows(reason) }
+  }
+}
+
+// Whether these segments are the earlier ones, and then those that were written.
+spec fn follow(all: [Segment], earlier: [Segment], written: [Written]) -> Bool {
+  all.size == earlier.size + written.size
+    and earlier.is_prefix_of(all)
+    and every k, one in written { all[earlier.size + k].model == one.segment.model }
+}
+
+spec fn joined_ids(written: [Segment], calls: Int) -> [Id] {
+  range_list(0, calls).map(position => id_at(written, position))
+}
+
+spec fn id_at(written: [Segment], position: Int) -> Id {
+  segment = written.get(position / segment_size) else return 0
+  segment.model.calls.ids.get(position % segment_size) else 0
 }
