@@ -168,9 +168,9 @@ inline fn Index.answer(self, asked: Share, from: Size, to: Size) -> Answer {
   }
 
   // Lists for periods this short would take more room than the log itself.
-  @sequence.search(from, to, cutoff, (id, count) => {
-    answer.reasons.push(Tally { reason: @sequence.reasons[id], count })
-  })
+  for one in @sequence.search(from, to, cutoff) {
+    answer.reasons.push(Tally { reason: @sequence.reasons[one.id], count: one.count })
+  }
 
   answer.put_in_order()
   answer

@@ -81,6 +81,15 @@ pub LowIds is Counter {
 pub data Bins { counts: List<u32>, mask: Id, reason_count: Size }
   where counts.size == mask + 1 and mask & (mask +% 1) == 0
 
+// Returns at least so many bins, in whole runs of 64.
+pub inline fn Bins.new(wanted: Size, reason_count: Size) -> Bins {
+  claim result.reason_count == reason_count and result.counts.size % 64 == 0
+  claim every count in result.counts { count == 0 }
+
+  mask = Id((1 << max(wanted - 1, 63).bit_width()) - 1)
+  Bins { counts: List.filled(Int(mask) + 1, 0), mask, reason_count }
+}
+
 pub Bins is Counter {
   spec fn limit(self) -> Int { @reason_count }
   spec fn count_for(self, id: Id) -> Int { @counts[id & @mask] }

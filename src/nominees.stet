@@ -46,8 +46,7 @@ pub fn of_each_block(
 }
 
 simd fn excesses_in(log: Sequence, from: Size, to: Size, allowance: Size) -> Excesses {
-  var excesses = Excesses()
-  log.search(from, to, allowance, (id, count) => excesses.push((id, count - allowance)))
+  var excesses = log.search(from, to, allowance).map(one => (one.id, one.count - allowance))
   excesses.sort_by_int(((id, _)) => id)
   excesses
 }

@@ -1,9 +1,7 @@
 // The log's reasons, compressed, in a form that counts a reason without reading the calls one by
 // one. The log is cut into segments, which segments.stet describes.
 
-part proofs/sequence
-
-part search
+part search, proofs/sequence
 
 import masks
 import cpu/simd512

@@ -4,10 +4,10 @@ import ./samples { Mix }
 fn expect_counts(log: [Reason], stored: Sequence, from: Size, to: Size, cutoff: Size) {
   wanted = samples.counts_of(log[from..to])
   var found = Map<Reason, Int>()
-  stored.search(from, to, cutoff, (id, count) => {
+  for Found { id, count } in stored.search(from, to, cutoff) {
     expect not found.has(stored.reasons[id])
     found[stored.reasons[id]] = count
-  })
+  }
 
   expect found == Map.of_pairs(
     wanted.map((reason, count) => (reason, count)).filter(((_, count)) => count > cutoff)

@@ -251,3 +251,12 @@ proof fn peaks_limit(log: Sequence, from: Int, to: Int) {
     counts_within(log, index, id, to - edge)
   }
 }
+
+pub proof fn counts_are_bounded(log: Sequence, id: Id, from: Int, to: Int) {
+  require 0 <= from <= to
+  claim 0 <= log.calls_for(id, from, to) <= to - from
+  claim id < log.reasons.size or log.calls_for(id, from, to) == 0
+
+  counting.counts_grow(log.ids, id, from, to)
+  if id >= log.reasons.size { counting.counts_none(log.ids, id, from, to) }
+}
