@@ -5,11 +5,12 @@ import parallel
 import ./alphabet { Id }
 import ./bits
 import ./blocks { Block, TileBits }
-import ./ledger { Column, Ledger, Plan }
+import ./ledger { Ledger }
 import ./lists { Entry, Listing, Widths }
 import ./nominees
+import ./plan { Column, Plan, StretchBits }
 import ./segments { rare_digit, segment_bits, segment_size }
-import ./sequence { End, Sequence }
+import ./sequence { Sequence }
 import ./share { Share }
 
 // The blocks are numbered level by level. Block n's list is at byte `starts[n]` of `entries`.
@@ -56,8 +57,8 @@ pub fn Candidates.new(log: Sequence, smallest_share: Share, tile_bits: TileBits)
   stretch_bits = max(tile_bits - 2, segment_bits)
   step_bits = if tile_bits <= segment_bits { max(tile_bits - 4, 0) } else { none }
   nominated = nominees.of_each_block(log, smallest_share, 1 << tile_bits)
-  (plan, drafts) = give_columns(log, nominated, 1 << tile_bits, 1 << stretch_bits)
-  counts = Ledger.new(log, plan, stretch_bits, step_bits)
+  (plan, drafts) = give_columns(log, nominated, 1 << tile_bits, stretch_bits)
+  counts = Ledger.new(log, plan, step_bits)
 
   var levels = List<Level>(), starts = List<Size>(), entries = List<u8>()
   for level, by_block in drafts {
@@ -118,7 +119,7 @@ pub inline fn Candidates.verify(
     return
   }
 
-  (start, end) = (log.start_at(from), log.end_at(to))
+  span = log.span(from, to)
 
   // The list is read 64 at a time. The rare candidates wait until the rest have been counted, and
   // `rare` has a bit for each.
@@ -132,25 +133,24 @@ pub inline fn Candidates.verify(
         break
       }
 
-      (first_digit, last_digit) = (start.digit_of(entry.id), end.digit_of(entry.id))
-      before = @ledger.total(start.segment, entry.column)
-      if max(first_digit, last_digit) == rare_digit {
-        if @ledger.total(end.segment + 1, entry.column) - before <= cutoff { continue }
+      Entry { id, column, .. } = entry
+      digits = (span.start.digit_of(id), span.end.digit_of(id))
+      if max(digits.0, digits.1) == rare_digit {
+        if @ledger.at_most(log, span, id, column) <= cutoff { continue }
 
-        if first_digit == rare_digit { @prefetch_rare(log, start, entry.column, rare == 0) }
-        if last_digit == rare_digit { @prefetch_rare(log, end, entry.column, rare == 0) }
+        if digits.0 == rare_digit { @ledger.prefetch_rare(log, span.start, column, rare == 0) }
+        if digits.1 == rare_digit { @ledger.prefetch_rare(log, span.end, column, rare == 0) }
         rare |= u64(1) << index
         continue
       }
 
-      through = @ledger.total(end.segment, entry.column)
-      count = through + end.rank(last_digit) - before - start.rank(first_digit)
+      count = @ledger.count_common(log, span, id, column, digits)
       if count > cutoff { found(entry.id, count) }
     }
 
     while rare != 0 {
       entry = list.entry_above(first + rare.trailing_zeros(), 0) else panic("it was read before")
-      count = count_above(log, @ledger, entry, start, end, cutoff)
+      count = @ledger.count_above(log, span, entry.id, entry.column, cutoff)
       if count > cutoff { found(entry.id, count) }
       rare &= rare - 1
     }
@@ -180,40 +180,6 @@ inline fn Candidates.list_of(self, block: Block) -> Listing {
   Listing { bytes: @entries[@starts[level.first_block + block.index]..], widths: level.widths }
 }
 
-inline fn Candidates.prefetch_rare(self, log: Sequence, end: End, column: Column, is_first: Bool) {
-  rare_calls = end.rank(rare_digit)
-  @ledger.prefetch_bounds(end, rare_calls, column)
-  if is_first { @ledger.prefetch_settling(log, end, rare_calls) }
-}
-
-// Returns a candidate's count between two ends, or 0 if it's plain that it isn't above the cutoff.
-inline fn count_above(
-  log: Sequence,
-  counts: Ledger,
-  entry: Entry,
-  start: End,
-  end: End,
-  cutoff: Size,
-) -> Int {
-  (start_rank, at_start) = rank_and_bounds(counts, entry, start)
-  (end_rank, at_end) = rank_and_bounds(counts, entry, end)
-  if at_end.1 - at_start.0 <= cutoff { return 0 }
-
-  counts.settle(log, end, end_rank, entry.id, at_end)
-    - counts.settle(log, start, start_rank, entry.id, at_start)
-}
-
-// Returns the rank of a candidate's digit at an end, and the least and the most that its running
-// count can be there.
-inline fn rank_and_bounds(counts: Ledger, entry: Entry, end: End) -> (Size, (Int, Int)) {
-  digit = end.digit_of(entry.id)
-  rank = end.rank(digit)
-  if digit == rare_digit { return (rank, counts.bounds(end, rank, entry.column)) }
-
-  exact = counts.total(end.segment, entry.column) + rank
-  (rank, (exact, exact))
-}
-
 // Reserves a column for each nominee, for as long as its block lasts. Returns them in the nominees'
 // order. Higher levels go first, which gives the most common reasons the first
 // columns.
@@ -221,9 +187,10 @@ fn give_columns(
   log: Sequence,
   nominated: [List<List<Id>>],
   lowest_tile_size: Size,
-  stretch_size: Size,
+  stretch_bits: StretchBits,
 ) -> (Plan, List<List<List<(Id, Column)>>>) {
-  var plan = Plan.new(log.reasons.size)
+  stretch_size = 1 << stretch_bits
+  var plan = Plan.new(log.reasons.size, stretch_bits)
   var given = List.filled(nominated.size, List<List<(Id, Column)>>())
   for start in 0..log.calls by stretch_size {
     for level, by_block in reverse nominated {
@@ -232,7 +199,7 @@ fn give_columns(
         (start + stretch_size).ceil_div(tile_size),
         by_block.size,
       ) {
-        until = ((index + 2) * tile_size).ceil_div(stretch_size)
+        until = (index + 2) * tile_size
         given[level].push(by_block[index].map(id => (id, plan.reserve(id, until))))
       }
     }
@@ -254,14 +221,14 @@ simd fn counted_in_block(
   stretch_size = 1 << counts.stretch_bits
   is_whole_stretches = from % stretch_size == 0 and (to % stretch_size == 0 or to == log.calls)
   (first, last) = (from / stretch_size, to.ceil_div(stretch_size))
-  (start, end) = (log.start_at(from), log.end_at(to))
+  span = log.span(from, to)
   var entries = List<Entry>()
   entries.reserve_exact(given.size)
   for (id, column) in given {
     count = if is_whole_stretches {
-      counts.total(last, column) - counts.total(first, column)
+      counts.between(log, id, column, first, last)
     } else {
-      count_above(log, counts, Entry { id, column, count: 0 }, start, end, 0)
+      counts.count_above(log, span, id, column, 0)
     }
 
     entries.push(Entry { id, column, count })
@@ -285,8 +252,7 @@ simd fn Candidates.counted_together(
   (near_from, near_to) = (min(first * stretch_size, log.calls), min(last * stretch_size, log.calls))
   var entries = @list_of(block).entries_above(cutoff)
   entries.retain(entry => {
-    @ledger.total(to.ceil_div(stretch_size), entry.column)
-        - @ledger.total(from / stretch_size, entry.column)
+    @ledger.between(log, entry.id, entry.column, from / stretch_size, to.ceil_div(stretch_size))
       > cutoff
   })
 
@@ -296,8 +262,7 @@ simd fn Candidates.counted_together(
   at_from = log.count_each(ids, min(from, near_from), max(from, near_from))
   at_to = log.count_each(ids, min(to, near_to), max(to, near_to))
   for index, edit entry in entries {
-    entry.count = @ledger.total(last, entry.column)
-      - @ledger.total(first, entry.column)
+    entry.count = @ledger.between(log, entry.id, entry.column, first, last)
       + (near_from - from).sign() * at_from[index]
       + (to - near_to).sign() * at_to[index]
   }

@@ -5,250 +5,372 @@
 // A reason has a column only where it's a candidate, and then leaves it to another. So a column's
 // totals mean nothing alone, and can only be subtracted while one reason holds it.
 
+part ledger_writing, proofs/ledger, proofs/ledger_writing
+
 import parallel
 import cpu/simd512
 import ./alphabet { Id }
-import ./bits { Packer }
+import ./bits { field }
 import ./counters { EachId }
-import ./segments { segment_bits, segment_size }
-import ./sequence { End, Sequence }
+import ./counting
+import ./lines { Digit }
+import ./plan { Column, Lease, Plan, StretchBits }
+import ./segments { digit_in, rare_digit, segment_bits, segment_size }
+import ./sequence { End, Sequence, Span }
+import ./tables { Shape, Table }
 
-pub type Column = u32
-pub type StretchBits = Int where segment_bits <= it <= 56
 pub type StepBits = Int where 0 <= it <= segment_bits
 
 // The log is cut into stretches of whole segments. Row n of `totals` is for the calls before
-// stretch n, and is small enough to stay cached.
+// stretch n, and is small enough to stay cached. `holders` has who holds each column in each.
 //
-// If a stretch is one segment, there may be `steps` too, to shorten the count of a rare reason. Row
-// `first_steps[n] + k` is for the first `k << step_bits` rare calls of segment n.
+// If a stretch is one segment, there may be `steps` too, to shorten the count of a rare reason.
 pub type Ledger {
   pub readonly stretch_bits: StretchBits,
-  step_bits: StepBits,
+  pub readonly holders: ProofOnly<List<List<Id>>>,
   totals: Table,
-  first_steps: List<Size>,
-  steps: Table,
+  steps: Steps,
 }
 
-type Table { shape: Shape, rows: List<u8> }
-type Shape { columns: Size, width: bits.Width, row_size: Int where 1 <= it <= 1 << 36 }
+// Segment n's rows are at byte `starts[n]`. Its row k is for its first `k << bits` rare calls.
+// There are no starts if there are no steps.
+type Steps { bits: StepBits, shape: Shape, starts: List<Int>, rows: List<u8> }
 
-// Hands out the columns, a stretch of the log at a time. `stretches` has who held each column in
-// the stretches that are over.
-pub type Plan {
-  stretches: List<List<Id>>,
-  holders: List<Holder>,
-  latest_columns: List<Column>,
-  first_free: Size,
+// What the ledger and an end's line say about a reason there: the rank of its digit, and the least
+// and the most that its running count can be.
+type Reading { rank: Size, least: Int, most: Int }
+
+// Whether this is the ledger of a log.
+pub spec fn Ledger.is_for(self, log: Sequence) -> Bool {
+  opaque
+
+  covers(@holders, @stretch_bits, log)
+    and are_totals(@totals, log, @holders, @stretch_bits)
+    and (not @has_steps() or (@stretch_bits == segment_bits and @steps.are_for(log, @holders)))
 }
 
-type Holder { id: Id, until: Size }
-
-// The stretches are counted in this many batches, each of which needs a count for every reason.
-const batches = 32
-
-pub fn Plan.new(reason_count: Size) -> Plan {
-  Plan { stretches: [], holders: [], latest_columns: List.filled(reason_count, 0), first_free: 0 }
+// Whether a column counts a reason all through the calls `from..to`.
+pub spec fn Ledger.follows(self, id: Id, column: Column, from: Int, to: Int) -> Bool {
+  Lease { id, column, from, to }.is_met(@holders, @stretch_bits)
 }
 
-// Returns a reason's column from this stretch up to, but not including, the stretch `until`.
-pub inline fn Plan.reserve(edit self, id: Id, until: Size) -> Column {
-  latest = @latest_columns[id]
-  if edit @holders.get(latest) is some(holder) and holder.id == id {
-    holder.until = max(holder.until, until)
-    return latest
+pub spec fn Ledger.is_held_over(self, first: Int, end: Int, column: Column, id: Id) -> Bool {
+  every stretch in first..end { @is_held(stretch, column, id) }
+}
+
+pub spec fn Ledger.can_count(self, log: Sequence, span: Span, id: Id, column: Column) -> Bool {
+  @is_for(log) and @has_steps() and log.has_span(span) and @follows(id, column, span.from, span.to)
+}
+
+pub inline fn Ledger.has_steps(self) -> Bool { not @steps.starts.is_empty() }
+
+// Returns how many calls a reason has in the stretches `first..end`.
+pub inline fn Ledger.between(
+  self,
+  _log: Sequence,
+  _id: Id,
+  column: Column,
+  first: Size,
+  end: Size,
+) -> Int {
+  proved require @is_for(_log) and first <= end and @is_held_over(first, end, column, _id)
+  claim result == _log.calls_for(_id, first << @stretch_bits, end << @stretch_bits)
+
+  proof if first < end { totals_follow(self, _log, _id, column, first, end) }
+  if first == end { 0 } else { @totals.at(end, column) - @totals.at(first, column) }
+}
+
+// Returns at least a reason's count in a span.
+pub inline fn Ledger.at_most(self, _log: Sequence, span: Span, _id: Id, column: Column) -> Int {
+  proved require @can_count(_log, span, _id, column)
+  claim result >= _log.calls_for(_id, span.from, span.to)
+
+  proof follows_span(self, _log, span, _id, column)
+  @totals.at(span.end.segment + 1, column) - @totals.at(span.start.segment, column)
+}
+
+// Returns the count in a span of a reason that's common at both ends, where it has these digits.
+pub inline fn Ledger.count_common(
+  self,
+  _log: Sequence,
+  span: Span,
+  _id: Id,
+  column: Column,
+  digits: (Digit, Digit),
+) -> Int {
+  proved require @can_count(_log, span, _id, column)
+    and digits.0 != rare_digit
+    and digits.1 != rare_digit
+  proved require digits.0 == digit_in(span.start.own.common, _id)
+    and digits.1 == digit_in(span.end.own.common, _id)
+  claim result == _log.calls_for(_id, span.from, span.to)
+
+  proof {
+    follows_span(self, _log, span, _id, column)
+    sequence.counts_at_end(_log, span.start, span.from, _id)
+    sequence.counts_at_end(_log, span.end, span.to, _id)
   }
 
-  while @holders.get(@first_free) is some(holder) and holder.until > @stretches.size {
-    @first_free += 1
-  }
-
-  @holders.grow_to(@first_free + 1, Holder { id, until })
-  @holders[@first_free] = Holder { id, until }
-  @latest_columns[id] = Column(@first_free)
-  Column(@first_free)
+  @totals.at(span.end.segment, column)
+    + span.end.rank(digits.1)
+    - @totals.at(span.start.segment, column)
+    - span.start.rank(digits.0)
 }
 
-pub fn Plan.columns(self) -> Size { @holders.size }
-
-pub fn Plan.end_stretch(edit self) {
-  @stretches.push(@holders.map(holder => holder.id))
-  @first_free = 0
-}
-
-// The plan has to cover the log.
-pub fn Ledger.new(
-  log: Sequence,
-  plan: Plan,
-  stretch_bits: StretchBits,
-  step_bits: StepBits?,
-) -> Ledger {
-  require step_bits is none or stretch_bits == segment_bits
-
-  var first_steps = List<Size>(), most_rare = 0
-  if step_bits is some(shift) {
-    first_steps.push(0)
-    for segment in 0..plan.stretches.size {
-      first_steps.push(
-        first_steps[segment] + Int(log.segments[segment].rare_calls).ceil_div(1 << shift) + 1
-      )
-      most_rare = max(most_rare, log.rare_limit_in(segment))
-    }
-  }
-
-  shape = Shape.new(plan.holders.size, most_rare)
-  var rows = List<u8>.filled((first_steps.last() else 0) * shape.row_size, 0)
-  per_batch = max(plan.stretches.size.ceil_div(batches), 1)
-  bounds = List.filled_by(plan.stretches.size.ceil_div(per_batch) + 1, batch => {
-    if step_bits is none {
-      0
-    } else {
-      first_steps[min(batch * per_batch, plan.stretches.size)] * shape.row_size
-    }
-  })
-
-  counted = parallel.map_parts(edit rows, bounds, (batch, edit own) => {
-    stretches = plan.stretches[batch * per_batch..].first_items(per_batch)
-    count_stretches(log, stretches, batch * per_batch, stretch_bits, step_bits, shape, edit own)
-  })
-
-  Ledger {
-    stretch_bits,
-    step_bits: step_bits else 0,
-    totals: running_totals(counted, Shape.new(shape.columns, log.calls)),
-    first_steps,
-    steps: Table { shape, rows },
-  }
-}
-
-pub inline fn Ledger.has_steps(self) -> Bool { not @first_steps.is_empty() }
-
-// Returns a column's running count at the start of a stretch, or at the end of the last.
-pub inline fn Ledger.total(self, stretch: Size, column: Column) -> Int {
-  @totals.at(stretch, column)
-}
-
-// Returns the least and the most that a column's running count can be at an end, if its reason is
-// rare there and so many rare calls come before that end in its segment.
-pub inline fn Ledger.bounds(self, end: End, rare_calls: Size, column: Column) -> (Int, Int) {
-  total = @total(end.segment, column)
-  first = @first_steps[end.segment]
-  (earlier, later) = (rare_calls >> @step_bits, (rare_calls + (1 << @step_bits) - 1) >> @step_bits)
-  (total + @steps.at(first + earlier, column), total + @steps.at(first + later, column))
-}
-
-// Returns the running count that's between those bounds, by counting from the nearer step.
-pub inline fn Ledger.settle(
+// Returns a reason's count in a span, or 0 if it's plain that it isn't above the cutoff.
+pub inline fn Ledger.count_above(
   self,
   log: Sequence,
-  end: End,
-  rare_calls: Size,
+  span: Span,
   id: Id,
-  bounds: (Int, Int),
+  column: Column,
+  cutoff: Size,
 ) -> Int {
-  if bounds.0 == bounds.1 { return bounds.0 }
+  spec calls = log.calls_for(id, span.from, span.to)
 
-  step = @nearest_step(end, rare_calls)
-  count = log.rare_row(end).count(id, min(step, rare_calls), max(step, rare_calls))
-  if step < rare_calls { bounds.0 + count } else { bounds.1 - count }
+  proved require @can_count(log, span, id, column)
+  claim result == calls or (result == 0 and calls <= cutoff)
+
+  proof follows_span(self, log, span, id, column)
+  (start, end) = (
+    @reading(log, span.start, proof_only(span.from), id, column),
+    @reading(log, span.end, proof_only(span.to), id, column),
+  )
+  if end.most - start.least <= cutoff { return 0 }
+
+  @settle(log, span.end, proof_only(span.to), id, proof_only(column), end)
+    - @settle(log, span.start, proof_only(span.from), id, proof_only(column), start)
 }
 
 // Starts to fetch the totals of the first columns, which the most common reasons have.
 pub inline fn Ledger.prefetch_totals(self, stretch: Size) { @totals.prefetch(stretch, 0) }
 
-// Starts to fetch the memory that `bounds` reads.
-pub inline fn Ledger.prefetch_bounds(self, end: End, rare_calls: Size, column: Column) {
-  row = @first_steps[end.segment] + (rare_calls >> @step_bits)
-  @steps.prefetch(row, column)
-  @steps.prefetch(row + 1, column)
-}
+// Starts to fetch the steps that `count_above` reads at an end where a column's reason is rare. The
+// rare calls that it may read are the same for every reason, and are fetched for the first.
+pub inline fn Ledger.prefetch_rare(self, log: Sequence, end: End, column: Column, is_first: Bool) {
+  proved require end.segment < log.segments.size and end.own == log.segments[end.segment]
 
-// Starts to fetch the memory that `settle` reads.
-pub inline fn Ledger.prefetch_settling(self, log: Sequence, end: End, rare_calls: Size) {
-  step = @nearest_step(end, rare_calls)
-  log.rare_row(end).prefetch(min(step, rare_calls), max(step, rare_calls))
+  rare_calls = Size(end.rank(rare_digit))
+  at = @steps.row_at(end.segment, rare_calls >> @steps.bits)
+  @steps.shape.prefetch(@steps.rows, at, column)
+  @steps.shape.prefetch(@steps.rows, at +% @steps.shape.row_size, column)
+  if is_first {
+    step = @steps.nearest(rare_calls, end.rare_calls())
+    log.rare_row(end).prefetch(min(step, rare_calls), max(step, rare_calls))
+  }
 }
 
 pub fn Ledger.size_in_bytes(self) -> Int {
-  @totals.rows.size + 8 * @first_steps.size + @steps.rows.size
+  @totals.size_in_bytes() + 8 * @steps.starts.size + @steps.rows.size
 }
 
-inline fn Ledger.nearest_step(self, end: End, rare_calls: Size) -> Int {
-  min(((rare_calls + ((1 << @step_bits) >> 1)) >> @step_bits) << @step_bits, end.rare_calls())
+spec fn Ledger.has_cell(self, stretch: Int, column: Column) -> Bool {
+  0 <= stretch < @totals.cells.size and column < @totals.cells[stretch].size
 }
 
-fn Shape.new(columns: Size, largest: Size) -> Shape {
-  width = bits.Width(largest.bit_width())
-  Shape { columns, width, row_size: (columns * width).ceil_div(8) + bits.spare_bytes }
-}
+spec fn Ledger.total(self, stretch: Int, column: Column) -> Int { @totals.cell(stretch, column) }
 
-inline fn Table.at(self, row: Size, column: Column) -> Int {
-  bits.number_at(@rows, 8 * @shape.row_size * row + Int(column) * @shape.width, @shape.width)
-}
-
-inline fn Table.prefetch(self, row: Size, column: Column) {
-  @rows.prefetch(@shape.row_size * row + Int(column) * @shape.width / 8)
-}
-
-// Returns each column's count in each of the stretches, of which the first has this number. It
-// writes their steps too, if there are to be any.
-simd fn count_stretches(
+inline fn Ledger.reading(
+  self,
   log: Sequence,
-  stretches: [List<Id>],
-  first: Size,
-  stretch_bits: StretchBits,
-  step_bits: StepBits?,
-  shape: Shape,
-  edit rows: [u8],
-) -> List<List<Int>> {
-  simd512.enable()
+  end: End,
+  position: ProofOnly<Int>,
+  id: Id,
+  column: Column,
+) -> Reading {
+  proved require @is_for(log)
+    and @has_steps()
+    and log.has_end(end, position)
+    and @is_held(end.segment, column, id)
+  claim @is_reading(result, log, end, position, id, column)
+  claim result.least <= @running(log, end, position, id, column) <= result.most
 
-  // `seen` is never cleared, since only its changes are read.
-  var seen = EachId { counts: List.filled(log.reasons.size, 0) }
-  var counted = List<List<Int>>()
-  var row = 0
-  for index, holders in stretches {
-    before = holders.map(id => seen.counts[id])
-    from = (first + index) << stretch_bits
-    if step_bits is some(shift) {
-      start = log.start_at(from)
-      row += 1  // The first step is all zeros.
-      for step in 0..start.rare_calls() by 1 << shift {
-        log.rare_row(start).add_to(edit seen, step, min(step + (1 << shift), start.rare_calls()))
-        var packer = Packer.new()
-        edit out = rows.chunk(row, shape.row_size)
-        for column, id in holders {
-          packer.push(edit out, u64(seen.counts[id] - before[column]), shape.width)
-        }
+  digit = end.digit_of(id)
+  rank = Size(end.rank(digit))
+  proof {
+    sequence.counts_at_end(log, end, position, id)
+    has_cells(self, log, end.segment, column, id)
+  }
 
-        row += 1
-      }
+  total = @totals.at(end.segment, column)
+  if digit != rare_digit {
+    return Reading { rank, least: total + rank, most: total + rank }
+  }
 
-      log.add_common_to(edit seen, from, min(from + segment_size, log.calls))
-    } else {
-      log.add_to(edit seen, from, min(from + (1 << stretch_bits), log.calls))
-    }
-
-    counted.push(
-      List.filled_by(holders.size, column => seen.counts[holders[column]] - before[column])
+  (earlier, later) = (rank >> @steps.bits, (rank + (1 << @steps.bits) - 1) >> @steps.bits)
+  proof {
+    steps_around(@steps.bits, rank, end.own.rare_calls)
+    has_step(self, log, end.segment, earlier, column, id)
+    has_step(self, log, end.segment, later, column, id)
+    counting.counts_grow(end.own.model.rare, id, earlier << @steps.bits, rank)
+    counting.counts_grow(
+      end.own.model.rare,
+      id,
+      rank,
+      min(later << @steps.bits, end.own.rare_calls),
     )
   }
 
-  counted
+  Reading {
+    rank,
+    least: total + @steps.at(end.segment, earlier, column),
+    most: total + @steps.at(end.segment, later, column),
+  }
 }
 
-fn running_totals(batches_counted: [List<List<Int>>], shape: Shape) -> Table {
-  var rows = List<u8>.filled((batches_counted.sum(batch => batch.size) + 1) * shape.row_size, 0)
-  var totals = List.filled(shape.columns, 0), row = 1
-  for batch in batches_counted {
-    for counts in batch {
-      for column, count in counts { totals[column] += count }
-      var packer = Packer.new()
-      edit out = rows.chunk(row, shape.row_size)
-      for total in totals { packer.push(edit out, u64(total), shape.width) }
-      row += 1
-    }
+// Returns the running count that a reading has the bounds of, by counting from the nearer step.
+inline fn Ledger.settle(
+  self,
+  log: Sequence,
+  end: End,
+  position: ProofOnly<Int>,
+  id: Id,
+  column: ProofOnly<Column>,
+  reading: Reading,
+) -> Int {
+  proved require log.has_end(end, position) and @is_reading(reading, log, end, position, id, column)
+  proved require reading.least <= @running(log, end, position, id, column) <= reading.most
+  claim result == @running(log, end, position, id, column)
+
+  if reading.least == reading.most { return reading.least }
+
+  proof sequence.counts_at_end(log, end, position, id)
+  step = @steps.nearest(reading.rank, end.rare_calls())
+  proof steps_around(@steps.bits, reading.rank, end.own.rare_calls)
+  count = log.rare_row(end).count(id, min(step, reading.rank), max(step, reading.rank))
+  if step < reading.rank { reading.least + count } else { reading.most - count }
+}
+
+inline fn Steps.row_at(self, segment: Size, step: Int) -> Int {
+  @starts[segment] + step * @shape.row_size
+}
+
+inline fn Steps.at(self, segment: Size, step: Int, column: Column) -> Int {
+  claim segment < @starts.size and result == @number(segment, step, column)
+
+  @shape.number_in(@rows, @row_at(segment, step), column)
+}
+
+// Returns the step that's nearest to so many of a segment's rare calls, or the last of them.
+inline fn Steps.nearest(self, rare_calls: Size, all: Size) -> Size {
+  claim result == min(step_below(rare_calls, @bits), all)
+      or result == min(step_above(rare_calls, @bits), all) by {
+    cases @bits
   }
 
-  Table { shape, rows }
+  min(((rare_calls + ((1 << @bits) >> 1)) >> @bits) << @bits, all)
+}
+
+spec fn step_below(rare_calls: Int, bits: StepBits) -> Int { (rare_calls >> bits) << bits }
+
+spec fn step_above(rare_calls: Int, bits: StepBits) -> Int {
+  ((rare_calls + (1 << bits) - 1) >> bits) << bits
+}
+
+spec fn Steps.number(self, segment: Int, step: Int, column: Column) -> Int {
+  field(
+    @rows,
+    8 * ((@starts.get(segment) else 0) + step * @shape.row_size) + column * @shape.width,
+    @shape.width,
+  )
+}
+
+spec fn Ledger.is_held(self, stretch: Int, column: Column, id: Id) -> Bool {
+  0 <= stretch < @holders.size and @holders[stretch].get(column) == id
+}
+
+// A column's running count at an end.
+spec fn Ledger.running(
+  self,
+  log: Sequence,
+  end: End,
+  position: Int,
+  id: Id,
+  column: Column,
+) -> Int {
+  @total(end.segment, column) + log.calls_for(id, end.segment * segment_size, position)
+}
+
+// A reading is exact, or else it has the steps on both sides of a rare reason's rank.
+spec fn Ledger.is_reading(
+  self,
+  reading: Reading,
+  log: Sequence,
+  end: End,
+  _position: Int,
+  id: Id,
+  column: Column,
+) -> Bool {
+  total = @total(end.segment, column)
+  reading.least == reading.most
+    or (digit_in(end.own.common, id) == rare_digit
+      and reading.rank == end.running(rare_digit)
+      and reading.least
+        == total + log.among_rare(id, end.segment, step_below(reading.rank, @steps.bits))
+      and reading.most
+        == total + log.among_rare(
+          id,
+          end.segment,
+          min(step_above(reading.rank, @steps.bits), end.own.rare_calls),
+        ))
+}
+
+// Whether there are just enough stretches for a log.
+pub spec fn covers(holders: [List<Id>], stretch_bits: StretchBits, log: Sequence) -> Bool {
+  (holders.size - 1) << stretch_bits < log.calls <= holders.size << stretch_bits
+}
+
+spec fn are_totals(
+  totals: Table,
+  log: Sequence,
+  holders: [List<Id>],
+  stretch_bits: StretchBits,
+) -> Bool {
+  totals.cells.size == holders.size + 1
+    and (every row in totals.cells { row.size == totals.shape.columns })
+    and every stretch, ids in holders {
+      ids.size <= totals.shape.columns and every column, id in ids {
+        totals.cell(stretch + 1, column) - totals.cell(stretch, column)
+          == calls_in_stretch(log, id, stretch, stretch_bits)
+      }
+    }
+}
+
+spec fn calls_in_stretch(log: Sequence, id: Id, stretch: Int, stretch_bits: StretchBits) -> Int {
+  log.calls_for(id, stretch << stretch_bits, (stretch + 1) << stretch_bits)
+}
+
+spec fn Steps.are_for(self, log: Sequence, holders: [List<Id>]) -> Bool {
+  @starts.size == holders.size + 1 and every segment, ids in holders {
+    has_steps(@rows, @starts[segment], @shape, @bits, log, segment, ids)
+  }
+}
+
+// Whether a segment's steps start at the byte `at`.
+spec fn has_steps(
+  rows: [u8],
+  at: Int,
+  shape: Shape,
+  bits: StepBits,
+  log: Sequence,
+  segment: Int,
+  ids: [Id],
+) -> Bool {
+  opaque
+
+  0 <= segment < log.segments.size
+    and every step in 0..step_count(log.segments[segment].rare_calls, bits) {
+      shape.has_row(rows, at + step * shape.row_size, step_row(log, segment, step, bits, ids))
+    }
+}
+
+// The first step is at no calls, and the last is at all of them.
+inline fn step_count(rare_calls: u16, bits: StepBits) -> Int {
+  ((Int(rare_calls) + (1 << bits) - 1) >> bits) + 1
+}
+
+spec fn step_row(log: Sequence, segment: Int, step: Int, bits: StepBits, ids: [Id]) -> [Int] {
+  require 0 <= segment < log.segments.size
+
+  ids.map(id => log.among_rare(id, segment, min(step << bits, log.segments[segment].rare_calls)))
 }

@@ -5,7 +5,7 @@ part proofs/lists
 
 import ./alphabet { Id }
 import ./bits { Packer, field }
-import ./ledger { Column }
+import ./plan { Column }
 
 // `count` is for the whole block.
 pub data Entry { id: Id, column: Column, count: Size }

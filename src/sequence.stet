@@ -36,6 +36,14 @@ pub type Sequence {
 // One end of a range that has calls. It's in the segment and the line of the call that it touches.
 pub type End { pub readonly segment: Size, pub readonly own: read Segment, place: Place }
 
+// The calls `from..to`, of which there's at least one, with both ends found.
+pub type Span {
+  pub readonly from: Size,
+  pub readonly to: Size,
+  pub readonly start: End,
+  pub readonly end: End,
+}
+
 // The segments that have been written so far, apart from their lines.
 type Draft { segments: List<Segment>, peaks: List<Peaks>, rare_rows: Pieces }
   claim @peaks.size == @segments.size
@@ -68,6 +76,14 @@ pub spec fn Sequence.has_end(self, end: End, position: Int) -> Bool {
     and end.has_ranks(position - start)
 }
 
+pub spec fn Sequence.has_span(self, span: Span) -> Bool {
+  span.from < span.to
+    and span.start.segment == span.from / segment_size
+    and span.end.segment == (span.to - 1) / segment_size
+    and @has_end(span.start, span.from)
+    and @has_end(span.end, span.to)
+}
+
 pub fn Sequence.new(log: [Reason]) -> Sequence {
   claim result.calls == log.size and are_ids_of(result.ids, log, result.reasons)
 
@@ -96,6 +112,13 @@ pub fn Sequence.new(log: [Reason]) -> Sequence {
 
   proof has_no_reason_twice(alphabet)
   draft.finish(log, copy alphabet.reasons, lines)
+}
+
+pub inline fn Sequence.span(self, from: Size, to: Size) -> Span {
+  require from < to <= @calls
+  claim result.from == from and result.to == to and @has_span(result)
+
+  Span { from, to, start: @start_at(from), end: @end_at(to) }
 }
 
 // Returns the start of a range whose first call is at `from`.

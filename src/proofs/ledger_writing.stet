@@ -1,0 +1,185 @@
+// The lemmas for ledger_writing.stet.
+
+part of ledger
+
+pub proof fn stops_at_end(log: Sequence, position: Int) {
+  claim every id: Id {
+    log.before(id, position) == log.before(id, min(position, log.calls))
+  } by {
+    counting.counts_stop(log.ids, id, position)
+  }
+}
+
+proof fn stretch_is_bounded(log: Sequence, id: Id, stretch: Int, bits: StretchBits) {
+  claim 0
+    <= calls_in_stretch(log, id, stretch, bits)
+    <= min((stretch + 1) << bits, log.calls) - min(stretch << bits, log.calls)
+
+  stops_at_end(log, stretch << bits)
+  stops_at_end(log, (stretch + 1) << bits)
+  counting.counts_grow(
+    log.ids,
+    id,
+    min(stretch << bits, log.calls),
+    min((stretch + 1) << bits, log.calls),
+  )
+}
+
+proof fn one_more_total(
+  earlier: Table,
+  table: Table,
+  totals: [Int],
+  counts: [Int],
+  log: Sequence,
+  holders: [List<Id>],
+  bits: StretchBits,
+  stretch: Int,
+) {
+  require 0 <= stretch < holders.size, are_totals(earlier, log, holders[..stretch], bits)
+  require table.shape == earlier.shape,
+    table.cells == earlier.cells + [totals],
+    counts.size <= totals.size,
+    totals.size == table.shape.columns
+  require are_stretch_counts(counts, log, holders[stretch], stretch, bits)
+  require every column in 0..counts.size {
+    totals[column] == earlier.cell(stretch, column) + counts[column]
+  }
+
+  claim are_totals(table, log, holders[..stretch + 1], bits)
+}
+
+proof fn copy_keeps_steps(
+  part: [u8],
+  rows: [u8],
+  start: Int,
+  at: Int,
+  shape: Shape,
+  bits: StepBits,
+  log: Sequence,
+  segment: Int,
+  ids: [Id],
+) {
+  require has_steps(part, at, shape, bits, log, segment, ids), appears_at(rows, part, start)
+  claim has_steps(rows, start + at, shape, bits, log, segment, ids)
+
+  prove 0 <= segment < log.segments.size
+  prove every step in 0..step_count(log.segments[segment].rare_calls, bits) {
+    shape.has_row(rows, start + at + step * shape.row_size, step_row(log, segment, step, bits, ids))
+  } by {
+    tables.copy_keeps_row(
+      shape,
+      part,
+      rows,
+      start,
+      at + step * shape.row_size,
+      step_row(log, segment, step, bits, ids),
+    )
+  }
+}
+
+proof fn one_more_step(
+  earlier: [u8],
+  row: [u8],
+  rows: [u8],
+  shape: Shape,
+  bits: StepBits,
+  log: Sequence,
+  segment: Int,
+  ids: [Id],
+  count: Int,
+) {
+  require has_first_steps(earlier, shape, bits, log, segment, ids, count),
+    shape.has_row(row, 0, step_row(log, segment, count, bits, ids))
+  require appears_at(rows, earlier, 0), appears_at(rows, row, count * shape.row_size)
+  claim has_first_steps(rows, shape, bits, log, segment, ids, count + 1)
+
+  tables.copy_keeps_row(
+    shape,
+    row,
+    rows,
+    count * shape.row_size,
+    0,
+    step_row(log, segment, count, bits, ids),
+  )
+  prove every step in 0..count {
+    shape.has_row(rows, step * shape.row_size, step_row(log, segment, step, bits, ids))
+  } by {
+    tables.copy_keeps_row(
+      shape,
+      earlier,
+      rows,
+      0,
+      step * shape.row_size,
+      step_row(log, segment, step, bits, ids),
+    )
+  }
+}
+
+proof fn copy_keeps_segments(
+  part: [u8],
+  rows: [u8],
+  log: Sequence,
+  plan: Plan,
+  layout: Layout,
+  first: Int,
+  end: Int,
+) {
+  require has_segments(part, log, plan, layout, first, end), appears_at(rows, part, 0)
+  claim has_segments(rows, log, plan, layout, first, end)
+
+  prove every segment in first..end {
+    has_steps(
+      rows,
+      layout.starts[segment] - layout.starts[first],
+      layout.shape,
+      layout.bits,
+      log,
+      segment,
+      plan.stretches[segment],
+    )
+  } by {
+    copy_keeps_steps(
+      part,
+      rows,
+      0,
+      layout.starts[segment] - layout.starts[first],
+      layout.shape,
+      layout.bits,
+      log,
+      segment,
+      plan.stretches[segment],
+    )
+  }
+}
+
+proof fn one_more_segment(
+  earlier: [u8],
+  own: [u8],
+  rows: [u8],
+  log: Sequence,
+  plan: Plan,
+  layout: Layout,
+  first: Int,
+  segment: Int,
+) {
+  require has_segments(earlier, log, plan, layout, first, segment),
+    segment < plan.stretches.size,
+    segment + 1 < layout.starts.size
+  require has_steps(own, 0, layout.shape, layout.bits, log, segment, plan.stretches[segment])
+  require appears_at(rows, earlier, 0),
+    appears_at(rows, own, layout.starts[segment] - layout.starts[first])
+  claim has_segments(rows, log, plan, layout, first, segment + 1)
+
+  copy_keeps_segments(earlier, rows, log, plan, layout, first, segment)
+  copy_keeps_steps(
+    own,
+    rows,
+    layout.starts[segment] - layout.starts[first],
+    0,
+    layout.shape,
+    layout.bits,
+    log,
+    segment,
+    plan.stretches[segment],
+  )
+}
