@@ -38,7 +38,13 @@ pub spec fn Block.serves(self, from: Int, to: Int) -> Bool {
 // A block lists the reasons that have more calls in it than this. Any period that the block serves
 // is longer than half a tile, so a reason with fewer can't be above the share there.
 pub fn listing_cutoff(tile_size: Size, smallest_share: Share) -> Size {
+  claim result == listing_limit(tile_size, smallest_share)
+
   smallest_share.cutoff(tile_size / 2 + 1)
+}
+
+pub spec fn listing_limit(tile_size: Int, smallest_share: Share) -> Int {
+  (tile_size / 2 + 1) * smallest_share.part / smallest_share.whole
 }
 
 // A reason that's above a supported share of a period always qualifies for its block's list.

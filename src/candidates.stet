@@ -56,7 +56,7 @@ pub fn tiers_for(
 pub fn Candidates.new(log: Sequence, smallest_share: Share, tile_bits: TileBits) -> Candidates {
   stretch_bits = max(tile_bits - 2, segment_bits)
   step_bits = if tile_bits <= segment_bits { max(tile_bits - 4, 0) } else { none }
-  nominated = nominees.of_each_block(log, smallest_share, 1 << tile_bits)
+  nominated = nominees.of_each_block(log, smallest_share, tile_bits)
   (plan, drafts) = give_columns(log, nominated, 1 << tile_bits, stretch_bits)
   counts = Ledger.new(log, plan, step_bits)
 

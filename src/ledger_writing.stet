@@ -161,7 +161,7 @@ simd fn count_stretches(log: Sequence, plan: Plan, first: Size, end: Size) -> Li
     log.add_to(edit seen, stretch << plan.stretch_bits, to)
     gains = gains_of(seen, ids, before)
     prove are_stretch_counts(gains, log, ids, stretch, plan.stretch_bits) by {
-      stops_at_end(log, (stretch + 1) << plan.stretch_bits)
+      sequence.stops_at_end(log, (stretch + 1) << plan.stretch_bits)
     }
 
     counted.push(gains)
@@ -255,7 +255,7 @@ inline fn count_segment(
     sequence.counts_whole_row(log, segment, id)
   }
 
-  proof stops_at_end(log, (segment + 1) * segment_size)
+  proof sequence.stops_at_end(log, (segment + 1) * segment_size)
   gains_of(seen, ids, before)
 }
 

@@ -43,6 +43,7 @@ pub fn Share.is_smaller_than(self, other: Share) -> Bool {
 // Returns the largest count that isn't above this share of so many calls.
 pub inline fn Share.cutoff(self, calls: Size) -> Size {
   claim every count: Size { (count > result) == @is_exceeded_by(count, calls) }
+  claim result == calls * @part / @whole and result <= calls
 
   if calls < 1 << 31 and @whole < 1 << 31 { return calls * @part / @whole }
   calls.mul_div(@part, @whole, :floor) else never

@@ -2,21 +2,13 @@
 
 part of ledger
 
-pub proof fn stops_at_end(log: Sequence, position: Int) {
-  claim every id: Id {
-    log.before(id, position) == log.before(id, min(position, log.calls))
-  } by {
-    counting.counts_stop(log.ids, id, position)
-  }
-}
-
 proof fn stretch_is_bounded(log: Sequence, id: Id, stretch: Int, bits: StretchBits) {
   claim 0
     <= calls_in_stretch(log, id, stretch, bits)
     <= min((stretch + 1) << bits, log.calls) - min(stretch << bits, log.calls)
 
-  stops_at_end(log, stretch << bits)
-  stops_at_end(log, (stretch + 1) << bits)
+  sequence.stops_at_end(log, stretch << bits)
+  sequence.stops_at_end(log, (stretch + 1) << bits)
   counting.counts_grow(
     log.ids,
     id,

@@ -260,3 +260,29 @@ pub proof fn counts_are_bounded(log: Sequence, id: Id, from: Int, to: Int) {
   counting.counts_grow(log.ids, id, from, to)
   if id >= log.reasons.size { counting.counts_none(log.ids, id, from, to) }
 }
+
+pub proof fn is_listed_twice(found: [Found], earlier: Int, later: Int) {
+  require 0 <= earlier < later < found.size
+  claim found[earlier].id != found[later].id or times_listed(found, found[later].id) >= 2
+
+  id = found[later].id
+  prove times_listed(found, id)
+    == times_listed(found[..later], id) + times_listed(found[later..], id)
+  prove times_listed(found[later..], id) >= 1
+  prove found[earlier].id != id or times_listed(found[..later], id) >= 1
+}
+
+pub proof fn stops_at_end(log: Sequence, position: Int) {
+  claim every id: Id {
+    log.before(id, position) == log.before(id, min(position, log.calls))
+  } by {
+    counting.counts_stop(log.ids, id, position)
+  }
+}
+
+pub proof fn ids_are_listed(found: [Found], id: Id) {
+  claim found.map(one => one.id).count_of(id) == times_listed(found, id)
+  decreases found.size
+
+  if found.size > 0 { ids_are_listed(found[..found.size - 1], id) }
+}
