@@ -159,9 +159,9 @@ inline fn Index.answer(self, asked: Share, from: Size, to: Size) -> Answer {
   answer.reasons.reserve_exact(8)  // Few answers have more.
   for tier in @tiers {
     block = tier.block_for(from, to, cutoff) else continue
-    tier.verify(@sequence, block, from, to, cutoff, (id, count) => {
-      answer.reasons.push(Tally { reason: @sequence.reasons[id], count })
-    })
+    for one in tier.verify(@sequence, block, from, to, cutoff) {
+      answer.reasons.push(Tally { reason: @sequence.reasons[one.id], count: one.count })
+    }
 
     answer.put_in_order()
     return answer

@@ -18,6 +18,7 @@ pub type TileBits = Int where 0 <= it <= 55
 pub inline fn block_for(from: Size, to: Size, tile_bits: TileBits) -> Block? {
   claim (result is none) == (2 * (to - from) <= 1 << tile_bits)
   claim if result is some(block) { block.serves(from, to) }
+  claim if result is some(block) { block.tile_size == 1 << (tile_bits + block.level) }
   claim terminates
 
   if 2 * (to - from) <= 1 << tile_bits { return none }
@@ -69,3 +70,24 @@ spec fn Block.calls_in(self, log: [u32]) -> [u32] {
 }
 
 spec fn calls_for(reason: u32, calls: [u32]) -> Int { calls.count(call => call == reason) }
+
+// A block's list is long enough for any supported share of a period that it serves.
+pub proof fn cutoff_is_listed(
+  block: Block,
+  from: Int,
+  to: Int,
+  share: Share,
+  smallest_share: Share,
+) {
+  require block.serves(from, to), not share.is_smaller_than(smallest_share)
+  claim (to - from) * share.part / share.whole >= listing_limit(block.tile_size, smallest_share)
+
+  limit = listing_limit(block.tile_size, smallest_share)
+  prove block.tile_size / 2 + 1 <= to - from
+  prove limit * smallest_share.whole <= (to - from) * smallest_share.part
+  prove limit * smallest_share.whole * share.whole
+    <= (to - from) * smallest_share.part * share.whole
+  prove (to - from) * smallest_share.part * share.whole
+    <= (to - from) * share.part * smallest_share.whole
+  prove limit * share.whole <= (to - from) * share.part
+}

@@ -1,29 +1,51 @@
-// For each block, the few reasons that could be above a supported share of a period inside it, and
-// the counting that verifies them.
+// For each block, the few reasons that could be above a supported share of a period inside it.
 
+part verifying, proofs/candidates, proofs/verifying
+
+import masks
 import parallel
 import ./alphabet { Id }
-import ./bits
-import ./blocks { Block, TileBits }
+import ./blocks { Block, TileBits, listing_limit }
+import ./columns { are_given }
+import ./counting
 import ./ledger { Ledger }
-import ./lists { Entry, Listing, Widths }
-import ./nominees
-import ./plan { Column, Plan, StretchBits }
+import ./lists { Entry, Listing, Lists, Packed, Widths, is_largest_first }
+import ./nominees { are_level, are_nominees }
+import ./plan { Column, Lease, Plan, StretchBits }
 import ./segments { rare_digit, segment_bits, segment_size }
-import ./sequence { Sequence }
+import ./sequence { Found, Sequence, Span, times_listed }
 import ./share { Share }
 
-// The blocks are numbered level by level. Block n's list is at byte `starts[n]` of `entries`.
+// These are the lists for `smallest_share` and any larger one. The lowest level's tiles have
+// `1 << tile_bits` calls.
 pub type Candidates {
-  tile_bits: TileBits,
+  pub readonly tile_bits: TileBits,
+  pub readonly smallest_share: Share,
   levels: List<Level>,
-  starts: List<Size>,
-  entries: List<u8>,
   ledger: Ledger,
 }
+  claim every number, level in @levels {
+    level.cutoff == listing_limit(1 << (@tile_bits + number), @smallest_share)
+  }
 
 // A level lists the reasons that have more calls in a block than `cutoff`.
-type Level { cutoff: Size, first_block: Size, widths: Widths }
+type Level { cutoff: Size, lists: Lists }
+
+// Whether these are the candidates of a log.
+pub spec fn Candidates.are_for(self, log: Sequence) -> Bool {
+  opaque
+
+  @ledger.is_for(log)
+    and every number, level in @levels { level.is_for(log, @ledger, 1 << (@tile_bits + number)) }
+}
+
+// Whether a block lists every reason that has more than `cutoff` of the calls `from..to`.
+pub spec fn Candidates.can_answer(self, block: Block, from: Int, to: Int, cutoff: Int) -> Bool {
+  block.serves(from, to)
+    and block.tile_size == 1 << (@tile_bits + block.level)
+    and block.level < @levels.size
+    and cutoff >= @levels[block.level].cutoff
+}
 
 // These are the lowest tiles for the usual shares.
 const usual_tile_bits = 14
@@ -54,218 +76,310 @@ pub fn tiers_for(
 }
 
 pub fn Candidates.new(log: Sequence, smallest_share: Share, tile_bits: TileBits) -> Candidates {
-  stretch_bits = max(tile_bits - 2, segment_bits)
+  claim result.are_for(log)
+    and result.tile_bits == tile_bits
+    and result.smallest_share == smallest_share
+
   step_bits = if tile_bits <= segment_bits { max(tile_bits - 4, 0) } else { none }
   nominated = nominees.of_each_block(log, smallest_share, tile_bits)
-  (plan, drafts) = give_columns(log, nominated, 1 << tile_bits, stretch_bits)
-  counts = Ledger.new(log, plan, step_bits)
+  (planned, given) = columns.give(log, nominated, tile_bits, max(tile_bits - 2, segment_bits))
+  counts = Ledger.new(log, planned, step_bits)
 
-  var levels = List<Level>(), starts = List<Size>(), entries = List<u8>()
-  for level, by_block in drafts {
-    tile_size = 1 << (tile_bits + level)
-    cutoff = blocks.listing_cutoff(tile_size, smallest_share)
-    widths = Widths.new(min(2 * tile_size, log.calls), log.reasons.size, plan.columns())
-    levels.push(Level { cutoff, first_block: starts.size, widths })
-    packed = parallel.filled_by(by_block.size, index => {
-      from = index * tile_size
-      var list =
-        counted_in_block(log, counts, from, min(from + 2 * tile_size, log.calls), by_block[index])
-      list.retain(entry => entry.count > cutoff)
-      list.sort_by_int(entry => -entry.count)
-      lists.packed(list, widths)
-    })
-
-    for list in packed {
-      starts.push(entries.size)
-      entries.extend(list)
+  var levels = List<Level>()
+  for number, by_block in nominated {
+    invariant levels.size == number
+    invariant every done, level in levels {
+      level.cutoff == listing_limit(1 << (tile_bits + done), smallest_share)
+        and level.is_for(log, counts, 1 << (tile_bits + done))
     }
+
+    tile_size = Size(1 << (tile_bits + number))
+    proof if not counts.has_steps() { tiles_are_whole(tile_bits + number, counts.stretch_bits) }
+    levels.push(
+      Level.new(
+        log,
+        planned,
+        counts,
+        by_block,
+        given[number],
+        tile_size,
+        blocks.listing_cutoff(tile_size, smallest_share),
+      )
+    )
   }
 
-  entries.grow_by(bits.spare_bytes, 0)
-  entries.shrink_to_fit()
-  starts.shrink_to_fit()
-  Candidates { tile_bits, levels, starts, entries, ledger: counts }
+  Candidates { tile_bits, smallest_share, levels, ledger: counts }
 }
 
 // Returns the block for the calls `from..to`, if it lists every reason that has more than `cutoff`
 // of them.
 pub inline fn Candidates.block_for(self, from: Size, to: Size, cutoff: Size) -> Block? {
+  claim if result is some(block) { @can_answer(block, from, to, cutoff) }
+
+  // There's always one for a supported share, unless the period is shorter than half a tile.
+  claim every share: Share {
+    if not share.is_smaller_than(@smallest_share)
+        and cutoff >= (to - from) * share.part / share.whole {
+      (result is none) == (2 * (to - from) <= 1 << @tile_bits)
+    }
+  }
+
   block = try blocks.block_for(from, to, @tile_bits)
+  prove every share: Share {
+    share.is_smaller_than(@smallest_share)
+      or (to - from) * share.part / share.whole >= listing_limit(block.tile_size, @smallest_share)
+  } by {
+    if not share.is_smaller_than(@smallest_share) {
+      blocks.cutoff_is_listed(block, from, to, share, @smallest_share)
+    }
+  }
+
   if cutoff >= @levels[block.level].cutoff { block } else { none }
 }
 
 // Returns the candidates that `verify` counts.
 pub fn Candidates.above(self, block: Block, cutoff: Size) -> List<Id> {
-  @list_of(block).entries_above(cutoff).map(entry => entry.id)
-}
-
-// Calls `found` with each of a block's candidates that has more than `cutoff` of the calls
-// `from..to`, and its count. A candidate with too few calls in the whole block isn't counted, so a
-// larger share reads less of the list.
-pub inline fn Candidates.verify(
-  self,
-  log: Sequence,
-  block: Block,
-  from: Size,
-  to: Size,
-  cutoff: Size,
-  found: fn(Id, Int),
-) {
-  if not @ledger.has_steps() {
-    for entry in @counted_together(log, block, from, to, cutoff) {
-      if entry.count > cutoff { found(entry.id, entry.count) }
-    }
-
-    return
-  }
-
-  span = log.span(from, to)
-
-  // The list is read 64 at a time. The rare candidates wait until the rest have been counted, and
-  // `rare` has a bit for each.
-  list = @list_of(block)
-  var first = 0, has_more = true
-  while has_more {
-    var rare: u64 = 0
-    for index in 0..64 {
-      entry = list.entry_above(first + index, cutoff) else {
-        has_more = false
-        break
-      }
-
-      Entry { id, column, .. } = entry
-      digits = (span.start.digit_of(id), span.end.digit_of(id))
-      if max(digits.0, digits.1) == rare_digit {
-        if @ledger.at_most(log, span, id, column) <= cutoff { continue }
-
-        if digits.0 == rare_digit { @ledger.prefetch_rare(log, span.start, column, rare == 0) }
-        if digits.1 == rare_digit { @ledger.prefetch_rare(log, span.end, column, rare == 0) }
-        rare |= u64(1) << index
-        continue
-      }
-
-      count = @ledger.count_common(log, span, id, column, digits)
-      if count > cutoff { found(entry.id, count) }
-    }
-
-    while rare != 0 {
-      entry = list.entry_above(first + rare.trailing_zeros(), 0) else panic("it was read before")
-      count = @ledger.count_above(log, span, entry.id, entry.column, cutoff)
-      if count > cutoff { found(entry.id, count) }
-      rare &= rare - 1
-    }
-
-    first += 64
-  }
+  @levels[block.level].lists.get(block.index).entries_above(cutoff).map(entry => entry.id)
 }
 
 // Starts to fetch the list for a period of about the calls `from..to`, and returns whether it has
 // one.
 pub inline fn Candidates.prefetch(self, from: Size, to: Size) -> Bool {
   block = blocks.block_for(from, to, @tile_bits) else return false
-  first = @starts[@levels[block.level].first_block + block.index]
-  @entries.prefetch(first)
-  @entries.prefetch(first + 32)
+  if @levels.get(block.level) is some(level) { level.lists.prefetch(block.index) }
   @ledger.prefetch_totals(from / segment_size)
   @ledger.prefetch_totals(to / segment_size)
   true
 }
 
 pub fn Candidates.size_in_bytes(self) -> Int {
-  8 * @starts.size + @entries.size + @ledger.size_in_bytes()
+  @levels.sum(level => level.lists.size_in_bytes()) + @ledger.size_in_bytes()
 }
 
-inline fn Candidates.list_of(self, block: Block) -> Listing {
-  level = @levels[block.level]
-  Listing { bytes: @entries[@starts[level.first_block + block.index]..], widths: level.widths }
-}
-
-// Reserves a column for each nominee, for as long as its block lasts. Returns them in the nominees'
-// order. Higher levels go first, which gives the most common reasons the first
-// columns.
-fn give_columns(
+fn Level.new(
   log: Sequence,
-  nominated: [List<List<Id>>],
-  lowest_tile_size: Size,
-  stretch_bits: StretchBits,
-) -> (Plan, List<List<List<(Id, Column)>>>) {
-  stretch_size = 1 << stretch_bits
-  var plan = Plan.new(log.reasons.size, stretch_bits)
-  var given = List.filled(nominated.size, List<List<(Id, Column)>>())
-  for start in 0..log.calls by stretch_size {
-    for level, by_block in reverse nominated {
-      tile_size = lowest_tile_size << level
-      for index in given[level].size..min(
-        (start + stretch_size).ceil_div(tile_size),
-        by_block.size,
-      ) {
-        until = (index + 2) * tile_size
-        given[level].push(by_block[index].map(id => (id, plan.reserve(id, until))))
+  planned: Plan,
+  counts: Ledger,
+  nominated: [List<Id>],
+  given: [List<Column>],
+  tile_size: Size,
+  cutoff: Size,
+) -> Level {
+  require tile_size >= 1, given.size == nominated.size
+  proved require counts.is_for(log)
+    and counts.holders == planned.stretches
+    and counts.stretch_bits == planned.stretch_bits
+  proved require are_level(nominated, log, tile_size, cutoff)
+    and are_given(given, nominated, planned, tile_size)
+  proved require counts.has_steps() or tile_size % (1 << counts.stretch_bits) == 0
+  claim result.cutoff == cutoff and result.is_for(log, counts, tile_size)
+
+  widths = Widths.new(min(2 * tile_size, log.calls), log.reasons.size, planned.columns())
+  packed = parallel.filled_by(nominated.size, index => {
+    proof {
+      prove index * tile_size < log.calls
+      prove are_nominees(nominated[index], log, index * tile_size, (index + 2) * tile_size, cutoff)
+      prove columns.is_given(
+        given[index],
+        nominated[index],
+        planned,
+        index * tile_size,
+        (index + 2) * tile_size,
+      )
+      if not counts.has_steps() {
+        multiple_is_whole(index, tile_size, 1 << counts.stretch_bits)
+        multiple_is_whole(index + 2, tile_size, 1 << counts.stretch_bits)
       }
     }
 
-    plan.end_stretch()
-  }
-
-  (plan, given)
-}
-
-// Counts the nominees of the block that has the calls `from..to`.
-simd fn counted_in_block(
-  log: Sequence,
-  counts: Ledger,
-  from: Size,
-  to: Size,
-  given: [(Id, Column)],
-) -> List<Entry> {
-  stretch_size = 1 << counts.stretch_bits
-  is_whole_stretches = from % stretch_size == 0 and (to % stretch_size == 0 or to == log.calls)
-  (first, last) = (from / stretch_size, to.ceil_div(stretch_size))
-  span = log.span(from, to)
-  var entries = List<Entry>()
-  entries.reserve_exact(given.size)
-  for (id, column) in given {
-    count = if is_whole_stretches {
-      counts.between(log, id, column, first, last)
-    } else {
-      counts.count_above(log, span, id, column, 0)
-    }
-
-    entries.push(Entry { id, column, count })
-  }
-
-  entries
-}
-
-// Counts the candidates for a tiny share, whose ledger has no steps. There may be very many, so the
-// calls between the period's ends and the nearest stretches' are read just once.
-simd fn Candidates.counted_together(
-  self,
-  log: Sequence,
-  block: Block,
-  from: Size,
-  to: Size,
-  cutoff: Size,
-) -> List<Entry> {
-  stretch_size = 1 << @ledger.stretch_bits
-  (first, last) = ((from + stretch_size / 2) / stretch_size, (to + stretch_size / 2) / stretch_size)
-  (near_from, near_to) = (min(first * stretch_size, log.calls), min(last * stretch_size, log.calls))
-  var entries = @list_of(block).entries_above(cutoff)
-  entries.retain(entry => {
-    @ledger.between(log, entry.id, entry.column, from / stretch_size, to.ceil_div(stretch_size))
-      > cutoff
+    list_block(
+      log,
+      planned,
+      counts,
+      nominated[index],
+      given[index],
+      index * tile_size,
+      (index + 2) * tile_size,
+      cutoff,
+      widths,
+    )
   })
 
-  if entries.is_empty() { return entries }
+  Level { cutoff, lists: Lists.new(packed, widths) }
+}
 
-  ids = entries.map(entry => entry.id)
-  at_from = log.count_each(ids, min(from, near_from), max(from, near_from))
-  at_to = log.count_each(ids, min(to, near_to), max(to, near_to))
-  for index, edit entry in entries {
-    entry.count = @ledger.between(log, entry.id, entry.column, first, last)
-      + (near_from - from).sign() * at_from[index]
-      + (to - near_to).sign() * at_to[index]
+// Counts the nominees of the block that has the calls `from..to`, and lists those above the cutoff.
+fn list_block(
+  log: Sequence,
+  _planned: Plan,
+  counts: Ledger,
+  ids: [Id],
+  given: [Column],
+  from: Size,
+  to: Int,
+  cutoff: Size,
+  widths: Widths,
+) -> Packed {
+  require from < min(to, log.calls)
+  proved require counts.is_for(log)
+    and counts.holders == _planned.stretches
+    and counts.stretch_bits == _planned.stretch_bits
+  proved require are_nominees(ids, log, from, to, cutoff)
+    and columns.is_given(given, ids, _planned, from, to)
+  proved require counts.has_steps()
+    or (from % (1 << counts.stretch_bits) == 0 and to % (1 << counts.stretch_bits) == 0)
+  proved require every entry: Entry {
+    if entry.count <= min(to - from, log.calls)
+        and entry.id < log.reasons.size
+        and entry.column < _planned.columns() {
+      widths.has_room_for(entry)
+    }
+  }
+
+  claim result.widths == widths and is_list_of(result.entries, log, counts, from, to, cutoff)
+
+  prove every k in 0..ids.size {
+    counts.follows(ids[k], given[k], from, to) and given[k] < _planned.columns()
+  } by {
+    plan.is_kept(_planned, Lease { id: ids[k], column: given[k], from, to })
+  }
+
+  var entries =
+    count_nominees(log, counts, ids, given, from, to, cutoff, proof_only(_planned.columns()))
+  entries.sort_by_int(entry => -entry.count)
+  prove every entry in entries { widths.has_room_for(entry) } by {
+    sequence.counts_are_bounded(log, entry.id, from, to)
+  }
+
+  Packed.new(entries, widths)
+}
+
+simd fn count_nominees(
+  log: Sequence,
+  counts: Ledger,
+  ids: [Id],
+  given: [Column],
+  from: Size,
+  to: Int,
+  cutoff: Size,
+  column_count: ProofOnly<Int>,
+) -> List<Entry> {
+  require from < min(to, log.calls), given.size == ids.size
+  proved require counts.is_for(log) and are_nominees(ids, log, from, to, cutoff)
+  proved require every k in 0..ids.size {
+    counts.follows(ids[k], given[k], from, to) and given[k] < column_count
+  }
+
+  proved require counts.has_steps()
+    or (from % (1 << counts.stretch_bits) == 0 and to % (1 << counts.stretch_bits) == 0)
+  claim every entry in result {
+    is_entry_of(entry, log, counts, from, to, cutoff) and entry.column < column_count
+  }
+
+  claim every id: Id {
+    entries_for(result, id) == Int(log.calls_for(id, from, to) > cutoff)
+  }
+
+  span = log.span(from, min(to, log.calls))
+  var entries = List<Entry>()
+  entries.reserve_exact(ids.size)
+  for done, id in ids {
+    invariant every entry in entries {
+      is_entry_of(entry, log, counts, from, to, cutoff) and entry.column < column_count
+    }
+
+    invariant every other: Id {
+      entries_for(entries, other)
+        == if log.calls_for(other, from, to) > cutoff { ids[..done].count_of(other) } else { 0 }
+    }
+
+    count = count_in_block(log, counts, span, to, id, given[done])
+    if count > cutoff {
+      entries.push(Entry { id, column: given[done], count: Size(count) })
+    }
   }
 
   entries
+}
+
+// The block ends at `to`, which may be past the end of its span and of the log.
+inline fn count_in_block(
+  log: Sequence,
+  counts: Ledger,
+  span: Span,
+  to: Int,
+  id: Id,
+  column: Column,
+) -> Int {
+  proved require counts.is_for(log) and log.has_span(span) and span.to == min(to, log.calls)
+  proved require counts.follows(id, column, span.from, to)
+  proved require counts.has_steps()
+    or (span.from % (1 << counts.stretch_bits) == 0 and to % (1 << counts.stretch_bits) == 0)
+  claim result == log.calls_for(id, span.from, to)
+
+  bits = counts.stretch_bits
+  prove counts.follows(id, column, span.from, span.to)
+  proof {
+    sequence.stops_at_end(log, to)
+    sequence.counts_are_bounded(log, id, span.from, span.to)
+  }
+
+  if span.from % (1 << bits) != 0 or to % (1 << bits) != 0 {
+    return counts.count_above(log, span, id, column, 0)
+  }
+
+  (first, end) = (span.from >> bits, ((span.to - 1) >> bits) + 1)
+  proof {
+    ledger.follows_stretches(counts, log, id, column, span.from, span.to)
+    prove first <= end
+        and first << bits == span.from
+        and min(end << bits, log.calls) == span.to by {
+      cases bits
+    }
+
+    sequence.stops_at_end(log, end << bits)
+  }
+
+  counts.between(log, id, column, first, end)
+}
+
+spec fn entries_for(entries: [Entry], id: Id) -> Int { entries.count(entry => entry.id == id) }
+
+spec fn is_entry_of(
+  entry: Entry,
+  log: Sequence,
+  counts: Ledger,
+  from: Int,
+  to: Int,
+  cutoff: Int,
+) -> Bool {
+  entry.count == log.calls_for(entry.id, from, to)
+    and entry.count > cutoff
+    and counts.follows(entry.id, entry.column, from, to)
+}
+
+// Whether this lists just the reasons that have more than `cutoff` of the calls `from..to`.
+spec fn is_list_of(
+  entries: [Entry],
+  log: Sequence,
+  counts: Ledger,
+  from: Int,
+  to: Int,
+  cutoff: Int,
+) -> Bool {
+  opaque
+
+  is_largest_first(entries)
+    and (every entry in entries { is_entry_of(entry, log, counts, from, to, cutoff) })
+    and every id: Id {
+      entries_for(entries, id) == Int(log.calls_for(id, from, to) > cutoff)
+    }
+}
+
+spec fn Level.is_for(self, log: Sequence, counts: Ledger, tile_size: Int) -> Bool {
+  opaque
+
+  every index, entries in @lists.entries {
+    is_list_of(entries, log, counts, index * tile_size, (index + 2) * tile_size, @cutoff)
+  }
 }

@@ -12,9 +12,9 @@ test "a list is read as far as its counts are above the cutoff" (
   )
 
   // What follows a list may be anything.
-  bytes = packed(entries, widths) + List.filled(bits.spare_bytes, u8(255))
+  bytes = Packed.new(entries, widths).bytes + List.filled(bits.spare_bytes, u8(255))
   for bar in [0, Int(cutoff)] {
-    expect Listing { bytes, widths }.entries_above(bar)
+    expect Listing { bytes, widths, entries: proof_only(entries) }.entries_above(bar)
       == entries.filter(entry => entry.count > bar)
   }
 }

@@ -254,7 +254,7 @@ proof fn peaks_limit(log: Sequence, from: Int, to: Int) {
 
 pub proof fn counts_are_bounded(log: Sequence, id: Id, from: Int, to: Int) {
   require 0 <= from <= to
-  claim 0 <= log.calls_for(id, from, to) <= to - from
+  claim 0 <= log.calls_for(id, from, to) <= min(to - from, log.calls)
   claim id < log.reasons.size or log.calls_for(id, from, to) == 0
 
   counting.counts_grow(log.ids, id, from, to)

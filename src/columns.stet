@@ -1,0 +1,176 @@
+// Reserves a column of the ledger for each nominee, for as long as its block lasts.
+
+part proofs/columns
+
+import ./alphabet { Id }
+import ./blocks { TileBits }
+import ./ledger
+import ./plan { Column, Lease, Plan, StretchBits }
+import ./sequence { Sequence }
+
+// Whether each of some reasons has its column for the calls `from..to`.
+pub spec fn is_given(given: [Column], ids: [Id], planned: Plan, from: Int, to: Int) -> Bool {
+  given.size == ids.size
+    and every k, id in ids { planned.keeps(Lease { id, column: given[k], from, to }) }
+}
+
+// The same, for the first blocks of a level.
+pub spec fn are_given(
+  given: [List<Column>],
+  nominated: [List<Id>],
+  planned: Plan,
+  tile_size: Int,
+) -> Bool {
+  opaque
+
+  given.size <= nominated.size and every index, own in given {
+    is_given(own, nominated[index], planned, index * tile_size, (index + 2) * tile_size)
+  }
+}
+
+// Returns the plan, and the columns in the nominees' order.
+pub fn give(
+  log: Sequence,
+  nominated: [List<List<Id>>],
+  tile_bits: TileBits,
+  stretch_bits: StretchBits,
+) -> (Plan, List<List<List<Column>>>) {
+  require tile_bits + nominated.size <= 56
+  proved require every level, by_block in nominated {
+    (by_block.size - 1) * (1 << (tile_bits + level)) < log.calls
+  }
+
+  claim result.0.stretch_bits == stretch_bits
+    and ledger.covers(result.0.stretches, stretch_bits, log)
+  claim result.1.size == nominated.size
+  claim every level, by_block in nominated {
+    result.1[level].size == by_block.size
+      and are_given(result.1[level], by_block, result.0, 1 << (tile_bits + level))
+  }
+
+  var planned = Plan.new(log.reasons.size, stretch_bits)
+  var given = List.filled(nominated.size, List<List<Column>>())
+  while planned.start < log.calls {
+    invariant planned.stretch_bits == stretch_bits
+      and planned.start - (1 << stretch_bits) < log.calls
+      and given.size == nominated.size
+    invariant every level, by_block in nominated {
+      is_up_to(given[level], by_block, planned, 1 << (tile_bits + level), planned.start)
+    }
+
+    decreases log.calls - planned.start
+
+    give_stretch(edit planned, edit given, nominated, tile_bits)
+  }
+
+  (planned, given)
+}
+
+// Higher levels go first, which gives the most common reasons the first columns.
+fn give_stretch(
+  edit planned: Plan,
+  edit given: [List<List<Column>>],
+  nominated: [List<List<Id>>],
+  tile_bits: TileBits,
+) {
+  spec end = (old planned).start + (1 << (old planned).stretch_bits)
+
+  require tile_bits + nominated.size <= 56, given.size == nominated.size
+  proved require every level, by_block in nominated {
+    is_up_to(given[level], by_block, planned, 1 << (tile_bits + level), planned.start)
+  }
+
+  claim planned.stretch_bits == (old planned).stretch_bits and planned.start == end
+  claim every level, by_block in nominated {
+    is_up_to(given[level], by_block, planned, 1 << (tile_bits + level), end)
+  }
+
+  for level in reverse 0..nominated.size {
+    invariant planned.stretch_bits == (old planned).stretch_bits
+      and planned.stretches == (old planned).stretches
+    invariant every other, by_block in nominated {
+      is_up_to(
+        given[other],
+        by_block,
+        planned,
+        1 << (tile_bits + other),
+        if other < level { planned.start } else { end },
+      )
+    }
+
+    spec (before, given_before) = (planned, given)
+    give_level(edit planned, edit given[level], nominated[level], 1 << (tile_bits + level))
+    prove every other, by_block in nominated {
+      are_given(given_before[other], by_block, planned, 1 << (tile_bits + other))
+    } by {
+      stay_given(given_before[other], by_block, before, planned, 1 << (tile_bits + other))
+    }
+  }
+
+  spec last = planned
+  planned.end_stretch()
+  prove every level, by_block in nominated {
+    are_given(given[level], by_block, planned, 1 << (tile_bits + level))
+  } by {
+    stay_given(given[level], by_block, last, planned, 1 << (tile_bits + level))
+  }
+}
+
+// Gives columns to a level's blocks that start in this stretch.
+fn give_level(
+  edit planned: Plan,
+  edit given: List<List<Column>>,
+  nominated: [List<Id>],
+  tile_size: Size,
+) {
+  proved require is_up_to(given, nominated, planned, tile_size, planned.start)
+  claim planned.keeps_all_of(old planned) and planned.stretches == (old planned).stretches
+  claim is_up_to(given, nominated, planned, tile_size, planned.start + (1 << planned.stretch_bits))
+
+  end = planned.start + (1 << planned.stretch_bits)
+  while given.size < nominated.size and given.size * tile_size < end {
+    invariant planned.keeps_all_of(old planned) and planned.stretches == (old planned).stretches
+    invariant is_up_to(given, nominated, planned, tile_size, planned.start)
+    decreases nominated.size - given.size
+
+    spec before = planned
+    own = give_block(
+      edit planned,
+      nominated[given.size],
+      proof_only(given.size * tile_size),
+      (given.size + 2) * tile_size,
+    )
+    proof stay_given(given, nominated, before, planned, tile_size)
+    given.push(own)
+  }
+}
+
+inline fn give_block(edit planned: Plan, ids: [Id], from: ProofOnly<Int>, to: Int) -> List<Column> {
+  proved require planned.start <= from
+  claim planned.keeps_all_of(old planned) and planned.stretches == (old planned).stretches
+  claim is_given(result, ids, planned, from, to)
+
+  var given = List<Column>()
+  given.reserve_exact(ids.size)
+  for done, id in ids {
+    invariant planned.keeps_all_of(old planned) and planned.stretches == (old planned).stretches
+    invariant is_given(given, ids[..done], planned, from, to)
+
+    given.push(planned.reserve(id, to))
+  }
+
+  given
+}
+
+// Whether each block that starts before a position has its columns.
+spec fn is_up_to(
+  given: [List<Column>],
+  nominated: [List<Id>],
+  planned: Plan,
+  tile_size: Int,
+  position: Int,
+) -> Bool {
+  given.size <= nominated.size
+    and are_given(given, nominated, planned, tile_size)
+    and (given.size == nominated.size or given.size * tile_size >= position)
+}
