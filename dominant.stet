@@ -5,10 +5,13 @@
 
 pub module
 
+part src/proofs/dominant
+
 import cpu/simd512
-import ./src/alphabet
+import ./src/alphabet { Id, are_ids_of }
 import ./src/candidates { Candidates }
-import ./src/sequence { Sequence }
+import ./src/counting
+import ./src/sequence { Found, Sequence, times_listed }
 import ./src/share
 import ./src/ticks
 import ./src/timeline { Timeline }
@@ -23,6 +26,27 @@ pub data Tally { reason: Reason, count: Int }
 // `calls` counts all of the period's calls. `reasons` has the most common first, and among equal
 // counts, the lowest code.
 pub data Answer { calls: Int, reasons: List<Tally> }
+
+// What the claims below promise of an answer, given the reason for each of its period's calls.
+pub spec fn Answer.is_right_for(self, calls: [Reason], share: Share) -> Bool {
+  // A reason is named once if it's strictly above the share, and otherwise not at all.
+  names_just_the_winners = every reason: Reason {
+    @reasons.count(tally => tally.reason == reason)
+      == Int(calls.count_of(reason) * share.whole > share.part * calls.size)
+  }
+
+  has_exact_counts = every tally in @reasons { tally.count == calls.count_of(tally.reason) }
+  @calls == calls.size and names_just_the_winners and has_exact_counts and are_in_order(@reasons)
+}
+
+pub spec fn are_in_order(reasons: [Tally]) -> Bool {
+  every later, second in reasons {
+    every earlier in 0..later {
+      first = reasons[earlier]
+      first.count > second.count or (first.count == second.count and first.reason <= second.reason)
+    }
+  }
+}
 
 pub data ShareTooSmall { asked: Share, limit: Share }
 pub data BadRange { from: Int, to: Int, calls: Int }
@@ -95,23 +119,34 @@ pub simd fn CallLog.above(self, asked: Share, start: Moment, end: Moment) -> Ans
 // Returns about how much memory the log holds, with its index.
 pub fn CallLog.size_in_bytes(self) -> Int { @index.size_in_bytes() + @timeline.size_in_bytes() }
 
-// Answers for a range of calls, by their positions in the log.
+// Answers for a range of calls, by their positions in the log. `reasons` is the list that it was
+// built from, which only claims can read, and which takes no memory.
 pub type Index {
   pub readonly calls: Size,
   pub readonly smallest_share: Share,
+  pub readonly reasons: ProofOnly<List<Reason>>,
   sequence: Sequence,
   tiers: List<Candidates>,
-}
+} where sequence.calls == calls
+  claim are_ids_of(@sequence.ids, @reasons, @sequence.reasons)
+  claim every tier in @tiers { tier.are_for(@sequence) }
 
 // Builds an index that can be asked about `smallest_share` or any larger one. It doesn't need the
 // list of reasons afterward.
 pub fn Index.new(reasons: [Reason], smallest_share: Share) -> Index {
   claim result.calls == reasons.size and result.smallest_share == smallest_share
+  claim result.reasons == reasons
 
   stored = Sequence.new(reasons)
   tiers = candidates.tiers_for(smallest_share, stored.reasons.size, reasons.size)
     .map(((tile_bits, listed_share)) => Candidates.new(stored, listed_share, tile_bits))
-  Index { calls: reasons.size, smallest_share, sequence: stored, tiers }
+  Index {
+    calls: reasons.size,
+    smallest_share,
+    reasons: proof_only(reasons),
+    sequence: stored,
+    tiers,
+  }
 }
 
 // Returns the reasons that are strictly above a share of the calls from position `from` up to, but
@@ -125,6 +160,8 @@ pub simd fn Index.above(self, asked: Share, from: Int, to: Int) -> Answer
   } else {
     fails BadRange
   }
+
+  claim if succeeds { result.is_right_for(@reasons[from..to], asked) }
 
   simd512.enable()
   @check_share(asked)
@@ -152,43 +189,56 @@ inline fn Index.prefetch(self, from: Size, to: Size) {
 
 inline fn Index.answer(self, asked: Share, from: Size, to: Size) -> Answer {
   require from <= to <= @calls
-  proved require not asked.is_smaller_than(@smallest_share)
+  claim result.is_right_for(@reasons[from..to], asked)
 
   cutoff = asked.cutoff(to - from)
-  var answer = Answer { calls: to - from, reasons: [] }
-  answer.reasons.reserve_exact(8)  // Few answers have more.
+  found = @find(from, to, cutoff)
+  var reasons = found.map(one => Tally { reason: @sequence.reasons[one.id], count: one.count })
+  proof names_the_winners(self, found, reasons, from, to, cutoff)
+  prove every reason: Reason {
+    (@reasons[from..to].count_of(reason) > cutoff)
+      == asked.is_exceeded_by(@reasons[from..to].count_of(reason), to - from)
+  }
+
+  put_in_order(edit reasons)
+  Answer { calls: to - from, reasons }
+}
+
+// Returns the reasons that have more than `cutoff` of the calls `from..to`.
+inline fn Index.find(self, from: Size, to: Size, cutoff: Size) -> List<Found> {
+  require from <= to <= @calls
+  claim @sequence.is_answer(result, from, to, cutoff)
+
   for tier in @tiers {
     block = tier.block_for(from, to, cutoff) else continue
-    for one in tier.verify(@sequence, block, from, to, cutoff) {
-      answer.reasons.push(Tally { reason: @sequence.reasons[one.id], count: one.count })
-    }
-
-    answer.put_in_order()
-    return answer
+    return tier.verify(@sequence, block, from, to, cutoff)
   }
 
   // Lists for periods this short would take more room than the log itself.
-  for one in @sequence.search(from, to, cutoff) {
-    answer.reasons.push(Tally { reason: @sequence.reasons[one.id], count: one.count })
-  }
-
-  answer.put_in_order()
-  answer
+  @sequence.search(from, to, cutoff)
 }
 
 // The reasons come nearly in order, and are usually few, which suits an insertion sort.
-inline fn Answer.put_in_order(edit self) {
-  if @reasons.size > 32 { return @reasons.sort_with(comes_before) }
+inline fn put_in_order(edit reasons: [Tally]) {
+  claim is_permutation(reasons, old reasons) and are_in_order(reasons)
 
-  for next in 1..@reasons.size {
-    tally = @reasons[next]
+  if reasons.size > 32 { return reasons.sort_with(comes_before) }
+
+  for next in 0..reasons.size {
+    invariant is_permutation(reasons, old reasons) and are_in_order(reasons[..next])
+
     var place = next
-    while place > 0 and comes_before(tally, @reasons[place - 1]) {
-      @reasons[place] = @reasons[place - 1]
+    while place > 0 and comes_before(reasons[place], reasons[place - 1]) {
+      invariant 0 <= place <= next and is_permutation(reasons, old reasons)
+      invariant every later in 0..=next {
+        every earlier in 0..later {
+          later == place or not comes_before(reasons[later], reasons[earlier])
+        }
+      }
+
+      reasons.swap(place - 1, place)
       place -= 1
     }
-
-    @reasons[place] = tally
   }
 }
 

@@ -51,7 +51,7 @@ proof fn list_has_winners(
     listed <= cutoff
   claim has_winners(entries, log, counts, from, to, cutoff)
 
-  prove every k, entry in entries { counts.follows(entry.id, entry.column, from, to) } by {
+  prove every entry in entries { counts.follows(entry.id, entry.column, from, to) } by {
     prove is_entry_of(entry, log, counts, start, end, listed)
   }
 
