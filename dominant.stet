@@ -14,6 +14,7 @@ import ./src/counting
 import ./src/sequence { Found, Sequence, times_listed }
 import ./src/share
 import ./src/ticks
+import ./src/tiers { is_short, suits, tiers_for }
 import ./src/timeline { Timeline }
 
 pub type Reason = alphabet.Reason
@@ -130,6 +131,9 @@ pub type Index {
 } where sequence.calls == calls
   claim are_ids_of(@sequence.ids, @reasons, @sequence.reasons)
   claim every tier in @tiers { tier.are_for(@sequence) }
+  claim every share: Share {
+    if share.is_at_least(@smallest_share) { is_short(@calls, share) or has_tier_for(@tiers, share) }
+  }
 
 // Builds an index that can be asked about `smallest_share` or any larger one. It doesn't need the
 // list of reasons afterward.
@@ -138,8 +142,12 @@ pub fn Index.new(reasons: [Reason], smallest_share: Share) -> Index {
   claim result.reasons == reasons
 
   stored = Sequence.new(reasons)
-  tiers = candidates.tiers_for(smallest_share, stored.reasons.size, reasons.size)
-    .map(((tile_bits, listed_share)) => Candidates.new(stored, listed_share, tile_bits))
+  chosen = tiers_for(smallest_share, stored.reasons.size, reasons.size)
+  tiers = chosen.map(((tile_bits, listed_share)) => Candidates.new(stored, listed_share, tile_bits))
+  prove every k in 0..chosen.size {
+    tiers[k].tile_bits == chosen[k].0 and tiers[k].smallest_share == chosen[k].1
+  }
+
   Index {
     calls: reasons.size,
     smallest_share,
@@ -162,6 +170,9 @@ pub simd fn Index.above(self, asked: Share, from: Int, to: Int) -> Answer
   }
 
   claim if succeeds { result.is_right_for(@reasons[from..to], asked) }
+
+  // A long period is answered from a list, and isn't searched.
+  claim is_short(to - from, asked) or Sequence.search never called
 
   simd512.enable()
   @check_share(asked)
@@ -189,10 +200,12 @@ inline fn Index.prefetch(self, from: Size, to: Size) {
 
 inline fn Index.answer(self, asked: Share, from: Size, to: Size) -> Answer {
   require from <= to <= @calls
+  proved require asked.is_at_least(@smallest_share)
   claim result.is_right_for(@reasons[from..to], asked)
+  claim is_short(to - from, asked) or Sequence.search never called
 
   cutoff = asked.cutoff(to - from)
-  found = @find(from, to, cutoff)
+  found = @find(asked, from, to, cutoff)
   var reasons = found.map(one => Tally { reason: @sequence.reasons[one.id], count: one.count })
   proof names_the_winners(self, found, reasons, from, to, cutoff)
   prove every reason: Reason {
@@ -205,11 +218,21 @@ inline fn Index.answer(self, asked: Share, from: Size, to: Size) -> Answer {
 }
 
 // Returns the reasons that have more than `cutoff` of the calls `from..to`.
-inline fn Index.find(self, from: Size, to: Size, cutoff: Size) -> List<Found> {
+inline fn Index.find(self, _asked: Share, from: Size, to: Size, cutoff: Size) -> List<Found> {
   require from <= to <= @calls
+  proved require _asked.is_at_least(@smallest_share)
+    and cutoff == (to - from) * _asked.part / _asked.whole
   claim @sequence.is_answer(result, from, to, cutoff)
+  claim is_short(to - from, _asked) or Sequence.search never called
 
-  for tier in @tiers {
+  proof tiers.shorter_is_short(to - from, @calls, _asked)
+  for tried, tier in @tiers {
+    invariant is_short(to - from, _asked) or not has_tier_for(@tiers[..tried], _asked)
+
+    proof if 2 * (to - from) <= 1 << tier.tile_bits {
+      tiers.half_tile_is_short(to - from, tier.tile_bits, _asked)
+    }
+
     block = tier.block_for(from, to, cutoff) else continue
     return tier.verify(@sequence, block, from, to, cutoff)
   }
@@ -244,4 +267,8 @@ inline fn put_in_order(edit reasons: [Tally]) {
 
 inline fn comes_before(a: Tally, b: Tally) -> Bool {
   (a.count > b.count) | ((a.count == b.count) & (a.reason < b.reason))
+}
+
+spec fn has_tier_for(tiers: [Candidates], share: Share) -> Bool {
+  any tier in tiers { suits(tier.tile_bits, tier.smallest_share, share) }
 }

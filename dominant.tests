@@ -118,13 +118,32 @@ test "long logs agree with the plain version, from fewer than 4 / share candidat
     part = if round % 2 == 0 { limit } else { limit + rng.below(100) }
     asked = Share.fraction(part, 1000)
     expect index.above(asked, from, to) == plain_answer(log[from..to], part, 1000)
-
-    cutoff = asked.cutoff(to - from)
-    for tier in index.tiers {
-      block = tier.block_for(from, to, cutoff) else continue
-      expect tier.above(block, cutoff).size * part < 4000
-    }
+    expect_short_list(index, asked, from, to)
   }
+}
+
+// A period has to have a list unless it's short, and any list for it has under 4 / share
+// candidates.
+fn expect_short_list(index: Index, asked: Share, from: Size, to: Size) {
+  cutoff = asked.cutoff(to - from)
+  lists = index.tiers.filter_map(
+    tier => tier.block_for(from, to, cutoff).map(block => tier.above(block, cutoff))
+  )
+  for list in lists { expect list.size * asked.part < 4 * asked.whole }
+
+  is_tiny = 256 * asked.part < asked.whole
+  may_search = to - from <= 8192 or (is_tiny and (to - from) * asked.part < 512 * asked.whole)
+  expect may_search or not lists.is_empty()
+}
+
+test "a long period has a list, even at a share that only a later tier supports" {
+  set_time_limit(120s)
+  log = samples.log_of(:distinct, 600_000, 1)
+  index = Index.new(log, Share.fraction(1, 1000))
+  expect index.tiers.size == 2
+  (asked, from, to) = (Share.fraction(1, each(100, 257, 1000)), 7, 590_000)
+  expect_short_list(index, asked, from, to)
+  expect index.above(asked, from, to).reasons == []
 }
 
 test "periods over many segments agree with the plain version, at usual and tiny shares" {
@@ -139,6 +158,7 @@ test "periods over many segments agree with the plain version, at usual and tiny
     part = limit + [0, 5, rng.below(300)][round / 4]
     expect index.above(Share.fraction(part, 10_000), from, to)
       == plain_answer(log[from..to], part, 10_000)
+    expect_short_list(index, Share.fraction(part, 10_000), from, to)
   }
 }
 

@@ -79,7 +79,7 @@ pub proof fn cutoff_is_listed(
   share: Share,
   smallest_share: Share,
 ) {
-  require block.serves(from, to), not share.is_smaller_than(smallest_share)
+  require block.serves(from, to), share.is_at_least(smallest_share)
   claim (to - from) * share.part / share.whole >= listing_limit(block.tile_size, smallest_share)
 
   limit = listing_limit(block.tile_size, smallest_share)

@@ -47,34 +47,6 @@ pub spec fn Candidates.can_answer(self, block: Block, from: Int, to: Int, cutoff
     and cutoff >= @levels[block.level].cutoff
 }
 
-// These are the lowest tiles for the usual shares.
-const usual_tile_bits = 14
-
-// Returns the sizes and shares to keep lists for, so that any share from `smallest_share` up has
-// them. A tile is far longer than its list, which keeps the lists smaller than the log. So a tiny
-// share needs long tiles, and gets lists of its own in order not to slow down the usual shares.
-pub fn tiers_for(
-  smallest_share: Share,
-  reason_count: Size,
-  calls: Size,
-) -> List<(TileBits, Share)> {
-  var tiers = List<(TileBits, Share)>()
-  for tile_bits in usual_tile_bits..=55 {
-    tile_size = 1 << tile_bits
-    if 2 * calls <= tile_size { break }
-
-    affordable = Share.fraction(64, tile_size) catch _ { panic("a tile has over 64 calls") }
-    if not smallest_share.is_smaller_than(affordable) or reason_count <= tile_size / 128 {
-      tiers.push((tile_bits, smallest_share))
-      break
-    }
-
-    if (tile_bits - usual_tile_bits) % 4 == 0 { tiers.push((tile_bits, affordable)) }
-  }
-
-  tiers
-}
-
 pub fn Candidates.new(log: Sequence, smallest_share: Share, tile_bits: TileBits) -> Candidates {
   claim result.are_for(log)
     and result.tile_bits == tile_bits
@@ -118,18 +90,17 @@ pub inline fn Candidates.block_for(self, from: Size, to: Size, cutoff: Size) -> 
 
   // There's always one for a supported share, unless the period is shorter than half a tile.
   claim every share: Share {
-    if not share.is_smaller_than(@smallest_share)
-        and cutoff >= (to - from) * share.part / share.whole {
+    if share.is_at_least(@smallest_share) and cutoff >= (to - from) * share.part / share.whole {
       (result is none) == (2 * (to - from) <= 1 << @tile_bits)
     }
   }
 
   block = try blocks.block_for(from, to, @tile_bits)
   prove every share: Share {
-    share.is_smaller_than(@smallest_share)
+    not share.is_at_least(@smallest_share)
       or (to - from) * share.part / share.whole >= listing_limit(block.tile_size, @smallest_share)
   } by {
-    if not share.is_smaller_than(@smallest_share) {
+    if share.is_at_least(@smallest_share) {
       blocks.cutoff_is_listed(block, from, to, share, @smallest_share)
     }
   }

@@ -34,6 +34,17 @@ pub fn Share.percent(percent: Int) -> Share fails NotAShare {
   Share { part: percent / divisor, whole: 100 / divisor }
 }
 
+pub fn one_in(whole: Int) -> Share {
+  require whole >= 1
+  claim result.part == 1 and result.whole == whole
+
+  Share { part: 1, whole }
+}
+
+pub spec fn Share.is_at_least(self, other: Share) -> Bool {
+  @part * other.whole >= other.part * @whole
+}
+
 pub fn Share.is_smaller_than(self, other: Share) -> Bool {
   claim result == (@part * other.whole < other.part * @whole)
 

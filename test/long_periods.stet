@@ -1,0 +1,38 @@
+// Checks that a query costs little more when its period is 50 times as long, at usual and tiny
+// shares. One that read all of its calls would take 50 times as long.
+import dominant { Index, Reason, Share }
+import random
+
+const short = 600_000
+const long = 50 * short
+const most_times_slower = 10
+
+data TooSlow { share: Share, short_time: Duration, long_time: Duration }
+
+// Takes the best of many rounds, so that a busy machine doesn't matter.
+fn best_time(index: Index, share: Share, length: Int) -> Duration {
+  var best = 1h
+  for _ in 0..30 {
+    began = Clock.monotonic()
+    for query in 0..20 {
+      _ = index.above(share, 12_345 * query, 12_345 * query + length)
+    }
+
+    best = min(best, Clock.monotonic() - began)
+  }
+
+  best
+}
+
+fn main() {
+  var rng = random.new(1)
+  reasons = List.filled_by(long + short, _ => Reason(rng.below(1 << rng.below(17))))
+  index = Index.new(reasons, Share.fraction(1, 1000))
+  for share in [Share.percent(1), Share.fraction(1, 1000)] {
+    (short_time, long_time) = (best_time(index, share, short), best_time(index, share, long))
+    Console.print("20 queries at {share}: {short_time} if short, {long_time} if long")
+    if long_time > (short_time + 20us) * most_times_slower {
+      fail TooSlow { share, short_time, long_time }
+    }
+  }
+}
