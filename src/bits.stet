@@ -62,25 +62,20 @@ pub inline fn Packer.push(edit self, edit bytes: [u8], number: u64, width: Width
   @waiting_bits = filled % 8
 }
 
-// Packs `count` numbers of one width. They have to fit in it.
-pub inline fn pack_each(edit bytes: [u8], count: Size, width: Width, number: pure fn(Int) -> Int) {
-  spec all_fit = every k in 0..count { number(k) < 1 << width }
-
-  require width <= 56
-  claim if all_fit {
-    every k in 0..count { field(bytes, k * width, width) == number(k) }
-  }
+// Packs numbers of one width.
+pub inline fn pack_each(edit bytes: [u8], numbers: [Int], width: Width) {
+  require width <= 56, numbers.size * width / 8 + spare_bytes <= bytes.size
+  proved require every number in numbers { 0 <= number < 1 << width }
+  claim every k, number in numbers { field(bytes, k * width, width) == number }
 
   var packer = Packer.new()
-  for done in 0..count {
-    invariant packer.position() == done * width
-    invariant if all_fit { packer.follows(bytes) }
-    invariant if all_fit {
-      every k in 0..done { field(bytes, k * width, width) == number(k) }
-    }
+  for done, number in numbers {
+    invariant packer.position() == done * width and packer.follows(bytes)
+    invariant every k in 0..done { field(bytes, k * width, width) == numbers[k] }
 
+    prove done * width <= numbers.size * width
     prove every k in 0..done { k * width + width <= done * width }
-    packer.push(edit bytes, u64(number(done)), width)
+    packer.push(edit bytes, u64.wrap(number), width)
   }
 }
 

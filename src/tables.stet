@@ -38,10 +38,10 @@ pub spec fn Shape.has_row(self, bytes: [u8], at: Int, numbers: [Int]) -> Bool {
 
 // Writes the row that starts at the byte `at`, and leaves all before it alone.
 pub inline fn Shape.write_row(self, edit bytes: [u8], at: Size, numbers: [Int]) {
-  proved require numbers.size <= @columns and every number in numbers { number < 1 << @width }
+  proved require numbers.size <= @columns and every number in numbers { 0 <= number < 1 << @width }
   claim @has_row(bytes, at, numbers) and bytes[..at] == (old bytes)[..at]
 
-  bits.pack_each(edit bytes[at..at + @row_size], numbers.size, @width, column => numbers[column])
+  bits.pack_each(edit bytes[at..at + @row_size], numbers, @width)
   prove @has_row(bytes[at..at + @row_size], 0, numbers)
   proof copy_keeps_row(self, bytes[at..at + @row_size], bytes, at, 0, numbers)
 }
@@ -67,7 +67,7 @@ pub fn Table.new(shape: Shape, rows_to_come: Size) -> Table {
 
 pub fn Table.push(edit self, numbers: [Int]) {
   proved require numbers.size <= @shape.columns
-    and every number in numbers { number < 1 << @shape.width }
+    and every number in numbers { 0 <= number < 1 << @shape.width }
   claim @shape == old @shape and @cells == old @cells + [numbers]
 
   at = @rows.size

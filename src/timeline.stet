@@ -106,7 +106,7 @@ pub inline fn Timeline.calls_before(self, guess: Guess) -> Size {
   ticks = Int(
     u64(guess.time.micros() - pages.first_micros(page.bytes, 0) - 1) / u64(chapter.micros_per_tick)
   ) + 1
-  index * page_size + page.calls_before(ticks, @tails, chapter.tails_at)
+  index * page_size + page.calls_before(ticks, @tails, chapter.tails_at, proof_only([]))
 }
 
 pub fn Timeline.size_in_bytes(self) -> Int {
@@ -290,6 +290,7 @@ simd fn write_chapter(
       widths_before,
       edit own.chunk(index, stride),
       edit tails[bytes_per_bit * Int(widths_before)..],
+      proof_only([]),
     )
     widths_before += u16(tail_width)
   }

@@ -62,3 +62,32 @@ proof fn stored(
     low_bits.same_bits_give_same_number(bytes, start, before, start, size)
   }
 }
+
+// The numbers in a word are there once it has been stored, and those before it stay.
+pub proof fn store_keeps_fields(before: [u8], bytes: [u8], at: Int, word: u64) {
+  require has_le64(bytes, at, word), bytes.size == before.size, bytes[..at] == before[..at]
+  claim same_fields(bytes, before, 8 * at)
+  claim every start in 0..64 {
+    every width in 0..=min(64 - start, 63) {
+      field(bytes, 8 * at + start, width) == (word >> start) & ((u64(1) <<% width) -% 1)
+    }
+  }
+
+  start_has_same_fields(bytes[..at], bytes)
+  start_has_same_fields(bytes[..at], before)
+  low_bits.stored_word_matches(word, bytes, at)
+  prove every start in 0..64 {
+    every width in 0..=min(64 - start, 63) {
+      field(bytes, 8 * at + start, width) == (word >> start) & ((u64(1) <<% width) -% 1)
+    }
+  } by {
+    low_bits.field_is_number(word, bytes, 8 * at, start, width)
+  }
+}
+
+pub proof fn byte_is_field(bytes: [u8], at: Int) {
+  require 0 <= at < bytes.size
+  claim field(bytes, 8 * at, 8) == bytes[at]
+
+  low_bits.byte_is_number(bytes, at)
+}
