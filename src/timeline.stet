@@ -1,21 +1,21 @@
 // The calls' times, compressed, for turning a time into a position in the log.
 
-import cpu/simd512
+part proofs/timeline
+
 import ./bits
-import ./pages { LeadWidth, Page, TailWidth, bytes_per_bit, page_size }
-import ./pieces { Pieces, pieces_per_round }
+import ./cells { Cells }
+import ./chapters {
+  Attempt, Written, chapter_count, chapter_size, first_cell, is_chapter, micros_at, page_count,
+  pages_per_chapter, ticks_from,
+}
+import ./pages { LeadWidth, Page, page_size }
+import ./pieces { Pieces, chunk_of, pieces_per_round }
 import ./ticks { OutOfOrder, Tick, in_order }
 
-const pages_per_chapter = 256
-const chapter_size = pages_per_chapter * page_size
-
-// A chapter is written by one core, and has its own tick.
-type Chapter { micros_per_tick: Int where it >= 1, tails_at: Size }
-
-// The last time is repeated to fill its page, and then two pages more. The first of those ends
-// every search, and the second is there for a search to read past.
+// `times` is what has been compressed.
 pub type Timeline {
   pub readonly calls: Size,
+  pub readonly times: ProofOnly<List<Moment>>,
   lead_width: LeadWidth,
   pages: List<u8>,
   chapters: List<Chapter>,
@@ -23,73 +23,61 @@ pub type Timeline {
   cells: Cells,
   marks: List<u32>,
 }
+  where pages.size == page_count(calls) * stride_for(lead_width)
+    and chapters.size == chapter_count(calls)
+  claim @times.size == @calls and in_order(@times, 0, @calls)
+  claim @cells.are_for(@times) and @marks.size == @cells.cell_of(@cells.last) + 2
+  claim are_placed(@chapters, @tails) and are_chapters(@chapters, @pages, @lead_width, @times)
 
-// The log's time is cut into equal cells, and each one's mark is the position at which it starts,
-// divided by `1 << scale` to fit. The marks are few enough to stay cached, and between two of them
-// a position can be guessed closely. So a query can ask for all of its memory at once, before it
-// has the exact positions.
-type Cells {
-  first: Moment,
-  last: Moment,
-  micros_bits: Int where 0 <= it < 63,
-  scale: Int where 0 <= it <= 25,
-}
+// The chapter's `tails` are at byte `tails_at` of the timeline's.
+type Chapter { micros_per_tick: Int where it >= 1, tails_at: Size, tails: ProofOnly<List<u8>> }
 
-type Written { tick: Tick, tails: List<u8>, marks: List<u32> }
-type Attempt = written(Written) | refused(OutOfOrder)
-
-const calls_per_cell = 1024
+// The chapters that have been written so far, apart from their pages.
+type Draft { chapters: List<Chapter>, tails: Pieces, marks: List<u32> }
+  claim are_placed(@chapters, @tails.contents())
 
 // About `position` calls are earlier than `time`, and that's seldom out by more than `margin`.
-pub type Guess { pub readonly position: Size, pub readonly margin: u8, time: Moment }
+pub type Guess {
+  pub readonly position: Size,
+  pub readonly margin: u8 where it <= 64,
+  pub readonly time: Moment,
+}
+
+// Whether the calls that are earlier than a time are just those before this position.
+pub spec fn is_position(times: [Moment], time: Moment, position: Int) -> Bool {
+  0 <= position <= times.size and every k, call in times { (call < time) == (k < position) }
+}
 
 pub fn Timeline.new(times: [Moment]) -> Timeline fails OutOfOrder {
   claim succeeds == in_order(times, 0, times.size)
-  claim if succeeds { result.calls == times.size }
+  claim if succeeds { result.calls == times.size and result.times == times }
 
   lead_width = usual_lead_width(times)
-  cells = Cells.new(times)
-  var marks: List<u32> = [0]
-  stride = pages.size_in_bytes(lead_width)
-  page_count = if times.is_empty() { 0 } else { times.size.ceil_div(page_size) + 2 }
-  var bytes = List<u8>.filled(page_count * stride, 0), chapters = List<Chapter>()
-  var tails = Pieces.new(8 * page_size * page_count)  // They take less room than the times did.
-  for first in 0..page_count.ceil_div(pages_per_chapter) by pieces_per_round {
-    invariant in_order(times, 0, first * chapter_size + 1)
-
-    written = write_round(times, first, page_count, lead_width, cells, edit bytes)
-    for k, tails_at in tails.add(written.map(chapter => chapter.tails[..])) {
-      chapters.push(Chapter { micros_per_tick: written[k].tick.micros, tails_at })
-      marks.extend(written[k].marks)
-    }
-  }
-
-  marks.push(u32(times.size >> cells.scale))
-  marks.shrink_to_fit()
-  Timeline {
-    calls: times.size,
-    lead_width,
-    pages: bytes,
-    chapters,
-    tails: tails.finish(),
-    cells,
-    marks,
-  }
+  layout = Cells.new(times)
+  var bytes = List<u8>.filled(page_count(times.size) * stride_for(lead_width), 0)
+  draft = write_chapters(times, lead_width, layout, edit bytes)
+  draft.finish(times, lead_width, layout, bytes)
 }
 
 // Guesses how many calls are earlier than a time, and starts to fetch what it takes to be sure.
 pub inline fn Timeline.guess(self, time: Moment) -> Guess {
-  since_first = @cells.offset_of(time)
-  cell = Size(since_first >> @cells.micros_bits)
+  claim result.time == time and result.position <= @calls
+
+  proof cells.keep_order(@cells, time, @cells.last)
+  cell = @cells.cell_of(time)
   (before, after) = (@marks[cell], @marks[cell + 1])
-  part = (u64(since_first) <<% (63 - @cells.micros_bits)) <<% 1
-  position = (Int(before) + Int(u64(after - before).mul_high(part))) << @cells.scale
-  margin = u8(min(8 + (after - before) / 96, 64))
+
+  // No answer depends on the marks, so it's enough that the guess is within the log.
+  calls_in_cell = after -% before
+  scaled = before +% u32.wrap(u64(calls_in_cell).mul_high(@cells.part_of(time)))
+  position = min(Int(scaled) << @cells.scale, @calls)
+  margin = u8(min(8 + calls_in_cell / 96, 64))
 
   // The offsets cover a page of the largest size, and the next one's first time.
-  stride = pages.size_in_bytes(@lead_width)
   for near in [position - margin, position + margin] {
-    for offset in [0, 64, 128, 178] { @pages.prefetch((near >> 7) * stride + offset) }
+    for offset in [0, 64, 128, 178] {
+      @pages.prefetch((near >> 7) *% stride_for(@lead_width) +% offset)
+    }
   }
 
   Guess { position, margin, time }
@@ -97,124 +85,193 @@ pub inline fn Timeline.guess(self, time: Moment) -> Guess {
 
 // Returns how many calls are earlier than the time that was guessed at.
 pub inline fn Timeline.calls_before(self, guess: Guess) -> Size {
+  require guess.position <= @calls
+  claim result <= @calls and is_position(@times, guess.time, result)
+
+  proof is_sorted(@times)
   if guess.time <= @cells.first { return 0 }
   if guess.time > @cells.last { return @calls }
 
-  index = @page_before(guess)
-  page = @page(index)
-  chapter = @chapters[index / pages_per_chapter]
-  ticks = Int(
-    u64(guess.time.micros() - pages.first_micros(page.bytes, 0) - 1) / u64(chapter.micros_per_tick)
-  ) + 1
-  index * page_size + page.calls_before(ticks, @tails, chapter.tails_at, proof_only([]))
+  @calls_before_in(@page_before(guess), guess.time)
 }
 
 pub fn Timeline.size_in_bytes(self) -> Int {
   @pages.size + 16 * @chapters.size + @tails.size + 4 * @marks.size
 }
 
-inline fn Timeline.page(self, index: Size) -> Page {
-  Page { bytes: @pages[index * pages.size_in_bytes(@lead_width)..], lead_width: @lead_width }
+inline fn stride_for(lead_width: LeadWidth) -> Int { pages.size_in_bytes(lead_width) }
+
+// The first page that has only the last time.
+inline fn Timeline.end_page(self) -> Size { (@calls + page_size - 1) / page_size }
+
+// The page has to be the last that starts before the time.
+inline fn Timeline.calls_before_in(self, index: Size, time: Moment) -> Size {
+  require index < @end_page()
+  proved require @is_before(index, time) and not @is_before(index + 1, time)
+  claim 0 < result < @calls and @times[result - 1] < time <= @times[result]
+
+  chapter = @chapters[index / pages_per_chapter]
+  spec counts = ticks_from(@times, index * page_size, chapter.micros_per_tick)
+  proof has_page(self, index)
+  page = Page { bytes: @pages[index * stride_for(@lead_width)..], lead_width: @lead_width }
+  since_first = time.micros() - pages.first_micros(page.bytes, 0)
+  wanted = Int(u64(since_first - 1) / u64(chapter.micros_per_tick)) + 1
+  prove every k in 0..=page_size {
+    (counts[k] < wanted) == (micros_at(@times, index * page_size + k) < time.micros())
+  } by {
+    compares_in_ticks(
+      micros_at(@times, index * page_size + k) - micros_at(@times, index * page_size),
+      counts[k],
+      chapter.micros_per_tick,
+      since_first,
+    )
+  }
+
+  index * page_size + page.calls_before(wanted, @tails, chapter.tails_at, proof_only(counts))
 }
 
 inline fn Timeline.starts_before(self, index: Size, time: Moment) -> Bool {
-  pages.first_micros(@pages, index * pages.size_in_bytes(@lead_width)) < time.micros()
+  require index <= @end_page(), @calls > 0
+  claim result == @is_before(index, time)
+
+  proof has_page(self, index)
+  pages.first_micros(@pages, index * stride_for(@lead_width)) < time.micros()
 }
 
 // Returns the last page that starts before the time. One that starts at the time won't do, since
 // the calls at one time may begin in an earlier page.
 inline fn Timeline.page_before(self, guess: Guess) -> Size {
+  require guess.position <= @calls, @calls > 0
+  proved require @is_before(0, guess.time) and not @is_before(@end_page(), guess.time)
+  claim result < @end_page()
+    and @is_before(result, guess.time)
+    and not @is_before(result + 1, guess.time)
+
   later = (guess.position + guess.margin) / page_size
   page = later - Int(not @starts_before(later, guess.time))
   if @starts_before(page, guess.time) & (not @starts_before(page + 1, guess.time)) { return page }
-  @search_from(guess)
+  @search_from(min(later, @end_page() - 1), guess.time)
 }
 
-// Steps outward from a guess that was wrong, and then closes in.
-fn Timeline.search_from(self, guess: Guess) -> Size {
-  var low = guess.position / page_size, high = low + 1, step = 1
-  last = @calls.ceil_div(page_size)
-  while not @starts_before(low, guess.time) {
-    (low, high, step) = (max(low - step, 0), low, 2 * step)
+// Steps outward from a page that was a wrong guess, and then closes in.
+fn Timeline.search_from(self, page: Size, time: Moment) -> Size {
+  require page < @end_page()
+  proved require @is_before(0, time) and not @is_before(@end_page(), time)
+  claim result < @end_page() and @is_before(result, time) and not @is_before(result + 1, time)
+
+  var low = page, high = page + 1
+  while low > 0 and not @starts_before(low, time) {
+    invariant 0 <= low < high <= @end_page()
+
+    (low, high) = (max(low - 2 * (high - low), 0), low)
   }
 
-  while @starts_before(high, guess.time) {
-    (low, high, step) = (high, min(high + step, last), 2 * step)
+  while high < @end_page() and @starts_before(high, time) {
+    invariant 0 <= low < high <= @end_page() and @is_before(low, time)
+
+    (low, high) = (high, min(high + 2 * (high - low), @end_page()))
   }
 
   while high - low > 1 {
+    invariant 0 <= low < high <= @end_page()
+      and @is_before(low, time)
+      and not @is_before(high, time)
+
     middle = (low + high) / 2
-    if @starts_before(middle, guess.time) { low = middle } else { high = middle }
+    if @starts_before(middle, time) { low = middle } else { high = middle }
   }
 
   low
 }
 
-fn Cells.new(times: [Moment]) -> Cells {
-  (first, last) = (times.first() else Moment.epoch(), times.last() else Moment.epoch())
-  span = max(last.micros() - first.micros(), 0)
-  micros_bits = (span / (times.size / calls_per_cell + 1)).bit_width()
-  Cells { first, last, micros_bits, scale: max(times.size.bit_width() - 32, 0) }
-}
-
-// Returns the microseconds since the first call, or those of the nearer end if it's outside the
-// log.
-inline fn Cells.offset_of(self, time: Moment) -> Int {
-  max(min(time, @last).micros() - @first.micros(), 0)
-}
-
-// Returns the marks of the cells that start after the call at `from`, and no later than that at
-// `last`. The calls between those have to be in order.
-inline fn Cells.marks_between(self, times: [Moment], from: Size, last: Size) -> List<u32> {
-  var marks = List<u32>(), position = from
-  for cell in (@offset_of(times[from]) >> @micros_bits) + 1
-      ..=@offset_of(times[last]) >> @micros_bits {
-    micros = @first.micros() + (cell << @micros_bits)
-    while position + page_size < last and times[position + page_size].micros() < micros {
-      position += page_size
-    }
-
-    earlier = times[position..min(position + page_size, last)].count(time => time.micros() < micros)
-    marks.push(u32((position + earlier) >> @scale))
-  }
-
-  marks
-}
-
 // Returns the widest lead that half of a sample of the pages can fill.
 fn usual_lead_width(times: [Moment]) -> LeadWidth {
-  var widths = List<Int>()
+  var widths = List<LeadWidth>()
   for from in 0..times.size - page_size by max(times.size / 64, page_size) {
     // Times that are out of order are refused later, where the first of them is found.
     tick = Tick.of(times, from, from + page_size + 1) catch _ { continue }
-    widths.push(pages.width_for(tick.between(times[from], times[from + page_size])))
+    proof ticks.are_steps_apart(
+      times,
+      from,
+      from + page_size + 1,
+      tick.micros,
+      from,
+      from + page_size,
+    )
+    widths.push(min(pages.width_for(tick.between(times[from], times[from + page_size])), 8))
   }
 
-  min(widths.sorted().get(widths.size / 2) else 0, 8)
+  widths.sort()
+  widths.get(widths.size / 2) else 0
 }
 
-// Fills in the pages of a round of chapters, on all cores. The round starts at chapter `first`.
+// Fills in all the pages, a round of chapters at a time.
+fn write_chapters(times: [Moment], lead_width: LeadWidth, layout: Cells, edit bytes: [u8]) -> Draft
+    fails OutOfOrder {
+  proved require times.size >> layout.scale < 1 << 32 and first_cell(layout, times, 0) == 0
+  claim succeeds == in_order(times, 0, times.size)
+  claim if succeeds {
+    result.chapters.size == chapter_count(times.size)
+      and result.is_written(bytes, lead_width, layout, times)
+  }
+
+  count = chapter_count(times.size)
+  var draft = Draft.new(times.size)
+  for round in 0..count.ceil_div(pieces_per_round) {
+    invariant draft.chapters.size == min(round * pieces_per_round, count)
+      and draft.is_written(bytes, lead_width, layout, times)
+    invariant in_order(times, 0, draft.chapters.size * chapter_size + 1)
+
+    first = round * pieces_per_round
+    written = write_round(
+      times,
+      first,
+      min(count - first, pieces_per_round),
+      lead_width,
+      layout,
+      edit bytes,
+    )
+    prove are_chapters(draft.chapters, bytes, lead_width, times)
+    draft.add(written, bytes, lead_width, layout, times)
+  }
+
+  draft
+}
+
+// Fills in the pages of `count` chapters, from chapter `first` on.
 fn write_round(
   times: [Moment],
   first: Size,
-  page_count: Size,
+  count: Size,
   lead_width: LeadWidth,
-  cells: Cells,
+  layout: Cells,
   edit bytes: [u8],
 ) -> List<Written> fails OutOfOrder {
-  require first * pages_per_chapter < page_count
-  claim succeeds == in_order(
-    times,
-    first * chapter_size,
-    min(first + pieces_per_round, page_count.ceil_div(pages_per_chapter)) * chapter_size + 1,
-  )
+  require first + count <= chapter_count(times.size)
+  proved require times.size >> layout.scale < 1 << 32
+  claim succeeds == in_order(times, first * chapter_size, (first + count) * chapter_size + 1)
+  claim every number in 0..first {
+    pages_of(bytes, number, lead_width) == pages_of(old bytes, number, lead_width)
+  }
 
-  count = min(page_count.ceil_div(pages_per_chapter) - first, pieces_per_round)
-  attempts = attempt_chapters(times, first, count, lead_width, cells, edit bytes)
+  claim if succeeds {
+    result.size == count and are_written(result, first, bytes, lead_width, layout, times)
+  }
+
+  attempts = attempt_round(times, first, count, lead_width, layout, edit bytes)
   var written = List<Written>()
   for k, attempt in take attempts {
     invariant in_order(times, first * chapter_size, (first + k) * chapter_size + 1)
+    invariant written.size == k and are_written(written, first, bytes, lead_width, layout, times)
 
+    prove chapters.is_attempt(
+      attempt,
+      pages_of(bytes, first + k, lead_width),
+      lead_width,
+      layout,
+      times,
+      first + k,
+    )
     match take attempt {
       :written(chapter) => written.push(chapter)
       :refused(problem) => fail problem
@@ -224,77 +281,163 @@ fn write_round(
   written
 }
 
-// A refusal is returned and not passed on, since a proof can't follow a failure out of a parallel
-// loop.
-fn attempt_chapters(
+fn attempt_round(
   times: [Moment],
   first: Size,
   count: Size,
   lead_width: LeadWidth,
-  cells: Cells,
+  layout: Cells,
   edit bytes: [u8],
 ) -> List<Attempt> {
-  claim result.size == count
-  claim every k in 0..count {
-    (result[k] is :written(_))
-      == in_order(times, (first + k) * chapter_size, (first + k + 1) * chapter_size + 1)
+  require first + count <= chapter_count(times.size)
+  proved require times.size >> layout.scale < 1 << 32
+  claim every number in 0..first {
+    pages_of(bytes, number, lead_width) == pages_of(old bytes, number, lead_width)
+  } by {
+    cases lead_width
   }
 
-  chunk_size = pages_per_chapter * pages.size_in_bytes(lead_width)
-  pieces.map_chunks(edit bytes, chunk_size, first, count, (number, edit own) => {
-    write_chapter(times, number * chapter_size, lead_width, cells, edit own)
-  })
+  claim result.size == count
+  claim every k, attempt in result {
+    chapters.is_attempt(
+      attempt,
+      pages_of(bytes, first + k, lead_width),
+      lead_width,
+      layout,
+      times,
+      first + k,
+    )
+  }
+
+  pieces.map_chunks(
+    edit bytes,
+    pages_per_chapter * stride_for(lead_width),
+    first,
+    count,
+    (number, edit own) => { chapters.write(times, number, lead_width, layout, edit own) },
+  )
 }
 
-// Fills in the pages for the calls from `from` on.
-simd fn write_chapter(
+fn Draft.new(calls: Size) -> Draft {
+  claim result.chapters.is_empty() and result.marks.size == 1
+
+  // The tails take less room than the times did.
+  Draft { chapters: [], tails: Pieces.new(8 * page_size * page_count(calls)), marks: [0] }
+}
+
+fn Draft.add(
+  edit self,
+  written: [Written],
+  _bytes: [u8],
+  _lead_width: LeadWidth,
+  _layout: Cells,
+  _times: [Moment],
+) {
+  proved require @is_written(_bytes, _lead_width, _layout, _times)
+  proved require are_written(written, @chapters.size, _bytes, _lead_width, _layout, _times)
+  claim @chapters.size == old @chapters.size + written.size
+    and @is_written(_bytes, _lead_width, _layout, _times)
+
+  starts = @tails.add(written.map(chapter => chapter.tails[..]))
+  for done, chapter in written {
+    invariant @chapters.size == old @chapters.size + done
+      and are_placed(@chapters, @tails.contents())
+    invariant are_chapters(@chapters, _bytes, _lead_width, _times)
+      and @marks.size == first_cell(_layout, _times, @chapters.size) + 1
+
+    @chapters.push(Chapter {
+      micros_per_tick: chapter.tick.micros,
+      tails_at: starts[done],
+      tails: proof_only(chapter.tails),
+    })
+
+    @marks.extend(chapter.marks)
+  }
+}
+
+fn Draft.finish(
+  take self,
   times: [Moment],
-  from: Size,
   lead_width: LeadWidth,
-  cells: Cells,
-  edit own: [u8],
-) -> Attempt {
-  claim (result is :written(_)) == in_order(times, from, from + chapter_size + 1)
+  layout: Cells,
+  take bytes: List<u8>,
+) -> Timeline {
+  require bytes.size == page_count(times.size) * stride_for(lead_width),
+    @chapters.size == chapter_count(times.size)
+  proved require in_order(times, 0, times.size)
+    and @is_written(bytes, lead_width, layout, times)
+    and layout.are_for(times)
+  claim result.calls == times.size and result.times == times
 
-  simd512.enable()
-  stride = pages.size_in_bytes(lead_width)
-  last = times.size - 1
-  tick = Tick.of(times, min(from, last), min(from + chapter_size, last) + 1) catch problem {
-    return :refused(problem)
+  Draft { chapters: all, tails, marks: earlier } = take self
+  var marks = take earlier
+  marks.push(u32(times.size >> layout.scale))
+  marks.shrink_to_fit()
+  Timeline {
+    calls: times.size,
+    times: proof_only(times),
+    lead_width,
+    pages: bytes,
+    chapters: all,
+    tails: tails.finish(),
+    cells: layout,
+    marks,
   }
+}
 
-  widths = List.filled_by(own.size / stride, index => {
-    start = from + index * page_size
-    span = tick.between(times[min(start, last)], times[min(start + page_size, last)])
-    TailWidth(max(pages.width_for(span) - lead_width, 0))
-  })
+// Whether a page starts before a time.
+spec fn Timeline.is_before(self, index: Int, time: Moment) -> Bool {
+  micros_at(@times, index * page_size) < time.micros()
+}
 
-  var tails = List<u8>.filled(bytes_per_bit * widths.sum(width => Int(width)) + bits.spare_bytes, 0)
-  var widths_before: u16 = 0
-  for index, tail_width in widths {
-    calls = times[min(from + index * page_size, last)..]
+spec fn pages_of(bytes: [u8], number: Int, lead_width: LeadWidth) -> [u8] {
+  chunk_of(bytes, number, pages_per_chapter * stride_for(lead_width))
+}
 
-    // This core will most likely write the next chapter too.
-    for k in 0..page_size by 8 { calls.prefetch(chapter_size + k) }
+spec fn are_placed(all: [Chapter], tails: [u8]) -> Bool {
+  every chapter in all { appears_at(tails, chapter.tails, chapter.tails_at) }
+}
 
-    padded = if calls.size < page_size {
-      List.filled_by(page_size, k => calls[min(k, calls.size - 1)])
-    } else {
-      []
-    }
-
-    pages.write(
-      if padded.is_empty() { calls } else { padded[..] },
-      tick,
-      (lead_width, tail_width),
-      widths_before,
-      edit own.chunk(index, stride),
-      edit tails[bytes_per_bit * Int(widths_before)..],
-      proof_only([]),
+spec fn are_chapters(all: [Chapter], bytes: [u8], lead_width: LeadWidth, times: [Moment]) -> Bool {
+  every number, chapter in all {
+    is_chapter(
+      pages_of(bytes, number, lead_width),
+      chapter.tails,
+      lead_width,
+      chapter.micros_per_tick,
+      times,
+      number,
     )
-    widths_before += u16(tail_width)
   }
+}
 
-  marks = cells.marks_between(times, min(from, last), min(from + chapter_size, last))
-  :written(Written { tick, tails, marks })
+spec fn are_written(
+  written: [Written],
+  first: Int,
+  bytes: [u8],
+  lead_width: LeadWidth,
+  layout: Cells,
+  times: [Moment],
+) -> Bool {
+  every k, chapter in written {
+    chapters.is_written(
+      chapter,
+      pages_of(bytes, first + k, lead_width),
+      lead_width,
+      layout,
+      times,
+      first + k,
+    )
+  }
+}
+
+spec fn Draft.is_written(
+  self,
+  bytes: [u8],
+  lead_width: LeadWidth,
+  layout: Cells,
+  times: [Moment],
+) -> Bool {
+  are_chapters(@chapters, bytes, lead_width, times)
+    and @marks.size == first_cell(layout, times, @chapters.size) + 1
 }

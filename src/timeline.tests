@@ -115,3 +115,19 @@ test "times find their places whatever the widths of their leads and tails" {
       == (times.partition_point(call => call < time), times.partition_point(call => call <= time))
   }
 }
+
+// No answer depends on a guess, so only this would notice marks that are wrong.
+test "a guess is within its margin if the calls come steadily, at any pace" {
+  var rng = random.new(1), micros = 0
+  pace = each(3, 1000, 1 << 30)
+  times = List.filled_by(2 * chapter_size + 300, _ => {
+    micros += pace + rng.below(2)
+    at_micros(micros)
+  })
+
+  line = Timeline.new(times)
+  for position in 0..times.size - 2048 by 97 {
+    guess = line.guess(times[position])
+    expect (guess.position - position).abs() <= guess.margin
+  }
+}
