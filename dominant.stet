@@ -78,6 +78,23 @@ UnequalLists is Shown {
 
 // Answers for a period of time. If the calls have no times, use an Index.
 pub type CallLog { pub readonly index: Index, timeline: Timeline }
+  where index.calls == timeline.calls
+
+// The reason for each call that a log has from `start` up to, but not including, `end`.
+pub spec fn CallLog.calls_between(self, start: Moment, end: Moment) -> [Reason] {
+  calls_between(@timeline.times, @index.reasons, start, end)
+}
+
+pub spec fn calls_between(
+  times: [Moment],
+  reasons: [Reason],
+  start: Moment,
+  end: Moment,
+) -> [Reason] {
+  require times.size == reasons.size
+
+  range_list(0, times.size).filter(call => start <= times[call] < end).map(call => reasons[call])
+}
 
 // Builds a log that can be asked about `smallest_share` or any larger one. Call i came at
 // `times[i]` for `reasons[i]`. The times have to be in order, and may repeat. Neither list is
@@ -87,7 +104,17 @@ pub fn CallLog.new(times: [Moment], reasons: [Reason], smallest_share: Share) ->
   claim succeeds
     == (times.size == reasons.size and every i in 1..times.size { times[i - 1] <= times[i] })
   claim (fails UnequalLists) == (times.size != reasons.size)
-  claim if succeeds { result.index.smallest_share == smallest_share }
+  claim if succeeds {
+    result.index.smallest_share == smallest_share and result.index.reasons == reasons
+  }
+
+  claim if succeeds {
+    every start: Moment {
+      every end: Moment {
+        result.calls_between(start, end) == calls_between(times, reasons, start, end)
+      }
+    }
+  }
 
   if times.size != reasons.size {
     fail UnequalLists { times: times.size, reasons: reasons.size }
@@ -109,12 +136,19 @@ pub simd fn CallLog.above(self, asked: Share, start: Moment, end: Moment) -> Ans
     fails BackwardPeriod
   }
 
+  claim if succeeds { result.is_right_for(@calls_between(start, end), asked) }
+
+  // A long period is answered from a list, and isn't searched.
+  claim is_short(@calls_between(start, end).size, asked) or Sequence.search never called
+
   simd512.enable()
   @index.check_share(asked)
   if end < start { fail BackwardPeriod { start, end } }
   (near_start, near_end) = (@timeline.guess(start), @timeline.guess(end))
   @index.prefetch(near_start.position, near_end.position)
-  @index.answer(asked, @timeline.calls_before(near_start), @timeline.calls_before(near_end))
+  (from, to) = (@timeline.calls_before(near_start), @timeline.calls_before(near_end))
+  proof period_is_range(@timeline.times, @index.reasons, start, end, from, to)
+  @index.answer(asked, from, to)
 }
 
 // Returns about how much memory the log holds, with its index.

@@ -96,3 +96,35 @@ proof fn is_named_as_listed(found: [Found], tallies: [Tally], reasons: [Reason],
 spec fn is_tally_of(tally: Tally, one: Found, reasons: [Reason]) -> Bool {
   reasons.get(one.id) == tally.reason and tally.count == one.count
 }
+
+proof fn period_is_range(
+  times: [Moment],
+  reasons: [Reason],
+  start: Moment,
+  end: Moment,
+  from: Int,
+  to: Int,
+) {
+  require times.size == reasons.size, start <= end
+  require timeline.is_position(times, start, from), timeline.is_position(times, end, to)
+  claim from <= to and calls_between(times, reasons, start, end) == reasons[from..to]
+
+  prove from <= to by {
+    if to < from { prove times[to] < start }
+  }
+
+  keeps_range(times, start, end, from, to, times.size)
+}
+
+proof fn keeps_range(times: [Moment], start: Moment, end: Moment, from: Int, to: Int, calls: Int) {
+  require 0 <= calls <= times.size, 0 <= from <= to
+  require every call in 0..times.size { (start <= times[call] < end) == (from <= call < to) }
+  claim range_list(0, calls).filter(call => start <= times[call] < end)
+    == range_list(min(from, calls), min(to, calls))
+  decreases calls
+
+  if calls > 0 {
+    keeps_range(times, start, end, from, to, calls - 1)
+    prove range_list(0, calls) == range_list(0, calls - 1) + [calls - 1]
+  }
+}
