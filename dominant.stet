@@ -240,6 +240,10 @@ inline fn Index.answer(self, asked: Share, from: Size, to: Size) -> Answer {
 
   cutoff = asked.cutoff(to - from)
   found = @find(asked, from, to, cutoff)
+  prove every one in found { one.id < @sequence.reasons.size } by {
+    sequence.counts_are_bounded(@sequence, one.id, from, to)
+  }
+
   var reasons = found.map(one => Tally { reason: @sequence.reasons[one.id], count: one.count })
   proof names_the_winners(self, found, reasons, from, to, cutoff)
   prove every reason: Reason {
@@ -262,6 +266,8 @@ inline fn Index.find(self, _asked: Share, from: Size, to: Size, cutoff: Size) ->
   proof tiers.shorter_is_short(to - from, @calls, _asked)
   for tried, tier in @tiers {
     invariant is_short(to - from, _asked) or not has_tier_for(@tiers[..tried], _asked)
+
+    proof candidates.reach_end(tier, @sequence, to)
 
     proof if 2 * (to - from) <= 1 << tier.tile_bits {
       tiers.half_tile_is_short(to - from, tier.tile_bits, _asked)

@@ -5,7 +5,7 @@ part proofs/bits
 import cursor/low_bits { bit_at }
 
 // A number this wide can be read with one load, wherever it starts in a byte.
-pub type Width = Int where 0 <= it <= 57
+pub type Width = Int where 0 <= it <= 56
 
 // Packed numbers have to be followed by this many spare bytes, since a load takes eight.
 pub const spare_bytes = 8
@@ -44,7 +44,6 @@ pub inline fn Packer.push(edit self, edit bytes: [u8], number: u64, width: Width
   spec start = (old self).position()
   spec is_sound = (old self).follows(old bytes) and number < 1 << width
 
-  require width <= 56
   claim @position() == start + width
   claim if is_sound { @follows(bytes) and field(bytes, start, width) == number }
   claim if is_sound { same_fields(bytes, old bytes, start) }
@@ -64,7 +63,7 @@ pub inline fn Packer.push(edit self, edit bytes: [u8], number: u64, width: Width
 
 // Packs numbers of one width.
 pub inline fn pack_each(edit bytes: [u8], numbers: [Int], width: Width) {
-  require width <= 56, numbers.size * width / 8 + spare_bytes <= bytes.size
+  require numbers.size * width / 8 + spare_bytes <= bytes.size
   proved require every number in numbers { 0 <= number < 1 << width }
   claim every k, number in numbers { field(bytes, k * width, width) == number }
 
@@ -80,7 +79,7 @@ pub inline fn pack_each(edit bytes: [u8], numbers: [Int], width: Width) {
 }
 
 // Returns the number that starts at bit `at`.
-pub inline fn number_at(bytes: [u8], at: Int, width: Width) -> Int {
+pub inline fn number_at(bytes: [u8], at: Int, width: Width) -> Size {
   claim result == field(bytes, at, width)
 
   word = bytes.load_le64(at >> 3) >> (at & 7)

@@ -19,6 +19,7 @@ pub inline fn block_for(from: Size, to: Size, tile_bits: TileBits) -> Block? {
   claim (result is none) == (2 * (to - from) <= 1 << tile_bits)
   claim if result is some(block) { block.serves(from, to) }
   claim if result is some(block) { block.tile_size == 1 << (tile_bits + block.level) }
+  claim if result is some(block) { block.level == 0 or to > block.tile_size }
   claim terminates
 
   if 2 * (to - from) <= 1 << tile_bits { return none }
@@ -90,4 +91,13 @@ pub proof fn cutoff_is_listed(
   prove (to - from) * smallest_share.part * share.whole
     <= (to - from) * share.part * smallest_share.whole
   prove limit * share.whole <= (to - from) * share.part
+}
+
+// No period needs a level above the one whose first block holds it.
+pub proof fn is_below_top(block: Block, to: Int, tile_bits: Int, levels: Int) {
+  require block.level == 0 or to > block.tile_size,
+    tile_bits >= 0,
+    block.tile_size == 1 << (tile_bits + block.level)
+  require levels > 0, to <= 1 << (tile_bits + levels)
+  claim block.level < levels
 }

@@ -9,6 +9,7 @@ import ./blocks { Block, TileBits, listing_limit }
 import ./columns { are_given }
 import ./counting
 import ./ledger { Ledger }
+import ./limits { Count }
 import ./lists { Entry, Listing, Lists, Packed, Widths, is_largest_first }
 import ./nominees { are_level, are_nominees }
 import ./plan { Column, Lease, Plan, StretchBits }
@@ -23,7 +24,7 @@ pub type Candidates {
   pub readonly smallest_share: Share,
   levels: List<Level>,
   ledger: Ledger,
-}
+} where levels.size <= 56
   claim every number, level in @levels {
     level.cutoff == listing_limit(1 << (@tile_bits + number), @smallest_share)
   }
@@ -36,7 +37,13 @@ pub spec fn Candidates.are_for(self, log: Sequence) -> Bool {
   opaque
 
   @ledger.is_for(log)
+    and @reach(log.calls)
     and every number, level in @levels { level.is_for(log, @ledger, 1 << (@tile_bits + number)) }
+}
+
+// Whether the top level's first block holds so many calls.
+pub spec fn Candidates.reach(self, calls: Int) -> Bool {
+  @levels.size > 0 and calls <= 1 << (@tile_bits + @levels.size)
 }
 
 // Whether a block lists every reason that has more than `cutoff` of the calls `from..to`.
@@ -54,6 +61,15 @@ pub fn Candidates.new(log: Sequence, smallest_share: Share, tile_bits: TileBits)
 
   step_bits = if tile_bits <= segment_bits { max(tile_bits - 4, 0) } else { none }
   nominated = nominees.of_each_block(log, smallest_share, tile_bits)
+  prove every level, by_block in nominated { columns.are_known(by_block, log.reasons.size) } by {
+    nominees_are_known(
+      by_block,
+      log,
+      1 << (tile_bits + level),
+      listing_limit(1 << (tile_bits + level), smallest_share),
+    )
+  }
+
   (planned, given) = columns.give(log, nominated, tile_bits, max(tile_bits - 2, segment_bits))
   counts = Ledger.new(log, planned, step_bits)
 
@@ -86,6 +102,7 @@ pub fn Candidates.new(log: Sequence, smallest_share: Share, tile_bits: TileBits)
 // Returns the block for the calls `from..to`, if it lists every reason that has more than `cutoff`
 // of them.
 pub inline fn Candidates.block_for(self, from: Size, to: Size, cutoff: Size) -> Block? {
+  proved require @reach(to)
   claim if result is some(block) { @can_answer(block, from, to, cutoff) }
 
   // There's always one for a supported share, unless the period is shorter than half a tile.
@@ -105,6 +122,7 @@ pub inline fn Candidates.block_for(self, from: Size, to: Size, cutoff: Size) -> 
     }
   }
 
+  proof blocks.is_below_top(block, to, @tile_bits, @levels.size)
   if cutoff >= @levels[block.level].cutoff { block } else { none }
 }
 
@@ -191,7 +209,7 @@ fn list_block(
   cutoff: Size,
   widths: Widths,
 ) -> Packed {
-  require from < min(to, log.calls)
+  require from < min(to, log.calls), given.size == ids.size
   proved require counts.is_for(log)
     and counts.holders == _planned.stretches
     and counts.stretch_bits == _planned.stretch_bits
@@ -265,6 +283,7 @@ simd fn count_nominees(
     }
 
     count = count_in_block(log, counts, span, to, id, given[done])
+    proof sequence.counts_are_bounded(log, id, from, to)
     if count > cutoff {
       entries.push(Entry { id, column: given[done], count: Size(count) })
     }
@@ -350,7 +369,8 @@ spec fn is_list_of(
 spec fn Level.is_for(self, log: Sequence, counts: Ledger, tile_size: Int) -> Bool {
   opaque
 
-  every index, entries in @lists.entries {
-    is_list_of(entries, log, counts, index * tile_size, (index + 2) * tile_size, @cutoff)
-  }
+  nominees.covers(@lists.entries.size, tile_size, log.calls)
+    and every index, entries in @lists.entries {
+      is_list_of(entries, log, counts, index * tile_size, (index + 2) * tile_size, @cutoff)
+    }
 }

@@ -38,10 +38,10 @@ pub fn give(
   require tile_bits + nominated.size <= 56
   proved require every level, by_block in nominated {
     (by_block.size - 1) * (1 << (tile_bits + level)) < log.calls
+      and are_known(by_block, log.reasons.size)
   }
 
-  claim result.0.stretch_bits == stretch_bits
-    and ledger.covers(result.0.stretches, stretch_bits, log)
+  claim result.0.stretch_bits == stretch_bits and ledger.is_plan_for(result.0, log)
   claim result.1.size == nominated.size
   claim every level, by_block in nominated {
     result.1[level].size == by_block.size
@@ -50,16 +50,18 @@ pub fn give(
 
   var planned = Plan.new(log.reasons.size, stretch_bits)
   var given = List.filled(nominated.size, List<List<Column>>())
-  while planned.start < log.calls {
+  count = (log.calls + (1 << stretch_bits) - 1) >> stretch_bits
+  prove (count - 1) << stretch_bits < log.calls <= count << stretch_bits by { cases stretch_bits }
+  for stretch in 0..count {
     invariant planned.stretch_bits == stretch_bits
-      and planned.start - (1 << stretch_bits) < log.calls
+      and planned.stretches.size == stretch
+      and planned.reason_count() == log.reasons.size
       and given.size == nominated.size
     invariant every level, by_block in nominated {
       is_up_to(given[level], by_block, planned, 1 << (tile_bits + level), planned.start)
     }
 
-    decreases log.calls - planned.start
-
+    prove planned.start < log.calls by { cases stretch_bits }
     give_stretch(edit planned, edit given, nominated, tile_bits)
   }
 
@@ -80,12 +82,18 @@ fn give_stretch(
     is_up_to(given[level], by_block, planned, 1 << (tile_bits + level), planned.start)
   }
 
-  claim planned.stretch_bits == (old planned).stretch_bits and planned.start == end
+  proved require planned.start <= 1 << 48
+    and every by_block in nominated { are_known(by_block, planned.reason_count()) }
+
+  claim planned.stretch_bits == (old planned).stretch_bits
+    and planned.reason_count() == (old planned).reason_count()
+  claim planned.start == end and planned.stretches.size == (old planned).stretches.size + 1
   claim every level, by_block in nominated {
     is_up_to(given[level], by_block, planned, 1 << (tile_bits + level), end)
   }
 
   for level in reverse 0..nominated.size {
+    invariant planned.reason_count() == (old planned).reason_count()
     invariant planned.stretch_bits == (old planned).stretch_bits
       and planned.stretches == (old planned).stretches
     invariant every other, by_block in nominated {
@@ -124,29 +132,26 @@ fn give_level(
   tile_size: Size,
 ) {
   proved require is_up_to(given, nominated, planned, tile_size, planned.start)
+  proved require are_known(nominated, planned.reason_count())
   claim planned.keeps_all_of(old planned) and planned.stretches == (old planned).stretches
   claim is_up_to(given, nominated, planned, tile_size, planned.start + (1 << planned.stretch_bits))
 
   end = planned.start + (1 << planned.stretch_bits)
-  while given.size < nominated.size and given.size * tile_size < end {
+  while given.size < nominated.size and i128(given.size) * tile_size < end {
     invariant planned.keeps_all_of(old planned) and planned.stretches == (old planned).stretches
     invariant is_up_to(given, nominated, planned, tile_size, planned.start)
     decreases nominated.size - given.size
 
     spec before = planned
-    own = give_block(
-      edit planned,
-      nominated[given.size],
-      proof_only(given.size * tile_size),
-      (given.size + 2) * tile_size,
-    )
+    from = Int(i128(given.size) * tile_size)
+    own = give_block(edit planned, nominated[given.size], proof_only(from), from + 2 * tile_size)
     proof stay_given(given, nominated, before, planned, tile_size)
     given.push(own)
   }
 }
 
 inline fn give_block(edit planned: Plan, ids: [Id], from: ProofOnly<Int>, to: Int) -> List<Column> {
-  proved require planned.start <= from
+  proved require planned.start <= from and every id in ids { id < planned.reason_count() }
   claim planned.keeps_all_of(old planned) and planned.stretches == (old planned).stretches
   claim is_given(result, ids, planned, from, to)
 
@@ -160,6 +165,12 @@ inline fn give_block(edit planned: Plan, ids: [Id], from: ProofOnly<Int>, to: In
   }
 
   given
+}
+
+pub spec fn are_known(nominated: [List<Id>], reason_count: Int) -> Bool {
+  every ids in nominated {
+    every id in ids { id < reason_count }
+  }
 }
 
 // Whether each block that starts before a position has its columns.

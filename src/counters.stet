@@ -1,10 +1,14 @@
 // Things that a run of calls can be counted into. The quicker ones let several ids share a count.
 
 import ./alphabet { Id }
+import ./limits { Rank, ReasonCount }
 
 pub trait Counter {
   // Only ids below this may be added.
   spec limit(self) -> Int
+
+  // How many more calls are sure not to overflow a count.
+  spec room(self) -> Int
 
   spec count_for(self, id: Id) -> Int
 
@@ -14,9 +18,9 @@ pub trait Counter {
   // Whether an id's count has no other id's calls.
   spec has_only(self, id: Id) -> Bool
 
-  add(edit self, id: Id, calls: Int)
-    proved require id < @limit() and calls >= 0
-    claim @limit() == (old self).limit()
+  add(edit self, id: Id, calls: Rank)
+    proved require id < @limit() and calls <= @room()
+    claim @limit() == (old self).limit() and @room() >= (old self).room() - calls
     claim every other: Id {
       has_gained(self, old self, other, if other == id { calls } else { 0 })
     }
@@ -33,11 +37,13 @@ pub spec fn has_gained<C: Counter>(now: C, before: C, id: Id, calls: Int) -> Boo
 
 // Whether a counter has been given these calls.
 pub spec fn has_counted<C: Counter>(now: C, before: C, calls: [Id]) -> Bool {
-  now.limit() == before.limit() and every id: Id { has_gained(now, before, id, calls.count_of(id)) }
+  now.limit() == before.limit()
+    and now.room() >= before.room() - calls.size
+    and every id: Id { has_gained(now, before, id, calls.count_of(id)) }
 }
 
 pub inline fn add_each<C: Counter>(edit counter: C, calls: [Id]) {
-  proved require every id in calls { id < counter.limit() }
+  proved require calls.size <= counter.room() and every id in calls { id < counter.limit() }
   claim has_counted(counter, old counter, calls)
 
   for done, id in calls {
@@ -48,21 +54,23 @@ pub inline fn add_each<C: Counter>(edit counter: C, calls: [Id]) {
 }
 
 // Has a count for each id.
-pub data EachId { counts: List<Int> }
+pub data EachId { counts: List<Size> }
 
 pub EachId is Counter {
   spec fn limit(self) -> Int { @counts.size }
+  spec fn room(self) -> Int { (1 << 56) - @counts.sum() }
   spec fn count_for(self, id: Id) -> Int { @counts.get(id) else 0 }
   spec fn has_all_of(self, _id: Id) -> Bool { true }
   spec fn has_only(self, _id: Id) -> Bool { true }
 
-  inline fn add(edit self, id: Id, calls: Int) { @counts[id] += calls }
+  inline fn add(edit self, id: Id, calls: Rank) { @counts[id] += calls }
 }
 
 // Has a count for each id below `apart`. The rest share 64 more.
-pub data LowIds { counts: List<Int>, apart: Id } where counts.size == apart + 64
+pub data LowIds { counts: List<Size>, apart: Id } where counts.size == apart + 64
 
 pub LowIds is Counter {
+  spec fn room(self) -> Int { (1 << 56) - @counts.sum() }
   spec fn limit(self) -> Int { 1 << 32 }
 
   spec fn count_for(self, id: Id) -> Int {
@@ -72,7 +80,7 @@ pub LowIds is Counter {
   spec fn has_all_of(self, id: Id) -> Bool { id < @apart }
   spec fn has_only(self, _id: Id) -> Bool { true }
 
-  inline fn add(edit self, id: Id, calls: Int) {
+  inline fn add(edit self, id: Id, calls: Rank) {
     @counts[min(Int(id), Int(@apart) + id % 64)] += calls
   }
 }
@@ -82,38 +90,41 @@ pub data Bins { counts: List<u32>, mask: Id, reason_count: Size }
   where counts.size == mask + 1 and mask & (mask +% 1) == 0
 
 // Returns at least so many bins, in whole runs of 64.
-pub inline fn Bins.new(wanted: Size, reason_count: Size) -> Bins {
+pub inline fn Bins.new(wanted: ReasonCount, reason_count: Size) -> Bins {
   claim result.reason_count == reason_count and result.counts.size % 64 == 0
   claim every count in result.counts { count == 0 }
+  claim result.room() == u32.max_value()
 
   mask = Id((1 << max(wanted - 1, 63).bit_width()) - 1)
   Bins { counts: List.filled(Int(mask) + 1, 0), mask, reason_count }
 }
 
 pub Bins is Counter {
+  spec fn room(self) -> Int { u32.max_value() - @counts.sum() }
   spec fn limit(self) -> Int { @reason_count }
   spec fn count_for(self, id: Id) -> Int { @counts[id & @mask] }
   spec fn has_all_of(self, _id: Id) -> Bool { true }
   spec fn has_only(self, id: Id) -> Bool { @reason_count <= @counts.size and id <= @mask }
 
-  inline fn add(edit self, id: Id, calls: Int) { @counts[id & @mask] += u32(calls) }
+  inline fn add(edit self, id: Id, calls: Rank) { @counts[id & @mask] += u32(calls) }
 }
 
 // Counts only the ids whose bins have more than `cutoff` calls, or all of them if there are no
 // bins.
-pub data Sieve { counts: Map<Id, Int>, bins: Bins?, cutoff: Size }
+pub data Sieve { counts: Map<Id, Size>, bins: Bins?, cutoff: Size }
 
 pub inline fn Sieve.lets_through(self, id: Id) -> Bool {
   if @bins is some(bins) { bins.counts[id & bins.mask] > @cutoff } else { true }
 }
 
 pub Sieve is Counter {
+  spec fn room(self) -> Int { (1 << 56) - @counts.entry_list().sum(entry => entry.value) }
   spec fn limit(self) -> Int { 1 << 32 }
   spec fn count_for(self, id: Id) -> Int { @counts.get(id) else 0 }
   spec fn has_all_of(self, id: Id) -> Bool { @lets_through(id) }
   spec fn has_only(self, _id: Id) -> Bool { true }
 
-  inline fn add(edit self, id: Id, calls: Int) {
+  inline fn add(edit self, id: Id, calls: Rank) {
     if @lets_through(id) { @counts.get_or_insert(id, 0) += calls }
   }
 }

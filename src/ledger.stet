@@ -13,6 +13,7 @@ import ./alphabet { Id }
 import ./bits { field }
 import ./counters { EachId }
 import ./counting
+import ./limits { Count, Rank }
 import ./lines { Digit }
 import ./plan { Column, Lease, Plan, StretchBits }
 import ./segments { digit_in, rare_digit, segment_bits, segment_size }
@@ -34,11 +35,12 @@ pub type Ledger {
 
 // Segment n's rows are at byte `starts[n]`. Its row k is for its first `k << bits` rare calls.
 // There are no starts if there are no steps.
-type Steps { bits: StepBits, shape: Shape, starts: List<Int>, rows: List<u8> }
+type Steps { bits: StepBits, shape: Shape, starts: List<Size>, rows: List<u8> }
 
 // What the ledger and an end's line say about a reason there: the rank of its digit, and the least
 // and the most that its running count can be.
-type Reading { rank: Size, least: Int, most: Int }
+type Reading { rank: Rank, least: Running, most: Running }
+type Running = Int where 0 <= it <= 1 << 57
 
 // Whether this is the ledger of a log.
 pub spec fn Ledger.is_for(self, log: Sequence) -> Bool {
@@ -74,6 +76,7 @@ pub inline fn Ledger.between(
   end: Size,
 ) -> Int {
   proved require @is_for(_log) and first <= end and @is_held_over(first, end, column, _id)
+  claim -(1 << 56) <= result <= 1 << 56
   claim result == _log.calls_for(_id, first << @stretch_bits, end << @stretch_bits)
 
   proof if first < end { totals_follow(self, _log, _id, column, first, end) }
@@ -149,8 +152,10 @@ pub inline fn Ledger.prefetch_totals(self, stretch: Size) { @totals.prefetch(str
 // rare calls that it may read are the same for every reason, and are fetched for the first.
 pub inline fn Ledger.prefetch_rare(self, log: Sequence, end: End, column: Column, is_first: Bool) {
   proved require end.segment < log.segments.size and end.own == log.segments[end.segment]
+  proved require @is_for(log) and @has_steps()
 
-  rare_calls = Size(end.rank(rare_digit))
+  prove end.segment < @steps.starts.size
+  rare_calls = end.rank(rare_digit)
   at = @steps.row_at(end.segment, rare_calls >> @steps.bits)
   @steps.shape.prefetch(@steps.rows, at, column)
   @steps.shape.prefetch(@steps.rows, at +% @steps.shape.row_size, column)
@@ -186,7 +191,7 @@ inline fn Ledger.reading(
   claim result.least <= @running(log, end, position, id, column) <= result.most
 
   digit = end.digit_of(id)
-  rank = Size(end.rank(digit))
+  rank = end.rank(digit)
   proof {
     sequence.counts_at_end(log, end, position, id)
     has_cells(self, log, end.segment, column, id)
@@ -228,6 +233,7 @@ inline fn Ledger.settle(
   column: ProofOnly<Column>,
   reading: Reading,
 ) -> Int {
+  claim -(1 << 58) <= result <= 1 << 58
   proved require log.has_end(end, position) and @is_reading(reading, log, end, position, id, column)
   proved require reading.least <= @running(log, end, position, id, column) <= reading.most
   claim result == @running(log, end, position, id, column)
@@ -242,29 +248,40 @@ inline fn Ledger.settle(
 }
 
 inline fn Steps.row_at(self, segment: Size, step: Int) -> Int {
+  require 0 <= step <= 1 << 18
+
   @starts[segment] + step * @shape.row_size
 }
 
-inline fn Steps.at(self, segment: Size, step: Int, column: Column) -> Int {
-  claim segment < @starts.size and result == @number(segment, step, column)
+inline fn Steps.at(self, segment: Size, step: Int, column: Column) -> Size {
+  require 0 <= step <= 1 << 18
+  proved require @has_number(segment, step, column)
+  claim result == @number(segment, step, column)
 
   @shape.number_in(@rows, @row_at(segment, step), column)
 }
 
 // Returns the step that's nearest to so many of a segment's rare calls, or the last of them.
-inline fn Steps.nearest(self, rare_calls: Size, all: Size) -> Size {
+inline fn Steps.nearest(self, rare_calls: Rank, all: Rank) -> Rank {
   claim result == min(step_below(rare_calls, @bits), all)
       or result == min(step_above(rare_calls, @bits), all) by {
     cases @bits
   }
 
-  min(((rare_calls + ((1 << @bits) >> 1)) >> @bits) << @bits, all)
+  rounded = rare_calls + ((1 << @bits) >> 1)
+  min(rounded - (rounded & ((1 << @bits) - 1)), all)
 }
 
 spec fn step_below(rare_calls: Int, bits: StepBits) -> Int { (rare_calls >> bits) << bits }
 
 spec fn step_above(rare_calls: Int, bits: StepBits) -> Int {
   ((rare_calls + (1 << bits) - 1) >> bits) << bits
+}
+
+spec fn Steps.has_number(self, segment: Int, step: Int, column: Column) -> Bool {
+  0 <= segment < @starts.size
+    and @starts[segment] + (step + 1) * @shape.row_size <= @rows.size
+    and column < @shape.columns
 }
 
 spec fn Steps.number(self, segment: Int, step: Int, column: Column) -> Int {

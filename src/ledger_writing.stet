@@ -7,7 +7,7 @@ const batches = 32
 
 pub fn Ledger.new(log: Sequence, plan: Plan, step_bits: StepBits?) -> Ledger {
   require step_bits is none or plan.stretch_bits == segment_bits
-  proved require covers(plan.stretches, plan.stretch_bits, log)
+  proved require is_plan_for(plan, log)
   claim result.is_for(log)
     and result.holders == plan.stretches
     and result.stretch_bits == plan.stretch_bits
@@ -23,63 +23,46 @@ pub fn Ledger.new(log: Sequence, plan: Plan, step_bits: StepBits?) -> Ledger {
   Ledger { stretch_bits: plan.stretch_bits, holders: proof_only(plan.stretches), totals, steps }
 }
 
-// Returns the first stretch of each batch, and then the number of stretches.
-fn batch_edges(stretches: Size) -> List<Size> {
-  claim are_edges(result, stretches)
+// Returns the first stretch of a batch, or after the last batch, the number of stretches.
+inline fn batch_start(batch: Int, plan: Plan) -> Size {
+  require 0 <= batch <= batches
+  claim result <= plan.stretches.size
 
-  List.filled_by(batches + 1, batch => Size(batch * stretches / batches))
+  batch * plan.stretches.size / batches
 }
 
 // Returns each column's count in each stretch.
 fn count_whole(log: Sequence, plan: Plan) -> List<List<Int>> {
-  proved require covers(plan.stretches, plan.stretch_bits, log)
+  proved require is_plan_for(plan, log)
   claim are_counts(result, log, plan, 0, plan.stretches.size)
 
-  edges = batch_edges(plan.stretches.size)
-  by_batch =
-    parallel.filled_by(batches, batch => count_stretches(log, plan, edges[batch], edges[batch + 1]))
-  joined(by_batch, log, plan, edges)
+  by_batch = parallel.filled_by(
+    batches,
+    batch => count_stretches(log, plan, batch_start(batch, plan), batch_start(batch + 1, plan)),
+  )
+  joined(by_batch, log, plan)
 }
 
 // Does what `count_whole` does, and writes the steps on the way.
 fn count_in_steps(log: Sequence, plan: Plan, bits: StepBits) -> (Steps, List<List<Int>>) {
-  proved require plan.stretch_bits == segment_bits and covers(plan.stretches, segment_bits, log)
+  require plan.stretches.size == log.segments.size
+  proved require plan.stretch_bits == segment_bits and is_plan_for(plan, log)
   claim result.0.are_for(log, plan.stretches)
     and are_counts(result.1, log, plan, 0, plan.stretches.size)
 
   layout = Layout.new(log, plan, bits)
-  edges = batch_edges(log.segments.size)
   var rows = List<u8>.filled(layout.starts[log.segments.size], 0)
-  by_batch = count_batches(log, plan, layout, edges, edit rows)
-  prove every segment, ids in plan.stretches {
-    has_steps(rows, layout.starts[segment], layout.shape, bits, log, segment, ids)
-  } by {
-    batch = batch_of(edges, log.segments.size, segment, batches)
-    (from, to) = (layout.starts[edges[batch]], layout.starts[edges[batch + 1]])
-    prove has_batch(rows, log, plan, layout, edges[batch], edges[batch + 1])
-    copy_keeps_steps(
-      rows[from..to],
-      rows,
-      from,
-      layout.starts[segment] - from,
-      layout.shape,
-      bits,
-      log,
-      segment,
-      ids,
-    )
-  }
+  by_batch = count_batches(log, plan, layout, edit rows)
+  proof batches_have_all_steps(rows, log, plan, layout)
 
-  (
-    Steps { bits, shape: layout.shape, starts: layout.starts, rows },
-    joined(by_batch, log, plan, edges),
-  )
+  (Steps { bits, shape: layout.shape, starts: layout.starts, rows }, joined(by_batch, log, plan))
 }
 
 // Where the steps are to go.
-type Layout { bits: StepBits, shape: Shape, starts: List<Int> }
+type Layout { bits: StepBits, shape: Shape, starts: List<Size> }
 
 fn Layout.new(log: Sequence, plan: Plan, bits: StepBits) -> Layout {
+  claim result.starts.size == log.segments.size + 1
   claim result.bits == bits and result.is_for(log, plan)
 
   var most_rare: Size = 0
@@ -90,7 +73,7 @@ fn Layout.new(log: Sequence, plan: Plan, bits: StepBits) -> Layout {
   }
 
   shape = Shape.new(plan.columns(), most_rare)
-  var starts: List<Int> = [0]
+  var starts: List<Size> = [0]
   for segment, own in log.segments {
     invariant starts.size == segment + 1 and starts[0] == 0 and is_ascending(starts)
     invariant every done in 0..segment {
@@ -108,23 +91,30 @@ fn count_batches(
   log: Sequence,
   plan: Plan,
   layout: Layout,
-  edges: [Size],
   edit rows: [u8],
 ) -> List<List<List<Int>>> {
-  proved require plan.stretch_bits == segment_bits and plan.stretches.size == log.segments.size
-  proved require layout.is_for(log, plan) and are_edges(edges, log.segments.size)
+  require plan.stretches.size == log.segments.size, layout.starts.size == log.segments.size + 1
+  proved require plan.stretch_bits == segment_bits and is_plan_for(plan, log)
+  proved require layout.is_for(log, plan) and rows.size == layout.starts[log.segments.size]
   claim result.size == batches
   claim every batch in 0..batches {
-    are_counts(result[batch], log, plan, edges[batch], edges[batch + 1])
+    are_counts(result[batch], log, plan, batch_start(batch, plan), batch_start(batch + 1, plan))
   }
 
   claim every batch in 0..batches {
-    has_batch(rows, log, plan, layout, edges[batch], edges[batch + 1])
+    has_batch(rows, log, plan, layout, batch_start(batch, plan), batch_start(batch + 1, plan))
   }
 
-  bounds = edges.map(segment => layout.starts[segment])
+  bounds = List.filled_by(batches + 1, batch => layout.starts[batch_start(batch, plan)])
   by_batch = parallel.map_parts(edit rows, bounds, (batch, edit own) => {
-    count_segments(log, plan, layout, edges[batch], edges[batch + 1], edit own)
+    count_segments(
+      log,
+      plan,
+      layout,
+      batch_start(batch, plan),
+      batch_start(batch + 1, plan),
+      edit own,
+    )
   })
 
   prove every batch in 0..batches {
@@ -133,8 +123,8 @@ fn count_batches(
       log,
       plan,
       layout,
-      edges[batch],
-      edges[batch + 1],
+      batch_start(batch, plan),
+      batch_start(batch + 1, plan),
     )
   }
 
@@ -144,6 +134,7 @@ fn count_batches(
 // Returns each column's count in each of the stretches `first..end`.
 simd fn count_stretches(log: Sequence, plan: Plan, first: Size, end: Size) -> List<List<Int>> {
   require first <= end <= plan.stretches.size
+  proved require is_plan_for(plan, log)
   claim are_counts(result, log, plan, first, end)
 
   simd512.enable()
@@ -154,11 +145,13 @@ simd fn count_stretches(log: Sequence, plan: Plan, first: Size, end: Size) -> Li
   for stretch in first..end {
     invariant seen.counts.size == log.reasons.size
       and are_counts(counted, log, plan, first, stretch)
+    invariant has_room_after(seen, min(stretch << plan.stretch_bits, log.calls))
 
     ids = plan.stretches[stretch]
     before = counts_of(seen, ids)
-    to = min((stretch + 1) << plan.stretch_bits, log.calls)
-    log.add_to(edit seen, stretch << plan.stretch_bits, to)
+    prove stretch << plan.stretch_bits < log.calls by { cases plan.stretch_bits }
+    from = Count(stretch << plan.stretch_bits)
+    log.add_to(edit seen, from, min(from + (1 << plan.stretch_bits), log.calls))
     gains = gains_of(seen, ids, before)
     prove are_stretch_counts(gains, log, ids, stretch, plan.stretch_bits) by {
       sequence.stops_at_end(log, (stretch + 1) << plan.stretch_bits)
@@ -180,9 +173,9 @@ simd fn count_segments(
   edit rows: [u8],
 ) -> List<List<Int>> {
   require first <= end <= log.segments.size
-  proved require plan.stretch_bits == segment_bits
-    and plan.stretches.size == log.segments.size
-    and layout.is_for(log, plan)
+  require plan.stretches.size == log.segments.size, layout.starts.size == log.segments.size + 1
+  proved require plan.stretch_bits == segment_bits and is_plan_for(plan, log)
+  proved require layout.is_for(log, plan) and rows.size == layout.starts[end] - layout.starts[first]
   claim are_counts(result, log, plan, first, end)
     and has_segments(rows, log, plan, layout, first, end)
 
@@ -195,6 +188,7 @@ simd fn count_segments(
 
     invariant seen.counts.size == log.reasons.size
       and are_counts(counted, log, plan, first, segment)
+    invariant has_room_after(seen, segment * segment_size)
     invariant 0 <= done <= rows.size
       and has_segments(rows[..done], log, plan, layout, first, segment)
 
@@ -241,6 +235,10 @@ inline fn count_segment(
   require segment < log.segments.size
   proved require seen.counts.size == log.reasons.size and ids.size <= shape.columns
   proved require has_rare_limit(log, segment, (1 << shape.width) - 1)
+  proved require rows.size == step_count(log.segments[segment].rare_calls, bits) * shape.row_size
+  proved require has_room_after(seen, segment * segment_size)
+    and every id in ids { id < log.reasons.size }
+  claim has_room_after(seen, (segment + 1) * segment_size)
   claim seen.counts.size == log.reasons.size
     and are_stretch_counts(result, log, ids, segment, segment_bits)
   claim has_steps(rows, 0, shape, bits, log, segment, ids)
@@ -264,7 +262,7 @@ inline fn write_steps(
   log: Sequence,
   segment: Size,
   ids: [Id],
-  before: [Int],
+  before: [Size],
   shape: Shape,
   bits: StepBits,
   edit seen: EachId,
@@ -275,6 +273,9 @@ inline fn write_steps(
     and ids.size <= shape.columns
     and before == ids.map(id => seen.count_for(id))
   proved require has_rare_limit(log, segment, (1 << shape.width) - 1)
+  proved require rows.size == step_count(log.segments[segment].rare_calls, bits) * shape.row_size
+  proved require seen.room() >= segment_size and every id in ids { id < log.reasons.size }
+  claim seen.room() >= (old seen).room() - segment_size
   claim seen.counts.size == log.reasons.size and has_steps(rows, 0, shape, bits, log, segment, ids)
   claim every id: Id {
     seen.count_for(id) - (old seen).count_for(id)
@@ -284,7 +285,7 @@ inline fn write_steps(
   rare_calls = log.segments[segment].rare_calls
   row = log.rare_row(log.start_at(segment * segment_size))
   proof sequence.has_row(log, segment)
-  var done: Size = 0
+  var done: Rank = 0
   for step in 0..step_count(rare_calls, bits) {
     invariant seen.counts.size == log.reasons.size
       and done == max(min((step - 1) << bits, rare_calls), 0)
@@ -292,7 +293,7 @@ inline fn write_steps(
       seen.count_for(id) - (old seen).count_for(id) == log.among_rare(id, segment, done)
     }
 
-    invariant step * shape.row_size <= rows.size
+    invariant step * shape.row_size <= rows.size and seen.room() >= (old seen).room() - done
     invariant has_first_steps(rows[..step * shape.row_size], shape, bits, log, segment, ids, step)
 
     next = min(step << bits, Int(rare_calls))
@@ -310,6 +311,7 @@ inline fn write_steps(
       counting.counts_grow(row.ids, ids[column], next, rare_calls)
     }
 
+    prove (step + 1) * shape.row_size <= step_count(rare_calls, bits) * shape.row_size
     at = step * shape.row_size
     spec earlier = rows[..at]
     shape.write_row(edit rows[at..at + shape.row_size], 0, gains)
@@ -333,38 +335,41 @@ inline fn write_steps(
   proof copy_keeps_steps(written, rows, 0, 0, shape, bits, log, segment, ids)
 }
 
-inline fn counts_of(seen: EachId, ids: [Id]) -> List<Int> {
+inline fn counts_of(seen: EachId, ids: [Id]) -> List<Size> {
+  proved require every id in ids { id < seen.counts.size }
   claim result == ids.map(id => seen.count_for(id))
 
   ids.map(id => seen.counts[id])
 }
 
-inline fn gains_of(seen: EachId, ids: [Id], before: [Int]) -> List<Int> {
+inline fn gains_of(seen: EachId, ids: [Id], before: [Size]) -> List<Int> {
   require before.size == ids.size
+  proved require every id in ids { id < seen.counts.size }
   claim result.size == ids.size
     and every column, id in ids { result[column] == seen.count_for(id) - before[column] }
 
   List.filled_by(ids.size, column => seen.counts[ids[column]] - before[column])
 }
 
-fn joined(
-  take by_batch: List<List<List<Int>>>,
-  _log: Sequence,
-  _plan: Plan,
-  _edges: [Size],
-) -> List<List<Int>> {
-  proved require by_batch.size == batches and are_edges(_edges, _plan.stretches.size)
+fn joined(take by_batch: List<List<List<Int>>>, _log: Sequence, _plan: Plan) -> List<List<Int>> {
+  proved require by_batch.size == batches
   proved require every batch in 0..batches {
-    are_counts(by_batch[batch], _log, _plan, _edges[batch], _edges[batch + 1])
+    are_counts(
+      by_batch[batch],
+      _log,
+      _plan,
+      batch_start(batch, _plan),
+      batch_start(batch + 1, _plan),
+    )
   }
 
   claim are_counts(result, _log, _plan, 0, _plan.stretches.size)
 
   var counted = List<List<Int>>()
   for batch, counts in take by_batch {
-    invariant are_counts(counted, _log, _plan, 0, _edges[batch])
+    invariant are_counts(counted, _log, _plan, 0, batch_start(batch, _plan))
 
-    prove are_counts(counts, _log, _plan, _edges[batch], _edges[batch + 1])
+    prove are_counts(counts, _log, _plan, batch_start(batch, _plan), batch_start(batch + 1, _plan))
     counted.append(counts)
   }
 
@@ -375,17 +380,21 @@ fn running_totals(log: Sequence, plan: Plan, counted: [List<Int>]) -> Table {
   proved require are_counts(counted, log, plan, 0, plan.stretches.size)
   claim are_totals(result, log, plan.stretches, plan.stretch_bits)
 
-  var table = Table.new(Shape.new(plan.columns(), log.calls), counted.size + 1)
+  var table = Table.new(Shape.new(plan.columns(), log.calls))
   var totals = List.filled(plan.columns(), 0)
   table.push(totals)
   for stretch, counts in counted {
     invariant table.shape.columns == plan.columns() and log.calls < 1 << table.shape.width
     invariant are_totals(table, log, plan.stretches[..stretch], plan.stretch_bits)
       and table.cells[stretch] == totals
-    invariant every total in totals { total <= min(stretch << plan.stretch_bits, log.calls) }
+    invariant every total in totals { 0 <= total <= min(stretch << plan.stretch_bits, log.calls) }
 
     spec (earlier, before) = (table, totals)
     prove are_stretch_counts(counts, log, plan.stretches[stretch], stretch, plan.stretch_bits)
+    prove every column in 0..counts.size { 0 <= counts[column] <= log.calls } by {
+      stretch_is_bounded(log, plan.stretches[stretch][column], stretch, plan.stretch_bits)
+    }
+
     add_counts(edit totals, counts)
     prove every column in 0..totals.size {
       totals[column] <= min((stretch + 1) << plan.stretch_bits, log.calls)
@@ -404,11 +413,16 @@ fn running_totals(log: Sequence, plan: Plan, counted: [List<Int>]) -> Table {
     )
   }
 
+  table.shrink_to_fit()
   table
 }
 
 inline fn add_counts(edit totals: [Int], counts: [Int]) {
   require counts.size <= totals.size
+  proved require every column in 0..counts.size {
+    0 <= totals[column] <= 1 << 48 and 0 <= counts[column] <= 1 << 48
+  }
+
   claim every column in 0..totals.size {
     totals[column] == (old totals)[column] + (counts.get(column) else 0)
   }
@@ -422,25 +436,27 @@ inline fn add_counts(edit totals: [Int], counts: [Int]) {
   }
 }
 
+pub spec fn is_plan_for(plan: Plan, log: Sequence) -> Bool {
+  covers(plan.stretches, plan.stretch_bits, log) and plan.reason_count() == log.reasons.size
+}
+
+// Whether there's room to count all the calls from a position on.
+spec fn has_room_after(seen: EachId, position: Int) -> Bool {
+  seen.room() >= (1 << 56) - sequence.room_per_call * position
+}
+
 spec fn is_ascending(numbers: [Int]) -> Bool {
   every later in 0..numbers.size {
     every earlier in 0..=later { numbers[earlier] <= numbers[later] }
   }
 }
 
-spec fn are_edges(edges: [Size], stretches: Int) -> Bool {
-  edges.size == batches + 1
-    and edges[0] == 0
-    and edges[batches] == stretches
-    and every batch in 0..batches { edges[batch] <= edges[batch + 1] <= stretches }
-}
-
 // The batch that a stretch is in, if that's before batch `end`.
-spec fn batch_of(edges: [Size], stretches: Int, stretch: Int, end: Int) -> Int {
-  require are_edges(edges, stretches), 0 <= end <= batches, 0 <= stretch < edges[end]
-  claim 0 <= result < end and edges[result] <= stretch < edges[result + 1]
+spec fn batch_of(plan: Plan, stretch: Int, end: Int) -> Int {
+  require 0 <= end <= batches, 0 <= stretch < batch_start(end, plan)
+  claim 0 <= result < end and batch_start(result, plan) <= stretch < batch_start(result + 1, plan)
 
-  if edges[end - 1] <= stretch { end - 1 } else { batch_of(edges, stretches, stretch, end - 1) }
+  if batch_start(end - 1, plan) <= stretch { end - 1 } else { batch_of(plan, stretch, end - 1) }
 }
 
 spec fn are_counts(counted: [List<Int>], log: Sequence, plan: Plan, first: Int, end: Int) -> Bool {
@@ -478,6 +494,9 @@ spec fn Layout.is_for(self, log: Sequence, plan: Plan) -> Bool {
     and is_ascending(@starts)
     and every segment in 0..log.segments.size {
       has_rare_limit(log, segment, (1 << @shape.width) - 1)
+        and @starts[segment + 1]
+          == @starts[segment]
+            + step_count(log.segments[segment].rare_calls, @bits) * @shape.row_size
     }
 }
 

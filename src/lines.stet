@@ -60,21 +60,18 @@ pub inline fn Line.write(
   all: ProofOnly<List<u8>>,
   start: ProofOnly<Int>,
 ) {
-  spec is_next = 0 <= start
-    and appears_at(all, digits, start)
-    and (every digit in digits { digit < 16 })
-    and are_totals(old totals, all, start)
-
   require digits.size == line_size
-  claim if is_next {
-    @holds(all, start) and are_totals(totals, all, start + line_size)
-  }
+  proved require start + line_size <= 1 << 16
+    and appears_at(all, digits, start)
+    and are_totals(totals, all, start)
+  proved require every digit in digits { digit < 16 }
+  claim @holds(all, start) and are_totals(totals, all, start + line_size)
 
   @write_words(digits)
-  prove if is_next { @has_words(all, start) }
+  prove @has_words(all, start)
   (first, last) = (@before(0), @after(line_size - 1))
   (earlier, later) = (first.counts_to_middle(), last.counts_to_middle())
-  proof if is_next {
+  proof {
     prove every digit in 0..16 {
       earlier[digit]
         == occurrences(all, u8(digit), start + half_size) - occurrences(all, u8(digit), start)
@@ -115,6 +112,7 @@ inline fn Line.write_words(edit self, digits: [u8]) {
 }
 
 inline fn Line.write_counts(edit self, earlier: [u8; 16], later: [u8; 16], edit totals: [u32; 16]) {
+  proved require every digit in 0..16 { totals[digit] + earlier[digit] < 1 << 16 }
   claim every number in 0..16 { @word(number) == (old self).word(number) }
   claim every digit in 0..16 {
     @bytes.load_le16(counts_at + 2 * digit) == (old totals)[digit] + earlier[digit]

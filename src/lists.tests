@@ -14,7 +14,11 @@ test "a list is read as far as its counts are above the cutoff" (
   // What follows a list may be anything.
   bytes = Packed.new(entries, widths).bytes + List.filled(bits.spare_bytes, u8(255))
   for bar in [0, Int(cutoff)] {
-    expect Listing { bytes, widths, entries: proof_only(entries) }.entries_above(bar)
-      == entries.filter(entry => entry.count > bar)
+    expect Listing {
+      size: entries.size,
+      bytes,
+      widths,
+      entries: proof_only(entries),
+    }.entries_above(bar) == entries.filter(entry => entry.count > bar)
   }
 }

@@ -26,7 +26,7 @@ pub spec fn are_level(by_block: [List<Id>], log: Sequence, tile_size: Int, cutof
 
 pub spec fn are_nominees(ids: [Id], log: Sequence, from: Int, to: Int, cutoff: Int) -> Bool {
   every id: Id {
-    Int(log.calls_for(id, from, to) > cutoff) <= ids.count_of(id) <= 1
+    Int(log.calls_for(id, from, to) > cutoff) <= ids.count_of(id) <= Int(id < log.reasons.size)
   }
 }
 
@@ -57,7 +57,9 @@ pub fn of_each_block(
   var allowance: Size = smallest_share.cutoff(tile_size / 2) / 4
   var tiles = lowest_tiles(log, tile_size, allowance), levels = List<List<List<Id>>>()
   loop {
-    invariant tile_bits + levels.size <= 55 and tile_size == 1 << (tile_bits + levels.size)
+    invariant allowance <= tile_size
+      and tile_bits + levels.size <= 55
+      and tile_size == 1 << (tile_bits + levels.size)
     invariant are_tiles(tiles, log, tile_size, 1, allowance)
       and is_small(allowance, tile_size, smallest_share)
     invariant every level, by_block in levels {
@@ -110,6 +112,10 @@ simd fn excesses_in(log: Sequence, from: Size, to: Int, allowance: Size) -> Exce
 fn paired(tiles: [Excesses], _log: Sequence, _tile_size: Size, _allowance: Size) -> List<Excesses> {
   proved require are_tiles(tiles, _log, _tile_size, 1, _allowance)
   claim are_tiles(result, _log, _tile_size, 2, 2 * _allowance)
+
+  prove every tile, excesses in tiles { is_by_id(excesses) and are_small(excesses) } by {
+    excesses_are_small(excesses, _log, tile * _tile_size, (tile + 1) * _tile_size, _allowance)
+  }
 
   pairs = parallel.filled_by(tiles.size, tile => added(tiles[tile], tiles.get(tile + 1) else []))
   prove every tile, pair in pairs {
@@ -171,6 +177,10 @@ fn nominated(
   } by {
     prove are_excesses(pairs[index], _log, index * _tile_size, (index + 2) * _tile_size, allowance)
     prove is_by_id(pairs[index])
+    prove every id: Id { id < _log.reasons.size or excess_of(pairs[index], id) == 0 } by {
+      sequence.counts_are_bounded(_log, id, index * _tile_size, (index + 2) * _tile_size)
+    }
+
     prove every id: Id {
       ids.count_of(id) == Int(excess_of(pairs[index], id) > cutoff - allowance)
     }
@@ -180,9 +190,8 @@ fn nominated(
 }
 
 fn added(first: [Found], second: [Found]) -> Excesses {
-  spec in_order = is_by_id(first) and is_by_id(second)
-
-  claim if in_order { is_by_id(result) }
+  proved require is_by_id(first) and is_by_id(second) and are_small(first) and are_small(second)
+  claim is_by_id(result)
   claim every id: Id {
     excess_of(result, id) == excess_of(first, id) + excess_of(second, id)
   }
@@ -195,9 +204,7 @@ fn added(first: [Found], second: [Found]) -> Excesses {
       excess_of(sums, id) == excess_of(first[..done], id) + excess_of(second[..next], id)
     }
 
-    invariant if in_order {
-      is_by_id(sums) and all_before(sums, first, done) and all_before(sums, second, next)
-    }
+    invariant is_by_id(sums) and all_before(sums, first, done) and all_before(sums, second, next)
 
     decreases first.size + second.size - done - next
 
@@ -234,7 +241,7 @@ fn likeliest_first(block: [Found], needed: Int) -> List<Id> {
     }
   }
 
-  likely.sort_by_int(one => -one.count)
+  likely.sort_by_int(one => ~one.count)
   prove every id: Id {
     likely.map(one => one.id).count_of(id) == times_listed(likely, id)
   } by {
@@ -246,6 +253,10 @@ fn likeliest_first(block: [Found], needed: Int) -> List<Id> {
 
 spec fn excess_of(excesses: [Found], id: Id) -> Int {
   excesses.sum(one => if one.id == id { one.count } else { 0 })
+}
+
+spec fn are_small(excesses: [Found]) -> Bool {
+  every one in excesses { 0 <= one.count <= 1 << 48 }
 }
 
 spec fn is_by_id(excesses: [Found]) -> Bool {
@@ -266,7 +277,10 @@ spec fn are_excesses(excesses: [Found], log: Sequence, from: Int, to: Int, allow
   opaque
 
   is_by_id(excesses) and every id: Id {
-    log.calls_for(id, from, to) <= allowance + excess_of(excesses, id)
+    0
+      <= excess_of(excesses, id)
+      <= log.calls_for(id, from, to)
+      <= allowance + excess_of(excesses, id)
   }
 }
 

@@ -12,8 +12,8 @@ pub type Pieces { bytes: List<u8>, size: Size } where size <= bytes.size
 
 pub spec fn Pieces.contents(self) -> [u8] { @bytes[..@size] }
 
-// `most_bytes` has to be enough for all the pieces. What's left of it is never touched, and so
-// takes no memory.
+// `most_bytes` should be enough for all the pieces, or else they're moved. What's left of it is
+// never touched, and so takes no memory.
 pub fn Pieces.new(most_bytes: Size) -> Pieces {
   Pieces { bytes: List.filled(most_bytes, 0), size: 0 }
 }
@@ -24,21 +24,24 @@ pub fn Pieces.add(edit self, pieces: [[u8]]) -> List<Size> {
   claim result.size == pieces.size
   claim every k, piece in pieces { appears_at(@contents(), piece, result[k]) }
 
-  var bounds: List<Int> = [@size]
+  var bounds: List<Size> = [@size]
   for done, piece in pieces {
     invariant bounds.size == done + 1 and bounds[0] == old @size and bounds[done] == @size
+    invariant @size <= @bytes.size and @bytes[..old @size] == (old self).contents()
     invariant every k in 0..done {
       old @size <= bounds[k]
         and bounds[k + 1] == bounds[k] + pieces[k].size
         and bounds[k + 1] <= @size
     }
 
+    @bytes.grow_to(@size + piece.size, 0)
     @size += piece.size
     bounds.push(@size)
   }
 
   parallel.parts(edit @bytes, bounds, (k, edit room) => room.copy_from(pieces[k]))
-  List.filled_by(pieces.size, k => Size(bounds[k]))
+  bounds.truncate(pieces.size)
+  bounds
 }
 
 pub fn Pieces.finish(take self) -> List<u8> {
@@ -57,7 +60,8 @@ pub spec fn chunk_of<T: Exact>(items: [T], number: Int, size: Int) -> [T] {
   items[start..max(min((number + 1) * size, items.size), start)]
 }
 
-// Calls `make` on all cores for `count` chunks from chunk `first` on, with each one's number.
+// Calls `make` on all cores for `count` chunks from chunk `first` on, with each one's place among
+// those.
 pub inline fn map_chunks<T: Plain, U: Owned>(
   edit items: [T],
   chunk_size: Size,
@@ -66,5 +70,5 @@ pub inline fn map_chunks<T: Plain, U: Owned>(
   make: pure fn(Int, edit [T]) -> U,
 ) -> List<U> {
   bounds = List.filled_by(count + 1, k => min((first + k) * chunk_size, items.size))
-  parallel.map_parts(edit items, bounds, (k, edit chunk) => make(first + k, edit chunk))
+  parallel.map_parts(edit items, bounds, (k, edit chunk) => make(k, edit chunk))
 }

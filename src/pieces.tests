@@ -3,7 +3,8 @@ test "each chunk's piece is kept in order, over any number of rounds" {
   var items = List.filled(size, -1), kept = Pieces.new(2 * size), starts = List<Size>()
   for first in 0..size.ceil_div(3) by pieces_per_round {
     count = min(size.ceil_div(3) - first, pieces_per_round)
-    made = map_chunks(edit items, 3, first, count, (number, edit chunk) => {
+    made = map_chunks(edit items, 3, first, count, (k, edit chunk) => {
+      number = first + k
       chunk.fill(number)
       List.filled(number % 5, u8.wrap(number))
     })

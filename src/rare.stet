@@ -9,6 +9,7 @@ import masks
 import ./alphabet { Id }
 import ./counters { Counter, has_counted }
 import ./counting { occurrences }
+import ./limits { Rank, ReasonCount }
 
 pub const group_size = 64
 
@@ -33,7 +34,7 @@ pub inline fn RareRow.new(bytes: [u8], high_bits: HighBits, ids: ProofOnly<List<
   RareRow { bytes, high_bits, ids }
 }
 
-pub fn high_bits_for(reason_count: Size) -> HighBits {
+pub fn high_bits_for(reason_count: ReasonCount) -> HighBits {
   claim reason_count <= 256 << result
 
   HighBits((max(reason_count - 1, 0) >> 8).bit_width())
@@ -64,9 +65,10 @@ pub simd fn packed(ids: [Id], high_bits: HighBits) -> List<u8> {
 
 // Returns how often an id is at the positions `from..to`. It can't be too wide for the row, unless
 // it was unknown when the row was written, and then it isn't there.
-pub inline fn RareRow.count(self, id: Id, from: Size, to: Size) -> Int {
+pub inline fn RareRow.count(self, id: Id, from: Rank, to: Rank) -> Int {
   proved require from <= to <= @ids.size
   claim result == occurrences(@ids, id, to) - occurrences(@ids, id, from)
+  claim -64 <= result <= to + 64
 
   if from >= to or Int(id) >> (8 + @high_bits) != 0 {
     proof if from < to { lacks_wide_id(self, id, from, to) }
@@ -77,6 +79,7 @@ pub inline fn RareRow.count(self, id: Id, from: Size, to: Size) -> Int {
   last = (to - 1) / group_size
   prove @ids.size % group_size == 0
   for index in from / group_size..last + 1 {
+    invariant 0 <= count <= index * group_size
     invariant count
       == occurrences(@ids, id, max(index * group_size, from)) - occurrences(@ids, id, from)
     invariant every k in 0..64 { has_bit(wanted, k) == (index * group_size + k >= from) }
@@ -102,8 +105,9 @@ pub inline fn RareRow.count(self, id: Id, from: Size, to: Size) -> Int {
 }
 
 // Adds each id at the positions `from..to` to a counter.
-pub inline fn RareRow.add_to<C: Counter>(self, edit counter: C, from: Size, to: Size) {
-  proved require from <= to <= @ids.size
+pub inline fn RareRow.add_to<C: Counter>(self, edit counter: C, from: Rank, to: Rank) {
+  require from <= to
+  proved require to <= @ids.size and to - from <= counter.room()
   proved require every id in @ids { id < counter.limit() }
   claim has_counted(counter, old counter, @ids[from..to])
 
@@ -136,7 +140,7 @@ pub inline fn RareRow.add_to<C: Counter>(self, edit counter: C, from: Size, to: 
 }
 
 // Starts to fetch the ids at the positions `from..to`, which may be out of range.
-pub inline fn RareRow.prefetch(self, from: Int, to: Int) {
+pub inline fn RareRow.prefetch(self, from: Rank, to: Rank) {
   stride = group_bytes(@high_bits)
   for at in (from >> 6) * stride..((to >> 6) + 1) * stride + 63 by 64 { @bytes.prefetch(at) }
 }
@@ -164,7 +168,7 @@ inline fn write_group(ids: [Id], high_bits: HighBits, edit out: [u8]) {
 
 // Adds four at a time, which saves on the loop's own steps.
 inline fn add_group<C: Counter>(edit counter: C, ids: [Id; group_size]) {
-  proved require every id in ids { id < counter.limit() }
+  proved require group_size <= counter.room() and every id in ids { id < counter.limit() }
   claim has_counted(counter, old counter, ids)
 
   for four in 0..group_size / 4 {

@@ -4,11 +4,12 @@ data Visited { ids: List<Id> }
 
 Visited is Counter {
   spec fn limit(self) -> Int { 1 << 32 }
+  spec fn room(self) -> Int { 1 << 48 }
   spec fn count_for(self, id: Id) -> Int { @ids.count_of(id) }
   spec fn has_all_of(self, _id: Id) -> Bool { true }
   spec fn has_only(self, _id: Id) -> Bool { true }
 
-  fn add(edit self, id: Id, calls: Int) { @ids.grow_by(calls, id) }
+  fn add(edit self, id: Id, calls: Rank) { @ids.grow_by(calls, id) }
 }
 
 test "a row has just enough bits for its largest id" {

@@ -57,6 +57,7 @@ inline fn Sequence.search_common(self, from: Size, to: Size, cutoff: Size) -> Li
   }
 
   while above != 0 {
+    invariant above < 1 << rare_digit
     invariant every digit in 0..64 {
       not has_bit(above, digit) or (digit < rare_digit and counts[digit] > cutoff)
     }
@@ -193,7 +194,7 @@ simd fn Sequence.search_every_call(self, from: Size, to: Size, cutoff: Size) -> 
 
   simd512.enable()
   var sieve = Sieve { counts: Map(), bins: none, cutoff }
-  if to - from <= u32.max_value() {
+  if to - from <= u32.max_value() / room_per_call {
     // If there are far more reasons than calls, several share each bin.
     var bins = Bins.new(min(@reasons.size, max(to - from + 1, 4096)), @reasons.size)
     @add_to(edit bins, from, to)
@@ -260,7 +261,7 @@ inline fn bins_above(bins: [u32], bar: u32) -> List<Found> {
   found
 }
 
-inline fn counts_above(counts: Map<Id, Int>, cutoff: Size) -> List<Found> {
+inline fn counts_above(counts: Map<Id, Size>, cutoff: Size) -> List<Found> {
   claim every one in result { counts.get(one.id) == one.count and one.count > cutoff }
   claim every id: Id {
     times_listed(result, id) == Int((counts.get(id) else 0) > cutoff)

@@ -11,6 +11,7 @@ import cpu/simd
 import cpu/simd512
 import ./alphabet { Id, Reason }
 import ./counting { occurrences }
+import ./limits { ReasonCount }
 import ./lines { Digit, Line, line_size }
 import ./rare { HighBits }
 
@@ -77,7 +78,7 @@ pub spec fn Model.is_sound(self, rare_calls: Int, high_bits: HighBits) -> Bool {
 pub simd fn write(
   take ids: List<Id>,
   size: Size,
-  reason_count: Size,
+  reason_count: ReasonCount,
   upcoming: [Reason],
   edit own: [Line],
 ) -> Written {
@@ -215,6 +216,7 @@ inline fn most_common(ids: [Id], reason_count: Size) -> [Id; 16] {
 
 // A digit is kept as its distance from the rare one, so that a list of zeros is the start.
 inline fn distances_for(common: [Id; 16], reason_count: Size) -> List<Distance> {
+  proved require every id in common { id < reason_count }
   claim result.size == reason_count and are_distances(result, common)
 
   var distances = List<Distance>.filled(reason_count, 0)
@@ -242,6 +244,7 @@ inline fn digits_at(
   require start + line_size <= ids.size
   proved require calls.are_consistent()
     and calls.are_left(ids, start)
+    and distances.size == calls.reason_count
     and are_distances(distances, calls.common)
   claim appears_at(calls.digits, result, start) and every digit in result { digit < 16 }
 
@@ -325,7 +328,7 @@ spec fn calls_of(ids: [Id], common: [Id; 16], reason_count: Int) -> Calls {
   claim result.ids == ids and result.common == common and result.reason_count == reason_count
   claim result.are_consistent()
 
-  digits = range_list(0, ids.size.round_up(line_size))
+  digits = range_list(0, (ids.size + line_size - 1) / line_size * line_size)
     .map(k => u8(if k < ids.size { digit_in(common, ids[k]) } else { 0 }))
   Calls { ids, digits, common, reason_count }
 }

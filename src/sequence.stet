@@ -8,6 +8,7 @@ import cpu/simd512
 import ./alphabet { Alphabet, Id, Reason, are_distinct, are_ids_of, has_no_reason_twice }
 import ./counters { Bins, Counter, LowIds, Sieve, has_counted, has_gained }
 import ./counting { occurrences }
+import ./limits { Count, Rank }
 import ./lines { Digit, Line, Place, line_size }
 import ./pieces { Pieces, chunk_of, pieces_per_round }
 import ./rare { HighBits, RareRow }
@@ -15,7 +16,7 @@ import ./segments { Peaks, Segment, Written, digit_in, lines_per_segment, rare_d
 
 // `ids` is what has been compressed: the id of each call.
 pub type Sequence {
-  pub readonly calls: Size,
+  pub readonly calls: Count,
   pub readonly reasons: List<Reason>,
   pub readonly ids: ProofOnly<List<Id>>,
   pub readonly segments: List<Segment>,
@@ -26,6 +27,7 @@ pub type Sequence {
   where segments.size == (calls + segment_size - 1) / segment_size
     and lines.size == (calls + line_size - 1) / line_size
     and peaks.size == segments.size
+    and reasons.size <= 1 << 32
   claim @ids.size == @calls and every id in @ids { id < @reasons.size }
   claim are_distinct(@reasons)
   claim every index, segment in @segments {
@@ -35,6 +37,7 @@ pub type Sequence {
 
 // One end of a range that has calls. It's in the segment and the line of the call that it touches.
 pub type End { pub readonly segment: Size, pub readonly own: read Segment, place: Place }
+  claim every digit in 0..16 { @place.running(digit) >= 0 }
 
 // The calls `from..to`, of which there's at least one, with both ends found.
 pub type Span {
@@ -53,6 +56,9 @@ type Draft { segments: List<Segment>, peaks: List<Peaks>, rare_rows: Pieces }
   }
 
 type Attempt = written(Written) | unknown(List<Reason>)
+
+// Adding calls to a counter takes at most so much of its room for each: one for each digit.
+pub const room_per_call = 16
 
 // How many calls a reason has before a position.
 pub spec fn Sequence.before(self, id: Id, position: Int) -> Int { occurrences(@ids, id, position) }
@@ -152,7 +158,7 @@ pub inline fn End.digit_of(self, id: Id) -> Digit {
 }
 
 // Returns how many calls have a digit, from the start of the segment up to this end.
-pub inline fn End.rank(self, digit: Digit) -> Int {
+pub inline fn End.rank(self, digit: Digit) -> Rank {
   claim result == @running(digit)
 
   @place.rank(digit)
@@ -161,10 +167,10 @@ pub inline fn End.rank(self, digit: Digit) -> Int {
 pub spec fn End.running(self, digit: Digit) -> Int { @place.running(digit) }
 
 // Returns how many rare calls this end's segment has.
-pub inline fn End.rare_calls(self) -> Size { @own.rare_calls }
+pub inline fn End.rare_calls(self) -> Rank { @own.rare_calls }
 
 // Returns at least the most calls that a rare reason has in a segment.
-pub fn Sequence.rare_limit_in(self, segment: Size) -> Int {
+pub fn Sequence.rare_limit_in(self, segment: Size) -> Rank {
   require segment < @segments.size
   claim every id: Id {
     @among_rare(id, segment, @segments[segment].rare_calls) <= result
@@ -187,11 +193,11 @@ pub spec fn Sequence.is_rare_in(self, id: Id, segment: Int) -> Bool {
 
 // Returns how many of the calls `from..to` a reason has. Where it's rare, that takes a step for
 // each 64 rare calls.
-pub simd fn Sequence.count(self, id: Id, from: Size, to: Size) -> Int {
+pub simd fn Sequence.count(self, id: Id, from: Size, to: Size) -> Count {
   require from <= to <= @calls
   claim result == @calls_for(id, from, to)
 
-  var count = 0, done = from
+  var count: Count = 0, done = from
   while done < to {
     invariant from <= done <= to and count == @calls_for(id, from, done)
 
@@ -204,7 +210,7 @@ pub simd fn Sequence.count(self, id: Id, from: Size, to: Size) -> Int {
 }
 
 // Returns how many of the calls `from..to` each of some reasons has.
-pub simd fn Sequence.count_each(self, ids: [Id], from: Size, to: Size) -> List<Int> {
+pub simd fn Sequence.count_each(self, ids: [Id], from: Size, to: Size) -> List<Size> {
   require from <= to <= @calls
   claim result.size == ids.size and every k, id in ids { result[k] == @calls_for(id, from, to) }
 
@@ -213,7 +219,7 @@ pub simd fn Sequence.count_each(self, ids: [Id], from: Size, to: Size) -> List<I
   // Counting a few singly is quicker than reading every call. Those with the highest ids are
   // chosen, so that the rest need few bins. Ids that are too high for a bin share some spare ones.
   singly = 16
-  if ids.size <= singly { return ids.map(id => @count(id, from, to)) }
+  if ids.size <= singly { return ids.map(id => Size(@count(id, from, to))) }
 
   apart = ids.sorted()[ids.size - singly]
   var low = LowIds { counts: List.filled(Int(apart) + 64, 0), apart }
@@ -225,8 +231,9 @@ pub simd fn Sequence.count_each(self, ids: [Id], from: Size, to: Size) -> List<I
 // Adds the calls `from..to` to a counter.
 pub inline fn Sequence.add_to<C: Counter>(self, edit counter: C, from: Size, to: Size) {
   require from <= to <= @calls
-  proved require counter.limit() >= min(@reasons.size, 1 << 32)
+  proved require counter.limit() >= @reasons.size and counter.room() >= room_per_call * (to - from)
   claim counter.limit() == (old counter).limit()
+    and counter.room() >= (old counter).room() - room_per_call * (to - from)
   claim every id: Id {
     has_gained(counter, old counter, id, @calls_for(id, from, to))
   }
@@ -234,6 +241,7 @@ pub inline fn Sequence.add_to<C: Counter>(self, edit counter: C, from: Size, to:
   var done = from
   while done < to {
     invariant from <= done <= to and counter.limit() == (old counter).limit()
+    invariant counter.room() >= (old counter).room() - room_per_call * (done - from)
     invariant every id: Id {
       has_gained(counter, old counter, id, @calls_for(id, from, done))
     }
@@ -248,8 +256,9 @@ pub inline fn Sequence.add_to<C: Counter>(self, edit counter: C, from: Size, to:
 // Does what `add_to` does within one segment, but leaves out the rare calls.
 pub inline fn Sequence.add_common_to<C: Counter>(self, edit counter: C, from: Size, to: Size) {
   require from < to <= min(next_edge(from), @calls)
-  proved require counter.limit() >= min(@reasons.size, 1 << 32)
+  proved require counter.limit() >= @reasons.size and counter.room() >= rare_digit * (to - from)
   claim counter.limit() == (old counter).limit()
+    and counter.room() >= (old counter).room() - rare_digit * (to - from)
   claim every id: Id {
     has_gained(
       counter,
@@ -263,6 +272,7 @@ pub inline fn Sequence.add_common_to<C: Counter>(self, edit counter: C, from: Si
   counts = @digit_counts(from, to)
   for digit in 0..rare_digit {
     invariant counter.limit() == (old counter).limit()
+      and counter.room() >= (old counter).room() - digit * (to - from)
     invariant every id: Id {
       has_gained(
         counter,
@@ -272,7 +282,8 @@ pub inline fn Sequence.add_common_to<C: Counter>(self, edit counter: C, from: Si
       )
     }
 
-    counter.add(own.common[digit], counts[digit])
+    prove (digit + 1) * (to - from) <= rare_digit * (to - from)
+    counter.add(own.common[digit], Rank(counts[digit]))
   }
 }
 
@@ -327,8 +338,9 @@ inline fn Sequence.count_in_segment(self, id: Id, from: Size, to: Size) -> Int {
 
 inline fn Sequence.add_rare_to<C: Counter>(self, edit counter: C, from: Size, to: Size) {
   require from < to <= min(next_edge(from), @calls)
-  proved require counter.limit() >= min(@reasons.size, 1 << 32)
+  proved require counter.limit() >= @reasons.size and counter.room() >= to - from
   claim counter.limit() == (old counter).limit()
+    and counter.room() >= (old counter).room() - (to - from)
   claim every id: Id {
     has_gained(
       counter,
@@ -385,9 +397,8 @@ spec fn Sequence.is_digit_count(self, count: Int, digit: Int, from: Int, to: Int
 }
 
 // Returns at least the most calls that a rare reason has in `from..to`, which is in one segment.
-inline fn Sequence.rare_limit(self, from: Size, to: Size) -> Int {
+inline fn Sequence.rare_limit(self, from: Size, to: Size) -> Rank {
   require from < to <= min(next_edge(from), @calls)
-  claim result >= 0
   claim every id: Id {
     not @is_rare_in(id, from / segment_size) or @calls_for(id, from, to) <= result
   }
@@ -399,6 +410,7 @@ inline fn Sequence.rare_limit(self, from: Size, to: Size) -> Int {
 }
 
 fn Draft.new(segment_count: Size) -> Draft {
+  require segment_count <= 1 << 32
   claim result.segments.is_empty()
 
   // A row takes less room than the segment's codes did.
@@ -435,7 +447,9 @@ fn Draft.finish(
   take reasons: List<Reason>,
   take lines: List<Line>,
 ) -> Sequence {
-  proved require @segments.size == log.size.ceil_div(segment_size) and are_distinct(reasons)
+  proved require @segments.size == log.size.ceil_div(segment_size)
+    and lines.size == log.size.ceil_div(line_size)
+  proved require are_distinct(reasons) and reasons.size <= 1 << 32
   proved require are_written(@segments, log, reasons, lines)
   claim result.calls == log.size and are_ids_of(result.ids, log, result.reasons)
 
@@ -529,8 +543,8 @@ fn attempt_round(
     )
   }
 
-  pieces.map_chunks(edit lines, lines_per_segment, first, count, (index, edit own) => {
-    attempt_segment(log, index, alphabet, edit own)
+  pieces.map_chunks(edit lines, lines_per_segment, first, count, (k, edit own) => {
+    attempt_segment(log, first + k, alphabet, edit own)
   })
 }
 
@@ -566,13 +580,13 @@ fn finish_round(
     )
   }
 
-  pieces.map_chunks(edit lines, lines_per_segment, first, attempts.size, (index, edit own) => {
-    finish_segment(attempts[index - first], log, index, alphabet, edit own)
+  pieces.map_chunks(edit lines, lines_per_segment, first, attempts.size, (k, edit own) => {
+    finish_segment(attempts[k], log, first + k, alphabet, edit own)
   })
 }
 
 fn attempt_segment(log: [Reason], index: Size, alphabet: Alphabet, edit own: [Line]) -> Attempt {
-  require index * segment_size < log.size
+  require has_lines(log.size, index, own.size)
   claim is_attempt(result, chunk_of(log, index, segment_size), alphabet, own)
 
   (calls, upcoming) = calls_of_segment(log, index)
@@ -594,7 +608,7 @@ fn finish_segment(
 ) -> Written {
   spec is_ready = can_finish(attempt, chunk_of(log, index, segment_size), alphabet, old own)
 
-  require index * segment_size < log.size
+  require has_lines(log.size, index, own.size)
   proved require attempt is :written(_)
     or every reason in chunk_of(log, index, segment_size) { alphabet.knows(reason) }
   claim if is_ready {
@@ -610,10 +624,17 @@ fn finish_segment(
   segments.write(ids, calls.size, alphabet.reasons.size, upcoming, edit own)
 }
 
+// Whether a log has the segment with this number, and it takes so many lines.
+inline fn has_lines(calls: Count, index: Size, line_count: Size) -> Bool {
+  index < (calls + segment_size - 1) / segment_size
+    and line_count == (min(calls - index * segment_size, segment_size) + line_size - 1) / line_size
+}
+
 // Returns a segment's calls, and all that follow them.
 inline fn calls_of_segment(log: [Reason], index: Size) -> ([Reason], [Reason]) {
   require index * segment_size < log.size
   claim result.0 == chunk_of(log, index, segment_size)
+  claim result.0.size == min(log.size - index * segment_size, segment_size)
 
   end = min((index + 1) * segment_size, log.size)
   (log[index * segment_size..end], log[end..])

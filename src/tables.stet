@@ -1,6 +1,7 @@
 // Rows of numbers, each in just the bits that the largest could need.
 
 import ./bits { field }
+import ./limits { Count, ReasonCount }
 import ./plan { Column }
 
 // A row has spare bytes after its numbers.
@@ -9,7 +10,7 @@ pub type Shape {
   pub readonly width: bits.Width,
   pub readonly row_size: Int where 1 <= it <= 1 << 36,
 }
-  claim @columns * @width <= 8 * @row_size
+  claim @columns * @width <= 8 * (@row_size - bits.spare_bytes)
 
 // `cells` is what has been packed.
 pub type Table {
@@ -20,7 +21,7 @@ pub type Table {
   claim @rows.size == @cells.size * @shape.row_size
   claim every row, numbers in @cells { @shape.has_row(@rows, row * @shape.row_size, numbers) }
 
-pub fn Shape.new(columns: Size, largest: Size) -> Shape {
+pub fn Shape.new(columns: ReasonCount, largest: Count) -> Shape {
   claim result.columns == columns and largest < 1 << result.width
 
   width = bits.Width(largest.bit_width())
@@ -38,18 +39,22 @@ pub spec fn Shape.has_row(self, bytes: [u8], at: Int, numbers: [Int]) -> Bool {
 
 // Writes the row that starts at the byte `at`, and leaves all before it alone.
 pub inline fn Shape.write_row(self, edit bytes: [u8], at: Size, numbers: [Int]) {
+  require at + @row_size <= bytes.size
   proved require numbers.size <= @columns and every number in numbers { 0 <= number < 1 << @width }
   claim @has_row(bytes, at, numbers) and bytes[..at] == (old bytes)[..at]
 
+  prove numbers.size * @width <= @columns * @width
   bits.pack_each(edit bytes[at..at + @row_size], numbers, @width)
   prove @has_row(bytes[at..at + @row_size], 0, numbers)
   proof copy_keeps_row(self, bytes[at..at + @row_size], bytes, at, 0, numbers)
 }
 
 // Returns a number from the row that starts at the byte `at`.
-pub inline fn Shape.number_in(self, bytes: [u8], at: Int, column: Column) -> Int {
+pub inline fn Shape.number_in(self, bytes: [u8], at: Size, column: Column) -> Size {
+  proved require column < @columns and at + @row_size <= bytes.size
   claim result == field(bytes, 8 * at + column * @width, @width)
 
+  prove column * @width <= @columns * @width
   bits.number_at(bytes, 8 * at + Int(column) * @width, @width)
 }
 
@@ -57,12 +62,10 @@ pub inline fn Shape.prefetch(self, bytes: [u8], at: Int, column: Column) {
   bytes.prefetch(at +% Int(column) * @width / 8)
 }
 
-pub fn Table.new(shape: Shape, rows_to_come: Size) -> Table {
+pub fn Table.new(shape: Shape) -> Table {
   claim result.shape == shape and result.cells.is_empty()
 
-  var rows = List<u8>()
-  rows.reserve_exact(rows_to_come * shape.row_size)
-  Table { shape, rows, cells: proof_only([]) }
+  Table { shape, rows: [], cells: proof_only([]) }
 }
 
 pub fn Table.push(edit self, numbers: [Int]) {
@@ -85,15 +88,22 @@ pub spec fn Table.cell(self, row: Int, column: Int) -> Int {
   if 0 <= row < @cells.size and 0 <= column < @cells[row].size { @cells[row][column] } else { 0 }
 }
 
-pub inline fn Table.at(self, row: Size, column: Column) -> Int {
-  claim if row < @cells.size and column < @cells[row].size { result == @cell(row, column) }
+pub inline fn Table.at(self, row: Size, column: Column) -> Size {
+  proved require row < @cells.size and column < @cells[row].size
+  claim result == @cell(row, column)
 
-  prove row >= @cells.size or @shape.has_row(@rows, row * @shape.row_size, @cells[row])
+  prove @shape.has_row(@rows, row * @shape.row_size, @cells[row])
   @shape.number_in(@rows, row * @shape.row_size, column)
 }
 
 pub inline fn Table.prefetch(self, row: Size, column: Column) {
   @shape.prefetch(@rows, row *% @shape.row_size, column)
+}
+
+pub fn Table.shrink_to_fit(edit self) {
+  claim @shape == old @shape and @cells == old @cells
+
+  @rows.shrink_to_fit()
 }
 
 pub fn Table.size_in_bytes(self) -> Size { @rows.size }

@@ -8,13 +8,14 @@ import ./chapters {
   Attempt, Written, chapter_count, chapter_size, first_cell, is_chapter, micros_at, page_count,
   pages_per_chapter, ticks_from,
 }
+import ./limits { Count }
 import ./pages { LeadWidth, Page, page_size }
 import ./pieces { Pieces, chunk_of, pieces_per_round }
 import ./ticks { OutOfOrder, Tick, in_order }
 
 // `times` is what has been compressed.
 pub type Timeline {
-  pub readonly calls: Size,
+  pub readonly calls: Count,
   pub readonly times: ProofOnly<List<Moment>>,
   lead_width: LeadWidth,
   pages: List<u8>,
@@ -115,6 +116,7 @@ inline fn Timeline.calls_before_in(self, index: Size, time: Moment) -> Size {
   proof has_page(self, index)
   page = Page { bytes: @pages[index * stride_for(@lead_width)..], lead_width: @lead_width }
   since_first = time.micros() - pages.first_micros(page.bytes, 0)
+  prove 0 < since_first <= 1 << 60
   wanted = Int(u64(since_first - 1) / u64(chapter.micros_per_tick)) + 1
   prove every k in 0..=page_size {
     (counts[k] < wanted) == (micros_at(@times, index * page_size + k) < time.micros())
@@ -314,11 +316,13 @@ fn attempt_round(
     pages_per_chapter * stride_for(lead_width),
     first,
     count,
-    (number, edit own) => { chapters.write(times, number, lead_width, layout, edit own) },
+    (k, edit own) => {
+      chapters.write(times, first + k, lead_width, layout, edit own)
+    },
   )
 }
 
-fn Draft.new(calls: Size) -> Draft {
+fn Draft.new(calls: Count) -> Draft {
   claim result.chapters.is_empty() and result.marks.size == 1
 
   // The tails take less room than the times did.

@@ -42,22 +42,31 @@ inline fn count_singly(
   proved require has_winners(entries, log, counts, from, to, cutoff)
   claim log.is_answer(result, from, to, cutoff)
 
-  var found = List<Found>(), first = 0
+  var found = List<Found>()
   found.reserve_exact(8)  // Few answers have more.
-  loop {
-    invariant 0 <= first <= entries.size
-      and is_checked(found, log, entries, from, to, cutoff, first, first, 0)
-    decreases entries.size - first
+  for run in 0..list.size / 64 + 1 {
+    invariant 64 * run <= list.size
+      and is_checked(found, log, entries, from, to, cutoff, 64 * run, 64 * run, 0)
 
-    (size, rare) = count_common(log, counts, list, span, cutoff, first, edit found)
-    count_rare(log, counts, list, span, cutoff, first, proof_only(first + size), rare, edit found)
+    (size, rare) = count_common(log, counts, list, span, cutoff, 64 * run, edit found)
+    count_rare(
+      log,
+      counts,
+      list,
+      span,
+      cutoff,
+      64 * run,
+      proof_only(64 * run + size),
+      rare,
+      edit found,
+    )
     if size < 64 {
-      proof all_are_checked(found, log, counts, entries, from, to, cutoff, first + size)
-      return found
+      proof all_are_checked(found, log, counts, entries, from, to, cutoff, 64 * run + size)
+      break
     }
-
-    first += 64
   }
+
+  found
 }
 
 // Reads up to 64 candidates from `first` on, and counts those that are common at both ends. Returns
@@ -68,7 +77,7 @@ inline fn count_common(
   list: Listing,
   span: Span,
   cutoff: Size,
-  first: Int,
+  first: Count,
   edit found: List<Found>,
 ) -> (Int, u64) {
   spec entries = list.entries
@@ -77,7 +86,7 @@ inline fn count_common(
 
   proved require counts.is_for(log) and counts.has_steps() and log.has_span(span)
   proved require has_winners(entries, log, counts, from, to, cutoff)
-  proved require 0 <= first <= entries.size
+  proved require first <= entries.size
     and is_checked(found, log, entries, from, to, cutoff, first, first, 0)
   claim 0 <= result.0 <= 64 and first + result.0 <= entries.size
   claim result.0 == 64
@@ -115,7 +124,7 @@ inline fn count_rare(
   list: Listing,
   span: Span,
   cutoff: Size,
-  first: Int,
+  first: Count,
   read_to: ProofOnly<Int>,
   rare: u64,
   edit found: List<Found>,
@@ -126,8 +135,7 @@ inline fn count_rare(
 
   proved require counts.is_for(log) and counts.has_steps() and log.has_span(span)
   proved require has_winners(entries, log, counts, from, to, cutoff)
-  proved require 0 <= first
-    and read_to <= entries.size
+  proved require read_to <= entries.size
     and is_checked(found, log, entries, from, to, cutoff, read_to, first, rare)
   claim is_checked(found, log, entries, from, to, cutoff, read_to, read_to, 0)
 
@@ -203,12 +211,9 @@ inline fn likely_winners(
   bits = counts.stretch_bits
   (first, end) = (from >> bits, ((to - 1) >> bits) + 1)
   prove first <= end and first << bits <= from and to <= end << bits by { cases bits }
-  var likely = List<Entry>(), done = 0
-  while list.entry_above(done, cutoff) is some(entry) {
-    spec left = list.entries.size - done
-
-    invariant 0 <= done <= list.entries.size
-      and every kept in likely { counts.follows(kept.id, kept.column, from, to) }
+  var likely = List<Entry>()
+  for done in 0..list.size {
+    invariant every kept in likely { counts.follows(kept.id, kept.column, from, to) }
     invariant every id: Id {
       is_read = place_of(list.entries, id) < done
       Int(is_read and log.calls_for(id, from, to) > cutoff)
@@ -216,7 +221,10 @@ inline fn likely_winners(
         <= Int(is_read)
     }
 
-    decreases left
+    entry = list.entry_above(done, cutoff) else {
+      proof winners_are_read(log, counts, list.entries, from, to, cutoff, done)
+      return likely
+    }
 
     prove counts.follows(entry.id, entry.column, from, to)
       and place_of(list.entries, entry.id) == done
@@ -227,27 +235,25 @@ inline fn likely_winners(
     }
 
     if counts.between(log, entry.id, entry.column, first, end) > cutoff { likely.push(entry) }
-    done += 1
   }
 
-  proof winners_are_read(log, counts, list.entries, from, to, cutoff, done)
+  proof winners_are_read(log, counts, list.entries, from, to, cutoff, list.size)
   likely
 }
 
+type Difference = Int where -(1 << 56) <= it <= 1 << 56
+
 // Returns each reason's calls from a position up to a stretch's edge. They count against it if the
 // edge comes first.
-inline fn counts_up_to(log: Sequence, ids: [Id], position: Size, edge: Int) -> List<Int> {
+inline fn counts_up_to(log: Sequence, ids: [Id], position: Size, edge: Int) -> List<Difference> {
   require position <= log.calls, edge >= 0
   claim result.size == ids.size
     and every k, id in ids { result[k] == log.calls_for(id, position, edge) }
 
   end = min(edge, log.calls)
   proof sequence.stops_at_end(log, edge)
-  if position <= end {
-    log.count_each(ids, position, end)
-  } else {
-    log.count_each(ids, end, position).map(count => -count)
-  }
+  sign = (end - position).sign()
+  log.count_each(ids, min(position, end), max(position, end)).map(count => Difference(sign * count))
 }
 
 inline fn nearest_stretch(position: Size, bits: StretchBits) -> Size {

@@ -15,3 +15,20 @@ proof fn multiple_is_whole(count: Int, tile_size: Int, stretch_size: Int) {
 
   prove count * tile_size == count * (tile_size / stretch_size) * stretch_size
 }
+
+pub proof fn reach_end(tier: Candidates, log: Sequence, to: Int) {
+  require tier.are_for(log), to <= log.calls
+  claim tier.reach(to)
+}
+
+proof fn nominees_are_known(by_block: [List<Id>], log: Sequence, tile_size: Int, cutoff: Int) {
+  require are_level(by_block, log, tile_size, cutoff)
+  claim columns.are_known(by_block, log.reasons.size)
+
+  prove every index, ids in by_block {
+    every id in ids { id < log.reasons.size }
+  } by {
+    prove are_nominees(ids, log, index * tile_size, (index + 2) * tile_size, cutoff)
+    prove ids.count_of(id) > 0
+  }
+}

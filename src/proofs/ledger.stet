@@ -87,6 +87,7 @@ proof fn has_step(ledger: Ledger, log: Sequence, segment: Int, step: Int, column
     segment < log.segments.size
   require 0 <= step < step_count(log.segments[segment].rare_calls, steps.bits)
 
+  claim steps.has_number(segment, step, column)
   claim steps.number(segment, step, column)
     == log.among_rare(id, segment, min(step << steps.bits, log.segments[segment].rare_calls))
 

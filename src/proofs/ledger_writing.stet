@@ -175,3 +175,64 @@ proof fn one_more_segment(
     plan.stretches[segment],
   )
 }
+
+proof fn batches_have_all_steps(rows: [u8], log: Sequence, plan: Plan, layout: Layout) {
+  require every batch in 0..batches {
+    has_batch(rows, log, plan, layout, batch_start(batch, plan), batch_start(batch + 1, plan))
+  }
+
+  claim every segment, ids in plan.stretches {
+    has_steps(rows, layout.starts[segment], layout.shape, layout.bits, log, segment, ids)
+  }
+
+  prove every segment, ids in plan.stretches {
+    has_steps(rows, layout.starts[segment], layout.shape, layout.bits, log, segment, ids)
+  } by {
+    batch = batch_of(plan, segment, batches)
+    batch_has_steps(
+      rows,
+      log,
+      plan,
+      layout,
+      batch_start(batch, plan),
+      batch_start(batch + 1, plan),
+      segment,
+    )
+  }
+}
+
+proof fn batch_has_steps(
+  rows: [u8],
+  log: Sequence,
+  plan: Plan,
+  layout: Layout,
+  first: Int,
+  end: Int,
+  segment: Int,
+) {
+  require has_batch(rows, log, plan, layout, first, end),
+    first <= segment < end,
+    segment < plan.stretches.size
+  claim has_steps(
+    rows,
+    layout.starts[segment],
+    layout.shape,
+    layout.bits,
+    log,
+    segment,
+    plan.stretches[segment],
+  )
+
+  (from, to) = (layout.starts[first], layout.starts[end])
+  copy_keeps_steps(
+    rows[from..to],
+    rows,
+    from,
+    layout.starts[segment] - from,
+    layout.shape,
+    layout.bits,
+    log,
+    segment,
+    plan.stretches[segment],
+  )
+}

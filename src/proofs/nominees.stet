@@ -68,7 +68,10 @@ proof fn answer_has_excesses(
   to: Int,
   allowance: Int,
 ) {
-  require log.is_answer(found, from, to, allowance), excesses.size == found.size
+  require 0 <= from <= to,
+    allowance >= 0,
+    log.is_answer(found, from, to, allowance),
+    excesses.size == found.size
   require every k in 0..found.size {
     excesses[k].id == found[k].id and excesses[k].count == found[k].count - allowance
   }
@@ -87,13 +90,28 @@ proof fn answer_has_excesses(
 
   prove is_by_id(excesses)
   prove every id: Id {
-    log.calls_for(id, from, to) <= allowance + excess_of(excesses, id)
+    0
+      <= excess_of(excesses, id)
+      <= log.calls_for(id, from, to)
+      <= allowance + excess_of(excesses, id)
   } by {
+    sequence.counts_are_bounded(log, id, from, to)
     has_one_excess(excesses, id)
     if found.find_where(one => one.id == id) is some(k) {
       prove excess_of(excesses, id) == excesses[k].count
     } else {
       prove times_listed(found, id) == 0
     }
+  }
+}
+
+proof fn excesses_are_small(excesses: [Found], log: Sequence, from: Int, to: Int, allowance: Int) {
+  require are_excesses(excesses, log, from, to, allowance), 0 <= from <= to
+  claim is_by_id(excesses) and are_small(excesses)
+
+  prove is_by_id(excesses)
+  prove every one in excesses { 0 <= one.count <= 1 << 48 } by {
+    has_one_excess(excesses, one.id)
+    sequence.counts_are_bounded(log, one.id, from, to)
   }
 }

@@ -13,8 +13,9 @@ proof fn no_winner_is_unread(
 ) {
   spec stored = tier.levels[block.level].lists.entries
 
-  require tier.are_for(log), tier.can_answer(block, from, to, cutoff), block.index < stored.size
+  require tier.are_for(log), tier.can_answer(block, from, to, cutoff), from < to <= log.calls
 
+  claim block.index < stored.size and tier.reach(to)
   claim tier.ledger.is_for(log)
     and has_winners(stored[block.index], log, tier.ledger, from, to, cutoff)
 
