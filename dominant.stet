@@ -140,6 +140,8 @@ pub simd fn CallLog.above(self, asked: Share, start: Moment, end: Moment) -> Ans
 
   // A long period is answered from a list, and isn't searched.
   claim is_short(@calls_between(start, end).size, asked) or Sequence.search never called
+  claim never panics
+  claim terminates
 
   simd512.enable()
   @index.check_share(asked)
@@ -207,6 +209,8 @@ pub simd fn Index.above(self, asked: Share, from: Int, to: Int) -> Answer
 
   // A long period is answered from a list, and isn't searched.
   claim is_short(to - from, asked) or Sequence.search never called
+  claim never panics
+  claim terminates
 
   simd512.enable()
   @check_share(asked)

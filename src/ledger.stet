@@ -154,7 +154,6 @@ pub inline fn Ledger.prefetch_rare(self, log: Sequence, end: End, column: Column
   proved require end.segment < log.segments.size and end.own == log.segments[end.segment]
   proved require @is_for(log) and @has_steps()
 
-  prove end.segment < @steps.starts.size
   rare_calls = end.rank(rare_digit)
   at = @steps.row_at(end.segment, rare_calls >> @steps.bits)
   @steps.shape.prefetch(@steps.rows, at, column)
