@@ -116,6 +116,9 @@ pub fn CallLog.new(times: [Moment], reasons: [Reason], smallest_share: Share) ->
     }
   }
 
+  claim never panics except [ledger.Layout.new]
+  claim terminates
+
   if times.size != reasons.size {
     fail UnequalLists { times: times.size, reasons: reasons.size }
   }
@@ -176,6 +179,10 @@ pub type Index {
 pub fn Index.new(reasons: [Reason], smallest_share: Share) -> Index {
   claim result.calls == reasons.size and result.smallest_share == smallest_share
   claim result.reasons == reasons
+
+  // That one adds up the ledger's bytes, and panics if there would be more than 2^56.
+  claim never panics except [ledger.Layout.new]
+  claim terminates
 
   stored = Sequence.new(reasons)
   chosen = tiers_for(smallest_share, stored.reasons.size, reasons.size)

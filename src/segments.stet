@@ -93,6 +93,7 @@ pub simd fn write(
   simd.enable_gathers()
   common = most_common(ids[..size], reason_count)
   spec calls = calls_of(ids[..size], common, reason_count)
+  proof some_call_is_common(calls)
   var padded = take ids
   padded[size..].fill(common[0])  // No count reaches the padding, and it adds no rare calls.
   (peaks, rare_calls) =
@@ -149,6 +150,7 @@ inline fn write_lines(
     and calls.common == common
     and calls.reason_count == reason_count
   proved require calls.are_left(ids, 0) and every id in ids { id < reason_count }
+  proved require calls.rare_before(ids.size) < segment_size
   claim every number, line in own { line.holds(calls.digits, number * line_size) }
   claim calls.have_peaks(result.0, own.size)
   claim result.1 == calls.rare_before(ids.size) and calls.are_gathered(ids, ids.size)
@@ -160,7 +162,7 @@ inline fn write_lines(
 
     invariant lines.are_totals(totals, calls.digits, start)
     invariant every done in 0..number { own[done].holds(calls.digits, done * line_size) }
-    invariant calls.have_peaks(peaks, number)
+    invariant calls.have_peaks(peaks, number) and peaks[number] <= calls.rare_before(start)
     invariant calls.are_compacted(ids, rare_calls, start)
 
     for k in 0..line_size by 16 { upcoming.prefetch(number * line_size + k) }
@@ -169,6 +171,7 @@ inline fn write_lines(
     own[number].write(digits, edit totals, proof_only(calls.digits), proof_only(start))
     peak = gather_rare(digits, number * line_size, edit ids, edit rare_calls, calls)
     spec before = peaks
+    proof counting.counts_grow(calls.digits, u8(rare_digit), start + line_size, ids.size)
     peaks[number + 1] = peaks[number] + peak
     proof one_more_peak(calls, before, peaks, number)
   }
@@ -178,24 +181,30 @@ inline fn write_lines(
 
 // Returns the 15 most common ids in a sample. A poor choice would cost only time and memory.
 inline fn most_common(ids: [Id], reason_count: Size) -> [Id; 16] {
-  require ids.size > 0
+  require 0 < ids.size <= segment_size
   proved require every id in ids { id < reason_count }
-  claim every id in result { id < reason_count }
+  claim every id in result { ids.has(id) }
 
   stride = (ids.size / 4096) | 1
   var counts = List<u16>.filled(reason_count, 0)
-  for position in 0..ids.size by stride { counts[ids[position]] += 1 }
+  for position in 0..ids.size by stride {
+    invariant every count in counts {
+      count <= if stride == 1 { position } else { position / 2 }
+    }
+
+    counts[ids[position]] += 1
+  }
 
   // The best so far are in order, and the last place is for the one that drops out.
   var best = [(u16(0), ids[0]); 16]
   for position in 0..ids.size by stride {
-    invariant every k in 0..16 { best[k].1 < reason_count }
+    invariant every k in 0..16 { ids.has(best[k].1) }
 
     id = ids[position]
     count = replace(edit counts[id], 0)
     var place = rare_digit
     while place > 0 and best[place - 1].0 < count {
-      invariant every k in 0..16 { best[k].1 < reason_count }
+      invariant every k in 0..16 { ids.has(best[k].1) }
 
       best[place] = best[place - 1]
       place -= 1
@@ -206,7 +215,7 @@ inline fn most_common(ids: [Id], reason_count: Size) -> [Id; 16] {
 
   var common = [best[0].1; 16]
   for digit in 0..rare_digit {
-    invariant every id in common { id < reason_count }
+    invariant every id in common { ids.has(id) }
 
     if best[digit].0 > 0 { common[digit] = best[digit].1 }
   }
@@ -274,6 +283,7 @@ inline fn gather_rare(
   proved require calls.are_compacted(ids, kept, start)
   claim calls.are_compacted(ids, kept, start + line_size)
   claim calls.have_peak(result, start, start + line_size)
+  claim result <= calls.rare_before(start + line_size) - calls.rare_before(start)
 
   var counts = [u16(0); 1024], peak: u16 = 0
   for run in 0..line_size / 64 {
@@ -391,9 +401,12 @@ spec fn Calls.have_peaks(self, peaks: Peaks, line_count: Int) -> Bool {
 spec fn Calls.are_tallied(self, counts: [u16; 1024], peak: Int, from: Int, to: Int) -> Bool {
   opaque
 
-  (every count in counts { count <= peak }) and every id: Id {
-    not @is_rare(id) or occurrences(@ids, id, to) - occurrences(@ids, id, from) <= counts[id % 1024]
-  }
+  peak <= @rare_before(to) - @rare_before(from)
+    and (every count in counts { count <= peak })
+    and every id: Id {
+      not @is_rare(id)
+        or occurrences(@ids, id, to) - occurrences(@ids, id, from) <= counts[id % 1024]
+    }
 }
 
 spec fn are_distances(distances: [Distance], common: [Id; 16]) -> Bool {

@@ -128,15 +128,17 @@ proof fn skips_common(
   from: Int,
   to: Int,
 ) {
-  require calls.are_consistent(), 0 <= from <= to <= calls.digits.size
+  require calls.are_consistent(), 0 <= start <= from <= to <= calls.digits.size
   require calls.are_compacted(ids, kept, from), calls.are_tallied(counts, peak, start, from)
   require every k in from..to { calls.digits[k] != rare_digit }
   claim calls.are_compacted(ids, kept, to), calls.are_tallied(counts, peak, start, to)
   claim ids.size == calls.digits.size
     and kept <= to
     and (to >= calls.ids.size or ids[to] == calls.ids[to])
+  claim every count in counts { count <= to - start }
 
   counting.counts_none(calls.digits, u8(rare_digit), from, to)
+  counting.counts_grow(calls.digits, u8(rare_digit), start, to)
   prove every id: Id {
     if calls.is_rare(id) {
       occurrences(calls.ids, id, to) == occurrences(calls.ids, id, from)
@@ -174,12 +176,25 @@ proof fn tallies_rare(
     calls.ids[position] == id
   require every k in 0..1024 { counts[k] == before[k] + Int(k == id % 1024) }
   require peak == max(old_peak, counts[id % 1024])
+  require position < calls.digits.size, calls.digits[position] == rare_digit
   claim calls.are_tallied(counts, peak, start, position + 1)
 
+  counting.counts_next(calls.digits, u8(rare_digit), position)
   prove every other: Id {
     occurrences(calls.ids, other, position + 1)
       == occurrences(calls.ids, other, position) + Int(other == id)
   } by {
     counting.counts_next(calls.ids, other, position)
   }
+}
+
+// The first digit's reason has a call, so the number of rare calls fits in 16 bits.
+proof fn some_call_is_common(calls: Calls) {
+  require calls.are_consistent(), calls.ids.has(calls.common[0])
+  claim calls.rare_before(calls.digits.size) < segment_size
+
+  at = calls.ids.find_where(id => id == calls.common[0]) else 0
+  prove calls.digits[at] == 0
+  counting.counts_next(calls.digits, u8(rare_digit), at)
+  counting.counts_grow(calls.digits, u8(rare_digit), at + 1, calls.digits.size)
 }
