@@ -12,7 +12,7 @@ pub type Id = u32
 // Common reasons are met early, so nearly every call is found among the `shortcuts`, without asking
 // `ids`.
 pub type Alphabet { pub readonly reasons: List<Reason>, ids: Map<Reason, Id>, shortcuts: Shortcuts }
-  where reasons.size == ids.size
+  where reasons.size == ids.size <= 1 << 32
   claim every id, reason in @reasons { @ids.get(reason) is some(found) and found == id }
   claim every reason, id in @ids { id < @reasons.size and @reasons[id] == reason }
   claim @shortcuts.agree_with(@reasons)

@@ -92,7 +92,11 @@ pub inline fn width_for(span: Int) -> TailWidth {
 }
 
 // Returns the first time of the page that starts at this byte.
-pub inline fn first_micros(bytes: [u8], at: Int) -> Int { Int.wrap(bytes.load_le64(at)) }
+pub inline fn first_micros(bytes: [u8], at: Int) -> Int {
+  require 0 <= at <= bytes.size - 8
+
+  Int.wrap(bytes.load_le64(at))
+}
 
 // Returns how many of the page's calls are less than `wanted` ticks after its first. That can't be
 // later than the next page's first. The tails of the page's chapter start at `chapter_at`.

@@ -585,7 +585,7 @@ fn finish_round(
   })
 }
 
-fn attempt_segment(log: [Reason], index: Size, alphabet: Alphabet, edit own: [Line]) -> Attempt {
+fn attempt_segment(log: [Reason], index: Int, alphabet: Alphabet, edit own: [Line]) -> Attempt {
   require has_lines(log.size, index, own.size)
   claim is_attempt(result, chunk_of(log, index, segment_size), alphabet, own)
 
@@ -602,7 +602,7 @@ fn attempt_segment(log: [Reason], index: Size, alphabet: Alphabet, edit own: [Li
 fn finish_segment(
   attempt: Attempt,
   log: [Reason],
-  index: Size,
+  index: Int,
   alphabet: Alphabet,
   edit own: [Line],
 ) -> Written {
@@ -625,8 +625,8 @@ fn finish_segment(
 }
 
 // Whether a log has the segment with this number, and it takes so many lines.
-inline fn has_lines(calls: Count, index: Size, line_count: Size) -> Bool {
-  index < (calls + segment_size - 1) / segment_size
+inline fn has_lines(calls: Count, index: Int, line_count: Size) -> Bool {
+  0 <= index < (calls + segment_size - 1) / segment_size
     and line_count == (min(calls - index * segment_size, segment_size) + line_size - 1) / line_size
 }
 
