@@ -45,13 +45,13 @@ An answer has the period's number of `calls`, and its `reasons`, with the most c
     2026 in detail: a share of 0.1% is too small: the index was built for shares of 1% or more
 
 ## How it works
-The log is covered by blocks that overlap by half, at sizes that double (src/blocks.stet). Each block lists the few reasons that could be above the smallest share of a period inside it (src/candidates.stet). A query picks one block, reads fewer than 4 / share of its candidates, and counts each one in the compressed log.
+The log is covered by blocks that overlap by half, at sizes that double (src/blocks.stet). Each block lists the few reasons that could be above the smallest share of a period inside it (src/candidates.stet). A query picks one block, reads fewer than 4 / share of its candidates, and counts each one in the compressed log (src/verifying.stet).
 
-- **The compressed log** is in segments of 65,536 calls (src/sequence.stet). Each gives a four-bit digit to its 15 most common reasons, which are counted in constant time, and keeps the other calls in a packed row.
+- **The compressed log** is in segments of 65,536 calls (src/segments.stet, src/sequence.stet). Each gives a four-bit digit to its 15 most common reasons, which are counted in constant time, and keeps the other calls in a packed row.
 - **The ledger** has each candidate's running count at every segment, and at every 1,024 of its rare calls (src/ledger.stet). So a count reads a little at each end of the period, and nothing in between.
 - **The times** are in pages of 128 (src/timeline.stet). A small table guesses where a time falls, so that a query asks for nearly all of its memory at once.
-- **A short period,** of up to 8,192 calls, has no list. Its segment's 15 common reasons are counted, and its rare calls are read only if one of those could be above the share.
-- **A limit below 1/256** gets further lists, for longer blocks, which only the shares that need them use.
+- **A short period,** of up to 8,192 calls, has no list (src/search.stet). Its segment's 15 common reasons are counted, and its rare calls are read only if one of those could be above the share.
+- **A limit below 1/256** gets further lists, for longer blocks, which only the shares that need them use (src/tiers.stet).
 
 ## Speed
 test/office_hours.stet is the load that the package is tuned for. It has 100 million calls over three years, mostly in office hours, with times in milliseconds, 2,000 skewed and surging reasons and a limit of 1%. It asks two million times, one after another, about periods from five minutes to three years and shares from 1% to 25%.
@@ -69,19 +69,33 @@ On four shared cores of an Intel Xeon, the log is built in about 0.33 s, and the
 | Over 10 million | 1.2 µs | 0.35 µs | 0.27 µs |
 
 Counting every call of a year takes over 100 ms. Other logs differ in these ways:
-- With times in seconds and 1,000 reasons (test/full_size.stet), the log holds 198 MB. With a million reasons it holds 302 MB and is built in 0.85 s, and a query of an hour at 1% takes 6 µs.
+- With times in seconds and 1,000 reasons (test/full_size.stet), the log holds 199 MB. With a million reasons it holds 302 MB and is built in 0.85 s, and a query of an hour at 1% takes 6 µs.
 - Shares below 1/256 are much slower. With a million reasons, a query takes about 55 µs at 0.1%, and 220 µs at 0.01%.
 - If a few times are far from all the others, the guesses are poor, and a query takes about 1 µs more.
 - The build uses every core, and takes 0.8 s on one. AVX-512 is used if it's there, and makes little difference.
 
 ## What's proved
-These hold for calls that return. The package isn't proved to be free of panics, or all of its loops to end.
-- A query is refused as too small exactly when its share is below the index's limit, and the refusal has that limit. Otherwise it's refused only if its period is backward, or its positions are outside the index.
-- A log is refused as unequal exactly when it doesn't have a time for each reason. Otherwise it's accepted exactly when its times are in order.
-- Shares are compared exactly, and a count is above a share's cutoff exactly when it's strictly above that share.
-- The block that's chosen for a period holds all of it. A reason that's above a supported share of the period has enough calls in that block to qualify for its list, and for the part of the list that's read.
+The claims are on `new` and `above` in dominant.stet. They hold for any log, limit and period, and compare an answer with a plain count of the lists that the log was built from (`Answer.is_right_for`).
+- **An answer is right.** It names each reason that's strictly above the share, once, and no other. Each count is exact, and so is the number of calls. The most common reason comes first, and among equal counts, the lowest code.
+- **A period has the calls from its start up to, but not including, its end,** and no others, whether it's given by times or by positions.
+- **A query is refused as too small exactly when its share is below the limit,** and the refusal has that limit. Otherwise it's refused only if its period is backward, or its positions are outside the index.
+- **A log is accepted exactly when it has a time for each reason, and the times are in order.**
+- **A share is just the fraction that it was made from,** and is refused only if it isn't from 0 to 100%.
+- **A long period is answered from a list,** and never by the search that short ones get. Long is over 8,192 calls. Below a share of 1/256, it also has to be 512 / share or more.
+- **A query always ends, and never panics.** The same goes for a build, unless its ledger would take more than 2^56 bytes.
+
+The proofs go through all of the code that builds and reads the compressed log, the times, the lists and the ledger, on any number of cores. They take Stet's own library on trust, and say nothing of running out of memory, or of how long a call takes.
+
+`stet add` tells of about a hundred unproved guards, since it only makes a quick check. They're checked at run time, and the last claim above shows that none of those in a build or a query can fail, with its one exception. The rest are in `size_in_bytes`, and in a helper for the tests.
+
+To follow the proofs, start at `Index.find`. Each compressed type has a `ProofOnly` field with what it stands for, such as `Sequence.ids`, and claims that its bytes agree with that. Such fields take no memory, and a parameter like `_log` is read only by claims. Most lemmas are in src/proofs/.
 
 ## What's only tested
-- That an answer has every reason above the share, no other, and exact counts. It depends on filling and reading the lists and the ledger, counting in the compressed log, and turning times into positions, none of which is proved. The tests compare answers with a plain count, for every range of short logs, random periods of longer ones of many shapes (test/odd_logs.stet), and 130 periods of a hundred million calls. They also check the limit of 4 / share candidates.
+- **That a long period costs little more than a short one.** That it gets a list is proved, but not what reading the list costs. The tests check the limit of 4 / share candidates, and test/long_periods.stet checks that a period 50 times as long takes under 10 times as long, at 1% and at 0.1%.
+- That a refusal for `OutOfOrder` has the first such position, and that refusals have the right details apart from the limit.
+- How shares and refusals are shown, and that equal shares are `==`.
+- That the log is small, and that the guesses at times are close. No answer depends on either.
 
-Speed is only measured.
+The tests also compare answers with a plain count, for every range of short logs, periods across a segment's edge, random periods of longer logs of many shapes (test/odd_logs.stet), reasons that first come after millions of calls (test/late_reasons.stet), and 130 periods of a hundred million calls.
+
+The speeds above are only measured.

@@ -49,7 +49,8 @@ pub spec fn listing_limit(tile_size: Int, smallest_share: Share) -> Int {
   (tile_size / 2 + 1) * smallest_share.part / smallest_share.whole
 }
 
-// A reason that's above a supported share of a period always qualifies for its block's list.
+// A reason that's above a supported share of a period always qualifies for its block's list. This
+// is the idea alone. `no_winner_is_unread` in proofs/verifying.stet proves it of the stored lists.
 pub proof fn no_winner_is_unlisted(
   log: [u32],
   reason: u32,
