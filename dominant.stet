@@ -187,9 +187,6 @@ pub fn Index.new(reasons: [Reason], smallest_share: Share) -> Index {
   stored = Sequence.new(reasons)
   chosen = tiers_for(smallest_share, stored.reasons.size, reasons.size)
   tiers = chosen.map(((tile_bits, listed_share)) => Candidates.new(stored, listed_share, tile_bits))
-  prove every k in 0..chosen.size {
-    tiers[k].tile_bits == chosen[k].0 and tiers[k].smallest_share == chosen[k].1
-  }
 
   Index {
     calls: reasons.size,
@@ -251,12 +248,10 @@ inline fn Index.answer(self, asked: Share, from: Size, to: Size) -> Answer {
 
   cutoff = asked.cutoff(to - from)
   found = @find(asked, from, to, cutoff)
-  prove every one in found { one.id < @sequence.reasons.size } by {
-    sequence.counts_are_bounded(@sequence, one.id, from, to)
-  }
-
   var reasons = found.map(one => Tally { reason: @sequence.reasons[one.id], count: one.count })
   proof names_the_winners(self, found, reasons, from, to, cutoff)
+
+  // To be above the cutoff is to be strictly above the share.
   prove every reason: Reason {
     (@reasons[from..to].count_of(reason) > cutoff)
       == asked.is_exceeded_by(@reasons[from..to].count_of(reason), to - from)
@@ -274,15 +269,8 @@ inline fn Index.find(self, _asked: Share, from: Size, to: Size, cutoff: Size) ->
   claim @sequence.is_answer(result, from, to, cutoff)
   claim is_short(to - from, _asked) or Sequence.search never called
 
-  proof tiers.shorter_is_short(to - from, @calls, _asked)
   for tried, tier in @tiers {
     invariant is_short(to - from, _asked) or not has_tier_for(@tiers[..tried], _asked)
-
-    proof candidates.reach_end(tier, @sequence, to)
-
-    proof if 2 * (to - from) <= 1 << tier.tile_bits {
-      tiers.half_tile_is_short(to - from, tier.tile_bits, _asked)
-    }
 
     block = tier.block_for(from, to, cutoff) else continue
     return tier.verify(@sequence, block, from, to, cutoff)
@@ -299,6 +287,7 @@ inline fn put_in_order(edit reasons: [Tally]) {
   if reasons.size > 32 { return reasons.sort_with(comes_before) }
 
   for next in 0..reasons.size {
+    // Those before `next` are sorted.
     invariant is_permutation(reasons, old reasons) and are_in_order(reasons[..next])
 
     var place = next

@@ -81,7 +81,6 @@ pub simd fn Alphabet.translate(self, calls: [Reason], edit ids: [Id]) -> List<Re
   while done + 64 <= calls.size {
     invariant 0 <= done <= calls.size
       and every k in 0..done { @has_translated(calls[k], ids[k], unknown) }
-    invariant every reason in unknown { not @knows(reason) and calls.has(reason) }
 
     var missed = @guess_each(calls[done..done + 64], edit ids[done..done + 64])
     while missed != 0 {
@@ -101,7 +100,6 @@ pub simd fn Alphabet.translate(self, calls: [Reason], edit ids: [Id]) -> List<Re
 
   for position in done..calls.size {
     invariant every k in 0..position { @has_translated(calls[k], ids[k], unknown) }
-    invariant every reason in unknown { not @knows(reason) and calls.has(reason) }
 
     ids[position] = @look_up(calls[position], edit unknown)
   }
@@ -124,7 +122,6 @@ fn Alphabet.add_new(edit self, reason: Reason) {
   if place_bits < most_place_bits and @shortcuts.places.size < places_per_reason * @reasons.size {
     @shortcuts = Shortcuts.new(min(place_bits + 2, most_place_bits), @reasons)
   } else {
-    prove @shortcuts.agree_with(@reasons)
     @shortcuts.offer(@reasons, id)
   }
 }
@@ -137,11 +134,7 @@ inline fn Alphabet.guess_each(self, calls: [Reason], edit ids: [Id]) -> u64 {
   }
 
   var guesses = [Id(0); 64]
-  for k in 0..64 {
-    invariant every done in 0..k { guesses[done] == @shortcuts.guess(calls[done]) }
-
-    guesses[k] = @shortcuts.guess(calls[k])
-  }
+  for k in 0..64 { guesses[k] = @shortcuts.guess(calls[k]) }
 
   ids.copy_from(guesses)
   prove every k in 0..64 {
@@ -167,11 +160,7 @@ fn Shortcuts.new(place_bits: PlaceBits, reasons: [Reason]) -> Shortcuts {
   claim result.agree_with(reasons)
 
   var shortcuts = Shortcuts { place_bits, places: List.filled(1 << place_bits, no_id(place_bits)) }
-  for id in 0..min(reasons.size, no_id(place_bits)) {
-    invariant shortcuts.agree_with(reasons)
-
-    shortcuts.offer(reasons, Id(id))
-  }
+  for id in 0..min(reasons.size, no_id(place_bits)) { shortcuts.offer(reasons, Id(id)) }
 
   shortcuts
 }

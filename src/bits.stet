@@ -70,10 +70,7 @@ pub inline fn pack_each(edit bytes: [u8], numbers: [Int], width: Width) {
   var packer = Packer.new()
   for done, number in numbers {
     invariant packer.position() == done * width and packer.follows(bytes)
-    invariant every k in 0..done { field(bytes, k * width, width) == numbers[k] }
 
-    prove done * width <= numbers.size * width
-    prove every k in 0..done { k * width + width <= done * width }
     packer.push(edit bytes, u64.wrap(number), width)
   }
 }

@@ -85,20 +85,5 @@ pub proof fn cutoff_is_listed(
   claim (to - from) * share.part / share.whole >= listing_limit(block.tile_size, smallest_share)
 
   limit = listing_limit(block.tile_size, smallest_share)
-  prove block.tile_size / 2 + 1 <= to - from
   prove limit * smallest_share.whole <= (to - from) * smallest_share.part
-  prove limit * smallest_share.whole * share.whole
-    <= (to - from) * smallest_share.part * share.whole
-  prove (to - from) * smallest_share.part * share.whole
-    <= (to - from) * share.part * smallest_share.whole
-  prove limit * share.whole <= (to - from) * share.part
-}
-
-// No period needs a level above the one whose first block holds it.
-pub proof fn is_below_top(block: Block, to: Int, tile_bits: Int, levels: Int) {
-  require block.level == 0 or to > block.tile_size,
-    tile_bits >= 0,
-    block.tile_size == 1 << (tile_bits + block.level)
-  require levels > 0, to <= 1 << (tile_bits + levels)
-  claim block.level < levels
 }

@@ -61,14 +61,6 @@ pub fn Candidates.new(log: Sequence, smallest_share: Share, tile_bits: TileBits)
 
   step_bits = if tile_bits <= segment_bits { max(tile_bits - 4, 0) } else { none }
   nominated = nominees.of_each_block(log, smallest_share, tile_bits)
-  prove every level, by_block in nominated { columns.are_known(by_block, log.reasons.size) } by {
-    nominees_are_known(
-      by_block,
-      log,
-      1 << (tile_bits + level),
-      listing_limit(1 << (tile_bits + level), smallest_share),
-    )
-  }
 
   (planned, given) = columns.give(log, nominated, tile_bits, max(tile_bits - 2, segment_bits))
   counts = Ledger.new(log, planned, step_bits)
@@ -76,13 +68,8 @@ pub fn Candidates.new(log: Sequence, smallest_share: Share, tile_bits: TileBits)
   var levels = List<Level>()
   for number, by_block in nominated {
     invariant levels.size == number
-    invariant every done, level in levels {
-      level.cutoff == listing_limit(1 << (tile_bits + done), smallest_share)
-        and level.is_for(log, counts, 1 << (tile_bits + done))
-    }
 
     tile_size = Size(1 << (tile_bits + number))
-    proof if not counts.has_steps() { tiles_are_whole(tile_bits + number, counts.stretch_bits) }
     levels.push(
       Level.new(
         log,
@@ -122,7 +109,6 @@ pub inline fn Candidates.block_for(self, from: Size, to: Size, cutoff: Size) -> 
     }
   }
 
-  proof blocks.is_below_top(block, to, @tile_bits, @levels.size)
   if cutoff >= @levels[block.level].cutoff { block } else { none }
 }
 
@@ -227,12 +213,6 @@ fn list_block(
 
   claim result.widths == widths and is_list_of(result.entries, log, counts, from, to, cutoff)
 
-  prove every k in 0..ids.size {
-    counts.follows(ids[k], given[k], from, to) and given[k] < _planned.columns()
-  } by {
-    plan.is_kept(_planned, Lease { id: ids[k], column: given[k], from, to })
-  }
-
   var entries =
     count_nominees(log, counts, ids, given, from, to, cutoff, proof_only(_planned.columns()))
   entries.sort_by_int(entry => -entry.count)
@@ -273,17 +253,12 @@ simd fn count_nominees(
   var entries = List<Entry>()
   entries.reserve_exact(ids.size)
   for done, id in ids {
-    invariant every entry in entries {
-      is_entry_of(entry, log, counts, from, to, cutoff) and entry.column < column_count
-    }
-
     invariant every other: Id {
       entries_for(entries, other)
         == if log.calls_for(other, from, to) > cutoff { ids[..done].count_of(other) } else { 0 }
     }
 
     count = count_in_block(log, counts, span, to, id, given[done])
-    proof sequence.counts_are_bounded(log, id, from, to)
     if count > cutoff {
       entries.push(Entry { id, column: given[done], count: Size(count) })
     }
@@ -308,11 +283,7 @@ inline fn count_in_block(
   claim result == log.calls_for(id, span.from, to)
 
   bits = counts.stretch_bits
-  prove counts.follows(id, column, span.from, span.to)
-  proof {
-    sequence.stops_at_end(log, to)
-    sequence.counts_are_bounded(log, id, span.from, span.to)
-  }
+  proof sequence.counts_are_bounded(log, id, span.from, span.to)
 
   if span.from % (1 << bits) != 0 or to % (1 << bits) != 0 {
     return counts.count_above(log, span, id, column, 0)
@@ -321,11 +292,7 @@ inline fn count_in_block(
   (first, end) = (span.from >> bits, ((span.to - 1) >> bits) + 1)
   proof {
     ledger.follows_stretches(counts, log, id, column, span.from, span.to)
-    prove first <= end
-        and first << bits == span.from
-        and min(end << bits, log.calls) == span.to by {
-      cases bits
-    }
+    prove first <= end and first << bits == span.from and min(end << bits, log.calls) == span.to
 
     sequence.stops_at_end(log, end << bits)
   }

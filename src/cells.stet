@@ -69,8 +69,3 @@ pub inline fn Cells.marks_between(self, times: [Moment], from: Size, last: Size)
 inline fn Cells.offset_of(self, time: Moment) -> Int {
   max(min(time, @last).micros() - @first.micros(), 0)
 }
-
-pub proof fn keep_order(cells: Cells, earlier: Moment, later: Moment) {
-  require earlier <= later or later == cells.last
-  claim 0 <= cells.cell_of(earlier) <= cells.cell_of(later) by { cases cells.micros_bits }
-}

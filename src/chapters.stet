@@ -152,10 +152,6 @@ pub simd fn write(
     (min(number * chapter_size, times.size - 1), min((number + 1) * chapter_size, times.size - 1))
   tick = Tick.of(times, first, last + 1) catch problem { return :refused(problem) }
   tails = write_pages(times, number * chapter_size, tick, lead_width, edit own)
-  proof {
-    ticks.are_steps_apart(times, first, last + 1, tick.micros, first, last)
-    cells.keep_order(layout, times[first], times[last])
-  }
 
   :written(Written { tick, tails, marks: layout.marks_between(times, first, last) })
 }
@@ -191,7 +187,7 @@ inline fn write_pages(
   )
 
   stride = pages.size_in_bytes(lead_width)
-  prove count <= pages_per_chapter and count * stride <= own.size by { cases lead_width }
+  prove count <= pages_per_chapter and count * stride <= own.size
   prove every index in 0..count { is_regular(times, from + index * page_size, tick.micros) } by {
     page_is_regular(
       times,
@@ -211,20 +207,7 @@ inline fn write_pages(
   for index, tail_width in widths {
     invariant 0 <= widths_before <= 56 * index
       and widths_before == widths[..index].sum(width => Int(width))
-    invariant tails.size == bytes_per_bit * widths.sum(width => Int(width)) + bits.spare_bytes
-    invariant bytes_per_bit * widths_before <= tails.size
-    invariant has_pages(
-      own,
-      tails[..bytes_per_bit * widths_before],
-      lead_width,
-      tick.micros,
-      times,
-      from,
-      index,
-    )
 
-    prove widths_before + tail_width <= widths.sum(width => Int(width))
-    prove (index + 1) * stride <= own.size by { cases lead_width }
     spec (own_before, tails_before) = (own, tails[..bytes_per_bit * widths_before])
     write_page(
       times,
@@ -264,7 +247,6 @@ inline fn tail_width_for(
 
   last = times.size - 1
   span = tick.between(times[min(start, last)], times[min(start + page_size, last)])
-  prove span == ticks_from(times, start, tick.micros)[page_size] and 0 <= span <= 1 << 60
   width = pages.width_for(span)
   proof splits_width(span, width, lead_width)
   max(width - lead_width, 0)
@@ -314,8 +296,6 @@ inline fn write_page(
     edit tails[bytes_per_bit * Int(widths_before)..],
     proof_only(counts),
   )
-  prove tails[..end][at..] == tails[at..][..bytes_per_bit * widths.1]
-  proof pages.is_written(page, tails[..end], widths, widths_before, micros_at(times, start), counts)
 }
 
 // Whether these are the first pages for the calls from `from` on.

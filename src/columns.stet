@@ -1,7 +1,5 @@
 // Reserves a column of the ledger for each nominee, for as long as its block lasts.
 
-part proofs/columns
-
 import ./alphabet { Id }
 import ./blocks { TileBits }
 import ./ledger
@@ -51,17 +49,13 @@ pub fn give(
   var planned = Plan.new(log.reasons.size, stretch_bits)
   var given = List.filled(nominated.size, List<List<Column>>())
   count = (log.calls + (1 << stretch_bits) - 1) >> stretch_bits
-  prove (count - 1) << stretch_bits < log.calls <= count << stretch_bits by { cases stretch_bits }
+  prove (count - 1) << stretch_bits < log.calls <= count << stretch_bits
   for stretch in 0..count {
     invariant planned.stretch_bits == stretch_bits
       and planned.stretches.size == stretch
       and planned.reason_count() == log.reasons.size
       and given.size == nominated.size
-    invariant every level, by_block in nominated {
-      is_up_to(given[level], by_block, planned, 1 << (tile_bits + level), planned.start)
-    }
 
-    prove planned.start < log.calls by { cases stretch_bits }
     give_stretch(edit planned, edit given, nominated, tile_bits)
   }
 
@@ -93,9 +87,6 @@ fn give_stretch(
   }
 
   for level in reverse 0..nominated.size {
-    invariant planned.reason_count() == (old planned).reason_count()
-    invariant planned.stretch_bits == (old planned).stretch_bits
-      and planned.stretches == (old planned).stretches
     invariant every other, by_block in nominated {
       is_up_to(
         given[other],
@@ -106,22 +97,10 @@ fn give_stretch(
       )
     }
 
-    spec (before, given_before) = (planned, given)
     give_level(edit planned, edit given[level], nominated[level], 1 << (tile_bits + level))
-    prove every other, by_block in nominated {
-      are_given(given_before[other], by_block, planned, 1 << (tile_bits + other))
-    } by {
-      stay_given(given_before[other], by_block, before, planned, 1 << (tile_bits + other))
-    }
   }
 
-  spec last = planned
   planned.end_stretch()
-  prove every level, by_block in nominated {
-    are_given(given[level], by_block, planned, 1 << (tile_bits + level))
-  } by {
-    stay_given(given[level], by_block, last, planned, 1 << (tile_bits + level))
-  }
 }
 
 // Gives columns to a level's blocks that start in this stretch.
@@ -138,14 +117,11 @@ fn give_level(
 
   end = planned.start + (1 << planned.stretch_bits)
   while given.size < nominated.size and i128(given.size) * tile_size < end {
-    invariant planned.keeps_all_of(old planned) and planned.stretches == (old planned).stretches
     invariant is_up_to(given, nominated, planned, tile_size, planned.start)
     decreases nominated.size - given.size
 
-    spec before = planned
     from = Int(i128(given.size) * tile_size)
     own = give_block(edit planned, nominated[given.size], proof_only(from), from + 2 * tile_size)
-    proof stay_given(given, nominated, before, planned, tile_size)
     given.push(own)
   }
 }
@@ -157,12 +133,7 @@ inline fn give_block(edit planned: Plan, ids: [Id], from: ProofOnly<Int>, to: In
 
   var given = List<Column>()
   given.reserve_exact(ids.size)
-  for done, id in ids {
-    invariant planned.keeps_all_of(old planned) and planned.stretches == (old planned).stretches
-    invariant is_given(given, ids[..done], planned, from, to)
-
-    given.push(planned.reserve(id, to))
-  }
+  for id in ids { given.push(planned.reserve(id, to)) }
 
   given
 }

@@ -26,19 +26,12 @@ pub proof fn counts_grow<T: Exact>(items: [T], item: T, from: Int, to: Int) {
   claim 0 <= occurrences(items, item, to) - occurrences(items, item, from) <= to - from
 }
 
-pub proof fn counts_stop<T: Exact>(items: [T], item: T, end: Int) {
-  claim occurrences(items, item, end) == occurrences(items, item, min(end, items.size))
-}
-
 pub proof fn counts_none<T: Exact>(items: [T], item: T, from: Int, to: Int) {
   require 0 <= from <= to, every k in from..min(to, items.size) { not identical(items[k], item) }
   claim occurrences(items, item, to) == occurrences(items, item, from)
   decreases to - from
 
-  if from < to {
-    counts_none(items, item, from, to - 1)
-    if to <= items.size { counts_next(items, item, to - 1) }
-  }
+  if from < to { counts_none(items, item, from, to - 1) }
 }
 
 // Two runs that have their items in the same places have as many of them.
@@ -48,11 +41,7 @@ pub proof fn counts_agree<T: Exact, U: Exact>(xs: [T], x: T, at: Int, ys: [U], y
   claim occurrences(xs, x, at + size) - occurrences(xs, x, at) == occurrences(ys, y, size)
   decreases size
 
-  if size > 0 {
-    counts_agree(xs, x, at, ys, y, size - 1)
-    counts_next(xs, x, at + size - 1)
-    counts_next(ys, y, size - 1)
-  }
+  if size > 0 { counts_agree(xs, x, at, ys, y, size - 1) }
 }
 
 // A word that marks an item's places in `from..to` has a bit for each. Its first bit is for
@@ -70,6 +59,5 @@ pub proof fn counts_bits<T: Exact>(word: u64, items: [T], item: T, start: Int, f
       == occurrences(items, item, max(min(start + n, to), from)) - occurrences(items, item, from)
   } by {
     if n > 0 and from < start + n <= to { counts_next(items, item, start + n - 1) }
-    prove n == 0 or count_ones(word, n) == count_ones(word, n - 1) + Int(has_bit(word, n - 1))
   }
 }

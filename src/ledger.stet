@@ -203,7 +203,6 @@ inline fn Ledger.reading(
 
   (earlier, later) = (rank >> @steps.bits, (rank + (1 << @steps.bits) - 1) >> @steps.bits)
   proof {
-    steps_around(@steps.bits, rank, end.own.rare_calls)
     has_step(self, log, end.segment, earlier, column, id)
     has_step(self, log, end.segment, later, column, id)
     counting.counts_grow(end.own.model.rare, id, earlier << @steps.bits, rank)
@@ -241,7 +240,6 @@ inline fn Ledger.settle(
 
   proof sequence.counts_at_end(log, end, position, id)
   step = @steps.nearest(reading.rank, end.rare_calls())
-  proof steps_around(@steps.bits, reading.rank, end.own.rare_calls)
   count = log.rare_row(end).count(id, min(step, reading.rank), max(step, reading.rank))
   if step < reading.rank { reading.least + count } else { reading.most - count }
 }
@@ -263,9 +261,7 @@ inline fn Steps.at(self, segment: Size, step: Int, column: Column) -> Size {
 // Returns the step that's nearest to so many of a segment's rare calls, or the last of them.
 inline fn Steps.nearest(self, rare_calls: Rank, all: Rank) -> Rank {
   claim result == min(step_below(rare_calls, @bits), all)
-      or result == min(step_above(rare_calls, @bits), all) by {
-    cases @bits
-  }
+    or result == min(step_above(rare_calls, @bits), all)
 
   rounded = rare_calls + ((1 << @bits) >> 1)
   min(rounded - (rounded & ((1 << @bits) - 1)), all)

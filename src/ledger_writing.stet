@@ -76,10 +76,6 @@ fn Layout.new(log: Sequence, plan: Plan, bits: StepBits) -> Layout {
   var starts: List<Size> = [0]
   for segment, own in log.segments {
     invariant starts.size == segment + 1 and starts[0] == 0 and is_ascending(starts)
-    invariant every done in 0..segment {
-      starts[done + 1]
-        == starts[done] + step_count(log.segments[done].rare_calls, bits) * shape.row_size
-    }
 
     starts.push(starts[segment] + step_count(own.rare_calls, bits) * shape.row_size)
   }
@@ -143,13 +139,10 @@ simd fn count_stretches(log: Sequence, plan: Plan, first: Size, end: Size) -> Li
   // `seen` is never cleared, since only its changes are read.
   var seen = EachId { counts: List.filled(log.reasons.size, 0) }, counted = List<List<Int>>()
   for stretch in first..end {
-    invariant seen.counts.size == log.reasons.size
-      and are_counts(counted, log, plan, first, stretch)
     invariant has_room_after(seen, min(stretch << plan.stretch_bits, log.calls))
 
     ids = plan.stretches[stretch]
     before = counts_of(seen, ids)
-    prove stretch << plan.stretch_bits < log.calls by { cases plan.stretch_bits }
     from = Count(stretch << plan.stretch_bits)
     log.add_to(edit seen, from, min(from + (1 << plan.stretch_bits), log.calls))
     gains = gains_of(seen, ids, before)
@@ -186,9 +179,6 @@ simd fn count_segments(
   for segment in first..end {
     spec done = layout.starts[segment] - layout.starts[first]
 
-    invariant seen.counts.size == log.reasons.size
-      and are_counts(counted, log, plan, first, segment)
-    invariant has_room_after(seen, segment * segment_size)
     invariant 0 <= done <= rows.size
       and has_segments(rows[..done], log, plan, layout, first, segment)
 
@@ -211,15 +201,6 @@ simd fn count_segments(
     proof one_more_segment(before, rows[from..to], rows[..to], log, plan, layout, first, segment)
   }
 
-  proof copy_keeps_segments(
-    rows[..layout.starts[end] - layout.starts[first]],
-    rows,
-    log,
-    plan,
-    layout,
-    first,
-    end,
-  )
   counted
 }
 
@@ -287,17 +268,14 @@ inline fn write_steps(
   proof sequence.has_row(log, segment)
   var done: Rank = 0
   for step in 0..step_count(rare_calls, bits) {
-    invariant seen.counts.size == log.reasons.size
-      and done == max(min((step - 1) << bits, rare_calls), 0)
+    // `seen` has gained just the first `done` rare calls.
     invariant every id: Id {
       seen.count_for(id) - (old seen).count_for(id) == log.among_rare(id, segment, done)
     }
 
     invariant step * shape.row_size <= rows.size and seen.room() >= (old seen).room() - done
-    invariant has_first_steps(rows[..step * shape.row_size], shape, bits, log, segment, ids, step)
 
     next = min(step << bits, Int(rare_calls))
-    prove done <= next by { cases bits }
     row.add_to(edit seen, done, next)
     prove every id: Id {
       seen.count_for(id) - (old seen).count_for(id) == log.among_rare(id, segment, next)
@@ -311,7 +289,6 @@ inline fn write_steps(
       counting.counts_grow(row.ids, ids[column], next, rare_calls)
     }
 
-    prove (step + 1) * shape.row_size <= step_count(rare_calls, bits) * shape.row_size
     at = step * shape.row_size
     spec earlier = rows[..at]
     shape.write_row(edit rows[at..at + shape.row_size], 0, gains)
@@ -329,10 +306,9 @@ inline fn write_steps(
     done = next
   }
 
-  prove done == rare_calls by { steps_around(bits, rare_calls, rare_calls) }
+  prove done == rare_calls
   spec written = rows[..step_count(rare_calls, bits) * shape.row_size]
   prove has_steps(written, 0, shape, bits, log, segment, ids)
-  proof copy_keeps_steps(written, rows, 0, 0, shape, bits, log, segment, ids)
 }
 
 inline fn counts_of(seen: EachId, ids: [Id]) -> List<Size> {
@@ -369,7 +345,6 @@ fn joined(take by_batch: List<List<List<Int>>>, _log: Sequence, _plan: Plan) -> 
   for batch, counts in take by_batch {
     invariant are_counts(counted, _log, _plan, 0, batch_start(batch, _plan))
 
-    prove are_counts(counts, _log, _plan, batch_start(batch, _plan), batch_start(batch + 1, _plan))
     counted.append(counts)
   }
 
@@ -384,12 +359,10 @@ fn running_totals(log: Sequence, plan: Plan, counted: [List<Int>]) -> Table {
   var totals = List.filled(plan.columns(), 0)
   table.push(totals)
   for stretch, counts in counted {
-    invariant table.shape.columns == plan.columns() and log.calls < 1 << table.shape.width
     invariant are_totals(table, log, plan.stretches[..stretch], plan.stretch_bits)
       and table.cells[stretch] == totals
     invariant every total in totals { 0 <= total <= min(stretch << plan.stretch_bits, log.calls) }
 
-    spec (earlier, before) = (table, totals)
     prove are_stretch_counts(counts, log, plan.stretches[stretch], stretch, plan.stretch_bits)
     prove every column in 0..counts.size { 0 <= counts[column] <= log.calls } by {
       stretch_is_bounded(log, plan.stretches[stretch][column], stretch, plan.stretch_bits)
@@ -408,9 +381,6 @@ fn running_totals(log: Sequence, plan: Plan, counted: [List<Int>]) -> Table {
     }
 
     table.push(totals)
-    proof one_more_total(
-      earlier, table, totals, counts, log, plan.stretches, plan.stretch_bits, stretch,
-    )
   }
 
   table.shrink_to_fit()
@@ -427,13 +397,7 @@ inline fn add_counts(edit totals: [Int], counts: [Int]) {
     totals[column] == (old totals)[column] + (counts.get(column) else 0)
   }
 
-  for done, count in counts {
-    invariant every column in 0..totals.size {
-      totals[column] == (old totals)[column] + (if column < done { counts[column] } else { 0 })
-    }
-
-    totals[done] += count
-  }
+  for done, count in counts { totals[done] += count }
 }
 
 pub spec fn is_plan_for(plan: Plan, log: Sequence) -> Bool {

@@ -68,7 +68,6 @@ pub inline fn Line.write(
   claim @holds(all, start) and are_totals(totals, all, start + line_size)
 
   @write_words(digits)
-  prove @has_words(all, start)
   (first, last) = (@before(0), @after(line_size - 1))
   (earlier, later) = (first.counts_to_middle(), last.counts_to_middle())
   proof {
@@ -103,11 +102,8 @@ inline fn Line.write_words(edit self, digits: [u8]) {
   for number in 0..16 {
     invariant every done in 0..number { is_plane(@word(done), digits, done / 4 * 64, done % 4) }
 
-    spec before = self
     word = plane(digits, number / 4 * 64, number % 4)
     @bytes.store_le64(word_at(number), word)
-    prove @word(number) == word
-    prove every done in 0..number { @word(done) == before.word(done) }
   }
 }
 
@@ -178,8 +174,6 @@ pub inline fn Place.counts_up_to(self, end: Place) -> [i32; 16] {
   (near_start, near_end) = (@counts_to_middle(), end.counts_to_middle())
   var counts = [i32(0); 16]
   for digit in 0..16 {
-    invariant every done in 0..digit { counts[done] == end.running(done) - @running(done) }
-
     middles = i32(end.counts.load_le16(2 * digit)) - i32(@counts.load_le16(2 * digit))
     counts[digit] = middles + end.sign * i32(near_end[digit]) - @sign * i32(near_start[digit])
   }
@@ -215,7 +209,7 @@ inline fn Place.counts_to_middle(self) -> [u8; 16] {
 // Stores whole words, so that a vector can load the bytes at once.
 inline fn as_bytes(numbers: [u64; 16]) -> [u8; 16] {
   proved require every number in numbers { number < 256 }
-  claim every k in 0..16 { result[k] == numbers[k] } by { cases k }
+  claim every k in 0..16 { result[k] == numbers[k] }
 
   var bytes = [u8(0); 16]
   bytes.store_le64(0, word_of(numbers[..8]))
@@ -226,7 +220,7 @@ inline fn as_bytes(numbers: [u64; 16]) -> [u8; 16] {
 inline fn word_of(bytes: [u64]) -> u64 {
   require bytes.size == 8
   proved require every byte in bytes { byte < 256 }
-  claim every k in 0..8 { byte_of(result, k) == bytes[k] } by { cases k }
+  claim every k in 0..8 { byte_of(result, k) == bytes[k] }
 
   low = bytes[0] | (bytes[1] <<% 8) | (bytes[2] <<% 16) | (bytes[3] <<% 24)
   low | (bytes[4] <<% 32) | (bytes[5] <<% 40) | (bytes[6] <<% 48) | (bytes[7] <<% 56)

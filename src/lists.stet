@@ -76,15 +76,11 @@ pub fn Packed.new(entries: [Entry], widths: Widths) -> Packed {
   var bytes = List<u8>.filled(size + bits.spare_bytes, 0), packer = Packer.new()
   for done, entry in entries {
     invariant packer.position() == done * widths.total() and bytes.size == size + bits.spare_bytes
-    invariant packer.follows(bytes)
     invariant every k in 0..done { has_entry(bytes, widths, k * widths.total(), entries[k]) }
 
-    prove every k in 0..done { (k + 1) * widths.total() <= done * widths.total() }
-    prove (done + 1) * widths.total() <= entries.size * widths.total()
     push_entry(edit packer, edit bytes, widths, entry)
   }
 
-  prove every k in 0..entries.size { (k + 1) * widths.total() <= entries.size * widths.total() }
   spec whole = bytes
   bytes.truncate(size)
   prove bits.same_fields(bytes, whole, 8 * size) by { bits.start_has_same_fields(bytes, whole) }
@@ -110,7 +106,6 @@ pub fn Lists.new(lists: [Packed], widths: Widths) -> Lists {
   bytes.grow_by(bits.spare_bytes, 0)
   bytes.shrink_to_fit()
   prove every k, list in lists { places[k].has_list(bytes, widths, list.entries) } by {
-    prove appears_at(bytes, list.bytes, places[k].start)
     copy_keeps_list(list.bytes, bytes[places[k].start..], widths, list.entries)
   }
 
@@ -144,7 +139,6 @@ pub inline fn Listing.entry_above(self, index: Size, cutoff: Size) -> Entry? {
 
   if index >= @size { return none }
 
-  proof has_entry_at(self, index)
   count = bits.number_at(@bytes, index * @widths.total(), @widths.count)
   if count <= cutoff { return none }
 
@@ -157,7 +151,6 @@ pub inline fn Listing.candidate(self, index: Size) -> (Id, Column) {
   proved require index < @size
   claim result == (@entries[index].id, @entries[index].column)
 
-  proof has_entry_at(self, index)
   at = index * @widths.total() + @widths.count
   (
     Id(bits.number_at(@bytes, at, @widths.id)),

@@ -62,14 +62,6 @@ pub fn of_each_block(
       and tile_size == 1 << (tile_bits + levels.size)
     invariant are_tiles(tiles, log, tile_size, 1, allowance)
       and is_small(allowance, tile_size, smallest_share)
-    invariant every level, by_block in levels {
-      are_level(
-        by_block,
-        log,
-        1 << (tile_bits + level),
-        listing_limit(1 << (tile_bits + level), smallest_share),
-      )
-    }
 
     decreases 55 - levels.size
 
@@ -102,7 +94,6 @@ simd fn excesses_in(log: Sequence, from: Size, to: Int, allowance: Size) -> Exce
   var found = log.search(from, min(to, log.calls), allowance)
   found.sort_by_int(one => one.id)
   proof sequence.stops_at_end(log, to)
-  prove log.is_answer(found, from, to, allowance)
   excesses = found.map(one => Found { id: one.id, count: one.count - allowance })
   proof answer_has_excesses(found, excesses, log, from, to, allowance)
   excesses
@@ -177,13 +168,6 @@ fn nominated(
   } by {
     prove are_excesses(pairs[index], _log, index * _tile_size, (index + 2) * _tile_size, allowance)
     prove is_by_id(pairs[index])
-    prove every id: Id { id < _log.reasons.size or excess_of(pairs[index], id) == 0 } by {
-      sequence.counts_are_bounded(_log, id, index * _tile_size, (index + 2) * _tile_size)
-    }
-
-    prove every id: Id {
-      ids.count_of(id) == Int(excess_of(pairs[index], id) > cutoff - allowance)
-    }
   }
 
   by_block

@@ -133,7 +133,6 @@ pub inline fn Page.calls_before(
     prove lead == lead_of(wanted, widths)
     proof {
       if below > 0 { compares_by_parts(ticks[start + below - 1], wanted, widths) }
-      if below < end - start { compares_by_parts(ticks[start + below], wanted, widths) }
     }
 
     if (below == end - start) | (leads[below] != lead) { return start + below }
@@ -159,11 +158,8 @@ pub inline fn write(
   claim is_packed(tails[..bytes_per_bit * widths.1], widths.1, ticks, 0)
 
   (lead_width, tail_width) = widths
-  prove every k in 0..page_size { bucket_of(ticks[k], widths) < bucket_count } by {
-    keeps_order(ticks[k], ticks[page_size], widths)
-  }
+  prove every k in 0..page_size { bucket_of(ticks[k], widths) < bucket_count }
 
-  prove every k in 0..page_size { 0 <= ticks[k] >> tail_width < 1 << 13 } by { cases lead_width }
   coarse = if tail_width <= 8 {
     write_narrow_tails(times, tick, tail_width, edit tails, ticks)
   } else {
@@ -213,8 +209,6 @@ inline fn first_at_least(leads: [u8], size: Int, lead: u8) -> Int {
     and (result == 0 or leads[result - 1] < lead)
 
   marked = masks.bitmask_x32(k => leads[k] >= lead) | (u32(1) << size)
-  prove every k in 0..32 { has_bit(marked, k) == (k == size or leads[k] >= lead) }
-  prove has_bit(marked, size)
   masks.first_set_bit(marked)
 }
 
@@ -248,7 +242,6 @@ inline fn Page.search_bucket(
     invariant call == 0 or ticks[call - 1] < wanted
 
     proof compares_by_parts(ticks[call], wanted, widths)
-    prove call * @lead_width <= page_size * @lead_width and call * width <= page_size * width
     its_lead = bits.number_at(@bytes, 8 * leads_at + call * @lead_width, @lead_width)
     prove its_lead == lead_of(ticks[call], widths)
     if its_lead < lead { continue }
@@ -276,13 +269,7 @@ inline fn write_narrow_tails(
 
   var low_bytes = [u8(0); page_size], coarse = [u16(0); page_size]
   for k in 0..page_size {
-    invariant every done in 0..k {
-      low_bytes[done] == ticks[done] % 256 and coarse[done] == ticks[done] >> width
-    }
-
-    prove 0 <= ticks[k] < 1 << 21 by { cases width }
     low_bits = tick.low_bits_between(times[0], times[k])
-    prove low_bits == ticks[k]
     low_bytes[k] = u8.wrap(low_bits)
     coarse[k] = u16.wrap(low_bits >> width)
   }
@@ -307,14 +294,7 @@ inline fn write_wide_tails(
 
   var low_bits = [0; page_size], coarse = [u16(0); page_size]
   for k in 0..page_size {
-    invariant every done in 0..k {
-      ticks[done] >= 0
-        and low_bits[done] == ticks[done] % (1 << width)
-        and coarse[done] == ticks[done] >> width
-    }
-
     count = tick.between(times[0], times[k])
-    prove count == ticks[k] and count >= 0
     low_bits[k] = count & ((1 << width) - 1)
     coarse[k] = u16.wrap(count >> width)
   }
@@ -338,9 +318,6 @@ inline fn write_leads(
 
   if width == 8 {
     out.copy_from(leads)
-    prove every k in 0..page_size { field(out, k * 8, 8) == leads[k] } by {
-      bits.byte_is_field(out, k)
-    }
 
     return
   }
@@ -349,7 +326,6 @@ inline fn write_leads(
   pack(leads, width, edit packed)
   proof packs_low_bytes(packed, leads, width, ticks, shift)
   out.copy_from(packed[..bytes_per_bit * width])
-  prove out == packed[..bytes_per_bit * width]
 }
 
 inline fn write_header(
@@ -376,14 +352,7 @@ inline fn ends_of(buckets: [u8; page_size]) -> [u8; bucket_count] {
 
   (first, second) = (ends_in_half(buckets[..64]), ends_in_half(buckets[64..]))
   var ends = [u8(0); bucket_count]
-  for bucket in 0..bucket_count {
-    invariant every done in 0..bucket { is_near_end(buckets, done, ends[done], 0) }
-
-    prove is_near_end(buckets[..64], bucket, first[bucket], 0)
-      and is_near_end(buckets[64..], bucket, second[bucket], 0)
-    prove first[bucket] == 64 or second[bucket] == 0
-    ends[bucket] = first[bucket] +% second[bucket]
-  }
+  for bucket in 0..bucket_count { ends[bucket] = first[bucket] +% second[bucket] }
 
   ends
 }
@@ -396,24 +365,12 @@ inline fn ends_in_half(sorted: [u8]) -> [u8; bucket_count] {
 
   var buckets = [u8(0); 64], passed = [u8(0); bucket_count]
   for k in 0..64 { buckets[k] = sorted[k] }
-  prove buckets == sorted
   for round, step in [u8(32), 16, 8, 4, 2, 1, 1] {
     invariant every bucket in 0..bucket_count {
       is_near_end(buckets, bucket, passed[bucket], 64 >> round)
     }
 
-    prove step == (64 >> round) - (64 >> (round + 1)) and 1 <= step <= 32 by { cases round }
-    prove 64 >> (round + 1) >= step - 1 by { cases round }
     for bucket in 0..bucket_count {
-      invariant every other in 0..bucket_count {
-        is_near_end(
-          buckets,
-          other,
-          passed[other],
-          if other < bucket { 64 >> (round + 1) } else { 64 >> round },
-        )
-      }
-
       is_past = buckets[(passed[bucket] +% (step -% 1)) % 64] <= u8(bucket)
       passed[bucket] +%= if is_past { step } else { 0 }
     }
@@ -429,17 +386,9 @@ inline fn pack(numbers: [u8; page_size], width: LeadWidth, edit out: [u8]) {
 
   if width == 0 { return }
   var words = [u64(0); page_size / 8]
-  for k in 0..page_size / 8 {
-    invariant every done in 0..k { is_squeezed(words[done], numbers.load_le64(8 * done), width) }
-
-    words[k] = squeezed(numbers.load_le64(8 * k), width)
-  }
+  for k in 0..page_size / 8 { words[k] = squeezed(numbers.load_le64(8 * k), width) }
 
   for k, word in words {
-    invariant every done in 0..8 * k {
-      field(out, done * width, width) == numbers[done] % (1 << width)
-    }
-
     spec before = out
     out.store_le64(k * width, word)
     proof eight_more_packed(before, out, numbers, width, k, word)

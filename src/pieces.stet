@@ -27,7 +27,6 @@ pub fn Pieces.add(edit self, pieces: [[u8]]) -> List<Size> {
   var bounds: List<Size> = [@size]
   for done, piece in pieces {
     invariant bounds.size == done + 1 and bounds[0] == old @size and bounds[done] == @size
-    invariant @size <= @bytes.size and @bytes[..old @size] == (old self).contents()
     invariant every k in 0..done {
       old @size <= bounds[k]
         and bounds[k + 1] == bounds[k] + pieces[k].size

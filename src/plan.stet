@@ -80,11 +80,7 @@ pub inline fn Plan.reserve(edit self, id: Id, until: Int) -> Column {
     return latest
   }
 
-  while @holders.get(@first_free) is some(holder) and holder.until > @start {
-    invariant @first_free <= @holders.size
-
-    @first_free += 1
-  }
+  while @holders.get(@first_free) is some(holder) and holder.until > @start { @first_free += 1 }
 
   proof has_spare_column(@holders, @latest_columns, id)
   @holders.grow_to(@first_free + 1, Holder { id, until })
@@ -104,11 +100,6 @@ pub fn Plan.end_stretch(edit self) {
   @stretches.push(@holders.map(holder => holder.id))
   @start += 1 << @stretch_bits
   @first_free = 0
-}
-
-pub proof fn is_kept(plan: Plan, lease: Lease) {
-  require plan.keeps(lease)
-  claim lease.is_met(plan.stretches, plan.stretch_bits) and lease.column < plan.columns()
 }
 
 // No reason holds two columns, so there's room for one that holds none.

@@ -49,15 +49,7 @@ pub simd fn packed(ids: [Id], high_bits: HighBits) -> List<u8> {
   stride = group_bytes(high_bits)
   var bytes = List<u8>.filled(ids.size / group_size * stride, 0)
   for index in 0..ids.size / group_size {
-    invariant bytes.size == ids.size / group_size * stride
-    invariant every done in 0..index { has_group(bytes, high_bits, ids, done) }
-
-    spec before = bytes
     write_group(ids.chunk(index, group_size), high_bits, edit bytes.chunk(index, stride))
-    prove every done in 0..index { has_group(bytes, high_bits, ids, done) } by {
-      prove (done + 1) * stride <= index * stride
-      copy_keeps_group(before, bytes, high_bits, ids, done)
-    }
   }
 
   bytes
@@ -77,7 +69,6 @@ pub inline fn RareRow.count(self, id: Id, from: Rank, to: Rank) -> Int {
 
   var count = 0, wanted = u64.max_value() <<% (from % group_size), found: u64 = 0
   last = (to - 1) / group_size
-  prove @ids.size % group_size == 0
   for index in from / group_size..last + 1 {
     invariant 0 <= count <= index * group_size
     invariant count
@@ -86,7 +77,6 @@ pub inline fn RareRow.count(self, id: Id, from: Rank, to: Rank) -> Int {
     invariant index == from / group_size or marks(found, @ids, id, (index - 1) * group_size, from)
 
     found = wanted & @matches(index, id)
-    prove marks(found, @ids, id, index * group_size, from)
     proof counting.counts_bits(
       found,
       @ids,
@@ -111,7 +101,6 @@ pub inline fn RareRow.add_to<C: Counter>(self, edit counter: C, from: Rank, to: 
   proved require every id in @ids { id < counter.limit() }
   claim has_counted(counter, old counter, @ids[from..to])
 
-  prove @ids.size % group_size == 0
   for index in from / group_size..to.ceil_div(group_size) {
     invariant has_counted(counter, old counter, @ids[from..max(min(index * group_size, to), from)])
 
@@ -126,7 +115,6 @@ pub inline fn RareRow.add_to<C: Counter>(self, edit counter: C, from: Rank, to: 
     }
 
     prove ids[first..last] == @ids[start + first..start + last]
-    prove has_counted(counter, before, @ids[start + first..start + last])
     proof counters.counts_add_up(
       old counter,
       before,
@@ -152,17 +140,11 @@ inline fn write_group(ids: [Id], high_bits: HighBits, edit out: [u8]) {
 
   for k in 0..group_size { out[k] = u8.wrap(ids[k]) }
   for bit in 0..high_bits {
-    invariant every k in 0..group_size { out[k] == u8.wrap(ids[k]) }
     invariant every done in 0..bit { is_plane(out.load_le64(group_size + 8 * done), ids, done) }
 
-    spec before = out
     word = masks.bitmask_x64(k => ids[k] & (u32(256) << bit) != 0)
     prove is_plane(word, ids, bit)
     out.store_le64(group_size + 8 * bit, word)
-    prove out.load_le64(group_size + 8 * bit) == word
-    prove every done in 0..bit {
-      out.load_le64(group_size + 8 * done) == before.load_le64(group_size + 8 * done)
-    }
   }
 }
 
@@ -174,9 +156,7 @@ inline fn add_group<C: Counter>(edit counter: C, ids: [Id; group_size]) {
   for four in 0..group_size / 4 {
     invariant has_counted(counter, old counter, ids[..4 * four])
 
-    spec before = counter
     counters.add_each(edit counter, ids[4 * four..4 * four + 4])
-    proof counters.counts_add_up(old counter, before, counter, ids, 0, 4 * four, 4 * four + 4)
   }
 }
 
@@ -204,11 +184,8 @@ inline fn RareRow.matches(self, index: Size, id: Id) -> u64 {
     }
   }
 
-  prove every k in 0..64 { low_part(ids[k], @high_bits) == ids[k] } by {
-    is_all_low(ids[k], @high_bits)
-  }
+  prove every k in 0..64 { low_part(ids[k], @high_bits) == ids[k] }
 
-  proof is_all_low(id, @high_bits)
   found
 }
 
@@ -227,14 +204,9 @@ inline fn RareRow.ids_of(self, index: Size) -> [Id; group_size] {
     spec word = group.load_le64(group_size + 8 * bit)
     prove is_plane(word, wanted, bit)
     add_bit(edit ids, group[group_size + 8 * bit..group_size + 8 * bit + 8], u32(256) << bit)
-    prove group[group_size + 8 * bit..group_size + 8 * bit + 8].load_le64(0) == word
     prove every k in 0..64 { ids[k] == low_part(wanted[k], bit + 1) } by {
       one_more_bit(wanted[k], bit)
     }
-  }
-
-  prove every k in 0..64 { low_part(wanted[k], @high_bits) == wanted[k] } by {
-    is_all_low(wanted[k], @high_bits)
   }
 
   ids
@@ -254,7 +226,7 @@ inline fn add_bit(edit ids: [Id; group_size], word: [u8], value: Id) {
     }
 
     marked = u32(word.load_le16(2 * part))
-    prove marked == u16.wrap(word.load_le64(0) >> (16 * part)) by { cases part }
+    prove marked == u16.wrap(word.load_le64(0) >> (16 * part))
     for lane in 0..16 {
       invariant every k in 0..64 {
         ids[k]
@@ -272,7 +244,6 @@ inline fn RareRow.group(self, index: Size) -> [u8] {
   proved require index < @ids.size / group_size
   claim is_group(result, @high_bits, @ids[index * group_size..(index + 1) * group_size])
 
-  prove has_group(@bytes, @high_bits, @ids, index)
   @bytes.chunk(index, group_bytes(@high_bits))
 }
 

@@ -52,24 +52,18 @@ inline fn Sequence.search_common(self, from: Size, to: Size, cutoff: Size) -> Li
   bar = i32(min(cutoff, segment_size))
   var found = List<Found>()
   var above: u64 = masks.bitmask_x16(digit => counts[digit] > bar) & ~(u16(1) << rare_digit)
-  prove every digit in 0..64 {
-    has_bit(above, digit) == (digit < rare_digit and counts[digit] > bar)
-  }
 
   while above != 0 {
-    invariant above < 1 << rare_digit
     invariant every digit in 0..64 {
       not has_bit(above, digit) or (digit < rare_digit and counts[digit] > cutoff)
     }
 
-    invariant @are_counted(found, from, to, cutoff)
     invariant every id: Id {
       times_listed(found, id) + Int(has_bit(above, digit_in(common, id)))
         == Int(digit_in(common, id) < rare_digit and @calls_for(id, from, to) > cutoff)
     }
 
     digit = masks.first_set_bit(above)
-    prove digit < rare_digit and @is_digit_count(counts[digit], digit, from, to)
     found.push(Found { id: common[digit], count: counts[digit] })
     above = masks.clear_first_set_bit(above)
   }
@@ -160,7 +154,6 @@ inline fn Sequence.search_side(
   }
 
   for digit in 0..rare_digit {
-    invariant @are_counted(found, from, to, cutoff)
     invariant every id: Id {
       times_listed(found, id) - times_listed(old found, id) == Int(
         digit_in(side.own.common, id) < digit
@@ -173,7 +166,6 @@ inline fn Sequence.search_side(
     var count = Int(side.counts[digit])
     if side.own.digit_of(id) != digit { continue }
 
-    prove count == @calls_for(id, side.from, side.to)
     other_digit = other.own.digit_of(id)
     if other_digit != rare_digit {
       if other.from < side.from { continue }
@@ -198,11 +190,8 @@ simd fn Sequence.search_every_call(self, from: Size, to: Size, cutoff: Size) -> 
     // If there are far more reasons than calls, several share each bin.
     var bins = Bins.new(min(@reasons.size, max(to - from + 1, 4096)), @reasons.size)
     @add_to(edit bins, from, to)
-    prove every id: Id { bins.count_for(id) >= @calls_for(id, from, to) }
     if @reasons.size <= bins.counts.size {
-      prove every id: Id { @calls_for(id, from, to) == (bins.counts.get(id) else 0) } by {
-        counts_are_bounded(self, id, from, to)
-      }
+      prove every id: Id { @calls_for(id, from, to) == (bins.counts.get(id) else 0) }
 
       prove every id: Id { @calls_for(id, from, to) <= to - from } by {
         counts_are_bounded(self, id, from, to)
@@ -242,11 +231,6 @@ inline fn bins_above(bins: [u32], bar: u32) -> List<Found> {
     counts = bins[64 * run..64 * run + 64]
     var above = masks.bitmask_x64(k => counts[k] > bar)
     while above != 0 {
-      invariant every k in 0..64 { not has_bit(above, k) or counts[k] > bar }
-      invariant every one in found {
-        one.id < bins.size and one.count == bins[one.id] and one.count > bar
-      }
-
       invariant every id: Id {
         times_listed(found, id) + Int(has_bit(above, id - 64 * run))
           == Int(id < 64 * run + 64 and bins[id] > bar)
@@ -269,12 +253,6 @@ inline fn counts_above(counts: Map<Id, Size>, cutoff: Size) -> List<Found> {
 
   var found = List<Found>()
   for id, count in counts {
-    invariant every one in found { counts.get(one.id) == one.count and one.count > cutoff }
-    invariant every other: Id {
-      times_listed(found, other)
-        == Int(not _rest.has(other) and (counts.get(other) else 0) > cutoff)
-    }
-
     if count > cutoff { found.push(Found { id, count }) }
   }
 

@@ -93,7 +93,10 @@ pub simd fn write(
   simd.enable_gathers()
   common = most_common(ids[..size], reason_count)
   spec calls = calls_of(ids[..size], common, reason_count)
-  proof some_call_is_common(calls)
+
+  // The first digit's reason has a call, so the number of rare ones fits in 16 bits.
+  prove calls.rare_before(calls.digits.size) < segment_size
+
   var padded = take ids
   padded[size..].fill(common[0])  // No count reaches the padding, and it adds no rare calls.
   (peaks, rare_calls) =
@@ -101,10 +104,8 @@ pub simd fn write(
 
   high_bits = rare.high_bits_for(reason_count)
   gathered = padded[..rare_calls.round_up(rare.group_size)]
-  prove calls.are_gathered(gathered, calls.digits.size)
   rare_row = rare.packed(gathered, high_bits)
   spec model = Model { calls, lines: own, peaks, rare: gathered, row: rare_row }
-  prove model.is_sound(rare_calls, high_bits)
   segment = Segment {
     common,
     rare_at: 0,
@@ -128,11 +129,7 @@ pub inline fn Segment.digit_of(self, id: Id) -> Digit {
   claim result == digit_in(@common, id)
 
   marked = masks.bitmask_x16(digit => @common[digit] == id) | (1 << rare_digit)
-  prove every digit in 0..16 {
-    has_bit(marked, digit) == (digit == rare_digit or @common[digit] == id)
-  }
 
-  prove has_bit(marked, digit_in(@common, id))
   masks.first_set_bit(marked)
 }
 
@@ -160,20 +157,14 @@ inline fn write_lines(
   for number in 0..own.size {
     spec start = number * line_size
 
-    invariant lines.are_totals(totals, calls.digits, start)
-    invariant every done in 0..number { own[done].holds(calls.digits, done * line_size) }
     invariant calls.have_peaks(peaks, number) and peaks[number] <= calls.rare_before(start)
-    invariant calls.are_compacted(ids, rare_calls, start)
 
     for k in 0..line_size by 16 { upcoming.prefetch(number * line_size + k) }
 
     digits = digits_at(number * line_size, ids, distances, calls)
     own[number].write(digits, edit totals, proof_only(calls.digits), proof_only(start))
     peak = gather_rare(digits, number * line_size, edit ids, edit rare_calls, calls)
-    spec before = peaks
-    proof counting.counts_grow(calls.digits, u8(rare_digit), start + line_size, ids.size)
     peaks[number + 1] = peaks[number] + peak
-    proof one_more_peak(calls, before, peaks, number)
   }
 
   (peaks, rare_calls)
@@ -204,8 +195,6 @@ inline fn most_common(ids: [Id], reason_count: Size) -> [Id; 16] {
     count = replace(edit counts[id], 0)
     var place = rare_digit
     while place > 0 and best[place - 1].0 < count {
-      invariant every k in 0..16 { ids.has(best[k].1) }
-
       best[place] = best[place - 1]
       place -= 1
     }
@@ -215,8 +204,6 @@ inline fn most_common(ids: [Id], reason_count: Size) -> [Id; 16] {
 
   var common = [best[0].1; 16]
   for digit in 0..rare_digit {
-    invariant every id in common { ids.has(id) }
-
     if best[digit].0 > 0 { common[digit] = best[digit].1 }
   }
 
@@ -230,7 +217,6 @@ inline fn distances_for(common: [Id; 16], reason_count: Size) -> List<Distance> 
 
   var distances = List<Distance>.filled(reason_count, 0)
   for digit in reverse 0..rare_digit {
-    invariant distances.size == reason_count
     invariant every id: Id {
       id >= reason_count
         or digit_in(common, id) < digit
@@ -259,13 +245,7 @@ inline fn digits_at(
 
   var digits = [u8(0); line_size]
   line_ids = ids[start..start + line_size]
-  for k in 0..line_size {
-    invariant every done in 0..k { digits[done] == calls.digits[start + done] }
-
-    digits[k] = u8(distances[line_ids[k]]) ^ rare_digit
-    prove digits[k] == rare_digit - distances[line_ids[k]]
-    prove digits[k] == digit_in(calls.common, ids[start + k])
-  }
+  for k in 0..line_size { digits[k] = u8(distances[line_ids[k]]) ^ rare_digit }
 
   digits
 }
@@ -295,17 +275,11 @@ inline fn gather_rare(
     var left = masks.bitmask_x64(k => digits[64 * run + k] == rare_digit)
     spec var at = first
     while left != 0 {
-      invariant first <= at <= first + 64
       invariant every k in 0..64 {
         has_bit(left, k) == (first + k >= at and calls.digits[first + k] == rare_digit)
       }
 
-      invariant calls.are_compacted(ids, kept, at) and calls.are_tallied(counts, peak, start, at)
-
       position = start + 64 * run + masks.first_set_bit(left)
-      prove every k in at..position {
-        not has_bit(left, k - first) and calls.digits[k] != rare_digit
-      }
 
       proof skips_common(calls, ids, kept, counts, peak, start, at, position)
       spec (ids_before, counts_before, peak_before) = (ids, counts, peak)
@@ -318,10 +292,6 @@ inline fn gather_rare(
       kept += 1
       left = masks.clear_first_set_bit(left)
       spec at = position + 1
-    }
-
-    prove every k in at..first + 64 {
-      not has_bit(left, k - first) and calls.digits[k] != rare_digit
     }
 
     proof skips_common(calls, ids, kept, counts, peak, start, at, first + 64)

@@ -103,20 +103,16 @@ pub fn Sequence.new(log: [Reason]) -> Sequence {
   var draft = Draft.new(count)
   for round in 0..count.ceil_div(pieces_per_round) {
     invariant draft.segments.size == min(round * pieces_per_round, count)
-    invariant lines.size == log.size.ceil_div(line_size)
+
+    // Later reasons get higher ids, so what has been written stays right as the alphabet grows.
     invariant are_written(draft.segments, log, alphabet.reasons, lines)
 
-    spec (done, known, lines_before) = (draft.segments, alphabet.reasons, lines)
     first = round * pieces_per_round
     written =
       write_round(log, first, min(count - first, pieces_per_round), edit alphabet, edit lines)
     draft.add(written)
-    proof one_more_round(
-      log, done, known, lines_before, written, draft.segments, alphabet.reasons, lines,
-    )
   }
 
-  proof has_no_reason_twice(alphabet)
   draft.finish(log, copy alphabet.reasons, lines)
 }
 
@@ -224,7 +220,6 @@ pub simd fn Sequence.count_each(self, ids: [Id], from: Size, to: Size) -> List<S
   apart = ids.sorted()[ids.size - singly]
   var low = LowIds { counts: List.filled(Int(apart) + 64, 0), apart }
   @add_to(edit low, from, to)
-  prove every id in ids { id >= apart or low.count_for(id) == @calls_for(id, from, to) }
   ids.map(id => if id < apart { low.counts[id] } else { @count(id, from, to) })
 }
 
@@ -240,7 +235,6 @@ pub inline fn Sequence.add_to<C: Counter>(self, edit counter: C, from: Size, to:
 
   var done = from
   while done < to {
-    invariant from <= done <= to and counter.limit() == (old counter).limit()
     invariant counter.room() >= (old counter).room() - room_per_call * (done - from)
     invariant every id: Id {
       has_gained(counter, old counter, id, @calls_for(id, from, done))
@@ -292,7 +286,6 @@ pub inline fn Sequence.rare_row(self, end: End) -> RareRow {
   proved require end.segment < @segments.size and end.own == @segments[end.segment]
   claim result.ids == end.own.model.rare
 
-  proof has_row(self, end.segment)
   RareRow.new(
     @rare_rows[end.own.rare_at..],
     HighBits(end.own.high_bits),
@@ -354,7 +347,6 @@ inline fn Sequence.add_rare_to<C: Counter>(self, edit counter: C, from: Size, to
   (row, before, through) = (@rare_row(start), start.rank(rare_digit), end.rank(rare_digit))
   proof {
     ranks_grow(self, start, from, end, to, rare_digit)
-    has_row(self, start.segment)
     prove through <= row.ids.size by { counts_at_end(self, end, to, 0) }
     prove every id: Id {
       row.ids[before..through].count_of(id)
@@ -430,12 +422,6 @@ fn Draft.add(edit self, written: [Written]) {
 
   starts = @rare_rows.add(written.map(one => one.rare_row[..]))
   for done, one in written {
-    invariant @peaks.size == @segments.size and follow(@segments, old @segments, written[..done])
-    invariant every index, segment in @segments {
-      appears_at(@rare_rows.contents(), segment.model.row, segment.rare_at)
-        and @peaks[index] == segment.model.peaks
-    }
-
     @segments.push(one.segment.placed_at(starts[done]))
     @peaks.push(one.peaks)
   }
@@ -455,7 +441,6 @@ fn Draft.finish(
 
   Draft { segments, peaks, rare_rows } = take self
   spec ids = joined_ids(segments, log.size)
-  proof joins_ids(segments, log, reasons, lines)
   Sequence {
     calls: log.size,
     reasons,
@@ -498,23 +483,6 @@ fn write_round(
     invariant every k in 0..done { is_learned(attempts[k], alphabet) }
 
     if attempt is :unknown(reasons) { alphabet.add(reasons) }
-  }
-
-  prove every k, attempt in attempts {
-    can_finish(
-      attempt,
-      chunk_of(log, first + k, segment_size),
-      alphabet,
-      chunk_of(lines, first + k, lines_per_segment),
-    )
-  } by {
-    learning_finishes(
-      attempt,
-      chunk_of(log, first + k, segment_size),
-      old alphabet,
-      alphabet,
-      chunk_of(lines, first + k, lines_per_segment),
-    )
   }
 
   finish_round(log, first, attempts, alphabet, edit lines)
@@ -592,7 +560,6 @@ fn attempt_segment(log: [Reason], index: Int, alphabet: Alphabet, edit own: [Lin
   (calls, upcoming) = calls_of_segment(log, index)
   var ids = List<Id>.filled(own.size * line_size, 0)
   unknown = alphabet.translate(calls, edit ids[..calls.size])
-  prove every k in 0..calls.size { alphabet.has_translated(calls[k], ids[k], unknown) }
   if not unknown.is_empty() { return :unknown(unknown) }
 
   :written(segments.write(ids, calls.size, alphabet.reasons.size, upcoming, edit own))
@@ -620,7 +587,6 @@ fn finish_segment(
   (calls, upcoming) = calls_of_segment(log, index)
   var ids = List<Id>.filled(own.size * line_size, 0)
   _ = alphabet.translate(calls, edit ids[..calls.size])
-  prove are_ids_of(ids[..calls.size], calls, alphabet.reasons)
   segments.write(ids, calls.size, alphabet.reasons.size, upcoming, edit own)
 }
 

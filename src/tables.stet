@@ -43,9 +43,7 @@ pub inline fn Shape.write_row(self, edit bytes: [u8], at: Size, numbers: [Int]) 
   proved require numbers.size <= @columns and every number in numbers { 0 <= number < 1 << @width }
   claim @has_row(bytes, at, numbers) and bytes[..at] == (old bytes)[..at]
 
-  prove numbers.size * @width <= @columns * @width
   bits.pack_each(edit bytes[at..at + @row_size], numbers, @width)
-  prove @has_row(bytes[at..at + @row_size], 0, numbers)
   proof copy_keeps_row(self, bytes[at..at + @row_size], bytes, at, 0, numbers)
 }
 
@@ -54,7 +52,6 @@ pub inline fn Shape.number_in(self, bytes: [u8], at: Size, column: Column) -> Si
   proved require column < @columns and at + @row_size <= bytes.size
   claim result == field(bytes, 8 * at + column * @width, @width)
 
-  prove column * @width <= @columns * @width
   bits.number_at(bytes, 8 * at + Int(column) * @width, @width)
 }
 
@@ -92,7 +89,6 @@ pub inline fn Table.at(self, row: Size, column: Column) -> Size {
   proved require row < @cells.size and column < @cells[row].size
   claim result == @cell(row, column)
 
-  prove @shape.has_row(@rows, row * @shape.row_size, @cells[row])
   @shape.number_in(@rows, row * @shape.row_size, column)
 }
 
@@ -120,11 +116,9 @@ pub proof fn copy_keeps_row(
   require shape.has_row(part, at, numbers), appears_at(bytes, part, start)
   claim shape.has_row(bytes, start + at, numbers)
 
-  prove 0 <= at <= part.size - shape.row_size and numbers.size <= shape.columns
   prove every column, number in numbers {
     field(bytes, 8 * (start + at) + column * shape.width, shape.width) == number
   } by {
-    prove (column + 1) * shape.width <= shape.columns * shape.width
     bits.copy_keeps_field(part, bytes, start, 8 * at + column * shape.width, shape.width)
   }
 }

@@ -100,9 +100,6 @@ fn Tick.new(micros: Int) -> Tick {
   claim result.micros == micros
 
   twos = micros.trailing_zeros()
-  prove twos < 63 and micros == (micros >> twos) << twos and (micros >> twos) % 2 == 1 by {
-    cases twos
-  }
 
   Tick {
     micros,
@@ -120,6 +117,7 @@ fn inverse_of(odd: u32) -> u32 {
   var inverse = odd
   proof odd_is_nearly_inverse(odd)
   for round in 0..4 {
+    // The lowest `3 << round` bits are right.
     invariant (1 -% odd *% inverse) % (1 << (3 << round)) == 0
 
     proof error_is_squared(odd, inverse, round)
@@ -138,6 +136,7 @@ inline fn Tick.fits(self, times: [Moment]) -> Bool {
 
   var gap_bits = 0, longest: u32 = 0
   for k in 0..run_size {
+    // A gap that's backward or too long spoils `gap_bits`, and one that's off the tick, `longest`.
     invariant if 0 <= gap_bits < 1 << 32 and longest <= @most_ticks {
       in_order(times, 0, k + 1) and go_by(times, 0, k + 1, @micros)
     }

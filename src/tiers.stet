@@ -1,7 +1,5 @@
 // Chooses the sets of lists that an index keeps, so that no long period is without one.
 
-part proofs/tiers
-
 import ./blocks { TileBits }
 import ./share { Share, one_in }
 
@@ -41,23 +39,14 @@ pub fn tiers_for(
 
     prove every share: Share {
       is_fine_for(tile_bits, share) or not is_fine_for(next_tier(tile_bits), share)
-    } by {
-      cases tile_bits
     }
 
     tile_size = 1 << tile_bits
-    if 2 * calls <= tile_size {
-      prove every share: Share { is_short(calls, share) or not is_fine_for(tile_bits, share) } by {
-        half_tile_is_short(calls, tile_bits, share)
-      }
-
-      return tiers
-    }
+    if 2 * calls <= tile_size { return tiers }
 
     affordable = one_in(tile_size / 64)
     if not smallest_share.is_smaller_than(affordable) or reason_count <= tile_size / 128 {
       tiers.push((tile_bits, smallest_share))
-      prove tiers[tiers.size - 1] == (tile_bits, smallest_share)
       return tiers
     }
 
@@ -65,16 +54,8 @@ pub fn tiers_for(
       tiers.push((tile_bits, affordable))
       prove every share: Share {
         share.is_at_least(affordable) or is_fine_for(tile_bits + 4, share)
-      } by {
-        cases tile_bits
       }
-
-      prove tiers[tiers.size - 1] == (tile_bits, affordable)
     }
-  }
-
-  prove every share: Share { is_short(calls, share) or not is_fine_for(58, share) } by {
-    half_tile_is_short(calls, 58, share)
   }
 
   tiers

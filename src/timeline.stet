@@ -64,7 +64,6 @@ pub fn Timeline.new(times: [Moment]) -> Timeline fails OutOfOrder {
 pub inline fn Timeline.guess(self, time: Moment) -> Guess {
   claim result.time == time and result.position <= @calls
 
-  proof cells.keep_order(@cells, time, @cells.last)
   cell = @cells.cell_of(time)
   (before, after) = (@marks[cell], @marks[cell + 1])
 
@@ -89,7 +88,6 @@ pub inline fn Timeline.calls_before(self, guess: Guess) -> Size {
   require guess.position <= @calls
   claim result <= @calls and is_position(@times, guess.time, result)
 
-  proof is_sorted(@times)
   if guess.time <= @cells.first { return 0 }
   if guess.time > @cells.last { return @calls }
 
@@ -163,8 +161,6 @@ fn Timeline.search_from(self, page: Size, time: Moment) -> Size {
 
   var low = page, high = page + 1
   while low > 0 and not @starts_before(low, time) {
-    invariant 0 <= low < high <= @end_page()
-
     (low, high) = (max(low - 2 * (high - low), 0), low)
   }
 
@@ -233,7 +229,6 @@ fn write_chapters(times: [Moment], lead_width: LeadWidth, layout: Cells, edit by
       layout,
       edit bytes,
     )
-    prove are_chapters(draft.chapters, bytes, lead_width, times)
     draft.add(written, bytes, lead_width, layout, times)
   }
 
@@ -295,8 +290,6 @@ fn attempt_round(
   proved require times.size >> layout.scale < 1 << 32
   claim every number in 0..first {
     pages_of(bytes, number, lead_width) == pages_of(old bytes, number, lead_width)
-  } by {
-    cases lead_width
   }
 
   claim result.size == count
@@ -346,8 +339,6 @@ fn Draft.add(
   for done, chapter in written {
     invariant @chapters.size == old @chapters.size + done
       and are_placed(@chapters, @tails.contents())
-    invariant are_chapters(@chapters, _bytes, _lead_width, _times)
-      and @marks.size == first_cell(_layout, _times, @chapters.size) + 1
 
     @chapters.push(Chapter {
       micros_per_tick: chapter.tick.micros,

@@ -45,6 +45,7 @@ inline fn count_singly(
   var found = List<Found>()
   found.reserve_exact(8)  // Few answers have more.
   for run in 0..list.size / 64 + 1 {
+    // The winners among the earlier runs have been found, and no candidate is left waiting.
     invariant 64 * run <= list.size
       and is_checked(found, log, entries, from, to, cutoff, 64 * run, 64 * run, 0)
 
@@ -60,10 +61,7 @@ inline fn count_singly(
       rare,
       edit found,
     )
-    if size < 64 {
-      proof all_are_checked(found, log, counts, entries, from, to, cutoff, 64 * run + size)
-      break
-    }
+    if size < 64 { break }
   }
 
   found
@@ -96,9 +94,6 @@ inline fn count_common(
 
   var rare: u64 = 0
   for index in 0..64 {
-    invariant first + index <= entries.size
-      and is_checked(found, log, entries, from, to, cutoff, first + index, first, rare)
-
     Entry { id, column, .. } = list.entry_above(first + index, cutoff) else return (index, rare)
     prove counts.follows(id, column, from, to) and place_of(entries, id) == first + index
     digits = (span.start.digit_of(id), span.end.digit_of(id))
@@ -107,9 +102,6 @@ inline fn count_common(
     } else if counts.at_most(log, span, id, column) > cutoff {
       if digits.0 == rare_digit { counts.prefetch_rare(log, span.start, column, rare == 0) }
       if digits.1 == rare_digit { counts.prefetch_rare(log, span.end, column, rare == 0) }
-      prove every k in 0..64 {
-        has_bit(rare | (u64(1) << index), k) == (has_bit(rare, k) or k == index)
-      }
 
       rare |= u64(1) << index
     }
@@ -170,7 +162,7 @@ simd fn count_together(
 
   bits = counts.stretch_bits
   (first, end) = (nearest_stretch(from, bits), nearest_stretch(to, bits))
-  prove from >> bits <= first <= end <= ((to - 1) >> bits) + 1 by { cases bits }
+  prove from >> bits <= first <= end <= ((to - 1) >> bits) + 1
   ids = likely.map(entry => entry.id)
   (to_first, to_end) =
     (counts_up_to(log, ids, from, first << bits), counts_up_to(log, ids, to, end << bits))
@@ -184,7 +176,6 @@ simd fn count_together(
 
     proof ledger.follows_stretches(counts, log, entry.id, entry.column, from, to)
     count = to_first[done] + counts.between(log, entry.id, entry.column, first, end) - to_end[done]
-    prove count == log.calls_for(entry.id, from, to)
     report(edit found, entry.id, count, cutoff)
   }
 
@@ -210,10 +201,9 @@ inline fn likely_winners(
 
   bits = counts.stretch_bits
   (first, end) = (from >> bits, ((to - 1) >> bits) + 1)
-  prove first <= end and first << bits <= from and to <= end << bits by { cases bits }
+  prove first <= end and first << bits <= from and to <= end << bits
   var likely = List<Entry>()
   for done in 0..list.size {
-    invariant every kept in likely { counts.follows(kept.id, kept.column, from, to) }
     invariant every id: Id {
       is_read = place_of(list.entries, id) < done
       Int(is_read and log.calls_for(id, from, to) > cutoff)
@@ -226,8 +216,6 @@ inline fn likely_winners(
       return likely
     }
 
-    prove counts.follows(entry.id, entry.column, from, to)
-      and place_of(list.entries, entry.id) == done
     proof {
       ledger.follows_stretches(counts, log, entry.id, entry.column, from, to)
       counting.counts_grow(log.ids, entry.id, first << bits, from)
@@ -237,7 +225,6 @@ inline fn likely_winners(
     if counts.between(log, entry.id, entry.column, first, end) > cutoff { likely.push(entry) }
   }
 
-  proof winners_are_read(log, counts, list.entries, from, to, cutoff, list.size)
   likely
 }
 
@@ -251,7 +238,6 @@ inline fn counts_up_to(log: Sequence, ids: [Id], position: Size, edge: Int) -> L
     and every k, id in ids { result[k] == log.calls_for(id, position, edge) }
 
   end = min(edge, log.calls)
-  proof sequence.stops_at_end(log, edge)
   sign = (end - position).sign()
   log.count_each(ids, min(position, end), max(position, end)).map(count => Difference(sign * count))
 }

@@ -18,8 +18,6 @@ proof fn guess_is_right(shortcuts: Shortcuts, reasons: [Reason], reason: Reason)
   if guess < no_id(place_bits) {
     owner = reasons[shortcut & no_id(place_bits)]
     same_hash(shortcut, place_bits, hash, hash_of(owner))
-    hash_is_undone(owner)
-    hash_is_undone(reason)
   }
 }
 
@@ -29,9 +27,7 @@ proof fn same_hash(shortcut: u32, place_bits: PlaceBits, hash: u32, owners: u32)
   claim hash == owners and shortcut ^ (hash <<% place_bits) == shortcut & no_id(place_bits) by bits
 }
 
-proof fn hash_is_undone(reason: Reason) { claim hash_of(reason) *% 0x0e8b_2f51 == reason }
-
 proof fn shortcut_has_id(hash: u32, place_bits: PlaceBits, id: Id) {
   require id < no_id(place_bits)
-  claim ((hash <<% place_bits) | id) & no_id(place_bits) == id by { cases place_bits }
+  claim ((hash <<% place_bits) | id) & no_id(place_bits) == id
 }

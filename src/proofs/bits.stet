@@ -6,19 +6,11 @@ part of bits
 pub proof fn copy_keeps_field(part: [u8], bytes: [u8], start: Int, at: Int, width: Int) {
   require appears_at(bytes, part, start), 0 <= at, at + width <= 8 * part.size
   claim field(bytes, 8 * start + at, width) == field(part, at, width)
-
-  low_bits.slice_has_same_number(bytes, start, start + part.size, at, width)
 }
 
 pub proof fn start_has_same_fields(start: [u8], bytes: [u8]) {
   require start.is_prefix_of(bytes)
   claim same_fields(start, bytes, 8 * start.size)
-
-  prove every at in 0..=8 * start.size {
-    every width in 0..=8 * start.size - at { field(start, at, width) == field(bytes, at, width) }
-  } by {
-    copy_keeps_field(start, bytes, 0, at, width)
-  }
 }
 
 proof fn stored(
@@ -46,21 +38,7 @@ proof fn stored(
   prove (word >> used) & low_bits.low_mask(width) == number by bits
   low_bits.field_is_number(word, bytes, 8 * at, used, width)
   prove (word >> (filled & 56)) >> (filled % 8) == 0 by bits
-  prove filled & 56 == 8 * (filled / 8)
-  low_bits.right_shift_matches(word, bytes, 8 * at, 64, filled & 56)
-  prove every k in 0..used { has_bit(word, k) == has_bit(waiting, k) }
-  prove every k in 0..8 * at + used { bit_at(bytes, k) == bit_at(before, k) } by {
-    cases k < 8 * at
-    prove if k >= 8 * at { has_bit(word, k - 8 * at) == has_bit(waiting, k - 8 * at) }
-  }
-
-  prove every start in 0..=8 * at + used {
-    every size in 0..=8 * at + used - start {
-      field(bytes, start, size) == field(before, start, size)
-    }
-  } by {
-    low_bits.same_bits_give_same_number(bytes, start, before, start, size)
-  }
+  prove every k in 0..8 * at + used { bit_at(bytes, k) == bit_at(before, k) }
 }
 
 // The numbers in a word are there once it has been stored, and those before it stay.
@@ -75,7 +53,6 @@ pub proof fn store_keeps_fields(before: [u8], bytes: [u8], at: Int, word: u64) {
 
   start_has_same_fields(bytes[..at], bytes)
   start_has_same_fields(bytes[..at], before)
-  low_bits.stored_word_matches(word, bytes, at)
   prove every start in 0..64 {
     every width in 0..=min(64 - start, 63) {
       field(bytes, 8 * at + start, width) == (word >> start) & ((u64(1) <<% width) -% 1)
@@ -88,6 +65,4 @@ pub proof fn store_keeps_fields(before: [u8], bytes: [u8], at: Int, word: u64) {
 pub proof fn byte_is_field(bytes: [u8], at: Int) {
   require 0 <= at < bytes.size
   claim field(bytes, 8 * at, 8) == bytes[at]
-
-  low_bits.byte_is_number(bytes, at)
 }

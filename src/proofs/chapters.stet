@@ -9,38 +9,11 @@ proof fn page_is_regular(times: [Moment], from: Int, to: Int, step: Int, start: 
     min(start + page_size, times.size - 1) < to <= times.size
   claim is_regular(times, start, step)
 
-  last = times.size - 1
-  counts = ticks_from(times, start, step)
   prove every later in 0..=page_size {
     every earlier in 0..=later {
       ticks.is_multiple(micros_at(times, start + later) - micros_at(times, start + earlier), step)
     }
-  } by {
-    ticks.are_steps_apart(
-      times,
-      from,
-      to,
-      step,
-      min(start + earlier, last),
-      min(start + later, last),
-    )
   }
-
-  prove is_steady(times, start, step)
-  prove every later in 0..=page_size {
-    every earlier in 0..=later { counts[earlier] <= counts[later] }
-  } by {
-    prove ticks.is_multiple(
-      micros_at(times, start + later) - micros_at(times, start + earlier),
-      step,
-    )
-    prove ticks.is_multiple(micros_at(times, start + earlier) - micros_at(times, start + 0), step)
-    prove micros_at(times, start)
-      <= micros_at(times, start + earlier)
-      <= micros_at(times, start + later)
-  }
-
-  prove micros_at(times, start + page_size) - micros_at(times, start) <= 1 << 60
 }
 
 proof fn splits_width(span: Int, width: TailWidth, lead_width: LeadWidth) {
@@ -112,15 +85,6 @@ proof fn one_more_page(
   } by {
     prove 0 <= index * stride and (index + 1) * stride <= count * stride
     prove pieces.chunk_of(own, index, stride) == pieces.chunk_of(own_before, index, stride)
-    more_tails_keep_page(
-      pieces.chunk_of(own_before, index, stride),
-      tails_before,
-      tails,
-      lead_width,
-      step,
-      times,
-      from + index * page_size,
-    )
   }
 }
 
@@ -152,7 +116,6 @@ pub proof fn chapter_has_page(
     number * chapter_size + index * page_size,
   )
 
-  prove tails.size >= bits.spare_bytes and index < own.size / stride
   prove has_pages(
     own,
     tails[..tails.size - bits.spare_bytes],
@@ -161,14 +124,5 @@ pub proof fn chapter_has_page(
     times,
     number * chapter_size,
     own.size / stride,
-  )
-  more_tails_keep_page(
-    pieces.chunk_of(own, index, stride),
-    tails[..tails.size - bits.spare_bytes],
-    more[..more.size - bits.spare_bytes],
-    lead_width,
-    step,
-    times,
-    number * chapter_size + index * page_size,
   )
 }

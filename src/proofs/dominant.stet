@@ -60,12 +60,6 @@ proof fn names_if_winner(
     id = log.ids[position]
     counts_by_reason(index, id, from, to)
     is_named_as_listed(found, tallies, log.reasons, id)
-  } else {
-    prove every k in from..to { index.reasons[k] != reason }
-    prove index.reasons[from..to].count_of(reason) == 0
-    prove every k in 0..tallies.size { tallies[k].reason != reason } by {
-      if tallies[k].reason == reason { counting.counts_none(log.ids, found[k].id, from, to) }
-    }
   }
 }
 
@@ -77,9 +71,7 @@ proof fn counts_by_reason(index: Index, id: Id, from: Int, to: Int) {
   claim index.reasons[from..to].count_of(log.reasons[id]) == log.calls_for(id, from, to)
 
   calls = index.reasons[from..to]
-  prove every k in 0..to - from { (log.ids[from + k] == id) == (calls[k] == log.reasons[id]) }
   counting.counts_agree(log.ids, id, from, calls, log.reasons[id], to - from)
-  counting.counts_slice(calls, log.reasons[id], 0, to - from)
 }
 
 proof fn is_named_as_listed(found: [Found], tallies: [Tally], reasons: [Reason], id: Id) {
@@ -109,10 +101,6 @@ proof fn period_is_range(
   require timeline.is_position(times, start, from), timeline.is_position(times, end, to)
   claim from <= to and calls_between(times, reasons, start, end) == reasons[from..to]
 
-  prove from <= to by {
-    if to < from { prove times[to] < start }
-  }
-
   keeps_range(times, start, end, from, to, times.size)
 }
 
@@ -123,8 +111,5 @@ proof fn keeps_range(times: [Moment], start: Moment, end: Moment, from: Int, to:
     == range_list(min(from, calls), min(to, calls))
   decreases calls
 
-  if calls > 0 {
-    keeps_range(times, start, end, from, to, calls - 1)
-    prove range_list(0, calls) == range_list(0, calls - 1) + [calls - 1]
-  }
+  if calls > 0 { keeps_range(times, start, end, from, to, calls - 1) }
 }

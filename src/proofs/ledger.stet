@@ -16,13 +16,6 @@ pub proof fn follows_stretches(
   require ledger.is_for(log), ledger.follows(id, column, from, to), 0 <= from < to <= log.calls
 
   claim ledger.is_held_over(from >> bits, ((to - 1) >> bits) + 1, column, id)
-
-  prove covers(ledger.holders, bits, log)
-  prove every stretch in from >> bits..((to - 1) >> bits) + 1 {
-    0 <= stretch < ledger.holders.size and stretch << bits < to and from < (stretch + 1) << bits
-  } by {
-    cases bits
-  }
 }
 
 // While a reason holds a column, the difference between two totals is its count.
@@ -64,7 +57,6 @@ proof fn follows_span(ledger: Ledger, log: Sequence, span: Span, id: Id, column:
     >= log.calls_for(id, span.from, span.to)
 
   prove ledger.stretch_bits == segment_bits and covers(ledger.holders, segment_bits, log)
-  follows_stretches(ledger, log, id, column, span.from, span.to)
   totals_follow(ledger, log, id, column, first, last + 1)
   if first < last { totals_follow(ledger, log, id, column, first, last) }
   counting.counts_grow(log.ids, id, first * segment_size, span.from)
@@ -74,8 +66,6 @@ proof fn follows_span(ledger: Ledger, log: Sequence, span: Span, id: Id, column:
 proof fn has_cells(ledger: Ledger, log: Sequence, stretch: Int, column: Column, id: Id) {
   require ledger.is_for(log), ledger.is_held(stretch, column, id)
   claim ledger.has_cell(stretch, column)
-
-  prove are_totals(ledger.totals, log, ledger.holders, ledger.stretch_bits)
 }
 
 proof fn has_step(ledger: Ledger, log: Sequence, segment: Int, step: Int, column: Column, id: Id) {
@@ -91,27 +81,6 @@ proof fn has_step(ledger: Ledger, log: Sequence, segment: Int, step: Int, column
   claim steps.number(segment, step, column)
     == log.among_rare(id, segment, min(step << steps.bits, log.segments[segment].rare_calls))
 
-  prove steps.are_for(log, ledger.holders)
-  prove has_steps(
-    steps.rows,
-    steps.starts[segment],
-    steps.shape,
-    steps.bits,
-    log,
-    segment,
-    ledger.holders[segment],
-  )
   row = step_row(log, segment, step, steps.bits, ledger.holders[segment])
   prove steps.shape.has_row(steps.rows, steps.starts[segment] + step * steps.shape.row_size, row)
-  prove steps.number(segment, step, column) == row[column]
-}
-
-proof fn steps_around(bits: StepBits, rank: Int, all: u16) {
-  require 0 <= rank <= all
-  claim step_below(rank, bits) <= rank <= step_above(rank, bits) by { cases bits }
-  claim 0 <= rank >> bits <= (rank + (1 << bits) - 1) >> bits < step_count(all, bits) by {
-    cases bits
-  }
-
-  claim (step_below(rank, bits) == rank) == (step_above(rank, bits) == rank) by { cases bits }
 }

@@ -7,37 +7,12 @@ proof fn stretch_is_bounded(log: Sequence, id: Id, stretch: Int, bits: StretchBi
     <= calls_in_stretch(log, id, stretch, bits)
     <= min((stretch + 1) << bits, log.calls) - min(stretch << bits, log.calls)
 
-  sequence.stops_at_end(log, stretch << bits)
-  sequence.stops_at_end(log, (stretch + 1) << bits)
   counting.counts_grow(
     log.ids,
     id,
     min(stretch << bits, log.calls),
     min((stretch + 1) << bits, log.calls),
   )
-}
-
-proof fn one_more_total(
-  earlier: Table,
-  table: Table,
-  totals: [Int],
-  counts: [Int],
-  log: Sequence,
-  holders: [List<Id>],
-  bits: StretchBits,
-  stretch: Int,
-) {
-  require 0 <= stretch < holders.size, are_totals(earlier, log, holders[..stretch], bits)
-  require table.shape == earlier.shape,
-    table.cells == earlier.cells + [totals],
-    counts.size <= totals.size,
-    totals.size == table.shape.columns
-  require are_stretch_counts(counts, log, holders[stretch], stretch, bits)
-  require every column in 0..counts.size {
-    totals[column] == earlier.cell(stretch, column) + counts[column]
-  }
-
-  claim are_totals(table, log, holders[..stretch + 1], bits)
 }
 
 proof fn copy_keeps_steps(
@@ -54,7 +29,6 @@ proof fn copy_keeps_steps(
   require has_steps(part, at, shape, bits, log, segment, ids), appears_at(rows, part, start)
   claim has_steps(rows, start + at, shape, bits, log, segment, ids)
 
-  prove 0 <= segment < log.segments.size
   prove every step in 0..step_count(log.segments[segment].rare_calls, bits) {
     shape.has_row(rows, start + at + step * shape.row_size, step_row(log, segment, step, bits, ids))
   } by {
@@ -93,18 +67,6 @@ proof fn one_more_step(
     0,
     step_row(log, segment, count, bits, ids),
   )
-  prove every step in 0..count {
-    shape.has_row(rows, step * shape.row_size, step_row(log, segment, step, bits, ids))
-  } by {
-    tables.copy_keeps_row(
-      shape,
-      earlier,
-      rows,
-      0,
-      step * shape.row_size,
-      step_row(log, segment, step, bits, ids),
-    )
-  }
 }
 
 proof fn copy_keeps_segments(

@@ -63,23 +63,9 @@ proof fn counts_run(
   claim place.marked(run, digit).count_ones()
     == occurrences(digits, u8(digit), to) - occurrences(digits, u8(digit), from)
 
-  prove 0 <= half < 2
-  prove every bit in 0..4 {
-    place.words.load_le64(32 * run + 8 * bit) == line.word(8 * half + 4 * run + bit)
-  }
-
-  prove every bit in 0..4 {
-    is_plane(line.word(8 * half + 4 * run + bit), digits, first, bit)
-  }
-
   number = 8 * half + 4 * run
   (a, b, c, d) =
     (line.word(number), line.word(number + 1), line.word(number + 2), line.word(number + 3))
-  prove is_plane(a, digits, first, 0),
-    is_plane(b, digits, first, 1),
-    is_plane(c, digits, first, 2),
-    is_plane(d, digits, first, 3)
-  prove place.marked(run, digit) == matching(a, b, c, d, digit) & place.masks[run]
   prove every k in 0..64 {
     has_bit(place.marked(run, digit), k) == (from <= first + k < to and digits[first + k] == digit)
   } by {

@@ -6,17 +6,11 @@ proof fn allowances_fit(allowance: Int, tile_size: Int, share: Share) {
   require is_small(allowance, tile_size, share), allowance >= 0, tile_size >= 0
   claim 2 * allowance <= listing_limit(tile_size, share)
     and is_small(2 * allowance, 2 * tile_size, share)
-
-  prove tile_size * share.part <= 2 * (tile_size / 2 + 1) * share.part
-  prove 2 * allowance * share.whole <= (tile_size / 2 + 1) * share.part
 }
 
 proof fn has_none_after(log: Sequence, from: Int, to: Int, allowance: Int) {
   require log.calls <= from <= to, allowance >= 0
   claim are_excesses([], log, from, to, allowance)
-
-  sequence.stops_at_end(log, from)
-  sequence.stops_at_end(log, to)
 }
 
 proof fn excesses_add_up(
@@ -54,10 +48,7 @@ proof fn keeps_those_above(block: [Found], id: Id, needed: Int) {
     == Int(excess_of(block, id) > needed)
   decreases block.size
 
-  if block.size > 0 {
-    keeps_those_above(block[..block.size - 1], id, needed)
-    has_one_excess(block[..block.size - 1], id)
-  }
+  if block.size > 0 { keeps_those_above(block[..block.size - 1], id, needed) }
 }
 
 proof fn answer_has_excesses(
@@ -84,11 +75,8 @@ proof fn answer_has_excesses(
 
   prove every later in 0..found.size {
     every earlier in 0..later { found[earlier].id != found[later].id }
-  } by {
-    sequence.is_listed_twice(found, earlier, later)
   }
 
-  prove is_by_id(excesses)
   prove every id: Id {
     0
       <= excess_of(excesses, id)
@@ -96,12 +84,6 @@ proof fn answer_has_excesses(
       <= allowance + excess_of(excesses, id)
   } by {
     sequence.counts_are_bounded(log, id, from, to)
-    has_one_excess(excesses, id)
-    if found.find_where(one => one.id == id) is some(k) {
-      prove excess_of(excesses, id) == excesses[k].count
-    } else {
-      prove times_listed(found, id) == 0
-    }
   }
 }
 
@@ -109,9 +91,5 @@ proof fn excesses_are_small(excesses: [Found], log: Sequence, from: Int, to: Int
   require are_excesses(excesses, log, from, to, allowance), 0 <= from <= to
   claim is_by_id(excesses) and are_small(excesses)
 
-  prove is_by_id(excesses)
-  prove every one in excesses { 0 <= one.count <= 1 << 48 } by {
-    has_one_excess(excesses, one.id)
-    sequence.counts_are_bounded(log, one.id, from, to)
-  }
+  prove every one in excesses { 0 <= one.count <= 1 << 48 } by { has_one_excess(excesses, one.id) }
 }

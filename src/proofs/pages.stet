@@ -31,11 +31,6 @@ pub proof fn more_tails_keep_page(
   require is_page(page, tails, lead_width, first, ticks), tails.is_prefix_of(more)
   claim is_page(page, more, lead_width, first, ticks)
   claim page.size == size_in_bytes(lead_width) and first_micros(page, 0) == first
-
-  unfold is_page(page, tails, lead_width, first, ticks)
-  at = bytes_per_bit * page.load_le16(widths_before_at)
-  prove more[at..at + bytes_per_bit * page[tail_width_at]]
-    == tails[at..at + bytes_per_bit * page[tail_width_at]]
 }
 
 // What a search reads, in terms of the bytes that it reads it from.
@@ -63,14 +58,6 @@ proof fn has_parts(page: Page, tails: [u8], ticks: [Int]) {
   }
 
   own = page.bytes[..size_in_bytes(page.lead_width)]
-  unfold is_page(
-    own,
-    tails[..tails.size - bits.spare_bytes],
-    page.lead_width,
-    first_micros(page.bytes, 0),
-    ticks,
-  )
-  prove own.load_le16(widths_before_at) == page.bytes.load_le16(widths_before_at)
   copy_keeps_packed(own[leads_at..], page.bytes, leads_at, page.lead_width, ticks, widths.1)
   copy_keeps_packed(
     tails[..tails.size - bits.spare_bytes][at..at + bytes_per_bit * width],
@@ -96,7 +83,6 @@ proof fn copy_keeps_packed(
   claim every k in 0..page_size {
     field(bytes, 8 * at + k * width, width) == (ticks[k] >> shift) % (1 << width)
   } by {
-    prove (k + 1) * width <= page_size * width
     bits.copy_keeps_field(packed, bytes, at, k * width, width)
   }
 }
@@ -108,9 +94,6 @@ proof fn starts_packed(bytes: [u8], width: TailWidth, ticks: [Int], shift: TailW
   }
 
   claim is_packed(bytes[..bytes_per_bit * width], width, ticks, shift)
-
-  bits.start_has_same_fields(bytes[..bytes_per_bit * width], bytes)
-  prove every k in 0..page_size { (k + 1) * width <= page_size * width }
 }
 
 proof fn packs_low_bytes(
@@ -130,11 +113,7 @@ proof fn packs_low_bytes(
 
   prove every k in 0..page_size {
     (ticks[k] >> shift) % 256 % (1 << width) == (ticks[k] >> shift) % (1 << width)
-  } by {
-    cases width
   }
-
-  starts_packed(bytes, width, ticks, shift)
 }
 
 proof fn eight_more_packed(
@@ -160,33 +139,26 @@ proof fn eight_more_packed(
   bits.store_keeps_fields(before, out, k * width, word)
   prove every done in 0..8 * k {
     field(out, done * width, width) == field(before, done * width, width)
-  } by {
-    prove (done + 1) * width <= 8 * k * width
   }
 
   prove every done in 8 * k..8 * k + 8 {
     field(out, done * width, width) == numbers[done] % (1 << width)
   } by {
     place = done - 8 * k
-    prove place * width <= 56
     prove field(out, 8 * (k * width) + place * width, width)
       == (word >> (place * width)) & ((u64(1) <<% width) -% 1)
-    prove u8.wrap(numbers.load_le64(8 * k) >> (8 * place)) == numbers[done] by { cases place }
+    prove u8.wrap(numbers.load_le64(8 * k) >> (8 * place)) == numbers[done]
     masks_low_byte(numbers.load_le64(8 * k) >> (8 * place), width)
   }
 }
 
 proof fn masks_low_byte(word: u64, width: LeadWidth) {
-  claim word & ((u64(1) <<% width) -% 1) == u8.wrap(word) % (1 << width) by { cases width }
+  claim word & ((u64(1) <<% width) -% 1) == u8.wrap(word) % (1 << width)
 }
 
 proof fn keeps_order(a: Int, b: Int, widths: Widths) {
   require 0 <= a <= b
   claim 0 <= bucket_of(a, widths) <= bucket_of(b, widths)
-
-  prove 0 <= a >> widths.1 <= b >> widths.1 by { cases widths.1 }
-
-  cases widths.0
 }
 
 proof fn compares_by_parts(a: Int, b: Int, widths: Widths) {
@@ -197,14 +169,6 @@ proof fn compares_by_parts(a: Int, b: Int, widths: Widths) {
   claim (a < b)
     == (lead_of(a, widths) < lead_of(b, widths)
       or (lead_of(a, widths) == lead_of(b, widths) and a % tail_size < b % tail_size))
-
-  (high_a, high_b) = (a >> widths.1, b >> widths.1)
-  prove high_a >= 0 and high_b >= 0
-  prove (a < b) == (high_a < high_b or (high_a == high_b and a % tail_size < b % tail_size)) by {
-    cases widths.1
-  }
-
-  prove high_a - high_b == lead_of(a, widths) - lead_of(b, widths) by { cases widths.0 }
 }
 
 proof fn finds_bucket(ticks: [Int], widths: Widths, wanted: Int, start: Int, end: Int) {
@@ -219,11 +183,7 @@ proof fn finds_bucket(ticks: [Int], widths: Widths, wanted: Int, start: Int, end
     every earlier in 0..=later {
       0 <= bucket_of(ticks[earlier], widths) <= bucket_of(ticks[later], widths)
     }
-  } by {
-    keeps_order(ticks[earlier], ticks[later], widths)
   }
 
   if start > 0 and ticks[start - 1] >= wanted { keeps_order(wanted, ticks[start - 1], widths) }
-  if ticks[end] < wanted { keeps_order(ticks[end], wanted, widths) }
-  prove start <= end
 }

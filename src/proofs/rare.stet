@@ -6,38 +6,15 @@ part of rare
 pub proof fn copy_keeps_row(row: [u8], bytes: [u8], high_bits: HighBits, ids: [Id]) {
   require is_row(row, high_bits, ids), row.is_prefix_of(bytes)
   claim is_row(bytes, high_bits, ids)
-
-  prove every index in 0..ids.size / group_size { has_group(bytes, high_bits, ids, index) } by {
-    prove has_group(row, high_bits, ids, index)
-    prove (index + 1) * group_bytes(high_bits) <= row.size
-    copy_keeps_group(row, bytes, high_bits, ids, index)
-  }
-}
-
-proof fn copy_keeps_group(before: [u8], bytes: [u8], high_bits: HighBits, ids: [Id], index: Int) {
-  spec end = (index + 1) * group_bytes(high_bits)
-
-  require has_group(before, high_bits, ids, index)
-  require 0 <= end <= min(bytes.size, before.size), bytes[..end] == before[..end]
-
-  claim has_group(bytes, high_bits, ids, index)
-
-  prove 0 <= index
-  prove bytes[index * group_bytes(high_bits)..end] == before[index * group_bytes(high_bits)..end]
 }
 
 proof fn lacks_wide_id(row: RareRow, id: Id, from: Int, to: Int) {
   require Int(id) >> (8 + row.high_bits) != 0, 0 <= from <= to
   claim occurrences(row.ids, id, to) == occurrences(row.ids, id, from)
 
-  prove id >= 256 << row.high_bits
   prove every k in 0..row.ids.size { row.ids[k] < 256 << row.high_bits } by {
     prove has_group(row.bytes, row.high_bits, row.ids, k / group_size)
-    prove row.ids[k / group_size * group_size..(k / group_size + 1) * group_size][k % group_size]
-      < 256 << row.high_bits
   }
-
-  counting.counts_none(row.ids, id, from, to)
 }
 
 proof fn counts_beyond(found: u64, ids: [Id], id: Id, from: Int, to: Int) {
@@ -47,10 +24,6 @@ proof fn counts_beyond(found: u64, ids: [Id], id: Id, from: Int, to: Int) {
   require 0 <= from < to, marks(found, ids, id, start, from)
 
   claim beyond.count_ones() == occurrences(ids, id, start + group_size) - occurrences(ids, id, to)
-
-  prove every k in 0..64 {
-    has_bit(beyond, k) == has_bit(found, k + (to - 1) % group_size + 1)
-  }
 
   counting.counts_bits(beyond, ids, id, to, to, start + group_size)
 }
@@ -66,9 +39,4 @@ proof fn one_more_bit(id: Id, bit: Int) {
   require 0 <= bit < 24
   claim low_part(id, bit + 1)
     == low_part(id, bit) | (if has_bit(id, 8 + bit) { u32(256) <<% bit } else { 0 }) by bits
-}
-
-proof fn is_all_low(id: Id, high_bits: HighBits) {
-  require id < 256 << high_bits
-  claim low_part(id, high_bits) == id
 }

@@ -13,11 +13,7 @@ pub proof fn counts_digit(calls: Calls, digit: Int, position: Int) {
 
   decreases position
 
-  if position > 0 {
-    counts_digit(calls, digit, position - 1)
-    counting.counts_next(calls.digits, u8(digit), position - 1)
-    counting.counts_next(calls.ids, id, position - 1)
-  }
+  if position > 0 { counts_digit(calls, digit, position - 1) }
 }
 
 // A rare reason's calls are in the row, which has no others.
@@ -29,7 +25,6 @@ pub proof fn counts_rare(segment: Segment, id: Id, position: Int) {
   claim occurrences(segment.model.rare, id, calls.rare_before(position))
     == if calls.is_rare(id) { occurrences(calls.ids, id, position) } else { 0 }
 
-  prove calls.are_consistent() and calls.are_gathered(segment.model.rare, calls.digits.size)
   counts_gathered(calls, segment.model.rare, id, position)
 }
 
@@ -43,14 +38,6 @@ pub proof fn unpack(segment: Segment) {
     and segment.rare_calls <= model.rare.size
   claim every id in model.rare { id < model.calls.reason_count }
   claim rare.is_row(model.row, HighBits(segment.high_bits), model.rare)
-
-  unfold model.is_sound(segment.rare_calls, HighBits(segment.high_bits))
-  counting.counts_none(
-    model.calls.digits,
-    u8(rare_digit),
-    model.calls.ids.size,
-    model.calls.digits.size,
-  )
 }
 
 // The peaks of the lines that a range touches limit each rare reason's calls in it.
@@ -65,16 +52,12 @@ pub proof fn peaks_limit(segment: Segment, from: Int, to: Int) {
     to,
   )
 
-  unfold model.is_sound(segment.rare_calls, HighBits(segment.high_bits))
   (first, end) = (from / line_size, (to - 1) / line_size + 1)
   peaks_add_up(model.calls, model.peaks, model.lines.size, first, end)
   prove every id: Id {
     occurrences(model.calls.ids, id, to) - occurrences(model.calls.ids, id, from)
       <= occurrences(model.calls.ids, id, end * line_size)
         - occurrences(model.calls.ids, id, first * line_size)
-  } by {
-    counting.counts_grow(model.calls.ids, id, first * line_size, from)
-    counting.counts_grow(model.calls.ids, id, to, end * line_size)
   }
 }
 
@@ -83,21 +66,7 @@ proof fn peaks_add_up(calls: Calls, peaks: Peaks, line_count: Int, first: Int, e
   claim calls.have_peak(peaks[end] - peaks[first], first * line_size, end * line_size)
   decreases end - first
 
-  if first < end {
-    peaks_add_up(calls, peaks, line_count, first, end - 1)
-    prove calls.have_peak(peaks[end] - peaks[end - 1], (end - 1) * line_size, end * line_size)
-  }
-}
-
-proof fn one_more_peak(calls: Calls, before: Peaks, peaks: Peaks, number: Int) {
-  require calls.have_peaks(before, number), 0 <= number < lines_per_segment
-  require every k in 0..=number { peaks[k] == before[k] }
-  require calls.have_peak(
-    peaks[number + 1] - peaks[number],
-    number * line_size,
-    (number + 1) * line_size,
-  )
-  claim calls.have_peaks(peaks, number + 1)
+  if first < end { peaks_add_up(calls, peaks, line_count, first, end - 1) }
 }
 
 proof fn counts_gathered(calls: Calls, row: [Id], id: Id, position: Int) {
@@ -108,14 +77,7 @@ proof fn counts_gathered(calls: Calls, row: [Id], id: Id, position: Int) {
     == if calls.is_rare(id) { occurrences(calls.ids, id, position) } else { 0 }
   decreases position
 
-  if position > 0 {
-    counts_gathered(calls, row, id, position - 1)
-    counting.counts_next(calls.digits, u8(rare_digit), position - 1)
-    counting.counts_next(calls.ids, id, position - 1)
-    if calls.digits[position - 1] == rare_digit {
-      counting.counts_next(row, id, calls.rare_before(position - 1))
-    }
-  }
+  if position > 0 { counts_gathered(calls, row, id, position - 1) }
 }
 
 proof fn skips_common(
@@ -155,10 +117,6 @@ proof fn keeps_rare(calls: Calls, before: [Id], ids: [Id], kept: Int, position: 
     calls.digits[position] == rare_digit
   require ids == before.with_item_at(kept, before[position])
   claim calls.are_compacted(ids, kept + 1, position + 1)
-
-  counting.counts_next(calls.digits, u8(rare_digit), position)
-  prove calls.are_left(ids, position + 1)
-  prove calls.are_gathered(ids, position + 1)
 }
 
 proof fn tallies_rare(
@@ -178,23 +136,4 @@ proof fn tallies_rare(
   require peak == max(old_peak, counts[id % 1024])
   require position < calls.digits.size, calls.digits[position] == rare_digit
   claim calls.are_tallied(counts, peak, start, position + 1)
-
-  counting.counts_next(calls.digits, u8(rare_digit), position)
-  prove every other: Id {
-    occurrences(calls.ids, other, position + 1)
-      == occurrences(calls.ids, other, position) + Int(other == id)
-  } by {
-    counting.counts_next(calls.ids, other, position)
-  }
-}
-
-// The first digit's reason has a call, so the number of rare calls fits in 16 bits.
-proof fn some_call_is_common(calls: Calls) {
-  require calls.are_consistent(), calls.ids.has(calls.common[0])
-  claim calls.rare_before(calls.digits.size) < segment_size
-
-  at = calls.ids.find_where(id => id == calls.common[0]) else 0
-  prove calls.digits[at] == 0
-  counting.counts_next(calls.digits, u8(rare_digit), at)
-  counting.counts_grow(calls.digits, u8(rare_digit), at + 1, calls.digits.size)
 }

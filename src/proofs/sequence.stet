@@ -2,107 +2,6 @@
 
 part of sequence
 
-proof fn stays_written(
-  segment: Segment,
-  calls: [Reason],
-  known: [Reason],
-  reasons: [Reason],
-  lines: [Line],
-) {
-  require is_written(segment, calls, known, lines), known.is_prefix_of(reasons)
-  claim is_written(segment, calls, reasons, lines)
-}
-
-proof fn learning_finishes(
-  attempt: Attempt,
-  calls: [Reason],
-  before: Alphabet,
-  after: Alphabet,
-  lines: [Line],
-) {
-  require is_attempt(attempt, calls, before, lines),
-    after.extends(before),
-    is_learned(attempt, after)
-  claim can_finish(attempt, calls, after, lines)
-
-  if attempt is :written(written) {
-    stays_written(written.segment, calls, before.reasons, after.reasons, lines)
-  }
-}
-
-proof fn one_more_round(
-  log: [Reason],
-  done: [Segment],
-  known: [Reason],
-  lines_before: [Line],
-  written: [Written],
-  all: [Segment],
-  reasons: [Reason],
-  lines: [Line],
-) {
-  require are_written(done, log, known, lines_before),
-    known.is_prefix_of(reasons),
-    follow(all, done, written)
-  require every index in 0..done.size {
-    chunk_of(lines, index, lines_per_segment) == chunk_of(lines_before, index, lines_per_segment)
-  }
-
-  require every k, one in written {
-    is_written(
-      one.segment,
-      chunk_of(log, done.size + k, segment_size),
-      reasons,
-      chunk_of(lines, done.size + k, lines_per_segment),
-    )
-  }
-
-  claim are_written(all, log, reasons, lines)
-
-  prove every index in 0..all.size {
-    is_written(
-      all[index],
-      chunk_of(log, index, segment_size),
-      reasons,
-      chunk_of(lines, index, lines_per_segment),
-    )
-  } by {
-    if index < done.size {
-      stays_written(
-        done[index],
-        chunk_of(log, index, segment_size),
-        known,
-        reasons,
-        chunk_of(lines_before, index, lines_per_segment),
-      )
-    } else {
-      prove is_written(
-        written[index - done.size].segment,
-        chunk_of(log, index, segment_size),
-        reasons,
-        chunk_of(lines, index, lines_per_segment),
-      )
-    }
-  }
-}
-
-proof fn joins_ids(written: [Segment], log: [Reason], reasons: [Reason], lines: [Line]) {
-  spec ids = joined_ids(written, log.size)
-
-  require are_written(written, log, reasons, lines), written.size == log.size.ceil_div(segment_size)
-
-  claim are_ids_of(ids, log, reasons)
-  claim every index, segment in written {
-    has_calls(segment, chunk_of(ids, index, segment_size), reasons.size)
-      and segment.model.lines == chunk_of(lines, index, lines_per_segment)
-  }
-
-  prove every k in 0..log.size { alphabet.is_id_of(ids[k], log[k], reasons) } by {
-    index = k / segment_size
-    prove are_ids_of(written[index].model.calls.ids, chunk_of(log, index, segment_size), reasons)
-    prove chunk_of(log, index, segment_size)[k % segment_size] == log[k]
-  }
-}
-
 // `past` is 1 for the place after the call at `position`, and 0 for the one before it.
 proof fn place_is_at(log: Sequence, place: Place, position: Int, past: Int) {
   require 0 <= position < log.calls, 0 <= past <= 1
@@ -114,9 +13,6 @@ proof fn place_is_at(log: Sequence, place: Place, position: Int, past: Int) {
 
   own = log.segments[position / segment_size]
   number = position % segment_size / line_size
-  segments.unpack(own)
-  prove own.model.lines == chunk_of(log.lines, position / segment_size, lines_per_segment)
-  prove own.model.lines[number] == log.lines[position / line_size]
   lines.place_is_at(
     own.model.lines[number],
     place,
@@ -136,15 +32,6 @@ pub proof fn has_row(log: Sequence, index: Int) {
   claim rare.is_row(log.rare_rows[own.rare_at..], HighBits(own.high_bits), own.model.rare)
   claim own.rare_calls <= own.model.rare.size
     and every id in own.model.rare { id < log.reasons.size }
-
-  segments.unpack(own)
-  prove appears_at(log.rare_rows, own.model.row, own.rare_at)
-  rare.copy_keeps_row(
-    own.model.row,
-    log.rare_rows[own.rare_at..],
-    HighBits(own.high_bits),
-    own.model.rare,
-  )
 }
 
 // A segment's own count of a reason is the log's, from where the segment starts.
@@ -157,7 +44,6 @@ proof fn counts_within(log: Sequence, index: Int, id: Id, offset: Int) {
   claim ids.size == min(segment_size, log.calls - start)
   claim occurrences(ids, id, offset) == log.calls_for(id, start, start + offset)
 
-  prove ids == chunk_of(log.ids, index, segment_size)
   counting.counts_agree(log.ids, id, start, ids, id, offset)
 }
 
@@ -197,7 +83,6 @@ pub proof fn counts_whole_row(log: Sequence, index: Int, id: Id) {
     == if log.is_rare_in(id, index) { log.calls_for(id, start, end) } else { 0 }
 
   segments.unpack(log.segments[index])
-  counts_within(log, index, id, end - start)
   segments.counts_rare(log.segments[index], id, end - start)
 }
 
@@ -207,7 +92,6 @@ proof fn ranks_grow(log: Sequence, start: End, from: Int, end: End, to: Int, dig
 
   edge = start.segment * segment_size
   digits = start.own.model.calls.digits
-  prove start.place.is_at(digits, from - edge) and end.place.is_at(digits, to - edge)
   counting.counts_grow(digits, u8(digit), from - edge, to - edge)
 }
 
@@ -221,11 +105,9 @@ proof fn counts_between_ends(log: Sequence, start: End, from: Int, end: End, to:
   id = start.own.common[digit]
   prove start.place.is_at(calls.digits, from - edge) and end.place.is_at(calls.digits, to - edge)
   ranks_grow(log, start, from, end, to, digit)
-  segments.unpack(start.own)
   counts_within(log, start.segment, id, from - edge)
   counts_within(log, start.segment, id, to - edge)
   segments.counts_digit(calls, digit, from - edge)
-  segments.counts_digit(calls, digit, to - edge)
 }
 
 proof fn peaks_limit(log: Sequence, from: Int, to: Int) {
@@ -241,9 +123,7 @@ proof fn peaks_limit(log: Sequence, from: Int, to: Int) {
 
   edge = index * segment_size
   own = log.segments[index]
-  counts_within(log, index, 0, 0)
   segments.peaks_limit(own, from - edge, to - edge)
-  prove own.model.calls.have_peak(limit, from - edge, to - edge)
   prove every id: Id {
     not log.is_rare_in(id, index) or log.calls_for(id, from, to) <= limit
   } by {
@@ -256,27 +136,11 @@ pub proof fn counts_are_bounded(log: Sequence, id: Id, from: Int, to: Int) {
   require 0 <= from <= to
   claim 0 <= log.calls_for(id, from, to) <= min(to - from, log.calls)
   claim id < log.reasons.size or log.calls_for(id, from, to) == 0
-
-  counting.counts_grow(log.ids, id, from, to)
-  if id >= log.reasons.size { counting.counts_none(log.ids, id, from, to) }
-}
-
-pub proof fn is_listed_twice(found: [Found], earlier: Int, later: Int) {
-  require 0 <= earlier < later < found.size
-  claim found[earlier].id != found[later].id or times_listed(found, found[later].id) >= 2
-
-  id = found[later].id
-  prove times_listed(found, id)
-    == times_listed(found[..later], id) + times_listed(found[later..], id)
-  prove times_listed(found[later..], id) >= 1
-  prove found[earlier].id != id or times_listed(found[..later], id) >= 1
 }
 
 pub proof fn stops_at_end(log: Sequence, position: Int) {
   claim every id: Id {
     log.before(id, position) == log.before(id, min(position, log.calls))
-  } by {
-    counting.counts_stop(log.ids, id, position)
   }
 }
 

@@ -15,39 +15,12 @@ pub proof fn are_steps_apart(
   claim is_multiple(times[later].micros() - times[earlier].micros(), step)
   decreases later - earlier
 
-  if earlier < later {
-    are_steps_apart(times, from, to, step, earlier, later - 1)
-    multiples_add_up(
-      times[later - 1].micros() - times[earlier].micros(),
-      times[later].micros() - times[later - 1].micros(),
-      step,
-    )
-  }
-}
-
-proof fn multiples_add_up(a: Int, b: Int, step: Int) {
-  require is_multiple(a, step), is_multiple(b, step)
-  claim is_multiple(a + b, step)
-
-  if step > 0 { prove a + b == (a / step + b / step) * step }
+  if earlier < later { are_steps_apart(times, from, to, step, earlier, later - 1) }
 }
 
 proof fn go_by_divisor(times: [Moment], from: Int, to: Int, step: Int, divisor: Int) {
   require go_by(times, from, to, step), is_multiple(step, divisor)
   claim go_by(times, from, to, divisor)
-
-  prove every i in max(from, 0) + 1..min(to, times.size) {
-    is_multiple(times[i].micros() - times[i - 1].micros(), divisor)
-  } by {
-    multiple_of_multiple(times[i].micros() - times[i - 1].micros(), step, divisor)
-  }
-}
-
-proof fn multiple_of_multiple(number: Int, step: Int, divisor: Int) {
-  require is_multiple(number, step), is_multiple(step, divisor)
-  claim is_multiple(number, divisor)
-
-  if number > 0 { prove number == number / step * (step / divisor) * divisor }
 }
 
 proof fn odd_is_nearly_inverse(odd: u32) {
@@ -56,7 +29,6 @@ proof fn odd_is_nearly_inverse(odd: u32) {
 
   (eights, rest) = (Int(odd) / 8, Int(odd) % 8)
   prove odd * odd == 8 * (8 * eights * eights + 2 * eights * rest) + rest * rest
-  prove rest * rest % 8 == 1 by { cases rest }
 }
 
 proof fn error_is_squared(odd: u32, inverse: u32, round: Int) {
@@ -66,8 +38,7 @@ proof fn error_is_squared(odd: u32, inverse: u32, round: Int) {
   error = 1 -% odd *% inverse
   prove 1 -% odd *% (inverse *% (2 -% odd *% inverse)) == error *% error
   unit = 1 << (3 << round)
-  prove error * error == (error / unit) * (error / unit) * (1 << (6 << round)) by { cases round }
-  cases round
+  prove error * error == (error / unit) * (error / unit) * (1 << (6 << round))
 }
 
 proof fn inverse_undoes(number: u32, odd: u32, inverse: u32) {
@@ -84,9 +55,7 @@ proof fn divides_exactly(tick: Tick, gap: Int) {
     and u32.wrap(u64.wrap(gap) >> tick.twos) *% tick.inverse == u32.wrap(gap / tick.micros)
 
   (count, odd) = (gap / tick.micros, tick.micros >> tick.twos)
-  prove gap >= 0 and gap == count * tick.micros
-  prove gap == (count * odd) << tick.twos by { cases tick.twos }
-  prove u64.wrap(gap) >> tick.twos == count * odd by { cases tick.twos }
+  prove u64.wrap(gap) >> tick.twos == count * odd
   prove u32.wrap(count * odd) == u32.wrap(count) *% u32.wrap(odd)
   inverse_undoes(u32.wrap(count), u32.wrap(odd), tick.inverse)
 }
@@ -103,17 +72,13 @@ proof fn few_ticks_are_whole(tick: Tick, gap: u32) {
   } else if count <= tick.most_ticks {
     prove count * tick.micros < 1 << 32
     prove odd >= 1 and 1 << tick.twos <= tick.micros < 1 << 32
-    prove tick.twos < 32 and count << tick.twos < 1 << 32 by {
-      prove count * (1 << tick.twos) <= count * tick.micros
-    }
 
     rotation_is_shift(gap *% tick.inverse, tick.twos)
-    prove (count << tick.twos) * odd == count * tick.micros by { cases tick.twos }
-    prove gap == count * tick.micros
+    prove (count << tick.twos) * odd == count * tick.micros
   }
 }
 
 proof fn rotation_is_shift(word: u32, places: Int) {
   require 0 <= places < 32, word.rotate_right(places) << places < 1 << 32
-  claim word == word.rotate_right(places) << places by { cases places }
+  claim word == word.rotate_right(places) << places
 }
