@@ -91,7 +91,7 @@ The proofs go through all of the code that builds and reads the compressed log, 
 To follow the proofs, start at `Index.find`. Each compressed type has a `ProofOnly` field with what it stands for, such as `Sequence.ids`, and claims that its bytes agree with that. Such fields take no memory, and a parameter like `_log` is read only by claims. Most lemmas are in src/proofs/.
 
 ## What's only tested
-- **That a long period costs little more than a short one.** That it gets a list is proved, but not what reading the list costs. The tests check the limit of 4 / share candidates, and test/long_periods.stet checks that a period 50 times as long takes under 10 times as long, at 1% and at 0.1%.
+- **That a long period costs little more than a short one.** That it gets a list is proved, but not what reading the list costs. The tests check the limit of 4 / share candidates, and test/long_periods.stet checks that a period 50 times as long takes under 10 times as long, at 1%, 0.1% and 0.01%.
 - That a refusal for `OutOfOrder` has the first such position, and that refusals have the right details apart from the limit.
 - How shares and refusals are shown, and that equal shares are `==`.
 - That the log is small, and that the guesses at times are close. No answer depends on either.

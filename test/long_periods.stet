@@ -24,15 +24,21 @@ fn best_time(index: Index, share: Share, length: Int) -> Duration {
   best
 }
 
+fn check(index: Index, share: Share) {
+  (short_time, long_time) = (best_time(index, share, short), best_time(index, share, long))
+  Console.print("20 queries at {share}: {short_time} if short, {long_time} if long")
+  if long_time > (short_time + 20us) * most_times_slower {
+    fail TooSlow { share, short_time, long_time }
+  }
+}
+
 fn main() {
   var rng = random.new(1)
   reasons = List.filled_by(long + short, _ => Reason(rng.below(1 << rng.below(17))))
-  index = Index.new(reasons, Share.fraction(1, 1000))
-  for share in [Share.percent(1), Share.fraction(1, 1000)] {
-    (short_time, long_time) = (best_time(index, share, short), best_time(index, share, long))
-    Console.print("20 queries at {share}: {short_time} if short, {long_time} if long")
-    if long_time > (short_time + 20us) * most_times_slower {
-      fail TooSlow { share, short_time, long_time }
-    }
+
+  // A limit below 1/1024 gets a ledger with no steps, whose candidates are counted in another way.
+  for limit in [Share.fraction(1, 1000), Share.fraction(1, 10_000)] {
+    index = Index.new(reasons, limit)
+    for share in [Share.percent(1), limit] { check(index, share) }
   }
 }
