@@ -116,7 +116,7 @@ pub fn CallLog.new(times: [Moment], reasons: [Reason], smallest_share: Share) ->
     }
   }
 
-  claim never panics except [ledger.Layout.new]
+  claim never panics except [ledger.as_size]
   claim terminates
 
   if times.size != reasons.size {
@@ -180,8 +180,8 @@ pub fn Index.new(reasons: [Reason], smallest_share: Share) -> Index {
   claim result.calls == reasons.size and result.smallest_share == smallest_share
   claim result.reasons == reasons
 
-  // That one adds up the ledger's bytes, and panics if there would be more than 2^56.
-  claim never panics except [ledger.Layout.new]
+  // That one panics if the ledger would take more than 2^56 bytes.
+  claim never panics except [ledger.as_size]
   claim terminates
 
   stored = Sequence.new(reasons)

@@ -77,10 +77,19 @@ fn Layout.new(log: Sequence, plan: Plan, bits: StepBits) -> Layout {
   for segment, own in log.segments {
     invariant starts.size == segment + 1 and starts[0] == 0 and is_ascending(starts)
 
-    starts.push(starts[segment] + step_count(own.rare_calls, bits) * shape.row_size)
+    starts.push(as_size(starts[segment] + step_count(own.rare_calls, bits) * shape.row_size))
   }
 
   Layout { bits, shape, starts }
+}
+
+// Panics if the steps would take more than 2^56 bytes. This is all that a build's `never panics`
+// leaves out, so nothing else belongs in it.
+inline fn as_size(bytes: Int) -> Size {
+  proved require bytes >= 0
+  claim result == bytes
+
+  Size(bytes)
 }
 
 fn count_batches(
