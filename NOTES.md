@@ -4,6 +4,8 @@
 - **Is a period a span of time, or a range of calls?** The spec speaks of hours and years, but only says that a reason is logged. Both are offered: a `CallLog` is asked by time, and an `Index` by position.
 - **What is a reason code?** It's taken to be any 32-bit number. A department whose codes are words has to number them.
 - **Does the log grow?** The spec says that the index is built, so it's built once from all the calls, and is neither added to nor saved.
+- **Does rule 6 have to hold at tiny shares?** Today it holds from 1/256 up. Below that, a period of under 512 / share calls may be read in full, and at a share of 0 a year can cost a thousand times what an hour does. The alternatives are to refuse such a limit, or to keep lists that may be larger than the log.
+- **Is there a limit on memory?** The spec gives none, so speed won. One stretch with many candidates, such as a backlog that's logged in order of reason, can make the whole index several times larger. Giving each segment's ledger rows their own width should contain that, at some cost to each query.
 
 ## Rules that must always hold
 1. Every reason that's strictly above the share I asked for is in the answer.

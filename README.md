@@ -1,5 +1,5 @@
 # dominant
-Names every reason that makes up more than a chosen share of the calls in any period, with its exact count. On a log of a hundred million calls, that takes about half a microsecond, whether the period is an hour or years.
+Names every reason that makes up more than a chosen share of the calls in any period, with its exact count. On a typical log of a hundred million calls, at shares from 1% up, that takes about half a microsecond, whether the period is an hour or years. [Speed](#speed) says what's slower.
 
 Add it to a program with `stet add DIR agency/dominant`, where DIR is this folder.
 
@@ -70,7 +70,10 @@ On four shared cores of an Intel Xeon, the log is built in about 0.33 s, and the
 
 Counting every call of a year takes over 100 ms. Other logs differ in these ways:
 - With times in seconds and 1,000 reasons (test/full_size.stet), the log holds 199 MB. With a million reasons it holds 302 MB and is built in 0.85 s, and a query of an hour at 1% takes 6 µs.
-- Shares below 1/256 are much slower. With a million reasons, a query takes about 55 µs at 0.1%, and 220 µs at 0.01%.
+- Many reasons near the share make a query slower, since each is counted. With 100 equally common reasons, one at 1% takes about 17 µs.
+- Shares below 1/256 are much slower. With a million reasons, a query takes about 55 µs at 0.1%, and from 0.2 to 1.5 ms at 0.01%.
+- At those shares, a period of under 512 / share calls may be read in full, so its cost grows with its length. At a share of 0, that's any period. In a log with a million reasons, naming the 200 that a period has took under 0.1 ms for an hour, and 65 ms for a year.
+- One stretch with many candidates makes the whole index larger, since every row of the ledger is as wide as the widest. If just 140,000 of the calls come grouped by their 2,000 reasons, an index for 1% grows from 130 MB to 252. With 2 million calls in short runs of new reasons, one for 0.1% grew from 213 MB to 1,067, where its list of reasons takes 400.
 - If a few times are far from all the others, the guesses are poor, and a query takes about 1 µs more.
 - The build uses every core, and takes 0.8 s on one. AVX-512 is used if it's there, and makes little difference.
 
@@ -81,7 +84,7 @@ The claims are on `new` and `above` in dominant.stet. They hold for any log, lim
 - **A query is refused as too small exactly when its share is below the limit,** and the refusal has that limit. Otherwise it's refused only if its period is backward, or its positions are outside the index.
 - **A log is accepted exactly when it has a time for each reason, and the times are in order.**
 - **A share is just the fraction that it was made from,** and is refused only if it isn't from 0 to 100%.
-- **A long period is answered from a list,** and never by the search that short ones get. Long is over 8,192 calls. Below a share of 1/256, it also has to be 512 / share or more.
+- **A long period is answered from a list,** and never by the search that short ones get. Long is over 8,192 calls. Below a share of 1/256, it also has to be 512 / share or more, so this says nothing of a share of 0.
 - **A query always ends, and never panics.** The same goes for a build, unless its ledger would take more than 2^56 bytes.
 
 The proofs go through all of the code that builds and reads the compressed log, the times, the lists and the ledger, on any number of cores. They take Stet's own library on trust, and say nothing of running out of memory, or of how long a call takes.
@@ -94,7 +97,7 @@ To follow the proofs, start at `Index.find`. Each compressed type has a `ProofOn
 - **That a long period costs little more than a short one.** That it gets a list is proved, but not what reading the list costs. The tests check the limit of 4 / share candidates, and test/long_periods.stet checks that a period 50 times as long takes under 10 times as long, at 1%, 0.1% and 0.01%.
 - That a refusal for `OutOfOrder` has the first such position, and that refusals have the right details apart from the limit.
 - How shares and refusals are shown, and that equal shares are `==`.
-- That the log is small, and that the guesses at times are close. No answer depends on either.
+- That a skewed log is small, and that the guesses at times are close. No answer depends on either. Other logs can be larger than the lists that they came from, as Speed shows.
 
 The tests also compare answers with a plain count, for every range of short logs, periods across a segment's edge, random periods of longer logs of many shapes (test/odd_logs.stet), reasons that first come after millions of calls (test/late_reasons.stet), and 130 periods of a hundred million calls.
 
