@@ -1,11 +1,7 @@
 # Notes
 
 ## Open questions about the spec
-- **Is a period a span of time, or a range of calls?** The spec speaks of hours and years, but only says that a reason is logged. Both are offered: a `CallLog` is asked by time, and an `Index` by position.
-- **What is a reason code?** It's taken to be any 32-bit number. A department whose codes are words has to number them.
-- **Does the log grow?** The spec says that the index is built, so it's built once from all the calls, and is neither added to nor saved.
-- **Does rule 6 have to hold at tiny shares?** Today it holds from 1/256 up. Below that, a period of under 512 / share calls may be read in full, and at a share of 0 a year can cost a thousand times what an hour does. The alternatives are to refuse such a limit, or to keep lists that may be larger than the log.
-- **Is there a limit on memory?** The spec gives none, so speed won. One stretch with many candidates, such as a backlog that's logged in order of reason, can make the whole index several times larger. Giving each segment's ledger rows their own width should contain that, at some cost to each query.
+None.
 
 ## Rules that must always hold
 1. Every reason that's strictly above the share I asked for is in the answer.
@@ -13,9 +9,18 @@
 3. Each count is the exact number of calls with that reason in my period.
 4. If I ask for a smaller share than the index was built for, I'm refused and told the limit. No share from the limit up is refused as too small.
 5. My period has the calls from its start up to, but not including, its end, and no others.
-6. Asking about three years costs little more than asking about an hour.
+6. Asking about three years costs little more than asking about an hour, after any number of additions. Below a share of 1/256, that only has to hold for periods of at least 512 / share calls, and so not at a share of 0.
+7. However my calls were split into batches, and however late they came, every answer is the one that a log built at once from them would give.
+8. A refused batch changes nothing.
 
 ## Other rules
+- A batch may be of any size or empty, and may bring new codes. Its calls count in the very next answer, and the smallest share stays what it was.
+- A late call counts in the periods that its own time is in, however late it is, and moves the calls after it to later positions. Among calls with the same time, those added later come later. None is dropped as a duplicate.
+- A batch is refused just as a build is, and the position that's given is within the batch.
+- An index without times takes a batch at its end, and its old positions stay.
+- On the load that the package is tuned for, against building the whole log at once: adding a minute's calls, some up to an hour late, averages under a hundredth of a build, and a day's under a tenth. A batch that's later than that may cost a few builds. A grown log's queries average at most five times as long, and it holds at most half as much again. A log that's never added to pays no more than about a tenth for being able to grow.
+- A log's estimate of its size covers all that it holds. There's no other limit on memory.
+- A log can't be saved.
 - Reasons with equal counts are listed by their codes, lowest first.
 - A period of time may reach beyond the log, and one with no calls has an empty answer. A range of positions has to be within the index.
 - If a query has both a share that's too small and a bad period, the share is what's reported.
