@@ -8,21 +8,21 @@ pub module
 part src/proofs/dominant
 
 import cpu/simd512
-import ./src/alphabet { Id, are_ids_of }
-import ./src/candidates { Candidates }
-import ./src/counting
-import ./src/sequence { Found, Sequence, times_listed }
+import ./src/alphabet
+import ./src/sequence { Sequence }
 import ./src/share
 import ./src/ticks
-import ./src/tiers { is_short, suits, tiers_for }
+import ./src/tiers { is_short }
 import ./src/timeline { Timeline }
+import ./src/volumes { Volume }
 
 pub type Reason = alphabet.Reason
 pub type Share = share.Share
 pub type NotAShare = share.NotAShare
 pub type OutOfOrder = ticks.OutOfOrder
 
-pub data Tally { reason: Reason, count: Int }
+// A `reason`, and its `count` of calls.
+pub type Tally = volumes.Tally
 
 // `calls` counts all of the period's calls. `reasons` has the most common first, and among equal
 // counts, the lowest code.
@@ -150,7 +150,7 @@ pub simd fn CallLog.above(self, asked: Share, start: Moment, end: Moment) -> Ans
   @index.check_share(asked)
   if end < start { fail BackwardPeriod { start, end } }
   (near_start, near_end) = (@timeline.guess(start), @timeline.guess(end))
-  @index.prefetch(near_start.position, near_end.position)
+  @index.volume.prefetch(near_start.position, near_end.position)
   (from, to) = (@timeline.calls_before(near_start), @timeline.calls_before(near_end))
   proof period_is_range(@timeline.times, @index.reasons, start, end, from, to)
   @index.answer(asked, from, to)
@@ -165,14 +165,9 @@ pub type Index {
   pub readonly calls: Size,
   pub readonly smallest_share: Share,
   pub readonly reasons: ProofOnly<List<Reason>>,
-  sequence: Sequence,
-  tiers: List<Candidates>,
-} where sequence.calls == calls
-  claim are_ids_of(@sequence.ids, @reasons, @sequence.reasons)
-  claim every tier in @tiers { tier.are_for(@sequence) }
-  claim every share: Share {
-    if share.is_at_least(@smallest_share) { is_short(@calls, share) or has_tier_for(@tiers, share) }
-  }
+  volume: Volume,
+} where volume.calls == calls
+  claim @volume.reasons == @reasons and @volume.smallest_share == @smallest_share
 
 // Builds an index that can be asked about `smallest_share` or any larger one. It doesn't need the
 // list of reasons afterward.
@@ -184,17 +179,8 @@ pub fn Index.new(reasons: [Reason], smallest_share: Share) -> Index {
   claim never panics except [ledger.as_size]
   claim terminates
 
-  stored = Sequence.new(reasons)
-  chosen = tiers_for(smallest_share, stored.reasons.size, reasons.size)
-  tiers = chosen.map(((tile_bits, listed_share)) => Candidates.new(stored, listed_share, tile_bits))
-
-  Index {
-    calls: reasons.size,
-    smallest_share,
-    reasons: proof_only(reasons),
-    sequence: stored,
-    tiers,
-  }
+  volume = Volume.new(reasons, smallest_share)
+  Index { calls: reasons.size, smallest_share, reasons: proof_only(reasons), volume }
 }
 
 // Returns the reasons that are strictly above a share of the calls from position `from` up to, but
@@ -219,25 +205,15 @@ pub simd fn Index.above(self, asked: Share, from: Int, to: Int) -> Answer
   simd512.enable()
   @check_share(asked)
   if not (0 <= from <= to <= @calls) { fail BadRange { from, to, calls: @calls } }
-  @prefetch(from, to)
+  @volume.prefetch(from, to)
   @answer(asked, from, to)
 }
 
 // Returns about how much memory the index holds.
-pub fn Index.size_in_bytes(self) -> Int {
-  @sequence.size_in_bytes() + @tiers.sum(tier => tier.size_in_bytes())
-}
+pub fn Index.size_in_bytes(self) -> Int { @volume.size_in_bytes() }
 
 fn Index.check_share(self, asked: Share) fails ShareTooSmall {
   if asked.is_smaller_than(@smallest_share) { fail ShareTooSmall { asked, limit: @smallest_share } }
-}
-
-// Starts to fetch the memory for a query of about the calls `from..to`.
-inline fn Index.prefetch(self, from: Size, to: Size) {
-  @sequence.prefetch(from)
-  @sequence.prefetch(to)
-  if @tiers.first() is some(tier) and tier.prefetch(from, to) { return }
-  @sequence.prefetch_peaks(from)
 }
 
 inline fn Index.answer(self, asked: Share, from: Size, to: Size) -> Answer {
@@ -246,38 +222,9 @@ inline fn Index.answer(self, asked: Share, from: Size, to: Size) -> Answer {
   claim result.is_right_for(@reasons[from..to], asked)
   claim is_short(to - from, asked) or Sequence.search never called
 
-  cutoff = asked.cutoff(to - from)
-  found = @find(asked, from, to, cutoff)
-  var reasons = found.map(one => Tally { reason: @sequence.reasons[one.id], count: one.count })
-  proof names_the_winners(self, found, reasons, from, to, cutoff)
-
-  // To be above the cutoff is to be strictly above the share.
-  prove every reason: Reason {
-    (@reasons[from..to].count_of(reason) > cutoff)
-      == asked.is_exceeded_by(@reasons[from..to].count_of(reason), to - from)
-  }
-
+  var reasons = @volume.winners(asked, from, to)
   put_in_order(edit reasons)
   Answer { calls: to - from, reasons }
-}
-
-// Returns the reasons that have more than `cutoff` of the calls `from..to`.
-inline fn Index.find(self, _asked: Share, from: Size, to: Size, cutoff: Size) -> List<Found> {
-  require from <= to <= @calls
-  proved require _asked.is_at_least(@smallest_share)
-    and cutoff == (to - from) * _asked.part / _asked.whole
-  claim @sequence.is_answer(result, from, to, cutoff)
-  claim is_short(to - from, _asked) or Sequence.search never called
-
-  for tried, tier in @tiers {
-    invariant is_short(to - from, _asked) or not has_tier_for(@tiers[..tried], _asked)
-
-    block = tier.block_for(from, to, cutoff) else continue
-    return tier.verify(@sequence, block, from, to, cutoff)
-  }
-
-  // Lists for periods this short would take more room than the log itself.
-  @sequence.search(from, to, cutoff)
 }
 
 // The reasons come nearly in order, and are usually few, which suits an insertion sort.
@@ -307,8 +254,4 @@ inline fn put_in_order(edit reasons: [Tally]) {
 
 inline fn comes_before(a: Tally, b: Tally) -> Bool {
   (a.count > b.count) | ((a.count == b.count) & (a.reason < b.reason))
-}
-
-spec fn has_tier_for(tiers: [Candidates], share: Share) -> Bool {
-  any tier in tiers { suits(tier.tile_bits, tier.smallest_share, share) }
 }

@@ -15,7 +15,7 @@ fn plain_answer(calls: [u32], part: Int, whole: Int) -> Answer {
 // Returns an index with tiles so small that a short log has several levels.
 fn with_small_tiles(log: [u32], smallest_share: Share, tile_bits: Int) -> Index {
   index = Index.new(log, smallest_share)
-  Index { ..index, tiers: [Candidates.new(index.sequence, smallest_share, tile_bits)] }
+  Index { ..index, volume: volumes.with_small_tiles(index.volume, tile_bits) }
 }
 
 test "the reasons above the share come with their counts, the most common first" {
@@ -126,7 +126,7 @@ test "long logs agree with the plain version, from fewer than 4 / share candidat
 // candidates.
 fn expect_short_list(index: Index, asked: Share, from: Size, to: Size) {
   cutoff = asked.cutoff(to - from)
-  lists = index.tiers.filter_map(
+  lists = index.volume.tiers.filter_map(
     tier => tier.block_for(from, to, cutoff).map(block => tier.above(block, cutoff))
   )
   for list in lists { expect list.size * asked.part < 4 * asked.whole }
@@ -140,7 +140,7 @@ test "a long period has a list, even at a share that only a later tier supports"
   set_time_limit(120s)
   log = samples.log_of(:distinct, 600_000, 1)
   index = Index.new(log, Share.fraction(1, 1000))
-  expect index.tiers.size == 2
+  expect index.volume.tiers.size == 2
   (asked, from, to) = (Share.fraction(1, each(100, 257, 1000)), 7, 590_000)
   expect_short_list(index, asked, from, to)
   expect index.above(asked, from, to).reasons == []
