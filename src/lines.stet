@@ -3,6 +3,7 @@
 
 part proofs/lines
 
+import arrays
 import masks
 import ./counting { occurrences }
 
@@ -90,6 +91,26 @@ pub inline fn Line.write(
   @write_counts(earlier, later, edit totals)
 }
 
+// Returns the digits that were written.
+pub inline fn Line.digits(
+  self,
+  all: ProofOnly<List<u8>>,
+  start: ProofOnly<Int>,
+) -> [u8; line_size] {
+  proved require @holds(all, start)
+  claim appears_at(all, result, start)
+
+  var digits = [u8(0); line_size]
+  for run in 0..4 {
+    invariant every k in 0..64 * run { digits[k] == all[start + k] }
+
+    words = arrays.map([0, 1, 2, 3], bit => @bytes.load_le64(word_at(4 * run + bit)))
+    digits[64 * run..64 * run + 64].copy_from(digits_in(words, all, proof_only(start + 64 * run)))
+  }
+
+  digits
+}
+
 // Whether each digit is counted up to a position.
 pub spec fn are_totals(totals: [u32; 16], digits: [u8], position: Int) -> Bool {
   every digit in 0..16 { totals[digit] == occurrences(digits, u8(digit), position) }
@@ -137,6 +158,24 @@ inline fn plane(digits: [u8], start: Size, bit: Int) -> u64 {
   claim is_plane(result, digits, start, bit)
 
   masks.bitmask_x64(k => digits[start + k] & (1 << bit) != 0)
+}
+
+// Puts the bits of 64 digits together again.
+inline fn digits_in(words: [u64; 4], all: ProofOnly<List<u8>>, start: ProofOnly<Int>) -> [u8; 64] {
+  proved require every bit in 0..4 { is_plane(words[bit], all, start, bit) }
+  proved require every k in start..start + 64 { all[k] < 16 }
+  claim appears_at(all, result, start)
+
+  var digits = [u8(0); 64]
+  for k in 0..64 { digits[k] = digit_at(words, k) }
+
+  digits
+}
+
+inline fn digit_at(words: [u64; 4], k: masks.Lane64) -> u8 {
+  [a, b, c, d] = words
+  place = u64(1) << k
+  u8(a & place != 0) + 2 * u8(b & place != 0) + 4 * u8(c & place != 0) + 8 * u8(d & place != 0)
 }
 
 // Returns where a word starts. They're numbered run by run.

@@ -127,6 +127,22 @@ pub inline fn RareRow.add_to<C: Counter>(self, edit counter: C, from: Rank, to: 
   }
 }
 
+// Returns the ids of the groups `first..end`.
+pub inline fn RareRow.groups(self, first: Rank, end: Rank) -> List<Id> {
+  proved require first <= end and end * group_size <= @ids.size
+  claim result == @ids[first * group_size..end * group_size]
+
+  var ids = List<Id>()
+  ids.reserve_exact((end - first) * group_size)
+  for index in first..end {
+    invariant ids == @ids[first * group_size..index * group_size]
+
+    ids.extend(@ids_of(index))
+  }
+
+  ids
+}
+
 // Starts to fetch the ids at the positions `from..to`, which may be out of range.
 pub inline fn RareRow.prefetch(self, from: Rank, to: Rank) {
   stride = group_bytes(@high_bits)

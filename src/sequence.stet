@@ -1,7 +1,7 @@
 // The log's reasons, compressed, in a form that counts a reason without reading the calls one by
 // one. The log is cut into segments, which segments.stet describes.
 
-part search, proofs/sequence
+part search, unpacking, proofs/sequence
 
 import masks
 import cpu/simd512
@@ -11,7 +11,7 @@ import ./counting { occurrences }
 import ./limits { Count, Rank }
 import ./lines { Digit, Line, Place, line_size }
 import ./pieces { Pieces, chunk_of, pieces_per_round }
-import ./rare { HighBits, RareRow }
+import ./rare { HighBits, RareRow, group_size }
 import ./segments { Peaks, Segment, Written, digit_in, lines_per_segment, rare_digit, segment_size }
 
 // `ids` is what has been compressed: the id of each call.

@@ -17,16 +17,20 @@ fn expect_counts(log: [Reason], stored: Sequence, from: Size, to: Size, cutoff: 
   counts = ids.map(id => wanted.get(stored.reasons[id]) else 0)
   expect ids.map(id => stored.count(id, from, to)) == counts
   expect stored.count_each(ids, from, to) == counts
+
+  var unpacked = List<Reason>.filled(to - from, 0)
+  stored.unpack(from, edit unpacked)
+  expect unpacked == log[from..to]
 }
 
-test "every range of a short log is counted exactly" (log: List<Reason>, cutoff: Digit) {
+test "every range of a short log is counted and unpacked" (log: List<Reason>, cutoff: Digit) {
   stored = Sequence.new(log)
   for from in 0..=log.size {
     for to in from..=log.size { expect_counts(log, stored, from, to, cutoff / 4) }
   }
 }
 
-test "a log of more than one segment is counted exactly" {
+test "a log of more than one segment is counted and unpacked exactly" {
   log = samples.log_of(each(Mix.all), segment_size + each(0, 777), 1)
   stored = Sequence.new(log)
   expect_counts(log, stored, 0, log.size, 0)
