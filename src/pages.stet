@@ -141,6 +141,25 @@ pub inline fn Page.calls_before(
   @search_bucket(wanted, tails[chapter_at..], start, end, ticks)
 }
 
+// Returns each call's ticks since the page's first. `tails` starts with those of its chapter.
+pub inline fn Page.unpack(self, tails: [u8], ticks: ProofOnly<List<Int>>) -> [Int; page_size] {
+  proved require @has_ticks(tails, ticks)
+  claim result == ticks[..page_size]
+
+  proof has_parts(self, tails, ticks)
+  width = @tail_width()
+  tails_at = 8 * bytes_per_bit * Int(@bytes.load_le16(widths_before_at))
+  buckets = @buckets()
+  var unpacked = [0; page_size]
+  for call in 0..page_size {
+    lead = bits.number_at(@bytes, 8 * leads_at + call * @lead_width, @lead_width)
+    tail = bits.number_at(tails, tails_at + call * width, width)
+    unpacked[call] = (((Int(buckets[call]) << @lead_width) + lead) << width) + tail
+  }
+
+  unpacked
+}
+
 // Writes a page for these times, and their tails, which have to be followed by spare bytes.
 pub inline fn write(
   times: [Moment],
@@ -200,6 +219,19 @@ pub spec fn is_so_many(micros: Int, count: Int, micros_per_tick: Int) -> Bool {
 }
 
 inline fn Page.tail_width(self) -> TailWidth { TailWidth(@bytes[tail_width_at]) }
+
+// Returns each call's bucket, which is the one after the last that ends before the call.
+inline fn Page.buckets(self) -> [u8; page_size] {
+  var buckets = [u8(0); page_size]
+  for bucket in 0..bucket_count {
+    end = @bytes[ends_at + bucket]
+    for call in 0..page_size {
+      buckets[call] = if end <= u8(call) { u8(bucket + 1) } else { buckets[call] }
+    }
+  }
+
+  buckets
+}
 
 // Returns the first of `size` leads that's at least this one, or else `size`.
 inline fn first_at_least(leads: [u8], size: Int, lead: u8) -> Int {

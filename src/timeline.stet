@@ -2,6 +2,7 @@
 
 part proofs/timeline
 
+import cpu/simd512
 import ./bits
 import ./cells { Cells }
 import ./chapters {
@@ -94,6 +95,14 @@ pub inline fn Timeline.calls_before(self, guess: Guess) -> Size {
   @calls_before_in(@page_before(guess), guess.time)
 }
 
+// Fills `out` with the times of the calls from `from` on, on all cores.
+pub fn Timeline.unpack(self, from: Size, edit out: [Moment]) {
+  require from + out.size <= @calls
+  claim out == @times[from..from + out.size]
+
+  out.parallel_chunks(chapter_size, (start, edit chunk) => @unpack_chunk(from + start, edit chunk))
+}
+
 pub fn Timeline.size_in_bytes(self) -> Int {
   @pages.size + 16 * @chapters.size + @tails.size + 4 * @marks.size
 }
@@ -128,6 +137,38 @@ inline fn Timeline.calls_before_in(self, index: Size, time: Moment) -> Size {
   }
 
   index * page_size + page.calls_before(wanted, @tails, chapter.tails_at, proof_only(counts))
+}
+
+simd fn Timeline.unpack_chunk(self, from: Size, edit out: [Moment]) {
+  require from + out.size <= @calls
+  claim out == @times[from..from + out.size]
+
+  simd512.enable()
+  var done = 0
+  while done < out.size {
+    invariant 0 <= done <= out.size and out[..done] == @times[from..from + done]
+
+    size = min(page_size - (from + done) % page_size, out.size - done)
+    @unpack_in_page(from + done, edit out[done..done + size])
+    done += size
+  }
+}
+
+inline fn Timeline.unpack_in_page(self, from: Size, edit out: [Moment]) {
+  require from < from + out.size <= @calls, from % page_size + out.size <= page_size
+  claim out == @times[from..from + out.size]
+
+  index = from / page_size
+  chapter = @chapters[index / pages_per_chapter]
+  spec counts = ticks_from(@times, index * page_size, chapter.micros_per_tick)
+  proof has_page(self, index)
+  page = Page { bytes: @pages[index * stride_for(@lead_width)..], lead_width: @lead_width }
+  first = pages.first_micros(page.bytes, 0)
+  unpacked = page.unpack(@tails[chapter.tails_at..], proof_only(counts))
+  for k, count in unpacked[from % page_size..][..out.size] {
+    out[k] = Moment.checked_from_micros(first + count * chapter.micros_per_tick)
+      else panic("it was a Moment when it was packed")
+  }
 }
 
 inline fn Timeline.starts_before(self, index: Size, time: Moment) -> Bool {

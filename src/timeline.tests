@@ -15,9 +15,18 @@ fn expect_position(line: Timeline, times: [Moment], time: Moment) {
   expect line.positions(Moment.epoch(), time) == (before_epoch, before)
 }
 
+fn expect_unpacked(line: Timeline, times: [Moment]) {
+  for (from, to) in [(0, times.size), (times.size / 7, times.size - times.size / 3)] {
+    var unpacked = List.filled(to - from, Moment.epoch())
+    line.unpack(from, edit unpacked)
+    expect unpacked == times[from..to]
+  }
+}
+
 test "any time finds its place among any others" (unsorted: List<Moment>, other: Moment) {
   times = unsorted.sorted()
   line = Timeline.new(times)
+  expect_unpacked(line, times)
   for time in times + [other] { expect_position(line, times, time) }
 }
 
@@ -31,6 +40,7 @@ test "times on and between the ticks find their places, in logs of many pages" {
   })
 
   line = Timeline.new(times)
+  expect_unpacked(line, times)
   for time in times {
     for nudge in -1..=1 {
       expect_position(line, times, at_micros(time.micros() + nudge))
@@ -43,6 +53,7 @@ test "the calls at one time may fill any number of pages or chapters" {
   times =
     List.filled_by(each(3 * 4096, 3 * 4096 + 1), i => Moment.from_seconds(i / calls_per_second))
   line = Timeline.new(times)
+  expect_unpacked(line, times)
   for second in 0..=times.size / calls_per_second {
     time = Moment.from_seconds(second)
     next = min((second + 1) * calls_per_second, times.size)
@@ -53,6 +64,7 @@ test "the calls at one time may fill any number of pages or chapters" {
 test "the earliest and latest times that there are fit in one page" {
   times = [-(1 << 59), each(-(1 << 59) + 1, 0), 1 << 59].map(micros => at_micros(micros))
   for time in times { expect_position(Timeline.new(times), times, time) }
+  expect_unpacked(Timeline.new(times), times)
 }
 
 test "a time that goes backward is refused, even at the start of a page" {
@@ -85,6 +97,7 @@ test "a page may have all of its calls in one bucket, and a chapter its own tick
   })
 
   line = Timeline.new(times)
+  expect_unpacked(line, times)
   for i in 0..times.size by 3 {
     time = times[i]
     expect line.positions(time, time + 1us)
@@ -110,6 +123,7 @@ test "times find their places whatever the widths of their leads and tails" {
   })
 
   line = Timeline.new(times)
+  expect_unpacked(line, times)
   for time in times {
     expect line.positions(time, time + 1us)
       == (times.partition_point(call => call < time), times.partition_point(call => call <= time))
