@@ -9,12 +9,14 @@ part src/proofs/dominant
 
 import cpu/simd512
 import ./src/alphabet
+import ./src/limits { Count }
 import ./src/sequence { Sequence }
 import ./src/share
+import ./src/shelf { Shelf }
 import ./src/ticks
 import ./src/tiers { is_short }
 import ./src/timeline { Timeline }
-import ./src/volumes { Volume }
+import ./src/volumes
 
 pub type Reason = alphabet.Reason
 pub type Share = share.Share
@@ -141,8 +143,8 @@ pub simd fn CallLog.above(self, asked: Share, start: Moment, end: Moment) -> Ans
 
   claim if succeeds { result.is_right_for(@calls_between(start, end), asked) }
 
-  // A long period is answered from a list, and isn't searched.
-  claim is_short(@calls_between(start, end).size, asked) or Sequence.search never called
+  // A long run of calls is answered from a list, and isn't searched.
+  claim before Sequence.search(_, first, last, _) { is_short(last - first, asked) }
   claim never panics
   claim terminates
 
@@ -150,7 +152,7 @@ pub simd fn CallLog.above(self, asked: Share, start: Moment, end: Moment) -> Ans
   @index.check_share(asked)
   if end < start { fail BackwardPeriod { start, end } }
   (near_start, near_end) = (@timeline.guess(start), @timeline.guess(end))
-  @index.volume.prefetch(near_start.position, near_end.position)
+  @index.shelf.prefetch(near_start.position, near_end.position)
   (from, to) = (@timeline.calls_before(near_start), @timeline.calls_before(near_end))
   proof period_is_range(@timeline.times, @index.reasons, start, end, from, to)
   @index.answer(asked, from, to)
@@ -159,15 +161,15 @@ pub simd fn CallLog.above(self, asked: Share, start: Moment, end: Moment) -> Ans
 // Returns about how much memory the log holds, with its index.
 pub fn CallLog.size_in_bytes(self) -> Int { @index.size_in_bytes() + @timeline.size_in_bytes() }
 
-// Answers for a range of calls, by their positions in the log. `reasons` is the list that it was
-// built from, which only claims can read, and which takes no memory.
+// Answers for a range of calls, by their positions in the log. `reasons` has every call's
+// reason, which only claims can read, and which takes no memory.
 pub type Index {
   pub readonly calls: Size,
   pub readonly smallest_share: Share,
   pub readonly reasons: ProofOnly<List<Reason>>,
-  volume: Volume,
-} where volume.calls == calls
-  claim @volume.reasons == @reasons and @volume.smallest_share == @smallest_share
+  shelf: Shelf,
+} where shelf.calls == calls
+  claim @shelf.reasons == @reasons and @shelf.smallest_share == @smallest_share
 
 // Builds an index that can be asked about `smallest_share` or any larger one. It doesn't need the
 // list of reasons afterward.
@@ -179,8 +181,23 @@ pub fn Index.new(reasons: [Reason], smallest_share: Share) -> Index {
   claim never panics except [ledger.as_size]
   claim terminates
 
-  volume = Volume.new(reasons, smallest_share)
-  Index { calls: reasons.size, smallest_share, reasons: proof_only(reasons), volume }
+  stored = Shelf.new(reasons, smallest_share)
+  Index { calls: reasons.size, smallest_share, reasons: proof_only(reasons), shelf: stored }
+}
+
+// Adds calls at the end. The old calls keep their positions, and the list isn't needed afterward.
+pub fn Index.add(edit self, reasons: [Reason]) {
+  require @calls + reasons.size <= 1 << 48  // No list can have more, so neither can a build.
+  claim @reasons == old @reasons + reasons and @smallest_share == old @smallest_share
+  claim never panics except [ledger.as_size]
+  claim terminates
+
+  if reasons.is_empty() { return }
+
+  from = @shelf.rewrite_from(@calls, reasons.size)
+  var rewritten = @shelf.unpack(from, reasons.size)
+  rewritten[@calls - from..].copy_from(reasons)
+  @replace_from(from, rewritten)
 }
 
 // Returns the reasons that are strictly above a share of the calls from position `from` up to, but
@@ -197,20 +214,29 @@ pub simd fn Index.above(self, asked: Share, from: Int, to: Int) -> Answer
 
   claim if succeeds { result.is_right_for(@reasons[from..to], asked) }
 
-  // A long period is answered from a list, and isn't searched.
-  claim is_short(to - from, asked) or Sequence.search never called
+  // A long run of calls is answered from a list, and isn't searched.
+  claim before Sequence.search(_, first, last, _) { is_short(last - first, asked) }
   claim never panics
   claim terminates
 
   simd512.enable()
   @check_share(asked)
   if not (0 <= from <= to <= @calls) { fail BadRange { from, to, calls: @calls } }
-  @volume.prefetch(from, to)
+  @shelf.prefetch(from, to)
   @answer(asked, from, to)
 }
 
 // Returns about how much memory the index holds.
-pub fn Index.size_in_bytes(self) -> Int { @volume.size_in_bytes() }
+pub fn Index.size_in_bytes(self) -> Int { @shelf.size_in_bytes() }
+
+fn Index.replace_from(edit self, from: Count, reasons: [Reason]) {
+  proved require @shelf.can_replace(from, reasons.size)
+  claim @reasons == (old @reasons)[..from] + reasons and @smallest_share == old @smallest_share
+
+  @shelf.replace_from(from, reasons)
+  @calls = @shelf.calls
+  @reasons = @shelf.reasons
+}
 
 fn Index.check_share(self, asked: Share) fails ShareTooSmall {
   if asked.is_smaller_than(@smallest_share) { fail ShareTooSmall { asked, limit: @smallest_share } }
@@ -220,9 +246,9 @@ inline fn Index.answer(self, asked: Share, from: Size, to: Size) -> Answer {
   require from <= to <= @calls
   proved require asked.is_at_least(@smallest_share)
   claim result.is_right_for(@reasons[from..to], asked)
-  claim is_short(to - from, asked) or Sequence.search never called
+  claim before Sequence.search(_, first, last, _) { is_short(last - first, asked) }
 
-  var reasons = @volume.winners(asked, from, to)
+  var reasons = @shelf.winners(asked, from, to)
   put_in_order(edit reasons)
   Answer { calls: to - from, reasons }
 }

@@ -15,7 +15,7 @@ fn plain_answer(calls: [u32], part: Int, whole: Int) -> Answer {
 // Returns an index with tiles so small that a short log has several levels.
 fn with_small_tiles(log: [u32], smallest_share: Share, tile_bits: Int) -> Index {
   index = Index.new(log, smallest_share)
-  Index { ..index, volume: volumes.with_small_tiles(index.volume, tile_bits) }
+  Index { ..index, shelf: shelf.with_small_tiles(index.shelf, tile_bits) }
 }
 
 test "the reasons above the share come with their counts, the most common first" {
@@ -126,7 +126,7 @@ test "long logs agree with the plain version, from fewer than 4 / share candidat
 // candidates.
 fn expect_short_list(index: Index, asked: Share, from: Size, to: Size) {
   cutoff = asked.cutoff(to - from)
-  lists = index.volume.tiers.filter_map(
+  lists = index.shelf.slots[0].volume.tiers.filter_map(
     tier => tier.block_for(from, to, cutoff).map(block => tier.above(block, cutoff))
   )
   for list in lists { expect list.size * asked.part < 4 * asked.whole }
@@ -140,7 +140,7 @@ test "a long period has a list, even at a share that only a later tier supports"
   set_time_limit(120s)
   log = samples.log_of(:distinct, 600_000, 1)
   index = Index.new(log, Share.fraction(1, 1000))
-  expect index.volume.tiers.size == 2
+  expect index.shelf.slots[0].volume.tiers.size == 2
   (asked, from, to) = (Share.fraction(1, each(100, 257, 1000)), 7, 590_000)
   expect_short_list(index, asked, from, to)
   expect index.above(asked, from, to).reasons == []
@@ -244,5 +244,68 @@ test "a reason that's common on one side of a segment's edge has its calls on th
   for percent in 0..=8 {
     expect index.above(Share.percent(percent), edge - 50, edge + 50)
       == plain_answer(log[edge - 50..edge + 50], percent, 100)
+  }
+}
+
+test "an index takes calls at its end, and keeps its positions and its limit" {
+  limit = Share.percent(20)
+  var index = Index.new([7, 7, 12, 30], limit)
+  index.add([])
+  index.add([99, 12])
+  expect index.calls == 6 and index.smallest_share == limit
+  expect index.above(limit, 0, 3) == plain_answer([7, 7, 12], 20, 100)
+  expect index.above(limit, 2, 6) == plain_answer([12, 30, 99, 12], 20, 100)
+  expect index.above(limit, 0, 7) fails BadRange { from: 0, to: 7, calls: 6 }
+  expect index.above(Share.percent(19), 0, 6) fails ShareTooSmall {
+    asked: Share.percent(19),
+    limit,
+  }
+}
+
+test "a reason that no list of the old calls has is found as soon as it's above the share" {
+  one = Share.percent(1)
+  var index = Index.new(List.filled_by(1_000_000, i => u32(if i % 1000 == 0 { 5 } else { 1 })), one)
+  index.add(List.filled(9090, u32(5)))
+  expect index.above(one, 0, 1_009_090).reasons == [Tally { reason: 1, count: 999_000 }]
+  index.add([5])
+  expect index.above(one, 0, 1_009_091).reasons
+    == [Tally { reason: 1, count: 999_000 }, Tally { reason: 5, count: 10_091 }]
+  expect index.above(one, 0, 1_009_092) fails BadRange { from: 0, to: 1_009_092, calls: 1_009_091 }
+}
+
+type FewCalls = Int where 0 <= it <= 6
+
+test "every range of an index agrees with the plain version, however its calls were split" (
+  calls: List<FewReasons>,
+  batch_size: FewCalls,
+  part: Twelfths,
+) {
+  log = calls.map(reason => u32(reason))
+  asked = Share.fraction(part, 12)
+  var index = Index.new(log[..log.size / 2], asked)
+  for batch in log[log.size / 2..].chunks(1 + batch_size) { index.add(batch) }
+  for from in 0..=log.size {
+    for to in from..=log.size {
+      expect index.above(asked, from, to) == plain_answer(log[from..to], part, 12)
+    }
+  }
+}
+
+test "long ranges across three volumes agree with the plain version" {
+  set_time_limit(120s)
+  log = samples.log_of(each(Mix.surges, Mix.runs, Mix.distinct), 240_000, 1)
+  limit = each(0, 10, 100)
+  var index = Index.new(log[..150_000], Share.fraction(limit, 10_000))
+  index.add(log[150_000..220_000])
+  index.add(log[220_000..])
+  expect index.shelf.slots.size == 3
+
+  var rng = random.new(limit)
+  for round in 0..9 {
+    from = [0, rng.below(150_000), rng.between(140_000, 219_000)][round % 3]
+    to = [log.size, rng.between(220_000, log.size), rng.between(from, log.size)][round / 3]
+    part = limit + [0, rng.below(300)][round % 2]
+    expect index.above(Share.fraction(part, 10_000), from, to)
+      == plain_answer(log[from..to], part, 10_000)
   }
 }

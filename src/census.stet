@@ -79,6 +79,8 @@ pub simd fn Census.count(self, log: Sequence, id: Id, from: Size, to: Size) -> C
   claim result == log.calls_for(id, from, to)
 
   simd512.enable()
+  if to - from <= @stretch_size / 2 { return log.count(id, from, to) }
+
   @before(log, id, to) - @before(log, id, from)
 }
 

@@ -4,6 +4,7 @@ part proofs/volumes
 
 import ./alphabet { Id, Reason, are_ids_of }
 import ./candidates { Candidates }
+import ./census { Census }
 import ./counting
 import ./limits { Count }
 import ./sequence { Found, Sequence, times_listed }
@@ -12,16 +13,19 @@ import ./tiers { is_short, suits, tiers_for }
 
 pub data Tally { reason: Reason, count: Int }
 
-// `reasons` is the list that it was built from.
+// `reasons` is the list that it was built from. A volume needs no census while it's a log's only
+// one.
 pub type Volume {
   pub readonly calls: Count,
   pub readonly smallest_share: Share,
   pub readonly reasons: ProofOnly<List<Reason>>,
   pub readonly sequence: Sequence,
   pub readonly tiers: List<Candidates>,
+  census: Census?,
 } where sequence.calls == calls
   claim are_ids_of(@sequence.ids, @reasons, @sequence.reasons)
   claim every tier in @tiers { tier.are_for(@sequence) }
+  claim if @census is some(taken) { taken.is_for(@sequence) }
   claim every share: Share {
     if share.is_at_least(@smallest_share) { is_short(@calls, share) or has_tier_for(@tiers, share) }
   }
@@ -50,7 +54,17 @@ pub fn Volume.new(reasons: [Reason], smallest_share: Share) -> Volume {
     reasons: proof_only(reasons),
     sequence: stored,
     tiers,
+    census: none,
   }
+}
+
+pub spec fn Volume.has_census(self) -> Bool { @census is not none }
+
+pub fn Volume.take_census(edit self) {
+  claim @has_census() and @reasons == old @reasons
+  claim @calls == old @calls and @smallest_share == old @smallest_share
+
+  if @census is none { @census = Census.new(@sequence) }
 }
 
 // Returns the reasons that are strictly above a share of the calls `from..to`, in no set order.
@@ -58,7 +72,7 @@ pub inline fn Volume.winners(self, asked: Share, from: Size, to: Size) -> List<T
   require from <= to <= @calls
   proved require asked.is_at_least(@smallest_share)
   claim are_winners(result, @reasons[from..to], asked)
-  claim is_short(to - from, asked) or Sequence.search never called
+  claim before Sequence.search(_, first, last, _) { is_short(last - first, asked) }
 
   cutoff = asked.cutoff(to - from)
   found = @find(asked, from, to, cutoff)
@@ -74,6 +88,36 @@ pub inline fn Volume.winners(self, asked: Share, from: Size, to: Size) -> List<T
   tallies
 }
 
+// Returns how many of the calls `from..to` a reason has.
+pub inline fn Volume.count(self, reason: Reason, from: Size, to: Size) -> Count {
+  require from <= to <= @calls
+  proved require @has_census()
+  claim result == @reasons[from..to].count_of(reason)
+
+  taken = @census else never
+  id = taken.id_of(@sequence, reason) else return 0
+  taken.count(@sequence, id, from, to)
+}
+
+// Returns at least what `count` does, and is quicker.
+pub inline fn Volume.at_most(self, reason: Reason, from: Size, to: Size) -> Count {
+  require from <= to <= @calls
+  proved require @has_census()
+  claim result >= @reasons[from..to].count_of(reason)
+
+  taken = @census else never
+  id = taken.id_of(@sequence, reason) else return 0
+  taken.at_most(@sequence, id, from, to)
+}
+
+// Fills `out` with the reasons of the calls from `from` on.
+pub fn Volume.unpack(self, from: Size, edit out: [Reason]) {
+  require from + out.size <= @calls
+  claim out == @reasons[from..from + out.size]
+
+  @sequence.unpack(from, edit out)
+}
+
 // Starts to fetch the memory for a query of about the calls `from..to`.
 pub inline fn Volume.prefetch(self, from: Size, to: Size) {
   @sequence.prefetch(from)
@@ -83,7 +127,8 @@ pub inline fn Volume.prefetch(self, from: Size, to: Size) {
 }
 
 pub fn Volume.size_in_bytes(self) -> Int {
-  @sequence.size_in_bytes() + @tiers.sum(tier => tier.size_in_bytes())
+  census_size = @census.map(taken => taken.size_in_bytes()) else 0
+  @sequence.size_in_bytes() + @tiers.sum(tier => tier.size_in_bytes()) + census_size
 }
 
 // Returns the reasons that have more than `cutoff` of the calls `from..to`.
@@ -92,7 +137,7 @@ inline fn Volume.find(self, _asked: Share, from: Size, to: Size, cutoff: Size) -
   proved require _asked.is_at_least(@smallest_share)
     and cutoff == (to - from) * _asked.part / _asked.whole
   claim @sequence.is_answer(result, from, to, cutoff)
-  claim is_short(to - from, _asked) or Sequence.search never called
+  claim before Sequence.search(_, first, last, _) { is_short(last - first, _asked) }
 
   for tried, tier in @tiers {
     invariant is_short(to - from, _asked) or not has_tier_for(@tiers[..tried], _asked)

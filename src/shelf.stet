@@ -1,0 +1,155 @@
+// A log that grows is kept in a few volumes, one after another. A volume never changes, so new
+// calls go in a new one, along with the calls of any that it replaces. The newest volume is small
+// and is replaced often, and the oldest seldom.
+
+part across
+
+import cpu/simd512
+import ./alphabet { Reason }
+import ./limits { Count }
+import ./sequence { Sequence }
+import ./share { Share }
+import ./tiers { is_short }
+import ./volumes { Tally, Volume, are_winners }
+
+// More volumes would make adding cheaper, and a query that reaches across them dearer.
+const most_volumes = 3
+
+// `reasons` has every call's reason.
+pub type Shelf {
+  pub readonly calls: Count,
+  pub readonly smallest_share: Share,
+  pub readonly reasons: ProofOnly<List<Reason>>,
+  pub readonly slots: List<Slot>,
+} where 1 <= slots.size <= most_volumes
+  claim @reasons.size == @calls and @slots[@slots.size - 1].to == @calls
+  claim are_slots_for(@slots, @reasons, @smallest_share)
+  claim @slots.size == 1 or every slot in @slots { slot.volume.has_census() }
+
+// The log's calls `from..to` are the volume's first. It may have a few more, which late calls have
+// since pushed into the next volume.
+//
+// The volume is replaced once `credit` more calls have been written to later ones. That starts at
+// its own size, so replacing it costs no more than they did.
+pub data Slot { from: Count, to: Count, volume: Volume, credit: Count }
+  where from <= to <= from + volume.calls
+
+// Whether so many calls can take the place of those from a position on.
+pub spec fn Shelf.can_replace(self, from: Int, calls: Int) -> Bool {
+  0 <= from <= @calls
+    and from + calls <= 1 << 48
+    and (@slots.size < most_volumes or from <= @slots[most_volumes - 1].from)
+}
+
+pub fn Shelf.new(reasons: [Reason], smallest_share: Share) -> Shelf {
+  claim result.reasons == reasons and result.smallest_share == smallest_share
+
+  Shelf {
+    calls: reasons.size,
+    smallest_share,
+    reasons: proof_only(reasons),
+    slots: [Slot.new(0, reasons, smallest_share)],
+  }
+}
+
+// Chooses where a new volume should start, if so many calls are to be added, and the old ones stay
+// as they are up to the position `settled`.
+pub fn Shelf.rewrite_from(self, settled: Count, added: Count) -> Count {
+  require settled <= @calls, @calls + added <= 1 << 48
+  claim result <= settled and @can_replace(result, @calls - result + added)
+
+  for number, slot in @slots {
+    // A volume isn't kept if over a sixteenth of it would be of no more use.
+    is_wasteful = 16 * (settled - slot.from) < 15 * slot.volume.calls
+    is_due = slot.credit <= @calls - settled + added
+    if is_wasteful or is_due or number == most_volumes - 1 { return min(slot.from, settled) }
+  }
+
+  settled
+}
+
+// Returns the reasons of the calls from `from` on, followed by room for so many more.
+pub fn Shelf.unpack(self, from: Count, room: Count) -> List<Reason> {
+  require from <= @calls
+  claim result.size == @calls - from + room and result[..@calls - from] == @reasons[from..]
+
+  var reasons = List<Reason>.filled(@calls - from + room, 0)
+  for slot in @slots {
+    start = max(from, slot.from)
+    if start < slot.to {
+      slot.volume.unpack(start - slot.from, edit reasons[start - from..slot.to - from])
+    }
+  }
+
+  reasons
+}
+
+// Keeps the calls before `from`, and puts these in a new volume after them.
+pub fn Shelf.replace_from(edit self, from: Count, reasons: [Reason]) {
+  proved require @can_replace(from, reasons.size)
+  claim @reasons == (old @reasons)[..from] + reasons and @smallest_share == old @smallest_share
+
+  @slots.truncate(@slots.partition_point(slot => slot.from < from))
+  for edit slot in @slots {
+    slot.to = min(slot.to, from)
+    slot.credit = max(slot.credit - reasons.size, 0)
+  }
+
+  @slots.push(Slot.new(from, reasons, @smallest_share))
+  if @slots.size > 1 {
+    for edit slot in @slots { slot.volume.take_census() }
+  }
+
+  @calls = from + reasons.size
+  @reasons = proof_only(@reasons[..from] + reasons)
+}
+
+// Returns the reasons that are strictly above a share of the calls `from..to`, in no set order.
+pub inline fn Shelf.winners(self, asked: Share, from: Size, to: Size) -> List<Tally> {
+  require from <= to <= @calls
+  proved require asked.is_at_least(@smallest_share)
+  claim are_winners(result, @reasons[from..to], asked)
+  claim before Sequence.search(_, first, last, _) { is_short(last - first, asked) }
+
+  slot = @slot_at(from)
+  if to > slot.to { return @winners_across(asked, from, to) }
+
+  slot.volume.winners(asked, from - slot.from, to - slot.from)
+}
+
+// Starts to fetch the memory for a query of about the calls `from..to`, in the volume where they
+// start. Later volumes are smaller, and likelier to be cached.
+pub inline fn Shelf.prefetch(self, from: Size, to: Size) {
+  slot = @slot_at(from)
+  slot.volume.prefetch(from - slot.from, max(min(to, slot.to), from) - slot.from)
+}
+
+pub fn Shelf.size_in_bytes(self) -> Int { @slots.sum(slot => slot.volume.size_in_bytes()) }
+
+// Returns the last slot that starts no later than a position.
+inline fn Shelf.slot_at(self, position: Size) -> read Slot {
+  claim result.from <= position and @slots.has(result)
+
+  var number = @slots.size - 1
+  while @slots[number].from > position { number -= 1 }
+  @slots[number]
+}
+
+fn Slot.new(from: Count, reasons: [Reason], smallest_share: Share) -> Slot {
+  require from + reasons.size <= 1 << 48
+  claim result.from == from and result.to == from + reasons.size
+  claim result.volume.reasons == reasons and result.volume.smallest_share == smallest_share
+
+  volume = Volume.new(reasons, smallest_share)
+  Slot { from, to: from + reasons.size, volume, credit: reasons.size }
+}
+
+// Whether these slots have the first of a log's calls, with no gap between them.
+spec fn are_slots_for(slots: [Slot], reasons: [Reason], smallest_share: Share) -> Bool {
+  every number, slot in slots {
+    slot.from == (if number == 0 { 0 } else { slots[number - 1].to })
+      and slot.to <= reasons.size
+      and slot.volume.smallest_share == smallest_share
+      and slot.volume.reasons[..slot.to - slot.from] == reasons[slot.from..slot.to]
+  }
+}
