@@ -9,13 +9,13 @@ part src/proofs/dominant
 
 import cpu/simd512
 import ./src/alphabet
+import ./src/calendar { Calendar }
 import ./src/limits { Count }
 import ./src/sequence { Sequence }
 import ./src/share
 import ./src/shelf { Shelf }
 import ./src/ticks
 import ./src/tiers { is_short }
-import ./src/timeline { Timeline }
 import ./src/volumes
 
 pub type Reason = alphabet.Reason
@@ -79,12 +79,12 @@ UnequalLists is Shown {
 }
 
 // Answers for a period of time. If the calls have no times, use an Index.
-pub type CallLog { pub readonly index: Index, timeline: Timeline }
-  where index.calls == timeline.calls
+pub type CallLog { pub readonly index: Index, calendar: Calendar }
+  where index.calls == calendar.calls
 
 // The reason for each call that a log has from `start` up to, but not including, `end`.
 pub spec fn CallLog.calls_between(self, start: Moment, end: Moment) -> [Reason] {
-  calls_between(@timeline.times, @index.reasons, start, end)
+  calls_between(@calendar.times, @index.reasons, start, end)
 }
 
 pub spec fn calls_between(
@@ -125,8 +125,8 @@ pub fn CallLog.new(times: [Moment], reasons: [Reason], smallest_share: Share) ->
     fail UnequalLists { times: times.size, reasons: reasons.size }
   }
 
-  line = Timeline.new(times)
-  CallLog { index: Index.new(reasons, smallest_share), timeline: line }
+  stored = Calendar.new(times)
+  CallLog { index: Index.new(reasons, smallest_share), calendar: stored }
 }
 
 // Returns the reasons that are strictly above a share of the calls from `start` up to, but not
@@ -151,15 +151,15 @@ pub simd fn CallLog.above(self, asked: Share, start: Moment, end: Moment) -> Ans
   simd512.enable()
   @index.check_share(asked)
   if end < start { fail BackwardPeriod { start, end } }
-  (near_start, near_end) = (@timeline.guess(start), @timeline.guess(end))
+  (near_start, near_end) = (@calendar.guess(start), @calendar.guess(end))
   @index.shelf.prefetch(near_start.position, near_end.position)
-  (from, to) = (@timeline.calls_before(near_start), @timeline.calls_before(near_end))
-  proof period_is_range(@timeline.times, @index.reasons, start, end, from, to)
+  (from, to) = (@calendar.calls_before(near_start), @calendar.calls_before(near_end))
+  proof period_is_range(@calendar.times, @index.reasons, start, end, from, to)
   @index.answer(asked, from, to)
 }
 
 // Returns about how much memory the log holds, with its index.
-pub fn CallLog.size_in_bytes(self) -> Int { @index.size_in_bytes() + @timeline.size_in_bytes() }
+pub fn CallLog.size_in_bytes(self) -> Int { @index.size_in_bytes() + @calendar.size_in_bytes() }
 
 // Answers for a range of calls, by their positions in the log. `reasons` has every call's
 // reason, which only claims can read, and which takes no memory.

@@ -103,6 +103,13 @@ pub fn Timeline.unpack(self, from: Size, edit out: [Moment]) {
   out.parallel_chunks(chapter_size, (start, edit chunk) => @unpack_chunk(from + start, edit chunk))
 }
 
+// Returns whether the first call is earlier than a time.
+pub inline fn Timeline.begins_before(self, time: Moment) -> Bool {
+  claim @calls == 0 or result == (@times[0] < time)
+
+  @cells.first < time
+}
+
 pub fn Timeline.size_in_bytes(self) -> Int {
   @pages.size + 16 * @chapters.size + @tails.size + 4 * @marks.size
 }

@@ -2,6 +2,8 @@
 
 part of dominant
 
+import ../timeline
+
 proof fn period_is_range(
   times: [Moment],
   reasons: [Reason],
