@@ -11,10 +11,11 @@ import cpu/simd512
 import ./src/alphabet
 import ./src/calendar { Calendar }
 import ./src/limits { Count }
+import ./src/merging
 import ./src/sequence { Sequence }
 import ./src/share
 import ./src/shelf { Shelf }
-import ./src/ticks
+import ./src/ticks { Tick }
 import ./src/tiers { is_short }
 import ./src/volumes
 
@@ -121,12 +122,34 @@ pub fn CallLog.new(times: [Moment], reasons: [Reason], smallest_share: Share) ->
   claim never panics except [ledger.as_size]
   claim terminates
 
-  if times.size != reasons.size {
-    fail UnequalLists { times: times.size, reasons: reasons.size }
-  }
-
+  check_sizes(times, reasons)
   stored = Calendar.new(times)
   CallLog { index: Index.new(reasons, smallest_share), calendar: stored }
+}
+
+// Adds a batch of calls, which is given as for a build. Its calls may be earlier than any that the
+// log has, and come after those with the same time. Neither list is needed afterward.
+pub fn CallLog.add(edit self, times: [Moment], reasons: [Reason]) fails UnequalLists | OutOfOrder {
+  require @index.calls + reasons.size <= 1 << 48  // No list can have more, so neither can a build.
+  claim succeeds
+    == (times.size == reasons.size and every i in 1..times.size { times[i - 1] <= times[i] })
+  claim (fails UnequalLists) == (times.size != reasons.size)
+  claim if fails { identical(self, old self) }
+  claim @index.smallest_share == old @index.smallest_share
+  claim never panics except [ledger.as_size]
+  claim terminates
+
+  check_sizes(times, reasons)
+  _ = Tick.of(times, 0, times.size)  // This checks their order, before anything has changed.
+  if times.is_empty() { return }
+
+  settled = @calendar.calls_before(@calendar.guess(times[0] + 1us))
+  from = @index.shelf.rewrite_from(settled, times.size)
+  var all_times = @calendar.unpack(from, times.size)
+  var all_reasons = @index.shelf.unpack(from, times.size)
+  merging.merge(edit all_times, edit all_reasons, times, reasons)
+  @calendar.replace_from(from, all_times)
+  @index.replace_from(from, all_reasons)
 }
 
 // Returns the reasons that are strictly above a share of the calls from `start` up to, but not
@@ -228,6 +251,12 @@ pub simd fn Index.above(self, asked: Share, from: Int, to: Int) -> Answer
 
 // Returns about how much memory the index holds.
 pub fn Index.size_in_bytes(self) -> Int { @shelf.size_in_bytes() }
+
+fn check_sizes(times: [Moment], reasons: [Reason]) fails UnequalLists {
+  if times.size != reasons.size {
+    fail UnequalLists { times: times.size, reasons: reasons.size }
+  }
+}
 
 fn Index.replace_from(edit self, from: Count, reasons: [Reason]) {
   proved require @shelf.can_replace(from, reasons.size)

@@ -309,3 +309,107 @@ test "long ranges across three volumes agree with the plain version" {
       == plain_answer(log[from..to], part, 10_000)
   }
 }
+
+// Returns a time of day, such as 9:05 for 905.
+fn clock(time: Int) -> Moment { at(3600 * (time / 100) + 60 * (time % 100)) }
+
+const small_times = [900, 905, 920, 940, 1100]
+const small_reasons: [u32; 5] = [7, 12, 7, 30, 12]
+
+fn small_log() -> CallLog {
+  CallLog.new(small_times.map(clock), small_reasons, Share.percent(1))
+}
+
+// Returns the number of calls, and each reason with its count.
+fn ask(log: CallLog, percent: Int, start: Int, end: Int) -> (Int, List<(u32, Int)>) {
+  answer = log.above(Share.percent(percent), clock(start), clock(end))
+  (answer.calls, answer.reasons.map(tally => (tally.reason, tally.count)))
+}
+
+test "added calls count in the next answer, even one just like the last or with a new code" {
+  var log = small_log()
+  log.add([1100, 1110, 1130].map(clock), [12, 99, 12])
+  expect ask(log, 25, 900, 1200) == (8, [(12, 4)])
+  expect ask(log, 25, 1100, 1130) == (3, [(12, 2), (99, 1)])
+}
+
+test "late calls count at their own times, even before the log's first" {
+  var log = small_log()
+  log.add([910, 940, 1000].map(clock), [30, 30, 7])
+  expect ask(log, 25, 900, 1000) == (6, [(30, 3), (7, 2)])
+  log.add([clock(800)], [5])
+  expect ask(log, 25, 800, 905) == (2, [(5, 1), (7, 1)])
+}
+
+test "a refused batch changes nothing, and neither does an empty one" {
+  var log = small_log()
+  expect log.add([1110, 1130, 1120].map(clock), [99, 99, 99]) fails OutOfOrder { position: 2 }
+  expect log.add([1110, 1130].map(clock), [99, 99, 99]) fails UnequalLists { times: 2, reasons: 3 }
+  expect log.add([], [99]) fails UnequalLists { times: 0, reasons: 1 }
+  log.add([], [])
+  expect ask(log, 10, 900, 1200) == (5, [(7, 2), (12, 2), (30, 1)])
+  expect log.size_in_bytes() == small_log().size_in_bytes()
+
+  log.add([clock(1110)], [30])
+  expect ask(log, 10, 900, 1200) == (6, [(7, 2), (12, 2), (30, 2)])
+}
+
+test "a log with no calls can grow, latest first, and keeps its limit" {
+  (asked, limit) = (Share.percent(5), Share.percent(10))
+  var log = CallLog.new([], [], limit)
+  for i, time in reverse small_times { log.add([clock(time)], [small_reasons[i]]) }
+  expect ask(log, 25, 900, 1000) == (4, [(7, 2)])
+  expect log.above(asked, clock(900), clock(1000)) fails ShareTooSmall { asked, limit }
+}
+
+test "among calls with one time, those added later come later, even at the ends of time" {
+  time = Moment.checked_from_micros(each(-(1 << 59), 0, 1 << 59)) else panic("it's in range")
+  any_share = Share.percent(0)
+  var log = CallLog.new([time, time], [0, 1], any_share)
+  for reason in 1..20 {
+    log.add([time, time], [u32(2 * reason), u32(2 * reason + 1)])
+  }
+
+  for position in 0..40 {
+    expect log.index.above(any_share, position, position + 1).reasons
+      == [Tally { reason: u32(position), count: 1 }]
+  }
+}
+
+data Call { time: Moment, reason: u32 }
+
+// The plain version keeps the calls as they arrived, and sorts them by time when it's asked.
+fn expect_same_as_built(log: CallLog, arrived: [Call], edit rng: random.Rng) {
+  calls = arrived.sorted_by(call => call.time)
+  reasons = calls.map(call => call.reason)
+  built = CallLog.new(calls.map(call => call.time), reasons, log.index.smallest_share)
+  expect log.index.calls == calls.size
+  for round in 0..6 {
+    from = rng.below(calls.size + 1)
+    to = if round % 2 == 0 { calls.size } else { rng.between(from, calls.size) }
+    percent = 2 + rng.below(1 << rng.below(6))
+    asked = Share.percent(percent)
+    expect log.index.above(asked, from, to) == plain_answer(reasons[from..to], percent, 100)
+
+    [start, end] = [from, to].map(position => calls.get(position)?.time else at(1 << 30)) else never
+    inside = calls.filter(call => start <= call.time < end).map(call => call.reason)
+    expect log.above(asked, start, end) == plain_answer(inside, percent, 100)
+    expect log.above(asked, start, end) == built.above(asked, start, end)
+  }
+}
+
+test "after each batch, however late, a log agrees with one built at once" (mix: Mix, seed: Int) {
+  var rng = random.new(seed), arrived = List<Call>(), now = 0
+  var log = CallLog.new([], [], Share.percent(2))
+  for batch in 0..12 {
+    size = rng.below(if batch == 0 { 600 } else { 1 << rng.below(7) })
+    reasons = samples.log_of(mix, size, rng.below(1000))
+    lateness = 1 << rng.below(if rng.chance(0.2) { 10 } else { 3 })
+    times = reasons.map(_ => at(now + rng.between(-lateness, size / 2))).sorted()
+    now += size / 2
+
+    log.add(times, reasons)
+    for i, time in times { arrived.push(Call { time, reason: reasons[i] }) }
+    expect_same_as_built(log, arrived, edit rng)
+  }
+}
