@@ -6,7 +6,6 @@
 // count reads at most half a stretch at each end of a range, and nothing in between.
 
 import parallel
-import cpu/simd512
 import ./alphabet { Id, Reason }
 import ./counting
 import ./limits { Count }
@@ -23,6 +22,9 @@ const most_stretches = 1 << 14
 // A stretch's number times `mark_scale`, plus the reason's calls up to the end of that stretch.
 type Mark = Int where it >= 0
 const mark_scale = 1 << 49
+
+// The least and the most calls that a reason can have before a position.
+type Bounds { least: Count, most: Count }
 
 // Whether this is the census of a log.
 pub spec fn Census.is_for(self, log: Sequence) -> Bool {
@@ -63,64 +65,70 @@ pub inline fn Census.id_of(self, _log: Sequence, reason: Reason) -> Id? {
   @ids.get(reason)
 }
 
-// Returns at least how many of the calls `from..to` a reason has, without reading any of them.
-pub inline fn Census.at_most(self, log: Sequence, id: Id, from: Size, to: Size) -> Count {
+// Returns how many of the calls `from..to` a reason has, or 0 if it's plain that it isn't above the
+// cutoff.
+pub inline fn Census.count_above(
+  self,
+  log: Sequence,
+  id: Id,
+  from: Size,
+  to: Size,
+  cutoff: Int,
+) -> Count {
+  spec calls = log.calls_for(id, from, to)
+
   require from <= to <= log.calls
   proved require @is_for(log) and id < log.reasons.size
-  claim result >= log.calls_for(id, from, to)
+  claim result == calls or (result == 0 and calls <= cutoff)
 
-  @bounds(log, id, to).1 - @bounds(log, id, from).0
-}
+  own = @marks[id]
+  if calls_in(own, own.size) <= cutoff { return 0 }
 
-// Returns how many of the calls `from..to` a reason has.
-pub simd fn Census.count(self, log: Sequence, id: Id, from: Size, to: Size) -> Count {
-  require from <= to <= log.calls
-  proved require @is_for(log) and id < log.reasons.size
-  claim result == log.calls_for(id, from, to)
-
-  simd512.enable()
+  (start, end) = (@bounds(log, id, from), @bounds(log, id, to))
+  if end.most - start.least <= cutoff { return 0 }
   if to - from <= @stretch_size / 2 { return log.count(id, from, to) }
 
-  @before(log, id, to) - @before(log, id, from)
+  @settle(log, id, to, end) - @settle(log, id, from, start)
 }
 
 // A reason takes a list, its allocation and an entry in the map, besides its marks.
 pub fn Census.size_in_bytes(self) -> Int { @marks.sum(own => 80 + 8 * own.size) }
 
-// Returns the least and the most calls that a reason can have before a position. Unless they're
-// equal, they're its calls before the position's stretch, and up to the end of it.
-inline fn Census.bounds(self, log: Sequence, id: Id, position: Size) -> (Count, Count) {
-  spec start = position / @stretch_size * @stretch_size
-
+inline fn Census.bounds(self, log: Sequence, id: Id, position: Size) -> Bounds {
   proved require @is_for(log) and id < log.reasons.size and position <= log.calls
-  claim result.0 <= log.before(id, position) <= result.1
-  claim result.0 == result.1
-    or (result.0 == log.before(id, start) and result.1 == log.before(id, start + @stretch_size))
+  claim @are_bounds(result, log, id, position)
 
   own = @marks[id]
-  if position == 0 { return (0, 0) }
-  if position == log.calls { return (calls_in(own, own.size), calls_in(own, own.size)) }
+  if position == 0 { return Bounds { least: 0, most: 0 } }
+  if position == log.calls {
+    return Bounds { least: calls_in(own, own.size), most: calls_in(own, own.size) }
+  }
 
   stretch = position / @stretch_size
+
+  // A common reason has a mark for every stretch, and needs no search.
+  if stretch < own.size and own[stretch] / mark_scale == stretch {
+    return Bounds { least: calls_in(own, stretch), most: calls_in(own, stretch + 1) }
+  }
+
   earlier = own.partition_point(mark => mark / mark_scale < stretch)
   has_calls = own.get(earlier) is some(mark) and mark / mark_scale == stretch
-  (calls_in(own, earlier), calls_in(own, earlier + Int(has_calls)))
+  Bounds { least: calls_in(own, earlier), most: calls_in(own, earlier + Int(has_calls)) }
 }
 
-// Counts from the nearer end of the position's stretch.
-inline fn Census.before(self, log: Sequence, id: Id, position: Size) -> Int {
-  proved require @is_for(log) and id < log.reasons.size and position <= log.calls
+// Returns a reason's calls before a position, by counting from the nearer end of its stretch.
+inline fn Census.settle(self, log: Sequence, id: Id, position: Size, bounds: Bounds) -> Int {
+  proved require @are_bounds(bounds, log, id, position) and position <= log.calls
   claim result == log.before(id, position)
 
-  (least, most) = @bounds(log, id, position)
-  if least == most { return least }
+  if bounds.least == bounds.most { return bounds.least }
 
   start = position / @stretch_size * @stretch_size
   end = min(start + @stretch_size, log.calls)
   if position - start <= end - position {
-    least + log.count(id, start, position)
+    bounds.least + log.count(id, start, position)
   } else {
-    most - log.count(id, position, end)
+    bounds.most - log.count(id, position, end)
   }
 }
 
@@ -189,6 +197,15 @@ fn ids_of(reasons: [Reason]) -> Map<Reason, Id> {
   }
 
   ids
+}
+
+// Bounds are exact, or else they're the counts at both ends of the position's stretch.
+spec fn Census.are_bounds(self, bounds: Bounds, log: Sequence, id: Id, position: Int) -> Bool {
+  start = position / @stretch_size * @stretch_size
+  bounds.least <= log.before(id, position) <= bounds.most
+    and (bounds.least == bounds.most
+      or (bounds.least == log.before(id, start)
+        and bounds.most == log.before(id, start + @stretch_size)))
 }
 
 spec fn are_ids(ids: Map<Reason, Id>, reasons: [Reason]) -> Bool {

@@ -6,8 +6,10 @@ fn expect_counts(log: [Reason], stored: Sequence, census: Census, from: Size, to
   for k in 0..stored.reasons.size by 1 + stored.reasons.size / 40 {
     (id, reason) = (Id(k), stored.reasons[k])
     expect census.id_of(stored, reason) == id
-    expect census.count(stored, id, from, to) == (wanted.get(reason) else 0)
-    expect census.at_most(stored, id, from, to) >= (wanted.get(reason) else 0)
+    count = wanted.get(reason) else 0
+    for cutoff in [-1, count - 1] {
+      expect census.count_above(stored, id, from, to, cutoff) == count
+    }
   }
 }
 
@@ -32,8 +34,8 @@ test "any reason is counted over several stretches, from their edges or between 
   }
 }
 
-test "the limit on a count is its calls in the stretches that the range touches" {
+test "a reason isn't counted if the stretches that a range touches have too few of its calls" {
   stored = Sequence.new(List.filled_by(4 * segment_size, i => Reason(i % 2)))
-  expect Census.new(stored).at_most(stored, 0, segment_size + 9, 2 * segment_size + 9)
-    == segment_size
+  (census, from) = (Census.new(stored), segment_size + 8)
+  expect census.count_above(stored, 0, from, from + segment_size, segment_size) == 0
 }

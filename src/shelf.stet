@@ -8,7 +8,7 @@ import cpu/simd512
 import ./alphabet { Reason }
 import ./limits { Count }
 import ./sequence { Sequence }
-import ./share { Share }
+import ./share { Share, one_in }
 import ./tiers { is_short }
 import ./volumes { Tally, Volume, are_winners }
 
@@ -31,8 +31,16 @@ pub type Shelf {
 //
 // The volume is replaced once `credit` more calls have been written to later ones. That starts at
 // its own size, so replacing it costs no more than they did.
-pub data Slot { from: Count, to: Count, volume: Volume, credit: Count }
-  where from <= to <= from + volume.calls
+//
+// `leaders` are the winners among all of the slot's calls, which is what a long period asks for.
+pub type Slot {
+  from: Count,
+  to: Count,
+  pub readonly volume: Volume,
+  credit: Count,
+  leaders: List<Tally>,
+} where from <= to <= from + volume.calls
+  claim are_winners(@leaders, @volume.reasons[..@to - @from], leading_share(@volume))
 
 // Whether so many calls can take the place of those from a position on.
 pub spec fn Shelf.can_replace(self, from: Int, calls: Int) -> Bool {
@@ -90,13 +98,9 @@ pub fn Shelf.replace_from(edit self, from: Count, reasons: [Reason]) {
   claim @reasons == (old @reasons)[..from] + reasons and @smallest_share == old @smallest_share
 
   @slots.truncate(@slots.partition_point(slot => slot.from < from))
-  for edit slot in @slots {
-    slot.to = min(slot.to, from)
-    slot.credit = max(slot.credit - reasons.size, 0)
-  }
-
   @slots.push(Slot.new(from, reasons, @smallest_share))
   if @slots.size > 1 {
+    for edit slot in @slots[..@slots.size - 1] { slot.make_way(from, reasons.size) }
     for edit slot in @slots { slot.volume.take_census() }
   }
 
@@ -124,7 +128,9 @@ pub inline fn Shelf.prefetch(self, from: Size, to: Size) {
   slot.volume.prefetch(from - slot.from, max(min(to, slot.to), from) - slot.from)
 }
 
-pub fn Shelf.size_in_bytes(self) -> Int { @slots.sum(slot => slot.volume.size_in_bytes()) }
+pub fn Shelf.size_in_bytes(self) -> Int {
+  @slots.sum(slot => slot.volume.size_in_bytes() + 16 * slot.leaders.size)
+}
 
 // Returns the last slot that starts no later than a position.
 inline fn Shelf.slot_at(self, position: Size) -> read Slot {
@@ -141,7 +147,40 @@ fn Slot.new(from: Count, reasons: [Reason], smallest_share: Share) -> Slot {
   claim result.volume.reasons == reasons and result.volume.smallest_share == smallest_share
 
   volume = Volume.new(reasons, smallest_share)
-  Slot { from, to: from + reasons.size, volume, credit: reasons.size }
+  leaders = leaders_of(volume, reasons.size)
+  Slot { from, to: from + reasons.size, volume, credit: reasons.size, leaders }
+}
+
+// Gives up the calls from `from` on, for a new volume of so many calls.
+fn Slot.make_way(edit self, from: Count, written: Count) {
+  require @from <= from
+  claim @from == old @from and @to == min(old @to, from) and identical(@volume, old @volume)
+
+  @credit = max(@credit - written, 0)
+  if from < @to {
+    @to = from
+    @leaders = leaders_of(@volume, from - @from)
+  }
+}
+
+inline fn Slot.size(self) -> Count { @to - @from }
+
+simd fn leaders_of(volume: Volume, calls: Count) -> List<Tally> {
+  require calls <= volume.calls
+  claim are_winners(result, volume.reasons[..calls], leading_share(volume))
+
+  volume.winners(leading_share(volume), 0, calls)
+}
+
+// A query reads all of a slot's leaders, so at a tinier share there could be too many.
+inline fn leading_share(volume: Volume) -> Share {
+  claim result.is_at_least(volume.smallest_share)
+
+  if volume.smallest_share.is_smaller_than(one_in(256)) {
+    one_in(256)
+  } else {
+    volume.smallest_share
+  }
 }
 
 // Whether these slots have the first of a log's calls, with no gap between them.

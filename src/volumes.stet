@@ -88,26 +88,18 @@ pub inline fn Volume.winners(self, asked: Share, from: Size, to: Size) -> List<T
   tallies
 }
 
-// Returns how many of the calls `from..to` a reason has.
-pub inline fn Volume.count(self, reason: Reason, from: Size, to: Size) -> Count {
+// Returns how many of the calls `from..to` a reason has, or 0 if it's plain that it isn't above the
+// cutoff.
+pub inline fn Volume.count_above(self, reason: Reason, from: Size, to: Size, cutoff: Int) -> Count {
+  spec calls = @reasons[from..to].count_of(reason)
+
   require from <= to <= @calls
   proved require @has_census()
-  claim result == @reasons[from..to].count_of(reason)
+  claim result == calls or (result == 0 and calls <= cutoff)
 
   taken = @census else never
   id = taken.id_of(@sequence, reason) else return 0
-  taken.count(@sequence, id, from, to)
-}
-
-// Returns at least what `count` does, and is quicker.
-pub inline fn Volume.at_most(self, reason: Reason, from: Size, to: Size) -> Count {
-  require from <= to <= @calls
-  proved require @has_census()
-  claim result >= @reasons[from..to].count_of(reason)
-
-  taken = @census else never
-  id = taken.id_of(@sequence, reason) else return 0
-  taken.at_most(@sequence, id, from, to)
+  taken.count_above(@sequence, id, from, to, cutoff)
 }
 
 // Fills `out` with the reasons of the calls from `from` on.
