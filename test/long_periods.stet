@@ -7,15 +7,20 @@ const short = 600_000
 const long = 50 * short
 const most_times_slower = 10
 
+type Anchor = oldest | newest
+
 data TooSlow { share: Share, short_time: Duration, long_time: Duration }
 
 // Takes the best of many rounds, so that a busy machine doesn't matter.
-fn best_time(index: Index, share: Share, length: Int) -> Duration {
+fn best_time(index: Index, share: Share, length: Int, anchor: Anchor) -> Duration {
   var best = 1h
   for _ in 0..30 {
     began = Clock.monotonic()
     for query in 0..20 {
-      _ = index.above(share, 12_345 * query, 12_345 * query + length)
+      _ = match anchor {
+        :oldest => index.above(share, 12_345 * query, 12_345 * query + length)
+        :newest => index.above(share, index.calls - length - 12_345 * query, index.calls)
+      }
     }
 
     best = min(best, Clock.monotonic() - began)
@@ -24,12 +29,22 @@ fn best_time(index: Index, share: Share, length: Int) -> Duration {
   best
 }
 
-fn check(index: Index, share: Share) {
-  (short_time, long_time) = (best_time(index, share, short), best_time(index, share, long))
+fn check(index: Index, share: Share, anchor: Anchor) {
+  (short_time, long_time) =
+    (best_time(index, share, short, anchor), best_time(index, share, long, anchor))
   Console.print("20 queries at {share}: {short_time} if short, {long_time} if long")
   if long_time > (short_time + 20us) * most_times_slower {
     fail TooSlow { share, short_time, long_time }
   }
+}
+
+// Its periods end at the newest call, after a burst of a reason that's otherwise rare. So the
+// reason has to be counted in a volume that doesn't list it.
+fn check_grown(reasons: [Reason], limit: Share) {
+  var index = Index.new(reasons, limit)
+  index.add(List.filled(long / 90, Reason(60_000)))
+  index.add(reasons[..short / 20])
+  for share in [Share.percent(1), limit] { check(index, share, :newest) }
 }
 
 fn main() {
@@ -39,6 +54,7 @@ fn main() {
   // A limit below 1/1024 gets a ledger with no steps, whose candidates are counted in another way.
   for limit in [Share.fraction(1, 1000), Share.fraction(1, 10_000)] {
     index = Index.new(reasons, limit)
-    for share in [Share.percent(1), limit] { check(index, share) }
+    for share in [Share.percent(1), limit] { check(index, share, :oldest) }
+    check_grown(reasons, limit)
   }
 }

@@ -1,11 +1,12 @@
-// Compares the built package with a plain scan, on made-up logs of many shapes and sizes. They're
-// too long for the ordinary tests, which also run neither vectors nor cores. An argument gives
-// another number of logs than 60.
+// Compares the built package with a plain scan, on made-up logs of many shapes and sizes, both
+// built at once and grown from batches. They're too long for the ordinary tests, which also run
+// neither vectors nor cores. An argument gives another number of logs than 60.
 import dominant { CallLog, Reason, Share }
 import random
 import ./lib/plain
 
 const questions_per_log = 150
+const batches = 24
 
 data Mismatch { seed: Int, start: Moment, end: Moment, part: Int }
 
@@ -49,6 +50,33 @@ fn time_near(times: [Moment], position: Size, edit rng: random.Rng) -> Moment {
   times[min(chosen, times.size - 1)] + 1us * rng.between(-1, 1)
 }
 
+// The batches are of any size, and a few calls come in a later one than their neighbors. A call
+// never overtakes one with the same time, so each keeps its position.
+fn grown_log(times: [Moment], reasons: [Reason], limit: Share, edit rng: random.Rng) -> CallLog {
+  var arrivals = List.filled(batches, List<Size>()), batch = 0, arrival = 0
+  var left = rng.below(times.size + 1)
+  for call, time in times {
+    if left == 0 {
+      (batch, left) =
+        (min(batch + 1, batches - 1), 1 + rng.below(1 + (times.size >> rng.between(2, 14))))
+    }
+
+    left -= 1
+    is_late = rng.chance(if left < 300 { 0.1 } else { 0.000002 })
+    earliest = if call > 0 and time == times[call - 1] { arrival } else { batch }
+    arrival = min(earliest + if is_late { 1 + any_scale(3, edit rng) } else { 0 }, batches - 1)
+    arrivals[arrival].push(call)
+  }
+
+  first = arrivals[0]
+  var log = CallLog.new(first.map(call => times[call]), first.map(call => reasons[call]), limit)
+  for calls in arrivals[1..] {
+    log.add(calls.map(call => times[call]), calls.map(call => reasons[call]))
+  }
+
+  log
+}
+
 fn check_log(seed: Int) {
   var rng = random.new(seed)
   calls = if seed % 4 == 0 {
@@ -60,13 +88,18 @@ fn check_log(seed: Int) {
   (times, reasons) = (made_up_times(calls, edit rng), made_up_reasons(calls, edit rng))
   limit = [0, 1, 10, 100, 100, 1000][rng.below(6)]
   log = CallLog.new(times, reasons, Share.fraction(limit, 10_000))
+  var batch_rng = random.new(~seed)
+  grown = grown_log(times, reasons, Share.fraction(limit, 10_000), edit batch_rng)
   for _ in 0..questions_per_log {
     length = rng.below((calls >> rng.below(12)) + 1)
     from = rng.below(calls - length + 1)
     (a, b) = (time_near(times, from, edit rng), time_near(times, from + length, edit rng))
     (start, end, part) = (min(a, b), max(a, b), limit + any_scale(11, edit rng))
-    if log.above(Share.fraction(part, 10_000), start, end)
-        != plain.scan(times, reasons, part, 10_000, start, end) {
+    asked = Share.fraction(part, 10_000)
+    wanted = plain.scan(times, reasons, part, 10_000, start, end)
+    if log.above(asked, start, end) != wanted
+        or grown.above(asked, start, end) != wanted
+        or grown.index.above(asked, from, calls) != log.index.above(asked, from, calls) {
       fail Mismatch { seed, start, end, part }
     }
   }
