@@ -5,17 +5,17 @@
 
 pub module
 
-part src/proofs/dominant
+part src/proofs/dominant, src/proofs/adding
 
 import cpu/simd512
 import ./src/alphabet
 import ./src/calendar { Calendar }
 import ./src/limits { Count }
-import ./src/merging
+import ./src/merging { merged }
 import ./src/sequence { Sequence }
 import ./src/share
 import ./src/shelf { Shelf }
-import ./src/ticks { Tick }
+import ./src/ticks { Tick, in_order }
 import ./src/tiers { is_short }
 import ./src/volumes
 
@@ -50,6 +50,12 @@ pub spec fn are_in_order(reasons: [Tally]) -> Bool {
       first.count > second.count or (first.count == second.count and first.reason <= second.reason)
     }
   }
+}
+
+// Whether each reason has as many of these calls as of those.
+pub spec fn are_same_calls(these: [Reason], those: [Reason]) -> Bool {
+  these.size == those.size
+    and every reason: Reason { these.count_of(reason) == those.count_of(reason) }
 }
 
 pub data ShareTooSmall { asked: Share, limit: Share }
@@ -99,6 +105,17 @@ pub spec fn calls_between(
   range_list(0, times.size).filter(call => start <= times[call] < end).map(call => reasons[call])
 }
 
+// The reason for each call that a log has at just this time, in the order of their positions.
+pub spec fn CallLog.calls_at(self, time: Moment) -> [Reason] {
+  calls_at(@calendar.times, @index.reasons, time)
+}
+
+pub spec fn calls_at(times: [Moment], reasons: [Reason], time: Moment) -> [Reason] {
+  require times.size == reasons.size
+
+  range_list(0, times.size).filter(call => times[call] == time).map(call => reasons[call])
+}
+
 // Builds a log that can be asked about `smallest_share` or any larger one. Call i came at
 // `times[i]` for `reasons[i]`. The times have to be in order, and may repeat. Neither list is
 // needed afterward.
@@ -108,7 +125,9 @@ pub fn CallLog.new(times: [Moment], reasons: [Reason], smallest_share: Share) ->
     == (times.size == reasons.size and every i in 1..times.size { times[i - 1] <= times[i] })
   claim (fails UnequalLists) == (times.size != reasons.size)
   claim if succeeds {
-    result.index.smallest_share == smallest_share and result.index.reasons == reasons
+    result.index.smallest_share == smallest_share
+      and result.index.reasons == reasons
+      and not result.index.has_grown()
   }
 
   claim if succeeds {
@@ -117,6 +136,10 @@ pub fn CallLog.new(times: [Moment], reasons: [Reason], smallest_share: Share) ->
         result.calls_between(start, end) == calls_between(times, reasons, start, end)
       }
     }
+  }
+
+  claim if succeeds {
+    every time: Moment { result.calls_at(time) == calls_at(times, reasons, time) }
   }
 
   claim never panics except [ledger.as_size]
@@ -136,20 +159,33 @@ pub fn CallLog.add(edit self, times: [Moment], reasons: [Reason]) fails UnequalL
   claim (fails UnequalLists) == (times.size != reasons.size)
   claim if fails { identical(self, old self) }
   claim @index.smallest_share == old @index.smallest_share
+
+  // Each time has the calls that it had, and then the batch's.
+  claim if succeeds {
+    every time: Moment {
+      @calls_at(time) == (old self).calls_at(time) + calls_at(times, reasons, time)
+    }
+  }
+
+  // No period loses a call, or gains one that isn't the batch's.
+  claim if succeeds {
+    every start: Moment {
+      every end: Moment {
+        are_same_calls(
+          @calls_between(start, end),
+          (old self).calls_between(start, end) + calls_between(times, reasons, start, end),
+        )
+      }
+    }
+  }
+
   claim never panics except [ledger.as_size]
   claim terminates
 
   check_sizes(times, reasons)
   _ = Tick.of(times, 0, times.size)  // This checks their order, before anything has changed.
-  if times.is_empty() { return }
-
-  settled = @calendar.calls_before(@calendar.guess(times[0] + 1us))
-  from = @index.shelf.rewrite_from(settled, times.size)
-  var all_times = @calendar.unpack(from, times.size)
-  var all_reasons = @index.shelf.unpack(from, times.size)
-  merging.merge(edit all_times, edit all_reasons, times, reasons)
-  @calendar.replace_from(from, all_times)
-  @index.replace_from(from, all_reasons)
+  proof adds_batch(@calendar.times, @index.reasons, times, reasons)
+  if not times.is_empty() { @merge(times, reasons) }
 }
 
 // Returns the reasons that are strictly above a share of the calls from `start` up to, but not
@@ -166,8 +202,13 @@ pub simd fn CallLog.above(self, asked: Share, start: Moment, end: Moment) -> Ans
 
   claim if succeeds { result.is_right_for(@calls_between(start, end), asked) }
 
-  // A long run of calls is answered from a list, and isn't searched.
+  // A long period is answered from a list, and isn't searched. If the log has grown, the period may
+  // be in up to three parts, and that goes for each.
+  claim @index.has_grown()
+    or is_short(@calls_between(start, end).size, asked)
+    or Sequence.search never called
   claim before Sequence.search(_, first, last, _) { is_short(last - first, asked) }
+  claim Sequence.search.calls.size <= 3
   claim never panics
   claim terminates
 
@@ -179,6 +220,30 @@ pub simd fn CallLog.above(self, asked: Share, start: Moment, end: Moment) -> Ans
   (from, to) = (@calendar.calls_before(near_start), @calendar.calls_before(near_end))
   proof period_is_range(@calendar.times, @index.reasons, start, end, from, to)
   @index.answer(asked, from, to)
+}
+
+// However their calls were split into batches, and however late they came, two logs with the same
+// calls have them at the same positions, and in the same periods.
+pub proof fn batches_dont_matter(grown: CallLog, built: CallLog) {
+  require every time: Moment { grown.calls_at(time) == built.calls_at(time) }
+  claim grown.index.reasons == built.index.reasons
+  claim every start: Moment {
+    every end: Moment {
+      grown.calls_between(start, end) == built.calls_between(start, end)
+    }
+  }
+
+  same_at_each_time(
+    grown.calendar.times, grown.index.reasons, built.calendar.times, built.index.reasons,
+  )
+}
+
+// The same calls get the same answer, since only one is right.
+pub proof fn one_answer_is_right(one: Answer, other: Answer, calls: [Reason], share: Share) {
+  require one.is_right_for(calls, share), other.is_right_for(calls, share)
+  claim one == other
+
+  same_in_order(one.reasons, other.reasons)
 }
 
 // Returns about how much memory the log holds, with its index.
@@ -194,11 +259,14 @@ pub type Index {
 } where shelf.calls == calls
   claim @shelf.reasons == @reasons and @shelf.smallest_share == @smallest_share
 
+// Whether the calls are kept in more than one volume.
+pub spec fn Index.has_grown(self) -> Bool { @shelf.slots.size > 1 }
+
 // Builds an index that can be asked about `smallest_share` or any larger one. It doesn't need the
 // list of reasons afterward.
 pub fn Index.new(reasons: [Reason], smallest_share: Share) -> Index {
   claim result.calls == reasons.size and result.smallest_share == smallest_share
-  claim result.reasons == reasons
+  claim result.reasons == reasons and not result.has_grown()
 
   // That one panics if the ledger would take more than 2^56 bytes.
   claim never panics except [ledger.as_size]
@@ -237,8 +305,11 @@ pub simd fn Index.above(self, asked: Share, from: Int, to: Int) -> Answer
 
   claim if succeeds { result.is_right_for(@reasons[from..to], asked) }
 
-  // A long run of calls is answered from a list, and isn't searched.
+  // A long period is answered from a list, and isn't searched. If the log has grown, the period may
+  // be in up to three parts, and that goes for each.
+  claim @has_grown() or is_short(to - from, asked) or Sequence.search never called
   claim before Sequence.search(_, first, last, _) { is_short(last - first, asked) }
+  claim Sequence.search.calls.size <= 3
   claim never panics
   claim terminates
 
@@ -258,6 +329,33 @@ fn check_sizes(times: [Moment], reasons: [Reason]) fails UnequalLists {
   }
 }
 
+// Writes a new volume, which starts no later than the batch's place in the log.
+fn CallLog.merge(edit self, times: [Moment], reasons: [Reason]) {
+  spec old_times = (old self).calendar.times
+  spec old_reasons = (old self).index.reasons
+
+  proved require 0 < times.size == reasons.size and in_order(times, 0, times.size)
+  proved require @index.calls + reasons.size <= 1 << 48
+  claim @calendar.times == merged(old_times, old_times, times, times)
+  claim @index.reasons == merged(old_times, old_reasons, times, reasons)
+  claim @index.smallest_share == old @index.smallest_share
+
+  settled = @calendar.calls_before(@calendar.guess(times[0] + 1us))
+  from = @index.shelf.rewrite_from(settled, times.size)
+  proof {
+    merging.keeps_order(old_times, times)
+    ascends(times)
+    merging.keeps_start(old_times, old_times, times, times, from)
+    merging.keeps_start(old_times, old_reasons, times, reasons, from)
+  }
+
+  var all_times = @calendar.unpack(from, times.size)
+  var all_reasons = @index.shelf.unpack(from, times.size)
+  merging.merge(edit all_times, edit all_reasons, times, reasons)
+  @calendar.replace_from(from, all_times)
+  @index.replace_from(from, all_reasons)
+}
+
 fn Index.replace_from(edit self, from: Count, reasons: [Reason]) {
   proved require @shelf.can_replace(from, reasons.size)
   claim @reasons == (old @reasons)[..from] + reasons and @smallest_share == old @smallest_share
@@ -275,7 +373,9 @@ inline fn Index.answer(self, asked: Share, from: Size, to: Size) -> Answer {
   require from <= to <= @calls
   proved require asked.is_at_least(@smallest_share)
   claim result.is_right_for(@reasons[from..to], asked)
+  claim @has_grown() or is_short(to - from, asked) or Sequence.search never called
   claim before Sequence.search(_, first, last, _) { is_short(last - first, asked) }
+  claim Sequence.search.calls.size <= 3
 
   var reasons = @shelf.winners(asked, from, to)
   put_in_order(edit reasons)

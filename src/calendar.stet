@@ -64,7 +64,12 @@ pub fn Calendar.unpack(self, from: Count, room: Count) -> List<Moment> {
   claim result.size == @calls - from + room and result[..@calls - from] == @times[from..]
 
   var times = List.filled(@calls - from + room, Moment.epoch())
-  for era in @eras {
+  for number, era in @eras {
+    invariant times.size == @calls - from + room
+    invariant every k in from..(if number == 0 { 0 } else { @eras[number - 1].to }) {
+      times[k - from] == @times[k]
+    }
+
     start = max(from, era.from)
     if start < era.to {
       era.line.unpack(start - era.from, edit times[start - from..era.to - from])
@@ -81,15 +86,24 @@ pub fn Calendar.replace_from(edit self, from: Count, times: [Moment]) {
   claim @times == (old @times)[..from] + times
 
   @eras.truncate(@eras.partition_point(era => era.from < from))
+  prove every era in @eras { era.from < from }
   for edit era in @eras { era.to = min(era.to, from) }
 
-  line = Timeline.new(times) catch _ { panic("the times are in order") }
-  @eras.push(Era { from, to: from + times.size, line })
+  @eras.push(Era.new(from, times))
   @calls = from + times.size
   @times = proof_only(@times[..from] + times)
 }
 
 pub fn Calendar.size_in_bytes(self) -> Int { @eras.sum(era => era.line.size_in_bytes()) }
+
+fn Era.new(from: Count, times: [Moment]) -> Era {
+  require from + times.size <= 1 << 48
+  proved require in_order(times, 0, times.size)
+  claim result.from == from and result.to == from + times.size and result.line.times == times
+
+  line = Timeline.new(times) catch _ { panic("the times are in order") }
+  Era { from, to: from + times.size, line }
+}
 
 // Whether the calls before an era are all earlier than a time, and none after it is.
 spec fn Calendar.is_era_of(self, number: Int, time: Moment) -> Bool {

@@ -5,13 +5,15 @@
 // The log is cut into stretches, and a reason has a mark for each one in which it has calls. So a
 // count reads at most half a stretch at each end of a range, and nothing in between.
 
+part proofs/census
+
 import parallel
 import ./alphabet { Id, Reason }
 import ./counting
 import ./limits { Count }
 import ./pieces { pieces_per_round }
 import ./segments { segment_size }
-import ./sequence { Found, Sequence }
+import ./sequence { Found, Sequence, times_listed }
 
 pub type Census { stretch_size: StretchSize, ids: Map<Reason, Id>, marks: List<List<Mark>> }
 
@@ -99,6 +101,7 @@ inline fn Census.bounds(self, log: Sequence, id: Id, position: Size) -> Bounds {
   claim @are_bounds(result, log, id, position)
 
   own = @marks[id]
+  proof has_bounds(self, log, id, position)
   if position == 0 { return Bounds { least: 0, most: 0 } }
   if position == log.calls {
     return Bounds { least: calls_in(own, own.size), most: calls_in(own, own.size) }
@@ -108,10 +111,12 @@ inline fn Census.bounds(self, log: Sequence, id: Id, position: Size) -> Bounds {
 
   // A common reason has a mark for every stretch, and needs no search.
   if stretch < own.size and own[stretch] / mark_scale == stretch {
+    prove falls_at(own, stretch, stretch)
     return Bounds { least: calls_in(own, stretch), most: calls_in(own, stretch + 1) }
   }
 
   earlier = own.partition_point(mark => mark / mark_scale < stretch)
+  prove falls_at(own, stretch, earlier)
   has_calls = own.get(earlier) is some(mark) and mark / mark_scale == stretch
   Bounds { least: calls_in(own, earlier), most: calls_in(own, earlier + Int(has_calls)) }
 }
@@ -147,7 +152,7 @@ fn mark_round(
   first: Size,
   count: Size,
 ) {
-  require first + count <= min(log.calls / stretch_size + 1, most_stretches)
+  require first + count <= most_stretches, (first + count - 1) * stretch_size <= log.calls
   proved require are_marked(marks, log, stretch_size, first)
   claim are_marked(marks, log, stretch_size, first + count)
 
@@ -160,7 +165,7 @@ fn mark_round(
 }
 
 simd fn count_stretch(log: Sequence, stretch_size: StretchSize, stretch: Size) -> List<Found> {
-  require stretch <= log.calls / stretch_size
+  require stretch < most_stretches, stretch * stretch_size <= log.calls
   claim log.is_answer(result, stretch * stretch_size, (stretch + 1) * stretch_size, 0)
 
   log.search(stretch * stretch_size, min((stretch + 1) * stretch_size, log.calls), 0)
@@ -178,9 +183,30 @@ fn mark_stretch(
   proved require _log.is_answer(found, stretch * _stretch_size, (stretch + 1) * _stretch_size, 0)
   claim are_marked(marks, _log, _stretch_size, stretch + 1)
 
-  for one in found {
+  for done, one in found {
+    invariant marks.size == _log.reasons.size and every id: Id {
+      id >= marks.size
+        or is_marked(marks[id], _log, id, _stretch_size, stretch + times_listed(found[..done], id))
+    }
+
+    prove times_listed(found[..done], one.id) == 0
+    proof sequence.counts_are_bounded(
+      _log,
+      one.id,
+      stretch * _stretch_size,
+      (stretch + 1) * _stretch_size,
+    )
+    proof marks_next(marks[one.id], _log, one.id, _stretch_size, stretch)
     edit own = marks[one.id]
     own.push(stretch * mark_scale + calls_in(own, own.size) + one.count)
+  }
+
+  prove every id: Id {
+    id >= marks.size or is_marked(marks[id], _log, id, _stretch_size, stretch + 1)
+  } by {
+    if id < marks.size and times_listed(found, id) == 0 {
+      skips_stretch(marks[id], _log, id, _stretch_size, stretch)
+    }
   }
 }
 
@@ -223,12 +249,14 @@ spec fn are_marked(marks: [List<Mark>], log: Sequence, stretch_size: Int, stretc
 spec fn is_marked(own: [Mark], log: Sequence, id: Id, stretch_size: Int, stretches: Int) -> Bool {
   opaque
 
-  (every mark in own { mark / mark_scale < stretches }) and every earlier in 0..=own.size {
-    every stretch in 0..=stretches {
-      not falls_at(own, stretch, earlier)
-        or log.before(id, stretch * stretch_size) == counted_by(own, earlier)
+  (every mark in own { mark / mark_scale < stretches })
+    and (every k in 1..own.size { own[k - 1] / mark_scale < own[k] / mark_scale })
+    and every earlier in 0..=own.size {
+      every stretch in 0..=stretches {
+        not falls_at(own, stretch, earlier)
+          or log.before(id, stretch * stretch_size) == counted_by(own, earlier)
+      }
     }
-  }
 }
 
 // Whether a stretch starts after the first so many marks, and before the next.

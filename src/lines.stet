@@ -97,7 +97,7 @@ pub inline fn Line.digits(
   all: ProofOnly<List<u8>>,
   start: ProofOnly<Int>,
 ) -> [u8; line_size] {
-  proved require @holds(all, start)
+  proved require @holds(all, start) and start < 1 << 16
   claim appears_at(all, result, start)
 
   var digits = [u8(0); line_size]

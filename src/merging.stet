@@ -1,6 +1,9 @@
 // Sorts a batch in among the calls that a log has.
 
+part proofs/merging
+
 import ./alphabet { Reason }
+import ./ticks { in_order }
 
 // What's in order of time if two lists of items, each in order, are put together. Among items with
 // one time, the batch's come last.
@@ -42,6 +45,32 @@ pub fn merge(
 
   var left = times.size - batch_times.size, batch_left = batch_times.size
   while batch_left > 0 {
+    invariant 0 <= left <= old_times.size and 0 <= batch_left <= batch_times.size
+    invariant times[..left] == old_times[..left] and reasons[..left] == old_reasons[..left]
+
+    // What has been written is the end of the whole.
+    invariant merged(old_times, old_times, batch_times, batch_times)
+      == merged(
+        old_times[..left],
+        old_times[..left],
+        batch_times[..batch_left],
+        batch_times[..batch_left],
+      ) + times[left + batch_left..]
+    invariant merged(old_times, old_reasons, batch_times, batch_reasons)
+      == merged(
+        old_times[..left],
+        old_reasons[..left],
+        batch_times[..batch_left],
+        batch_reasons[..batch_left],
+      ) + reasons[left + batch_left..]
+
+    decreases left + batch_left
+
+    proof {
+      takes_last(old_times, old_times, batch_times, batch_times, left, batch_left)
+      takes_last(old_times, old_reasons, batch_times, batch_reasons, left, batch_left)
+    }
+
     place = left + batch_left - 1
     if left > 0 and times[left - 1] > batch_times[batch_left - 1] {
       left -= 1

@@ -149,11 +149,16 @@ pub inline fn Page.unpack(self, tails: [u8], ticks: ProofOnly<List<Int>>) -> [In
   proof has_parts(self, tails, ticks)
   width = @tail_width()
   tails_at = 8 * bytes_per_bit * Int(@bytes.load_le16(widths_before_at))
-  buckets = @buckets()
+  spec widths = (@lead_width, width)
+  buckets = @buckets(ticks, proof_only(width))
   var unpacked = [0; page_size]
   for call in 0..page_size {
+    invariant every done in 0..call { unpacked[done] == ticks[done] }
+
+    proof is_its_parts(ticks[call], widths)
     lead = bits.number_at(@bytes, 8 * leads_at + call * @lead_width, @lead_width)
     tail = bits.number_at(tails, tails_at + call * width, width)
+    prove lead == lead_of(ticks[call], widths) and tail == ticks[call] % (1 << width)
     unpacked[call] = (((Int(buckets[call]) << @lead_width) + lead) << width) + tail
   }
 
@@ -221,11 +226,34 @@ pub spec fn is_so_many(micros: Int, count: Int, micros_per_tick: Int) -> Bool {
 inline fn Page.tail_width(self) -> TailWidth { TailWidth(@bytes[tail_width_at]) }
 
 // Returns each call's bucket, which is the one after the last that ends before the call.
-inline fn Page.buckets(self) -> [u8; page_size] {
+inline fn Page.buckets(
+  self,
+  ticks: ProofOnly<List<Int>>,
+  tail_width: ProofOnly<TailWidth>,
+) -> [u8; page_size] {
+  spec widths = (@lead_width, tail_width)
+
+  proved require fit(ticks, widths)
+  proved require every bucket in 0..bucket_count {
+    is_end(ticks, widths, bucket, @bytes[ends_at + bucket])
+  }
+
+  claim every call in 0..page_size { result[call] == bucket_of(ticks[call], widths) }
+
+  proof buckets_ascend(ticks, widths)
   var buckets = [u8(0); page_size]
   for bucket in 0..bucket_count {
+    invariant every call in 0..page_size {
+      buckets[call] == min(bucket_of(ticks[call], widths), bucket)
+    }
+
     end = @bytes[ends_at + bucket]
+    prove every call in 0..page_size { (end <= call) == (bucket_of(ticks[call], widths) > bucket) }
     for call in 0..page_size {
+      invariant every k in 0..page_size {
+        buckets[k] == min(bucket_of(ticks[k], widths), bucket + Int(k < call))
+      }
+
       buckets[call] = if end <= u8(call) { u8(bucket + 1) } else { buckets[call] }
     }
   }

@@ -2,10 +2,11 @@
 // calls go in a new one, along with the calls of any that it replaces. The newest volume is small
 // and is replaced often, and the oldest seldom.
 
-part across
+part across, proofs/across
 
 import cpu/simd512
 import ./alphabet { Reason }
+import ./counting
 import ./limits { Count }
 import ./sequence { Sequence }
 import ./share { Share, one_in }
@@ -51,6 +52,7 @@ pub spec fn Shelf.can_replace(self, from: Int, calls: Int) -> Bool {
 
 pub fn Shelf.new(reasons: [Reason], smallest_share: Share) -> Shelf {
   claim result.reasons == reasons and result.smallest_share == smallest_share
+  claim result.slots.size == 1
 
   Shelf {
     calls: reasons.size,
@@ -113,7 +115,9 @@ pub inline fn Shelf.winners(self, asked: Share, from: Size, to: Size) -> List<Ta
   require from <= to <= @calls
   proved require asked.is_at_least(@smallest_share)
   claim are_winners(result, @reasons[from..to], asked)
+  claim @slots.size > 1 or is_short(to - from, asked) or Sequence.search never called
   claim before Sequence.search(_, first, last, _) { is_short(last - first, asked) }
+  claim Sequence.search.calls.size <= @slots.size
 
   slot = @slot_at(from)
   if to > slot.to { return @winners_across(asked, from, to) }

@@ -31,6 +31,7 @@ inline fn Sequence.unpack_in_segment(self, from: Size, edit out: [Reason]) {
   claim @has_calls_at(from, out)
 
   (start, end) = (@start_at(from), @end_at(from + out.size))
+  proof can_unpack(self, start, from, end, from + out.size)
   (before, through) = (start.rank(rare_digit), end.rank(rare_digit))
   rare_ids = @rare_row(start).groups(before / group_size, through.ceil_div(group_size))
   digits = @digits_of(from, from + out.size)
@@ -38,8 +39,21 @@ inline fn Sequence.unpack_in_segment(self, from: Size, edit out: [Reason]) {
   // With the common ids and the rare ones in one list, choosing between them takes no branch.
   ids = start.own.common[..] + rare_ids
   var next_rare = 16 + before % group_size
+  spec (calls, offset) = (start.own.model.calls, from % segment_size)
   for k, digit in digits[from % line_size..][..out.size] {
-    out[k] = @reasons[ids[if digit == rare_digit { next_rare } else { Int(digit) }]]
+    invariant next_rare == 16 + before % group_size + calls.rare_before(offset + k) - before
+      and next_rare >= 16
+    invariant every done in 0..k { alphabet.is_id_of(@ids[from + done], out[done], @reasons) }
+
+    proof {
+      segments.finds_id(start.own, offset + k)
+      counting.counts_grow(calls.digits, u8(rare_digit), offset + k + 1, offset + out.size)
+      prove digit == calls.digits[offset + k] and calls.ids[offset + k] == @ids[from + k]
+    }
+
+    id = ids[if digit == rare_digit { next_rare } else { Int(digit) }]
+    prove id == @ids[from + k]
+    out[k] = @reasons[id]
     next_rare += Int(digit == rare_digit)
   }
 }

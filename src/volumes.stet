@@ -73,6 +73,7 @@ pub inline fn Volume.winners(self, asked: Share, from: Size, to: Size) -> List<T
   proved require asked.is_at_least(@smallest_share)
   claim are_winners(result, @reasons[from..to], asked)
   claim before Sequence.search(_, first, last, _) { is_short(last - first, asked) }
+  claim Sequence.search.calls.size <= Int(is_short(to - from, asked))
 
   cutoff = asked.cutoff(to - from)
   found = @find(asked, from, to, cutoff)
@@ -99,6 +100,7 @@ pub inline fn Volume.count_above(self, reason: Reason, from: Size, to: Size, cut
 
   taken = @census else never
   id = taken.id_of(@sequence, reason) else return 0
+  proof counts_by_reason(self, id, from, to)
   taken.count_above(@sequence, id, from, to, cutoff)
 }
 
@@ -130,6 +132,7 @@ inline fn Volume.find(self, _asked: Share, from: Size, to: Size, cutoff: Size) -
     and cutoff == (to - from) * _asked.part / _asked.whole
   claim @sequence.is_answer(result, from, to, cutoff)
   claim before Sequence.search(_, first, last, _) { is_short(last - first, _asked) }
+  claim Sequence.search.calls.size <= Int(is_short(to - from, _asked))
 
   for tried, tier in @tiers {
     invariant is_short(to - from, _asked) or not has_tier_for(@tiers[..tried], _asked)

@@ -187,3 +187,22 @@ proof fn finds_bucket(ticks: [Int], widths: Widths, wanted: Int, start: Int, end
 
   if start > 0 and ticks[start - 1] >= wanted { keeps_order(wanted, ticks[start - 1], widths) }
 }
+
+proof fn buckets_ascend(ticks: [Int], widths: Widths) {
+  require fit(ticks, widths)
+  claim every later in 0..=page_size {
+    every earlier in 0..=later {
+      0 <= bucket_of(ticks[earlier], widths) <= bucket_of(ticks[later], widths)
+    }
+  } by {
+    keeps_order(ticks[earlier], ticks[later], widths)
+  }
+}
+
+proof fn is_its_parts(ticks: Int, widths: Widths) {
+  spec coarse = (bucket_of(ticks, widths) << widths.0) + lead_of(ticks, widths)
+
+  require ticks >= 0
+
+  claim coarse == ticks >> widths.1 and (coarse << widths.1) + ticks % (1 << widths.1) == ticks
+}

@@ -137,3 +137,22 @@ proof fn tallies_rare(
   require position < calls.digits.size, calls.digits[position] == rare_digit
   claim calls.are_tallied(counts, peak, start, position + 1)
 }
+
+// A call's id is its digit's, or else the next in the row.
+pub proof fn finds_id(segment: Segment, position: Int) {
+  spec calls = segment.model.calls
+  spec digit = calls.digits[position]
+
+  require 0 <= position < calls.ids.size
+
+  claim position < calls.digits.size and digit <= rare_digit
+  claim calls.rare_before(position + 1) == calls.rare_before(position) + Int(digit == rare_digit)
+  claim if digit == rare_digit {
+    segment.model.rare.get(calls.rare_before(position)) == calls.ids[position]
+  } else {
+    segment.common[digit] == calls.ids[position]
+  }
+
+  unpack(segment)
+  counting.counts_next(calls.digits, u8(rare_digit), position)
+}

@@ -150,3 +150,23 @@ pub proof fn ids_are_listed(found: [Found], id: Id) {
 
   if found.size > 0 { ids_are_listed(found[..found.size - 1], id) }
 }
+
+// What it takes to read the calls between two ends in one segment.
+proof fn can_unpack(log: Sequence, start: End, from: Int, end: End, to: Int) {
+  spec model = start.own.model
+  spec edge = start.segment * segment_size
+
+  require log.has_end(start, from), log.has_end(end, to), start.segment == end.segment, from <= to
+
+  claim start.running(rare_digit) == model.calls.rare_before(from - edge)
+    and end.running(rare_digit) == model.calls.rare_before(to - edge)
+  claim start.running(rare_digit) <= end.running(rare_digit) <= min(model.rare.size, segment_size)
+  claim model.rare.size % group_size == 0
+  claim model.calls.ids == chunk_of(log.ids, start.segment, segment_size)
+
+  ranks_grow(log, start, from, end, to, rare_digit)
+  counts_at_end(log, end, to, 0)
+  segments.unpack(start.own)
+  prove start.place.is_at(model.calls.digits, from - edge)
+    and end.place.is_at(model.calls.digits, to - edge)
+}

@@ -1,0 +1,250 @@
+// The lemmas about adding calls, for dominant.stet.
+
+part of dominant
+
+// The calls from `low` microseconds up to `high`. Both a period and a single time are such a range.
+spec fn within(times: [Moment], reasons: [Reason], low: Int, high: Int) -> [Reason] {
+  require times.size == reasons.size
+  decreases times.size
+
+  if times.is_empty() { return [] }
+
+  last = times.size - 1
+  earlier = within(times[..last], reasons[..last], low, high)
+  if low <= times[last].micros() < high { earlier + [reasons[last]] } else { earlier }
+}
+
+// What merging does for each time and each period.
+proof fn adds_batch(
+  times: [Moment],
+  reasons: [Reason],
+  batch_times: [Moment],
+  batch_reasons: [Reason],
+) {
+  spec all_times = merged(times, times, batch_times, batch_times)
+  spec all_reasons = merged(times, reasons, batch_times, batch_reasons)
+
+  require times.size == reasons.size, batch_times.size == batch_reasons.size
+  require in_order(batch_times, 0, batch_times.size)
+
+  claim every time: Moment {
+    calls_at(all_times, all_reasons, time)
+      == calls_at(times, reasons, time) + calls_at(batch_times, batch_reasons, time)
+  } by {
+    is_one_time(times, reasons, time)
+    is_one_time(batch_times, batch_reasons, time)
+    is_one_time(all_times, all_reasons, time)
+    merges_one_time(times, reasons, batch_times, batch_reasons, time.micros())
+  }
+
+  claim every start: Moment {
+    every end: Moment {
+      are_same_calls(
+        calls_between(all_times, all_reasons, start, end),
+        calls_between(times, reasons, start, end)
+          + calls_between(batch_times, batch_reasons, start, end),
+      )
+    }
+  } by {
+    is_period(times, reasons, start, end)
+    is_period(batch_times, batch_reasons, start, end)
+    is_period(all_times, all_reasons, start, end)
+    merges_range(times, reasons, batch_times, batch_reasons, start.micros(), end.micros())
+  }
+}
+
+proof fn merges_range(
+  times: [Moment],
+  reasons: [Reason],
+  batch_times: [Moment],
+  batch_reasons: [Reason],
+  low: Int,
+  high: Int,
+) {
+  require times.size == reasons.size, batch_times.size == batch_reasons.size
+  claim are_same_calls(
+    within(
+      merged(times, times, batch_times, batch_times),
+      merged(times, reasons, batch_times, batch_reasons),
+      low,
+      high,
+    ),
+    within(times, reasons, low, high) + within(batch_times, batch_reasons, low, high),
+  )
+  decreases times.size + batch_times.size
+
+  (last, batch_last) = (times.size - 1, batch_times.size - 1)
+  if batch_last >= 0 {
+    if last >= 0 and times[last] > batch_times[batch_last] {
+      merges_range(times[..last], reasons[..last], batch_times, batch_reasons, low, high)
+    } else {
+      merges_range(
+        times,
+        reasons,
+        batch_times[..batch_last],
+        batch_reasons[..batch_last],
+        low,
+        high,
+      )
+    }
+  }
+}
+
+proof fn merges_one_time(
+  times: [Moment],
+  reasons: [Reason],
+  batch_times: [Moment],
+  batch_reasons: [Reason],
+  at: Int,
+) {
+  require times.size == reasons.size, batch_times.size == batch_reasons.size
+  require in_order(batch_times, 0, batch_times.size)
+  claim within(
+    merged(times, times, batch_times, batch_times),
+    merged(times, reasons, batch_times, batch_reasons),
+    at,
+    at + 1,
+  ) == within(times, reasons, at, at + 1) + within(batch_times, batch_reasons, at, at + 1)
+  decreases times.size + batch_times.size
+
+  (last, batch_last) = (times.size - 1, batch_times.size - 1)
+  if batch_last >= 0 {
+    if last >= 0 and times[last] > batch_times[batch_last] {
+      merges_one_time(times[..last], reasons[..last], batch_times, batch_reasons, at)
+      if times[last].micros() == at { has_none_later(batch_times, batch_reasons, at, at + 1) }
+    } else {
+      merges_one_time(times, reasons, batch_times[..batch_last], batch_reasons[..batch_last], at)
+    }
+  }
+}
+
+proof fn has_none_later(times: [Moment], reasons: [Reason], low: Int, high: Int) {
+  require times.size == reasons.size, in_order(times, 0, times.size)
+  require times.is_empty() or times[times.size - 1].micros() < low
+  claim within(times, reasons, low, high).is_empty()
+  decreases times.size
+
+  if times.size > 0 {
+    has_none_later(times[..times.size - 1], reasons[..times.size - 1], low, high)
+  }
+}
+
+proof fn ascends(times: [Moment]) {
+  require in_order(times, 0, times.size)
+  claim every time in times { times[0] <= time }
+}
+
+proof fn is_one_time(times: [Moment], reasons: [Reason], time: Moment) {
+  require times.size == reasons.size
+  claim calls_at(times, reasons, time) == within(times, reasons, time.micros(), time.micros() + 1)
+
+  prove every calls in 0..=times.size {
+    range_list(0, calls).filter(call => times[call] == time).map(call => reasons[call])
+      == within(times[..calls], reasons[..calls], time.micros(), time.micros() + 1)
+  }
+}
+
+proof fn is_period(times: [Moment], reasons: [Reason], start: Moment, end: Moment) {
+  require times.size == reasons.size
+  claim calls_between(times, reasons, start, end)
+    == within(times, reasons, start.micros(), end.micros())
+
+  prove every calls in 0..=times.size {
+    range_list(0, calls).filter(call => start <= times[call] < end).map(call => reasons[call])
+      == within(times[..calls], reasons[..calls], start.micros(), end.micros())
+  }
+}
+
+// Calls that are in order of time are settled by those at each time.
+proof fn same_at_each_time(
+  times: [Moment],
+  reasons: [Reason],
+  other_times: [Moment],
+  other_reasons: [Reason],
+) {
+  require times.size == reasons.size, other_times.size == other_reasons.size
+  require in_order(times, 0, times.size), in_order(other_times, 0, other_times.size)
+  require every time: Moment {
+    calls_at(times, reasons, time) == calls_at(other_times, other_reasons, time)
+  }
+
+  claim times == other_times and reasons == other_reasons
+  decreases times.size
+
+  (last, other_last) = (times.size - 1, other_times.size - 1)
+  if last >= 0 { has_no_later_end(times, reasons, other_times, other_reasons) }
+  if other_last >= 0 { has_no_later_end(other_times, other_reasons, times, reasons) }
+  if last >= 0 {
+    prove other_last >= 0 and times[last] == other_times[other_last]
+    drops_last(times, reasons, times[last])
+    drops_last(other_times, other_reasons, times[last])
+    prove calls_at(times, reasons, times[last]).last() == reasons[last]
+    prove reasons[last] == other_reasons[other_last]
+    prove every time: Moment {
+      calls_at(times[..last], reasons[..last], time)
+        == calls_at(other_times[..other_last], other_reasons[..other_last], time)
+    } by {
+      drops_last(times, reasons, time)
+      drops_last(other_times, other_reasons, time)
+    }
+
+    same_at_each_time(
+      times[..last],
+      reasons[..last],
+      other_times[..other_last],
+      other_reasons[..other_last],
+    )
+  }
+}
+
+proof fn drops_last(times: [Moment], reasons: [Reason], time: Moment) {
+  spec last = times.size - 1
+
+  require 0 < times.size == reasons.size
+
+  claim calls_at(times, reasons, time)
+    == calls_at(times[..last], reasons[..last], time)
+      + if times[last] == time { [reasons[last]] } else { [] }
+
+  is_one_time(times, reasons, time)
+  is_one_time(times[..last], reasons[..last], time)
+}
+
+proof fn has_no_later_end(
+  times: [Moment],
+  reasons: [Reason],
+  other_times: [Moment],
+  other_reasons: [Reason],
+) {
+  spec end = times[times.size - 1]
+
+  require 0 < times.size == reasons.size, other_times.size == other_reasons.size
+  require in_order(other_times, 0, other_times.size)
+  require calls_at(times, reasons, end) == calls_at(other_times, other_reasons, end)
+
+  claim other_times.size > 0 and end <= other_times[other_times.size - 1]
+
+  drops_last(times, reasons, end)
+  is_one_time(other_times, other_reasons, end)
+  if other_times.is_empty() or other_times[other_times.size - 1] < end {
+    has_none_later(other_times, other_reasons, end.micros(), end.micros() + 1)
+  }
+}
+
+// Tallies that are in order, with no reason twice, are settled by which they are.
+proof fn same_in_order(these: [Tally], those: [Tally]) {
+  require are_in_order(these), are_in_order(those)
+  require (every tally in these { those.has(tally) }) and every tally in those { these.has(tally) }
+  require every reason: Reason {
+    these.count(tally => tally.reason == reason) <= 1
+      and those.count(tally => tally.reason == reason) <= 1
+  }
+
+  claim these == those
+  decreases these.size
+
+  if these.size > 0 {
+    prove those.size > 0 and these[these.size - 1] == those[those.size - 1]
+    same_in_order(these[..these.size - 1], those[..those.size - 1])
+  }
+}
