@@ -65,7 +65,6 @@ pub fn Calendar.unpack(self, from: Count, room: Count) -> List<Moment> {
 
   var times = List.filled(@calls - from + room, Moment.epoch())
   for number, era in @eras {
-    invariant times.size == @calls - from + room
     invariant every k in from..(if number == 0 { 0 } else { @eras[number - 1].to }) {
       times[k - from] == @times[k]
     }

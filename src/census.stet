@@ -111,12 +111,10 @@ inline fn Census.bounds(self, log: Sequence, id: Id, position: Size) -> Bounds {
 
   // A common reason has a mark for every stretch, and needs no search.
   if stretch < own.size and own[stretch] / mark_scale == stretch {
-    prove falls_at(own, stretch, stretch)
     return Bounds { least: calls_in(own, stretch), most: calls_in(own, stretch + 1) }
   }
 
   earlier = own.partition_point(mark => mark / mark_scale < stretch)
-  prove falls_at(own, stretch, earlier)
   has_calls = own.get(earlier) is some(mark) and mark / mark_scale == stretch
   Bounds { least: calls_in(own, earlier), most: calls_in(own, earlier + Int(has_calls)) }
 }
@@ -158,8 +156,6 @@ fn mark_round(
 
   counted = parallel.filled_by(count, k => count_stretch(log, stretch_size, first + k))
   for done, found in counted {
-    invariant are_marked(marks, log, stretch_size, first + done)
-
     mark_stretch(edit marks, found, log, stretch_size, first + done)
   }
 }
@@ -216,11 +212,7 @@ fn ids_of(reasons: [Reason]) -> Map<Reason, Id> {
 
   var ids = Map<Reason, Id>()
   ids.reserve(reasons.size)
-  for id, reason in reasons {
-    invariant are_ids(ids, reasons[..id])
-
-    ids[reason] = Id(id)
-  }
+  for id, reason in reasons { ids[reason] = Id(id) }
 
   ids
 }

@@ -45,7 +45,6 @@ pub fn merge(
 
   var left = times.size - batch_times.size, batch_left = batch_times.size
   while batch_left > 0 {
-    invariant 0 <= left <= old_times.size and 0 <= batch_left <= batch_times.size
     invariant times[..left] == old_times[..left] and reasons[..left] == old_reasons[..left]
 
     // What has been written is the end of the whole.
@@ -65,11 +64,6 @@ pub fn merge(
       ) + reasons[left + batch_left..]
 
     decreases left + batch_left
-
-    proof {
-      takes_last(old_times, old_times, batch_times, batch_times, left, batch_left)
-      takes_last(old_times, old_reasons, batch_times, batch_reasons, left, batch_left)
-    }
 
     place = left + batch_left - 1
     if left > 0 and times[left - 1] > batch_times[batch_left - 1] {

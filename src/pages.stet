@@ -153,8 +153,6 @@ pub inline fn Page.unpack(self, tails: [u8], ticks: ProofOnly<List<Int>>) -> [In
   buckets = @buckets(ticks, proof_only(width))
   var unpacked = [0; page_size]
   for call in 0..page_size {
-    invariant every done in 0..call { unpacked[done] == ticks[done] }
-
     proof is_its_parts(ticks[call], widths)
     lead = bits.number_at(@bytes, 8 * leads_at + call * @lead_width, @lead_width)
     tail = bits.number_at(tails, tails_at + call * width, width)
@@ -248,12 +246,7 @@ inline fn Page.buckets(
     }
 
     end = @bytes[ends_at + bucket]
-    prove every call in 0..page_size { (end <= call) == (bucket_of(ticks[call], widths) > bucket) }
     for call in 0..page_size {
-      invariant every k in 0..page_size {
-        buckets[k] == min(bucket_of(ticks[k], widths), bucket + Int(k < call))
-      }
-
       buckets[call] = if end <= u8(call) { u8(bucket + 1) } else { buckets[call] }
     }
   }

@@ -134,11 +134,7 @@ pub inline fn RareRow.groups(self, first: Rank, end: Rank) -> List<Id> {
 
   var ids = List<Id>()
   ids.reserve_exact((end - first) * group_size)
-  for index in first..end {
-    invariant ids == @ids[first * group_size..index * group_size]
-
-    ids.extend(@ids_of(index))
-  }
+  for index in first..end { ids.extend(@ids_of(index)) }
 
   ids
 }

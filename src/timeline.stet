@@ -153,8 +153,6 @@ simd fn Timeline.unpack_chunk(self, from: Size, edit out: [Moment]) {
   simd512.enable()
   var done = 0
   while done < out.size {
-    invariant 0 <= done <= out.size and out[..done] == @times[from..from + done]
-
     size = min(page_size - (from + done) % page_size, out.size - done)
     @unpack_in_page(from + done, edit out[done..done + size])
     done += size

@@ -51,9 +51,7 @@ inline fn Sequence.unpack_in_segment(self, from: Size, edit out: [Reason]) {
       prove digit == calls.digits[offset + k] and calls.ids[offset + k] == @ids[from + k]
     }
 
-    id = ids[if digit == rare_digit { next_rare } else { Int(digit) }]
-    prove id == @ids[from + k]
-    out[k] = @reasons[id]
+    out[k] = @reasons[ids[if digit == rare_digit { next_rare } else { Int(digit) }]]
     next_rare += Int(digit == rare_digit)
   }
 }

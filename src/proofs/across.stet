@@ -8,6 +8,8 @@ proof fn adds_up(log: Shelf, reason: Reason, from: Size, to: Size) {
   claim log.reasons[from..to].count_of(reason) == total(k => log.count_in(k, reason, from, to))
 
   counting.counts_slice(log.reasons, reason, from, to)
+
+  // Each slot ends where the next starts, so the differences cancel.
   counts_slot(log, 0, reason, from, to)
   if log.slots.size > 1 { counts_slot(log, 1, reason, from, to) }
   if log.slots.size > 2 { counts_slot(log, 2, reason, from, to) }
@@ -25,7 +27,6 @@ proof fn counts_slot(log: Shelf, number: Int, reason: Reason, from: Size, to: Si
       - counting.occurrences(log.reasons, reason, start)
 
   counting.counts_slice(log.reasons, reason, start, end)
-  prove slot.volume.reasons[slot.place_of(from)..slot.place_of(to)] == log.reasons[start..end]
 }
 
 // A reason that's within each slot's limit is within the whole range's.
@@ -36,12 +37,4 @@ proof fn limits_add_up(log: Shelf, share: Share, from: Size, to: Size) {
   (first, second, third) =
     (log.size_in(0, from, to), log.size_in(1, from, to), log.size_in(2, from, to))
   prove first + second + third == to - from
-  shares_add_up(share, first, second)
-  shares_add_up(share, first + second, third)
-}
-
-proof fn shares_add_up(share: Share, a: Int, b: Int) {
-  require a >= 0, b >= 0
-  claim a * share.part / share.whole + b * share.part / share.whole
-    <= (a + b) * share.part / share.whole
 }

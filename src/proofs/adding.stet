@@ -31,6 +31,7 @@ proof fn adds_batch(
     calls_at(all_times, all_reasons, time)
       == calls_at(times, reasons, time) + calls_at(batch_times, batch_reasons, time)
   } by {
+    // All three lists are put in terms of `within`.
     is_one_time(times, reasons, time)
     is_one_time(batch_times, batch_reasons, time)
     is_one_time(all_times, all_reasons, time)
@@ -46,6 +47,7 @@ proof fn adds_batch(
       )
     }
   } by {
+    // The same goes for a period.
     is_period(times, reasons, start, end)
     is_period(batch_times, batch_reasons, start, end)
     is_period(all_times, all_reasons, start, end)
@@ -175,11 +177,8 @@ proof fn same_at_each_time(
   if last >= 0 { has_no_later_end(times, reasons, other_times, other_reasons) }
   if other_last >= 0 { has_no_later_end(other_times, other_reasons, times, reasons) }
   if last >= 0 {
-    prove other_last >= 0 and times[last] == other_times[other_last]
     drops_last(times, reasons, times[last])
     drops_last(other_times, other_reasons, times[last])
-    prove calls_at(times, reasons, times[last]).last() == reasons[last]
-    prove reasons[last] == other_reasons[other_last]
     prove every time: Moment {
       calls_at(times[..last], reasons[..last], time)
         == calls_at(other_times[..other_last], other_reasons[..other_last], time)
@@ -207,9 +206,9 @@ proof fn drops_last(times: [Moment], reasons: [Reason], time: Moment) {
       + if times[last] == time { [reasons[last]] } else { [] }
 
   is_one_time(times, reasons, time)
-  is_one_time(times[..last], reasons[..last], time)
 }
 
+// Other calls that have the same ones at the latest time can't end earlier.
 proof fn has_no_later_end(
   times: [Moment],
   reasons: [Reason],
@@ -223,12 +222,6 @@ proof fn has_no_later_end(
   require calls_at(times, reasons, end) == calls_at(other_times, other_reasons, end)
 
   claim other_times.size > 0 and end <= other_times[other_times.size - 1]
-
-  drops_last(times, reasons, end)
-  is_one_time(other_times, other_reasons, end)
-  if other_times.is_empty() or other_times[other_times.size - 1] < end {
-    has_none_later(other_times, other_reasons, end.micros(), end.micros() + 1)
-  }
 }
 
 // Tallies that are in order, with no reason twice, are settled by which they are.

@@ -20,7 +20,6 @@ proof fn skips_stretch(own: [Mark], log: Sequence, id: Id, stretch_size: Int, st
   claim is_marked(own, log, id, stretch_size, stretch + 1)
 
   counting.counts_grow(log.ids, id, stretch * stretch_size, (stretch + 1) * stretch_size)
-  prove falls_at(own, stretch, own.size)
 }
 
 // What a reason's marks say about its calls before a position.
@@ -56,12 +55,4 @@ proof fn has_bounds(taken: Census, log: Sequence, id: Id, position: Int) {
 
   count = log.calls / taken.stretch_size + 1
   prove is_marked(own, log, id, taken.stretch_size, count)
-  prove 0 <= stretch < count and start <= position < end and log.calls < count * taken.stretch_size
-  prove end == (stretch + 1) * taken.stretch_size
-  prove falls_at(own, count, own.size)
-  sequence.stops_at_end(log, count * taken.stretch_size)
-  sequence.stops_at_end(log, end)
-  counting.counts_grow(log.ids, id, start, position)
-  counting.counts_grow(log.ids, id, position, end)
-  counting.counts_grow(log.ids, id, min(end, log.calls), log.calls)
 }

@@ -48,24 +48,3 @@ pub proof fn keeps_order(times: [Moment], batch: [Moment]) {
     }
   }
 }
-
-// One step of `merged`, on the first so many of each list.
-proof fn takes_last<T: Exact>(
-  times: [Moment],
-  items: [T],
-  batch_times: [Moment],
-  batch_items: [T],
-  left: Int,
-  batch_left: Int,
-) {
-  spec is_old = left > 0 and times[left - 1] > batch_times[batch_left - 1]
-  spec rest = left - Int(is_old)
-  spec batch_rest = batch_left - Int(not is_old)
-
-  require 0 <= left <= times.size == items.size,
-    0 < batch_left <= batch_times.size == batch_items.size
-
-  claim merged(times[..left], items[..left], batch_times[..batch_left], batch_items[..batch_left])
-    == merged(times[..rest], items[..rest], batch_times[..batch_rest], batch_items[..batch_rest])
-      + [if is_old { items[rest] } else { batch_items[batch_rest] }]
-}

@@ -194,8 +194,6 @@ proof fn buckets_ascend(ticks: [Int], widths: Widths) {
     every earlier in 0..=later {
       0 <= bucket_of(ticks[earlier], widths) <= bucket_of(ticks[later], widths)
     }
-  } by {
-    keeps_order(ticks[earlier], ticks[later], widths)
   }
 }
 

@@ -152,7 +152,4 @@ pub proof fn finds_id(segment: Segment, position: Int) {
   } else {
     segment.common[digit] == calls.ids[position]
   }
-
-  unpack(segment)
-  counting.counts_next(calls.digits, u8(rare_digit), position)
 }

@@ -166,7 +166,6 @@ proof fn can_unpack(log: Sequence, start: End, from: Int, end: End, to: Int) {
 
   ranks_grow(log, start, from, end, to, rare_digit)
   counts_at_end(log, end, to, 0)
-  segments.unpack(start.own)
   prove start.place.is_at(model.calls.digits, from - edge)
     and end.place.is_at(model.calls.digits, to - edge)
 }
