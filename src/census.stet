@@ -93,8 +93,9 @@ pub inline fn Census.count_above(
   @settle(log, id, to, end) - @settle(log, id, from, start)
 }
 
-// A reason takes a list, its allocation and an entry in the map, besides its marks.
-pub fn Census.size_in_bytes(self) -> Int { @marks.sum(own => 80 + 8 * own.size) }
+// A reason takes a list and an entry in the map, besides its marks. Those take 8 bytes each, and up
+// to an eighth more since short lists are rounded up.
+pub fn Census.size_in_bytes(self) -> Int { @marks.sum(own => 80 + 9 * own.size) }
 
 inline fn Census.bounds(self, log: Sequence, id: Id, position: Size) -> Bounds {
   proved require @is_for(log) and id < log.reasons.size and position <= log.calls

@@ -1,6 +1,7 @@
 // Grows the log of office_hours.stet by minutes, by days and by very late calls. Its answers have
 // to be those of the log that's built at once, and its costs within their limits against that
 // one's.
+import bytes
 import dominant { CallLog, Reason, Share }
 import random
 import ./lib/office { Question, days, made_up_question, made_up_reasons, made_up_times, opening }
@@ -13,7 +14,7 @@ const tries = 4
 
 data Calls { times: List<Moment>, reasons: List<Reason> }
 data TooSlow { what: Text }
-data TooLarge { bytes: Int, built_at_once: Int }
+data WrongSize { estimate: Int, held: Int, built_at_once: Int }
 
 fn Calls.before(self, time: Moment) -> Size { @times.partition_point(call => call < time) }
 
@@ -88,10 +89,14 @@ fn compare(grown: CallLog, built: CallLog, asked: [Question]) {
     (time_to_ask(grown, years), time_to_ask(grown, hour))
   })
 
-  (bytes, built_at_once) = (grown.size_in_bytes(), built.size_in_bytes())
-  Console.print("  {bytes / 1_000_000} MB, against {built_at_once / 1_000_000}")
-  if 2 * bytes > 3 * built_at_once { fail TooLarge { bytes, built_at_once } }
+  (estimate, held, built_at_once) = (grown.size_in_bytes(), measured(grown), measured(built))
+  Console.print("  {held} bytes, estimated at {estimate}, against {built_at_once}")
+  if 2 * held > 3 * built_at_once or (estimate - held).abs() > held / 100 {
+    fail WrongSize { estimate, held, built_at_once }
+  }
 }
+
+fn measured(log: CallLog) -> Int { bytes.memory_size(log) else panic("a log can be measured") }
 
 fn main() {
   var rng = random.new(1)
