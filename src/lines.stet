@@ -3,7 +3,6 @@
 
 part proofs/lines
 
-import arrays
 import masks
 import ./counting { occurrences }
 
@@ -104,7 +103,8 @@ pub inline fn Line.digits(
   for run in 0..4 {
     invariant every k in 0..64 * run { digits[k] == all[start + k] }
 
-    words = arrays.map([0, 1, 2, 3], bit => @bytes.load_le64(word_at(4 * run + bit)))
+    var words = [u64(0); 4]
+    for bit in 0..4 { words[bit] = @bytes.load_le64(word_at(4 * run + bit)) }
     digits[64 * run..64 * run + 64].copy_from(digits_in(words, all, proof_only(start + 64 * run)))
   }
 
