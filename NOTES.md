@@ -14,10 +14,7 @@ None.
 8. A refused batch changes nothing.
 
 ## Other rules
-- A batch may be of any size or empty, and may bring new codes. Its calls count in the very next answer, and the smallest share stays what it was.
-- A late call counts in the periods that its own time is in, however late it is, and moves the calls after it to later positions. Among calls with the same time, those added later come later. None is dropped as a duplicate.
-- A batch is refused just as a build is, and the position that's given is within the batch.
-- An index without times takes a batch at its end, and its old positions stay.
+- A late call moves the calls that are later than it to later positions in the log's index. No call is dropped as a duplicate.
 - On the load that the package is tuned for, against building the whole log at once: adding a minute's calls, some up to an hour late, averages under a hundredth of a build, and a day's under a tenth. A batch that's later than that may cost a few builds. A grown log's queries average at most five times as long, and it holds at most half as much again. A log that's never added to pays no more than about a tenth for being able to grow.
 - A log's estimate of its size covers all that it holds. There's no other limit on memory.
 - A log can't be saved.

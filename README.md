@@ -1,5 +1,5 @@
 # dominant
-Names every reason that makes up more than a chosen share of the calls in any period, with its exact count. On a typical log of a hundred million calls, at shares from 1% up, that takes about half a microsecond, whether the period is an hour or years. [Speed](#speed) says what's slower.
+Names every reason that makes up more than a chosen share of the calls in any period, with its exact count. On a typical log of a hundred million calls, at shares from 1% up, that takes about half a microsecond, whether the period is an hour or years. [Speed](#speed) says what's slower. A log can [take new calls](#a-growing-log), late ones too.
 
 Add it to a program with `stet add DIR agency/dominant`, where DIR is this folder.
 
@@ -25,12 +25,41 @@ That prints `reason 7: 2 of 4 calls`. Reasons 12 and 30 are at exactly 25% of th
 |-|-|-|
 | `Share.percent(5)`, `Share.fraction(1, 3)` | Makes an exact share, from 0 to 100%. | `NotAShare` |
 | `CallLog.new(times, reasons, smallest_share)` | Builds a log from each call's time and reason code (any `u32`), in order of time. | `UnequalLists`, `OutOfOrder` |
+| `log.add(times, reasons)` | Adds a batch, which is given as for a build. Its calls may be late by any amount. | `UnequalLists`, `OutOfOrder` |
 | `log.above(share, start, end)` | Answers for the calls from `start` up to, but not including, `end`. | `ShareTooSmall`, `BackwardPeriod` |
 | `Index.new(reasons, smallest_share)` | Builds a smaller index that has no times. | |
+| `index.add(reasons)` | Adds calls at its end. The old ones keep their positions. | |
 | `index.above(share, from, to)` | Answers for the calls at positions `from..to`. | `ShareTooSmall`, `BadRange` |
 | `size_in_bytes()` | Estimates the memory that a log or an index holds. | |
 
-An answer has the period's number of `calls`, and its `reasons`, with the most common first. `ShareTooSmall` has the `limit`, and so does its message. Neither a log nor an index changes once it's built.
+An answer has the period's number of `calls`, and its `reasons`, with the most common first. `ShareTooSmall` has the `limit`, and so does its message.
+
+## A growing log
+```stet
+var log = CallLog.new([start, start + 5m, start + 20m], [7, 12, 7], Share.percent(1))
+log.add([start + 40m, start + 2h], [30, 12])
+
+// The first two of these are late.
+log.add([start + 10m, start + 40m, start + 3h], [30, 30, 99])
+
+answer = log.above(Share.percent(25), start, start + 1h)
+```
+That hour now has 6 calls, and the answer is reason 30 with 3, then 7 with 2. Added calls count at once, each at its own time and after any older calls with that time, and you needn't keep them. A batch may be empty, or bring new codes. One that's refused changes nothing, and the position in `OutOfOrder` is within the batch. The smallest share never changes.
+
+test/growing.stet grows the log of a hundred million calls that [Speed](#speed) describes, with a tenth of the new calls up to an hour late. These are its means on four shared cores of an AMD EPYC, where building that log at once takes 130 ms:
+
+| | Measured | Against a log built at once | Limit |
+|-|-:|-:|-:|
+| Adding a minute's calls, for two weeks | 0.21 ms | 0.0016 builds | 0.01 |
+| Adding a day's calls, for a year | 5.4 ms | 0.04 builds | 0.1 |
+| Adding a call from before the first | 400 ms | 3 builds | a few |
+| A query of any period | 0.5 µs | 1.0 to 1.1 times | 5 |
+| Memory | 345 MB | 1.08 times | 1.5 |
+
+- Asked over and over, the last hour takes 0.08 µs, and the three years up to the newest call 0.17 µs. The last day, month or year takes 2 to 3.3 times what it does on a log built at once.
+- A log that's never added to is the size that it was before logs could grow, and its queries are up to about 6% slower.
+- Most additions take less than the mean, and a few far more. About every five days of minutes, or three months of days, one builds the whole log again. That takes from 0.2 to 0.5 s, and **for that long it needs the 1,200 MB of raw calls as well.** A batch that's months late does the same. The addition after that, like the first after a build, takes about 25 ms.
+- A log with very many reasons pays more to grow. With a million, it went from 420 MB to about 880, a minute's calls took 7 ms, and the first addition took 1.5 s, or two builds.
 
 ## The demo
 `stet run demo/main.stet` makes up a year of calls, and prints:
@@ -51,6 +80,8 @@ The log is covered by blocks that overlap by half, at sizes that double (src/blo
 - **The ledger** has each candidate's running count at every segment, and at every 1,024 of its rare calls (src/ledger.stet). So a count reads a little at each end of the period, and nothing in between.
 - **The times** are in pages of 128 (src/timeline.stet). A small table guesses where a time falls, so that a query asks for nearly all of its memory at once.
 - **A short period,** of up to 8,192 calls, has no list (src/search.stet). Its segment's 15 common reasons are counted, and its rare calls are read only if one of those could be above the share.
+- **A log that grows** is kept in up to three volumes, each of which has all of the above (src/shelf.stet, src/calendar.stet). A batch is merged with the calls that are later than its first, and written as the newest volume. An older one is written again once as many calls as it holds have been written after it.
+- **A period across volumes** takes each one's winners, and counts them in the others (src/across.stet). For that, a grown log has a census, with every reason's running count in each segment that has it (src/census.stet).
 - **A limit below 1/256** gets further lists, for longer blocks, which only the shares that need them use (src/tiers.stet).
 
 ## Speed
@@ -78,27 +109,31 @@ Counting every call of a year takes over 100 ms. Other logs differ in these ways
 - The build uses every core, and takes 0.8 s on one. AVX-512 is used if it's there, and makes little difference.
 
 ## What's proved
-The claims are on `new` and `above` in dominant.stet. They hold for any log, limit and period, and compare an answer with a plain count of the lists that the log was built from (`Answer.is_right_for`).
+The claims are on `new`, `add` and `above` in dominant.stet. They hold for any log, limit, batches and period, and compare an answer with a plain count of the calls that the log was given (`Answer.is_right_for`).
 - **An answer is right.** It names each reason that's strictly above the share, once, and no other. Each count is exact, and so is the number of calls. The most common reason comes first, and among equal counts, the lowest code.
 - **A period has the calls from its start up to, but not including, its end,** and no others, whether it's given by times or by positions.
 - **A query is refused as too small exactly when its share is below the limit,** and the refusal has that limit. Otherwise it's refused only if its period is backward, or its positions are outside the index.
-- **A log is accepted exactly when it has a time for each reason, and the times are in order.**
+- **A log or a batch is accepted exactly when it has a time for each reason, and the times are in order.**
+- **A refused batch changes nothing,** and no batch changes the smallest share.
+- **After a batch, each time has the calls that it had, and then the batch's.** So no period loses a call, or gains one that wasn't added. An index has its old calls at their old positions, and then the new ones.
+- **How calls were split into batches, and how late they came, changes no answer.** Two logs with the same calls at each time have the same calls in every period and at every position (`batches_dont_matter`), and only one answer is right for those (`one_answer_is_right`).
 - **A share is just the fraction that it was made from,** and is refused only if it isn't from 0 to 100%.
-- **A long period is answered from a list,** and never by the search that short ones get. Long is over 8,192 calls. Below a share of 1/256, it also has to be 512 / share or more, so this says nothing of a share of 0.
-- **A query always ends, and never panics.** The same goes for a build, unless its ledger would take more than 2^56 bytes.
+- **A long period is answered from a list,** and never by the search that short ones get. Long is over 8,192 calls. Below a share of 1/256, it also has to be 512 / share or more, so this says nothing of a share of 0. In a grown log, a period is in at most three parts, however many batches there were, and this holds of each part.
+- **A query always ends, and never panics.** The same goes for a build or an addition, unless a ledger would take more than 2^56 bytes, or the log would have more than 2^48 calls, which no list can hold.
 
-The proofs go through all of the code that builds and reads the compressed log, the times, the lists and the ledger, on any number of cores. They take Stet's own library on trust, and say nothing of running out of memory, or of how long a call takes.
+The proofs go through all of the code that builds, reads and unpacks the compressed log, the times, the lists, the ledger and the census, on any number of cores. They take Stet's own library on trust, and say nothing of running out of memory, or of how long a call takes.
 
-`stet add` tells of about a hundred unproved guards, since it only makes a quick check. They're checked at run time, and the last claim above shows that none of those in a build or a query can fail, with its one exception. The rest are in `size_in_bytes`, and in a helper for the tests.
+`stet add` tells of about 150 unproved guards and two calls of `panic`, since it only makes a quick check. They're checked at run time, and the last claim above shows that none of those in a build, an addition or a query can fail, with its two exceptions. The rest are in `size_in_bytes`, and in a helper for the tests.
 
-To follow the proofs, start at `Index.find`. Each compressed type has a `ProofOnly` field with what it stands for, such as `Sequence.ids`, and claims that its bytes agree with that. Such fields take no memory, and a parameter like `_log` is read only by claims. Most lemmas are in src/proofs/.
+To follow the proofs, start at `Volume.find` for a query, and `CallLog.merge` for an addition. Each compressed type has a `ProofOnly` field with what it stands for, such as `Sequence.ids`, and claims that its bytes agree with that. Such fields take no memory, and a parameter like `_log` is read only by claims. Most lemmas are in src/proofs/.
 
 ## What's only tested
-- **That a long period costs little more than a short one.** That it gets a list is proved, but not what reading the list costs. The tests check the limit of 4 / share candidates, and test/long_periods.stet checks that a period 50 times as long takes under 10 times as long, at 1%, 0.1% and 0.01%.
+- **That a long period costs little more than a short one.** That it gets a list is proved, but not what reading the list costs. The tests check the limit of 4 / share candidates, and test/long_periods.stet checks that a period 50 times as long takes under 10 times as long, at 1%, 0.1% and 0.01%, in a grown index too.
+- **What growing costs,** in time and in memory. test/growing.stet checks the limits in the table above, taking "a few" as 5. It also checks that three years take under 5 times as long as the last hour, and that the estimate of the size is within 1% of what the log holds.
 - That a refusal for `OutOfOrder` has the first such position, and that refusals have the right details apart from the limit.
 - How shares and refusals are shown, and that equal shares are `==`.
 - That a skewed log is small, and that the guesses at times are close. No answer depends on either. Other logs can be larger than the lists that they came from, as Speed shows.
 
-The tests also compare answers with a plain count, for every range of short logs, periods across a segment's edge, random periods of longer logs of many shapes (test/odd_logs.stet), reasons that first come after millions of calls (test/late_reasons.stet), and 130 periods of a hundred million calls.
+The tests also compare answers with a plain count, for every range of short logs, periods across a segment's edge, random periods of longer logs of many shapes (test/odd_logs.stet), both built at once and grown, three years of daily batches (test/daily_batches.stet), reasons that first come after millions of calls (test/late_reasons.stet), and 130 periods of a hundred million calls.
 
 The speeds above are only measured.
