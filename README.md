@@ -54,12 +54,12 @@ test/growing.stet grows the log of a hundred million calls that [Speed](#speed) 
 | Adding a day's calls, for a year | 5.4 ms | 0.04 builds | 0.1 |
 | Adding a call from before the first | 400 ms | 3 builds | a few |
 | A query of any period | 0.5 µs | 1.0 to 1.1 times | 5 |
-| Memory | 345 MB | 1.08 times | 1.5 |
+| Memory | 369 MB | 1.16 times | 1.5 |
 
-- Asked over and over, the last hour takes 0.08 µs, and the three years up to the newest call 0.17 µs. The last day, month or year takes 2 to 3.3 times what it does on a log built at once.
+- Asked over and over, the last hour takes 0.08 µs, and the three years up to the newest call 0.17 µs. The last day, month or year takes about 2.3 times what it does on a log built at once.
 - A log that's never added to is the size that it was before logs could grow, and its queries are up to about 6% slower.
-- Most additions take less than the mean, and a few far more. About every five days of minutes, or three months of days, one builds the whole log again. That takes from 0.2 to 0.5 s, and **for that long it needs the 1,200 MB of raw calls as well.** A batch that's months late does the same. The addition after that, like the first after a build, takes about 25 ms.
-- A log with very many reasons pays more to grow. With a million, it went from 420 MB to about 880, a minute's calls took 7 ms, and the first addition took 1.5 s, or two builds.
+- Most additions take less than the mean, and a few far more. About every five days of minutes, or three months of days, one builds the whole log again. That takes from 0.2 to 0.5 s, and **for that long it needs the 1,200 MB of raw calls as well.** A batch that's months late does the same. The addition after that, like the first after a build, takes about 30 ms.
+- A log with very many reasons pays more to grow. With a million, it went from 420 MB to about 910, a minute's calls took 7 ms, and the first addition took 1.5 s, or two builds.
 
 ## The demo
 `stet run demo/main.stet` makes up a year of calls, and prints:
@@ -81,7 +81,7 @@ The log is covered by blocks that overlap by half, at sizes that double (src/blo
 - **The times** are in pages of 128 (src/timeline.stet). A small table guesses where a time falls, so that a query asks for nearly all of its memory at once.
 - **A short period,** of up to 8,192 calls, has no list (src/search.stet). Its segment's 15 common reasons are counted, and its rare calls are read only if one of those could be above the share.
 - **A log that grows** is kept in up to three volumes, each of which has all of the above (src/shelf.stet, src/calendar.stet). A batch is merged with the calls that are later than its first, and written as the newest volume. An older one is written again once as many calls as it holds have been written after it.
-- **A period across volumes** takes each one's winners, and counts them in the others (src/across.stet). For that, a grown log has a census, with every reason's running count in each segment that has it (src/census.stet).
+- **A period across volumes** takes each one's winners, and counts them in the others (src/across.stet). For that, a grown log has a census, with every reason's running count in each half segment that has it (src/census.stet).
 - **A limit below 1/256** gets further lists, for longer blocks, which only the shares that need them use (src/tiers.stet).
 
 ## Speed

@@ -17,8 +17,10 @@ import ./sequence { Found, Sequence, times_listed }
 
 pub type Census { stretch_size: StretchSize, ids: Map<Reason, Id>, marks: List<List<Mark>> }
 
-// A stretch is one segment, unless the log has more of those than a mark can number.
-type StretchSize = Int where segment_size <= it <= 1 << 35
+// A stretch has the usual size, unless the log has more of those than a mark can number. Shorter
+// ones would make a count quicker, and the census larger.
+type StretchSize = Int where usual_size <= it <= 1 << 35
+const usual_size = segment_size / 2
 const most_stretches = 1 << 14
 
 // A stretch's number times `mark_scale`, plus the reason's calls up to the end of that stretch.
@@ -40,7 +42,7 @@ pub spec fn Census.is_for(self, log: Sequence) -> Bool {
 pub fn Census.new(log: Sequence) -> Census {
   claim result.is_for(log)
 
-  stretch_size = StretchSize(segment_size * (log.calls / (most_stretches * segment_size) + 1))
+  stretch_size = StretchSize(usual_size * (log.calls / (most_stretches * usual_size) + 1))
   count = log.calls / stretch_size + 1
   var marks = List.filled(log.reasons.size, List<Mark>())
   for round in 0..count.ceil_div(pieces_per_round) {

@@ -36,6 +36,6 @@ test "any reason is counted over several stretches, from their edges or between 
 
 test "a reason isn't counted if the stretches that a range touches have too few of its calls" {
   stored = Sequence.new(List.filled_by(4 * segment_size, i => Reason(i % 2)))
-  (census, from) = (Census.new(stored), segment_size + 8)
-  expect census.count_above(stored, 0, from, from + segment_size, segment_size) == 0
+  (census, from) = (Census.new(stored), usual_size + 8)
+  expect census.count_above(stored, 0, from, from + usual_size, usual_size) == 0
 }
