@@ -50,15 +50,15 @@ test/growing.stet grows the log of a hundred million calls that [Speed](#speed) 
 
 | | Measured | Against a log built at once | Limit |
 |-|-:|-:|-:|
-| Adding a minute's calls, for two weeks | 0.21 ms | 0.0016 builds | 0.01 |
-| Adding a day's calls, for a year | 5.4 ms | 0.04 builds | 0.1 |
+| Adding a minute's calls, for a week | 0.23 ms | 0.002 builds | 0.01 |
+| Adding a day's calls, for 200 days | 6 ms | 0.045 builds | 0.1 |
 | Adding a call from before the first | 400 ms | 3 builds | a few |
 | A query of any period | 0.5 µs | 1.0 to 1.1 times | 5 |
 | Memory | 369 MB | 1.16 times | 1.5 |
 
-- Asked over and over, the last hour takes 0.08 µs, and the three years up to the newest call 0.17 µs. The last day, month or year takes about 2.3 times what it does on a log built at once.
+- Asked over and over, the last hour takes 0.08 µs, and the three years up to the newest call 0.17 µs. The last day, month or year takes 2 to 3 times what it does on a log built at once.
 - A log that's never added to is the size that it was before logs could grow, and its queries are up to about 6% slower.
-- Most additions take less than the mean, and a few far more. About every five days of minutes, or three months of days, one builds the whole log again. That takes from 0.2 to 0.5 s, and **for that long it needs the 1,200 MB of raw calls as well.** A batch that's months late does the same. The addition after that, like the first after a build, takes about 30 ms.
+- Most additions take less than the mean, and a few far more. About every five days of minutes, or three months of days, one builds the whole log again. That takes from 0.2 to 0.5 s, and **for that long it needs the 1,200 MB of raw calls as well.** A batch that's months late does the same. The addition after that, like the first after a build, takes about 50 ms.
 - A log with very many reasons pays more to grow. With a million, it went from 420 MB to about 910, a minute's calls took 7 ms, and the first addition took 1.5 s, or two builds.
 
 ## The demo

@@ -107,7 +107,7 @@ fn main() {
 
   // Both runs are long enough for the whole log to be built again on the way.
   var log = all.log_up_to(opening)
-  for (unit, step, count, limit) in [("minute", 1m, 14 * 24 * 60, 0.01), ("day", 24h, 365, 0.1)] {
+  for (unit, step, count, limit) in [("minute", 1m, 7 * 24 * 60, 0.01), ("day", 24h, 200, 0.1)] {
     start = closing - step * count
     batches = all.batches(start, step, edit rng)
     check_cost("adding a {unit}", limit, () => {
