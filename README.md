@@ -58,7 +58,7 @@ test/growing.stet grows the log of a hundred million calls that [Speed](#speed) 
 
 - Asked over and over, the last hour takes 0.08 µs, and the three years up to the newest call 0.17 µs. The last day, month or year takes 2 to 3 times what it does on a log built at once.
 - A log that's never added to is the size that it was before logs could grow, and its queries are up to about 6% slower.
-- Most additions take less than the mean, and a few far more. About every five days of minutes, or three months of days, one builds the whole log again. That takes from 0.2 to 0.5 s, and **for that long it needs the 1,200 MB of raw calls as well.** A batch that's months late does the same. The addition after that, like the first after a build, takes about 50 ms.
+- Most additions take less than the mean, and a few far more. About every five days of minutes, or three months of days, one builds the whole log again. That takes from 0.2 to 0.5 s, and **for that long it needs the 1,200 MB of raw calls as well.** A batch that's months late does the same. The addition after that, like the first after a build, takes about 35 ms.
 - A log with very many reasons pays more to grow. With a million, it went from 420 MB to about 910, a minute's calls took 7 ms, and the first addition took 1.5 s, or two builds.
 
 ## The demo

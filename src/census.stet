@@ -36,7 +36,8 @@ pub spec fn Census.is_for(self, log: Sequence) -> Bool {
 
   are_ids(@ids, log.reasons)
     and log.calls < most_stretches * @stretch_size
-    and are_marked(@marks, log, @stretch_size, log.calls / @stretch_size + 1)
+    and @marks.size == log.reasons.size
+    and are_marked(@marks, 0, log, @stretch_size, log.calls / @stretch_size + 1)
 }
 
 pub fn Census.new(log: Sequence) -> Census {
@@ -46,13 +47,13 @@ pub fn Census.new(log: Sequence) -> Census {
   count = log.calls / stretch_size + 1
   var marks = List.filled(log.reasons.size, List<Mark>())
   for round in 0..count.ceil_div(pieces_per_round) {
-    invariant are_marked(marks, log, stretch_size, min(round * pieces_per_round, count))
+    invariant are_marked(marks, 0, log, stretch_size, min(round * pieces_per_round, count))
 
     first = round * pieces_per_round
     mark_round(edit marks, log, stretch_size, first, min(count - first, pieces_per_round))
   }
 
-  for edit own in marks { own.shrink_to_fit() }
+  marks.parallel_each((_, edit own) => own.shrink_to_fit())
 
   Census { stretch_size, ids: ids_of(log.reasons), marks }
 }
@@ -154,12 +155,38 @@ fn mark_round(
   count: Size,
 ) {
   require first + count <= most_stretches, (first + count - 1) * stretch_size <= log.calls
-  proved require are_marked(marks, log, stretch_size, first)
-  claim are_marked(marks, log, stretch_size, first + count)
+  proved require are_marked(marks, 0, log, stretch_size, first)
+  claim are_marked(marks, 0, log, stretch_size, first + count)
 
   counted = parallel.filled_by(count, k => count_stretch(log, stretch_size, first + k))
+
+  // Each batch of reasons goes through all of the counts, so there are only a few.
+  marks.parallel_chunks(marks.size / 4 + 1, (lowest, edit batch) => {
+    mark_batch(edit batch, lowest, counted, log, stretch_size, first)
+  })
+}
+
+// `marks` is for the ids from `lowest` up, and `counted` for the stretches from `first` on.
+fn mark_batch(
+  edit marks: [List<Mark>],
+  lowest: Size,
+  counted: [List<Found>],
+  log: Sequence,
+  stretch_size: StretchSize,
+  first: Size,
+) {
+  require first + counted.size <= most_stretches
+  proved require are_marked(marks, lowest, log, stretch_size, first)
+  proved require every k, found in counted {
+    log.is_answer(found, (first + k) * stretch_size, (first + k + 1) * stretch_size, 0)
+  }
+
+  claim are_marked(marks, lowest, log, stretch_size, first + counted.size)
+
   for done, found in counted {
-    mark_stretch(edit marks, found, log, stretch_size, first + done)
+    invariant are_marked(marks, lowest, log, stretch_size, first + done)
+
+    mark_stretch(edit marks, lowest, found, log, stretch_size, first + done)
   }
 }
 
@@ -172,39 +199,36 @@ simd fn count_stretch(log: Sequence, stretch_size: StretchSize, stretch: Size) -
 
 fn mark_stretch(
   edit marks: [List<Mark>],
+  lowest: Size,
   found: [Found],
   _log: Sequence,
   _stretch_size: StretchSize,
   stretch: Size,
 ) {
   require stretch < most_stretches
-  proved require are_marked(marks, _log, _stretch_size, stretch)
+  proved require are_marked(marks, lowest, _log, _stretch_size, stretch)
   proved require _log.is_answer(found, stretch * _stretch_size, (stretch + 1) * _stretch_size, 0)
-  claim are_marked(marks, _log, _stretch_size, stretch + 1)
+  claim are_marked(marks, lowest, _log, _stretch_size, stretch + 1)
 
   for done, one in found {
-    invariant marks.size == _log.reasons.size and every id: Id {
-      id >= marks.size
-        or is_marked(marks[id], _log, id, _stretch_size, stretch + times_listed(found[..done], id))
+    invariant every k, own in marks {
+      id = Id(lowest + k)
+      is_marked(own, _log, id, _stretch_size, stretch + times_listed(found[..done], id))
     }
 
+    if not (lowest <= one.id < lowest + marks.size) { continue }
+
     prove times_listed(found[..done], one.id) == 0
-    proof sequence.counts_are_bounded(
-      _log,
-      one.id,
-      stretch * _stretch_size,
-      (stretch + 1) * _stretch_size,
-    )
-    proof marks_next(marks[one.id], _log, one.id, _stretch_size, stretch)
-    edit own = marks[one.id]
+    proof marks_next(marks[one.id - lowest], _log, one.id, _stretch_size, stretch)
+    edit own = marks[one.id - lowest]
     own.push(stretch * mark_scale + calls_in(own, own.size) + one.count)
   }
 
-  prove every id: Id {
-    id >= marks.size or is_marked(marks[id], _log, id, _stretch_size, stretch + 1)
+  prove every k in 0..marks.size {
+    is_marked(marks[k], _log, Id(lowest + k), _stretch_size, stretch + 1)
   } by {
-    if id < marks.size and times_listed(found, id) == 0 {
-      skips_stretch(marks[id], _log, id, _stretch_size, stretch)
+    if times_listed(found, Id(lowest + k)) == 0 {
+      skips_stretch(marks[k], _log, Id(lowest + k), _stretch_size, stretch)
     }
   }
 }
@@ -234,11 +258,16 @@ spec fn are_ids(ids: Map<Reason, Id>, reasons: [Reason]) -> Bool {
     and every reason, id in ids { alphabet.is_id_of(id, reason, reasons) }
 }
 
-// Whether each reason has its marks for the first so many stretches.
-spec fn are_marked(marks: [List<Mark>], log: Sequence, stretch_size: Int, stretches: Int) -> Bool {
-  marks.size == log.reasons.size and every id: Id {
-    id >= marks.size or is_marked(marks[id], log, id, stretch_size, stretches)
-  }
+// Whether the ids from `lowest` up have their marks for the first so many stretches.
+spec fn are_marked(
+  marks: [List<Mark>],
+  lowest: Int,
+  log: Sequence,
+  stretch_size: Int,
+  stretches: Int,
+) -> Bool {
+  0 <= lowest <= log.reasons.size - marks.size
+    and every k, own in marks { is_marked(own, log, Id(lowest + k), stretch_size, stretches) }
 }
 
 spec fn is_marked(own: [Mark], log: Sequence, id: Id, stretch_size: Int, stretches: Int) -> Bool {
