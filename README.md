@@ -46,20 +46,20 @@ answer = log.above(Share.percent(25), start, start + 1h)
 ```
 That hour now has 6 calls, and the answer is reason 30 with 3, then 7 with 2. Added calls count at once, each at its own time and after any older calls with that time, and you needn't keep them. A batch may be empty, or bring new codes. One that's refused changes nothing, and the position in `OutOfOrder` is within the batch. The smallest share never changes.
 
-test/growing.stet grows the log of a hundred million calls that [Speed](#speed) describes, with a tenth of the new calls up to an hour late. These are its means on four shared cores of an AMD EPYC, where building that log at once takes 130 ms:
+test/growing.stet grows the log of a hundred million calls that [Speed](#speed) describes, with a tenth of the new calls up to an hour late. These are its means on four shared cores of an AMD EPYC, where building that log at once takes 125 ms:
 
 | | Measured | Against a log built at once | Limit |
 |-|-:|-:|-:|
 | Adding a minute's calls, for a week | 0.23 ms | 0.002 builds | 0.01 |
-| Adding a day's calls, for 200 days | 6 ms | 0.045 builds | 0.1 |
-| Adding a call from before the first | 400 ms | 3 builds | a few |
-| A query of any period | 0.5 µs | 1.0 to 1.1 times | 5 |
+| Adding a day's calls, for 200 days | 5 ms | 0.043 builds | 0.1 |
+| Adding a call from before the first | 350 ms | 2.7 builds | a few |
+| A query of any period | 0.5 µs | 1.0 to 1.2 times | 5 |
 | Memory | 369 MB | 1.16 times | 1.5 |
 
 - Asked over and over, the last hour takes 0.08 µs, and the three years up to the newest call 0.17 µs. The last day, month or year takes 2 to 3 times what it does on a log built at once.
 - A log that's never added to is the size that it was before logs could grow, and its queries are up to about 6% slower.
-- Most additions take less than the mean, and a few far more. About every five days of minutes, or three months of days, one builds the whole log again. That takes from 0.2 to 0.5 s, and **for that long it needs the 1,200 MB of raw calls as well.** A batch that's months late does the same. The addition after that, like the first after a build, takes about 35 ms.
-- A log with very many reasons pays more to grow. With a million, it went from 420 MB to about 910, a minute's calls took 7 ms, and the first addition took 1.5 s, or two builds.
+- Most additions take less than the mean, and a few far more. About every five days of minutes, or three months of days, one builds the whole log again. That takes from 0.3 to 0.6 s, and **for that long it needs the 1,200 MB of raw calls as well.** A batch that's months late does the same. The addition after that, like the first after a build, takes about 35 ms.
+- A log with very many reasons pays more to grow. With a million, it went from 420 MB to about 910, a minute's calls took 6 ms, and the first addition took 1.1 s, or one and a half builds.
 
 ## The demo
 `stet run demo/main.stet` makes up a year of calls, and prints:
