@@ -1,7 +1,7 @@
 # Notes
 
 ## Open questions about the spec
-None.
+**Is it all right that a number can be too small for a long period?** The ticket for asking by number only refuses zero and below. But a log built for 1% keeps no list of the reasons that have 1% of a period or less, so to name them it would have to read the whole period, which rule 6 forbids. Such a number is refused, as rule 4 has it for a share. So that log answers "at least 10,000" for a week of up to 999,999 calls, and not for a busier one. A smaller limit answers more. To answer every number on every log, either rule 6 has to give way, or a build has to keep more.
 
 ## Rules that must always hold
 1. Every reason that's strictly above the share I asked for is in the answer.
@@ -12,6 +12,7 @@ None.
 6. Asking about three years costs little more than asking about an hour, after any number of additions. Below a share of 1/256, that only has to hold for periods of at least 512 / share calls, and so not at a share of 0.
 7. However my calls were split into batches, and however late they came, every answer is the one that a log built at once from them would give.
 8. A refused batch changes nothing.
+9. In an answer by number, a reason with exactly my number of calls is named, and one with a call fewer isn't.
 
 ## Other rules
 - A late call moves the calls that are later than it to later positions in the log's index. No call is dropped as a duplicate.
@@ -21,6 +22,9 @@ None.
 - Reasons with equal counts are listed by their codes, lowest first.
 - A period of time may reach beyond the log, and one with no calls has an empty answer. A range of positions has to be within the index.
 - If a query has both a share that's too small and a bad period, the share is what's reported.
+- A number of zero or less is refused with that number, even if the period is bad too. One that's larger than the period's calls names no reason.
+- A positive number is refused as too small only if its period has over 8,192 calls, and the number isn't strictly above the smallest share of them. The refusal has that limit, and the smallest number that the period allows. A shorter period takes any positive number, since reading all of it is cheap.
+- For rule 6, a question by number counts as one by the share that the number is of its period's calls.
 - Calls that are out of order are refused, with the position of the first, and aren't sorted for the caller. Calls may share a time.
 - An index built for a share of 0 can list every reason in a period. No reason is ever above 100%.
 - A share is shown as a percentage if four decimal places give it exactly, and otherwise as a fraction.
