@@ -1,4 +1,5 @@
-// Names every reason that makes up more than a chosen share of the calls in any period.
+// Names every reason that makes up more than a chosen share of the calls in any period, or that
+// has at least a chosen number of them.
 //
 // A query reads one short list of candidates, and counts each of them in the compressed log. So its
 // cost depends on the share, and hardly on the length of the period.
@@ -16,7 +17,7 @@ import ./src/sequence { Sequence }
 import ./src/share
 import ./src/shelf { Shelf }
 import ./src/ticks { Tick, in_order }
-import ./src/tiers { is_short }
+import ./src/tiers { is_short, short_period }
 import ./src/volumes
 
 pub type Reason = alphabet.Reason
@@ -43,6 +44,23 @@ pub spec fn Answer.is_right_for(self, calls: [Reason], share: Share) -> Bool {
   @calls == calls.size and names_just_the_winners and has_exact_counts and are_in_order(@reasons)
 }
 
+// The same, for a question by number.
+pub spec fn Answer.is_right_for_number(self, calls: [Reason], number: Int) -> Bool {
+  // A reason is named once if it has that number of calls or more, and otherwise not at all.
+  names_just_the_winners = every reason: Reason {
+    @reasons.count(tally => tally.reason == reason) == Int(calls.count_of(reason) >= number)
+  }
+
+  has_exact_counts = every tally in @reasons { tally.count == calls.count_of(tally.reason) }
+  @calls == calls.size and names_just_the_winners and has_exact_counts and are_in_order(@reasons)
+}
+
+// Whether a positive number is refused for a period of so many calls. The lists only have the
+// reasons that are strictly above the limit, and a long period would be too slow to read in full.
+pub spec fn is_too_small(number: Int, calls: Int, limit: Share) -> Bool {
+  calls > 8192 and number * limit.whole <= limit.part * calls
+}
+
 pub spec fn are_in_order(reasons: [Tally]) -> Bool {
   every later, second in reasons {
     every earlier in 0..later {
@@ -59,6 +77,10 @@ pub spec fn are_same_calls(these: [Reason], those: [Reason]) -> Bool {
 }
 
 pub data ShareTooSmall { asked: Share, limit: Share }
+pub data NotPositive { number: Int }
+
+// `smallest` is the least that a period of so many `calls` can be asked for.
+pub data NumberTooSmall { number: Int, smallest: Int, calls: Int, limit: Share }
 pub data BadRange { from: Int, to: Int, calls: Int }
 pub data BackwardPeriod { start: Moment, end: Moment }
 pub data UnequalLists { times: Int, reasons: Int }
@@ -66,6 +88,17 @@ pub data UnequalLists { times: Int, reasons: Int }
 ShareTooSmall is Shown {
   fn text(self) -> Text {
     "a share of {@asked} is too small: the index was built for shares of {@limit} or more"
+  }
+}
+
+NotPositive is Shown {
+  fn text(self) -> Text { "the number of calls has to be 1 or more, and not {@number}" }
+}
+
+NumberTooSmall is Shown {
+  fn text(self) -> Text {
+    "{@number} is too few of {@calls} calls: the index was built for shares of {@limit} or more, "
+      + "so ask for at least {@smallest}"
   }
 }
 
@@ -315,9 +348,34 @@ pub simd fn Index.above(self, asked: Share, from: Int, to: Int) -> Answer
 
   simd512.enable()
   @check_share(asked)
-  if not (0 <= from <= to <= @calls) { fail BadRange { from, to, calls: @calls } }
+  @check_range(from, to)
   @shelf.prefetch(from, to)
   @answer(asked, from, to)
+}
+
+// Returns the reasons that have `number` or more of the calls from position `from` up to, but not
+// including, `to`. If those are over 8,192, the number has to be above the smallest share of them.
+pub simd fn Index.at_least(self, number: Int, from: Int, to: Int) -> Answer
+    fails NotPositive | BadRange | NumberTooSmall {
+  claim if number <= 0 {
+    fails NotPositive { number: given } and given == number
+  } else if not (0 <= from <= to <= @calls) {
+    fails BadRange
+  } else if is_too_small(number, to - from, @smallest_share) {
+    fails NumberTooSmall { limit, .. } and limit == @smallest_share
+  } else {
+    succeeds
+  }
+
+  claim if succeeds { result.is_right_for_number(@reasons[from..to], number) }
+  claim never panics
+  claim terminates
+
+  simd512.enable()
+  check_positive(number)
+  @check_range(from, to)
+  @shelf.prefetch(from, to)
+  @answer_by_number(number, from, to)
 }
 
 // Returns about how much memory the index holds.
@@ -327,6 +385,10 @@ fn check_sizes(times: [Moment], reasons: [Reason]) fails UnequalLists {
   if times.size != reasons.size {
     fail UnequalLists { times: times.size, reasons: reasons.size }
   }
+}
+
+fn check_positive(number: Int) fails NotPositive {
+  if number <= 0 { fail NotPositive { number } }
 }
 
 // Writes a new volume, which starts no later than the batch's place in the log.
@@ -369,9 +431,25 @@ fn Index.check_share(self, asked: Share) fails ShareTooSmall {
   if asked.is_smaller_than(@smallest_share) { fail ShareTooSmall { asked, limit: @smallest_share } }
 }
 
+inline fn Index.check_range(self, from: Int, to: Int) fails BadRange {
+  claim succeeds == (0 <= from <= to <= @calls)
+
+  if not (0 <= from <= to <= @calls) { fail BadRange { from, to, calls: @calls } }
+}
+
+inline fn Index.answer_by_number(self, number: Int, from: Size, to: Size) -> Answer
+    fails NumberTooSmall {
+  require number >= 1, from <= to <= @calls
+
+  (calls, limit) = (to - from, @smallest_share)
+  smallest = if calls <= short_period { 1 } else { limit.cutoff(calls) + 1 }
+  if number < smallest { fail NumberTooSmall { number, smallest, calls, limit } }
+  @answer(share.for_number(number, calls, limit), from, to)
+}
+
 inline fn Index.answer(self, asked: Share, from: Size, to: Size) -> Answer {
   require from <= to <= @calls
-  proved require asked.is_at_least(@smallest_share)
+  proved require asked.is_at_least(@smallest_share) or to - from <= short_period
   claim result.is_right_for(@reasons[from..to], asked)
   claim @has_grown() or is_short(to - from, asked) or Sequence.search never called
   claim before Sequence.search(_, first, last, _) { is_short(last - first, asked) }

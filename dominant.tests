@@ -321,9 +321,12 @@ fn small_log() -> CallLog {
 }
 
 // Returns the number of calls, and each reason with its count.
-fn ask(log: CallLog, percent: Int, start: Int, end: Int) -> (Int, List<(u32, Int)>) {
-  answer = log.above(Share.percent(percent), clock(start), clock(end))
+fn summary(answer: Answer) -> (Int, List<(u32, Int)>) {
   (answer.calls, answer.reasons.map(tally => (tally.reason, tally.count)))
+}
+
+fn ask(log: CallLog, percent: Int, start: Int, end: Int) -> (Int, List<(u32, Int)>) {
+  summary(log.above(Share.percent(percent), clock(start), clock(end)))
 }
 
 test "added calls count in the next answer, even one just like the last or with a new code" {
@@ -411,5 +414,111 @@ test "after each batch, however late, a log agrees with one built at once" (mix:
     log.add(times, reasons)
     for i, time in times { arrived.push(Call { time, reason: reasons[i] }) }
     expect_same_as_built(log, arrived, edit rng)
+  }
+}
+
+// The plain version of a question by number, from the ticket's words.
+fn plain_at_least(calls: [u32], number: Int) -> Answer {
+  tallies = samples.counts_of(calls).map((reason, count) => Tally { reason, count })
+  named = tallies.filter(tally => tally.count >= number)
+  Answer { calls: calls.size, reasons: named.sorted_by(tally => (-tally.count, tally.reason)) }
+}
+
+test "a reason with exactly the number is named, and one with a call fewer isn't" {
+  log = List.filled_by(1_000_000, i => u32(if i % 20 == 0 { 5 } else { 1 }))
+  index = Index.new(log, Share.percent(1))
+  expect summary(index.at_least(50_000, 0, 1_000_000)) == (1_000_000, [(1, 950_000), (5, 50_000)])
+  expect summary(index.at_least(50_001, 0, 1_000_000)) == (1_000_000, [(1, 950_000)])
+  expect summary(index.at_least(50_000, 1, 1_000_000)) == (999_999, [(1, 950_000)])
+  expect summary(index.at_least(Int.max_value(), 0, 1_000_000)) == (1_000_000, [])
+  expect index.at_least(50_000, 0, 1_000_001) fails BadRange {
+    from: 0,
+    to: 1_000_001,
+    calls: 1_000_000,
+  }
+}
+
+test "a number that isn't positive is refused, ahead of a bad range" {
+  index = Index.new([1, 2, 3], Share.percent(1))
+  number = each(0, -3, Int.min_value())
+  (from, to) = each((-1, 2), (0, 4), (2, 1), (Int.min_value(), Int.max_value()))
+  expect index.at_least(number, 0, each(0, 3)) fails NotPositive { number }
+  expect index.at_least(number, from, to) fails NotPositive { number }
+  expect index.at_least(1, from, to) fails BadRange { from, to, calls: 3 }
+  expect "{NotPositive { number: -3 }}" == "the number of calls has to be 1 or more, and not -3"
+}
+
+test "only a long range refuses a number that isn't above the limit, and says what it allows" {
+  limit = Share.percent(1)
+  log = List.filled_by(10_000, i => u32(if i % 100 == 0 { 5 } else { 1 }))
+  built_from = each(10_000, 6000)
+  var index = Index.new(log[..built_from], limit)
+  index.add(log[built_from..])
+
+  expect summary(index.at_least(1, 0, 8192)) == (8192, [(1, 8110), (5, 82)])
+  expect index.at_least(1, 0, 8193) fails NumberTooSmall {
+    number: 1,
+    smallest: 82,
+    calls: 8193,
+    limit,
+  }
+
+  expect summary(index.at_least(82, 0, 8193)) == (8193, [(1, 8111), (5, 82)])
+
+  // Reason 5 has exactly 1% of all the calls, so a list needn't have it.
+  expect index.at_least(100, 0, 10_000) fails NumberTooSmall {
+    number: 100,
+    smallest: 101,
+    calls: 10_000,
+    limit,
+  }
+
+  expect summary(index.at_least(101, 0, 10_000)) == (10_000, [(1, 9900)])
+  expect summary(index.at_least(100, 0, 9999)) == (9999, [(1, 9899), (5, 100)])
+  expect "{NumberTooSmall { number: 100, smallest: 101, calls: 10_000, limit }}"
+    == "100 is too few of 10000 calls: the index was built for shares of 1% or more, "
+      + "so ask for at least 101"
+}
+
+test "every range of a short index takes any number, whatever its limit and its batches" (
+  calls: List<FewReasons>,
+  batch_size: FewCalls,
+  limit: Twelfths,
+  extra: FewCalls,
+) {
+  log = calls.map(reason => u32(reason))
+  var index = Index.new(log[..log.size / 2], Share.fraction(limit, 12))
+  for batch in log[log.size / 2..].chunks(1 + batch_size) { index.add(batch) }
+  for from in 0..=log.size {
+    for to in from..=log.size {
+      expect index.at_least(1 + extra, from, to) == plain_at_least(log[from..to], 1 + extra)
+    }
+  }
+}
+
+test "long indexes agree with the plain version at a reason's own count, and one more" {
+  set_time_limit(120s)
+  log = samples.log_of(each(Mix.surges, Mix.runs, Mix.distinct), 100_000, 1)
+  limit = each(0, 10, 100)
+  var index = Index.new(log[..70_000], Share.fraction(limit, 10_000))
+  index.add(log[70_000..92_000])
+  index.add(log[92_000..])
+  expect index.shelf.slots.size == 3
+
+  var rng = random.new(limit)
+  for round in 0..24 {
+    middle = [30_000, 70_000, 92_000][round % 3]
+    reach = [100, 4096, 8000, 30_000][round % 4]
+    (from, to) = (middle - 1 - rng.below(reach), min(middle + rng.below(reach), log.size))
+    calls = log[from..to]
+    reason = calls[rng.below(calls.size)]
+    own_count = calls.count(call => call == reason)
+    for number in [own_count, own_count + 1] {
+      if calls.size > 8192 and number * 10_000 <= limit * calls.size {
+        expect index.at_least(number, from, to) fails NumberTooSmall { .. }
+      } else {
+        expect index.at_least(number, from, to) == plain_at_least(calls, number)
+      }
+    }
   }
 }

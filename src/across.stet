@@ -10,7 +10,8 @@ type Counts = [Count; most_volumes]
 
 simd fn Shelf.winners_across(self, asked: Share, from: Size, to: Size) -> List<Tally> {
   require from <= to <= @calls
-  proved require asked.is_at_least(@smallest_share) and @slots.size > 1
+  proved require asked.is_at_least(@smallest_share) or to - from <= short_period
+  proved require @slots.size > 1
   claim are_winners(result, @reasons[from..to], asked)
   claim before Sequence.search(_, first, last, _) { is_short(last - first, asked) }
   claim Sequence.search.calls.size <= @slots.size
@@ -153,7 +154,7 @@ inline fn Shelf.count_above(
 // Returns the reasons that are strictly above a share of the slot's own calls `from..to`.
 inline fn Slot.winners(self, asked: Share, from: Size, to: Size) -> List<Tally> {
   require from <= to <= @size()
-  proved require asked.is_at_least(@volume.smallest_share)
+  proved require asked.is_at_least(@volume.smallest_share) or to - from <= short_period
   claim are_winners(result, @volume.reasons[from..to], asked)
   claim before Sequence.search(_, first, last, _) { is_short(last - first, asked) }
   claim Sequence.search.calls.size <= 1

@@ -41,6 +41,18 @@ pub fn one_in(whole: Int) -> Share {
   Share { part: 1, whole }
 }
 
+// Returns a share of so many calls that a count is above just when it's `number` or more. Several
+// shares do that, and this is no smaller than `limit` unless they all are.
+pub inline fn for_number(number: Int, calls: Size, limit: Share) -> Share {
+  require number >= 1
+  claim every count in 0..=calls { result.is_exceeded_by(count, calls) == (count >= number) }
+  claim if number > limit.cutoff(calls) { result.is_at_least(limit) }
+
+  cutoff = min(number - 1, calls)
+  if cutoff == limit.cutoff(calls) { return limit }
+  Share.fraction(cutoff, calls) catch _ { never }
+}
+
 pub spec fn Share.is_at_least(self, other: Share) -> Bool {
   @part * other.whole >= other.part * @whole
 }

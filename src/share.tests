@@ -19,6 +19,17 @@ test "a count that's exactly at the share isn't above it" {
   expect Share.fraction(1, 3).cutoff(300) == 100
 }
 
+test "a number of calls becomes a share that just the counts from it up are above" {
+  limit = Share.percent(each(0, 1, 33, 100))
+  for calls in 0..=120 {
+    for number in 1..=calls + 2 {
+      asked = for_number(number, calls, limit)
+      expect asked.cutoff(calls) == min(number - 1, calls)
+      expect asked.is_smaller_than(limit) == (number * limit.whole <= limit.part * calls)
+    }
+  }
+}
+
 test "shares that no float could tell apart are compared exactly" {
   most = Int.max_value()
   smaller = Share.fraction(most - 2, most - 1)

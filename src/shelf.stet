@@ -10,7 +10,7 @@ import ./counting
 import ./limits { Count }
 import ./sequence { Sequence }
 import ./share { Share, one_in }
-import ./tiers { is_short }
+import ./tiers { is_short, short_period }
 import ./volumes { Tally, Volume, are_winners }
 
 // More volumes would make adding cheaper, and a query that reaches across them dearer.
@@ -113,7 +113,7 @@ pub fn Shelf.replace_from(edit self, from: Count, reasons: [Reason]) {
 // Returns the reasons that are strictly above a share of the calls `from..to`, in no set order.
 pub inline fn Shelf.winners(self, asked: Share, from: Size, to: Size) -> List<Tally> {
   require from <= to <= @calls
-  proved require asked.is_at_least(@smallest_share)
+  proved require asked.is_at_least(@smallest_share) or to - from <= short_period
   claim are_winners(result, @reasons[from..to], asked)
   claim @slots.size > 1 or is_short(to - from, asked) or Sequence.search never called
   claim before Sequence.search(_, first, last, _) { is_short(last - first, asked) }

@@ -6,6 +6,9 @@ import ./share { Share, one_in }
 // These are the lowest tiles for the usual shares.
 const usual_tile_bits = 14
 
+// No period of up to so many calls has a list. It's searched, which works for any share.
+pub const short_period = 8192
+
 // Whether a period of so many calls may be searched without a list. At a tiny share, it has fewer
 // than 512 calls for each reason that could be above it.
 pub spec fn is_short(calls: Int, share: Share) -> Bool {

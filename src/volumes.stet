@@ -9,7 +9,7 @@ import ./counting
 import ./limits { Count }
 import ./sequence { Found, Sequence, times_listed }
 import ./share { Share }
-import ./tiers { is_short, suits, tiers_for }
+import ./tiers { is_short, short_period, suits, tiers_for }
 
 pub data Tally { reason: Reason, count: Int }
 
@@ -70,7 +70,7 @@ pub fn Volume.take_census(edit self) {
 // Returns the reasons that are strictly above a share of the calls `from..to`, in no set order.
 pub inline fn Volume.winners(self, asked: Share, from: Size, to: Size) -> List<Tally> {
   require from <= to <= @calls
-  proved require asked.is_at_least(@smallest_share)
+  proved require asked.is_at_least(@smallest_share) or to - from <= short_period
   claim are_winners(result, @reasons[from..to], asked)
   claim before Sequence.search(_, first, last, _) { is_short(last - first, asked) }
   claim Sequence.search.calls.size <= Int(is_short(to - from, asked))
@@ -128,8 +128,8 @@ pub fn Volume.size_in_bytes(self) -> Int {
 // Returns the reasons that have more than `cutoff` of the calls `from..to`.
 inline fn Volume.find(self, _asked: Share, from: Size, to: Size, cutoff: Size) -> List<Found> {
   require from <= to <= @calls
-  proved require _asked.is_at_least(@smallest_share)
-    and cutoff == (to - from) * _asked.part / _asked.whole
+  proved require _asked.is_at_least(@smallest_share) or to - from <= short_period
+  proved require cutoff == (to - from) * _asked.part / _asked.whole
   claim @sequence.is_answer(result, from, to, cutoff)
   claim before Sequence.search(_, first, last, _) { is_short(last - first, _asked) }
   claim Sequence.search.calls.size <= Int(is_short(to - from, _asked))
