@@ -247,12 +247,35 @@ pub simd fn CallLog.above(self, asked: Share, start: Moment, end: Moment) -> Ans
 
   simd512.enable()
   @index.check_share(asked)
-  if end < start { fail BackwardPeriod { start, end } }
-  (near_start, near_end) = (@calendar.guess(start), @calendar.guess(end))
-  @index.shelf.prefetch(near_start.position, near_end.position)
-  (from, to) = (@calendar.calls_before(near_start), @calendar.calls_before(near_end))
-  proof period_is_range(@calendar.times, @index.reasons, start, end, from, to)
+  (from, to) = @range_of(start, end)
   @index.answer(asked, from, to)
+}
+
+// Returns the reasons that have `number` or more of the calls from `start` up to, but not
+// including, `end`. If those are over 8,192, the number has to be above the smallest share of them.
+pub simd fn CallLog.at_least(self, number: Int, start: Moment, end: Moment) -> Answer
+    fails NotPositive | BackwardPeriod | NumberTooSmall {
+  claim if number <= 0 {
+    fails NotPositive { number: given } and given == number
+  } else if end < start {
+    fails BackwardPeriod
+  } else if is_too_small(number, @calls_between(start, end).size, @index.smallest_share) {
+    fails NumberTooSmall { limit, .. } and limit == @index.smallest_share
+  } else {
+    succeeds
+  }
+
+  claim if succeeds {
+    result.is_right_for_number(@calls_between(start, end), number)
+  }
+
+  claim never panics
+  claim terminates
+
+  simd512.enable()
+  check_positive(number)
+  (from, to) = @range_of(start, end)
+  @index.answer_by_number(number, from, to)
 }
 
 // However their calls were split into batches, and however late they came, two logs with the same
@@ -389,6 +412,22 @@ fn check_sizes(times: [Moment], reasons: [Reason]) fails UnequalLists {
 
 fn check_positive(number: Int) fails NotPositive {
   if number <= 0 { fail NotPositive { number } }
+}
+
+// Returns the positions of a period's calls, and starts to fetch the memory for a query of them.
+inline fn CallLog.range_of(self, start: Moment, end: Moment) -> (Size, Size) fails BackwardPeriod {
+  claim succeeds == (start <= end)
+  claim if succeeds {
+    result.0 <= result.1 <= @index.calls
+      and @calls_between(start, end) == @index.reasons[result.0..result.1]
+  }
+
+  if end < start { fail BackwardPeriod { start, end } }
+  (near_start, near_end) = (@calendar.guess(start), @calendar.guess(end))
+  @index.shelf.prefetch(near_start.position, near_end.position)
+  (from, to) = (@calendar.calls_before(near_start), @calendar.calls_before(near_end))
+  proof period_is_range(@calendar.times, @index.reasons, start, end, from, to)
+  (from, to)
 }
 
 // Writes a new volume, which starts no later than the batch's place in the log.

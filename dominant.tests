@@ -398,6 +398,7 @@ fn expect_same_as_built(log: CallLog, arrived: [Call], edit rng: random.Rng) {
     inside = calls.filter(call => start <= call.time < end).map(call => call.reason)
     expect log.above(asked, start, end) == plain_answer(inside, percent, 100)
     expect log.above(asked, start, end) == built.above(asked, start, end)
+    expect log.at_least(1 + round, start, end) == plain_at_least(inside, 1 + round)
   }
 }
 
@@ -521,4 +522,66 @@ test "long indexes agree with the plain version at a reason's own count, and one
       }
     }
   }
+}
+
+fn ask_for(log: CallLog, number: Int, start: Int, end: Int) -> (Int, List<(u32, Int)>) {
+  summary(log.at_least(number, clock(start), clock(end)))
+}
+
+test "a log names the reasons that have at least a number of a period's calls" {
+  log = small_log()
+  expect ask_for(log, 2, 900, 1200) == (5, [(7, 2), (12, 2)])
+  expect ask_for(log, 2, 900, 1100) == (4, [(7, 2)])
+  expect ask_for(log, 1, 900, 1000) == (4, [(7, 2), (12, 1), (30, 1)])
+}
+
+test "a period with fewer calls than the number, or with none, names no reason" {
+  log = small_log()
+  expect ask_for(log, 1, 1000, 1100) == (0, [])
+  expect ask_for(log, each(6, 9_223_372_036_854_775_807), 900, 1200) == (5, [])
+  expect ask_for(CallLog.new([], [], Share.percent(1)), 1, 900, 1200) == (0, [])
+}
+
+test "a log refuses a number that isn't positive, ahead of a backward period" {
+  log = small_log()
+  number = each(0, -3)
+  expect ask_for(log, number, 900, 1200) fails NotPositive { number }
+  expect ask_for(log, number, 1200, 900) fails NotPositive { number }
+  expect ask_for(log, 2, 1200, 900) fails BackwardPeriod { start: clock(1200), end: clock(900) }
+}
+
+test "late calls count toward a number" {
+  var log = small_log()
+  log.add([910, 940, 1000].map(clock), [30, 30, 7])
+  expect ask_for(log, 3, 900, 1200) == (8, [(7, 3), (30, 3)])
+}
+
+test "whether a number is too small goes by the period's calls, and not the log's" {
+  limit = Share.percent(1)
+  reasons = List.filled_by(30_000, i => u32(i % 100))
+  log = CallLog.new(List.filled_by(reasons.size, at), reasons, limit)
+  expect log.at_least(100, at(5000), at(14_999)) == plain_at_least(reasons[5000..14_999], 100)
+  expect log.at_least(100, at(5000), at(15_000)) fails NumberTooSmall {
+    number: 100,
+    smallest: 101,
+    calls: 10_000,
+    limit,
+  }
+}
+
+test "a log that grew for a month names each of last week's daily reasons" {
+  set_time_limit(120s)
+  var log = CallLog.new([], [], Share.percent(1))
+  for day in 0..30 {
+    log.add(
+      List.filled_by(90_000, call => at(0) + 24h * day + 500ms * call),
+      List.filled_by(90_000, call => u32([1, 2, 1000 + day][call % 3])),
+    )
+  }
+
+  (start, end) = (at(0) + 23 * 24h, at(0) + 30 * 24h)
+  steady: List<(u32, Int)> = [(1, 210_000), (2, 210_000)]
+  daily = List.filled_by(7, k => (u32(1023 + k), 30_000))
+  expect summary(log.at_least(30_000, start, end)) == (630_000, steady + daily)
+  expect summary(log.at_least(30_001, start, end)) == (630_000, steady)
 }
