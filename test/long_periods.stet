@@ -1,5 +1,6 @@
 // Checks that a query costs little more when its period is 50 times as long, at usual and tiny
-// shares. One that read all of its calls would take 50 times as long.
+// shares, and by the numbers that match them. One that read all of its calls would take 50 times as
+// long.
 import dominant { Index, Reason, Share }
 import random
 
@@ -8,18 +9,24 @@ const long = 50 * short
 const most_times_slower = 10
 
 type Anchor = oldest | newest
+type Way = share | number
 
-data TooSlow { share: Share, short_time: Duration, long_time: Duration }
+data TooSlow { share: Share, way: Way, short_time: Duration, long_time: Duration }
 
 // Takes the best of many rounds, so that a busy machine doesn't matter.
-fn best_time(index: Index, share: Share, length: Int, anchor: Anchor) -> Duration {
+fn best_time(index: Index, share: Share, length: Int, anchor: Anchor, way: Way) -> Duration {
   var best = 1h
   for _ in 0..30 {
     began = Clock.monotonic()
     for query in 0..20 {
-      _ = match anchor {
-        :oldest => index.above(share, 12_345 * query, 12_345 * query + length)
-        :newest => index.above(share, index.calls - length - 12_345 * query, index.calls)
+      (from, to) = match anchor {
+        :oldest => (12_345 * query, 12_345 * query + length)
+        :newest => (index.calls - length - 12_345 * query, index.calls)
+      }
+
+      _ = match way {
+        :share => index.above(share, from, to)
+        :number => index.at_least(share.cutoff(to - from) + 1, from, to)
       }
     }
 
@@ -30,11 +37,15 @@ fn best_time(index: Index, share: Share, length: Int, anchor: Anchor) -> Duratio
 }
 
 fn check(index: Index, share: Share, anchor: Anchor) {
-  (short_time, long_time) =
-    (best_time(index, share, short, anchor), best_time(index, share, long, anchor))
-  Console.print("20 queries at {share}: {short_time} if short, {long_time} if long")
-  if long_time > (short_time + 20us) * most_times_slower {
-    fail TooSlow { share, short_time, long_time }
+  for way in Way.all {
+    (short_time, long_time) =
+      (best_time(index, share, short, anchor, way), best_time(index, share, long, anchor, way))
+    Console.print(
+      "20 queries at {share}, by {way.name}: {short_time} if short, {long_time} if long"
+    )
+    if long_time > (short_time + 20us) * most_times_slower {
+      fail TooSlow { share, way, short_time, long_time }
+    }
   }
 }
 

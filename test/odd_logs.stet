@@ -1,7 +1,7 @@
 // Compares the built package with a plain scan, on made-up logs of many shapes and sizes, both
 // built at once and grown from batches. They're too long for the ordinary tests, which also run
 // neither vectors nor cores. An argument gives another number of logs than 60.
-import dominant { CallLog, Reason, Share }
+import dominant { Answer, CallLog, NumberTooSmall, Reason, Share }
 import random
 import ./lib/plain
 
@@ -9,6 +9,7 @@ const questions_per_log = 150
 const batches = 24
 
 data Mismatch { seed: Int, start: Moment, end: Moment, part: Int }
+data MismatchByNumber { seed: Int, start: Moment, end: Moment, number: Int }
 
 // Returns a number that's as likely to be in any doubling as in another.
 fn any_scale(octaves: Int, edit rng: random.Rng) -> Int { rng.below(1 << rng.below(octaves + 1)) }
@@ -77,6 +78,20 @@ fn grown_log(times: [Moment], reasons: [Reason], limit: Share, edit rng: random.
   log
 }
 
+// `all` names every reason in the period, and the limit is in ten-thousandths.
+fn is_right_by_number(
+  log: CallLog,
+  limit: Int,
+  number: Int,
+  start: Moment,
+  end: Moment,
+  all: Answer,
+) -> Bool {
+  is_too_small = all.calls > 8192 and number * 10_000 <= limit * all.calls
+  answer = log.at_least(number, start, end) catch NumberTooSmall(_) { return is_too_small }
+  not is_too_small and answer == plain.at_least(all, number)
+}
+
 fn check_log(seed: Int) {
   var rng = random.new(seed)
   calls = if seed % 4 == 0 {
@@ -101,6 +116,17 @@ fn check_log(seed: Int) {
         or grown.above(asked, start, end) != wanted
         or grown.index.above(asked, from, calls) != log.index.above(asked, from, calls) {
       fail Mismatch { seed, start, end, part }
+    }
+
+    // These are on both sides of some reason's own count, and of the limit.
+    all = plain.scan(times, reasons, 0, 1, start, end)
+    own_count = all.reasons.get(any_scale(8, edit batch_rng))?.count else 1
+    at_limit = max(limit * all.calls / 10_000, 1)
+    for number in [own_count, own_count + 1, at_limit, at_limit + 1] {
+      if not is_right_by_number(log, limit, number, start, end, all)
+          or not is_right_by_number(grown, limit, number, start, end, all) {
+        fail MismatchByNumber { seed, start, end, number }
+      }
     }
   }
 }

@@ -1,13 +1,30 @@
 // Times the load that the package is tuned for, and checks a sample of its answers against a scan.
 // A hundred million calls come over three years, mostly in office hours, and are asked about two
 // million times.
-import dominant { CallLog, Share }
+import dominant { CallLog, NumberTooSmall, Share }
 import random
 import ./lib/office { Question, made_up_question, made_up_reasons, made_up_times }
 import ./lib/plain
 
 const questions = 2_000_000
 const checked_questions = 100
+
+// Asks for so many calls in each question's period, and counts the refusals.
+fn time_by_number(log: CallLog, number: Int, asked: [Question]) {
+  began = Clock.monotonic()
+  var named = 0, refused = 0
+  for question in asked {
+    answer = log.at_least(number, question.start, question.end) catch NumberTooSmall(_) {
+      refused += 1
+      continue
+    }
+
+    named += answer.reasons.size
+  }
+
+  ms = (Clock.monotonic() - began).ms()
+  Console.print("at least {number}: asked in {ms} ms, {named} named, {refused} refused")
+}
 
 fn main() {
   var rng = random.new(1)
@@ -38,9 +55,17 @@ fn main() {
   )
   Console.print("{named} reasons were named, with checksum {checksum.hex(16)}")
 
+  for number in [100, 10_000, 1_000_001] { time_by_number(log, number, asked) }
+
   for question in asked[..checked_questions] {
     Question { start, end, percent } = question
     answer = log.above(Share.percent(percent), start, end)
     if answer != plain.scan(times, reasons, percent, 100, start, end) { fail question }
+
+    // The last reason that's named has exactly this number of calls.
+    last = answer.reasons.last() else continue
+    for number in [last.count, last.count + 1] {
+      if log.at_least(number, start, end) != plain.at_least(answer, number) { fail question }
+    }
   }
 }

@@ -18,3 +18,8 @@ pub fn scan(
     .filter(tally => whole * tally.count > part * inside.size)
   Answer { calls: inside.size, reasons: above.sorted_by(tally => (-tally.count, tally.reason)) }
 }
+
+// `all` has to name every reason with so many calls, as a scan at a share of 0 does.
+pub fn at_least(all: Answer, number: Int) -> Answer {
+  Answer { calls: all.calls, reasons: all.reasons.filter(tally => tally.count >= number) }
+}
