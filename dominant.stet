@@ -61,6 +61,19 @@ pub spec fn is_too_small(number: Int, calls: Int, limit: Share) -> Bool {
   calls > 8192 and number * limit.whole <= limit.part * calls
 }
 
+pub spec fn is_smallest_number(number: Int, calls: Int, limit: Share) -> Bool {
+  is_too_small(number - 1, calls, limit) and not is_too_small(number, calls, limit)
+}
+
+// Whether a question for a number of `calls` may search so many of them. Both the limit and the
+// share that the number stands for have to allow it.
+pub spec fn may_search(searched: Int, number: Int, calls: Int, limit: Share) -> Bool {
+  min(searched, calls) <= 8192
+    or (is_short(searched, limit)
+      and 256 * (number - 1) < calls
+      and searched * (number - 1) < 512 * calls)
+}
+
 pub spec fn are_in_order(reasons: [Tally]) -> Bool {
   every later, second in reasons {
     every earlier in 0..later {
@@ -260,7 +273,9 @@ pub simd fn CallLog.at_least(self, number: Int, start: Moment, end: Moment) -> A
   } else if end < start {
     fails BackwardPeriod
   } else if is_too_small(number, @calls_between(start, end).size, @index.smallest_share) {
-    fails NumberTooSmall { limit, .. } and limit == @index.smallest_share
+    fails NumberTooSmall { smallest, limit, .. }
+      and limit == @index.smallest_share
+      and is_smallest_number(smallest, @calls_between(start, end).size, limit)
   } else {
     succeeds
   }
@@ -268,6 +283,13 @@ pub simd fn CallLog.at_least(self, number: Int, start: Moment, end: Moment) -> A
   claim if succeeds {
     result.is_right_for_number(@calls_between(start, end), number)
   }
+
+  // As with a share, a long period isn't searched, and neither is a long part of one.
+  claim before Sequence.search(_, first, last, _) {
+    may_search(last - first, number, @calls_between(start, end).size, @index.smallest_share)
+  }
+
+  claim Sequence.search.calls.size <= 3
 
   claim never panics
   claim terminates
@@ -297,6 +319,18 @@ pub proof fn batches_dont_matter(grown: CallLog, built: CallLog) {
 // The same calls get the same answer, since only one is right.
 pub proof fn one_answer_is_right(one: Answer, other: Answer, calls: [Reason], share: Share) {
   require one.is_right_for(calls, share), other.is_right_for(calls, share)
+  claim one == other
+
+  same_in_order(one.reasons, other.reasons)
+}
+
+pub proof fn one_answer_is_right_for_number(
+  one: Answer,
+  other: Answer,
+  calls: [Reason],
+  number: Int,
+) {
+  require one.is_right_for_number(calls, number), other.is_right_for_number(calls, number)
   claim one == other
 
   same_in_order(one.reasons, other.reasons)
@@ -385,12 +419,21 @@ pub simd fn Index.at_least(self, number: Int, from: Int, to: Int) -> Answer
   } else if not (0 <= from <= to <= @calls) {
     fails BadRange
   } else if is_too_small(number, to - from, @smallest_share) {
-    fails NumberTooSmall { limit, .. } and limit == @smallest_share
+    fails NumberTooSmall { smallest, limit, .. }
+      and limit == @smallest_share
+      and is_smallest_number(smallest, to - from, limit)
   } else {
     succeeds
   }
 
   claim if succeeds { result.is_right_for_number(@reasons[from..to], number) }
+
+  // As with a share, a long period isn't searched, and neither is a long part of one.
+  claim before Sequence.search(_, first, last, _) {
+    may_search(last - first, number, to - from, @smallest_share)
+  }
+
+  claim Sequence.search.calls.size <= 3
   claim never panics
   claim terminates
 
@@ -479,11 +522,35 @@ inline fn Index.check_range(self, from: Int, to: Int) fails BadRange {
 inline fn Index.answer_by_number(self, number: Int, from: Size, to: Size) -> Answer
     fails NumberTooSmall {
   require number >= 1, from <= to <= @calls
+  claim if is_too_small(number, to - from, @smallest_share) {
+    fails NumberTooSmall { smallest, limit, .. }
+      and limit == @smallest_share
+      and is_smallest_number(smallest, to - from, limit)
+  } else {
+    succeeds and result.is_right_for_number(@reasons[from..to], number)
+  }
+
+  claim before Sequence.search(_, first, last, _) {
+    may_search(last - first, number, to - from, @smallest_share)
+  }
+
+  claim Sequence.search.calls.size <= 3
+  claim never panics
+  claim terminates
 
   (calls, limit) = (to - from, @smallest_share)
   smallest = if calls <= short_period { 1 } else { limit.cutoff(calls) + 1 }
   if number < smallest { fail NumberTooSmall { number, smallest, calls, limit } }
-  @answer(share.for_number(number, calls, limit), from, to)
+  asked = share.for_number(number, calls, limit)
+  prove every searched: Size {
+    not is_short(searched, asked) or may_search(searched, number, calls, limit)
+  } by {
+    if calls > short_period and is_short(searched, asked) {
+      short_by_number(searched, number, calls, asked, limit)
+    }
+  }
+
+  @answer(asked, from, to)
 }
 
 inline fn Index.answer(self, asked: Share, from: Size, to: Size) -> Answer {

@@ -28,3 +28,20 @@ proof fn keeps_range(times: [Moment], start: Moment, end: Moment, from: Int, to:
 
   if calls > 0 { keeps_range(times, start, end, from, to, calls - 1) }
 }
+
+// What's short at a share is short at any smaller one, such as the limit, or `number - 1` calls.
+proof fn short_by_number(searched: Size, number: Int, calls: Size, asked: Share, limit: Share) {
+  require number >= 1, calls > 0, asked.is_at_least(limit), is_short(searched, asked)
+  require not asked.is_exceeded_by(min(number - 1, calls), calls)
+  claim may_search(searched, number, calls, limit)
+
+  if searched > 8192 {
+    prove number - 1 < calls
+    prove 256 * (number - 1) < calls
+    prove searched * (number - 1) * asked.whole <= searched * asked.part * calls
+    prove searched * (number - 1) < 512 * calls
+    prove 256 * limit.part < limit.whole
+    prove searched * limit.part * asked.whole <= searched * asked.part * limit.whole
+    prove searched * limit.part < 512 * limit.whole
+  }
+}
