@@ -36,12 +36,7 @@ proof fn short_by_number(searched: Size, number: Int, calls: Size, asked: Share,
   claim may_search(searched, number, calls, limit)
 
   if searched > 8192 {
-    prove number - 1 < calls
     prove 256 * (number - 1) < calls
-    prove searched * (number - 1) * asked.whole <= searched * asked.part * calls
-    prove searched * (number - 1) < 512 * calls
-    prove 256 * limit.part < limit.whole
     prove searched * limit.part * asked.whole <= searched * asked.part * limit.whole
-    prove searched * limit.part < 512 * limit.whole
   }
 }
