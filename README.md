@@ -1,5 +1,5 @@
 # dominant
-Names every reason that makes up more than a chosen share of the calls in any period, with its exact count. On a typical log of a hundred million calls, at shares from 1% up, that takes about half a microsecond, whether the period is an hour or years. [Speed](#speed) says what's slower. A log can [take new calls](#a-growing-log), late ones too.
+Names every reason that makes up more than a chosen share of the calls in any period, or that has [at least a chosen number](#asking-by-number) of them, with its exact count. On a typical log of a hundred million calls, at shares from 1% up, that takes about half a microsecond, whether the period is an hour or years. [Speed](#speed) says what's slower. A log can [take new calls](#a-growing-log), late ones too.
 
 Add it to a program with `stet add DIR agency/dominant`, where DIR is this folder.
 
@@ -17,9 +17,13 @@ fn main() {
   for tally in answer.reasons {
     Console.print("reason {tally.reason}: {tally.count} of {answer.calls} calls")
   }
+
+  for tally in log.at_least(2, start, start + 3h).reasons {
+    Console.print("reason {tally.reason} had {tally.count} calls")
+  }
 }
 ```
-That prints `reason 7: 2 of 4 calls`. Reasons 12 and 30 are at exactly 25% of that hour, and so aren't above it.
+The first question prints `reason 7: 2 of 4 calls`. Reasons 12 and 30 are at exactly 25% of that hour, and so aren't above it. The second prints `reason 7 had 2 calls` and `reason 12 had 2 calls`, since "at least" takes in the number itself.
 
 | Call | What it does | Fails with |
 |-|-|-|
@@ -27,12 +31,23 @@ That prints `reason 7: 2 of 4 calls`. Reasons 12 and 30 are at exactly 25% of th
 | `CallLog.new(times, reasons, smallest_share)` | Builds a log from each call's time and reason code (any `u32`), in order of time. | `UnequalLists`, `OutOfOrder` |
 | `log.add(times, reasons)` | Adds a batch, which is given as for a build. Its calls may be late by any amount. | `UnequalLists`, `OutOfOrder` |
 | `log.above(share, start, end)` | Answers for the calls from `start` up to, but not including, `end`. | `ShareTooSmall`, `BackwardPeriod` |
+| `log.at_least(number, start, end)` | Names the reasons that have `number` or more of those calls. | `NotPositive`, `BackwardPeriod`, `NumberTooSmall` |
 | `Index.new(reasons, smallest_share)` | Builds a smaller index that has no times. | |
 | `index.add(reasons)` | Adds calls at its end. The old ones keep their positions. | |
 | `index.above(share, from, to)` | Answers for the calls at positions `from..to`. | `ShareTooSmall`, `BadRange` |
+| `index.at_least(number, from, to)` | Names the reasons that have `number` or more of those calls. | `NotPositive`, `BadRange`, `NumberTooSmall` |
 | `size_in_bytes()` | Estimates the memory that a log or an index holds. | |
 
 An answer has the period's number of `calls`, and its `reasons`, with the most common first. `ShareTooSmall` has the `limit`, and so does its message.
+
+## Asking by number
+A number that's larger than the period's calls names no reason. Zero or less is refused as `NotPositive`, which has the `number`, even if the period is bad too.
+
+**In a period of over 8,192 calls, the number has to be strictly above the log's smallest share of them.** The log keeps no list of rarer reasons, and finding them would mean reading the whole period. So a log built for 1% answers "at least 10,000" for a period of up to 999,999 calls, and refuses it for one of a million:
+
+    10000 is too few of 1000000 calls: the index was built for shares of 1% or more, so ask for at least 10001
+
+That's `NumberTooSmall`, which has the `limit`, the period's `calls`, and the `smallest` number that it allows. Build with a share that's below your number in your busiest period: 0.1% allows 10,000 in anything under ten million calls. A share of 0 allows every number, and [Speed](#speed) says what tiny shares cost.
 
 ## A growing log
 ```stet
@@ -82,6 +97,7 @@ The log is covered by blocks that overlap by half, at sizes that double (src/blo
 - **A short period,** of up to 8,192 calls, has no list (src/search.stet). Its segment's 15 common reasons are counted, and its rare calls are read only if one of those could be above the share.
 - **A log that grows** is kept in up to three volumes, each of which has all of the above (src/shelf.stet, src/calendar.stet). A batch is merged with the calls that are later than its first, and written as the newest volume. An older one is written again once as many calls as it holds have been written after it.
 - **A period across volumes** takes each one's winners, and counts them in the others (src/across.stet). For that, a grown log has a census, with every reason's running count in each half segment that has it (src/census.stet).
+- **A number** is turned into a share of the period's calls that has the same winners (`for_number` in src/share.stet). A short period needs no list, so there that share may be below the limit.
 - **A limit below 1/256** gets further lists, for longer blocks, which only the shares that need them use (src/tiers.stet).
 
 ## Speed
@@ -99,6 +115,8 @@ On four shared cores of an Intel Xeon, the log is built in about 0.33 s, and the
 | 1 to 10 million | 1.3 µs | 0.60 µs | 0.35 µs |
 | Over 10 million | 1.2 µs | 0.35 µs | 0.27 µs |
 
+A question by number takes about as long as one by the share that it comes to. A small number in a short period can name many reasons: at least 1 of 8,192 calls took about 20 µs to name 1,000, and up to 0.2 ms for 4,000.
+
 Counting every call of a year takes over 100 ms. Other logs differ in these ways:
 - With times in seconds and 1,000 reasons (test/full_size.stet), the log holds 199 MB. With a million reasons it holds 302 MB and is built in 0.85 s, and a query of an hour at 1% takes 6 µs.
 - Many reasons near the share make a query slower, since each is counted. With 100 equally common reasons, one at 1% takes about 17 µs.
@@ -109,16 +127,18 @@ Counting every call of a year takes over 100 ms. Other logs differ in these ways
 - The build uses every core, and takes 0.8 s on one. AVX-512 is used if it's there, and makes little difference.
 
 ## What's proved
-The claims are on `new`, `add` and `above` in dominant.stet. They hold for any log, limit, batches and period, and compare an answer with a plain count of the calls that the log was given (`Answer.is_right_for`).
-- **An answer is right.** It names each reason that's strictly above the share, once, and no other. Each count is exact, and so is the number of calls. The most common reason comes first, and among equal counts, the lowest code.
+The claims are on `new`, `add`, `above` and `at_least` in dominant.stet. They hold for any log, limit, batches and period, and compare an answer with a plain count of the calls that the log was given (`Answer.is_right_for` and `is_right_for_number`).
+- **An answer is right.** It names each reason that's strictly above the share, or that has at least the number of calls, once, and no other. Each count is exact, and so is the number of calls. The most common reason comes first, and among equal counts, the lowest code.
 - **A period has the calls from its start up to, but not including, its end,** and no others, whether it's given by times or by positions.
-- **A query is refused as too small exactly when its share is below the limit,** and the refusal has that limit. Otherwise it's refused only if its period is backward, or its positions are outside the index.
+- **A query by share is refused as too small exactly when its share is below the limit,** and the refusal has that limit. Otherwise it's refused only if its period is backward, or its positions are outside the index.
+- **A query by number is refused for just three causes, in this order.** The number is zero or less, and the refusal has it. The period is backward, or its positions are outside the index. Or the period has over 8,192 calls and the number isn't above the limit's share of them, and the refusal has that limit and the smallest number that's allowed.
 - **A log or a batch is accepted exactly when it has a time for each reason, and the times are in order.**
 - **A refused batch changes nothing,** and no batch changes the smallest share.
 - **After a batch, each time has the calls that it had, and then the batch's.** So no period loses a call, or gains one that wasn't added. An index has its old calls at their old positions, and then the new ones.
-- **How calls were split into batches, and how late they came, changes no answer.** Two logs with the same calls at each time have the same calls in every period and at every position (`batches_dont_matter`), and only one answer is right for those (`one_answer_is_right`).
+- **How calls were split into batches, and how late they came, changes no answer.** Two logs with the same calls at each time have the same calls in every period and at every position (`batches_dont_matter`), and only one answer is right for those (`one_answer_is_right` and `one_answer_is_right_for_number`).
 - **A share is just the fraction that it was made from,** and is refused only if it isn't from 0 to 100%.
 - **A long period is answered from a list,** and never by the search that short ones get. Long is over 8,192 calls. Below a share of 1/256, it also has to be 512 / share or more, so this says nothing of a share of 0. In a grown log, a period is in at most three parts, however many batches there were, and this holds of each part.
+- **A query by number searches at most three parts of its period, and none that's long.** Long is as above, at the limit or at the share that one call fewer than the number is of the period, whichever is larger.
 - **A query always ends, and never panics.** The same goes for a build or an addition, unless a ledger would take more than 2^56 bytes, or the log would have more than 2^48 calls, which no list can hold.
 
 The proofs go through all of the code that builds, reads and unpacks the compressed log, the times, the lists, the ledger and the census, on any number of cores. They take Stet's own library on trust, and say nothing of running out of memory, or of how long a call takes.
@@ -128,9 +148,9 @@ The proofs go through all of the code that builds, reads and unpacks the compres
 To follow the proofs, start at `Volume.find` for a query, and `CallLog.merge` for an addition. Each compressed type has a `ProofOnly` field with what it stands for, such as `Sequence.ids`, and claims that its bytes agree with that. Such fields take no memory, and a parameter like `_log` is read only by claims. Most lemmas are in src/proofs/.
 
 ## What's only tested
-- **That a long period costs little more than a short one.** That it gets a list is proved, but not what reading the list costs. The tests check the limit of 4 / share candidates, and test/long_periods.stet checks that a period 50 times as long takes under 10 times as long, at 1%, 0.1% and 0.01%, in a grown index too.
+- **That a long period costs little more than a short one.** That it gets a list is proved, but not what reading the list costs. The tests check the limit of 4 / share candidates, and test/long_periods.stet checks that a period 50 times as long takes under 10 times as long, at 1%, 0.1% and 0.01%, by share and by number, in a grown index too.
 - **What growing costs,** in time and in memory. test/growing.stet checks the limits in the table above, taking "a few" as 5. It also checks that three years take under 5 times as long as the last hour, and that the estimate of the size is within 1% of what the log holds.
-- That a refusal for `OutOfOrder` has the first such position, and that refusals have the right details apart from the limit.
+- That a refusal for `OutOfOrder` has the first such position, and that refusals have the right details apart from those named above.
 - How shares and refusals are shown, and that equal shares are `==`.
 - That a skewed log is small, and that the guesses at times are close. No answer depends on either. Other logs can be larger than the lists that they came from, as Speed shows.
 
