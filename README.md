@@ -131,14 +131,18 @@ The claims are on `new`, `add`, `above` and `at_least` in dominant.stet. They ho
 - **An answer is right.** It names each reason that's strictly above the share, or that has at least the number of calls, once, and no other. Each count is exact, and so is the number of calls. The most common reason comes first, and among equal counts, the lowest code.
 - **A period has the calls from its start up to, but not including, its end,** and no others, whether it's given by times or by positions.
 - **A query by share is refused as too small exactly when its share is below the limit,** and the refusal has that limit. Otherwise it's refused only if its period is backward, or its positions are outside the index.
-- **A query by number is refused for just three causes, in this order.** The number is zero or less, and the refusal has it. The period is backward, or its positions are outside the index. Or the period has over 8,192 calls and the number isn't above the limit's share of them, and the refusal has that limit and the smallest number that's allowed.
+- **A query by number is refused for just three causes,** and the first that applies is reported:
+  1. The number is zero or less. The refusal has that number.
+  2. The period is backward, or its positions are outside the index.
+  3. The period has over 8,192 calls, and the number isn't above the limit's share of them. The refusal has the limit, and the smallest number that's allowed.
 - **A log or a batch is accepted exactly when it has a time for each reason, and the times are in order.**
 - **A refused batch changes nothing,** and no batch changes the smallest share.
 - **After a batch, each time has the calls that it had, and then the batch's.** So no period loses a call, or gains one that wasn't added. An index has its old calls at their old positions, and then the new ones.
-- **How calls were split into batches, and how late they came, changes no answer.** Two logs with the same calls at each time have the same calls in every period and at every position (`batches_dont_matter`), and only one answer is right for those (`one_answer_is_right` and `one_answer_is_right_for_number`).
+- **How calls were split into batches, and how late they came, changes no answer for a period of time.** The same goes for positions, if calls that share a time came in the same order (`batches_dont_matter`, `one_answer_is_right` and `one_answer_is_right_for_number`).
 - **A share is just the fraction that it was made from,** and is refused only if it isn't from 0 to 100%.
-- **A long period is answered from a list,** and never by the search that short ones get. Long is over 8,192 calls. Below a share of 1/256, it also has to be 512 / share or more, so this says nothing of a share of 0. In a grown log, a period is in at most three parts, however many batches there were, and this holds of each part.
-- **A query by number searches at most three parts of its period, and none that's long.** Long is as above, at the limit or at the share that one call fewer than the number is of the period, whichever is larger.
+- **A long period never gets the call-by-call search that a short one may get.** In a grown log, a period is in at most three parts, and no long part gets it. That no other step reads the whole period is only tested.
+  - Long is over 8,192 calls. Below a share of 1/256, it also has to be 512 / share calls or more, so no period is long at a share of 0.
+  - For a query by number, that share is (number − 1) / the period's calls, or the log's limit if that's larger.
 - **A query always ends, and never panics.** The same goes for a build or an addition, unless a ledger would take more than 2^56 bytes, or the log would have more than 2^48 calls, which no list can hold.
 
 The proofs go through all of the code that builds, reads and unpacks the compressed log, the times, the lists, the ledger and the census, on any number of cores. They take Stet's own library on trust, and say nothing of running out of memory, or of how long a call takes.
@@ -148,7 +152,7 @@ The proofs go through all of the code that builds, reads and unpacks the compres
 To follow the proofs, start at `Volume.find` for a query, and `CallLog.merge` for an addition. Each compressed type has a `ProofOnly` field with what it stands for, such as `Sequence.ids`, and claims that its bytes agree with that. Such fields take no memory, and a parameter like `_log` is read only by claims. Most lemmas are in src/proofs/.
 
 ## What's only tested
-- **That a long period costs little more than a short one.** That it gets a list is proved, but not what reading the list costs. The tests check the limit of 4 / share candidates, and test/long_periods.stet checks that a period 50 times as long takes under 10 times as long, at 1%, 0.1% and 0.01%, by share and by number, in a grown index too.
+- **That a long period costs little more than a short one.** The proofs rule out the search, but don't limit how much is read to count the candidates. The tests check the limit of 4 / share candidates, and test/long_periods.stet checks that a period 50 times as long takes under 10 times as long, at 1%, 0.1% and 0.01%, by share and by number, in a grown index too.
 - **What growing costs,** in time and in memory. test/growing.stet checks the limits in the table above, taking "a few" as 5. It also checks that three years take under 5 times as long as the last hour, and that the estimate of the size is within 1% of what the log holds.
 - That a refusal for `OutOfOrder` has the first such position, and that refusals have the right details apart from those named above.
 - How shares and refusals are shown, and that equal shares are `==`.
