@@ -1,8 +1,5 @@
 # Notes
 
-## Open questions about the spec
-**Is it all right that a number can be too small for a long period?** The ticket for asking by number only refuses zero and below. But a log built for 1% keeps no list of the reasons that have 1% of a period or less, so to name them it would have to read the whole period, which rule 6 forbids. Such a number is refused, as rule 4 has it for a share. So that log answers "at least 10,000" for a week of up to 999,999 calls, and not for a busier one. A smaller limit answers more. To answer every number on every log, either rule 6 has to give way, or a build has to keep more.
-
 ## Rules that must always hold
 1. Every reason that's strictly above the share I asked for is in the answer.
 2. No other reason is, not even one that's exactly at that share.
@@ -13,9 +10,11 @@
 7. However my calls were split into batches, and however late they came, every answer is the one that a log built at once from them would give.
 8. A refused batch changes nothing.
 9. In an answer by number, a reason with exactly my number of calls is named, and one with a call fewer isn't.
+10. A log hands back exactly the calls that it accepted, none lost, added or changed, however they came.
 
 ## Other rules
-- A late call moves the calls that are later than it to later positions in the log's index. No call is dropped as a duplicate.
+- A late call moves the calls that are later than it to later positions in the log's index. No call is dropped as a duplicate, and no batch is refused for its dates.
+- A log hands back its calls in order of time, and among equal times in the order that they were added. An index hands back its reasons by position. That changes neither, and may cost a few builds.
 - On the load that the package is tuned for, against building the whole log at once: adding a minute's calls, some up to an hour late, averages under a hundredth of a build, and a day's under a tenth. A batch that's later than that may cost a few builds. A grown log's queries average at most five times as long, and it holds at most half as much again. A log that's never added to pays no more than about a tenth for being able to grow.
 - A log's estimate of its size covers all that it holds. There's no other limit on memory.
 - A log can't be saved.
