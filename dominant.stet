@@ -300,6 +300,21 @@ pub simd fn CallLog.at_least(self, number: Int, start: Moment, end: Moment) -> A
   @index.answer_by_number(number, from, to)
 }
 
+// Returns the times and the reasons of all the calls, as a build takes them. They're in order of
+// time, and among equal times, in the order that they were added. The lists take 12 bytes a call.
+pub fn CallLog.all_calls(self) -> (List<Moment>, List<Reason>) {
+  spec times = result.0
+  spec reasons = result.1
+
+  claim times.size == reasons.size and every i in 1..times.size { times[i - 1] <= times[i] }
+  claim every time: Moment { calls_at(times, reasons, time) == @calls_at(time) }
+  claim reasons == @index.reasons
+  claim never panics
+  claim terminates
+
+  (@calendar.unpack(0, 0), @index.all_reasons())
+}
+
 // However their calls were split into batches, and however late they came, two logs with the same
 // calls have them at the same positions, and in the same periods.
 pub proof fn batches_dont_matter(grown: CallLog, built: CallLog) {
@@ -442,6 +457,15 @@ pub simd fn Index.at_least(self, number: Int, from: Int, to: Int) -> Answer
   @check_range(from, to)
   @shelf.prefetch(from, to)
   @answer_by_number(number, from, to)
+}
+
+// Returns the reason of each call, by position, as a build takes them.
+pub fn Index.all_reasons(self) -> List<Reason> {
+  claim result == @reasons
+  claim never panics
+  claim terminates
+
+  @shelf.unpack(0, 0)
 }
 
 // Returns about how much memory the index holds.

@@ -284,6 +284,7 @@ test "every range of an index agrees with the plain version, however its calls w
   asked = Share.fraction(part, 12)
   var index = Index.new(log[..log.size / 2], asked)
   for batch in log[log.size / 2..].chunks(1 + batch_size) { index.add(batch) }
+  expect index.all_reasons() == log
   for from in 0..=log.size {
     for to in from..=log.size {
       expect index.above(asked, from, to) == plain_answer(log[from..to], part, 12)
@@ -387,6 +388,7 @@ fn expect_same_as_built(log: CallLog, arrived: [Call], edit rng: random.Rng) {
   reasons = calls.map(call => call.reason)
   built = CallLog.new(calls.map(call => call.time), reasons, log.index.smallest_share)
   expect log.index.calls == calls.size
+  expect log.all_calls() == (calls.map(call => call.time), reasons)
   for round in 0..6 {
     from = rng.below(calls.size + 1)
     to = if round % 2 == 0 { calls.size } else { rng.between(from, calls.size) }
@@ -584,4 +586,68 @@ test "a log that grew for a month names each of last week's daily reasons" {
   daily = List.filled_by(7, k => (u32(1023 + k), 30_000))
   expect summary(log.at_least(30_000, start, end)) == (630_000, steady + daily)
   expect summary(log.at_least(30_001, start, end)) == (630_000, steady)
+}
+
+test "a log hands back the calls that it accepted, by time and then as they were added" {
+  var log = small_log()
+  log.add([910, 940, 1000].map(clock), [30, 5, 7])
+  expect log.add([1130, 1120].map(clock), [99, 99]) fails OutOfOrder { position: 1 }
+
+  (times, reasons) = log.all_calls()
+  expect times == [900, 905, 910, 920, 940, 940, 1000, 1100].map(clock)
+  expect reasons == [7, 12, 30, 7, 30, 5, 7, 12]
+  expect CallLog.new([], [], Share.percent(1)).all_calls() == ([], [])
+}
+
+test "an index hands back its reasons in order" {
+  var index = Index.new([7, 12, 7], Share.percent(1))
+  index.add([30, 12])
+  expect index.all_reasons() == [7, 12, 7, 30, 12]
+  expect Index.new([], Share.percent(1)).all_reasons() == []
+}
+
+test "a batch in the wrong century is dropped by building again, and the old log keeps it" {
+  century = 36_525 * 24h
+  var log = small_log()
+  log.add(List.filled(3, clock(900) + century), [99, 99, 99])
+  (share, start, end) = (Share.percent(25), clock(900), clock(900) + 2 * century)
+  expect summary(log.above(share, start, end)) == (8, [(99, 3)])
+
+  (times, reasons) = log.all_calls()
+  mended = CallLog.new(times[..5], reasons[..5], Share.percent(1))
+  expect summary(mended.above(share, start, end)) == (5, [(7, 2), (12, 2)])
+  expect summary(log.above(share, start, end)) == (8, [(99, 3)])
+}
+
+test "the earliest and the latest times are handed back exactly" {
+  earliest = Moment.checked_from_micros(-(1 << 59)) else panic("it's in range")
+  latest = Moment.checked_from_micros(1 << 59) else panic("it's in range")
+  expect Moment.checked_from_micros(earliest.micros() - 1) is none
+  expect Moment.checked_from_micros(latest.micros() + 1) is none
+
+  var log = CallLog.new([latest], [4_294_967_295], Share.percent(1))
+  log.add([earliest, earliest + 1us], [0, 1])
+  expect log.all_calls() == ([earliest, earliest + 1us, latest], [0, 1, 4_294_967_295])
+}
+
+test "a number that a late call made too small is answered by building again with a lower limit" {
+  set_time_limit(120s)
+  monday = at(1_704_067_200)
+  var log = CallLog.new(
+    List.filled_by(999_999, call => monday + 500ms * call),
+    List.filled_by(999_999, call => u32(call % 3)),
+    Share.percent(1),
+  )
+  log.add([monday + 1h], [5])
+  expect log.at_least(10_000, monday, monday + 7 * 24h) fails NumberTooSmall {
+    number: 10_000,
+    smallest: 10_001,
+    calls: 1_000_000,
+    limit: Share.percent(1),
+  }
+
+  (times, reasons) = log.all_calls()
+  finer = CallLog.new(times, reasons, Share.fraction(1, 1000))
+  expect summary(finer.at_least(10_000, monday, monday + 7 * 24h))
+    == (1_000_000, [(0, 333_333), (1, 333_333), (2, 333_333)])
 }

@@ -14,6 +14,7 @@ const tries = 4
 
 data Calls { times: List<Moment>, reasons: List<Reason> }
 data TooSlow { what: Text }
+data WrongCalls { unit: Text }
 data WrongSize { estimate: Int, held: Int, built_at_once: Int }
 
 fn Calls.before(self, time: Moment) -> Size { @times.partition_point(call => call < time) }
@@ -34,6 +35,21 @@ fn Calls.batches(self, start: Moment, step: Duration, edit rng: random.Rng) -> L
   }
 
   batches
+}
+
+// A late call may have been overtaken by another with its time, so those can be in any order.
+fn Calls.are_in(self, log: CallLog) -> Bool {
+  (times, reasons) = log.all_calls()
+  if times != @times or reasons.size != @reasons.size { return false }
+
+  for call, time in times {
+    if reasons[call] == @reasons[call] { continue }
+
+    (from, to) = (@before(time), @before(time + 1us))
+    if reasons[from..to].sorted() != @reasons[from..to].sorted() { return false }
+  }
+
+  true
 }
 
 fn timed<E>(work: fn() fails E) -> Duration fails E {
@@ -120,6 +136,11 @@ fn main() {
     })
 
     compare(log, built, asked)
+    check_cost("  handing back its calls", 5.0, () => {
+      (timed(() => { _ = log.all_calls() }), time_to_build(all))
+    })
+
+    if not all.are_in(log) { fail WrongCalls { unit } }
   }
 
   // This is the dearest batch, since every call moves.

@@ -10,6 +10,7 @@ const batches = 24
 
 data Mismatch { seed: Int, start: Moment, end: Moment, part: Int }
 data MismatchByNumber { seed: Int, start: Moment, end: Moment, number: Int }
+data WrongCalls { seed: Int }
 
 // Returns a number that's as likely to be in any doubling as in another.
 fn any_scale(octaves: Int, edit rng: random.Rng) -> Int { rng.below(1 << rng.below(octaves + 1)) }
@@ -105,6 +106,10 @@ fn check_log(seed: Int) {
   log = CallLog.new(times, reasons, Share.fraction(limit, 10_000))
   var batch_rng = random.new(~seed)
   grown = grown_log(times, reasons, Share.fraction(limit, 10_000), edit batch_rng)
+  if log.all_calls() != (times, reasons) or grown.all_calls() != (times, reasons) {
+    fail WrongCalls { seed }
+  }
+
   for _ in 0..questions_per_log {
     length = rng.below((calls >> rng.below(12)) + 1)
     from = rng.below(calls - length + 1)
