@@ -32,10 +32,12 @@ The first question prints `reason 7: 2 of 4 calls`. Reasons 12 and 30 are at exa
 | `log.add(times, reasons)` | Adds a batch, which is given as for a build. Its calls may be late by any amount. | `UnequalLists`, `OutOfOrder` |
 | `log.above(share, start, end)` | Answers for the calls from `start` up to, but not including, `end`. | `ShareTooSmall`, `BackwardPeriod` |
 | `log.at_least(number, start, end)` | Names the reasons that have `number` or more of those calls. | `NotPositive`, `BackwardPeriod`, `NumberTooSmall` |
+| `log.all_calls()` | Hands back every call, as `(times, reasons)` for [building again](#building-again). | |
 | `Index.new(reasons, smallest_share)` | Builds a smaller index that has no times. | |
 | `index.add(reasons)` | Adds calls at its end. The old ones keep their positions. | |
 | `index.above(share, from, to)` | Answers for the calls at positions `from..to`. | `ShareTooSmall`, `BadRange` |
 | `index.at_least(number, from, to)` | Names the reasons that have `number` or more of those calls. | `NotPositive`, `BadRange`, `NumberTooSmall` |
+| `index.all_reasons()` | Hands back every call's reason, by position. | |
 | `size_in_bytes()` | Estimates the memory that a log or an index holds. | |
 
 An answer has the period's number of `calls`, and its `reasons`, with the most common first. `ShareTooSmall` has the `limit`, and so does its message.
@@ -61,6 +63,8 @@ answer = log.above(Share.percent(25), start, start + 1h)
 ```
 That hour now has 6 calls, and the answer is reason 30 with 3, then 7 with 2. Added calls count at once, each at its own time and after any older calls with that time, and you needn't keep them. A batch may be empty, or bring new codes. One that's refused changes nothing, and the position in `OutOfOrder` is within the batch. The smallest share never changes.
 
+**A batch that's dated in the future slows every later addition,** since the calls that come on time are then late, and each addition writes all the future ones again. No batch is refused for its dates, so check them first. On the log below, a day's 90,000 calls in the wrong century took a minute's addition from about 0.1 ms to 2, and a month's 2.7 million took it to 27. A batch that's sent twice is counted twice. The cure for both is to [build again](#building-again).
+
 test/growing.stet grows the log of a hundred million calls that [Speed](#speed) describes, with a tenth of the new calls up to an hour late. These are its means on four shared cores of an AMD EPYC, where building that log at once takes 125 ms:
 
 | | Measured | Against a log built at once | Limit |
@@ -75,6 +79,38 @@ test/growing.stet grows the log of a hundred million calls that [Speed](#speed) 
 - A log that's never added to is the size that it was before logs could grow, and its queries are up to about 6% slower.
 - Most additions take less than the mean, and a few far more. About every five days of minutes, or three months of days, one builds the whole log again. That takes from 0.3 to 0.6 s, and **for that long it needs the 1,200 MB of raw calls as well.** A batch that's months late does the same. The addition after that, like the first after a build, takes about 35 ms.
 - A log with very many reasons pays more to grow. With a million, it went from 420 MB to about 910, a minute's calls took 6 ms, and the first addition took 1.1 s, or one and a half builds.
+
+## Building again
+`log.all_calls()` hands back each time and reason exactly as it was given, in order of time, and among equal times in the order that they were added. It leaves the log as it was, and takes about one and a half builds.
+
+To lower the limit, build from all of them:
+```stet
+(times, reasons) = log.all_calls()
+log = CallLog.new(times, reasons, Share.fraction(1, 1000))
+```
+To drop calls that are dated in the future, build from those before them:
+```stet
+(times, reasons) = log.all_calls()
+kept = times.partition_point(time => time <= now)
+log = CallLog.new(times[..kept], reasons[..kept], log.index.smallest_share)
+```
+To drop any other batch, such as one that was sent twice, leave out one call for each of its own. Give it just as it was added:
+```stet
+fn without_batch(log: CallLog, bad_times: [Moment], bad_reasons: [Reason]) -> CallLog {
+  var (times, reasons) = log.all_calls()
+  var dropped = 0
+  for call in 0..times.size {
+    if bad_times.get(dropped) == times[call] and bad_reasons[dropped] == reasons[call] {
+      dropped += 1
+    } else {
+      (times[call - dropped], reasons[call - dropped]) = (times[call], reasons[call])
+    }
+  }
+
+  kept = times.size - dropped
+  CallLog.new(times[..kept], reasons[..kept], log.index.smallest_share)
+}
+```
 
 ## The demo
 `stet run demo/main.stet` makes up a year of calls, and prints:
@@ -127,7 +163,7 @@ Counting every call of a year takes over 100 ms. Other logs differ in these ways
 - The build uses every core, and takes 0.8 s on one. AVX-512 is used if it's there, and makes little difference.
 
 ## What's proved
-The claims are on `new`, `add`, `above` and `at_least` in dominant.stet. They hold for any log, limit, batches and period, and compare an answer with a plain count of the calls that the log was given (`Answer.is_right_for` and `is_right_for_number`).
+The claims are on `new`, `add`, `above`, `at_least`, `all_calls` and `all_reasons` in dominant.stet. They hold for any log, limit, batches and period, and compare an answer with a plain count of the calls that the log was given (`Answer.is_right_for` and `is_right_for_number`).
 - **An answer is right.** It names each reason that's strictly above the share, or that has at least the number of calls, once, and no other. Each count is exact, and so is the number of calls. The most common reason comes first, and among equal counts, the lowest code.
 - **A period has the calls from its start up to, but not including, its end,** and no others, whether it's given by times or by positions.
 - **A query by share is refused as too small exactly when its share is below the limit,** and the refusal has that limit. Otherwise it's refused only if its period is backward, or its positions are outside the index.
@@ -138,12 +174,13 @@ The claims are on `new`, `add`, `above` and `at_least` in dominant.stet. They ho
 - **A log or a batch is accepted exactly when it has a time for each reason, and the times are in order.**
 - **A refused batch changes nothing,** and no batch changes the smallest share.
 - **After a batch, each time has the calls that it had, and then the batch's.** So no period loses a call, or gains one that wasn't added. An index has its old calls at their old positions, and then the new ones.
+- **A log hands back just the calls that it accepted,** in order of time, and each time has its calls in the order that they were added. An index hands back each position's reason.
 - **How calls were split into batches, and how late they came, changes no answer for a period of time.** The same goes for positions, if calls that share a time came in the same order (`batches_dont_matter`, `one_answer_is_right` and `one_answer_is_right_for_number`).
 - **A share is just the fraction that it was made from,** and is refused only if it isn't from 0 to 100%.
 - **A long period never gets the call-by-call search that a short one may get.** In a grown log, a period is in at most three parts, and no long part gets it. That no other step reads the whole period is only tested.
   - Long is over 8,192 calls. Below a share of 1/256, it also has to be 512 / share calls or more, so no period is long at a share of 0.
   - For a query by number, that share is (number − 1) / the period's calls, or the log's limit if that's larger.
-- **A query always ends, and never panics.** The same goes for a build or an addition, unless a ledger would take more than 2^56 bytes, or the log would have more than 2^48 calls, which no list can hold.
+- **A query always ends, and never panics.** The same goes for handing the calls back, and for a build or an addition, unless a ledger would take more than 2^56 bytes, or the log would have more than 2^48 calls, which no list can hold.
 
 The proofs go through all of the code that builds, reads and unpacks the compressed log, the times, the lists, the ledger and the census, on any number of cores. They take Stet's own library on trust, and say nothing of running out of memory, or of how long a call takes.
 
@@ -153,7 +190,7 @@ To follow the proofs, start at `Volume.find` for a query, and `CallLog.merge` fo
 
 ## What's only tested
 - **That a long period costs little more than a short one.** The proofs rule out the search, but don't limit how much is read to count the candidates. The tests check the limit of 4 / share candidates, and test/long_periods.stet checks that a period 50 times as long takes under 10 times as long, at 1%, 0.1% and 0.01%, by share and by number, in a grown index too.
-- **What growing costs,** in time and in memory. test/growing.stet checks the limits in the table above, taking "a few" as 5. It also checks that three years take under 5 times as long as the last hour, and that the estimate of the size is within 1% of what the log holds.
+- **What growing costs,** in time and in memory. test/growing.stet checks the limits in the table above, taking "a few" as 5. It also checks that handing the calls back takes under 5 builds, that three years take under 5 times as long as the last hour, and that the estimate of the size is within 1% of what the log holds.
 - That a refusal for `OutOfOrder` has the first such position, and that refusals have the right details apart from those named above.
 - How shares and refusals are shown, and that equal shares are `==`.
 - That a skewed log is small, and that the guesses at times are close. No answer depends on either. Other logs can be larger than the lists that they came from, as Speed shows.

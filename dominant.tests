@@ -619,6 +619,47 @@ test "a batch in the wrong century is dropped by building again, and the old log
   expect summary(log.above(share, start, end)) == (8, [(99, 3)])
 }
 
+// This is the README's way to drop a batch.
+fn without_batch(log: CallLog, bad_times: [Moment], bad_reasons: [Reason]) -> CallLog {
+  var (times, reasons) = log.all_calls()
+  var dropped = 0
+  for call in 0..times.size {
+    if bad_times.get(dropped) == times[call] and bad_reasons[dropped] == reasons[call] {
+      dropped += 1
+    } else {
+      (times[call - dropped], reasons[call - dropped]) = (times[call], reasons[call])
+    }
+  }
+
+  kept = times.size - dropped
+  CallLog.new(times[..kept], reasons[..kept], log.index.smallest_share)
+}
+
+test "dropping a batch that was sent twice leaves each time with the calls that it should have" (
+  seed: Int,
+) {
+  var rng = random.new(seed)
+  batches = List.filled_by(4, _ => {
+    times = List.filled_by(rng.below(12), _ => at(rng.below(5))).sorted()
+    (times, List.filled_by(times.size, _ => u32(rng.below(3))))
+  })
+
+  any_share = Share.percent(0)
+  (repeated, repeated_after) = (batches[rng.below(2)], rng.between(1, 3))
+  var right = CallLog.new([], [], any_share), wrong = CallLog.new([], [], any_share)
+  for number, (times, reasons) in batches {
+    right.add(times, reasons)
+    wrong.add(times, reasons)
+    if number == repeated_after { wrong.add(repeated.0, repeated.1) }
+  }
+
+  mended = without_batch(wrong, repeated.0, repeated.1)
+  for second in 0..5 {
+    expect mended.above(any_share, at(second), at(second + 1))
+      == right.above(any_share, at(second), at(second + 1))
+  }
+}
+
 test "the earliest and the latest times are handed back exactly" {
   earliest = Moment.checked_from_micros(-(1 << 59)) else panic("it's in range")
   latest = Moment.checked_from_micros(1 << 59) else panic("it's in range")
