@@ -112,6 +112,11 @@ fn without_batch(log: CallLog, bad_times: [Moment], bad_reasons: [Reason]) -> Ca
 }
 ```
 
+## Memory
+**A build** of the full log, which is the one that [Speed](#speed) describes, finishes under a memory limit of twice what the log holds, and needs about 1.2 times. The raw calls, at 12 bytes each, aren't counted in that. A log that's shorter or has many codes needs more for its size, since a build has scratch space. For any log or index, allow
+
+    2 × what it will hold + 400 bytes for each code + 80 MB
+
 ## The demo
 `stet run demo/main.stet` makes up a year of calls, and prints:
 
@@ -191,6 +196,7 @@ To follow the proofs, start at `Volume.find` for a query, and `CallLog.merge` fo
 ## What's only tested
 - **That a long period costs little more than a short one.** The proofs rule out the search, but don't limit how much is read to count the candidates. The tests check the limit of 4 / share candidates, and test/long_periods.stet checks that a period 50 times as long takes under 10 times as long, at 1%, 0.1% and 0.01%, by share and by number, in a grown index too.
 - **What growing costs,** in time and in memory. test/growing.stet checks the limits in the table above, taking "a few" as 5. It also checks that handing the calls back takes under 5 builds, that three years take under 5 times as long as the last hour, and that the estimate of the size is within 1% of what the log holds.
+- **The figures in [Memory](#memory).** test/memory_limits.stet builds the full log, and logs and indexes of other shapes, in tasks with those limits.
 - That a refusal for `OutOfOrder` has the first such position, and that refusals have the right details apart from those named above.
 - How shares and refusals are shown, and that equal shares are `==`.
 - That a skewed log is small, and that the guesses at times are close. No answer depends on either. Other logs can be larger than the lists that they came from, as Speed shows.

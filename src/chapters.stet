@@ -12,7 +12,12 @@ import ./ticks { OutOfOrder, Tick, go_by, in_order }
 pub const pages_per_chapter = 256
 pub const chapter_size = pages_per_chapter * page_size
 
-pub data Written { tick: Tick, tails: List<u8>, marks: List<u32> }
+pub type Written {
+  pub readonly tick: Tick,
+  pub readonly tails: List<u8>,
+  pub readonly marks: List<u32>,
+}
+  claim @tails.size <= pieces.largest_piece
 
 // A refusal is returned and not passed on, since a proof can't follow a failure out of a parallel
 // loop.
@@ -175,7 +180,7 @@ inline fn write_pages(
     min(from + chapter_size, times.size - 1) + 1,
     tick.micros,
   )
-  claim result.size >= bits.spare_bytes
+  claim bits.spare_bytes <= result.size <= pieces.largest_piece
   claim has_pages(
     own,
     result[..result.size - bits.spare_bytes],

@@ -8,48 +8,59 @@ import parallel
 // Pieces are best made this many at a time, so that their own memory is used again.
 pub const pieces_per_round = 256
 
-pub type Pieces { bytes: List<u8>, size: Size } where size <= bytes.size
+// Neither a segment's row nor a chapter's tails can take more bytes, so their sum fits in a Size.
+pub const largest_piece = 1 << 18
 
-pub spec fn Pieces.contents(self) -> [u8] { @bytes[..@size] }
+// Each round's pieces wait in a list of their own, until the size of the whole is known. No room is
+// set aside for that beforehand, since a memory limit counts even what's never touched.
+pub type Pieces {
+  rounds: List<List<u8>>,
+  bounds: List<Size>,
+  pub readonly contents: ProofOnly<List<u8>>,
+} where bounds.size == rounds.size + 1
+  claim are_joined(@contents, @bounds, @rounds.map(round => round[..]))
 
-// `most_bytes` should be enough for all the pieces, or else they're moved. What's left of it is
-// never touched, and so takes no memory.
-pub fn Pieces.new(most_bytes: Size) -> Pieces {
-  Pieces { bytes: List.filled(most_bytes, 0), size: 0 }
+pub fn Pieces.new() -> Pieces {
+  claim result.contents.is_empty()
+
+  Pieces { rounds: [], bounds: [0], contents: proof_only([]) }
 }
 
-// Adds the pieces in order, and returns where each starts.
+// Adds a round of pieces in order, and returns where each starts.
 pub fn Pieces.add(edit self, pieces: [[u8]]) -> List<Size> {
-  claim (old self).contents().is_prefix_of(@contents())
+  spec most = (old @contents).size + pieces.size * largest_piece
+
+  proved require most <= 1 << 56 and every piece in pieces { piece.size <= largest_piece }
+  claim (old @contents).is_prefix_of(@contents) and @contents.size <= most
   claim result.size == pieces.size
-  claim every k, piece in pieces { appears_at(@contents(), piece, result[k]) }
+  claim every k, piece in pieces { appears_at(@contents, piece, result[k]) }
 
-  var bounds: List<Size> = [@size]
+  var bounds: List<Size> = [0]
   for done, piece in pieces {
-    invariant bounds.size == done + 1 and bounds[0] == old @size and bounds[done] == @size
-    invariant every k in 0..done {
-      old @size <= bounds[k]
-        and bounds[k + 1] == bounds[k] + pieces[k].size
-        and bounds[k + 1] <= @size
-    }
+    invariant are_bounds(bounds, pieces[..done]) and bounds[done] <= done * largest_piece
 
-    @bytes.grow_to(@size + piece.size, 0)
-    @size += piece.size
-    bounds.push(@size)
+    bounds.push(bounds[done] + piece.size)
   }
 
-  parallel.parts(edit @bytes, bounds, (k, edit room) => room.copy_from(pieces[k]))
-  bounds.truncate(pieces.size)
-  bounds
+  (start, round) = (@bounds[@rounds.size], joined(pieces, bounds))
+  @contents = proof_only(@contents + round)
+  @bounds.push(start + round.size)
+  @rounds.push(round)
+  List.filled_by(pieces.size, k => start + bounds[k])
 }
 
 pub fn Pieces.finish(take self) -> List<u8> {
-  claim result == @contents()
+  claim result == @contents
 
-  Pieces { bytes: all, size } = take self
-  var bytes = take all
-  bytes.truncate(size)
-  bytes.shrink_to_fit()
+  Pieces { rounds: all, bounds, contents } = take self
+  var rounds = take all
+
+  // A short log has one round, which needn't be copied.
+  if rounds.size == 1 { return rounds.remove(0) }
+
+  pieces = rounds.map(round => round[..])
+  bytes = joined(pieces, bounds)
+  proof join_one_way(bytes, contents, bounds, pieces, pieces.size)
   bytes
 }
 
@@ -70,4 +81,36 @@ pub inline fn map_chunks<T: Plain, U: Owned>(
 ) -> List<U> {
   bounds = List.filled_by(count + 1, k => min((first + k) * chunk_size, items.size))
   parallel.map_parts(edit items, bounds, (k, edit chunk) => make(k, edit chunk))
+}
+
+// Copies pieces end to end, on all cores.
+fn joined(pieces: [[u8]], bounds: [Size]) -> List<u8> {
+  proved require are_bounds(bounds, pieces)
+  claim are_joined(result, bounds, pieces)
+
+  var bytes = List<u8>.filled(bounds[pieces.size], 0)
+  parallel.parts(edit bytes, bounds, (k, edit room) => room.copy_from(pieces[k]))
+  bytes
+}
+
+// Whether these are where each piece starts, and then where the last ends.
+spec fn are_bounds(bounds: [Size], pieces: [[u8]]) -> Bool {
+  bounds.size == pieces.size + 1 and bounds[0] == 0 and every k, piece in pieces {
+    bounds[k] + piece.size == bounds[k + 1] <= bounds[pieces.size]
+  }
+}
+
+spec fn are_joined(bytes: [u8], bounds: [Size], pieces: [[u8]]) -> Bool {
+  are_bounds(bounds, pieces)
+    and bytes.size == bounds[pieces.size]
+    and every k, piece in pieces { appears_at(bytes, piece, bounds[k]) }
+}
+
+proof fn join_one_way(bytes: [u8], other: [u8], bounds: [Size], pieces: [[u8]], count: Int) {
+  require are_joined(bytes, bounds, pieces), are_joined(other, bounds, pieces)
+  require 0 <= count <= pieces.size
+  claim bytes[..bounds[count]] == other[..bounds[count]]
+  decreases count
+
+  if count > 0 { join_one_way(bytes, other, bounds, pieces, count - 1) }
 }

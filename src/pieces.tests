@@ -1,6 +1,6 @@
 test "each chunk's piece is kept in order, over any number of rounds" {
   size = each(0, 1, 3, 3 * pieces_per_round, 3 * pieces_per_round + 1, 2000)
-  var items = List.filled(size, -1), kept = Pieces.new(2 * size), starts = List<Size>()
+  var items = List.filled(size, -1), kept = Pieces.new(), starts = List<Size>()
   for first in 0..size.ceil_div(3) by pieces_per_round {
     count = min(size.ceil_div(3) - first, pieces_per_round)
     made = map_chunks(edit items, 3, first, count, (k, edit chunk) => {

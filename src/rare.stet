@@ -44,7 +44,7 @@ pub fn high_bits_for(reason_count: ReasonCount) -> HighBits {
 pub simd fn packed(ids: [Id], high_bits: HighBits) -> List<u8> {
   require ids.size % group_size == 0
   proved require every id in ids { id < 256 << high_bits }
-  claim is_row(result, high_bits, ids)
+  claim is_row(result, high_bits, ids) and result.size <= 4 * ids.size
 
   stride = group_bytes(high_bits)
   var bytes = List<u8>.filled(ids.size / group_size * stride, 0)

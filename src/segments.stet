@@ -13,6 +13,7 @@ import ./alphabet { Id, Reason }
 import ./counting { occurrences }
 import ./limits { ReasonCount }
 import ./lines { Digit, Line, line_size }
+import ./pieces { largest_piece }
 import ./rare { HighBits }
 
 // It's as long as it can be while the counts within it fit in 16 bits.
@@ -43,6 +44,7 @@ pub type Written {
   pub readonly peaks: Peaks,
 }
   claim @rare_row == @segment.model.row and @peaks == @segment.model.peaks
+  claim @rare_row.size <= largest_piece
 
 // A segment's calls, uncompressed. The digits are padded to whole lines.
 pub spec data Calls { ids: List<Id>, digits: List<u8>, common: [Id; 16], reason_count: Int }

@@ -10,7 +10,7 @@ import ./counters { Bins, Counter, LowIds, Sieve, has_counted, has_gained }
 import ./counting { occurrences }
 import ./limits { Count, Rank }
 import ./lines { Digit, Line, Place, line_size }
-import ./pieces { Pieces, chunk_of, pieces_per_round }
+import ./pieces { Pieces, chunk_of, largest_piece, pieces_per_round }
 import ./rare { HighBits, RareRow, group_size }
 import ./segments { Peaks, Segment, Written, digit_in, lines_per_segment, rare_digit, segment_size }
 
@@ -50,8 +50,9 @@ pub type Span {
 // The segments that have been written so far, apart from their lines.
 type Draft { segments: List<Segment>, peaks: List<Peaks>, rare_rows: Pieces }
   claim @peaks.size == @segments.size
+  claim @rare_rows.contents.size <= @segments.size * largest_piece
   claim every index, segment in @segments {
-    appears_at(@rare_rows.contents(), segment.model.row, segment.rare_at)
+    appears_at(@rare_rows.contents, segment.model.row, segment.rare_at)
       and @peaks[index] == segment.model.peaks
   }
 
@@ -402,22 +403,16 @@ inline fn Sequence.rare_limit(self, from: Size, to: Size) -> Rank {
 }
 
 fn Draft.new(segment_count: Size) -> Draft {
-  require segment_count <= 1 << 32
   claim result.segments.is_empty()
 
-  // A row takes less room than the segment's codes did.
-  var draft = Draft {
-    segments: [],
-    peaks: [],
-    rare_rows: Pieces.new(4 * segment_size * segment_count),
-  }
-
+  var draft = Draft { segments: [], peaks: [], rare_rows: Pieces.new() }
   draft.segments.reserve_exact(segment_count)
   draft.peaks.reserve_exact(segment_count)
   draft
 }
 
 fn Draft.add(edit self, written: [Written]) {
+  proved require @segments.size + written.size <= 1 << 32
   claim follow(@segments, old @segments, written)
 
   starts = @rare_rows.add(written.map(one => one.rare_row[..]))

@@ -11,7 +11,7 @@ import ./chapters {
 }
 import ./limits { Count }
 import ./pages { LeadWidth, Page, page_size }
-import ./pieces { Pieces, chunk_of, pieces_per_round }
+import ./pieces { Pieces, chunk_of, largest_piece, pieces_per_round }
 import ./ticks { OutOfOrder, Tick, in_order }
 
 // `times` is what has been compressed.
@@ -36,7 +36,8 @@ type Chapter { micros_per_tick: Int where it >= 1, tails_at: Size, tails: ProofO
 
 // The chapters that have been written so far, apart from their pages.
 type Draft { chapters: List<Chapter>, tails: Pieces, marks: List<u32> }
-  claim are_placed(@chapters, @tails.contents())
+  claim are_placed(@chapters, @tails.contents)
+  claim @tails.contents.size <= @chapters.size * largest_piece
 
 // About `position` calls are earlier than `time`, and that's seldom out by more than `margin`.
 pub type Guess {
@@ -260,7 +261,7 @@ fn write_chapters(times: [Moment], lead_width: LeadWidth, layout: Cells, edit by
   }
 
   count = chapter_count(times.size)
-  var draft = Draft.new(times.size)
+  var draft = Draft.new()
   for round in 0..count.ceil_div(pieces_per_round) {
     invariant draft.chapters.size == min(round * pieces_per_round, count)
       and draft.is_written(bytes, lead_width, layout, times)
@@ -361,11 +362,10 @@ fn attempt_round(
   )
 }
 
-fn Draft.new(calls: Count) -> Draft {
+fn Draft.new() -> Draft {
   claim result.chapters.is_empty() and result.marks.size == 1
 
-  // The tails take less room than the times did.
-  Draft { chapters: [], tails: Pieces.new(8 * page_size * page_count(calls)), marks: [0] }
+  Draft { chapters: [], tails: Pieces.new(), marks: [0] }
 }
 
 fn Draft.add(
@@ -376,6 +376,7 @@ fn Draft.add(
   _layout: Cells,
   _times: [Moment],
 ) {
+  proved require @chapters.size + written.size <= chapter_count(_times.size)
   proved require @is_written(_bytes, _lead_width, _layout, _times)
   proved require are_written(written, @chapters.size, _bytes, _lead_width, _layout, _times)
   claim @chapters.size == old @chapters.size + written.size
@@ -383,8 +384,7 @@ fn Draft.add(
 
   starts = @tails.add(written.map(chapter => chapter.tails[..]))
   for done, chapter in written {
-    invariant @chapters.size == old @chapters.size + done
-      and are_placed(@chapters, @tails.contents())
+    invariant @chapters.size == old @chapters.size + done and are_placed(@chapters, @tails.contents)
 
     @chapters.push(Chapter {
       micros_per_tick: chapter.tick.micros,
