@@ -1,9 +1,9 @@
 // Grows the log of office_hours.stet by minutes, by days and by very late calls. Its answers have
 // to be those of the log that's built at once, and its costs within their limits against that
 // one's.
-import bytes
 import dominant { CallLog, Reason, Share }
 import random
+import ./lib/memory { held_by }
 import ./lib/office { Question, days, made_up_question, made_up_reasons, made_up_times, opening }
 
 const closing = opening + days * 24h
@@ -105,14 +105,12 @@ fn compare(grown: CallLog, built: CallLog, asked: [Question]) {
     (time_to_ask(grown, years), time_to_ask(grown, hour))
   })
 
-  (estimate, held, built_at_once) = (grown.size_in_bytes(), measured(grown), measured(built))
+  (estimate, held, built_at_once) = (grown.size_in_bytes(), held_by(grown), held_by(built))
   Console.print("  {held} bytes, estimated at {estimate}, against {built_at_once}")
-  if 2 * held > 3 * built_at_once or (estimate - held).abs() > held / 100 {
+  if 2 * held > 3 * built_at_once or not (held <= estimate <= held + held / 100) {
     fail WrongSize { estimate, held, built_at_once }
   }
 }
-
-fn measured(log: CallLog) -> Int { bytes.memory_size(log) else panic("a log can be measured") }
 
 fn main() {
   var rng = random.new(1)

@@ -2,6 +2,9 @@
 import dominant { CallLog, Index, Reason, Share }
 import random
 import ./lib/memory { held_by }
+import ./lib/odd
+
+const odd_logs = 200
 
 data WrongEstimate { what: Text, estimate: Int, held: Int }
 
@@ -35,7 +38,27 @@ fn check_even_log(calls: Size, codes: Int) {
   }
 }
 
+fn check_odd_log(seed: Int) {
+  var rng = random.new(seed)
+  calls = odd.any_scale(22, edit rng)
+  times = odd.made_up_times(calls, edit rng)
+  reasons = if seed % 4 == 0 {
+    even_reasons(calls, 1 + odd.any_scale(20, edit rng), edit rng)
+  } else {
+    odd.made_up_reasons(calls, edit rng)
+  }
+
+  share = Share.fraction([0, 1, 10, 100, 100, 10_000][rng.below(6)], 10_000)
+  built = CallLog.new(times, reasons, share)
+  grown = odd.grown_log(times, reasons, share, edit rng)
+  for log in [built, grown] {
+    check_estimate("odd log {seed}", log.size_in_bytes(), held_by(log))
+    check_estimate("odd index {seed}", log.index.size_in_bytes(), held_by(log.index))
+  }
+}
+
 fn main() {
+  for seed in 0..odd_logs { check_odd_log(seed) }
   for calls in [0, 5, 100, 20_000, 1_000_000] {
     for codes in [3, 1_000_000] { check_even_log(calls, codes) }
   }
