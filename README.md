@@ -38,7 +38,7 @@ The first question prints `reason 7: 2 of 4 calls`. Reasons 12 and 30 are at exa
 | `index.above(share, from, to)` | Answers for the calls at positions `from..to`. | `ShareTooSmall`, `BadRange` |
 | `index.at_least(number, from, to)` | Names the reasons that have `number` or more of those calls. | `NotPositive`, `BadRange`, `NumberTooSmall` |
 | `index.all_reasons()` | Hands back every call's reason, by position. | |
-| `size_in_bytes()` | Estimates the memory that a log or an index holds. | |
+| `size_in_bytes()` | Estimates the [memory](#memory) that a log or an index holds, and is never too low. | |
 
 An answer has the period's number of `calls`, and its `reasons`, with the most common first. `ShareTooSmall` has the `limit`, and so does its message.
 
@@ -113,7 +113,9 @@ fn without_batch(log: CallLog, bad_times: [Moment], bad_reasons: [Reason]) -> Ca
 ```
 
 ## Memory
-**A build** of the full log, which is the one that [Speed](#speed) describes, finishes under a memory limit of twice what the log holds, and needs about 1.2 times. The raw calls, at 12 bytes each, aren't counted in that. A log that's shorter or has many codes needs more for its size, since a build has scratch space. For any log or index, allow
+**`size_in_bytes()`** is never less than what a log or an index holds in a native program, and at most a quarter more, plus 4,000 bytes. For the full log, which is the one that [Speed](#speed) describes, it's within 1%.
+
+**A build** of the full log finishes under a memory limit of twice what the log holds, and needs about 1.2 times. The raw calls, at 12 bytes each, aren't counted in that. A log that's shorter or has many codes needs more for its size, since a build has scratch space. For any log or index, allow
 
     2 × what it will hold + 400 bytes for each code + 80 MB
 
@@ -195,8 +197,8 @@ To follow the proofs, start at `Volume.find` for a query, and `CallLog.merge` fo
 
 ## What's only tested
 - **That a long period costs little more than a short one.** The proofs rule out the search, but don't limit how much is read to count the candidates. The tests check the limit of 4 / share candidates, and test/long_periods.stet checks that a period 50 times as long takes under 10 times as long, at 1%, 0.1% and 0.01%, by share and by number, in a grown index too.
-- **What growing costs,** in time and in memory. test/growing.stet checks the limits in the table above, taking "a few" as 5. It also checks that handing the calls back takes under 5 builds, that three years take under 5 times as long as the last hour, and that the estimate of the size is within 1% of what the log holds.
-- **The figures in [Memory](#memory).** test/memory_limits.stet builds the full log, and logs and indexes of other shapes, in tasks with those limits.
+- **What growing costs,** in time and in memory. test/growing.stet checks the limits in the table above, taking "a few" as 5. It also checks that handing the calls back takes under 5 builds, that three years take under 5 times as long as the last hour, and that the estimate of the size is at most 1% above what the log holds.
+- **The figures in [Memory](#memory).** test/sizes.stet compares the estimate with Stet's own `bytes.memory_size`, on logs and indexes of many shapes. The estimate copies the allocator's rules, so run that with each new release of Stet. test/memory_limits.stet builds the full log, and logs and indexes of other shapes, in tasks with those limits.
 - That a refusal for `OutOfOrder` has the first such position, and that refusals have the right details apart from those named above.
 - How shares and refusals are shown, and that equal shares are `==`.
 - That a skewed log is small, and that the guesses at times are close. No answer depends on either. Other logs can be larger than the lists that they came from, as Speed shows.

@@ -351,8 +351,11 @@ pub proof fn one_answer_is_right_for_number(
   same_in_order(one.reasons, other.reasons)
 }
 
-// Returns about how much memory the log holds, with its index.
-pub fn CallLog.size_in_bytes(self) -> Int { @index.size_in_bytes() + @calendar.size_in_bytes() }
+// Returns at least the memory that the log holds, with its index, and at most a quarter more and
+// 4,000 bytes.
+pub fn CallLog.size_in_bytes(self) -> Int {
+  32 + @index.size_in_bytes() + @calendar.size_in_bytes()  // The calendar's own fields take 32.
+}
 
 // Answers for a range of calls, by their positions in the log. `reasons` has every call's
 // reason, which only claims can read, and which takes no memory.
@@ -468,8 +471,10 @@ pub fn Index.all_reasons(self) -> List<Reason> {
   @shelf.unpack(0, 0)
 }
 
-// Returns about how much memory the index holds.
-pub fn Index.size_in_bytes(self) -> Int { @shelf.size_in_bytes() }
+// Returns at least the memory that the index holds, and at most a quarter more and 4,000 bytes.
+pub fn Index.size_in_bytes(self) -> Int {
+  96 + @shelf.size_in_bytes()  // Its own fields take 96.
+}
 
 fn check_sizes(times: [Moment], reasons: [Reason]) fails UnequalLists {
   if times.size != reasons.size {

@@ -1,5 +1,6 @@
 // The times of a log that grows, in a timeline for each of its volumes.
 
+import ./footprint
 import ./limits { Count }
 import ./ticks { OutOfOrder, in_order }
 import ./timeline { Timeline, is_position }
@@ -93,7 +94,9 @@ pub fn Calendar.replace_from(edit self, from: Count, times: [Moment]) {
   @times = proof_only(@times[..from] + times)
 }
 
-pub fn Calendar.size_in_bytes(self) -> Int { @eras.sum(era => era.line.size_in_bytes()) }
+pub fn Calendar.size_in_bytes(self) -> Int {
+  footprint.of_pushed_list(@eras.size, 168) + @eras.sum(era => era.line.size_in_bytes())
+}
 
 fn Era.new(from: Count, times: [Moment]) -> Era {
   require from + times.size <= 1 << 48

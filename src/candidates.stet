@@ -8,6 +8,7 @@ import ./alphabet { Id }
 import ./blocks { Block, TileBits, listing_limit }
 import ./columns { are_given }
 import ./counting
+import ./footprint
 import ./ledger { Ledger }
 import ./limits { Count }
 import ./lists { Entry, Listing, Lists, Packed, Widths, is_largest_first }
@@ -128,7 +129,9 @@ pub inline fn Candidates.prefetch(self, from: Size, to: Size) -> Bool {
 }
 
 pub fn Candidates.size_in_bytes(self) -> Int {
-  @levels.sum(level => level.lists.size_in_bytes()) + @ledger.size_in_bytes()
+  footprint.of_pushed_list(@levels.size, 88)
+    + @levels.sum(level => level.lists.size_in_bytes())
+    + @ledger.size_in_bytes()
 }
 
 fn Level.new(

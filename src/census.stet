@@ -10,6 +10,7 @@ part proofs/census
 import parallel
 import ./alphabet { Id, Reason }
 import ./counting
+import ./footprint
 import ./limits { Count }
 import ./pieces { pieces_per_round }
 import ./segments { segment_size }
@@ -96,9 +97,11 @@ pub inline fn Census.count_above(
   @settle(log, id, to, end) - @settle(log, id, from, start)
 }
 
-// A reason takes a list and an entry in the map, besides its marks. Those take 8 bytes each, and up
-// to an eighth more since short lists are rounded up.
-pub fn Census.size_in_bytes(self) -> Int { @marks.sum(own => 80 + 9 * own.size) }
+pub fn Census.size_in_bytes(self) -> Int {
+  footprint.of_map(@ids.size)
+    + footprint.of_list(@marks.size, 24)
+    + @marks.sum(own => footprint.of_list(own.size, 8))
+}
 
 inline fn Census.bounds(self, log: Sequence, id: Id, position: Size) -> Bounds {
   proved require @is_for(log) and id < log.reasons.size and position <= log.calls

@@ -13,6 +13,7 @@ import ./alphabet { Id }
 import ./bits { field }
 import ./counters { EachId }
 import ./counting
+import ./footprint
 import ./limits { Count, Rank }
 import ./lines { Digit }
 import ./plan { Column, Lease, Plan, StretchBits }
@@ -165,7 +166,9 @@ pub inline fn Ledger.prefetch_rare(self, log: Sequence, end: End, column: Column
 }
 
 pub fn Ledger.size_in_bytes(self) -> Int {
-  @totals.size_in_bytes() + 8 * @steps.starts.size + @steps.rows.size
+  @totals.size_in_bytes()
+    + footprint.of_pushed_list(@steps.starts.size, 8)
+    + footprint.of_list(@steps.rows.size, 1)
 }
 
 spec fn Ledger.has_cell(self, stretch: Int, column: Column) -> Bool {

@@ -5,6 +5,7 @@ part proofs/lists
 
 import ./alphabet { Id }
 import ./bits { Packer, field }
+import ./footprint
 import ./limits { Count, ReasonCount }
 import ./plan { Column }
 
@@ -127,7 +128,9 @@ pub inline fn Lists.prefetch(self, index: Size) {
   }
 }
 
-pub fn Lists.size_in_bytes(self) -> Size { 16 * @places.size + @bytes.size }
+pub fn Lists.size_in_bytes(self) -> Int {
+  footprint.of_pushed_list(@places.size, 16) + footprint.of_list(@bytes.size, 1)
+}
 
 // Returns an entry if it's there, and its count is above the cutoff.
 pub inline fn Listing.entry_above(self, index: Size, cutoff: Size) -> Entry? {

@@ -8,6 +8,7 @@ import cpu/simd512
 import ./alphabet { Alphabet, Id, Reason, are_distinct, are_ids_of, has_no_reason_twice }
 import ./counters { Bins, Counter, LowIds, Sieve, has_counted, has_gained }
 import ./counting { occurrences }
+import ./footprint
 import ./limits { Count, Rank }
 import ./lines { Digit, Line, Place, line_size }
 import ./pieces { Pieces, chunk_of, largest_piece, pieces_per_round }
@@ -308,7 +309,11 @@ pub inline fn Sequence.prefetch_peaks(self, position: Size) {
 }
 
 pub fn Sequence.size_in_bytes(self) -> Int {
-  (80 + 514) * @segments.size + 160 * @lines.size + @rare_rows.size + 4 * @reasons.size
+  footprint.of_list(@reasons.size, 4)
+    + footprint.of_pushed_list(@segments.size, 80)
+    + footprint.of_list(@lines.size, 160)
+    + footprint.of_list(@rare_rows.size, 1)
+    + footprint.of_list(@peaks.size, 514)
 }
 
 // Returns where the segment after a position's starts.

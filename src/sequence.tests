@@ -60,6 +60,6 @@ test "a rare reason's burst is found, even if it fills a line" {
 }
 
 test "a skewed log takes far less room than its codes would" {
-  log = samples.log_of(:skewed, 100_000, 3)
-  expect 80 * Sequence.new(log).size_in_bytes() < 81 * log.size
+  log = samples.log_of(:skewed, 1_000_000, 3)
+  expect Sequence.new(log).size_in_bytes() < log.size
 }

@@ -7,6 +7,7 @@ part across, proofs/across
 import cpu/simd512
 import ./alphabet { Reason }
 import ./counting
+import ./footprint
 import ./limits { Count }
 import ./sequence { Sequence }
 import ./share { Share, one_in }
@@ -133,7 +134,8 @@ pub inline fn Shelf.prefetch(self, from: Size, to: Size) {
 }
 
 pub fn Shelf.size_in_bytes(self) -> Int {
-  @slots.sum(slot => slot.volume.size_in_bytes() + 16 * slot.leaders.size)
+  footprint.of_pushed_list(@slots.size, 336)
+    + @slots.sum(slot => slot.volume.size_in_bytes() + footprint.of_list(slot.leaders.size, 16))
 }
 
 // Returns the last slot that starts no later than a position.

@@ -9,6 +9,7 @@ import ./chapters {
   Attempt, Written, chapter_count, chapter_size, first_cell, is_chapter, micros_at, page_count,
   pages_per_chapter, ticks_from,
 }
+import ./footprint
 import ./limits { Count }
 import ./pages { LeadWidth, Page, page_size }
 import ./pieces { Pieces, chunk_of, largest_piece, pieces_per_round }
@@ -112,7 +113,10 @@ pub inline fn Timeline.begins_before(self, time: Moment) -> Bool {
 }
 
 pub fn Timeline.size_in_bytes(self) -> Int {
-  @pages.size + 16 * @chapters.size + @tails.size + 4 * @marks.size
+  footprint.of_list(@pages.size, 1)
+    + footprint.of_pushed_list(@chapters.size, 16)
+    + footprint.of_list(@tails.size, 1)
+    + footprint.of_list(@marks.size, 4)
 }
 
 inline fn stride_for(lead_width: LeadWidth) -> Int { pages.size_in_bytes(lead_width) }

@@ -77,8 +77,8 @@ test "a time that goes backward is refused, even at the start of a page" {
 }
 
 test "a call every second or so takes under three quarters of a byte" {
-  times = List.filled_by(10_000, i => Moment.from_seconds(i * 3 / 2))
-  expect Timeline.new(times).size_in_bytes() < 7500
+  times = List.filled_by(1_000_000, i => Moment.from_seconds(i * 3 / 2))
+  expect Timeline.new(times).size_in_bytes() < 722_000
 }
 
 test "a page may have all of its calls in one bucket, and a chapter its own tick" {

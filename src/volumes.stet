@@ -6,6 +6,7 @@ import ./alphabet { Id, Reason, are_ids_of }
 import ./candidates { Candidates }
 import ./census { Census }
 import ./counting
+import ./footprint
 import ./limits { Count }
 import ./sequence { Found, Sequence, times_listed }
 import ./share { Share }
@@ -122,7 +123,10 @@ pub inline fn Volume.prefetch(self, from: Size, to: Size) {
 
 pub fn Volume.size_in_bytes(self) -> Int {
   census_size = @census.map(taken => taken.size_in_bytes()) else 0
-  @sequence.size_in_bytes() + @tiers.sum(tier => tier.size_in_bytes()) + census_size
+  @sequence.size_in_bytes()
+    + footprint.of_list(@tiers.size, 200)
+    + @tiers.sum(tier => tier.size_in_bytes())
+    + census_size
 }
 
 // Returns the reasons that have more than `cutoff` of the calls `from..to`.
