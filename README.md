@@ -78,7 +78,7 @@ test/growing.stet grows the log of a hundred million calls that [Speed](#speed) 
 - Asked over and over, the last hour takes 0.08 µs, and the three years up to the newest call 0.17 µs. The last day, month or year takes 2 to 3 times what it does on a log built at once.
 - A log that's never added to is the size that it was before logs could grow, and its queries are up to about 6% slower.
 - Most additions take less than the mean, and a few far more. About every five days of minutes, or three months of days, one builds the whole log again. That takes from 0.3 to 0.6 s, and **for that long it needs the 1,200 MB of raw calls as well.** A batch that's months late does the same. The addition after that, like the first after a build, takes about 35 ms.
-- A log with very many reasons pays more to grow. With a million, it went from 420 MB to about 910, a minute's calls took 6 ms, and the first addition took 1.1 s, or one and a half builds.
+- A log with more reasons pays more to grow, and [Memory](#memory) has the limit. With a million, it went from 420 MB to about 910, a minute's calls took 6 ms, and the first addition took 1.1 s, or one and a half builds.
 
 ## Building again
 `log.all_calls()` hands back each time and reason exactly as it was given, in order of time, and among equal times in the order that they were added. It leaves the log as it was, and takes about one and a half builds.
@@ -114,6 +114,18 @@ fn without_batch(log: CallLog, bad_times: [Moment], bad_reasons: [Reason]) -> Ca
 
 ## Memory
 **`size_in_bytes()`** is never less than what a log or an index holds in a native program, and at most a quarter more, plus 4,000 bytes. For the full log, which is the one that [Speed](#speed) describes, it's within 1%.
+
+**Being able to grow** costs nothing until the first addition, which can more than double a log's size, however small the batch. Against a log that's built at once from the same calls, it adds at most
+
+    calls × min(1 + codes / 2,500, 14) + codes × 400 + 10,000 bytes
+
+where `codes` is the number of different reasons. For a hundred million calls at 1%, with the full log's times, that comes to:
+
+| Codes | Built at once | Growing added | Upper limit |
+|-|-:|-:|-:|
+| 2,000, as in the full log | 319 MB | 50 MB | 181 MB |
+| 10,000, equally common | 415 MB | 248 MB | 504 MB |
+| 65,536, equally common | 441 MB | 677 MB | 1,426 MB |
 
 **A build** of the full log finishes under a memory limit of twice what the log holds, and needs about 1.2 times. The raw calls, at 12 bytes each, aren't counted in that. A log that's shorter or has many codes needs more for its size, since a build has scratch space. For any log or index, allow
 
@@ -198,7 +210,7 @@ To follow the proofs, start at `Volume.find` for a query, and `CallLog.merge` fo
 ## What's only tested
 - **That a long period costs little more than a short one.** The proofs rule out the search, but don't limit how much is read to count the candidates. The tests check the limit of 4 / share candidates, and test/long_periods.stet checks that a period 50 times as long takes under 10 times as long, at 1%, 0.1% and 0.01%, by share and by number, in a grown index too.
 - **What growing costs,** in time and in memory. test/growing.stet checks the limits in the table above, taking "a few" as 5. It also checks that handing the calls back takes under 5 builds, that three years take under 5 times as long as the last hour, and that the estimate of the size is at most 1% above what the log holds.
-- **The figures in [Memory](#memory).** test/sizes.stet compares the estimate with Stet's own `bytes.memory_size`, on logs and indexes of many shapes. The estimate copies the allocator's rules, so run that with each new release of Stet. test/memory_limits.stet builds the full log, and logs and indexes of other shapes, in tasks with those limits.
+- **The figures in [Memory](#memory).** test/sizes.stet compares the estimate with Stet's own `bytes.memory_size`, on logs and indexes of many shapes, and checks what growing adds to those, and to the table's last two. The estimate copies the allocator's rules, so run that with each new release of Stet. test/memory_limits.stet builds the full log, and logs and indexes of other shapes, in tasks with those limits.
 - That a refusal for `OutOfOrder` has the first such position, and that refusals have the right details apart from those named above.
 - How shares and refusals are shown, and that equal shares are `==`.
 - That a skewed log is small, and that the guesses at times are close. No answer depends on either. Other logs can be larger than the lists that they came from, as Speed shows.
