@@ -77,7 +77,7 @@ test/growing.stet grows the log of a hundred million calls that [Speed](#speed) 
 
 - Asked over and over, the last hour takes 0.08 µs, and the three years up to the newest call 0.17 µs. The last day, month or year takes 2 to 3 times what it does on a log built at once.
 - A log that's never added to is the size that it was before logs could grow, and its queries are up to about 6% slower.
-- Most additions take less than the mean, and a few far more. About every five days of minutes, or three months of days, one builds the whole log again. That takes from 0.3 to 0.6 s, and **for that long it needs the 1,200 MB of raw calls as well.** A batch that's months late does the same. The addition after that, like the first after a build, takes about 35 ms.
+- Most additions take less than the mean, and a few far more. About every five days of minutes, or three months of days, one builds the whole log again. That takes from 0.3 to 0.6 s, and **for that long it needs the 1,200 MB of raw calls as well,** so set any limit as [Memory](#memory) says. A batch that's months late does the same. The addition after that, like the first after a build, takes about 35 ms.
 - A log with more reasons pays more to grow, and [Memory](#memory) has the limit. With a million, it went from 420 MB to about 910, a minute's calls took 6 ms, and the first addition took 1.1 s, or one and a half builds.
 
 ## Building again
@@ -130,6 +130,14 @@ where `codes` is the number of different reasons. For a hundred million calls at
 **A build** of the full log finishes under a memory limit of twice what the log holds, and needs about 1.2 times. The raw calls, at 12 bytes each, aren't counted in that. A log that's shorter or has many codes needs more for its size, since a build has scratch space. For any log or index, allow
 
     2 × what it will hold + 400 bytes for each code + 80 MB
+
+**A growing log** needs the raw calls' room as well, since an addition sometimes builds it all again. That happens now and then even if every call is on time. Allow
+
+    12 bytes for each call + 2 × what it will hold once it has grown + 400 bytes for each code + 80 MB
+
+That takes in the log itself, but not your batches. For the full log it's about 2,000 MB, and the peak was 1,600. With 65,536 codes it's about 3,500 MB, and the peak was 2,300.
+
+**Building again** from `all_calls()` needs 12 bytes for each call, a build's limit, and the old log for as long as you keep it.
 
 ## The demo
 `stet run demo/main.stet` makes up a year of calls, and prints:
@@ -210,7 +218,7 @@ To follow the proofs, start at `Volume.find` for a query, and `CallLog.merge` fo
 ## What's only tested
 - **That a long period costs little more than a short one.** The proofs rule out the search, but don't limit how much is read to count the candidates. The tests check the limit of 4 / share candidates, and test/long_periods.stet checks that a period 50 times as long takes under 10 times as long, at 1%, 0.1% and 0.01%, by share and by number, in a grown index too.
 - **What growing costs,** in time and in memory. test/growing.stet checks the limits in the table above, taking "a few" as 5. It also checks that handing the calls back takes under 5 builds, that three years take under 5 times as long as the last hour, and that the estimate of the size is at most 1% above what the log holds.
-- **The figures in [Memory](#memory).** test/sizes.stet compares the estimate with Stet's own `bytes.memory_size`, on logs and indexes of many shapes, and checks what growing adds to those, and to the table's last two. The estimate copies the allocator's rules, so run that with each new release of Stet. test/memory_limits.stet builds the full log, and logs and indexes of other shapes, in tasks with those limits.
+- **The figures in [Memory](#memory).** test/sizes.stet compares the estimate with Stet's own `bytes.memory_size`, on logs and indexes of many shapes, and checks what growing adds to those, and to the table's last two. The estimate copies the allocator's rules, so run that with each new release of Stet. test/memory_limits.stet builds and grows the full log, and logs of other shapes, in tasks with those limits. The scratch space was measured on four cores.
 - That a refusal for `OutOfOrder` has the first such position, and that refusals have the right details apart from those named above.
 - How shares and refusals are shown, and that equal shares are `==`.
 - That a skewed log is small, and that the guesses at times are close. No answer depends on either. Other logs can be larger than the lists that they came from, as Speed shows.

@@ -5,7 +5,7 @@ import random
 
 const calls = 100_000_000
 pub const days = 3 * 365
-const reason_count = 2000
+pub const reason_count = 2000
 
 // This is midnight at the start of Monday, 1 January 2024.
 pub const opening = Moment.from_seconds(1_704_067_200)
