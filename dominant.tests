@@ -671,6 +671,12 @@ test "the earliest and the latest times are handed back exactly" {
   expect log.all_calls() == ([earliest, earliest + 1us, latest], [0, 1, 4_294_967_295])
 }
 
+// Returns the message of a refusal, or none if the question is answered.
+fn refusal_for(log: CallLog, number: Int, start: Moment, end: Moment) -> Text? {
+  _ = log.at_least(number, start, end) catch refusal { return "{refusal}" }
+  none
+}
+
 test "a number that a late call made too small is answered by building again with a lower limit" {
   set_time_limit(120s)
   monday = at(1_704_067_200)
@@ -686,6 +692,10 @@ test "a number that a late call made too small is answered by building again wit
     calls: 1_000_000,
     limit: Share.percent(1),
   }
+
+  expect refusal_for(log, 10_000, monday, monday + 7 * 24h)
+    == "10000 is too few of 1000000 calls: the index only lists reasons that are above 1% of a "
+      + "period, so ask for at least 10001"
 
   (times, reasons) = log.all_calls()
   finer = CallLog.new(times, reasons, Share.fraction(1, 1000))
