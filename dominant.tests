@@ -702,3 +702,19 @@ test "a number that a late call made too small is answered by building again wit
   expect summary(finer.at_least(10_000, monday, monday + 7 * 24h))
     == (1_000_000, [(0, 333_333), (1, 333_333), (2, 333_333)])
 }
+
+// A message can give its rule as "above a share" or as "a share or more". Either way, the rule has
+// to be the one that the log goes by.
+test "a number is refused just if it breaks the rule that the refusal's message gives" (seed: Int) {
+  var rng = random.new(seed)
+  (percent, calls) = (rng.between(1, 100), 100 * rng.between(82, 90) + rng.below(2))
+  log = CallLog.new(List.filled(calls, at(0)), List.filled(calls, u32(7)), Share.percent(percent))
+  message = refusal_for(log, 1, at(0), at(1)) else panic("one call is under 1% of so many")
+  is_strict = message.contains("above {percent}% ")
+  expect is_strict != message.contains(" {percent}% or more")
+
+  for number in percent * calls / 100 - 1..=percent * calls / 100 + 1 {
+    meets_rule = 100 * number >= percent * calls + Int(is_strict)
+    expect (refusal_for(log, number, at(0), at(1)) is none) == meets_rule
+  }
+}
