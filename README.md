@@ -47,9 +47,9 @@ A number that's larger than the period's calls names no reason. Zero or less is 
 
 **In a period of over 8,192 calls, the number has to be strictly above the log's smallest share of them.** The log keeps no list of rarer reasons, and finding them would mean reading the whole period. So a log built for 1% answers "at least 10,000" for a period of up to 999,999 calls, and refuses it for one of a million:
 
-    10000 is too few of 1000000 calls: the index was built for shares of 1% or more, so ask for at least 10001
+    10000 is too few of 1000000 calls: the index only lists reasons that are above 1% of a period, so ask for at least 10001
 
-That's `NumberTooSmall`, which has the `limit`, the period's `calls`, and the `smallest` number that it allows. Build with a share that's below your number in your busiest period: 0.1% allows 10,000 in anything under ten million calls. A share of 0 allows every number, and [Speed](#speed) says what tiny shares cost.
+That's `NumberTooSmall`, which has the `limit`, the period's `calls`, and the `smallest` number that it allows. Build with a share that's below your number in your busiest period: 0.1% allows 10,000 in anything under ten million calls. An existing log's limit can be lowered by [building again](#building-again). A share of 0 allows every number, and [Speed](#speed) says what tiny shares cost.
 
 ## A growing log
 ```stet

@@ -110,8 +110,8 @@ NotPositive is Shown {
 
 NumberTooSmall is Shown {
   fn text(self) -> Text {
-    "{@number} is too few of {@calls} calls: the index was built for shares of {@limit} or more, "
-      + "so ask for at least {@smallest}"
+    "{@number} is too few of {@calls} calls: the index only lists reasons that are above {@limit} "
+      + "of a period, so ask for at least {@smallest}"
   }
 }
 

@@ -479,7 +479,7 @@ test "only a long range refuses a number that isn't above the limit, and says wh
   expect summary(index.at_least(101, 0, 10_000)) == (10_000, [(1, 9900)])
   expect summary(index.at_least(100, 0, 9999)) == (9999, [(1, 9899), (5, 100)])
   expect "{NumberTooSmall { number: 100, smallest: 101, calls: 10_000, limit }}"
-    == "100 is too few of 10000 calls: the index was built for shares of 1% or more, "
+    == "100 is too few of 10000 calls: the index only lists reasons that are above 1% of a period, "
       + "so ask for at least 101"
 }
 
