@@ -14,9 +14,9 @@
 11. The estimate of a log's or an index's size is never less than what it holds.
 
 ## Other rules
-- A late call moves the calls that are later than it to later positions in the log's index. No call is dropped as a duplicate, and no batch is refused for its dates.
-- A log hands back its calls in order of time, and among equal times in the order that they were added. An index hands back its reasons by position. That changes neither, and may cost a few builds.
-- On the load that the package is tuned for, against building the whole log at once: adding a minute's calls, some up to an hour late, averages under a hundredth of a build, and a day's under a tenth. A batch that's later than that may cost a few builds. A grown log's queries average at most five times as long, and it holds at most half as much again. A log that's never added to pays no more than about a tenth for being able to grow.
+- A late call moves the calls that are later than it to later positions in the log's index. No call is dropped as a duplicate.
+- On the load that the package is tuned for, against building the whole log at once: adding a minute's calls, some up to an hour late, averages under a hundredth of a build, and a day's under a tenth. A batch that's later than that may cost a few builds, and so may handing the calls back. A grown log's queries average at most five times as long, and it holds at most half as much again. A log that's never added to pays no more than about a tenth for being able to grow.
+- What a log holds is what `bytes.memory_size` says of it in a native program. The estimate also allows for its lists' spare room.
 - A log can't be saved.
 - Reasons with equal counts are listed by their codes, lowest first.
 - A period of time may reach beyond the log, and one with no calls has an empty answer. A range of positions has to be within the index.

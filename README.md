@@ -166,7 +166,7 @@ The log is covered by blocks that overlap by half, at sizes that double (src/blo
 ## Speed
 test/office_hours.stet is the load that the package is tuned for. It has 100 million calls over three years, mostly in office hours, with times in milliseconds, 2,000 skewed and surging reasons and a limit of 1%. It asks two million times, one after another, about periods from five minutes to three years and shares from 1% to 25%.
 
-On four shared cores of an Intel Xeon, the log is built in about 0.33 s, and the queries take 1.06 s together. The log holds 318 MB, of which the times are 176, where the two lists that it came from take 1,200. Where time and memory pulled apart, time won. These are means for a query:
+On four shared cores of an Intel Xeon, the log is built in about 0.33 s, and the queries take 1.06 s together. The log holds 319 MB, of which the times are 176, where the two lists that it came from take 1,200. Where time and memory pulled apart, time won. These are means for a query:
 
 | Calls in the period | Above 1% | Above 4 to 8% | Above 9 to 25% |
 |-|-:|-:|-:|
@@ -181,7 +181,7 @@ On four shared cores of an Intel Xeon, the log is built in about 0.33 s, and the
 A question by number takes about as long as one by the share that it comes to. A small number in a short period can name many reasons: at least 1 of 8,192 calls took about 20 µs to name 1,000, and up to 0.2 ms for 4,000.
 
 Counting every call of a year takes over 100 ms. Other logs differ in these ways:
-- With times in seconds and 1,000 reasons (test/full_size.stet), the log holds 199 MB. With a million reasons it holds 302 MB and is built in 0.85 s, and a query of an hour at 1% takes 6 µs.
+- With times in seconds and 1,000 reasons (test/full_size.stet), the log holds 199 MB. With a million reasons it holds 303 MB and is built in 0.85 s, and a query of an hour at 1% takes 6 µs.
 - Many reasons near the share make a query slower, since each is counted. With 100 equally common reasons, one at 1% takes about 17 µs.
 - Shares below 1/256 are much slower. With a million reasons, a query takes about 55 µs at 0.1%, and from 0.2 to 1.5 ms at 0.01%.
 - At those shares, a period of under 512 / share calls may be read in full, so its cost grows with its length. At a share of 0, that's any period. In a log with a million reasons, naming the 200 that a period has took under 0.1 ms for an hour, and 65 ms for a year.
@@ -211,7 +211,7 @@ The claims are on `new`, `add`, `above`, `at_least`, `all_calls` and `all_reason
 
 The proofs go through all of the code that builds, reads and unpacks the compressed log, the times, the lists, the ledger and the census, on any number of cores. They take Stet's own library on trust, and say nothing of running out of memory, or of how long a call takes.
 
-`stet add` tells of about 150 unproved guards and two calls of `panic`, since it only makes a quick check. They're checked at run time, and the last claim above shows that none of those in a build, an addition or a query can fail, with its two exceptions. The rest are in `size_in_bytes`, and in a helper for the tests.
+`stet add` tells of about 160 unproved guards and two calls of `panic`, since it only makes a quick check. They're checked at run time, and the last claim above shows that none of those in a build, an addition or a query can fail, with its two exceptions. The rest are in `size_in_bytes`, and in a helper for the tests.
 
 To follow the proofs, start at `Volume.find` for a query, and `CallLog.merge` for an addition. Each compressed type has a `ProofOnly` field with what it stands for, such as `Sequence.ids`, and claims that its bytes agree with that. Such fields take no memory, and a parameter like `_log` is read only by claims. Most lemmas are in src/proofs/.
 
