@@ -1,0 +1,6 @@
+#!/bin/sh
+# A script's own build isn't optimized, and this one would then take over a minute.
+set -eu
+
+stet build test/optimized/memory_limits.stet -o tmp/memory_limits
+tmp/memory_limits
