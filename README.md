@@ -218,7 +218,7 @@ To follow the proofs, start at `Volume.find` for a query, and `CallLog.merge` fo
 ## What's only tested
 - **That a long period costs little more than a short one.** The proofs rule out the search, but don't limit how much is read to count the candidates. The tests check the limit of 4 / share candidates, and test/long_periods.stet checks that a period 50 times as long takes under 10 times as long, at 1%, 0.1% and 0.01%, by share and by number, in a grown index too.
 - **What growing costs,** in time and in memory. test/growing.stet checks the limits in the table above, taking "a few" as 5. It also checks that handing the calls back takes under 5 builds, that three years take under 5 times as long as the last hour, and that the estimate of the size is at most 1% above what the log holds.
-- **The figures in [Memory](#memory).** test/optimized/sizes.stet compares the estimate with Stet's own `bytes.memory_size`, on logs and indexes of many shapes, and checks what growing adds to those, and to the table's last two. The estimate copies the allocator's rules, so run that with each new release of Stet. test/optimized/memory_limits.stet builds and grows the full log, and logs of other shapes, in tasks with those limits. The scratch space was measured on four cores.
+- **The figures in [Memory](#memory).** measure/sizes.stet compares the estimate with Stet's own `bytes.memory_size`, on logs and indexes of many shapes, and checks what growing adds to those, and to the table's last two. The estimate copies the allocator's rules, so run that with each new release of Stet. measure/memory_limits.stet builds and grows the full log, and logs of other shapes, in tasks with those limits. Each is run by the script of its name in test/. The scratch space was measured on four cores.
 - That a refusal for `OutOfOrder` has the first such position, and that refusals have the right details apart from those named above.
 - How shares and refusals are shown, and that equal shares are `==`.
 - That a skewed log is small, and that the guesses at times are close. No answer depends on either. Other logs can be larger than the lists that they came from, as Speed shows.

@@ -1,7 +1,7 @@
 // How much memory a list or a map holds in a native program, apart from its place in its owner.
 //
 // A package can't ask Stet, so this follows its allocator, and each `size_in_bytes` gives the sizes
-// of its own records. test/optimized/sizes.stet checks them all against what's really held.
+// of its own records. measure/sizes.stet checks them all against what's really held.
 
 // This is for a list that was made at its size. Even that has room for a few small items.
 pub fn of_list(items: Size, item_size: Size) -> Int {

@@ -2,5 +2,5 @@
 # A script's own build isn't optimized, and this one would then take over a minute.
 set -eu
 
-stet build test/optimized/sizes.stet -o tmp/sizes
+stet build measure/sizes.stet -o tmp/sizes
 tmp/sizes

@@ -2,8 +2,8 @@
 // being able to grow adds.
 import dominant { CallLog, Index, Reason, Share }
 import random
-import ../lib/memory { held_by }
-import ../lib/odd
+import ../test/lib/memory { held_by }
+import ../test/lib/odd
 
 const odd_logs = 200
 

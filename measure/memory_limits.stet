@@ -2,9 +2,9 @@
 // calls are made outside the limit.
 import dominant { CallLog, Index, Reason, Share }
 import random
-import ../lib/memory { check_fits, held_by }
-import ../lib/odd
-import ../lib/office
+import ../test/lib/memory { check_fits, held_by }
+import ../test/lib/odd
+import ../test/lib/office
 
 const odd_logs = 8
 
