@@ -3,31 +3,26 @@ import ./src/samples { Mix }
 
 // ---- The plain versions ----
 
-// The plain version, from the spec's words. It uses nothing of the index's, not even a Share.
-fn plain_answer(calls: [u32], part: Int, whole: Int) -> Answer {
-  var reasons = List<Tally>()
-  for reason, count in samples.counts_of(calls) {
-    if count * whole > part * calls.size { reasons.push(Tally { reason, count }) }
-  }
-
-  reasons.sort_with((a, b) => a.count > b.count or (a.count == b.count and a.reason < b.reason))
-  Answer { calls: calls.size, reasons }
+// These follow the rules' own words, and use nothing of the index's, not even a Share.
+fn plain_above(calls: [u32], part: Int, whole: Int) -> Answer {
+  plain_answer(calls, count => count * whole > part * calls.size)
 }
 
-// The plain version of a question by number, from the ticket's words.
 fn plain_at_least(calls: [u32], number: Int) -> Answer {
+  plain_answer(calls, count => count >= number)
+}
+
+fn plain_answer(calls: [u32], is_enough: fn(Int) -> Bool) -> Answer {
   tallies = samples.counts_of(calls).map((reason, count) => Tally { reason, count })
-  named = tallies.filter(tally => tally.count >= number)
+  named = tallies.filter(tally => is_enough(tally.count))
   Answer { calls: calls.size, reasons: named.sorted_by(tally => (-tally.count, tally.reason)) }
 }
 
 // ---- Helpers for several sections ----
 
 type FewReasons = u32 where it < 6
-type Twelfths = Int where 0 <= it <= 12
-type SmallTileBits = Int where 0 <= it <= 3
-
 type FewCalls = Int where 0 <= it <= 6
+type Twelfths = Int where 0 <= it <= 12
 
 fn at(seconds: Int) -> Moment { Moment.from_seconds(seconds) }
 
@@ -46,15 +41,34 @@ fn summary(answer: Answer) -> (Int, List<(u32, Int)>) {
   (answer.calls, answer.reasons.map(tally => (tally.reason, tally.count)))
 }
 
-fn ask(log: CallLog, percent: Int, start: Int, end: Int) -> (Int, List<(u32, Int)>) {
+// This and the next take times of day, and return a summary.
+fn ask_above(log: CallLog, percent: Int, start: Int, end: Int) -> (Int, List<(u32, Int)>) {
   summary(log.above(Share.percent(percent), clock(start), clock(end)))
 }
 
-fn ask_for(log: CallLog, number: Int, start: Int, end: Int) -> (Int, List<(u32, Int)>) {
+fn ask_at_least(log: CallLog, number: Int, start: Int, end: Int) -> (Int, List<(u32, Int)>) {
   summary(log.at_least(number, clock(start), clock(end)))
 }
 
+// Returns an index that was built from the first half of some calls, and given the rest in batches.
+fn grown_from_half(log: [u32], smallest_share: Share, batch_size: Size) -> Index {
+  var index = Index.new(log[..log.size / 2], smallest_share)
+  for batch in log[log.size / 2..].chunks(batch_size) { index.add(batch) }
+  index
+}
+
+// Returns an index whose second and third volumes start at these positions.
+fn in_three_volumes(log: [u32], smallest_share: Share, second: Size, third: Size) -> Index {
+  var index = Index.new(log[..second], smallest_share)
+  index.add(log[second..third])
+  index.add(log[third..])
+  expect index.shelf.slots.size == 3
+  index
+}
+
 // ---- Asking an index by share ----
+
+type SmallTileBits = Int where 0 <= it <= 3
 
 // Returns an index with tiles so small that a short log has several levels.
 fn with_small_tiles(log: [u32], smallest_share: Share, tile_bits: Int) -> Index {
@@ -118,7 +132,7 @@ test "every range of a short log agrees with the plain version" (
     for from in 0..=log.size {
       for to in from..=log.size {
         expect index.above(Share.fraction(part, 12), from, to)
-          == plain_answer(log[from..to], part, 12)
+          == plain_above(log[from..to], part, 12)
       }
     }
   }
@@ -148,7 +162,7 @@ test "a rare reason with calls on both sides of a segment's edge is found at eve
   index = Index.new(log, Share.percent(0))
   for percent in 0..=5 {
     expect index.above(Share.percent(percent), edge - 50, edge + 50)
-      == plain_answer(log[edge - 50..edge + 50], percent, 100)
+      == plain_above(log[edge - 50..edge + 50], percent, 100)
   }
 }
 
@@ -162,7 +176,7 @@ test "a reason that's common on one side of a segment's edge has its calls on th
   index = Index.new(log, Share.percent(0))
   for percent in 0..=8 {
     expect index.above(Share.percent(percent), edge - 50, edge + 50)
-      == plain_answer(log[edge - 50..edge + 50], percent, 100)
+      == plain_above(log[edge - 50..edge + 50], percent, 100)
   }
 }
 
@@ -181,7 +195,7 @@ test "long logs agree with the plain version, from fewer than 4 / share candidat
     (from, to) = samples.range_in(log.size, edit rng)
     part = if round % 2 == 0 { limit } else { limit + rng.below(100) }
     asked = Share.fraction(part, 1000)
-    expect index.above(asked, from, to) == plain_answer(log[from..to], part, 1000)
+    expect index.above(asked, from, to) == plain_above(log[from..to], part, 1000)
     expect_short_list(index, asked, from, to)
   }
 }
@@ -207,7 +221,7 @@ test "periods over many segments agree with the plain version, at usual and tiny
     to = [log.size, 3 << 16, from + rng.below(150_000), from + 9000][round % 4]
     part = limit + [0, 5, rng.below(300)][round / 4]
     expect index.above(Share.fraction(part, 10_000), from, to)
-      == plain_answer(log[from..to], part, 10_000)
+      == plain_above(log[from..to], part, 10_000)
     expect_short_list(index, Share.fraction(part, 10_000), from, to)
   }
 }
@@ -240,7 +254,7 @@ test "any period agrees with the plain version" (mix: Mix, seed: Int) {
     }
 
     percent = 2 + rng.below(10)
-    expect log.above(Share.percent(percent), start, end) == plain_answer(inside, percent, 100)
+    expect log.above(Share.percent(percent), start, end) == plain_above(inside, percent, 100)
   }
 }
 
@@ -262,22 +276,22 @@ test "a reason with exactly the number is named, and one with a call fewer isn't
 
 test "a log names the reasons that have at least a number of a period's calls" {
   log = small_log()
-  expect ask_for(log, 2, 900, 1200) == (5, [(7, 2), (12, 2)])
-  expect ask_for(log, 2, 900, 1100) == (4, [(7, 2)])
-  expect ask_for(log, 1, 900, 1000) == (4, [(7, 2), (12, 1), (30, 1)])
+  expect ask_at_least(log, 2, 900, 1200) == (5, [(7, 2), (12, 2)])
+  expect ask_at_least(log, 2, 900, 1100) == (4, [(7, 2)])
+  expect ask_at_least(log, 1, 900, 1000) == (4, [(7, 2), (12, 1), (30, 1)])
 }
 
 test "a period with fewer calls than the number, or with none, names no reason" {
   log = small_log()
-  expect ask_for(log, 1, 1000, 1100) == (0, [])
-  expect ask_for(log, each(6, 9_223_372_036_854_775_807), 900, 1200) == (5, [])
-  expect ask_for(CallLog.new([], [], Share.percent(1)), 1, 900, 1200) == (0, [])
+  expect ask_at_least(log, 1, 1000, 1100) == (0, [])
+  expect ask_at_least(log, each(6, 9_223_372_036_854_775_807), 900, 1200) == (5, [])
+  expect ask_at_least(CallLog.new([], [], Share.percent(1)), 1, 900, 1200) == (0, [])
 }
 
 test "late calls count toward a number" {
   var log = small_log()
   log.add([910, 940, 1000].map(clock), [30, 30, 7])
-  expect ask_for(log, 3, 900, 1200) == (8, [(7, 3), (30, 3)])
+  expect ask_at_least(log, 3, 900, 1200) == (8, [(7, 3), (30, 3)])
 }
 
 test "a log that grew for a month names each of last week's daily reasons" {
@@ -304,8 +318,7 @@ test "every range of a short index takes any number, whatever its limit and its 
   extra: FewCalls,
 ) {
   log = calls.map(reason => u32(reason))
-  var index = Index.new(log[..log.size / 2], Share.fraction(limit, 12))
-  for batch in log[log.size / 2..].chunks(1 + batch_size) { index.add(batch) }
+  index = grown_from_half(log, Share.fraction(limit, 12), 1 + batch_size)
   for from in 0..=log.size {
     for to in from..=log.size {
       expect index.at_least(1 + extra, from, to) == plain_at_least(log[from..to], 1 + extra)
@@ -317,11 +330,7 @@ test "long indexes agree with the plain version at a reason's own count, and one
   set_time_limit(120s)
   log = samples.log_of(each(Mix.surges, Mix.runs, Mix.distinct), 100_000, 1)
   limit = each(0, 10, 100)
-  var index = Index.new(log[..70_000], Share.fraction(limit, 10_000))
-  index.add(log[70_000..92_000])
-  index.add(log[92_000..])
-  expect index.shelf.slots.size == 3
-
+  index = in_three_volumes(log, Share.fraction(limit, 10_000), 70_000, 92_000)
   var rng = random.new(limit)
   for round in 0..24 {
     middle = [30_000, 70_000, 92_000][round % 3]
@@ -390,9 +399,12 @@ test "a number that isn't positive is refused, ahead of a bad range" {
 test "a log refuses a number that isn't positive, ahead of a backward period" {
   log = small_log()
   number = each(0, -3)
-  expect ask_for(log, number, 900, 1200) fails NotPositive { number }
-  expect ask_for(log, number, 1200, 900) fails NotPositive { number }
-  expect ask_for(log, 2, 1200, 900) fails BackwardPeriod { start: clock(1200), end: clock(900) }
+  expect ask_at_least(log, number, 900, 1200) fails NotPositive { number }
+  expect ask_at_least(log, number, 1200, 900) fails NotPositive { number }
+  expect ask_at_least(log, 2, 1200, 900) fails BackwardPeriod {
+    start: clock(1200),
+    end: clock(900),
+  }
 }
 
 test "only a long range refuses a number that isn't above the limit, and says what it allows" {
@@ -440,19 +452,16 @@ test "whether a number is too small goes by the period's calls, and not the log'
   }
 }
 
-// A message can give its rule as "above a share" or as "a share or more". Either way, the rule has
-// to be the one that the log goes by.
 test "a number is refused just if it breaks the rule that the refusal's message gives" (seed: Int) {
   var rng = random.new(seed)
   (percent, calls) = (rng.between(1, 100), 100 * rng.between(82, 90) + rng.below(2))
   log = CallLog.new(List.filled(calls, at(0)), List.filled(calls, u32(7)), Share.percent(percent))
   message = refusal_for(log, 1, at(0), at(1)) else panic("one call is under 1% of so many")
-  is_strict = message.contains("above {percent}% ")
-  expect is_strict != message.contains(" {percent}% or more")
+  expect message.contains("above {percent}% ") and not message.contains("or more")
 
   for number in percent * calls / 100 - 1..=percent * calls / 100 + 1 {
-    meets_rule = 100 * number >= percent * calls + Int(is_strict)
-    expect (refusal_for(log, number, at(0), at(1)) is none) == meets_rule
+    is_above = 100 * number > percent * calls
+    expect (refusal_for(log, number, at(0), at(1)) is none) == is_above
   }
 }
 
@@ -470,11 +479,11 @@ test "a refused batch changes nothing, and neither does an empty one" {
   expect log.add([1110, 1130].map(clock), [99, 99, 99]) fails UnequalLists { times: 2, reasons: 3 }
   expect log.add([], [99]) fails UnequalLists { times: 0, reasons: 1 }
   log.add([], [])
-  expect ask(log, 10, 900, 1200) == (5, [(7, 2), (12, 2), (30, 1)])
+  expect ask_above(log, 10, 900, 1200) == (5, [(7, 2), (12, 2), (30, 1)])
   expect log.size_in_bytes() == small_log().size_in_bytes()
 
   log.add([clock(1110)], [30])
-  expect ask(log, 10, 900, 1200) == (6, [(7, 2), (12, 2), (30, 2)])
+  expect ask_above(log, 10, 900, 1200) == (6, [(7, 2), (12, 2), (30, 2)])
 }
 
 // ---- Growing ----
@@ -493,11 +502,11 @@ fn expect_same_as_built(log: CallLog, arrived: [Call], edit rng: random.Rng) {
     to = if round % 2 == 0 { calls.size } else { rng.between(from, calls.size) }
     percent = 2 + rng.below(1 << rng.below(6))
     asked = Share.percent(percent)
-    expect log.index.above(asked, from, to) == plain_answer(reasons[from..to], percent, 100)
+    expect log.index.above(asked, from, to) == plain_above(reasons[from..to], percent, 100)
 
     [start, end] = [from, to].map(position => calls.get(position)?.time else at(1 << 30)) else never
     inside = calls.filter(call => start <= call.time < end).map(call => call.reason)
-    expect log.above(asked, start, end) == plain_answer(inside, percent, 100)
+    expect log.above(asked, start, end) == plain_above(inside, percent, 100)
     expect log.above(asked, start, end) == built.above(asked, start, end)
     expect log.at_least(1 + round, start, end) == plain_at_least(inside, 1 + round)
   }
@@ -509,8 +518,8 @@ test "an index takes calls at its end, and keeps its positions and its limit" {
   index.add([])
   index.add([99, 12])
   expect index.calls == 6 and index.smallest_share == limit
-  expect index.above(limit, 0, 3) == plain_answer([7, 7, 12], 20, 100)
-  expect index.above(limit, 2, 6) == plain_answer([12, 30, 99, 12], 20, 100)
+  expect index.above(limit, 0, 3) == plain_above([7, 7, 12], 20, 100)
+  expect index.above(limit, 2, 6) == plain_above([12, 30, 99, 12], 20, 100)
   expect index.above(limit, 0, 7) fails BadRange { from: 0, to: 7, calls: 6 }
   expect index.above(Share.percent(19), 0, 6) fails ShareTooSmall {
     asked: Share.percent(19),
@@ -536,12 +545,11 @@ test "every range of an index agrees with the plain version, however its calls w
 ) {
   log = calls.map(reason => u32(reason))
   asked = Share.fraction(part, 12)
-  var index = Index.new(log[..log.size / 2], asked)
-  for batch in log[log.size / 2..].chunks(1 + batch_size) { index.add(batch) }
+  index = grown_from_half(log, asked, 1 + batch_size)
   expect index.all_reasons() == log
   for from in 0..=log.size {
     for to in from..=log.size {
-      expect index.above(asked, from, to) == plain_answer(log[from..to], part, 12)
+      expect index.above(asked, from, to) == plain_above(log[from..to], part, 12)
     }
   }
 }
@@ -550,41 +558,37 @@ test "long ranges across three volumes agree with the plain version" {
   set_time_limit(120s)
   log = samples.log_of(each(Mix.surges, Mix.runs, Mix.distinct), 240_000, 1)
   limit = each(0, 10, 100)
-  var index = Index.new(log[..150_000], Share.fraction(limit, 10_000))
-  index.add(log[150_000..220_000])
-  index.add(log[220_000..])
-  expect index.shelf.slots.size == 3
-
+  index = in_three_volumes(log, Share.fraction(limit, 10_000), 150_000, 220_000)
   var rng = random.new(limit)
   for round in 0..9 {
     from = [0, rng.below(150_000), rng.between(140_000, 219_000)][round % 3]
     to = [log.size, rng.between(220_000, log.size), rng.between(from, log.size)][round / 3]
     part = limit + [0, rng.below(300)][round % 2]
     expect index.above(Share.fraction(part, 10_000), from, to)
-      == plain_answer(log[from..to], part, 10_000)
+      == plain_above(log[from..to], part, 10_000)
   }
 }
 
 test "added calls count in the next answer, even one just like the last or with a new code" {
   var log = small_log()
   log.add([1100, 1110, 1130].map(clock), [12, 99, 12])
-  expect ask(log, 25, 900, 1200) == (8, [(12, 4)])
-  expect ask(log, 25, 1100, 1130) == (3, [(12, 2), (99, 1)])
+  expect ask_above(log, 25, 900, 1200) == (8, [(12, 4)])
+  expect ask_above(log, 25, 1100, 1130) == (3, [(12, 2), (99, 1)])
 }
 
 test "late calls count at their own times, even before the log's first" {
   var log = small_log()
   log.add([910, 940, 1000].map(clock), [30, 30, 7])
-  expect ask(log, 25, 900, 1000) == (6, [(30, 3), (7, 2)])
+  expect ask_above(log, 25, 900, 1000) == (6, [(30, 3), (7, 2)])
   log.add([clock(800)], [5])
-  expect ask(log, 25, 800, 905) == (2, [(5, 1), (7, 1)])
+  expect ask_above(log, 25, 800, 905) == (2, [(5, 1), (7, 1)])
 }
 
 test "a log with no calls can grow, latest first, and keeps its limit" {
   (asked, limit) = (Share.percent(5), Share.percent(10))
   var log = CallLog.new([], [], limit)
   for i, time in reverse small_times { log.add([clock(time)], [small_reasons[i]]) }
-  expect ask(log, 25, 900, 1000) == (4, [(7, 2)])
+  expect ask_above(log, 25, 900, 1000) == (4, [(7, 2)])
   expect log.above(asked, clock(900), clock(1000)) fails ShareTooSmall { asked, limit }
 }
 
