@@ -240,6 +240,30 @@ test "a period has every call at its start, and none at its end" {
   expect log.above(any_share, at(start), at(end)) == Answer { calls: 0, reasons: [] }
 }
 
+test "many tied reasons are listed by their codes, after one that an added call put ahead" {
+  var log = CallLog.new(
+    List.filled(80, clock(900)),
+    List.filled_by(80, call => u32(40 - call / 2)),
+    Share.percent(1),
+  )
+  log.add([clock(900)], [33])
+  leader: List<(u32, Int)> = [(33, 3)]
+  tied = List.filled_by(40, k => (u32(1 + k), 2)).filter(tally => tally.0 != 33)
+  expect ask_above(log, 1, 900, 1000) == (81, leader + tied)
+}
+
+test "a microsecond has all of its calls, even if they fill more than a segment" {
+  one = Share.percent(1)
+  log = CallLog.new(
+    [clock(800)].list() + List.filled(70_000, clock(900)) + [clock(1000)],
+    [u32(2)].list() + List.filled(70_000, u32(1)) + [3],
+    one,
+  )
+  expect ask_above(log, 1, 800, 900) == (1, [(2, 1)])
+  expect summary(log.above(one, clock(900), clock(900) + 1us)) == (70_000, [(1, 70_000)])
+  expect summary(log.above(one, clock(900) + 1us, clock(1100))) == (1, [(3, 1)])
+}
+
 test "any period agrees with the plain version" (mix: Mix, seed: Int) {
   var rng = random.new(seed)
   reasons = samples.log_of(mix, rng.below(5000), seed)
@@ -465,6 +489,32 @@ test "a number is refused just if it breaks the rule that the refusal's message 
   }
 }
 
+test "a limit that's no whole percentage is kept exactly, by share and by number" {
+  third = Share.fraction(1, 3)
+  index = Index.new(List.filled_by(9000, call => u32(call % 3)), third)
+  expect summary(index.above(third, 0, 9000)) == (9000, [])
+  expect summary(index.above(third, 0, 8998)) == (8998, [(0, 3000)])
+
+  asked = Share.percent(33)
+  expect index.above(asked, 0, 9000) fails ShareTooSmall { asked, limit: third }
+  expect "{ShareTooSmall { asked, limit: third }}"
+    == "a share of 33% is too small: the index was built for shares of 1/3 or more"
+  expect index.at_least(3000, 0, 9000) fails NumberTooSmall {
+    number: 3000,
+    smallest: 3001,
+    calls: 9000,
+    limit: third,
+  }
+}
+
+test "a small share is reported ahead of a bad period, and unequal lists ahead of their order" {
+  var log = small_log()
+  (asked, limit) = (Share.fraction(1, 200), Share.percent(1))
+  expect log.above(asked, clock(1200), clock(900)) fails ShareTooSmall { asked, limit }
+  expect log.add([1130, 1120].map(clock), [7, 7, 7]) fails UnequalLists { times: 2, reasons: 3 }
+  expect log.all_calls() == (small_times.map(clock), small_reasons.list())
+}
+
 test "a log needs a time for each reason, in order" {
   limit = Share.percent(5)
   expect CallLog.new([at(1)], [7, 8], limit) fails UnequalLists { times: 1, reasons: 2 }
@@ -582,6 +632,21 @@ test "late calls count at their own times, even before the log's first" {
   expect ask_above(log, 25, 900, 1000) == (6, [(30, 3), (7, 2)])
   log.add([clock(800)], [5])
   expect ask_above(log, 25, 800, 905) == (2, [(5, 1), (7, 1)])
+}
+
+test "a late call moves the later ones to later positions in the log's index" {
+  var log = small_log()
+  expect summary(log.index.at_least(2, 2, 5)) == (3, [])
+  log.add([clock(910)], [30])
+  expect summary(log.index.at_least(2, 2, 5)) == (3, [(30, 2)])
+  expect log.index.all_reasons() == [7, 12, 30, 7, 30, 12]
+}
+
+test "a batch that repeats the log's own calls is counted again" {
+  var log = small_log()
+  log.add(small_times.map(clock), small_reasons)
+  expect ask_above(log, 25, 900, 1200) == (10, [(7, 4), (12, 4)])
+  expect log.all_calls().1 == [7, 7, 12, 12, 7, 7, 30, 30, 12, 12]
 }
 
 test "a log with no calls can grow, latest first, and keeps its limit" {
