@@ -1,5 +1,5 @@
 import random
-import ./src/samples { Mix }
+import ./src/samples { Mix, at_micros }
 
 // ---- The plain versions ----
 
@@ -658,7 +658,7 @@ test "a log with no calls can grow, latest first, and keeps its limit" {
 }
 
 test "among calls with one time, those added later come later, even at the ends of time" {
-  time = Moment.checked_from_micros(each(-(1 << 59), 0, 1 << 59)) else panic("it's in range")
+  time = at_micros(each(-(1 << 59), 0, 1 << 59))
   any_share = Share.percent(0)
   var log = CallLog.new([time, time], [0, 1], any_share)
   for reason in 1..20 {
@@ -724,8 +724,7 @@ test "an index hands back its reasons in order" {
 }
 
 test "the earliest and the latest times are handed back exactly" {
-  earliest = Moment.checked_from_micros(-(1 << 59)) else panic("it's in range")
-  latest = Moment.checked_from_micros(1 << 59) else panic("it's in range")
+  (earliest, latest) = (at_micros(-(1 << 59)), at_micros(1 << 59))
   expect Moment.checked_from_micros(earliest.micros() - 1) is none
   expect Moment.checked_from_micros(latest.micros() + 1) is none
 

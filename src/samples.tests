@@ -1,4 +1,4 @@
-// Logs for the tests of several modules.
+// Logs and times for the tests of several modules.
 import random
 
 // `skewed` has a few common reasons and a long tail. In `surges`, one reason after another takes
@@ -39,4 +39,8 @@ pub fn counts_of(calls: [u32]) -> Map<u32, Int> {
   var counts = Map<u32, Int>()
   for reason in calls { counts.increment(reason) }
   counts
+}
+
+pub fn at_micros(micros: Int) -> Moment {
+  Moment.checked_from_micros(micros) else panic("it's in range")
 }

@@ -1,6 +1,4 @@
-fn at_micros(micros: Int) -> Moment {
-  Moment.checked_from_micros(micros) else panic("it's in range")
-}
+import ./samples { at_micros }
 
 test "the tick divides every gap, and no longer one does" (unsorted: List<Moment>) {
   times = unsorted.sorted()

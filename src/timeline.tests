@@ -1,8 +1,5 @@
 import random
-
-fn at_micros(micros: Int) -> Moment {
-  Moment.checked_from_micros(micros) else panic("it's in range")
-}
+import ./samples { at_micros }
 
 fn Timeline.positions(self, start: Moment, end: Moment) -> (Size, Size) {
   (@calls_before(@guess(start)), @calls_before(@guess(end)))
@@ -49,9 +46,10 @@ test "times on and between the ticks find their places, in logs of many pages" {
 }
 
 test "the calls at one time may fill any number of pages or chapters" {
-  calls_per_second = each(1, 127, 128, 4095, 4096, 4097, 9000)
-  times =
-    List.filled_by(each(3 * 4096, 3 * 4096 + 1), i => Moment.from_seconds(i / calls_per_second))
+  // One time's calls end just before, at or after the edge of a page, or of a run of pages.
+  run = each(32 * page_size, chapter_size)
+  calls_per_second = each(1, page_size - 1, page_size, run - 1, run, run + 1, 2 * run + 808)
+  times = List.filled_by(3 * run + each(0, 1), i => Moment.from_seconds(i / calls_per_second))
   line = Timeline.new(times)
   expect_unpacked(line, times)
   for second in 0..=times.size / calls_per_second {
