@@ -49,31 +49,8 @@ pub spec fn listing_limit(tile_size: Int, smallest_share: Share) -> Int {
   (tile_size / 2 + 1) * smallest_share.part / smallest_share.whole
 }
 
-// A reason that's above a supported share of a period always qualifies for its block's list. This
-// is the idea alone. `no_winner_is_unread` in proofs/verifying.stet proves it of the stored lists.
-pub proof fn no_winner_is_unlisted(
-  log: [u32],
-  reason: u32,
-  from: Size,
-  to: Size,
-  block: Block,
-  share: Share,
-  smallest_share: Share,
-) {
-  require from <= to <= log.size, block.serves(from, to), block.tile_size <= 1 << 56
-  require not share.is_smaller_than(smallest_share)
-  require share.is_exceeded_by(calls_for(reason, log[from..to]), to - from)
-  claim calls_for(reason, block.calls_in(log)) > listing_cutoff(block.tile_size, smallest_share)
-  claim calls_for(reason, block.calls_in(log)) > share.cutoff(to - from)
-}
-
-spec fn Block.calls_in(self, log: [u32]) -> [u32] {
-  log[@index * @tile_size..min((@index + 2) * @tile_size, log.size)]
-}
-
-spec fn calls_for(reason: u32, calls: [u32]) -> Int { calls.count(call => call == reason) }
-
 // A block's list is long enough for any supported share of a period that it serves.
+// `no_winner_is_unread` in proofs/verifying.stet goes on to prove that it has every winner.
 pub proof fn cutoff_is_listed(
   block: Block,
   from: Int,

@@ -5,7 +5,7 @@ part search, unpacking, proofs/sequence
 
 import masks
 import cpu/simd512
-import ./alphabet { Alphabet, Id, Reason, are_distinct, are_ids_of, has_no_reason_twice }
+import ./alphabet { Alphabet, Id, Reason, are_distinct, are_ids_of }
 import ./counters { Bins, Counter, LowIds, Sieve, has_counted, has_gained }
 import ./counting { occurrences }
 import ./footprint

@@ -2,8 +2,6 @@
 
 part of alphabet
 
-pub proof fn has_no_reason_twice(alphabet: Alphabet) { claim are_distinct(alphabet.reasons) }
-
 proof fn guess_is_right(shortcuts: Shortcuts, reasons: [Reason], reason: Reason) {
   spec guess = shortcuts.guess(reason)
 

@@ -21,28 +21,6 @@ proof fn splits_width(span: Int, width: TailWidth, lead_width: LeadWidth) {
   claim (span >> max(width - lead_width, 0)) >> lead_width < 32 by { cases width, lead_width }
 }
 
-pub proof fn more_tails_keep_page(
-  page: [u8],
-  tails: [u8],
-  more: [u8],
-  lead_width: LeadWidth,
-  micros_per_tick: Int,
-  times: [Moment],
-  start: Int,
-) {
-  require has_page(page, tails, lead_width, micros_per_tick, times, start), tails.is_prefix_of(more)
-  claim has_page(page, more, lead_width, micros_per_tick, times, start)
-
-  pages.more_tails_keep_page(
-    page,
-    tails,
-    more,
-    lead_width,
-    micros_at(times, start),
-    ticks_from(times, start, micros_per_tick),
-  )
-}
-
 proof fn one_more_page(
   own_before: [u8],
   tails_before: [u8],

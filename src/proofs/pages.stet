@@ -2,37 +2,6 @@
 
 part of pages
 
-pub proof fn is_written(
-  page: [u8],
-  tails: [u8],
-  widths: Widths,
-  widths_before: Int,
-  first: Int,
-  ticks: [Int],
-) {
-  spec at = bytes_per_bit * widths_before
-
-  require is_head(page, widths, widths_before, first, ticks),
-    tails.size == at + bytes_per_bit * widths.1
-  require is_packed(tails[at..], widths.1, ticks, 0)
-
-  claim is_page(page, tails, widths.0, first, ticks)
-}
-
-// A page reads the same whatever follows its tails.
-pub proof fn more_tails_keep_page(
-  page: [u8],
-  tails: [u8],
-  more: [u8],
-  lead_width: LeadWidth,
-  first: Int,
-  ticks: [Int],
-) {
-  require is_page(page, tails, lead_width, first, ticks), tails.is_prefix_of(more)
-  claim is_page(page, more, lead_width, first, ticks)
-  claim page.size == size_in_bytes(lead_width) and first_micros(page, 0) == first
-}
-
 // What a search reads, in terms of the bytes that it reads it from.
 proof fn has_parts(page: Page, tails: [u8], ticks: [Int]) {
   spec width = min(Int(page.bytes[tail_width_at]), 56)

@@ -2,12 +2,6 @@
 
 part of rare
 
-// A row reads the same whatever follows it.
-pub proof fn copy_keeps_row(row: [u8], bytes: [u8], high_bits: HighBits, ids: [Id]) {
-  require is_row(row, high_bits, ids), row.is_prefix_of(bytes)
-  claim is_row(bytes, high_bits, ids)
-}
-
 proof fn lacks_wide_id(row: RareRow, id: Id, from: Int, to: Int) {
   require Int(id) >> (8 + row.high_bits) != 0, 0 <= from <= to
   claim occurrences(row.ids, id, to) == occurrences(row.ids, id, from)
