@@ -1,4 +1,5 @@
 import random
+import ./src/candidates
 import ./src/samples { Mix, at_micros }
 
 // ---- The plain versions ----
@@ -81,7 +82,7 @@ fn with_small_tiles(log: [u32], smallest_share: Share, tile_bits: Int) -> Index 
 fn expect_short_list(index: Index, asked: Share, from: Size, to: Size) {
   cutoff = asked.cutoff(to - from)
   lists = index.shelf.slots[0].volume.tiers.filter_map(
-    tier => tier.block_for(from, to, cutoff).map(block => tier.above(block, cutoff))
+    tier => tier.block_for(from, to, cutoff).map(block => candidates.ids_above(tier, block, cutoff))
   )
   for list in lists { expect list.size * asked.part < 4 * asked.whole }
 

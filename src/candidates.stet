@@ -113,11 +113,6 @@ pub inline fn Candidates.block_for(self, from: Size, to: Size, cutoff: Size) -> 
   if cutoff >= @levels[block.level].cutoff { block } else { none }
 }
 
-// Returns the candidates that `verify` counts.
-pub fn Candidates.above(self, block: Block, cutoff: Size) -> List<Id> {
-  @levels[block.level].lists.get(block.index).entries_above(cutoff).map(entry => entry.id)
-}
-
 // Starts to fetch the list for a period of about the calls `from..to`, and returns whether it has
 // one.
 pub inline fn Candidates.prefetch(self, from: Size, to: Size) -> Bool {

@@ -1,5 +1,11 @@
 import ./samples { Mix }
 
+// Returns the candidates that `verify` counts.
+pub fn ids_above(tier: Candidates, block: Block, cutoff: Size) -> List<Id> {
+  listing = tier.levels[block.level].lists.get(block.index)
+  lists.entries_above(listing, cutoff).map(entry => entry.id)
+}
+
 test "each block has the reasons that are above its cutoff, or above a larger one" {
   // The last has tiles that are long enough to get an allowance.
   (size, tile_bits) =
@@ -7,15 +13,15 @@ test "each block has the reasons that are above its cutoff, or above a larger on
   log = samples.log_of(each(Mix.all), size, 1)
   smallest = Share.percent(each(0, 20))
   stored = Sequence.new(log)
-  lists = Candidates.new(stored, smallest, tile_bits)
+  tier = Candidates.new(stored, smallest, tile_bits)
 
-  for level in 0..lists.levels.size {
+  for level in 0..tier.levels.size {
     tile_size = 1 << (tile_bits + level)
     for index in 0..log.size.ceil_div(tile_size) {
       counts = samples.counts_of(log[index * tile_size..].first_items(2 * tile_size))
       lowest = blocks.listing_cutoff(tile_size, smallest)
       for cutoff in [0, lowest, lowest + 1, tile_size] {
-        listed = lists.above(Block { level, index, tile_size }, cutoff)
+        listed = ids_above(tier, Block { level, index, tile_size }, cutoff)
         wanted = counts.keys()
           .filter(reason => counts.get(reason) is some(count) and count > max(cutoff, lowest))
         expect listed.map(id => stored.reasons[id]).sorted() == wanted.sorted()

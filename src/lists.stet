@@ -161,12 +161,6 @@ pub inline fn Listing.candidate(self, index: Size) -> (Id, Column) {
   )
 }
 
-pub fn Listing.entries_above(self, cutoff: Size) -> List<Entry> {
-  var entries = List<Entry>()
-  for index in 0..@size { entries.push(@entry_above(index, cutoff) else break) }
-  entries
-}
-
 inline fn push_entry(edit packer: Packer, edit bytes: [u8], widths: Widths, entry: Entry) {
   spec start = (old packer).position()
   spec is_sound = (old packer).follows(old bytes) and widths.has_room_for(entry)
