@@ -10,7 +10,9 @@ part src/proofs/dominant, src/proofs/adding
 
 import cpu/simd512
 import ./src/alphabet
+import ./src/bytes_per
 import ./src/calendar { Calendar }
+import ./src/footprint
 import ./src/limits { Count }
 import ./src/merging { merged }
 import ./src/sequence { Sequence }
@@ -354,7 +356,7 @@ pub proof fn one_answer_is_right_for_number(
 // Returns at least the memory that the log holds, with its index, and at most a quarter more and
 // 4,000 bytes.
 pub fn CallLog.size_in_bytes(self) -> Int {
-  32 + @index.size_in_bytes() + @calendar.size_in_bytes()  // The calendar's own fields take 32.
+  footprint.of_record(bytes_per.call_log) + @index.shelf.size_in_bytes() + @calendar.size_in_bytes()
 }
 
 // Answers for a range of calls, by their positions in the log. `reasons` has every call's
@@ -473,7 +475,7 @@ pub fn Index.all_reasons(self) -> List<Reason> {
 
 // Returns at least the memory that the index holds, and at most a quarter more and 4,000 bytes.
 pub fn Index.size_in_bytes(self) -> Int {
-  96 + @shelf.size_in_bytes()  // Its own fields take 96.
+  footprint.of_record(bytes_per.index) + @shelf.size_in_bytes()
 }
 
 fn check_sizes(times: [Moment], reasons: [Reason]) fails UnequalLists {

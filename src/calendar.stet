@@ -1,5 +1,6 @@
 // The times of a log that grows, in a timeline for each of its volumes.
 
+import ./bytes_per
 import ./footprint
 import ./limits { Count }
 import ./ticks { OutOfOrder, in_order }
@@ -95,7 +96,7 @@ pub fn Calendar.replace_from(edit self, from: Count, times: [Moment]) {
 }
 
 pub fn Calendar.size_in_bytes(self) -> Int {
-  footprint.of_pushed_list(@eras.size, 168) + @eras.sum(era => era.line.size_in_bytes())
+  footprint.of_pushed_list(@eras.size, bytes_per.era) + @eras.sum(era => era.line.size_in_bytes())
 }
 
 fn Era.new(from: Count, times: [Moment]) -> Era {

@@ -1,3 +1,5 @@
+import ./bytes_per
+
 type Second = Int where 0 <= it < 9
 
 test "times find their places and are unpacked, whatever has been replaced" (
@@ -17,3 +19,5 @@ test "times find their places and are unpacked, whatever has been replaced" (
     }
   }
 }
+
+test "the estimate has the size of an era" { expect bytes_per.era == bytes_per.measured<Era>() }

@@ -6,6 +6,7 @@ import masks
 import parallel
 import ./alphabet { Id }
 import ./blocks { Block, TileBits, listing_limit }
+import ./bytes_per
 import ./columns { are_given }
 import ./counting
 import ./footprint
@@ -124,7 +125,7 @@ pub inline fn Candidates.prefetch(self, from: Size, to: Size) -> Bool {
 }
 
 pub fn Candidates.size_in_bytes(self) -> Int {
-  footprint.of_pushed_list(@levels.size, 88)
+  footprint.of_pushed_list(@levels.size, bytes_per.level)
     + @levels.sum(level => level.lists.size_in_bytes())
     + @ledger.size_in_bytes()
 }

@@ -1,3 +1,4 @@
+import ./bytes_per
 import ./samples { Mix }
 
 // Returns the candidates that `verify` counts.
@@ -28,4 +29,8 @@ test "each block has the reasons that are above its cutoff, or above a larger on
       }
     }
   }
+}
+
+test "the estimate has the size of a level" {
+  expect bytes_per.level == bytes_per.measured<Level>()
 }

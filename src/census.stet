@@ -9,6 +9,7 @@ part proofs/census
 
 import parallel
 import ./alphabet { Id, Reason }
+import ./bytes_per
 import ./counting
 import ./footprint
 import ./limits { Count }
@@ -99,8 +100,8 @@ pub inline fn Census.count_above(
 
 pub fn Census.size_in_bytes(self) -> Int {
   footprint.of_map(@ids.size)
-    + footprint.of_list(@marks.size, 24)
-    + @marks.sum(own => footprint.of_list(own.size, 8))
+    + footprint.of_list(@marks.size, bytes_per.list)
+    + @marks.sum(own => footprint.of_list(own.size, bytes_per.int))
 }
 
 inline fn Census.bounds(self, log: Sequence, id: Id, position: Size) -> Bounds {

@@ -1,7 +1,12 @@
 // How much memory a list or a map holds in a native program, apart from its place in its owner.
 //
-// A package can't ask Stet, so this follows its allocator, and each `size_in_bytes` gives the sizes
-// of its own records. measure/sizes.stet checks them all against what's really held.
+// A package can't ask Stet, so this follows its allocator, and bytes_per.stet has the sizes of the
+// items. measure/sizes.stet checks the estimates against what's really held.
+
+import ./bytes_per
+
+// This is for a record that has no owner, such as a log.
+pub fn of_record(size: Size) -> Int { size.round_up(16) }
 
 // This is for a list that was made at its size. Even that has room for a few small items.
 pub fn of_list(items: Size, item_size: Size) -> Int {
@@ -31,5 +36,6 @@ pub fn of_pushed_list(items: Size, item_size: Size) -> Int {
 // sparser while it's small.
 pub fn of_map(entries: Size) -> Int {
   table_size = 1 << max(entries - 1, 0).bit_width()
-  of_list(entries, 16) + of_list(table_size, if entries <= 16_384 { 16 } else { 8 })
+  table_bytes_per_entry = if entries <= 16_384 { 16 } else { 8 }
+  of_list(entries, bytes_per.map_entry) + of_list(table_size, table_bytes_per_entry)
 }

@@ -11,6 +11,7 @@ import parallel
 import cpu/simd512
 import ./alphabet { Id }
 import ./bits { field }
+import ./bytes_per
 import ./counters { EachId }
 import ./counting
 import ./footprint
@@ -167,8 +168,8 @@ pub inline fn Ledger.prefetch_rare(self, log: Sequence, end: End, column: Column
 
 pub fn Ledger.size_in_bytes(self) -> Int {
   @totals.size_in_bytes()
-    + footprint.of_pushed_list(@steps.starts.size, 8)
-    + footprint.of_list(@steps.rows.size, 1)
+    + footprint.of_pushed_list(@steps.starts.size, bytes_per.int)
+    + footprint.of_list(@steps.rows.size, bytes_per.byte)
 }
 
 spec fn Ledger.has_cell(self, stretch: Int, column: Column) -> Bool {

@@ -5,6 +5,7 @@ part proofs/lists
 
 import ./alphabet { Id }
 import ./bits { Packer, field }
+import ./bytes_per
 import ./footprint
 import ./limits { Count, ReasonCount }
 import ./plan { Column }
@@ -129,7 +130,8 @@ pub inline fn Lists.prefetch(self, index: Size) {
 }
 
 pub fn Lists.size_in_bytes(self) -> Int {
-  footprint.of_pushed_list(@places.size, 16) + footprint.of_list(@bytes.size, 1)
+  footprint.of_pushed_list(@places.size, bytes_per.list_place)
+    + footprint.of_list(@bytes.size, bytes_per.byte)
 }
 
 // Returns an entry if it's there, and its count is above the cutoff.

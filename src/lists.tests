@@ -1,3 +1,5 @@
+import ./bytes_per
+
 // Returns the entries that a query reads, which end at the first that isn't above the cutoff.
 pub fn entries_above(listing: Listing, cutoff: Size) -> List<Entry> {
   var entries = List<Entry>()
@@ -24,4 +26,8 @@ test "a list is read as far as its counts are above the cutoff" (
   for bar in [0, Int(cutoff)] {
     expect entries_above(listing, bar) == entries.filter(entry => entry.count > bar)
   }
+}
+
+test "the estimate has the size of a list's place" {
+  expect bytes_per.list_place == bytes_per.measured<Place>()
 }

@@ -6,6 +6,7 @@ part search, unpacking, proofs/sequence
 import masks
 import cpu/simd512
 import ./alphabet { Alphabet, Id, Reason, are_distinct, are_ids_of }
+import ./bytes_per
 import ./counters { Bins, Counter, LowIds, Sieve, has_counted, has_gained }
 import ./counting { occurrences }
 import ./footprint
@@ -309,11 +310,11 @@ pub inline fn Sequence.prefetch_peaks(self, position: Size) {
 }
 
 pub fn Sequence.size_in_bytes(self) -> Int {
-  footprint.of_list(@reasons.size, 4)
-    + footprint.of_pushed_list(@segments.size, 80)
-    + footprint.of_list(@lines.size, 160)
-    + footprint.of_list(@rare_rows.size, 1)
-    + footprint.of_list(@peaks.size, 514)
+  footprint.of_list(@reasons.size, bytes_per.reason)
+    + footprint.of_pushed_list(@segments.size, bytes_per.segment)
+    + footprint.of_list(@lines.size, bytes_per.line)
+    + footprint.of_list(@rare_rows.size, bytes_per.byte)
+    + footprint.of_list(@peaks.size, bytes_per.peaks)
 }
 
 // Returns where the segment after a position's starts.

@@ -6,6 +6,7 @@ part across, proofs/across
 
 import cpu/simd512
 import ./alphabet { Reason }
+import ./bytes_per
 import ./counting
 import ./footprint
 import ./limits { Count }
@@ -134,8 +135,9 @@ pub inline fn Shelf.prefetch(self, from: Size, to: Size) {
 }
 
 pub fn Shelf.size_in_bytes(self) -> Int {
-  footprint.of_pushed_list(@slots.size, 336)
-    + @slots.sum(slot => slot.volume.size_in_bytes() + footprint.of_list(slot.leaders.size, 16))
+  footprint.of_pushed_list(@slots.size, bytes_per.slot)
+    + @slots.sum(slot => slot.volume.size_in_bytes())
+    + @slots.sum(slot => footprint.of_list(slot.leaders.size, bytes_per.tally))
 }
 
 // Returns the last slot that starts no later than a position.

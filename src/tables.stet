@@ -1,6 +1,7 @@
 // Rows of numbers, each in just the bits that the largest could need.
 
 import ./bits { field }
+import ./bytes_per
 import ./footprint
 import ./limits { Count, ReasonCount }
 import ./plan { Column }
@@ -103,7 +104,7 @@ pub fn Table.shrink_to_fit(edit self) {
   @rows.shrink_to_fit()
 }
 
-pub fn Table.size_in_bytes(self) -> Int { footprint.of_list(@rows.size, 1) }
+pub fn Table.size_in_bytes(self) -> Int { footprint.of_list(@rows.size, bytes_per.byte) }
 
 // A row reads the same wherever its bytes are copied to.
 pub proof fn copy_keeps_row(

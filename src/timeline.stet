@@ -4,6 +4,7 @@ part proofs/timeline
 
 import cpu/simd512
 import ./bits
+import ./bytes_per
 import ./cells { Cells }
 import ./chapters {
   Attempt, Written, chapter_count, chapter_size, first_cell, is_chapter, micros_at, page_count,
@@ -113,10 +114,10 @@ pub inline fn Timeline.begins_before(self, time: Moment) -> Bool {
 }
 
 pub fn Timeline.size_in_bytes(self) -> Int {
-  footprint.of_list(@pages.size, 1)
-    + footprint.of_pushed_list(@chapters.size, 16)
-    + footprint.of_list(@tails.size, 1)
-    + footprint.of_list(@marks.size, 4)
+  footprint.of_list(@pages.size, bytes_per.byte)
+    + footprint.of_pushed_list(@chapters.size, bytes_per.chapter)
+    + footprint.of_list(@tails.size, bytes_per.byte)
+    + footprint.of_list(@marks.size, bytes_per.mark)
 }
 
 inline fn stride_for(lead_width: LeadWidth) -> Int { pages.size_in_bytes(lead_width) }

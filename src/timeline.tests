@@ -1,4 +1,5 @@
 import random
+import ./bytes_per
 import ./samples { at_micros }
 
 fn Timeline.positions(self, start: Moment, end: Moment) -> (Size, Size) {
@@ -142,4 +143,8 @@ test "a guess is within its margin if the calls come steadily, at any pace" {
     guess = line.guess(times[position])
     expect (guess.position - position).abs() <= guess.margin
   }
+}
+
+test "the estimate has the size of a chapter, apart from its field for proofs" {
+  expect bytes_per.chapter == bytes_per.measured<Chapter>() - 8
 }

@@ -3,6 +3,7 @@
 part proofs/volumes
 
 import ./alphabet { Id, Reason, are_ids_of }
+import ./bytes_per
 import ./candidates { Candidates }
 import ./census { Census }
 import ./counting
@@ -124,7 +125,7 @@ pub inline fn Volume.prefetch(self, from: Size, to: Size) {
 pub fn Volume.size_in_bytes(self) -> Int {
   census_size = @census.map(taken => taken.size_in_bytes()) else 0
   @sequence.size_in_bytes()
-    + footprint.of_list(@tiers.size, 200)
+    + footprint.of_list(@tiers.size, bytes_per.tier)
     + @tiers.sum(tier => tier.size_in_bytes())
     + census_size
 }
