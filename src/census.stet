@@ -164,14 +164,15 @@ fn mark_round(
 
   counted = parallel.filled_by(count, k => count_stretch(log, stretch_size, first + k))
 
-  // Each batch of reasons goes through all of the counts, so there are only a few.
-  marks.parallel_chunks(marks.size / 4 + 1, (lowest, edit batch) => {
-    mark_batch(edit batch, lowest, counted, log, stretch_size, first)
+  // The reasons are shared out among the cores in only a few portions, since each goes through all
+  // of the counts.
+  marks.parallel_chunks(marks.size / 4 + 1, (lowest, edit portion) => {
+    mark_portion(edit portion, lowest, counted, log, stretch_size, first)
   })
 }
 
 // `marks` is for the ids from `lowest` up, and `counted` for the stretches from `first` on.
-fn mark_batch(
+fn mark_portion(
   edit marks: [List<Mark>],
   lowest: Size,
   counted: [List<Found>],

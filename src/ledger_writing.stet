@@ -2,8 +2,9 @@
 
 part of ledger
 
-// The stretches are counted in this many batches, each of which needs a count for every reason.
-const batches = 32
+// The stretches are shared out among the cores in this many portions, each of which needs a count
+// for every reason.
+const portions = 32
 
 pub fn Ledger.new(log: Sequence, plan: Plan, step_bits: StepBits?) -> Ledger {
   require step_bits is none or plan.stretch_bits == segment_bits
@@ -23,12 +24,12 @@ pub fn Ledger.new(log: Sequence, plan: Plan, step_bits: StepBits?) -> Ledger {
   Ledger { stretch_bits: plan.stretch_bits, holders: proof_only(plan.stretches), totals, steps }
 }
 
-// Returns the first stretch of a batch, or after the last batch, the number of stretches.
-inline fn batch_start(batch: Int, plan: Plan) -> Size {
-  require 0 <= batch <= batches
+// Returns the first stretch of a portion, or after the last portion, the number of stretches.
+inline fn portion_start(portion: Int, plan: Plan) -> Size {
+  require 0 <= portion <= portions
   claim result <= plan.stretches.size
 
-  batch * plan.stretches.size / batches
+  portion * plan.stretches.size / portions
 }
 
 // Returns each column's count in each stretch.
@@ -36,11 +37,16 @@ fn count_whole(log: Sequence, plan: Plan) -> List<List<Int>> {
   proved require is_plan_for(plan, log)
   claim are_counts(result, log, plan, 0, plan.stretches.size)
 
-  by_batch = parallel.filled_by(
-    batches,
-    batch => count_stretches(log, plan, batch_start(batch, plan), batch_start(batch + 1, plan)),
+  by_portion = parallel.filled_by(
+    portions,
+    portion => count_stretches(
+      log,
+      plan,
+      portion_start(portion, plan),
+      portion_start(portion + 1, plan),
+    ),
   )
-  joined(by_batch, log, plan)
+  joined(by_portion, log, plan)
 }
 
 // Does what `count_whole` does, and writes the steps on the way.
@@ -52,10 +58,10 @@ fn count_in_steps(log: Sequence, plan: Plan, bits: StepBits) -> (Steps, List<Lis
 
   layout = Layout.new(log, plan, bits)
   var rows = List<u8>.filled(layout.starts[log.segments.size], 0)
-  by_batch = count_batches(log, plan, layout, edit rows)
-  proof batches_have_all_steps(rows, log, plan, layout)
+  by_portion = count_portions(log, plan, layout, edit rows)
+  proof portions_have_all_steps(rows, log, plan, layout)
 
-  (Steps { bits, shape: layout.shape, starts: layout.starts, rows }, joined(by_batch, log, plan))
+  (Steps { bits, shape: layout.shape, starts: layout.starts, rows }, joined(by_portion, log, plan))
 }
 
 // Where the steps are to go.
@@ -92,7 +98,7 @@ inline fn as_size(bytes: Int) -> Size {
   Size(bytes)
 }
 
-fn count_batches(
+fn count_portions(
   log: Sequence,
   plan: Plan,
   layout: Layout,
@@ -101,39 +107,52 @@ fn count_batches(
   require plan.stretches.size == log.segments.size, layout.starts.size == log.segments.size + 1
   proved require plan.stretch_bits == segment_bits and is_plan_for(plan, log)
   proved require layout.is_for(log, plan) and rows.size == layout.starts[log.segments.size]
-  claim result.size == batches
-  claim every batch in 0..batches {
-    are_counts(result[batch], log, plan, batch_start(batch, plan), batch_start(batch + 1, plan))
+  claim result.size == portions
+  claim every portion in 0..portions {
+    are_counts(
+      result[portion],
+      log,
+      plan,
+      portion_start(portion, plan),
+      portion_start(portion + 1, plan),
+    )
   }
 
-  claim every batch in 0..batches {
-    has_batch(rows, log, plan, layout, batch_start(batch, plan), batch_start(batch + 1, plan))
+  claim every portion in 0..portions {
+    has_portion(
+      rows,
+      log,
+      plan,
+      layout,
+      portion_start(portion, plan),
+      portion_start(portion + 1, plan),
+    )
   }
 
-  bounds = List.filled_by(batches + 1, batch => layout.starts[batch_start(batch, plan)])
-  by_batch = parallel.map_parts(edit rows, bounds, (batch, edit own) => {
+  bounds = List.filled_by(portions + 1, portion => layout.starts[portion_start(portion, plan)])
+  by_portion = parallel.map_parts(edit rows, bounds, (portion, edit own) => {
     count_segments(
       log,
       plan,
       layout,
-      batch_start(batch, plan),
-      batch_start(batch + 1, plan),
+      portion_start(portion, plan),
+      portion_start(portion + 1, plan),
       edit own,
     )
   })
 
-  prove every batch in 0..batches {
+  prove every portion in 0..portions {
     has_segments(
-      rows[bounds[batch]..bounds[batch + 1]],
+      rows[bounds[portion]..bounds[portion + 1]],
       log,
       plan,
       layout,
-      batch_start(batch, plan),
-      batch_start(batch + 1, plan),
+      portion_start(portion, plan),
+      portion_start(portion + 1, plan),
     )
   }
 
-  by_batch
+  by_portion
 }
 
 // Returns each column's count in each of the stretches `first..end`.
@@ -336,23 +355,23 @@ inline fn gains_of(seen: EachId, ids: [Id], before: [Size]) -> List<Int> {
   List.filled_by(ids.size, column => seen.counts[ids[column]] - before[column])
 }
 
-fn joined(take by_batch: List<List<List<Int>>>, _log: Sequence, _plan: Plan) -> List<List<Int>> {
-  proved require by_batch.size == batches
-  proved require every batch in 0..batches {
+fn joined(take by_portion: List<List<List<Int>>>, _log: Sequence, _plan: Plan) -> List<List<Int>> {
+  proved require by_portion.size == portions
+  proved require every portion in 0..portions {
     are_counts(
-      by_batch[batch],
+      by_portion[portion],
       _log,
       _plan,
-      batch_start(batch, _plan),
-      batch_start(batch + 1, _plan),
+      portion_start(portion, _plan),
+      portion_start(portion + 1, _plan),
     )
   }
 
   claim are_counts(result, _log, _plan, 0, _plan.stretches.size)
 
   var counted = List<List<Int>>()
-  for batch, counts in take by_batch {
-    invariant are_counts(counted, _log, _plan, 0, batch_start(batch, _plan))
+  for portion, counts in take by_portion {
+    invariant are_counts(counted, _log, _plan, 0, portion_start(portion, _plan))
 
     counted.append(counts)
   }
@@ -424,12 +443,13 @@ spec fn is_ascending(numbers: [Int]) -> Bool {
   }
 }
 
-// The batch that a stretch is in, if that's before batch `end`.
-spec fn batch_of(plan: Plan, stretch: Int, end: Int) -> Int {
-  require 0 <= end <= batches, 0 <= stretch < batch_start(end, plan)
-  claim 0 <= result < end and batch_start(result, plan) <= stretch < batch_start(result + 1, plan)
+// The portion that a stretch is in, if that's before portion `end`.
+spec fn portion_of(plan: Plan, stretch: Int, end: Int) -> Int {
+  require 0 <= end <= portions, 0 <= stretch < portion_start(end, plan)
+  claim 0 <= result < end
+    and portion_start(result, plan) <= stretch < portion_start(result + 1, plan)
 
-  if batch_start(end - 1, plan) <= stretch { end - 1 } else { batch_of(plan, stretch, end - 1) }
+  if portion_start(end - 1, plan) <= stretch { end - 1 } else { portion_of(plan, stretch, end - 1) }
 }
 
 spec fn are_counts(counted: [List<Int>], log: Sequence, plan: Plan, first: Int, end: Int) -> Bool {
@@ -513,7 +533,7 @@ spec fn has_segments(
     }
 }
 
-spec fn has_batch(
+spec fn has_portion(
   rows: [u8],
   log: Sequence,
   plan: Plan,

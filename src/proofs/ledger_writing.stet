@@ -138,9 +138,16 @@ proof fn one_more_segment(
   )
 }
 
-proof fn batches_have_all_steps(rows: [u8], log: Sequence, plan: Plan, layout: Layout) {
-  require every batch in 0..batches {
-    has_batch(rows, log, plan, layout, batch_start(batch, plan), batch_start(batch + 1, plan))
+proof fn portions_have_all_steps(rows: [u8], log: Sequence, plan: Plan, layout: Layout) {
+  require every portion in 0..portions {
+    has_portion(
+      rows,
+      log,
+      plan,
+      layout,
+      portion_start(portion, plan),
+      portion_start(portion + 1, plan),
+    )
   }
 
   claim every segment, ids in plan.stretches {
@@ -150,20 +157,20 @@ proof fn batches_have_all_steps(rows: [u8], log: Sequence, plan: Plan, layout: L
   prove every segment, ids in plan.stretches {
     has_steps(rows, layout.starts[segment], layout.shape, layout.bits, log, segment, ids)
   } by {
-    batch = batch_of(plan, segment, batches)
-    batch_has_steps(
+    portion = portion_of(plan, segment, portions)
+    portion_has_steps(
       rows,
       log,
       plan,
       layout,
-      batch_start(batch, plan),
-      batch_start(batch + 1, plan),
+      portion_start(portion, plan),
+      portion_start(portion + 1, plan),
       segment,
     )
   }
 }
 
-proof fn batch_has_steps(
+proof fn portion_has_steps(
   rows: [u8],
   log: Sequence,
   plan: Plan,
@@ -172,7 +179,7 @@ proof fn batch_has_steps(
   end: Int,
   segment: Int,
 ) {
-  require has_batch(rows, log, plan, layout, first, end),
+  require has_portion(rows, log, plan, layout, first, end),
     first <= segment < end,
     segment < plan.stretches.size
   claim has_steps(
