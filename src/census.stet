@@ -2,8 +2,9 @@
 // reason that dominates some calls that came later may be no candidate here, and still needs
 // counting.
 //
-// The log is cut into stretches, and a reason has a mark for each one in which it has calls. So a
-// count reads at most half a stretch at each end of a range, and nothing in between.
+// The log is cut into sections, which are usually half a segment, and a reason has a subtotal for
+// each one in which it has calls. So a count reads at most half a section at each end of a range,
+// and nothing in between.
 
 part proofs/census
 
@@ -17,17 +18,17 @@ import ./pieces { pieces_per_round }
 import ./segments { segment_size }
 import ./sequence { Found, Sequence, times_listed }
 
-pub type Census { stretch_size: StretchSize, ids: Map<Reason, Id>, marks: List<List<Mark>> }
+pub type Census { section_size: SectionSize, ids: Map<Reason, Id>, subtotals: List<List<Subtotal>> }
 
-// A stretch has the usual size, unless the log has more of those than a mark can number. Shorter
-// ones would make a count quicker, and the census larger.
-type StretchSize = Int where usual_size <= it <= 1 << 35
+// A section has the usual size, unless the log has more of those than a subtotal can number.
+// Shorter ones would make a count quicker, and the census larger.
+type SectionSize = Int where usual_size <= it <= 1 << 35
 const usual_size = segment_size / 2
-const most_stretches = 1 << 14
+const most_sections = 1 << 14
 
-// A stretch's number times `mark_scale`, plus the reason's calls up to the end of that stretch.
-type Mark = Int where it >= 0
-const mark_scale = 1 << 49
+// A section's number times `section_scale`, plus the reason's calls up to the end of that section.
+type Subtotal = Int where it >= 0
+const section_scale = 1 << 49
 
 // The least and the most calls that a reason can have before a position.
 type Bounds { least: Count, most: Count }
@@ -37,27 +38,33 @@ pub spec fn Census.is_for(self, log: Sequence) -> Bool {
   opaque
 
   are_ids(@ids, log.reasons)
-    and log.calls < most_stretches * @stretch_size
-    and @marks.size == log.reasons.size
-    and are_marked(@marks, 0, log, @stretch_size, log.calls / @stretch_size + 1)
+    and log.calls < most_sections * @section_size
+    and @subtotals.size == log.reasons.size
+    and all_have_subtotals(@subtotals, 0, log, @section_size, log.calls / @section_size + 1)
 }
 
 pub fn Census.new(log: Sequence) -> Census {
   claim result.is_for(log)
 
-  stretch_size = StretchSize(usual_size * (log.calls / (most_stretches * usual_size) + 1))
-  count = log.calls / stretch_size + 1
-  var marks = List.filled(log.reasons.size, List<Mark>())
+  section_size = SectionSize(usual_size * (log.calls / (most_sections * usual_size) + 1))
+  count = log.calls / section_size + 1
+  var subtotals = List.filled(log.reasons.size, List<Subtotal>())
   for round in 0..count.ceil_div(pieces_per_round) {
-    invariant are_marked(marks, 0, log, stretch_size, min(round * pieces_per_round, count))
+    invariant all_have_subtotals(
+      subtotals,
+      0,
+      log,
+      section_size,
+      min(round * pieces_per_round, count),
+    )
 
     first = round * pieces_per_round
-    mark_round(edit marks, log, stretch_size, first, min(count - first, pieces_per_round))
+    record_round(edit subtotals, log, section_size, first, min(count - first, pieces_per_round))
   }
 
-  marks.parallel_each((_, edit own) => own.shrink_to_fit())
+  subtotals.parallel_each((_, edit own) => own.shrink_to_fit())
 
-  Census { stretch_size, ids: ids_of(log.reasons), marks }
+  Census { section_size, ids: ids_of(log.reasons), subtotals }
 }
 
 // Returns a reason's id, or none if the log has never met it.
@@ -88,54 +95,54 @@ pub inline fn Census.count_above(
   proved require @is_for(log) and id < log.reasons.size
   claim result == calls or (result == 0 and calls <= cutoff)
 
-  own = @marks[id]
+  own = @subtotals[id]
   if calls_in(own, own.size) <= cutoff { return 0 }
 
   (start, end) = (@bounds(log, id, from), @bounds(log, id, to))
   if end.most - start.least <= cutoff { return 0 }
-  if to - from <= @stretch_size / 2 { return log.count(id, from, to) }
+  if to - from <= @section_size / 2 { return log.count(id, from, to) }
 
   @settle(log, id, to, end) - @settle(log, id, from, start)
 }
 
 pub fn Census.size_in_bytes(self) -> Int {
   footprint.of_map(@ids.size)
-    + footprint.of_list(@marks.size, bytes_per.list)
-    + @marks.sum(own => footprint.of_list(own.size, bytes_per.int))
+    + footprint.of_list(@subtotals.size, bytes_per.list)
+    + @subtotals.sum(own => footprint.of_list(own.size, bytes_per.int))
 }
 
 inline fn Census.bounds(self, log: Sequence, id: Id, position: Size) -> Bounds {
   proved require @is_for(log) and id < log.reasons.size and position <= log.calls
   claim @are_bounds(result, log, id, position)
 
-  own = @marks[id]
+  own = @subtotals[id]
   proof has_bounds(self, log, id, position)
   if position == 0 { return Bounds { least: 0, most: 0 } }
   if position == log.calls {
     return Bounds { least: calls_in(own, own.size), most: calls_in(own, own.size) }
   }
 
-  stretch = position / @stretch_size
+  section = position / @section_size
 
-  // A common reason has a mark for every stretch, and needs no search.
-  if stretch < own.size and own[stretch] / mark_scale == stretch {
-    return Bounds { least: calls_in(own, stretch), most: calls_in(own, stretch + 1) }
+  // A common reason has a subtotal for every section, and needs no search.
+  if section < own.size and own[section] / section_scale == section {
+    return Bounds { least: calls_in(own, section), most: calls_in(own, section + 1) }
   }
 
-  earlier = own.partition_point(mark => mark / mark_scale < stretch)
-  has_calls = own.get(earlier) is some(mark) and mark / mark_scale == stretch
+  earlier = own.partition_point(subtotal => subtotal / section_scale < section)
+  has_calls = own.get(earlier) is some(subtotal) and subtotal / section_scale == section
   Bounds { least: calls_in(own, earlier), most: calls_in(own, earlier + Int(has_calls)) }
 }
 
-// Returns a reason's calls before a position, by counting from the nearer end of its stretch.
+// Returns a reason's calls before a position, by counting from the nearer end of its section.
 inline fn Census.settle(self, log: Sequence, id: Id, position: Size, bounds: Bounds) -> Int {
   proved require @are_bounds(bounds, log, id, position) and position <= log.calls
   claim result == log.before(id, position)
 
   if bounds.least == bounds.most { return bounds.least }
 
-  start = position / @stretch_size * @stretch_size
-  end = min(start + @stretch_size, log.calls)
+  start = position / @section_size * @section_size
+  end = min(start + @section_size, log.calls)
   if position - start <= end - position {
     bounds.least + log.count(id, start, position)
   } else {
@@ -143,97 +150,97 @@ inline fn Census.settle(self, log: Sequence, id: Id, position: Size, bounds: Bou
   }
 }
 
-// Returns the calls in the stretches of the first so many marks.
-inline fn calls_in(own: [Mark], marked: Size) -> Int {
-  require marked <= own.size
+// Returns the calls that the first so many of a reason's subtotals have counted.
+inline fn calls_in(own: [Subtotal], how_many: Size) -> Int {
+  require how_many <= own.size
 
-  if marked == 0 { 0 } else { own[marked - 1] % mark_scale }
+  if how_many == 0 { 0 } else { own[how_many - 1] % section_scale }
 }
 
-// Counts `count` stretches on all cores, from stretch `first` on, and adds their marks.
-fn mark_round(
-  edit marks: [List<Mark>],
+// Counts `count` sections on all cores, from section `first` on, and adds their subtotals.
+fn record_round(
+  edit subtotals: [List<Subtotal>],
   log: Sequence,
-  stretch_size: StretchSize,
+  section_size: SectionSize,
   first: Size,
   count: Size,
 ) {
-  require first + count <= most_stretches, (first + count - 1) * stretch_size <= log.calls
-  proved require are_marked(marks, 0, log, stretch_size, first)
-  claim are_marked(marks, 0, log, stretch_size, first + count)
+  require first + count <= most_sections, (first + count - 1) * section_size <= log.calls
+  proved require all_have_subtotals(subtotals, 0, log, section_size, first)
+  claim all_have_subtotals(subtotals, 0, log, section_size, first + count)
 
-  counted = parallel.filled_by(count, k => count_stretch(log, stretch_size, first + k))
+  counted = parallel.filled_by(count, k => count_section(log, section_size, first + k))
 
   // The reasons are shared out among the cores in only a few portions, since each goes through all
   // of the counts.
-  marks.parallel_chunks(marks.size / 4 + 1, (lowest, edit portion) => {
-    mark_portion(edit portion, lowest, counted, log, stretch_size, first)
+  subtotals.parallel_chunks(subtotals.size / 4 + 1, (lowest, edit portion) => {
+    record_portion(edit portion, lowest, counted, log, section_size, first)
   })
 }
 
-// `marks` is for the ids from `lowest` up, and `counted` for the stretches from `first` on.
-fn mark_portion(
-  edit marks: [List<Mark>],
+// `subtotals` is for the ids from `lowest` up, and `counted` for the sections from `first` on.
+fn record_portion(
+  edit subtotals: [List<Subtotal>],
   lowest: Size,
   counted: [List<Found>],
   log: Sequence,
-  stretch_size: StretchSize,
+  section_size: SectionSize,
   first: Size,
 ) {
-  require first + counted.size <= most_stretches
-  proved require are_marked(marks, lowest, log, stretch_size, first)
+  require first + counted.size <= most_sections
+  proved require all_have_subtotals(subtotals, lowest, log, section_size, first)
   proved require every k, found in counted {
-    log.is_answer(found, (first + k) * stretch_size, (first + k + 1) * stretch_size, 0)
+    log.is_answer(found, (first + k) * section_size, (first + k + 1) * section_size, 0)
   }
 
-  claim are_marked(marks, lowest, log, stretch_size, first + counted.size)
+  claim all_have_subtotals(subtotals, lowest, log, section_size, first + counted.size)
 
   for done, found in counted {
-    invariant are_marked(marks, lowest, log, stretch_size, first + done)
+    invariant all_have_subtotals(subtotals, lowest, log, section_size, first + done)
 
-    mark_stretch(edit marks, lowest, found, log, stretch_size, first + done)
+    record_section(edit subtotals, lowest, found, log, section_size, first + done)
   }
 }
 
-simd fn count_stretch(log: Sequence, stretch_size: StretchSize, stretch: Size) -> List<Found> {
-  require stretch < most_stretches, stretch * stretch_size <= log.calls
-  claim log.is_answer(result, stretch * stretch_size, (stretch + 1) * stretch_size, 0)
+simd fn count_section(log: Sequence, section_size: SectionSize, section: Size) -> List<Found> {
+  require section < most_sections, section * section_size <= log.calls
+  claim log.is_answer(result, section * section_size, (section + 1) * section_size, 0)
 
-  log.search(stretch * stretch_size, min((stretch + 1) * stretch_size, log.calls), 0)
+  log.search(section * section_size, min((section + 1) * section_size, log.calls), 0)
 }
 
-fn mark_stretch(
-  edit marks: [List<Mark>],
+fn record_section(
+  edit subtotals: [List<Subtotal>],
   lowest: Size,
   found: [Found],
   _log: Sequence,
-  _stretch_size: StretchSize,
-  stretch: Size,
+  _section_size: SectionSize,
+  section: Size,
 ) {
-  require stretch < most_stretches
-  proved require are_marked(marks, lowest, _log, _stretch_size, stretch)
-  proved require _log.is_answer(found, stretch * _stretch_size, (stretch + 1) * _stretch_size, 0)
-  claim are_marked(marks, lowest, _log, _stretch_size, stretch + 1)
+  require section < most_sections
+  proved require all_have_subtotals(subtotals, lowest, _log, _section_size, section)
+  proved require _log.is_answer(found, section * _section_size, (section + 1) * _section_size, 0)
+  claim all_have_subtotals(subtotals, lowest, _log, _section_size, section + 1)
 
   for done, one in found {
-    invariant every k, own in marks {
+    invariant every k, own in subtotals {
       id = Id(lowest + k)
-      is_marked(own, _log, id, _stretch_size, stretch + times_listed(found[..done], id))
+      has_subtotals(own, _log, id, _section_size, section + times_listed(found[..done], id))
     }
 
-    if not (lowest <= one.id < lowest + marks.size) { continue }
+    if not (lowest <= one.id < lowest + subtotals.size) { continue }
 
     prove times_listed(found[..done], one.id) == 0
-    proof marks_next(marks[one.id - lowest], _log, one.id, _stretch_size, stretch)
-    edit own = marks[one.id - lowest]
-    own.push(stretch * mark_scale + calls_in(own, own.size) + one.count)
+    proof records_next(subtotals[one.id - lowest], _log, one.id, _section_size, section)
+    edit own = subtotals[one.id - lowest]
+    own.push(section * section_scale + calls_in(own, own.size) + one.count)
   }
 
-  prove every k in 0..marks.size {
-    is_marked(marks[k], _log, Id(lowest + k), _stretch_size, stretch + 1)
+  prove every k in 0..subtotals.size {
+    has_subtotals(subtotals[k], _log, Id(lowest + k), _section_size, section + 1)
   } by {
     if times_listed(found, Id(lowest + k)) == 0 {
-      skips_stretch(marks[k], _log, Id(lowest + k), _stretch_size, stretch)
+      skips_section(subtotals[k], _log, Id(lowest + k), _section_size, section)
     }
   }
 }
@@ -249,13 +256,13 @@ fn ids_of(reasons: [Reason]) -> Map<Reason, Id> {
   ids
 }
 
-// Bounds are exact, or else they're the counts at both ends of the position's stretch.
+// Bounds are exact, or else they're the counts at both ends of the position's section.
 spec fn Census.are_bounds(self, bounds: Bounds, log: Sequence, id: Id, position: Int) -> Bool {
-  start = position / @stretch_size * @stretch_size
+  start = position / @section_size * @section_size
   bounds.least <= log.before(id, position) <= bounds.most
     and (bounds.least == bounds.most
       or (bounds.least == log.before(id, start)
-        and bounds.most == log.before(id, start + @stretch_size)))
+        and bounds.most == log.before(id, start + @section_size)))
 }
 
 spec fn are_ids(ids: Map<Reason, Id>, reasons: [Reason]) -> Bool {
@@ -263,38 +270,45 @@ spec fn are_ids(ids: Map<Reason, Id>, reasons: [Reason]) -> Bool {
     and every reason, id in ids { alphabet.is_id_of(id, reason, reasons) }
 }
 
-// Whether the ids from `lowest` up have their marks for the first so many stretches.
-spec fn are_marked(
-  marks: [List<Mark>],
+// Whether the ids from `lowest` up have their subtotals for the first so many sections.
+spec fn all_have_subtotals(
+  subtotals: [List<Subtotal>],
   lowest: Int,
   log: Sequence,
-  stretch_size: Int,
-  stretches: Int,
+  section_size: Int,
+  sections: Int,
 ) -> Bool {
-  0 <= lowest <= log.reasons.size - marks.size
-    and every k, own in marks { is_marked(own, log, Id(lowest + k), stretch_size, stretches) }
+  0 <= lowest <= log.reasons.size - subtotals.size and every k, own in subtotals {
+    has_subtotals(own, log, Id(lowest + k), section_size, sections)
+  }
 }
 
-spec fn is_marked(own: [Mark], log: Sequence, id: Id, stretch_size: Int, stretches: Int) -> Bool {
+spec fn has_subtotals(
+  own: [Subtotal],
+  log: Sequence,
+  id: Id,
+  section_size: Int,
+  sections: Int,
+) -> Bool {
   opaque
 
-  (every mark in own { mark / mark_scale < stretches })
-    and (every k in 1..own.size { own[k - 1] / mark_scale < own[k] / mark_scale })
+  (every subtotal in own { subtotal / section_scale < sections })
+    and (every k in 1..own.size { own[k - 1] / section_scale < own[k] / section_scale })
     and every earlier in 0..=own.size {
-      every stretch in 0..=stretches {
-        not falls_at(own, stretch, earlier)
-          or log.before(id, stretch * stretch_size) == counted_by(own, earlier)
+      every section in 0..=sections {
+        not falls_at(own, section, earlier)
+          or log.before(id, section * section_size) == counted_by(own, earlier)
       }
     }
 }
 
-// Whether a stretch starts after the first so many marks, and before the next.
-spec fn falls_at(own: [Mark], stretch: Int, earlier: Int) -> Bool {
+// Whether a section starts after the first so many subtotals, and before the next.
+spec fn falls_at(own: [Subtotal], section: Int, earlier: Int) -> Bool {
   0 <= earlier <= own.size
-    and (earlier == 0 or own[earlier - 1] / mark_scale < stretch)
-    and (earlier == own.size or stretch <= own[earlier] / mark_scale)
+    and (earlier == 0 or own[earlier - 1] / section_scale < section)
+    and (earlier == own.size or section <= own[earlier] / section_scale)
 }
 
-spec fn counted_by(own: [Mark], marked: Int) -> Int {
-  if 0 < marked <= own.size { own[marked - 1] % mark_scale } else { 0 }
+spec fn counted_by(own: [Subtotal], how_many: Int) -> Int {
+  if 0 < how_many <= own.size { own[how_many - 1] % section_scale } else { 0 }
 }

@@ -22,7 +22,7 @@ test "any reason is counted in every range of a short log" (log: List<Reason>, o
   }
 }
 
-test "any reason is counted over several stretches, from their edges or between them" {
+test "any reason is counted over several sections, from their edges or between them" {
   log = samples.log_of(each(Mix.surges, Mix.runs, Mix.distinct), 3 * segment_size + each(0, 777), 1)
   stored = Sequence.new(log)
   census = Census.new(stored)
@@ -34,7 +34,7 @@ test "any reason is counted over several stretches, from their edges or between 
   }
 }
 
-test "a reason isn't counted if the stretches that a range touches have too few of its calls" {
+test "a reason isn't counted if the sections that a range touches have too few of its calls" {
   stored = Sequence.new(List.filled_by(4 * segment_size, i => Reason(i % 2)))
   (census, from) = (Census.new(stored), usual_size + 8)
   expect census.count_above(stored, 0, from, from + usual_size, usual_size) == 0

@@ -2,57 +2,63 @@
 
 part of census
 
-proof fn marks_next(own: [Mark], log: Sequence, id: Id, stretch_size: Int, stretch: Int) {
-  spec through = log.before(id, (stretch + 1) * stretch_size)
+proof fn records_next(own: [Subtotal], log: Sequence, id: Id, section_size: Int, section: Int) {
+  spec through = log.before(id, (section + 1) * section_size)
 
-  require 0 <= stretch < most_stretches, is_marked(own, log, id, stretch_size, stretch)
+  require 0 <= section < most_sections, has_subtotals(own, log, id, section_size, section)
 
-  claim counted_by(own, own.size) == log.before(id, stretch * stretch_size)
+  claim counted_by(own, own.size) == log.before(id, section * section_size)
   claim through <= 1 << 48
-  claim is_marked(own + [Mark(stretch * mark_scale + through)], log, id, stretch_size, stretch + 1)
+  claim has_subtotals(
+    own + [Subtotal(section * section_scale + through)],
+    log,
+    id,
+    section_size,
+    section + 1,
+  )
 
-  prove falls_at(own, stretch, own.size)
+  prove falls_at(own, section, own.size)
 }
 
-proof fn skips_stretch(own: [Mark], log: Sequence, id: Id, stretch_size: Int, stretch: Int) {
-  require stretch >= 0, stretch_size > 0, is_marked(own, log, id, stretch_size, stretch)
-  require log.calls_for(id, stretch * stretch_size, (stretch + 1) * stretch_size) <= 0
-  claim is_marked(own, log, id, stretch_size, stretch + 1)
+proof fn skips_section(own: [Subtotal], log: Sequence, id: Id, section_size: Int, section: Int) {
+  require section >= 0, section_size > 0, has_subtotals(own, log, id, section_size, section)
+  require log.calls_for(id, section * section_size, (section + 1) * section_size) <= 0
+  claim has_subtotals(own, log, id, section_size, section + 1)
 
-  counting.counts_grow(log.ids, id, stretch * stretch_size, (stretch + 1) * stretch_size)
+  counting.counts_grow(log.ids, id, section * section_size, (section + 1) * section_size)
 }
 
-// What a reason's marks say about its calls before a position.
+// What a reason's subtotals say about its calls before a position.
 proof fn has_bounds(taken: Census, log: Sequence, id: Id, position: Int) {
-  spec own = taken.marks[id]
-  spec stretch = position / taken.stretch_size
-  spec start = stretch * taken.stretch_size
-  spec end = start + taken.stretch_size
+  spec own = taken.subtotals[id]
+  spec section = position / taken.section_size
+  spec start = section * taken.section_size
+  spec end = start + taken.section_size
 
   require taken.is_for(log), id < log.reasons.size, 0 <= position <= log.calls
 
-  claim id < taken.marks.size and counted_by(own, own.size) == log.before(id, log.calls)
+  claim id < taken.subtotals.size and counted_by(own, own.size) == log.before(id, log.calls)
   claim log.before(id, start)
     <= log.before(id, position)
     <= log.before(id, end)
     <= log.before(id, log.calls)
-  claim every k in 1..own.size { own[k - 1] / mark_scale < own[k] / mark_scale }
+  claim every k in 1..own.size { own[k - 1] / section_scale < own[k] / section_scale }
   claim every earlier in 0..=own.size {
-    if falls_at(own, stretch, earlier) {
-      has_calls = earlier < own.size and own[earlier] / mark_scale == stretch
+    if falls_at(own, section, earlier) {
+      has_calls = earlier < own.size and own[earlier] / section_scale == section
       counted_by(own, earlier) == log.before(id, start)
         and counted_by(own, earlier + Int(has_calls)) == log.before(id, end)
     }
   } by {
-    if falls_at(own, stretch, earlier) {
+    if falls_at(own, section, earlier) {
       prove falls_at(
         own,
-        stretch + 1,
-        earlier + Int(earlier < own.size and own[earlier] / mark_scale == stretch),
+        section + 1,
+        earlier + Int(earlier < own.size and own[earlier] / section_scale == section),
       )
     }
   }
 
-  count = log.calls / taken.stretch_size + 1
-  prove is_marked(own, log, id, taken.stretch_size, count)
+  count = log.calls / taken.section_size + 1
+  prove has_subtotals(own, log, id, taken.section_size, count)
 }
