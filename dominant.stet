@@ -515,6 +515,9 @@ fn CallLog.merge(edit self, times: [Moment], reasons: [Reason]) {
   claim @index.reasons == merged(old_times, old_reasons, times, reasons)
   claim @index.smallest_share == old @index.smallest_share
 
+  // The batch goes after any calls that share its first time, so those stay where they are too.
+  // Times are whole microseconds, and the calls before the next one are those up to this time. The
+  // very latest time has no next one, so its calls are written again, which does no harm.
   settled = @calendar.calls_before(@calendar.guess(times[0] + 1us))
   from = @index.shelf.rewrite_from(settled, times.size)
   proof {

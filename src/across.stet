@@ -205,4 +205,6 @@ spec fn wins_of(winners: Map<Reason, Counts>, reason: Reason, number: Int) -> In
   if winners.get(reason) is some(wins) { wins[number] } else { 0 }
 }
 
+// Adds up a number for each slot that a shelf can have, so it has `most_volumes` terms. They're
+// written out so that the proofs need no induction.
 spec fn total(of_slot: fn(Int) -> Int) -> Int { of_slot(0) + of_slot(1) + of_slot(2) }

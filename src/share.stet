@@ -27,8 +27,11 @@ pub fn Share.percent(percent: Int) -> Share fails NotAShare {
   claim succeeds == (0 <= percent <= 100)
   claim if succeeds { result.part * 100 == percent * result.whole }
 
-  // A caller may make a share for each query, and this is far quicker than `gcd`.
   if percent < 0 or percent > 100 { fail NotAShare { part: percent, whole: 100 } }
+
+  // This is `percent.gcd(100)`, but far quicker, since a caller may make a share for each query.
+  // 100 is 4 * 25, so it's the gcd with 4 times the gcd with 25. The table has the first for each
+  // remainder, and the sum comes to the second, which is 1, 5 or 25.
   divisor =
     [4, 1, 2, 1][percent % 4] * (1 + 4 * Int(percent % 5 == 0) + 20 * Int(percent % 25 == 0))
   Share { part: percent / divisor, whole: 100 / divisor }

@@ -1,6 +1,6 @@
-// A log that grows is kept in a few volumes, one after another. A volume never changes, so new
-// calls go in a new one, along with the calls of any that it replaces. The newest volume is small
-// and is replaced often, and the oldest seldom.
+// A log that grows is kept in a few volumes, one after another. A volume's calls never change, so
+// new calls go in a new one, along with the calls of any that it replaces. The newest volume is
+// small and is replaced often, and the oldest seldom.
 
 part across, proofs/across
 
@@ -15,7 +15,8 @@ import ./share { Share, one_in }
 import ./tiers { is_short, short_period }
 import ./volumes { Tally, Volume, are_winners }
 
-// More volumes would make adding cheaper, and a query that reaches across them dearer.
+// More volumes would make adding cheaper, and a query that reaches across them dearer. `total`
+// in across.stet, and its lemmas, have a term for each.
 const most_volumes = 3
 
 // `reasons` has every call's reason.

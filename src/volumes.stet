@@ -1,4 +1,5 @@
-// A run of calls that was compressed and given its lists all at once, and never changes.
+// A run of calls that was compressed and given its lists all at once. Those never change. All that
+// it can gain afterward is a census, once its log has more than one volume.
 
 part proofs/volumes
 
