@@ -6,7 +6,8 @@
 
 pub module
 
-part src/proofs/dominant, src/proofs/adding
+part src/specs, src/laws
+part src/proofs/dominant, src/proofs/adding, src/proofs/laws
 
 import cpu/simd512
 import ./src/alphabet
@@ -33,63 +34,6 @@ pub type Tally = volumes.Tally
 // `calls` counts all of the period's calls. `reasons` has the most common first, and among equal
 // counts, the lowest code.
 pub data Answer { calls: Int, reasons: List<Tally> }
-
-// What the claims below promise of an answer, given the reason for each of its period's calls.
-pub spec fn Answer.is_right_for(self, calls: [Reason], share: Share) -> Bool {
-  // A reason is named once if it's strictly above the share, and otherwise not at all.
-  names_just_the_winners = every reason: Reason {
-    @reasons.count(tally => tally.reason == reason)
-      == Int(calls.count_of(reason) * share.whole > share.part * calls.size)
-  }
-
-  has_exact_counts = every tally in @reasons { tally.count == calls.count_of(tally.reason) }
-  @calls == calls.size and names_just_the_winners and has_exact_counts and are_in_order(@reasons)
-}
-
-// The same, for a question by number.
-pub spec fn Answer.is_right_for_number(self, calls: [Reason], number: Int) -> Bool {
-  // A reason is named once if it has that number of calls or more, and otherwise not at all.
-  names_just_the_winners = every reason: Reason {
-    @reasons.count(tally => tally.reason == reason) == Int(calls.count_of(reason) >= number)
-  }
-
-  has_exact_counts = every tally in @reasons { tally.count == calls.count_of(tally.reason) }
-  @calls == calls.size and names_just_the_winners and has_exact_counts and are_in_order(@reasons)
-}
-
-// Whether a positive number is refused for a period of so many calls. The lists only have the
-// reasons that are strictly above the limit, and a long period would be too slow to read in full.
-pub spec fn is_too_small(number: Int, calls: Int, limit: Share) -> Bool {
-  calls > 8192 and number * limit.whole <= limit.part * calls
-}
-
-pub spec fn is_smallest_number(number: Int, calls: Int, limit: Share) -> Bool {
-  is_too_small(number - 1, calls, limit) and not is_too_small(number, calls, limit)
-}
-
-// Whether a question for a number of `calls` may search so many of them. Both the limit and the
-// share that the number stands for have to allow it.
-pub spec fn may_search(searched: Int, number: Int, calls: Int, limit: Share) -> Bool {
-  min(searched, calls) <= 8192
-    or (is_short(searched, limit)
-      and 256 * (number - 1) < calls
-      and searched * (number - 1) < 512 * calls)
-}
-
-pub spec fn are_in_order(reasons: [Tally]) -> Bool {
-  every later, second in reasons {
-    every earlier in 0..later {
-      first = reasons[earlier]
-      first.count > second.count or (first.count == second.count and first.reason <= second.reason)
-    }
-  }
-}
-
-// Whether each reason has as many of these calls as of those.
-pub spec fn are_same_calls(these: [Reason], those: [Reason]) -> Bool {
-  these.size == those.size
-    and every reason: Reason { these.count_of(reason) == those.count_of(reason) }
-}
 
 pub data ShareTooSmall { asked: Share, limit: Share }
 pub data NotPositive { number: Int }
@@ -137,33 +81,6 @@ UnequalLists is Shown {
 pub type CallLog { pub readonly index: Index, calendar: Calendar }
   where index.calls == calendar.calls
 
-// The reason for each call that a log has from `start` up to, but not including, `end`.
-pub spec fn CallLog.calls_between(self, start: Moment, end: Moment) -> [Reason] {
-  calls_between(@calendar.times, @index.reasons, start, end)
-}
-
-pub spec fn calls_between(
-  times: [Moment],
-  reasons: [Reason],
-  start: Moment,
-  end: Moment,
-) -> [Reason] {
-  require times.size == reasons.size
-
-  range_list(0, times.size).filter(call => start <= times[call] < end).map(call => reasons[call])
-}
-
-// The reason for each call that a log has at just this time, in the order of their positions.
-pub spec fn CallLog.calls_at(self, time: Moment) -> [Reason] {
-  calls_at(@calendar.times, @index.reasons, time)
-}
-
-pub spec fn calls_at(times: [Moment], reasons: [Reason], time: Moment) -> [Reason] {
-  require times.size == reasons.size
-
-  range_list(0, times.size).filter(call => times[call] == time).map(call => reasons[call])
-}
-
 // Builds a log that can be asked about `smallest_share` or any larger one. Call i came at
 // `times[i]` for `reasons[i]`. The times have to be in order, and may repeat. Neither list is
 // needed afterward.
@@ -200,6 +117,7 @@ pub fn CallLog.new(times: [Moment], reasons: [Reason], smallest_share: Share) ->
 
 // Adds a batch of calls, which is given as for a build. Its calls may be earlier than any that the
 // log has, and come after those with the same time. Neither list is needed afterward.
+// `batches_dont_matter` in src/laws.stet claims that it makes no difference how calls are split.
 pub fn CallLog.add(edit self, times: [Moment], reasons: [Reason]) fails UnequalLists | OutOfOrder {
   require @index.calls + reasons.size <= 1 << 48  // No list can have more, so neither can a build.
   claim succeeds
@@ -317,42 +235,6 @@ pub fn CallLog.all_calls(self) -> (List<Moment>, List<Reason>) {
   (@calendar.unpack(0, 0), @index.all_reasons())
 }
 
-// However their calls were split into batches, and however late they came, two logs with the same
-// calls have them at the same positions, and in the same periods.
-pub proof fn batches_dont_matter(grown: CallLog, built: CallLog) {
-  require every time: Moment { grown.calls_at(time) == built.calls_at(time) }
-  claim grown.index.reasons == built.index.reasons
-  claim every start: Moment {
-    every end: Moment {
-      grown.calls_between(start, end) == built.calls_between(start, end)
-    }
-  }
-
-  same_at_each_time(
-    grown.calendar.times, grown.index.reasons, built.calendar.times, built.index.reasons,
-  )
-}
-
-// The same calls get the same answer, since only one is right.
-pub proof fn one_answer_is_right(one: Answer, other: Answer, calls: [Reason], share: Share) {
-  require one.is_right_for(calls, share), other.is_right_for(calls, share)
-  claim one == other
-
-  same_in_order(one.reasons, other.reasons)
-}
-
-pub proof fn one_answer_is_right_for_number(
-  one: Answer,
-  other: Answer,
-  calls: [Reason],
-  number: Int,
-) {
-  require one.is_right_for_number(calls, number), other.is_right_for_number(calls, number)
-  claim one == other
-
-  same_in_order(one.reasons, other.reasons)
-}
-
 // Returns at least the memory that the log holds, with its index, and at most a quarter more and
 // 4,000 bytes.
 pub fn CallLog.size_in_bytes(self) -> Int {
@@ -368,9 +250,6 @@ pub type Index {
   shelf: Shelf,
 } where shelf.calls == calls
   claim @shelf.reasons == @reasons and @shelf.smallest_share == @smallest_share
-
-// Whether the calls are kept in more than one volume.
-pub spec fn Index.has_grown(self) -> Bool { @shelf.slots.size > 1 }
 
 // Builds an index that can be asked about `smallest_share` or any larger one. It doesn't need the
 // list of reasons afterward.
