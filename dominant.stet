@@ -6,7 +6,7 @@
 
 pub module
 
-part src/specs, src/laws
+part src/refusals, src/specs, src/laws
 part src/proofs/dominant, src/proofs/adding, src/proofs/laws
 
 import cpu/simd512
@@ -34,48 +34,6 @@ pub type Tally = volumes.Tally
 // `calls` counts all of the period's calls. `reasons` has the most common first, and among equal
 // counts, the lowest code.
 pub data Answer { calls: Int, reasons: List<Tally> }
-
-pub data ShareTooSmall { asked: Share, limit: Share }
-pub data NotPositive { number: Int }
-
-// `smallest` is the least that a period of so many `calls` can be asked for.
-pub data NumberTooSmall { number: Int, smallest: Int, calls: Int, limit: Share }
-pub data BadRange { from: Int, to: Int, calls: Int }
-pub data BackwardPeriod { start: Moment, end: Moment }
-pub data UnequalLists { times: Int, reasons: Int }
-
-ShareTooSmall is Shown {
-  fn text(self) -> Text {
-    "a share of {@asked} is too small: the index was built for shares of {@limit} or more"
-  }
-}
-
-NotPositive is Shown {
-  fn text(self) -> Text { "the number of calls has to be 1 or more, and not {@number}" }
-}
-
-NumberTooSmall is Shown {
-  fn text(self) -> Text {
-    "{@number} is too few of {@calls} calls: the index only lists reasons that are above {@limit} "
-      + "of a period, so ask for at least {@smallest}"
-  }
-}
-
-BadRange is Shown {
-  fn text(self) -> Text {
-    "{@from}..{@to} isn't a range within the index's {@calls} calls"
-  }
-}
-
-BackwardPeriod is Shown {
-  fn text(self) -> Text { "the period ends at {@end}, before it starts at {@start}" }
-}
-
-UnequalLists is Shown {
-  fn text(self) -> Text {
-    "each call needs a time and a reason, but there are {@times} and {@reasons}"
-  }
-}
 
 // Answers for a period of time. If the calls have no times, use an Index.
 pub type CallLog { pub readonly index: Index, calendar: Calendar }
@@ -357,16 +315,6 @@ pub fn Index.size_in_bytes(self) -> Int {
   footprint.of_record(bytes_per.index) + @shelf.size_in_bytes()
 }
 
-fn check_sizes(times: [Moment], reasons: [Reason]) fails UnequalLists {
-  if times.size != reasons.size {
-    fail UnequalLists { times: times.size, reasons: reasons.size }
-  }
-}
-
-fn check_positive(number: Int) fails NotPositive {
-  if number <= 0 { fail NotPositive { number } }
-}
-
 // Returns the positions of a period's calls, and starts to fetch the memory for a query of them.
 inline fn CallLog.range_of(self, start: Moment, end: Moment) -> (Size, Size) fails BackwardPeriod {
   claim succeeds == (start <= end)
@@ -420,16 +368,6 @@ fn Index.replace_from(edit self, from: Count, reasons: [Reason]) {
   @shelf.replace_from(from, reasons)
   @calls = @shelf.calls
   @reasons = @shelf.reasons
-}
-
-fn Index.check_share(self, asked: Share) fails ShareTooSmall {
-  if asked.is_smaller_than(@smallest_share) { fail ShareTooSmall { asked, limit: @smallest_share } }
-}
-
-inline fn Index.check_range(self, from: Int, to: Int) fails BadRange {
-  claim succeeds == (0 <= from <= to <= @calls)
-
-  if not (0 <= from <= to <= @calls) { fail BadRange { from, to, calls: @calls } }
 }
 
 inline fn Index.answer_by_number(self, number: Int, from: Size, to: Size) -> Answer
