@@ -3,11 +3,14 @@
 //
 // A query reads one short list of candidates, and counts each of them in the compressed log. So its
 // cost depends on the share, and hardly on the length of the period.
+//
+// This file has the public calls, each with its claims. The words in those, such as `is_right_for`,
+// are defined in src/specs.stet, and what a call can fail with is in src/refusals.stet.
 
 pub module
 
-part src/refusals, src/specs, src/laws
-part src/proofs/dominant, src/proofs/adding, src/proofs/laws
+part src/refusals, src/specs, src/laws, src/answering, src/ordering, src/adding
+part src/proofs/laws, src/proofs/answering, src/proofs/adding
 
 import cpu/simd512
 import ./src/alphabet
@@ -313,135 +316,4 @@ pub fn Index.all_reasons(self) -> List<Reason> {
 // Returns at least the memory that the index holds, and at most a quarter more and 4,000 bytes.
 pub fn Index.size_in_bytes(self) -> Int {
   footprint.of_record(bytes_per.index) + @shelf.size_in_bytes()
-}
-
-// Returns the positions of a period's calls, and starts to fetch the memory for a query of them.
-inline fn CallLog.range_of(self, start: Moment, end: Moment) -> (Size, Size) fails BackwardPeriod {
-  claim succeeds == (start <= end)
-  claim if succeeds {
-    result.0 <= result.1 <= @index.calls
-      and @calls_between(start, end) == @index.reasons[result.0..result.1]
-  }
-
-  if end < start { fail BackwardPeriod { start, end } }
-  (near_start, near_end) = (@calendar.guess(start), @calendar.guess(end))
-  @index.shelf.prefetch(near_start.position, near_end.position)
-  (from, to) = (@calendar.calls_before(near_start), @calendar.calls_before(near_end))
-  proof period_is_range(@calendar.times, @index.reasons, start, end, from, to)
-  (from, to)
-}
-
-// Writes a new volume, which starts no later than the batch's place in the log.
-fn CallLog.merge(edit self, times: [Moment], reasons: [Reason]) {
-  spec old_times = (old self).calendar.times
-  spec old_reasons = (old self).index.reasons
-
-  proved require 0 < times.size == reasons.size and in_order(times, 0, times.size)
-  proved require @index.calls + reasons.size <= 1 << 48
-  claim @calendar.times == merged(old_times, old_times, times, times)
-  claim @index.reasons == merged(old_times, old_reasons, times, reasons)
-  claim @index.smallest_share == old @index.smallest_share
-
-  // The batch goes after any calls that share its first time, so those stay where they are too.
-  // Times are whole microseconds, and the calls before the next one are those up to this time. The
-  // very latest time has no next one, so its calls are written again, which does no harm.
-  settled = @calendar.calls_before(@calendar.guess(times[0] + 1us))
-  from = @index.shelf.rewrite_from(settled, times.size)
-  proof {
-    merging.keeps_order(old_times, times)
-    ascends(times)
-    merging.keeps_start(old_times, old_times, times, times, from)
-    merging.keeps_start(old_times, old_reasons, times, reasons, from)
-  }
-
-  var all_times = @calendar.unpack(from, times.size)
-  var all_reasons = @index.shelf.unpack(from, times.size)
-  merging.merge(edit all_times, edit all_reasons, times, reasons)
-  @calendar.replace_from(from, all_times)
-  @index.replace_from(from, all_reasons)
-}
-
-fn Index.replace_from(edit self, from: Count, reasons: [Reason]) {
-  proved require @shelf.can_replace(from, reasons.size)
-  claim @reasons == (old @reasons)[..from] + reasons and @smallest_share == old @smallest_share
-
-  @shelf.replace_from(from, reasons)
-  @calls = @shelf.calls
-  @reasons = @shelf.reasons
-}
-
-inline fn Index.answer_by_number(self, number: Int, from: Size, to: Size) -> Answer
-    fails NumberTooSmall {
-  require number >= 1, from <= to <= @calls
-  claim if is_too_small(number, to - from, @smallest_share) {
-    fails NumberTooSmall { smallest, limit, .. }
-      and limit == @smallest_share
-      and is_smallest_number(smallest, to - from, limit)
-  } else {
-    succeeds and result.is_right_for_number(@reasons[from..to], number)
-  }
-
-  claim before Sequence.search(_, first, last, _) {
-    may_search(last - first, number, to - from, @smallest_share)
-  }
-
-  claim Sequence.search.calls.size <= 3
-  claim never panics
-  claim terminates
-
-  (calls, limit) = (to - from, @smallest_share)
-  smallest = if calls <= short_period { 1 } else { limit.cutoff(calls) + 1 }
-  if number < smallest { fail NumberTooSmall { number, smallest, calls, limit } }
-  asked = share.for_number(number, calls, limit)
-  prove every searched: Size {
-    not is_short(searched, asked) or may_search(searched, number, calls, limit)
-  } by {
-    if calls > short_period and is_short(searched, asked) {
-      short_by_number(searched, number, calls, asked, limit)
-    }
-  }
-
-  @answer(asked, from, to)
-}
-
-inline fn Index.answer(self, asked: Share, from: Size, to: Size) -> Answer {
-  require from <= to <= @calls
-  proved require asked.is_at_least(@smallest_share) or to - from <= short_period
-  claim result.is_right_for(@reasons[from..to], asked)
-  claim @has_grown() or is_short(to - from, asked) or Sequence.search never called
-  claim before Sequence.search(_, first, last, _) { is_short(last - first, asked) }
-  claim Sequence.search.calls.size <= 3
-
-  var reasons = @shelf.winners(asked, from, to)
-  put_in_order(edit reasons)
-  Answer { calls: to - from, reasons }
-}
-
-// The reasons come nearly in order, and are usually few, which suits an insertion sort.
-inline fn put_in_order(edit reasons: [Tally]) {
-  claim is_permutation(reasons, old reasons) and are_in_order(reasons)
-
-  if reasons.size > 32 { return reasons.sort_with(comes_before) }
-
-  for next in 0..reasons.size {
-    // Those before `next` are sorted.
-    invariant is_permutation(reasons, old reasons) and are_in_order(reasons[..next])
-
-    var place = next
-    while place > 0 and comes_before(reasons[place], reasons[place - 1]) {
-      invariant 0 <= place <= next and is_permutation(reasons, old reasons)
-      invariant every later in 0..=next {
-        every earlier in 0..later {
-          later == place or not comes_before(reasons[later], reasons[earlier])
-        }
-      }
-
-      reasons.swap(place - 1, place)
-      place -= 1
-    }
-  }
-}
-
-inline fn comes_before(a: Tally, b: Tally) -> Bool {
-  (a.count > b.count) | ((a.count == b.count) & (a.reason < b.reason))
 }

@@ -1,4 +1,4 @@
-// The lemmas about adding calls, for dominant.stet.
+// The lemmas for adding.stet, and for `CallLog.add`.
 
 part of dominant
 

@@ -1,4 +1,4 @@
-// The lemmas for dominant.stet.
+// The lemmas for answering.stet.
 
 part of dominant
 
