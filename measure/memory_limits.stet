@@ -3,8 +3,8 @@
 import dominant { CallLog, Index, Reason, Share }
 import random
 import ../test/lib/memory { check_fits, held_by }
-import ../test/lib/odd
-import ../test/lib/office
+import ../test/lib/odd { odd_reasons, odd_times }
+import ../test/lib/office { office_reasons, office_times }
 
 const odd_logs = 8
 
@@ -28,8 +28,8 @@ fn check_growing(what: Str, log: CallLog, times: [Moment], codes: Int) {
 
 fn check_full_log() {
   var rng = random.new(1)
-  times = office.made_up_times(edit rng)
-  reasons = office.made_up_reasons(times, edit rng)
+  times = office_times(edit rng)
+  reasons = office_reasons(times, edit rng)
   log = CallLog.new(times, reasons, Share.percent(1))
   check_fits("the full log", 2 * held_by(log), () => CallLog.new(times, reasons, Share.percent(1)))
   check_growing("the full log", log, times, office.reason_count)
@@ -39,11 +39,11 @@ fn check_full_log() {
 fn check_odd_log(seed: Int) {
   var rng = random.new(seed)
   calls = 1 + rng.below(if seed % 4 == 3 { 2_000_000 } else { 60_000_000 })
-  times = odd.made_up_times(calls, edit rng)
+  times = odd_times(calls, edit rng)
   reasons = if seed % 8 >= 6 {
     List.filled_by(calls, _ => Reason(rng.below(1_000_000)))
   } else {
-    odd.made_up_reasons(calls, edit rng)
+    odd_reasons(calls, edit rng)
   }
 
   (share, codes) = (Share.fraction([100, 0, 10][seed % 3], 10_000), Set.of(reasons).size)

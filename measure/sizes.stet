@@ -3,7 +3,7 @@
 import dominant { CallLog, Index, Reason, Share }
 import random
 import ../test/lib/memory { held_by }
-import ../test/lib/odd
+import ../test/lib/odd { odd_reasons, odd_times }
 
 const odd_logs = 200
 
@@ -51,11 +51,11 @@ fn check_even_log(calls: Size, codes: Int) {
 fn check_odd_log(seed: Int) {
   var rng = random.new(seed)
   calls = odd.any_scale(22, edit rng)
-  times = odd.made_up_times(calls, edit rng)
+  times = odd_times(calls, edit rng)
   reasons = if seed % 4 == 0 {
     even_reasons(calls, 1 + odd.any_scale(20, edit rng), edit rng)
   } else {
-    odd.made_up_reasons(calls, edit rng)
+    odd_reasons(calls, edit rng)
   }
 
   share = Share.fraction([0, 1, 10, 100, 100, 10_000][rng.below(6)], 10_000)

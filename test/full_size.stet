@@ -22,7 +22,7 @@ data Mismatch { start: Moment, end: Moment, percent: Int }
 
 // A reason's share is about inversely proportional to its rank, as in Zipf's law. On top of that,
 // one reason after another surges to a fifth of the calls, for anything from a moment to weeks.
-fn made_up_reasons(reason_count: Int, edit rng: random.Rng) -> List<Reason> {
+fn surging_reasons(reason_count: Int, edit rng: random.Rng) -> List<Reason> {
   octaves = reason_count.bit_width()
   var surging = 0, left = 0
   List.filled_by(calls, _ => {
@@ -38,7 +38,7 @@ fn made_up_reasons(reason_count: Int, edit rng: random.Rng) -> List<Reason> {
 }
 
 // Times are in whole seconds, with about one call in each.
-fn made_up_times(edit rng: random.Rng) -> List<Moment> {
+fn steady_times(edit rng: random.Rng) -> List<Moment> {
   micros_per_call = span.micros() / calls
   List.filled_by(calls, call => {
     Moment.from_seconds((call * micros_per_call + rng.below(micros_per_call)) / 1_000_000)
@@ -61,8 +61,8 @@ fn main() {
   }
 
   var rng = random.new(1)
-  times = made_up_times(edit rng)
-  reasons = made_up_reasons(reason_count, edit rng)
+  times = steady_times(edit rng)
+  reasons = surging_reasons(reason_count, edit rng)
 
   began = Clock.monotonic()
   log = CallLog.new(times, reasons, Share.percent(1))

@@ -4,7 +4,7 @@
 import dominant { CallLog, Reason, Share }
 import random
 import ./lib/memory { held_by }
-import ./lib/office { Question, days, made_up_question, made_up_reasons, made_up_times, opening }
+import ./lib/office { Question, days, made_up_question, office_reasons, office_times, opening }
 
 const closing = opening + days * 24h
 const questions = 200_000
@@ -114,8 +114,8 @@ fn compare(grown: CallLog, built: CallLog, asked: [Question]) {
 
 fn main() {
   var rng = random.new(1)
-  times = made_up_times(edit rng)
-  all = Calls { reasons: made_up_reasons(times, edit rng), times }
+  times = office_times(edit rng)
+  all = Calls { reasons: office_reasons(times, edit rng), times }
   asked = List.filled_by(questions, _ => made_up_question(edit rng))
   built = all.log_up_to(closing)
 

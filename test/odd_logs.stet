@@ -3,7 +3,7 @@
 // neither vectors nor cores. An argument gives another number of logs than 60.
 import dominant { Answer, CallLog, NumberTooSmall, Reason, Share }
 import random
-import ./lib/odd { any_scale, grown_log, made_up_reasons, made_up_times }
+import ./lib/odd { any_scale, grown_log, odd_reasons, odd_times }
 import ./lib/plain
 
 const questions_per_log = 150
@@ -41,7 +41,7 @@ fn check_log(seed: Int) {
     1 + rng.below(1 << (12 + rng.below(9)))
   }
 
-  (times, reasons) = (made_up_times(calls, edit rng), made_up_reasons(calls, edit rng))
+  (times, reasons) = (odd_times(calls, edit rng), odd_reasons(calls, edit rng))
   limit = [0, 1, 10, 100, 100, 1000][rng.below(6)]
   log = CallLog.new(times, reasons, Share.fraction(limit, 10_000))
   var batch_rng = random.new(~seed)

@@ -3,7 +3,7 @@
 // million times.
 import dominant { CallLog, NumberTooSmall, Share }
 import random
-import ./lib/office { Question, made_up_question, made_up_reasons, made_up_times }
+import ./lib/office { Question, made_up_question, office_reasons, office_times }
 import ./lib/plain
 
 const questions = 2_000_000
@@ -28,8 +28,8 @@ fn time_by_number(log: CallLog, number: Int, asked: [Question]) {
 
 fn main() {
   var rng = random.new(1)
-  times = made_up_times(edit rng)
-  reasons = made_up_reasons(times, edit rng)
+  times = office_times(edit rng)
+  reasons = office_reasons(times, edit rng)
   asked = List.filled_by(questions, _ => made_up_question(edit rng))
 
   began = Clock.monotonic()

@@ -11,7 +11,7 @@ pub fn any_scale(octaves: Int, edit rng: random.Rng) -> Int {
 
 // The common reasons and the surging one change now and then, so a reason is often common at one
 // end of a period and rare at the other.
-pub fn made_up_reasons(calls: Size, edit rng: random.Rng) -> List<Reason> {
+pub fn odd_reasons(calls: Size, edit rng: random.Rng) -> List<Reason> {
   (octaves, is_even, multiplier) = (rng.below(19), rng.chance(0.2), 1 + any_scale(32, edit rng))
   var first = 0, surging = 0, strength = 0.0, left = 0
   List.filled_by(calls, _ => {
@@ -28,7 +28,7 @@ pub fn made_up_reasons(calls: Size, edit rng: random.Rng) -> List<Reason> {
 }
 
 // The pace changes now and then, and there are a few long gaps.
-pub fn made_up_times(calls: Size, edit rng: random.Rng) -> List<Moment> {
+pub fn odd_times(calls: Size, edit rng: random.Rng) -> List<Moment> {
   tick = [1us, 7us, 1ms, 1s][rng.below(4)]
   var now = Moment.from_seconds(rng.between(-1000, 1000)), pace = any_scale(14, edit rng)
   List.filled_by(calls, _ => {

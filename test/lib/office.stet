@@ -23,7 +23,7 @@ fn any_length(shortest: Duration, longest: Duration, edit rng: random.Rng) -> Du
   Duration.from_ms(ms.to_int_clamped(shortest.ms(), longest.ms()))
 }
 
-pub fn made_up_times(edit rng: random.Rng) -> List<Moment> {
+pub fn office_times(edit rng: random.Rng) -> List<Moment> {
   busyness =
     List.filled_by(24 * days, hour => if hour / 24 % 7 < 5 { weekday[hour % 24] } else { 4 })
   total = busyness.sum()
@@ -41,7 +41,7 @@ pub fn made_up_times(edit rng: random.Rng) -> List<Moment> {
 
 // Reasons follow Zipf's law, so the most common has an eighth of the calls. On top of that, one
 // after another takes from 5% to 40% of them, for anything from five minutes to four weeks.
-pub fn made_up_reasons(times: [Moment], edit rng: random.Rng) -> List<Reason> {
+pub fn office_reasons(times: [Moment], edit rng: random.Rng) -> List<Reason> {
   codes = List.filled_by(reason_count, _ => Reason(rng.below(1 << 32)))
   var urn = List<Reason>()
   for rank, code in codes { urn.grow_by(30_000 / (rank + 1), code) }
