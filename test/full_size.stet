@@ -3,6 +3,7 @@
 import dominant { CallLog, Reason, Share }
 import random
 import ./lib/plain
+import ./lib/timing { timed, timed_build }
 
 const calls = 100_000_000
 const span = 3 * 365 * 24h
@@ -47,10 +48,15 @@ fn steady_times(edit rng: random.Rng) -> List<Moment> {
 
 // Returns the mean time of a query, in microseconds.
 fn time_queries(log: CallLog, share: Share, starts: [Moment], length: Duration) -> Text {
-  began = Clock.monotonic()
-  named = starts.sum(start => log.above(share, start, start + length).reasons.size)
-  micros = (Clock.monotonic() - began).float_seconds() * 1e6
-  "{(micros / F64(starts.size)).to_fixed(2)} us for {(F64(named) / F64(starts.size)).to_fixed(1)} reasons"
+  var named = 0
+  took = timed(() => {
+    for start in starts {
+      named += log.above(share, start, start + length).reasons.size
+    }
+  })
+
+  micros = took.float_seconds() * 1e6 / F64(starts.size)
+  "{micros.to_fixed(2)} us for {(F64(named) / F64(starts.size)).to_fixed(1)} reasons"
 }
 
 fn main() {
@@ -63,27 +69,22 @@ fn main() {
   var rng = random.new(1)
   times = steady_times(edit rng)
   reasons = surging_reasons(reason_count, edit rng)
-
-  began = Clock.monotonic()
-  log = CallLog.new(times, reasons, Share.percent(1))
-  Console.print("built in {(Clock.monotonic() - began).ms()} ms")
-  Console.print(
-    "{log.size_in_bytes() / 1_000_000} MB, or {log.index.size_in_bytes() / 1_000_000} MB without the times"
-  )
+  log = timed_build(times, reasons)
 
   for (name, length) in periods {
     starts = List.filled_by(timed_queries, _ => Moment.from_ms(rng.below((span - length).ms())))
-    scans_began = Clock.monotonic()
-    for round, start in starts[..checked_queries] {
-      percent = 1 + 2 * round
-      end = start + length
-      if log.above(Share.percent(percent), start, end)
-          != plain.scan(times, reasons, percent, 100, start, end) {
-        fail Mismatch { start, end, percent }
+    scans = timed(() => {
+      for round, start in starts[..checked_queries] {
+        percent = 1 + 2 * round
+        end = start + length
+        if log.above(Share.percent(percent), start, end)
+            != plain.scan(times, reasons, percent, 100, start, end) {
+          fail Mismatch { start, end, percent }
+        }
       }
-    }
+    })
 
-    scan_micros = (Clock.monotonic() - scans_began).micros() / checked_queries
+    scan_micros = scans.micros() / checked_queries
     at_1 = time_queries(log, Share.percent(1), starts, length)
     at_10 = time_queries(log, Share.percent(10), starts, length)
     Console.print("{name.pad_end(12)} 1%: {at_1}   10%: {at_10}   a scan: {scan_micros} us")

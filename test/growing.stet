@@ -5,6 +5,7 @@ import dominant { CallLog, Reason, Share }
 import random
 import ./lib/memory { held_by }
 import ./lib/office { Question, days, made_up_question, office_reasons, office_times, opening }
+import ./lib/timing { timed }
 
 const closing = opening + days * 24h
 const questions = 200_000
@@ -50,12 +51,6 @@ fn Calls.are_in(self, log: CallLog) -> Bool {
   }
 
   true
-}
-
-fn timed<E>(work: fn() fails E) -> Duration fails E {
-  began = Clock.monotonic()
-  work()
-  Clock.monotonic() - began
 }
 
 // `measure` returns a cost, and what it's compared with.

@@ -3,6 +3,7 @@
 // long.
 import dominant { Index, Reason, Share }
 import random
+import ./lib/timing { timed }
 
 const short = 600_000
 const long = 50 * short
@@ -13,24 +14,25 @@ type Way = share | number
 
 data TooSlow { share: Share, way: Way, short_time: Duration, long_time: Duration }
 
+fn ask_twenty(index: Index, share: Share, length: Int, anchor: Anchor, way: Way) {
+  for query in 0..20 {
+    (from, to) = match anchor {
+      :oldest => (12_345 * query, 12_345 * query + length)
+      :newest => (index.calls - length - 12_345 * query, index.calls)
+    }
+
+    _ = match way {
+      :share => index.above(share, from, to)
+      :number => index.at_least(share.cutoff(to - from) + 1, from, to)
+    }
+  }
+}
+
 // Takes the best of many rounds, so that a busy machine doesn't matter.
 fn best_time(index: Index, share: Share, length: Int, anchor: Anchor, way: Way) -> Duration {
   var best = 1h
   for _ in 0..30 {
-    began = Clock.monotonic()
-    for query in 0..20 {
-      (from, to) = match anchor {
-        :oldest => (12_345 * query, 12_345 * query + length)
-        :newest => (index.calls - length - 12_345 * query, index.calls)
-      }
-
-      _ = match way {
-        :share => index.above(share, from, to)
-        :number => index.at_least(share.cutoff(to - from) + 1, from, to)
-      }
-    }
-
-    best = min(best, Clock.monotonic() - began)
+    best = min(best, timed(() => ask_twenty(index, share, length, anchor, way)))
   }
 
   best

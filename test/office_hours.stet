@@ -5,25 +5,43 @@ import dominant { CallLog, NumberTooSmall, Share }
 import random
 import ./lib/office { Question, made_up_question, office_reasons, office_times }
 import ./lib/plain
+import ./lib/timing { timed, timed_build }
 
 const questions = 2_000_000
 const checked_questions = 100
 
+// The checksum takes in every answer, so that two builds can be compared.
+fn time_by_share(log: CallLog, asked: [Question]) {
+  var named = 0, checksum: u64 = 0
+  took = timed(() => {
+    for question in asked {
+      answer = log.above(Share.percent(question.percent), question.start, question.end)
+      named += answer.reasons.size
+      checksum = checksum *% 31 +% u64(answer.calls)
+      for tally in answer.reasons {
+        checksum = checksum *% 31 +% u64(tally.reason) *% u64(tally.count)
+      }
+    }
+  })
+
+  Console.print("by share: asked in {took.ms()} ms, {named} named, checksum {checksum.hex(16)}")
+}
+
 // Asks for so many calls in each question's period, and counts the refusals.
 fn time_by_number(log: CallLog, number: Int, asked: [Question]) {
-  began = Clock.monotonic()
   var named = 0, refused = 0
-  for question in asked {
-    answer = log.at_least(number, question.start, question.end) catch NumberTooSmall(_) {
-      refused += 1
-      continue
+  took = timed(() => {
+    for question in asked {
+      answer = log.at_least(number, question.start, question.end) catch NumberTooSmall(_) {
+        refused += 1
+        continue
+      }
+
+      named += answer.reasons.size
     }
+  })
 
-    named += answer.reasons.size
-  }
-
-  ms = (Clock.monotonic() - began).ms()
-  Console.print("at least {number}: asked in {ms} ms, {named} named, {refused} refused")
+  Console.print("at least {number}: asked in {took.ms()} ms, {named} named, {refused} refused")
 }
 
 fn main() {
@@ -32,29 +50,8 @@ fn main() {
   reasons = office_reasons(times, edit rng)
   asked = List.filled_by(questions, _ => made_up_question(edit rng))
 
-  began = Clock.monotonic()
-  log = CallLog.new(times, reasons, Share.percent(1))
-  built = Clock.monotonic()
-
-  // The checksum takes in every answer, so that two builds can be compared.
-  var named = 0, checksum: u64 = 0
-  for question in asked {
-    answer = log.above(Share.percent(question.percent), question.start, question.end)
-    named += answer.reasons.size
-    checksum = checksum *% 31 +% u64(answer.calls)
-    for tally in answer.reasons {
-      checksum = checksum *% 31 +% u64(tally.reason) *% u64(tally.count)
-    }
-  }
-
-  Console.print(
-    "built in {(built - began).ms()} ms, asked in {(Clock.monotonic() - built).ms()} ms"
-  )
-  Console.print(
-    "{log.size_in_bytes() / 1_000_000} MB, or {log.index.size_in_bytes() / 1_000_000} MB without the times"
-  )
-  Console.print("{named} reasons were named, with checksum {checksum.hex(16)}")
-
+  log = timed_build(times, reasons)
+  time_by_share(log, asked)
   for number in [100, 10_000, 1_000_001] { time_by_number(log, number, asked) }
 
   for question in asked[..checked_questions] {
