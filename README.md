@@ -151,17 +151,7 @@ That takes in the log itself, but not your batches. For the full log it's about 
       Can't sign in          296
     2026 in detail: a share of 0.1% is too small: the index was built for shares of 1% or more
 
-## How it works
-The log is covered by blocks that overlap by half, at sizes that double (src/blocks.stet). Each block lists the few reasons that could be above the smallest share of a period inside it (src/candidates.stet). A query picks one block, reads fewer than 4 / share of its candidates, and counts each one in the compressed log (src/verifying.stet).
-
-- **The compressed log** is in segments of 65,536 calls (src/segments.stet, src/sequence.stet). Each gives a four-bit digit to its 15 most common reasons, which are counted in constant time, and keeps the other calls in a packed row.
-- **The ledger** has each candidate's running count at every segment, and at every 1,024 of its rare calls (src/ledger.stet). So a count reads a little at each end of the period, and nothing in between.
-- **The times** are in pages of 128 (src/timeline.stet). A small table guesses where a time falls, so that a query asks for nearly all of its memory at once.
-- **A short period,** of up to 8,192 calls, has no list (src/search.stet). Its segment's 15 common reasons are counted, and its rare calls are read only if one of those could be above the share.
-- **A log that grows** is kept in up to three volumes, each of which has all of the above (src/shelf.stet, src/calendar.stet). A batch is merged with the calls that are later than its first, and written as the newest volume. An older one is written again once as many calls as it holds have been written after it.
-- **A period across volumes** takes each one's winners, and counts them in the others (src/across.stet). For that, a grown log has a census, with every reason's running count in each half segment that has it (src/census.stet).
-- **A number** is turned into a share of the period's calls that has the same winners (`for_number` in src/share.stet). A short period needs no list, so there that share may be below the limit.
-- **A limit below 1/256** gets further lists, for longer blocks, which only the shares that need them use (src/tiers.stet).
+[DESIGN.md](DESIGN.md) says how it works.
 
 ## Speed
 test/office_hours.stet is the load that the package is tuned for. It has 100 million calls over three years, mostly in office hours, with times in milliseconds, 2,000 skewed and surging reasons and a limit of 1%. It asks two million times, one after another, about periods from five minutes to three years and shares from 1% to 25%.
@@ -212,8 +202,6 @@ The claims are on `new`, `add`, `above`, `at_least`, `all_calls` and `all_reason
 The proofs go through all of the code that builds, reads and unpacks the compressed log, the times, the lists, the ledger and the census, on any number of cores. They take Stet's own library on trust, and say nothing of running out of memory, or of how long a call takes.
 
 `stet add` tells of about 160 unproved guards and two calls of `panic`, since it only makes a quick check. They're checked at run time, and the last claim above shows that none of those in a build, an addition or a query can fail, with its two exceptions. The rest are in `size_in_bytes`, and in a helper for the tests.
-
-To follow the proofs, start at `Volume.find` for a query, and `CallLog.merge` for an addition. Each compressed type has a `ProofOnly` field with what it stands for, such as `Sequence.ids`, and claims that its bytes agree with that. Such fields take no memory, and a parameter like `_log` is read only by claims. Most lemmas are in src/proofs/.
 
 ## What's only tested
 - **That a long period costs little more than a short one.** The proofs rule out the search, but don't limit how much is read to count the candidates. The tests check the limit of 4 / share candidates, and test/long_periods.stet checks that a period 50 times as long takes under 10 times as long, at 1%, 0.1% and 0.01%, by share and by number, in a grown index too.
