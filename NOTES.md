@@ -13,7 +13,7 @@
 - A late call moves the calls that are later than it to later positions in the log's index.
 - On the load that the package is tuned for, against building the whole log at once: adding a minute's calls, some up to an hour late, averages under a hundredth of a build, and a day's under a tenth. A batch that's later than that may cost a few builds, and so may handing the calls back. A grown log's queries average at most five times as long, and it holds at most half as much again.
 - A log can't be saved.
-- A period of time may reach beyond the log. One with no calls has an empty answer, and so does a share of 100%.
+- A period of time may reach beyond the log. One with no calls has an empty answer.
 - If a query has both a share that's too small and a bad period, the share is what's reported.
-- Calls that are out of order are refused, with the position of the first, and aren't sorted for the caller. Calls may share a time. If the two lists also differ in length, that's what's reported.
+- Calls that are out of order are refused, with the position of the first in the list that was given, and aren't sorted for the caller. Calls may share a time. If the two lists also differ in length, that's what's reported.
 - A share is shown as a percentage if four decimal places give it exactly, and otherwise as a fraction.

@@ -690,7 +690,8 @@ test "after each batch, however late, a log agrees with one built at once" (mix:
 
 // ---- Handing calls back, and building again ----
 
-// This is the README's way to drop a batch.
+// Builds a log again, leaving out one call for each of a batch's. The README tells users to copy
+// this.
 fn without_batch(log: CallLog, bad_times: [Moment], bad_reasons: [Reason]) -> CallLog {
   var (times, reasons) = log.all_calls()
   var dropped = 0

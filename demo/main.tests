@@ -12,7 +12,7 @@ const printed = """
 
   """
 
-test "the demo prints what the README shows" {
+test "the demo prints what dominated its periods, and one refusal" {
   var stdout = FakeStdout.new()
   code = with Console = edit stdout, Log = FakeLog.new() { main() }
   expect code == 0
