@@ -126,7 +126,7 @@ The proofs take Stet's own library on trust, and say nothing of running out of m
 
 The speeds and the examples of size above are only measured.
 
-`stet test` runs the tests in a few seconds, and many of them compare answers with a plain count. `stet test --scripts` also runs these scripts in test/, side by side, in about three minutes on four cores:
+`stet test` runs the tests in about 15 seconds, and many of them compare answers with a plain count. `stet test --scripts` also runs these scripts in test/, side by side, in about three minutes on four cores:
 
 | Script | What it checks | Seconds alone |
 |-|-|-:|
